@@ -1,0 +1,55 @@
+fn broader_names(tree: Vocabulary, name: Str) -> List<Str> {
+  tree.broader(tree.find(name) else panic("no such subject")).map(id => tree.name(id))
+}
+
+fn meaning_names(tree: Vocabulary, tag: Str) -> List<Str> {
+  tree.meanings(phrase.key(tag)).map(id => tree.name(id))
+}
+
+const cranes = """
+  # The house vocabulary
+  limit: 3
+
+  Animals
+    Birds = bird, fowl; Bird
+      Crane (bird)
+    Fish
+  Machines
+      Crane (machine) = tower crane
+  """
+
+test "indentation makes the tree" {
+  tree = parse(each(cranes, cranes.replace("  ", "\t"), "\u{feff}" + cranes.replace("\n", "\r\n")))
+  expect tree.limit == 3 and tree.subjects.size == 6
+  expect broader_names(tree, "Crane (bird)") == ["Animals", "Birds"]
+  expect broader_names(tree, "Fish") == ["Animals"]
+  expect broader_names(tree, "Machines").is_empty()
+  expect broader_names(tree, "Crane (machine)") == ["Machines"]
+}
+
+test "a subject answers to its name, its name without the qualifier, and its synonyms" {
+  tree = parse(cranes)
+  expect meaning_names(tree, "CRANE") == ["Crane (bird)", "Crane (machine)"]
+  expect meaning_names(tree, "crane (bird)") == ["Crane (bird)"]
+  expect meaning_names(tree, "Tower-Crane") == ["Crane (machine)"]
+  expect meaning_names(tree, "bird") == ["Birds"]
+  expect meaning_names(tree, "tower").is_empty()
+}
+
+test "the limit has to come first, and be at least 1" {
+  text = each("", "Animals", "limit: 0\nA", "limit: many\nA", "limit: 99999999999999999999\nA")
+  expect parse(text) fails Error { line: 1, problem: :no_limit }
+}
+
+test "a mistake is reported with its line" {
+  expect parse("limit: 3") fails Error { line: 2, problem: :no_subjects }
+  expect parse("limit: 3\nA\n    B\n  C") fails Error { line: 4, problem: :bad_indent }
+  expect parse("limit: 3\nA\n  B\n\tC") fails Error { line: 4, problem: :bad_indent }
+  expect parse("limit: 3\n\n= fowl") fails Error { line: 3, problem: :no_name }
+  expect parse("limit: 3\nParis, Texas") fails Error { line: 2, problem: :separator_in_name }
+  expect parse("limit: 3\nSea  Bass\n  sea bass") fails Error { line: 3, problem: :name_taken }
+}
+
+test "any text is either read or refused" (text: Text) {
+  _ = parse("limit: 3\n{text}") catch _ { return }
+}

@@ -1,0 +1,41 @@
+// How tags, synonyms and captions are compared: word by word, ignoring case and punctuation.
+import unicode
+
+// A plus sign belongs to its word, so that "C++" isn't read as "C".
+fn is_word_break(char: Char) -> Bool {
+  char.is_space() or (unicode.is_punctuation_or_symbol(char) and char != '+')
+}
+
+// Returns the words of `text`, in the form in which they're compared.
+pub fn words(text: Str) -> List<Text> {
+  folded = unicode.name_key(text)
+  var found = List<Text>()
+  for word in unicode.split_where(folded, is_word_break) {
+    if not word.is_empty() { found.push(word) }
+  }
+
+  found
+}
+
+// Two spellings are the same phrase if they have the same key. Text that has no words, such as an
+// emoji, stands for itself.
+pub fn key(text: Str) -> Text {
+  found = words(text)
+  if found.is_empty() { unicode.name_key(text) } else { found.join(" ") }
+}
+
+// Puts text on one line, with single spaces.
+pub fn tidy(text: Str) -> Text { unicode.words(text).join(" ") }
+
+// Splits a list of tags or synonyms at its commas, semicolons and line breaks.
+pub fn split_list(text: Str) -> List<Text> {
+  unicode
+    .split_where(text, char => char is ',' | ';' | '\n')
+    .map(item => tidy(item))
+    .filter(item => not item.is_empty())
+}
+
+expect key("  Hard-Hat ") == "hard hat" and key("#crane") == "crane"
+expect key("CAFE\u{301}") == key("café")
+expect key("C++") != key("C") and key("🐦") != key("🏗")
+expect split_list("crane,  tower   crane;;\r\n dawn, ") == ["crane", "tower crane", "dawn"]

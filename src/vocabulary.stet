@@ -1,0 +1,54 @@
+// The agency's tree of subjects, their synonyms and its limit on keywords.
+import unicode
+import ./phrase
+
+pub type Limit = Int where it >= 1
+pub type SubjectId = index of Vocabulary.subjects
+
+// `broader` runs from the top of the tree down to the subject's parent.
+pub data Subject { name: Text, broader: List<SubjectId> }
+
+pub type Vocabulary {
+  pub readonly limit: Limit,
+  pub readonly subjects: List<Subject> = [],
+  by_name: Map<Text, SubjectId> = Map(),
+  by_phrase: Map<Text, List<SubjectId>> = Map(),
+}
+
+pub data NameTaken {}
+
+pub fn Vocabulary.new(limit: Limit) -> Vocabulary { Vocabulary { limit } }
+
+// Adds a subject below `parent`, or at the top of the tree.
+pub fn Vocabulary.add(edit self, name: Str, parent: SubjectId?, synonyms: [Text]) -> SubjectId {
+  if @find(name) is not none { fail NameTaken {} }
+
+  var broader = List<SubjectId>()
+  if parent is some(above) { broader = @subjects[above].broader + [above] }
+  @subjects.push(Subject { name, broader })
+  id = SubjectId.at(@subjects, @subjects.size - 1)
+  @by_name[unicode.name_key(name)] = id
+
+  for spelling in [name, without_qualifier(name)] { add_phrase(edit @by_phrase, spelling, id) }
+  for synonym in synonyms { add_phrase(edit @by_phrase, synonym, id) }
+  id
+}
+
+fn add_phrase(edit by_phrase: Map<Text, List<SubjectId>>, spelling: Str, id: SubjectId) {
+  by_phrase.get_or_insert(phrase.key(spelling), []).push_unique(id)
+}
+
+// "Crane (bird)" also answers to "Crane".
+fn without_qualifier(name: Str) -> Str {
+  (bare, _) = name.cut_last('(')
+  if name.ends_with(")") and not bare.is_blank() { bare } else { name }
+}
+
+pub fn Vocabulary.find(self, name: Str) -> SubjectId? { @by_name.get(unicode.name_key(name)) }
+
+// Returns the subjects that have a phrase as a name or a synonym, in the vocabulary's order.
+pub fn Vocabulary.meanings(self, key: Str) -> List<SubjectId> { @by_phrase.get(key) else [] }
+
+pub fn Vocabulary.name(self, id: SubjectId) -> Str { @subjects[id].name }
+
+pub fn Vocabulary.broader(self, id: SubjectId) -> [SubjectId] { @subjects[id].broader }
