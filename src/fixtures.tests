@@ -1,0 +1,18 @@
+// What several modules' tests share.
+import ./outline
+import ./vocabulary { SubjectId, Vocabulary }
+
+const subjects_file: [u8] = embed "../example/subjects.txt"
+
+pub fn subjects_text() -> Text { subjects_file.utf8_lossy() }
+
+// The example's vocabulary, with another limit.
+pub fn example_tree(limit: Int = 8) -> Vocabulary {
+  outline.parse(subjects_text().replace("limit: 8", "limit: {limit}"))
+}
+
+pub fn subject(tree: Vocabulary, name: Str) -> SubjectId {
+  tree.find(name) else panic("there's no subject called {name}")
+}
+
+pub fn names(tree: Vocabulary, ids: [SubjectId]) -> Text { ids.map(id => tree.name(id)).join("; ") }
