@@ -14,6 +14,20 @@ pub type Vocabulary {
   by_name: Map<Text, SubjectId> = Map(),
   by_phrase: Map<Text, List<SubjectId>> = Map(),
 }
+  // A broader subject is nearer the top, so no subject is above itself.
+  claim every subject in @subjects {
+    every level, above in subject.broader {
+      Int(above) < @subjects.size and @subjects[above].broader.size == level
+    }
+  }
+  // No two subjects have the same name, even in another case.
+  claim every at, subject in @subjects {
+    @by_name.get(unicode.name_key(subject.name)) is some(id) and Int(id) == at
+  }
+
+pub spec fn is_above(tree: Vocabulary, upper: SubjectId, lower: SubjectId) -> Bool {
+  Int(lower) < tree.subjects.size and tree.subjects[lower].broader.has(upper)
+}
 
 pub data NameTaken {}
 
@@ -21,6 +35,22 @@ pub fn Vocabulary.new(limit: Limit) -> Vocabulary { Vocabulary { limit } }
 
 // Adds a subject below `parent`, or at the top of the tree.
 pub fn Vocabulary.add(edit self, name: Str, parent: SubjectId?, synonyms: [Text]) -> SubjectId {
+  // The subjects above the new one are its parent and those above that, and no other one changes.
+  claim if succeeds {
+    Int(result) == old @subjects.size
+      and @subjects.size == old @subjects.size + 1
+      and @subjects[..Int(result)] == old @subjects
+      and @subjects[result].name == name
+  }
+
+  claim if succeeds {
+    if parent is some(above) {
+      @subjects[result].broader == @subjects[above].broader + [above]
+    } else {
+      @subjects[result].broader.is_empty()
+    }
+  }
+
   if @find(name) is not none { fail NameTaken {} }
 
   var broader = List<SubjectId>()
