@@ -3,6 +3,9 @@ import ./outline
 import ./vocabulary { SubjectId, Vocabulary }
 
 const subjects_file: [u8] = embed "../example/subjects.txt"
+const pictures_file: [u8] = embed "../example/pictures.csv"
+
+pub fn pictures_text() -> Text { pictures_file.utf8_lossy() }
 
 pub fn subjects_text() -> Text { subjects_file.utf8_lossy() }
 

@@ -1,4 +1,4 @@
-// crane VOCABULARY
+// crane VOCABULARY PICTURES
 //
 // Reviews photographers' tags against an agency's vocabulary.
 import cli
@@ -7,6 +7,7 @@ import screen_io { ScreenIo }
 import terminal
 import extra/term_ui as ui
 import ./app { App }
+import ./batch { Shoot }
 import ./outline
 import ./view
 import ./vocabulary { Vocabulary }
@@ -14,9 +15,10 @@ import ./vocabulary { Vocabulary }
 // Maps photographers' tags to an agency's vocabulary.
 data Options {
   vocabulary: cli.File,  // the agency's limit, subjects and synonyms
+  pictures: cli.File,    // a CSV file with the columns shoot, file, caption and tags
 }
 
-Options is cli.Cli { vocabulary as "VOCABULARY" }
+Options is cli.Cli { vocabulary as "VOCABULARY", pictures as "PICTURES" }
 
 // How long the program has to finish after a signal such as SIGTERM.
 const time_to_stop = 5s
@@ -34,6 +36,13 @@ fn load_vocabulary(path: Path) -> Vocabulary {
   }
 }
 
+fn load_shoots(path: Path) -> List<Shoot> {
+  text = read_input(path)
+  batch.parse(text) catch e {
+    fail Failure { message: "{path.display()}, line {e.line}: {e.problem.message()}" }
+  }
+}
+
 fn run_on_screen(edit app: App) -> ui.Ending {
   // `ui.run` would copy the whole state at every key.
   (ending, received) = terminal.full_screen(time_to_stop, screen => with ScreenIo = screen.io() {
@@ -48,7 +57,8 @@ fn run_on_screen(edit app: App) -> ui.Ending {
 }
 
 fn run(options: Options) -> ui.Ending {
-  var app = App.new(load_vocabulary(options.vocabulary.path()))
+  tree = load_vocabulary(options.vocabulary.path())
+  var app = App.new(tree, load_shoots(options.pictures.path()))
   run_on_screen(edit app)
 }
 

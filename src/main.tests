@@ -3,14 +3,15 @@ import extra/tui
 import server/scenarios {
   CommandResult, HostProcess, becomes_true, run_command, start_command, write_file,
 }
+import ./fixtures { pictures_text, subjects_text }
 
-const arguments = "subjects.txt"
+const arguments = "subjects.txt pictures.csv"
 
 fn with_machine(scene: fn()) {
   scenarios.run(
     main,
     autostart: false,
-    files: [("subjects.txt", "limit: 3\nBirds\n  Crane")],
+    files: [("subjects.txt", subjects_text()), ("pictures.csv", pictures_text())],
     scene,
   )
 }
@@ -36,7 +37,7 @@ fn start(expected: Str) -> HostProcess {
 test "q quits, and Ctrl-C isn't a success" with scenarios {
   (key, code) = each(("q", 0), ("\x03", 130))
   with_machine(() => {
-    process = start("2 subjects")
+    process = start("3 shoots")
     process.type_text(key)
     expect process.wait_for_exit(5s) == code
   })
@@ -48,6 +49,16 @@ test "a mistake in the vocabulary is reported with its line" with scenarios {
     expect run_command(arguments) == CommandResult {
       exit_code: 1,
       stderr: "crane: \"subjects.txt\", line 2: a subject needs a name\n",
+    }
+  })
+}
+
+test "a mistake in the pictures is reported with its line" with scenarios {
+  with_machine(() => {
+    write_file("pictures.csv", "shoot,file,caption,tags\nMarsh,,,crane")
+    expect run_command(arguments) == CommandResult {
+      exit_code: 1,
+      stderr: "crane: \"pictures.csv\", line 2: the file is blank\n",
     }
   })
 }

@@ -3,7 +3,11 @@ import extra/term_ui as ui
 import ./app { App }
 
 pub fn show(edit app: App) {
-  ui.panel("Vocabulary", height: :fill, () => ui.label(app.tree.subjects.size.with_noun("subject")))
+  ui.panel("Loaded", height: :fill, () => {
+    ui.label(app.tree.subjects.size.with_noun("subject"))
+    ui.label(app.shoots.size.with_noun("shoot"))
+  })
+
   if ui.is_pressed(:char('q'), help: "quit") { ui.quit() }
   ui.key_help()
 }
