@@ -1,4 +1,5 @@
 // What several modules' tests share.
+import ./batch { Shoot }
 import ./outline
 import ./vocabulary { SubjectId, Vocabulary }
 
@@ -19,3 +20,6 @@ pub fn subject(tree: Vocabulary, name: Str) -> SubjectId {
 }
 
 pub fn names(tree: Vocabulary, ids: [SubjectId]) -> Text { ids.map(id => tree.name(id)).join("; ") }
+
+// Each row has a shoot, a file, a caption and tags.
+pub fn shoots_of(rows: Str) -> List<Shoot> { batch.parse("shoot,file,caption,tags\n{rows}") }

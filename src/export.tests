@@ -1,0 +1,47 @@
+import ./batch { ShootId }
+import ./fixtures { example_tree, shoots_of }
+
+const marsh = ShootId { name: "Marsh" }
+
+// Returns the last cell of each picture's row.
+fn exported(rows: Str, decided: Decisions) -> List<Text> {
+  csv.rows(to_csv(example_tree(4), shoots_of(rows), decided), ',')[1..].map(row => row[4])
+}
+
+test "synonyms become one keyword, and open tags are left out" {
+  rows = "Marsh,1.jpg,A sandhill crane,crane; dawn; Sunrise; moody; herons"
+  expect exported(rows, Decisions.new()) == ["Sunrise; Time of day"]
+}
+
+test "a choice settles its own shoot, and not the same tag and file in another" {
+  var decided = Decisions.new()
+  _ = decided.apply(marsh, ["1.jpg"], :choose("crane", :meaning("Crane (bird)")))
+  expect exported("Marsh,1.jpg,,crane\nDocks,1.jpg,,crane", decided)
+    == ["Crane (bird); Birds; Animals; Nature", ""]
+}
+
+test "a discarded tag and a removed keyword are left out" {
+  var decided = Decisions.new()
+  _ = decided.apply(marsh, ["1.jpg"], :choose("crane", :discarded))
+  _ = decided.apply(marsh, ["1.jpg"], :remove("Heron"))
+  expect exported("Marsh,1.jpg,,crane; heron; dusk", decided) == ["Sunset; Time of day"]
+}
+
+test "a tag whose chosen subject is gone doesn't fall to the meaning that's left" {
+  var decided = Decisions.new()
+  _ = decided.apply(marsh, ["1.jpg"], :choose("heron", :meaning("Heron (boat)")))
+  expect exported("Marsh,1.jpg,,heron", decided) == [""]
+}
+
+test "a photographer's text is quoted, and can't run as a formula" {
+  text = to_csv(
+    example_tree(),
+    shoots_of("Marsh,1.jpg,=1+1,\nMarsh,2.jpg,\"Wet, cold\","),
+    Decisions.new(),
+  )
+  expect csv.rows(text, ',') == [
+    ["photographer", "shoot", "file", "caption", "keywords"],
+    ["", "Marsh", "1.jpg", "'=1+1", ""],
+    ["", "Marsh", "2.jpg", "Wet, cold", ""],
+  ]
+}
