@@ -24,6 +24,28 @@ pub fn key(text: Str) -> Text {
   if found.is_empty() { unicode.name_key(text) } else { found.join(" ") }
 }
 
+// The regular English endings, as (singular, plural).
+const endings = [
+  ("", "s"),
+  ("s", "ses"),
+  ("x", "xes"),
+  ("ch", "ches"),
+  ("sh", "shes"),
+  ("o", "oes"),
+  ("y", "ies"),
+]
+
+// Guesses at a phrase's singular and plural. Some of the guesses aren't words.
+pub fn other_forms(phrase_key: Str) -> List<Text> {
+  var forms = List<Text>()
+  for (singular, plural) in endings {
+    if phrase_key.strip_suffix(plural) is some(stem) { forms.push("{stem}{singular}") }
+    if phrase_key.strip_suffix(singular) is some(stem) { forms.push("{stem}{plural}") }
+  }
+
+  forms
+}
+
 // Puts text on one line, with single spaces.
 pub fn tidy(text: Str) -> Text { unicode.words(text).join(" ") }
 
@@ -39,3 +61,4 @@ expect key("  Hard-Hat ") == "hard hat" and key("#crane") == "crane"
 expect key("CAFE\u{301}") == key("café")
 expect key("C++") != key("C") and key("🐦") != key("🏗")
 expect split_list("crane,  tower   crane;;\r\n dawn, ") == ["crane", "tower crane", "dawn"]
+expect other_forms("tower cranes").has("tower crane") and other_forms("city").has("cities")

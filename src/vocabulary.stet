@@ -11,6 +11,8 @@ pub data Subject { name: Text, broader: List<SubjectId> }
 pub type Vocabulary {
   pub readonly limit: Limit,
   pub readonly subjects: List<Subject> = [],
+  // The most words in any name or synonym.
+  pub readonly longest_phrase: Size = 0,
   by_name: Map<Text, SubjectId> = Map(),
   by_phrase: Map<Text, List<SubjectId>> = Map(),
 }
@@ -59,13 +61,14 @@ pub fn Vocabulary.add(edit self, name: Str, parent: SubjectId?, synonyms: [Text]
   id = SubjectId.at(@subjects, @subjects.size - 1)
   @by_name[unicode.name_key(name)] = id
 
-  for spelling in [name, without_qualifier(name)] { add_phrase(edit @by_phrase, spelling, id) }
-  for synonym in synonyms { add_phrase(edit @by_phrase, synonym, id) }
+  for spelling in [name, without_qualifier(name)] { @add_phrase(spelling, id) }
+  for synonym in synonyms { @add_phrase(synonym, id) }
   id
 }
 
-fn add_phrase(edit by_phrase: Map<Text, List<SubjectId>>, spelling: Str, id: SubjectId) {
-  by_phrase.get_or_insert(phrase.key(spelling), []).push_unique(id)
+fn Vocabulary.add_phrase(edit self, spelling: Str, id: SubjectId) {
+  @by_phrase.get_or_insert(phrase.key(spelling), []).push_unique(id)
+  @longest_phrase = max(@longest_phrase, phrase.words(spelling).size)
 }
 
 // "Crane (bird)" also answers to "Crane".
@@ -79,6 +82,26 @@ pub fn Vocabulary.find(self, name: Str) -> SubjectId? { @by_name.get(unicode.nam
 // Returns the subjects that have a phrase as a name or a synonym, in the vocabulary's order.
 pub fn Vocabulary.meanings(self, key: Str) -> List<SubjectId> { @by_phrase.get(key) else [] }
 
+// Like `meanings`, but tries the singular and plural of a phrase that the vocabulary lacks. That's
+// only a guess, since glasses aren't glass.
+pub fn Vocabulary.possible_meanings(self, key: Str) -> List<SubjectId> {
+  var found = @meanings(key)
+  if not found.is_empty() { return found }
+
+  for form in phrase.other_forms(key) {
+    for id in @meanings(form) { found.push_unique(id) }
+  }
+
+  found
+}
+
 pub fn Vocabulary.name(self, id: SubjectId) -> Str { @subjects[id].name }
 
 pub fn Vocabulary.broader(self, id: SubjectId) -> [SubjectId] { @subjects[id].broader }
+
+// Counts the subjects that two paths from the top of the tree have in common, including their ends.
+pub fn Vocabulary.closeness(self, first: SubjectId, second: SubjectId) -> Size {
+  first_path = @broader(first) + [first]
+  second_path = @broader(second) + [second]
+  first_path.count(id => second_path.has(id))
+}
