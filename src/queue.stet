@@ -1,0 +1,41 @@
+// The tags that need the editor: one entry for each such tag in each shoot.
+import ./batch { Shoot, Tag }
+import ./decisions { Decisions }
+import ./tagging
+import ./vocabulary { Vocabulary }
+
+// `shoot` is a position in the batch, and `pictures` are positions in that shoot.
+pub data Entry { shoot: Size, tag: Tag, pictures: List<Size> = [] }
+
+// Within a shoot, tags with several meanings come first and those with none come last.
+pub fn build(tree: Vocabulary, shoots: [Shoot], decided: Decisions) -> List<Entry> {
+  var entries = List<Entry>()
+  for at, shoot in shoots {
+    var by_key = Map<Text, Entry>()
+    for position, picture in shoot.pictures {
+      for tag in picture.tags {
+        by_key.get_or_insert_by(tag.key, () => Entry { shoot: at, tag }).pictures.push(position)
+      }
+    }
+
+    var asked = by_key.values().filter(entry => needs_review(tree, shoot, decided, entry))
+    asked.sort_by(entry => -min(tree.possible_meanings(entry.tag.key).size, 2))
+    entries.append(asked)
+  }
+
+  entries
+}
+
+// A tag that was once decided stays in the queue, so that the decision can be seen and changed.
+fn needs_review(tree: Vocabulary, shoot: Shoot, decided: Decisions, entry: Entry) -> Bool {
+  tree.meanings(entry.tag.key).size != 1
+    or entry.pictures.any(
+      at => decided.edits(shoot.id, shoot.pictures[at].file).choices.has(entry.tag.key)
+    )
+}
+
+pub fn Entry.is_open(self, tree: Vocabulary, shoot: Shoot, decided: Decisions) -> Bool {
+  @pictures.any(at => {
+    tagging.reading(tree, decided.edits(shoot.id, shoot.pictures[at].file), @tag.key) is :open
+  })
+}
