@@ -1,7 +1,143 @@
 // The state of the interface, and what the editor can do to it. It knows nothing about the screen.
-import ./batch { Shoot }
-import ./vocabulary { Vocabulary }
+import ./decisions { Change }
+import ./question { Group, Member, Question }
+import ./queue { Entry }
+import ./review { Review, Step }
+import ./vocabulary { SubjectId }
 
-pub type App { pub readonly tree: Vocabulary, pub readonly shoots: List<Shoot> }
+// How many pictures of a group are listed, unless the editor asks for them all. A long group would
+// otherwise hide those that are set apart.
+pub const preview_size = 3
 
-pub fn App.new(take tree: Vocabulary, take shoots: List<Shoot>) -> App { App { tree, shoots } }
+// A row is a group's heading, or one of its members. The keys act on all that the row stands for.
+pub data Row { group: Size, member: Size? = none }
+
+// A change that can be undone, and the entry that it was made in.
+type Done { step: Step, summary: Text, entry: Size }
+
+pub type App {
+  pub readonly work: Review,
+  pub readonly entry: Size = 0,
+  // The current entry's question and its rows, which are empty if the queue is.
+  pub readonly asked: Question = Question { meanings: [], groups: [] },
+  pub readonly rows: List<Row> = [],
+  pub row: Size = 0,
+  pub readonly is_expanded: Bool = false,
+  pub notice: Text = "",
+  history: List<Done> = [],
+}
+
+pub fn App.new(take work: Review) -> App {
+  var app = App { work }
+  app.go_to(app.work.next_open(0) else 0)
+  app
+}
+
+pub fn App.current_entry(self) -> read Entry? { @work.entries.get(@entry) }
+
+pub fn App.current_group(self) -> read Group? { @asked.groups[(try @rows.get(@row)).group] }
+
+// Does nothing past either end of the queue.
+pub fn App.go_to(edit self, entry: Int) {
+  if not 0 <= entry < @work.entries.size { return }
+  (@entry, @row, @is_expanded) = (entry, 0, false)
+  @ask_again()
+}
+
+pub fn App.go_to_next_open(edit self) {
+  if @work.entries.is_empty() { return }
+  if @work.next_open(@entry + 1) is some(next) { @go_to(next) }
+}
+
+pub fn App.toggle_expanded(edit self) {
+  selected = @rows.get(@row) else return
+  @is_expanded = not @is_expanded
+  @rows = list_rows(@asked, @is_expanded)
+  @row = @rows.find_where(row => row.group == selected.group) else panic("a group has a heading")
+}
+
+fn App.ask_again(edit self) {
+  @asked = @work.ask(@entry)
+  @rows = list_rows(@asked, @is_expanded)
+  if @row >= @rows.size { @row = 0 }
+}
+
+fn list_rows(asked: Question, is_expanded: Bool) -> List<Row> {
+  var rows = List<Row>()
+  for at, group in asked.groups {
+    rows.push(Row { group: at })
+    shown = if is_expanded { group.members.size } else { min(group.members.size, preview_size) }
+    for member in 0..shown { rows.push(Row { group: at, member }) }
+  }
+
+  rows
+}
+
+fn App.selected_members(self) -> List<Member> {
+  row = @rows.get(@row) else return []
+  members = @asked.groups[row.group].members
+  if row.member is some(at) { [members[at]] } else { members }
+}
+
+pub fn App.suggestion(self) -> SubjectId? { @asked.suggestion((try @current_group()).standing) }
+
+pub fn App.accept_suggestion(edit self) {
+  if @suggestion() is some(subject) {
+    @choose(subject)
+  } else if @current_group() is some(group) and group.standing.is_open() {
+    @notice = "There's no suggestion for this tag. Choose a subject, or discard it."
+  }
+}
+
+pub fn App.choose(edit self, subject: SubjectId) {
+  tag = (@current_entry() else return).tag
+  selected = @selected_members()
+  reached = question.reach(selected, subject)
+  name = @work.tree.subjects[subject].name
+  @decide(reached, :choose(tag.key, :meaning(name)), "“{tag.text}” is {name}")
+
+  held = selected.size - reached.size
+  if held > 0 {
+    @notice = "{held.with_noun("caption")} disagreed and stayed out. {@notice}"
+  }
+}
+
+pub fn App.discard(edit self) {
+  tag = (@current_entry() else return).tag
+  @decide(@selected_members(), :choose(tag.key, :discarded), "“{tag.text}” is discarded")
+}
+
+pub fn App.reopen(edit self) {
+  tag = (@current_entry() else return).tag
+  if (@current_group() else return).standing.is_open() { return }
+  @decide(@selected_members(), :reopen(tag.key), "“{tag.text}” is reopened")
+}
+
+// Settling the last open picture of an entry moves on to the next open entry.
+fn App.decide(edit self, members: [Member], change: Change, what: Str) {
+  shoot = @work.entries[@entry].shoot
+  was_open = @work.is_open[@entry]
+  step = @work.apply(shoot, members.map(member => member.picture), change)
+  summary = "{what} on {members.size.with_noun("picture")} of {@work.shoots[shoot].id.title()}"
+  @notice = "{summary}."
+  @history.push(Done { step, summary, entry: @entry })
+
+  if @rows[@row].member is none { @row = 0 }
+  if was_open and not @work.is_open[@entry] and @work.next_open(@entry) is some(next) {
+    @go_to(next)
+  } else {
+    @ask_again()
+  }
+}
+
+// Goes back to where the change was made, so that nothing is undone out of sight.
+pub fn App.undo(edit self) {
+  done = @history.pop() else {
+    @notice = "There's nothing to undo."
+    return
+  }
+
+  @work.undo(done.step)
+  @go_to(done.entry)
+  @notice = "Undone: {done.summary}."
+}

@@ -1,6 +1,9 @@
 // What several modules' tests share.
 import ./batch { Shoot }
+import ./decisions { Decisions }
 import ./outline
+import ./review { Review }
+import ./tagging
 import ./vocabulary { SubjectId, Vocabulary }
 
 const subjects_file: [u8] = embed "../example/subjects.txt"
@@ -23,3 +26,14 @@ pub fn names(tree: Vocabulary, ids: [SubjectId]) -> Text { ids.map(id => tree.na
 
 // Each row has a shoot, a file, a caption and tags.
 pub fn shoots_of(rows: Str) -> List<Shoot> { batch.parse("shoot,file,caption,tags\n{rows}") }
+
+pub fn review_of(rows: Str) -> Review {
+  Review.new(example_tree(), shoots_of(rows), Decisions.new())
+}
+
+// Returns every picture's keywords, shoot by shoot.
+pub fn keywords_of(work: Review) -> List<List<Text>> {
+  work.shoots.flat_map(shoot => shoot.pictures.map(picture => {
+    tagging.keyword_names(work.tree, picture, work.decided.edits(shoot.id, picture.file))
+  }))
+}

@@ -8,7 +8,9 @@ import terminal
 import extra/term_ui as ui
 import ./app { App }
 import ./batch { Shoot }
+import ./decisions { Decisions }
 import ./outline
+import ./review { Review }
 import ./view
 import ./vocabulary { Vocabulary }
 
@@ -58,7 +60,7 @@ fn run_on_screen(edit app: App) -> ui.Ending {
 
 fn run(options: Options) -> ui.Ending {
   tree = load_vocabulary(options.vocabulary.path())
-  var app = App.new(tree, load_shoots(options.pictures.path()))
+  var app = App.new(Review.new(tree, load_shoots(options.pictures.path()), Decisions.new()))
   run_on_screen(edit app)
 }
 

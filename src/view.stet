@@ -4,8 +4,8 @@ import ./app { App }
 
 pub fn show(edit app: App) {
   ui.panel("Loaded", height: :fill, () => {
-    ui.label(app.tree.subjects.size.with_noun("subject"))
-    ui.label(app.shoots.size.with_noun("shoot"))
+    ui.label(app.work.tree.subjects.size.with_noun("subject"))
+    ui.label(app.work.shoots.size.with_noun("shoot"))
   })
 
   if ui.is_pressed(:char('q'), help: "quit") { ui.quit() }

@@ -1,0 +1,61 @@
+// A batch under review: what was loaded, what has been decided, and which tags are still open.
+import ./batch { Shoot }
+import ./decisions { Change, Decisions, Undo }
+import ./question { Question }
+import ./queue { Entry }
+import ./vocabulary { Vocabulary }
+
+pub type Review {
+  pub readonly tree: Vocabulary,
+  pub readonly shoots: List<Shoot>,
+  pub readonly decided: Decisions,
+  pub readonly entries: List<Entry>,
+  // Whether each entry has a picture that's still undecided.
+  pub readonly is_open: List<Bool>,
+}
+
+// What it takes to undo a change. `shoot` is a position in the batch.
+pub type Step { shoot: Size, undo: Undo }
+
+pub fn Review.new(
+  take tree: Vocabulary,
+  take shoots: List<Shoot>,
+  take decided: Decisions,
+) -> Review {
+  entries = queue.build(tree, shoots, decided)
+  is_open = entries.map(entry => entry.is_open(tree, shoots[entry.shoot], decided))
+  Review { tree, shoots, decided, entries, is_open }
+}
+
+pub fn Review.ask(self, at: Size) -> Question {
+  entry = @entries[at]
+  question.ask(@tree, @shoots[entry.shoot], @decided, entry)
+}
+
+pub fn Review.open_count(self) -> Size { @is_open.count(is_open => is_open) }
+
+// Returns the first open entry from `start` on, going around to the top if need be.
+pub fn Review.next_open(self, start: Size) -> Size? {
+  if @is_open[start..].find(true) is some(offset) { start + offset } else { @is_open.find(true) }
+}
+
+// Changes the pictures at these positions in one shoot.
+pub fn Review.apply(edit self, shoot: Size, pictures: [Size], change: Change) -> Step {
+  files = pictures.map(at => @shoots[shoot].pictures[at].file)
+  undo = @decided.apply(@shoots[shoot].id, files, change)
+  @recount(shoot)
+  Step { shoot, undo }
+}
+
+pub fn Review.undo(edit self, step: Step) {
+  @decided.undo(step.undo)
+  @recount(step.shoot)
+}
+
+fn Review.recount(edit self, shoot: Size) {
+  for at, entry in @entries {
+    if entry.shoot == shoot {
+      @is_open[at] = entry.is_open(@tree, @shoots[shoot], @decided)
+    }
+  }
+}
