@@ -41,6 +41,7 @@ pub fn App.current_group(self) -> read Group? { @asked.groups[(try @rows.get(@ro
 pub fn App.go_to(edit self, entry: Int) {
   if not 0 <= entry < @work.entries.size { return }
   (@entry, @row, @is_expanded) = (entry, 0, false)
+  @notice.clear()
   @ask_again()
 }
 
@@ -119,7 +120,6 @@ fn App.decide(edit self, members: [Member], change: Change, what: Str) {
   was_open = @work.is_open[@entry]
   step = @work.apply(shoot, members.map(member => member.picture), change)
   summary = "{what} on {members.size.with_noun("picture")} of {@work.shoots[shoot].id.title()}"
-  @notice = "{summary}."
   @history.push(Done { step, summary, entry: @entry })
 
   if @rows[@row].member is none { @row = 0 }
@@ -128,6 +128,8 @@ fn App.decide(edit self, members: [Member], change: Change, what: Str) {
   } else {
     @ask_again()
   }
+
+  @notice = "{summary}."
 }
 
 // Goes back to where the change was made, so that nothing is undone out of sight.

@@ -37,7 +37,7 @@ fn start(expected: Str) -> HostProcess {
 test "q quits, and Ctrl-C isn't a success" with scenarios {
   (key, code) = each(("q", 0), ("\x03", 130))
   with_machine(() => {
-    process = start("3 shoots")
+    process = start("tags open")
     process.type_text(key)
     expect process.wait_for_exit(5s) == code
   })

@@ -105,3 +105,8 @@ pub fn Vocabulary.closeness(self, first: SubjectId, second: SubjectId) -> Size {
   second_path = @broader(second) + [second]
   first_path.count(id => second_path.has(id))
 }
+
+// Says where a subject is, as in "Nature › Animals".
+pub fn Vocabulary.path(self, id: SubjectId) -> Text {
+  @broader(id).map(above => @name(above)).join(" › ")
+}

@@ -1,0 +1,12 @@
+// The few styles that the screens share. Each state also has a mark or a word, for terminals
+// without color.
+import extra/tui { Run, Style }
+
+pub const plain = Style {}
+pub const strong = Style { bold: true }
+pub const muted = Style { dim: true }
+pub const accent = Style { color: :cyan }
+pub const settled = Style { color: :green }
+pub const warning = Style { color: :yellow, bold: true }
+
+pub fn run(text: Str, style: Style = Style {}) -> Run { Run { text, style } }

@@ -1,0 +1,66 @@
+// A Session runs the view with no terminal, on the example's files.
+import extra/tui { Frame }
+import ./batch
+import ./decisions { Decisions }
+import ./fixtures { example_tree, keywords_of, pictures_text, review_of }
+import ./review { Review }
+
+const up = "\x1b[A"
+const down = "\x1b[B"
+const right = "\x1b[C"
+const left = "\x1b[D"
+
+fn example() -> App {
+  App.new(Review.new(example_tree(), batch.parse(pictures_text()), Decisions.new()))
+}
+
+fn render(edit session: ui.Session, edit state: App) -> Frame {
+  session.render((edit provider) => with ui.View = edit provider { show(edit state) })
+}
+
+fn type_into(edit state: App, keys: Str) -> Text {
+  var session = ui.Session.new((80, 24))
+  session.send_keys(keys, uses_alt: false)
+  render(edit session, edit state).text()
+}
+
+fn screen_after(keys: Str) -> Text {
+  var state = example()
+  type_into(edit state, keys)
+}
+
+test "the first screen ranks the meanings, and shows why a picture is set apart" {
+  screen = screen_after("")
+  expect screen.contains("“crane” in Marsh at dawn (Ines Duarte)")
+  expect screen.contains("1 Crane (bird) ◂ Enter  Nature › Animals › Birds")
+  expect screen.contains("! 1 picture set apart: Crane (machine)?")
+  expect screen.contains("[tower crane, building")
+}
+
+test "Enter follows the group that's selected" {
+  expect screen_after("\r").contains("3 Crane (machine) ◂ Enter")
+  expect screen_after("\r\r{left}").contains("✓ 1 picture: Crane (machine)")
+}
+
+test "the same tag is asked again in the next shoot, with its own ranking" {
+  screen = screen_after("\r\r" + right.repeat(4))
+  expect screen.contains("“crane” in Night shift") and screen.contains("1 Crane (machine) ◂ Enter")
+  expect screen.contains("? 2 pictures to decide")
+}
+
+test "a digit chooses, d discards, r reopens and u undoes" {
+  expect screen_after("{down}2").contains("✓ 1 picture: Crane (origami)")
+  expect screen_after("d").contains("✗ 3 pictures: discarded")
+  expect screen_after("dd{left}r").contains("? 3 pictures to decide")
+  expect screen_after("du").contains("Undone: “crane” is discarded on 3 pictures")
+  expect screen_after("9") == screen_after("")
+}
+
+test "the up and down keys never leave the tag" {
+  expect screen_after(right + each(up, down).repeat(20)).contains("“bank” in Marsh")
+}
+
+test "a photographer's text can't send commands to the terminal" {
+  var state = App.new(review_of("A\x1b[2J,1\x1b[2J,Mist\x1b[2J,crane\x1b[2J"))
+  expect not type_into(edit state, "").has('\x1b')
+}
