@@ -24,12 +24,20 @@ pub type App {
   pub row: Size = 0,
   pub readonly is_expanded: Bool = false,
   pub notice: Text = "",
+  // Why the latest decisions aren't on the disk.
+  pub save_failure: Text? = none,
   history: List<Done> = [],
 }
 
 pub fn App.new(take work: Review) -> App {
   var app = App { work }
   app.go_to(app.work.next_open(0) else 0)
+  lost = app.work.lost_subjects()
+  if not lost.is_empty() {
+    app.notice =
+      "Decisions about subjects that have left the vocabulary don't apply: {lost.join("; ")}"
+  }
+
   app
 }
 

@@ -1,5 +1,6 @@
 // What the editor has decided, picture by picture. Subjects are held by name, so a decision keeps
 // its meaning when the vocabulary is rearranged.
+import json { Json }
 import unicode
 import ./batch { ShootId }
 
@@ -17,6 +18,8 @@ pub type Change =
 pub data PictureId { shoot: ShootId, file: Text }
 
 pub type Decisions { pub readonly by_picture: Map<PictureId, Edits> = Map() }
+
+pub Decisions is Json { is_saved = true }
 
 // What some pictures of one shoot had before a change.
 pub type Undo { pub readonly shoot: ShootId, earlier: Map<Text, Edits> }

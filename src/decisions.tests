@@ -45,3 +45,9 @@ test "undo puts back what each picture had" (steps: List<(Bool, List<File>, Chan
     }
   }
 }
+
+test "decisions read back as they were saved" (steps: List<(ShootId, Text, Change)>) {
+  var decisions = Decisions.new()
+  for (shoot, file, change) in steps { _ = decisions.apply(shoot, [file], change) }
+  expect json.decode_saved<Decisions>(json.encode(decisions)) == decisions
+}

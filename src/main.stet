@@ -1,8 +1,9 @@
-// crane VOCABULARY PICTURES
+// crane VOCABULARY PICTURES FOLDER
 //
 // Reviews photographers' tags against an agency's vocabulary.
 import cli
 import io
+import json
 import screen_io { ScreenIo }
 import terminal
 import extra/term_ui as ui
@@ -13,19 +14,29 @@ import ./outline
 import ./review { Review }
 import ./view
 import ./vocabulary { Vocabulary }
+import ./workspace { Workspace }
 
 // Maps photographers' tags to an agency's vocabulary.
 data Options {
   vocabulary: cli.File,  // the agency's limit, subjects and synonyms
   pictures: cli.File,    // a CSV file with the columns shoot, file, caption and tags
+  folder: cli.File,      // where decisions are saved; created if it's missing
 }
 
-Options is cli.Cli { vocabulary as "VOCABULARY", pictures as "PICTURES" }
+Options is cli.Cli {
+  vocabulary as "VOCABULARY", pictures as "PICTURES", folder as "FOLDER"
+}
 
 // How long the program has to finish after a signal such as SIGTERM.
 const time_to_stop = 5s
 
+const save_delay = 200ms
+const retry_delay = 2s
+
 type Failure { message: LogLine }
+
+// `saved_revision` is the revision of the review that the folder holds.
+type State { app: App, saved_revision: Int = 0 }
 
 fn read_input(path: Path) -> Text {
   io.read_text(path) catch e { fail Failure { message: "{e}" } }
@@ -45,10 +56,50 @@ fn load_shoots(path: Path) -> List<Shoot> {
   }
 }
 
-fn run_on_screen(edit app: App) -> ui.Ending {
-  // `ui.run` would copy the whole state at every key.
+fn open_workspace(path: Path) -> Workspace {
+  Workspace.open(path) catch e {
+    match e {
+      workspace.InUse(_) => fail Failure { message: "another review is using {path.display()}" }
+      io.Error(reason) => fail Failure { message: "{reason}" }
+    }
+  }
+}
+
+fn load_decisions(folder: Workspace) -> Decisions {
+  folder.load() catch e {
+    match e {
+      json.Error(reason) => fail Failure {
+        message: "{folder.decisions_path().display()} is damaged: {reason}",
+      }
+      io.Error(reason) => fail Failure { message: "{reason}" }
+    }
+  }
+}
+
+fn State.is_saved(self) -> Bool { @saved_revision == @app.work.revision }
+
+fn State.save(edit self, folder: Workspace) {
+  if @is_saved() { return }
+  folder.save(@app.work.decided)
+  @saved_revision = @app.work.revision
+  @app.save_failure = none
+}
+
+// The review goes on after a failure, which stays on the screen until a later try succeeds.
+fn autosave(edit state: State, folder: Workspace) {
+  delay = if state.app.save_failure is none { save_delay } else { retry_delay }
+  if not state.is_saved() and ui.every("save", delay) {
+    state.save(folder) catch e { state.app.save_failure = "{e}" }
+  }
+}
+
+fn run_on_screen(edit state: State, folder: Workspace) -> ui.Ending {
+  // `ui.run` would copy the whole batch at every key.
   (ending, received) = terminal.full_screen(time_to_stop, screen => with ScreenIo = screen.io() {
-    ui.run_without_undo((edit provider) => with ui.View = edit provider { view.show(edit app) })
+    ui.run_without_undo((edit provider) => with ui.View = edit provider {
+      view.show(edit state.app)
+      autosave(edit state, folder)
+    })
   }) catch e {
     fail Failure { message: "can't use the terminal: {e}" }
   }
@@ -60,8 +111,17 @@ fn run_on_screen(edit app: App) -> ui.Ending {
 
 fn run(options: Options) -> ui.Ending {
   tree = load_vocabulary(options.vocabulary.path())
-  var app = App.new(Review.new(tree, load_shoots(options.pictures.path()), Decisions.new()))
-  run_on_screen(edit app)
+  shoots = load_shoots(options.pictures.path())
+  folder = open_workspace(options.folder.path())
+  var state = State { app: App.new(Review.new(tree, shoots, load_decisions(folder))) }
+  ending = run_on_screen(edit state, folder)
+
+  state.save(folder) catch e {
+    Console.print(json.encode(state.app.work.decided))
+    fail Failure { message: "can't save decisions.json, so its text is printed above: {e}" }
+  }
+
+  ending
 }
 
 fn main() -> u8 {

@@ -1,11 +1,13 @@
 // These tests run the real main on a simulated machine.
+import tasks
 import extra/tui
 import server/scenarios {
-  CommandResult, HostProcess, becomes_true, run_command, start_command, write_file,
+  CommandResult, HostProcess, becomes_true, main_host, read_file, run_command, start_command,
+  write_file,
 }
 import ./fixtures { pictures_text, subjects_text }
 
-const arguments = "subjects.txt pictures.csv"
+const arguments = "subjects.txt pictures.csv work"
 
 fn with_machine(scene: fn()) {
   scenarios.run(
@@ -67,5 +69,97 @@ test "it says so if there's no terminal" with scenarios {
   with_machine(() => {
     result = run_command(arguments)
     expect result.exit_code == 1 and result.stderr.contains("can't use the terminal")
+  })
+}
+
+fn quit(process: HostProcess) {
+  process.type_text("q")
+  expect process.wait_for_exit(5s) == 0
+}
+
+type Stop = quit | interrupt | terminate | hang_up | power_loss_a_moment_later
+
+test "decisions are still there, however the program was stopped" with scenarios {
+  stop = each(Stop.all)
+  with_machine(() => {
+    first = start("11 of 11 tags open")
+    press(first, "\r\r", "10 of 11 tags open")
+    match stop {
+      :quit => first.type_text("q")
+      :interrupt => first.type_text("\x03")
+      :terminate => first.signal(:term)
+      :hang_up => first.signal(:hup)
+      :power_loss_a_moment_later => {
+        _ = tasks.sleep(1s)
+        main_host().power_loss()
+      }
+    }
+
+    _ = first.wait_for_exit(10s)
+    second = start("10 of 11 tags open")
+    expect screen(second).contains("“bank” in Marsh")
+    quit(second)
+  })
+}
+
+test "a second run is kept out of the folder while the first is using it" with scenarios {
+  with_machine(() => {
+    first = start("11 of 11 tags open")
+    second = start_command(arguments, has_terminal: true)
+    second.type_text("dd")
+    press(first, "\r\r", "10 of 11 tags open")
+    expect second.wait_for_exit(5s) == 1
+    expect run_command(arguments).stderr == "crane: another review is using work\n"
+    quit(first)
+    expect read_file("work/decisions.json") is some(saved) and not saved.contains("discarded")
+  })
+}
+
+test "damaged decisions are refused, and left as they are" with scenarios {
+  with_machine(() => {
+    write_file("work/decisions.json", "\{\"by_picture\":[")
+    result = run_command(arguments)
+    expect result.exit_code == 1 and result.stderr.contains("is damaged")
+    expect read_file("work/decisions.json") == "\{\"by_picture\":["
+  })
+}
+
+test "a choice whose subject was renamed is asked again, and isn't forgotten" with scenarios {
+  with_machine(() => {
+    first = start("11 of 11 tags open")
+    press(first, "\r\r", "10 of 11 tags open")
+    quit(first)
+
+    write_file("subjects.txt", subjects_text().replace("Crane (bird)", "Crane (wader)"))
+    second = start("11 of 11 tags open")
+    expect screen(second).contains("don't apply: Crane")
+    press(second, "n\r", "10 of 11 tags open")
+    quit(second)
+
+    write_file("subjects.txt", subjects_text())
+    quit(start("9 of 11 tags open"))
+  })
+}
+
+test "a full disk is shown, and the save is tried again" with scenarios {
+  with_machine(() => {
+    first = start("11 of 11 tags open")
+    main_host().edit_disk(disk => disk.free_bytes = 0)
+    press(first, "\r\r", "Not saved")
+    main_host().edit_disk(disk => disk.free_bytes = 1 << 30)
+    expect becomes_true(5s, () => not screen(first).contains("Not saved"))
+    first.signal(:kill)
+    _ = first.wait_for_exit(5s)
+    quit(start("10 of 11 tags open"))
+  })
+}
+
+test "decisions that can't be saved are printed at the end" with scenarios {
+  with_machine(() => {
+    process = start("11 of 11 tags open")
+    main_host().edit_disk(disk => disk.free_bytes = 0)
+    process.type_text("\rq")
+    expect process.wait_for_exit(5s) == 1
+    expect process.terminal_output().contains(`"meaning":"Crane (bird)"`)
   })
 }

@@ -12,6 +12,8 @@ pub type Review {
   pub readonly entries: List<Entry>,
   // Whether each entry has a picture that's still undecided.
   pub readonly is_open: List<Bool>,
+  // Goes up with every change and every undo.
+  pub readonly revision: Int = 0,
 }
 
 // What it takes to undo a change. `shoot` is a position in the batch.
@@ -34,6 +36,22 @@ pub fn Review.ask(self, at: Size) -> Question {
 
 pub fn Review.open_count(self) -> Size { @is_open.count(is_open => is_open) }
 
+// Returns the subjects that these pictures' decisions name, but the vocabulary no longer has.
+pub fn Review.lost_subjects(self) -> List<Text> {
+  var named = Set<Text>()
+  for shoot in @shoots {
+    for picture in shoot.pictures {
+      edits = @decided.edits(shoot.id, picture.file)
+      named.extend(edits.removed)
+      for _, choice in edits.choices {
+        if choice is :meaning(name) { _ = named.add(name) }
+      }
+    }
+  }
+
+  named.keys().filter(name => @tree.find(name) is none)
+}
+
 // Returns the first open entry from `start` on, going around to the top if need be.
 pub fn Review.next_open(self, start: Size) -> Size? {
   if @is_open[start..].find(true) is some(offset) { start + offset } else { @is_open.find(true) }
@@ -43,16 +61,17 @@ pub fn Review.next_open(self, start: Size) -> Size? {
 pub fn Review.apply(edit self, shoot: Size, pictures: [Size], change: Change) -> Step {
   files = pictures.map(at => @shoots[shoot].pictures[at].file)
   undo = @decided.apply(@shoots[shoot].id, files, change)
-  @recount(shoot)
+  @note_change(shoot)
   Step { shoot, undo }
 }
 
 pub fn Review.undo(edit self, step: Step) {
   @decided.undo(step.undo)
-  @recount(step.shoot)
+  @note_change(step.shoot)
 }
 
-fn Review.recount(edit self, shoot: Size) {
+fn Review.note_change(edit self, shoot: Size) {
+  @revision += 1
   for at, entry in @entries {
     if entry.shoot == shoot {
       @is_open[at] = entry.is_open(@tree, @shoots[shoot], @decided)

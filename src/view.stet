@@ -3,7 +3,7 @@ import extra/term_ui as ui
 import extra/tui { Run }
 import ./app { App }
 import ./queue_view
-import ./styles { accent, muted, run, settled, strong }
+import ./styles { accent, muted, run, settled, strong, warning }
 
 const queue_keys = [
   [("Enter", "accept"), ("1-9", "choose"), ("d", "discard"), ("r", "reopen"), ("u", "undo")],
@@ -19,7 +19,11 @@ const queue_keys = [
 pub fn show(edit state: App) {
   title_bar(state)
   queue_view.show(edit state)
-  ui.text(if state.notice.is_empty() { " " } else { state.notice })
+  if state.save_failure is some(reason) { ui.label("Not saved: {reason}", style: warning) }
+  ui.column(
+    height: :at_most(2),
+    () => ui.text(if state.notice.is_empty() { " " } else { state.notice }),
+  )
   for keys in queue_keys { key_line(keys) }
 
   if ui.is_pressed(:char('u')) { state.undo() }

@@ -1,0 +1,28 @@
+// The folder that holds a review's saved decisions.
+import io
+import json
+import ./decisions { Decisions }
+
+pub type Workspace { folder: Path, _lock: io.Lock }
+
+pub data InUse {}
+
+// The folder stays locked, since two runs would overwrite each other's decisions.
+pub fn Workspace.open(take folder: Path) -> Workspace {
+  io.make_folders(folder)
+  lock = io.lock("{folder}/", 0s) catch io.Error { reason: :busy, .. } { fail InUse {} }
+  Workspace { folder, _lock: lock }
+}
+
+pub fn Workspace.decisions_path(self) -> Path { "{@folder}/decisions.json" }
+
+// A damaged file is a failure, since the next save would erase what's left of it.
+pub fn Workspace.load(self) -> Decisions {
+  saved = io.read(@decisions_path()) catch io.Error { reason: :missing, .. } {
+    return Decisions.new()
+  }
+
+  json.decode_saved<Decisions>(saved)
+}
+
+pub fn Workspace.save(self, decided: Decisions) { io.save(@decisions_path(), json.encode(decided)) }
