@@ -2,7 +2,7 @@
 import ./decisions { Change }
 import ./question { Group, Member, Question }
 import ./queue { Entry }
-import ./review { Review, Step }
+import ./review { Place, Review, Step }
 import ./vocabulary { SubjectId }
 
 // How many pictures of a group are listed, unless the editor asks for them all. A long group would
@@ -12,17 +12,24 @@ pub const preview_size = 3
 // A row is a group's heading, or one of its members. The keys act on all that the row stands for.
 pub data Row { group: Size, member: Size? = none }
 
-// A change that can be undone, and the entry that it was made in.
-type Done { step: Step, summary: Text, entry: Size }
+pub type Screen = queue | pictures
+
+// A change that can be undone, and where it was made.
+type Done { step: Step, summary: Text, origin: Origin }
+type Origin = entry(Size) | picture(Size)
 
 pub type App {
   pub readonly work: Review,
+  pub readonly screen: Screen = :queue,
   pub readonly entry: Size = 0,
   // The current entry's question and its rows, which are empty if the queue is.
   pub readonly asked: Question = Question { meanings: [], groups: [] },
   pub readonly rows: List<Row> = [],
   pub row: Size = 0,
   pub readonly is_expanded: Bool = false,
+  // The selection on the pictures' screen.
+  pub readonly picture: Size = 0,
+  pub keyword: Size = 0,
   pub notice: Text = "",
   // Why the latest decisions aren't on the disk.
   pub save_failure: Text? = none,
@@ -128,7 +135,7 @@ fn App.decide(edit self, members: [Member], change: Change, what: Str) {
   was_open = @work.is_open[@entry]
   step = @work.apply(shoot, members.map(member => member.picture), change)
   summary = "{what} on {members.size.with_noun("picture")} of {@work.shoots[shoot].id.title()}"
-  @history.push(Done { step, summary, entry: @entry })
+  @history.push(Done { step, summary, origin: :entry(@entry) })
 
   if @rows[@row].member is none { @row = 0 }
   if was_open and not @work.is_open[@entry] and @work.next_open(@entry) is some(next) {
@@ -140,6 +147,57 @@ fn App.decide(edit self, members: [Member], change: Change, what: Str) {
   @notice = "{summary}."
 }
 
+pub fn App.switch_screen(edit self) {
+  match @screen {
+    :queue => {
+      @screen = :pictures
+      @follow_queue()
+    }
+    :pictures => {
+      @screen = :queue
+
+      // A removed keyword is no longer a clue.
+      if not @work.entries.is_empty() { @ask_again() }
+    }
+  }
+}
+
+// Selects the picture that the queue is on. On a group's row, any picture of its shoot will do, so
+// that going back and forth doesn't lose the editor's place.
+fn App.follow_queue(edit self) {
+  shoot = (@current_entry() else return).shoot
+  if @rows[@row].member is none and @work.places[@picture].shoot == shoot { return }
+  place = Place { shoot, picture: @selected_members()[0].picture }
+  @select_picture(@work.places.find(place) else panic("every picture has a place"))
+}
+
+pub fn App.select_picture(edit self, picture: Size) {
+  if picture != @picture { (@picture, @keyword) = (picture, 0) }
+}
+
+// Removes the selected keyword from this one picture, or restores it if it was removed.
+pub fn App.remove_or_restore(edit self) {
+  before = @work.keyword_lines(@picture)
+  line = before.get(@keyword) else return
+  name = @work.tree.subjects[line.subject].name
+  is_restoring = line.status is :removed
+  place = @work.places[@picture]
+  step = @work.apply(
+    place.shoot,
+    [place.picture],
+    if is_restoring { :restore(name) } else { :remove(name) },
+  )
+
+  verb = if is_restoring { "restored to" } else { "removed from" }
+  summary = "{name} is {verb} {@work.picture(@picture).file}"
+  @history.push(Done { step, summary, origin: :picture(@picture) })
+
+  after = Set.of(@work.keyword_lines(@picture).map(other => other.subject))
+  gone = before.filter(other => other.subject != line.subject and not after.has(other.subject))
+  names = gone.map(other => @work.tree.subjects[other.subject].name).join(", ")
+  @notice = if gone.is_empty() { "{summary}." } else { "{summary}, along with {names}." }
+}
+
 // Goes back to where the change was made, so that nothing is undone out of sight.
 pub fn App.undo(edit self) {
   done = @history.pop() else {
@@ -148,6 +206,16 @@ pub fn App.undo(edit self) {
   }
 
   @work.undo(done.step)
-  @go_to(done.entry)
+  match done.origin {
+    :entry(entry) => {
+      @screen = :queue
+      @go_to(entry)
+    }
+    :picture(picture) => {
+      @screen = :pictures
+      @select_picture(picture)
+    }
+  }
+
   @notice = "Undone: {done.summary}."
 }

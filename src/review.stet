@@ -1,13 +1,19 @@
 // A batch under review: what was loaded, what has been decided, and which tags are still open.
-import ./batch { Shoot }
-import ./decisions { Change, Decisions, Undo }
+import ./batch { Picture, Shoot }
+import ./decisions { Change, Decisions, Edits, Undo }
 import ./question { Question }
 import ./queue { Entry }
+import ./sheet
 import ./vocabulary { Vocabulary }
+
+// Where a picture is: its shoot's position in the batch, and its own in that shoot.
+pub data Place { shoot: Size, picture: Size }
 
 pub type Review {
   pub readonly tree: Vocabulary,
   pub readonly shoots: List<Shoot>,
+  // Every picture, shoot by shoot.
+  pub readonly places: List<Place>,
   pub readonly decided: Decisions,
   pub readonly entries: List<Entry>,
   // Whether each entry has a picture that's still undecided.
@@ -24,14 +30,32 @@ pub fn Review.new(
   take shoots: List<Shoot>,
   take decided: Decisions,
 ) -> Review {
+  var places = List<Place>()
+  for at, shoot in shoots {
+    for picture in 0..shoot.pictures.size { places.push(Place { shoot: at, picture }) }
+  }
+
   entries = queue.build(tree, shoots, decided)
   is_open = entries.map(entry => entry.is_open(tree, shoots[entry.shoot], decided))
-  Review { tree, shoots, decided, entries, is_open }
+  Review { tree, shoots, places, decided, entries, is_open }
 }
 
 pub fn Review.ask(self, at: Size) -> Question {
   entry = @entries[at]
   question.ask(@tree, @shoots[entry.shoot], @decided, entry)
+}
+
+// This and the next two take a position in `places`.
+pub fn Review.picture(self, at: Size) -> read Picture {
+  @shoots[@places[at].shoot].pictures[@places[at].picture]
+}
+
+pub fn Review.edits(self, at: Size) -> read Edits {
+  @decided.edits(@shoots[@places[at].shoot].id, @picture(at).file)
+}
+
+pub fn Review.keyword_lines(self, at: Size) -> List<sheet.Line> {
+  sheet.lines(@tree, @picture(at), @edits(at))
 }
 
 pub fn Review.open_count(self) -> Size { @is_open.count(is_open => is_open) }

@@ -1,33 +1,31 @@
 // The frame around the screens, and the keys that work on all of them.
 import extra/term_ui as ui
 import extra/tui { Run }
-import ./app { App }
+import ./app { App, Screen }
+import ./pictures_view
 import ./queue_view
 import ./styles { accent, muted, run, settled, strong, warning }
 
-const queue_keys = [
-  [("Enter", "accept"), ("1-9", "choose"), ("d", "discard"), ("r", "reopen"), ("u", "undo")],
-  [
-    ("↑↓", "group or picture"),
-    ("←→", "tag"),
-    ("n", "next open"),
-    ("Space", "list all"),
-    ("q", "quit"),
-  ],
-]
-
 pub fn show(edit state: App) {
   title_bar(state)
-  queue_view.show(edit state)
+  match state.screen {
+    :queue => queue_view.show(edit state)
+    :pictures => pictures_view.show(edit state)
+  }
+
+  status_lines(state)
+  key_lines(state.screen)
+  if ui.is_pressed(:tab) { state.switch_screen() }
+  if ui.is_pressed(:char('u')) { state.undo() }
+  if ui.is_pressed(:char('q')) { ui.quit() }
+}
+
+fn status_lines(state: App) {
   if state.save_failure is some(reason) { ui.label("Not saved: {reason}", style: warning) }
   ui.column(
     height: :at_most(2),
     () => ui.text(if state.notice.is_empty() { " " } else { state.notice }),
   )
-  for keys in queue_keys { key_line(keys) }
-
-  if ui.is_pressed(:char('u')) { state.undo() }
-  if ui.is_pressed(:char('q')) { ui.quit() }
 }
 
 fn title_bar(state: App) {
@@ -43,8 +41,26 @@ fn title_bar(state: App) {
   })
 }
 
-fn key_line(keys: [(Str, Str)]) {
+fn key_lines(screen: Screen) {
+  match screen {
+    :queue => {
+      key_line("Enter accept, 1-9 choose, d discard, r reopen, Space list all")
+      key_line("↑↓ picture, ←→ tag, n next open, Tab keywords, u undo, q quit")
+    }
+    :pictures => {
+      key_line("x remove or restore the selected keyword")
+      key_line("↑↓ move, ←→ pictures or keywords, Tab queue, u undo, q quit")
+    }
+  }
+}
+
+// Each item of `help` is a key, and then what it does.
+fn key_line(help: Str) {
   var line = List<Run>()
-  for (key, action) in keys { line.extend([run(key, accent), run(" {action}  ", muted)]) }
+  for item in help.split(',') {
+    (key, action) = item.trim().cut(' ')
+    line.extend([run(key, accent), run(" {action else ""}  ", muted)])
+  }
+
   ui.styled_text(line, wraps: false)
 }

@@ -1,0 +1,28 @@
+// One picture's keywords as the editor sees them, with the reason for each.
+import ./batch { Picture }
+import ./decisions { Edits }
+import ./tagging
+import ./vocabulary { SubjectId, Vocabulary }
+
+pub type Status = kept | cut | removed
+
+// `narrower` is the tagged subjects below this one that support it.
+pub data Line { subject: SubjectId, status: Status, is_tagged: Bool, narrower: List<SubjectId> }
+
+// Lists the exported keywords in their order, then those over the limit, then the removed ones.
+pub fn lines(tree: Vocabulary, picture: Picture, edits: Edits) -> List<Line> {
+  removed = tagging.removed_subjects(tree, edits)
+  tagged =
+    Set.of(tagging.tagged_subjects(tree, picture, edits)).keys().filter(id => not removed.has(id))
+  selection = tagging.selection(tree, picture, edits)
+
+  var listed = selection.kept.map(id => (id, Status.kept))
+  listed += selection.cut.map(id => (id, Status.cut))
+  listed += removed.map(id => (id, Status.removed))
+  listed.map(((subject, status)) => Line {
+    subject,
+    status,
+    is_tagged: tagged.has(subject),
+    narrower: tagged.filter(id => tree.broader(id).has(subject)),
+  })
+}
