@@ -14,6 +14,8 @@ pub data Row { group: Size, member: Size? = none }
 
 pub type Screen = queue | pictures
 
+pub data Search { query: Text, found: List<SubjectId>, selected: Size = 0 }
+
 // A change that can be undone, and where it was made.
 type Done { step: Step, summary: Text, origin: Origin }
 type Origin = entry(Size) | picture(Size)
@@ -27,6 +29,7 @@ pub type App {
   pub readonly rows: List<Row> = [],
   pub row: Size = 0,
   pub readonly is_expanded: Bool = false,
+  pub search: Search? = none,
   // The selection on the pictures' screen.
   pub readonly picture: Size = 0,
   pub keyword: Size = 0,
@@ -101,7 +104,7 @@ pub fn App.accept_suggestion(edit self) {
   if @suggestion() is some(subject) {
     @choose(subject)
   } else if @current_group() is some(group) and group.standing.is_open() {
-    @notice = "There's no suggestion for this tag. Choose a subject, or discard it."
+    @notice = "There's no suggestion for this tag. Press a number, / to search, or d to discard."
   }
 }
 
@@ -116,6 +119,30 @@ pub fn App.choose(edit self, subject: SubjectId) {
   if held > 0 {
     @notice = "{held.with_noun("caption")} disagreed and stayed out. {@notice}"
   }
+}
+
+pub fn App.open_search(edit self) { @search = @new_search("") }
+
+pub fn App.search_for(edit self, query: Str) {
+  if @search is some(search) and search.query != query { @search = @new_search(query) }
+}
+
+// Until something is typed, a search lists the tag's own meanings, however many it has.
+fn App.new_search(self, query: Str) -> Search {
+  found = if query.is_blank() {
+    @asked.meanings.map(meaning => meaning.subject)
+  } else {
+    @work.tree.search(query)
+  }
+
+  Search { query, found }
+}
+
+pub fn App.choose_found(edit self) {
+  search = @search else return
+  subject = search.found.get(search.selected) else return
+  @search = none
+  @choose(subject)
 }
 
 pub fn App.discard(edit self) {

@@ -4,6 +4,7 @@ import extra/tui { Run }
 import ./app { App, Screen }
 import ./pictures_view
 import ./queue_view
+import ./search_view
 import ./styles { accent, muted, run, settled, strong, warning }
 
 pub fn show(edit state: App) {
@@ -18,6 +19,7 @@ pub fn show(edit state: App) {
   if ui.is_pressed(:tab) { state.switch_screen() }
   if ui.is_pressed(:char('u')) { state.undo() }
   if ui.is_pressed(:char('q')) { ui.quit() }
+  search_view.show(edit state)
 }
 
 fn status_lines(state: App) {
@@ -44,7 +46,7 @@ fn title_bar(state: App) {
 fn key_lines(screen: Screen) {
   match screen {
     :queue => {
-      key_line("Enter accept, 1-9 choose, d discard, r reopen, Space list all")
+      key_line("Enter accept, 1-9 choose, / search, d discard, r reopen, Space list all")
       key_line("↑↓ picture, ←→ tag, n next open, Tab keywords, u undo, q quit")
     }
     :pictures => {

@@ -2,7 +2,8 @@
 import extra/tui { Frame }
 import ./batch
 import ./decisions { Decisions }
-import ./fixtures { example_tree, keywords_of, pictures_text, review_of }
+import ./fixtures { example_tree, keywords_of, pictures_text, review_of, shoots_of }
+import ./outline
 import ./review { Review }
 
 const up = "\x1b[A"
@@ -93,4 +94,26 @@ test "a removal is taken back by x on its row, or by undo from either screen" {
 
 test "x does nothing until a keyword is selected" {
   expect screen_after("\tx") == screen_after("\t")
+}
+
+test "a search maps an unknown tag to any subject, by a word of its name or a synonym" {
+  var state = App.new(review_of("A,1,,quayside"))
+  expect type_into(edit state, "").contains("This isn't in the vocabulary.")
+  _ = type_into(edit state, each("/Harb{down}\r", "/dock\r"))
+  expect keywords_of(state.work)[0].join("; ") == "Harbor; Shipping; Industry"
+}
+
+test "letters typed in a search aren't commands, and Esc decides nothing" {
+  expect screen_after("/qud\r").contains("No subject matches.")
+  expect screen_after("/qud\r\x1b") == screen_after("")
+}
+
+test "a tenth meaning is reached by the search" {
+  subjects = List.filled_by(10, at => "Set ({at + 1})").join("\n")
+  var state = App.new(
+    Review.new(outline.parse("limit: 1\n{subjects}"), shoots_of("A,1,,set"), Decisions.new())
+  )
+  expect type_into(edit state, "").contains("and 1 more")
+  _ = type_into(edit state, "/{down.repeat(9)}\r")
+  expect keywords_of(state.work)[0] == ["Set (10)"]
 }

@@ -95,6 +95,19 @@ pub fn Vocabulary.possible_meanings(self, key: Str) -> List<SubjectId> {
   found
 }
 
+// Returns the subjects with a name or synonym in which a word starts with `query`. Exact matches
+// come first.
+pub fn Vocabulary.search(self, query: Str) -> List<SubjectId> {
+  key = phrase.key(query)
+  later_word = " {key}"
+  var found = Set.of(@possible_meanings(key))
+  for spelling, ids in @by_phrase {
+    if spelling.starts_with(key) or spelling.contains(later_word) { found.extend(ids) }
+  }
+
+  found.keys()
+}
+
 pub fn Vocabulary.name(self, id: SubjectId) -> Str { @subjects[id].name }
 
 pub fn Vocabulary.broader(self, id: SubjectId) -> [SubjectId] { @subjects[id].broader }

@@ -1,0 +1,31 @@
+// The dialog for mapping a tag to any subject of the vocabulary.
+import extra/term_ui as ui
+import ./app { App }
+import ./styles { muted, run }
+
+pub fn show(edit state: App) {
+  var query = copy (state.search else return).query
+  title = "What does “{state.work.entries[state.entry].tag.text}” mean here?"
+  ui.dialog("search", title, width: :percent(85), height: :percent(70), () => {
+    is_submitted = ui.text_input("query", edit query, placeholder: "Type a subject or a synonym")
+    state.search_for(query)
+    ui.separator()
+    result_list(edit state)
+    ui.label("↑↓ move  Enter choose  Esc cancel", style: muted)
+
+    if is_submitted { state.choose_found() }
+    if ui.is_pressed(:escape) { state.search = none }
+  })
+}
+
+fn result_list(edit state: App) {
+  edit search = state.search else return
+  if search.found.is_empty() and not search.query.is_blank() { ui.label("No subject matches.") }
+  search.selected = ui.list("found", search.found.size, search.selected, takes_focus: false, at => {
+    id = search.found[at]
+    ui.styled_text(
+      [run(state.work.tree.name(id)), run("  {state.work.tree.path(id)}", muted)],
+      wraps: false,
+    )
+  })
+}
