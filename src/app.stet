@@ -16,6 +16,9 @@ pub type Screen = queue | pictures
 
 pub data Search { query: Text, found: List<SubjectId>, selected: Size = 0 }
 
+// An export is requested here, and carried out by whoever can write files.
+pub type Export = idle | confirming | requested
+
 // A change that can be undone, and where it was made.
 type Done { step: Step, summary: Text, origin: Origin }
 type Origin = entry(Size) | picture(Size)
@@ -33,6 +36,7 @@ pub type App {
   // The selection on the pictures' screen.
   pub readonly picture: Size = 0,
   pub keyword: Size = 0,
+  pub export: Export = :idle,
   pub notice: Text = "",
   // Why the latest decisions aren't on the disk.
   pub save_failure: Text? = none,
@@ -223,6 +227,11 @@ pub fn App.remove_or_restore(edit self) {
   gone = before.filter(other => other.subject != line.subject and not after.has(other.subject))
   names = gone.map(other => @work.tree.subjects[other.subject].name).join(", ")
   @notice = if gone.is_empty() { "{summary}." } else { "{summary}, along with {names}." }
+}
+
+// Open tags are left out of an export, so the editor has to agree to that first.
+pub fn App.start_export(edit self) {
+  @export = if @work.open_count() == 0 { :requested } else { :confirming }
 }
 
 // Goes back to where the change was made, so that nothing is undone out of sight.

@@ -10,6 +10,7 @@ import extra/term_ui as ui
 import ./app { App }
 import ./batch { Shoot }
 import ./decisions { Decisions }
+import ./export
 import ./outline
 import ./review { Review }
 import ./view
@@ -20,7 +21,7 @@ import ./workspace { Workspace }
 data Options {
   vocabulary: cli.File,  // the agency's limit, subjects and synonyms
   pictures: cli.File,    // a CSV file with the columns shoot, file, caption and tags
-  folder: cli.File,      // where decisions are saved; created if it's missing
+  folder: cli.File,      // where decisions and keywords.csv are saved; created if it's missing
 }
 
 Options is cli.Cli {
@@ -65,6 +66,13 @@ fn open_workspace(path: Path) -> Workspace {
   }
 }
 
+fn protect_input(folder: Workspace, input: Path) {
+  is_at_risk = folder.would_overwrite(input) catch e { fail Failure { message: "{e}" } }
+  if is_at_risk {
+    fail Failure { message: "{input.display()} would be overwritten, so choose another folder" }
+  }
+}
+
 fn load_decisions(folder: Workspace) -> Decisions {
   folder.load() catch e {
     match e {
@@ -93,11 +101,24 @@ fn autosave(edit state: State, folder: Workspace) {
   }
 }
 
+fn export_if_requested(edit app: App, folder: Workspace) {
+  if app.export is not :requested { return }
+  app.export = :idle
+  folder.export(export.to_csv(app.work.tree, app.work.shoots, app.work.decided)) catch e {
+    app.notice = "Not exported: {e}"
+    return
+  }
+
+  app.notice =
+    "Exported {app.work.places.size.with_noun("picture")} to {folder.export_path().display()}."
+}
+
 fn run_on_screen(edit state: State, folder: Workspace) -> ui.Ending {
   // `ui.run` would copy the whole batch at every key.
   (ending, received) = terminal.full_screen(time_to_stop, screen => with ScreenIo = screen.io() {
     ui.run_without_undo((edit provider) => with ui.View = edit provider {
       view.show(edit state.app)
+      export_if_requested(edit state.app, folder)
       autosave(edit state, folder)
     })
   }) catch e {
@@ -113,6 +134,9 @@ fn run(options: Options) -> ui.Ending {
   tree = load_vocabulary(options.vocabulary.path())
   shoots = load_shoots(options.pictures.path())
   folder = open_workspace(options.folder.path())
+  protect_input(folder, options.vocabulary.path())
+  protect_input(folder, options.pictures.path())
+
   var state = State { app: App.new(Review.new(tree, shoots, load_decisions(folder))) }
   ending = run_on_screen(edit state, folder)
 

@@ -163,3 +163,49 @@ test "decisions that can't be saved are printed at the end" with scenarios {
     expect process.terminal_output().contains(`"meaning":"Crane (bird)"`)
   })
 }
+
+test "a finished review is exported" with scenarios {
+  with_machine(() => {
+    write_file("pictures.csv", "shoot,file,caption,tags\nA,1,,crane; heron\nA,2,Tower crane,crane")
+    process = start("1 of 1 tag open")
+    press(process, "\r\re", "Exported 2 pictures to work/keywords.csv.")
+    rows = [
+      "photographer,shoot,file,caption,keywords",
+      `"","A","1","","Crane (bird); Heron; Birds; Animals; Nature"`,
+      `"","A","2","Tower crane","Crane (machine); Machinery; Construction; Industry"`,
+    ]
+    expect read_file("work/keywords.csv") == rows.join("\r\n") + "\r\n"
+    quit(process)
+  })
+}
+
+test "open tags are left out of an export only after y" with scenarios {
+  with_machine(() => {
+    process = start("11 of 11 tags open")
+    press(process, "e", "11 open tags will be left out")
+    press(process, "\rnu", "nothing to undo")
+    expect read_file("work/keywords.csv") is none
+    process.type_text("eyq")
+    expect process.wait_for_exit(5s) == 0
+    expect read_file("work/keywords.csv") is some(text) and not text.contains("Crane (")
+  })
+}
+
+test "an export that fails says so, and leaves the last one" with scenarios {
+  with_machine(() => {
+    write_file("work/keywords.csv", "the last export")
+    process = start("11 of 11 tags open")
+    main_host().edit_disk(disk => disk.free_bytes = 0)
+    press(process, "ey", "Not exported")
+    expect read_file("work/keywords.csv") == "the last export"
+    quit(process)
+  })
+}
+
+test "an input is never overwritten" with scenarios {
+  with_machine(() => {
+    write_file("keywords.csv", pictures_text())
+    result = run_command("subjects.txt keywords.csv .")
+    expect result.exit_code == 1 and result.stderr.contains("would be overwritten")
+  })
+}

@@ -18,8 +18,19 @@ pub fn show(edit state: App) {
   key_lines(state.screen)
   if ui.is_pressed(:tab) { state.switch_screen() }
   if ui.is_pressed(:char('u')) { state.undo() }
+  if ui.is_pressed(:char('e')) { state.start_export() }
   if ui.is_pressed(:char('q')) { ui.quit() }
   search_view.show(edit state)
+  if state.export is :confirming { export_dialog(edit state) }
+}
+
+fn export_dialog(edit state: App) {
+  ui.dialog("export", "Export now?", gap: 1, () => {
+    ui.text("{state.work.open_count().with_noun("open tag")} will be left out of the keywords.")
+    key_line("y export anyway, n keep reviewing")
+    if ui.is_pressed(:char('y')) { state.export = :requested }
+    if ui.is_pressed(:char('n')) or ui.is_pressed(:escape) { state.export = :idle }
+  })
 }
 
 fn status_lines(state: App) {
@@ -36,7 +47,7 @@ fn title_bar(state: App) {
     ui.label("Which Kind of Crane", style: strong)
     ui.spacer()
     if open == 0 {
-      ui.label("All tags are settled", style: settled)
+      ui.label("All tags are settled. Press e to export.", style: settled)
     } else {
       ui.label("{open.with_commas()} of {state.work.entries.size.with_noun("tag")} open")
     }
@@ -47,11 +58,11 @@ fn key_lines(screen: Screen) {
   match screen {
     :queue => {
       key_line("Enter accept, 1-9 choose, / search, d discard, r reopen, Space list all")
-      key_line("↑↓ picture, ←→ tag, n next open, Tab keywords, u undo, q quit")
+      key_line("↑↓ picture, ←→ tag, n next open, Tab keywords, u undo, e export, q quit")
     }
     :pictures => {
       key_line("x remove or restore the selected keyword")
-      key_line("↑↓ move, ←→ pictures or keywords, Tab queue, u undo, q quit")
+      key_line("↑↓ move, ←→ pictures or keywords, Tab queue, u undo, e export, q quit")
     }
   }
 }

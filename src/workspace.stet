@@ -1,4 +1,4 @@
-// The folder that holds a review's saved decisions.
+// The folder that holds a review's saved decisions and its export.
 import io
 import json
 import ./decisions { Decisions }
@@ -16,6 +16,12 @@ pub fn Workspace.open(take folder: Path) -> Workspace {
 
 pub fn Workspace.decisions_path(self) -> Path { "{@folder}/decisions.json" }
 
+pub fn Workspace.export_path(self) -> Path { "{@folder}/keywords.csv" }
+
+pub fn Workspace.would_overwrite(self, input: Path) -> Bool {
+  io.is_same_file(input, @export_path()) or io.is_same_file(input, @decisions_path())
+}
+
 // A damaged file is a failure, since the next save would erase what's left of it.
 pub fn Workspace.load(self) -> Decisions {
   saved = io.read(@decisions_path()) catch io.Error { reason: :missing, .. } {
@@ -26,3 +32,5 @@ pub fn Workspace.load(self) -> Decisions {
 }
 
 pub fn Workspace.save(self, decided: Decisions) { io.save(@decisions_path(), json.encode(decided)) }
+
+pub fn Workspace.export(self, text: Str) { io.save(@export_path(), text) }
