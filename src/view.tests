@@ -117,3 +117,43 @@ test "a tenth meaning is reached by the search" {
   _ = type_into(edit state, "/{down.repeat(9)}\r")
   expect keywords_of(state.work)[0] == ["Set (10)"]
 }
+
+// A key on the pictures' screen acts on the selected picture's shoot, and elsewhere on the tag's.
+fn shoot_on_screen(state: App) -> Size {
+  match state.screen {
+    :queue => state.work.entries[state.entry].shoot
+    :pictures => state.work.places[state.picture].shoot
+  }
+}
+
+test "whatever is pressed, only the shoot on the screen changes, and undo takes it all back" (
+  choices: List<u8>,
+  columns: u8,
+  rows: u8,
+) {
+  var state = example(), session = ui.Session.new((1 + Int(columns) % 120, 1 + Int(rows) % 40))
+  at_start = keywords_of(state.work)
+  _ = render(edit session, edit state)
+
+  for choice in choices.first_items(40) {
+    (before, shoot_before) = (keywords_of(state.work), shoot_on_screen(state))
+    events = session.active_events()
+    event = events[choice % events.size]
+    session.send_event(event)
+    _ = render(edit session, edit state)
+
+    // Undo moves to the change that it takes back.
+    shoot = if event is :key(:char('u'), _) { shoot_on_screen(state) } else { shoot_before }
+    for at, after in keywords_of(state.work) {
+      expect after == before[at] or state.work.places[at].shoot == shoot
+    }
+
+    for at in 0..state.work.entries.size {
+      expect state.work.is_open[at]
+        == state.work.ask(at).groups.any(group => group.standing.is_open())
+    }
+  }
+
+  for _ in 0..40 { state.undo() }
+  expect keywords_of(state.work) == at_start
+}
