@@ -78,7 +78,7 @@ fn question_panel(edit state: App) {
 fn meaning_list(state: App) {
   meanings = state.asked.meanings
   if state.work.tree.meanings(state.work.entries[state.entry].tag.key).is_empty() {
-    guess = if meanings.is_empty() { "." } else { ", but its singular or plural is:" }
+    guess = if meanings.is_empty() { "." } else { ". Did they mean:" }
     ui.label("This isn't in the vocabulary{guess}", style: warning)
   }
 
@@ -100,7 +100,7 @@ fn meaning_row(state: App, at: Size, meaning: Meaning) {
   filled = if best == 0 { 0 } else { (meaning.tags.score * bar_width).ceil_div(best) }
   bar = "■".repeat(filled) + "·".repeat(bar_width - filled)
   words = if filled == 0 {
-    run("no tag is close", muted)
+    run("no tag points here", muted)
   } else {
     run(meaning.tags.words.first_items(12).join(", "))
   }

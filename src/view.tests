@@ -103,6 +103,13 @@ test "a search maps an unknown tag to any subject, by a word of its name or a sy
   expect keywords_of(state.work)[0].join("; ") == "Harbor; Shipping; Industry"
 }
 
+test "a plural is offered, but is left for the editor to accept" {
+  var state = App.new(review_of("A,1,,herons"))
+  screen = type_into(edit state, "")
+  expect screen.contains("Did they mean:") and screen.contains("1 Heron ◂ Enter")
+  expect keywords_of(state.work)[0].is_empty()
+}
+
 test "letters typed in a search aren't commands, and Esc decides nothing" {
   expect screen_after("/qud\r").contains("No subject matches.")
   expect screen_after("/qud\r\x1b") == screen_after("")
