@@ -7,7 +7,12 @@ pub data Selection { kept: List<SubjectId>, cut: List<SubjectId> }
 
 // A picture should have a subject if that hasn't been removed, and a tagged subject that hasn't
 // been removed either is that one or is below it.
-spec fn is_due(tree: Vocabulary, tagged: [SubjectId], removed: [SubjectId], id: SubjectId) -> Bool {
+pub spec fn is_due(
+  tree: Vocabulary,
+  tagged: [SubjectId],
+  removed: [SubjectId],
+  id: SubjectId,
+) -> Bool {
   not removed.has(id) and any tag in tagged {
     not removed.has(tag) and (tag == id or is_above(tree, id, tag))
   }

@@ -59,6 +59,10 @@ pub fn ask(tree: Vocabulary, shoot: Shoot, decided: Decisions, entry: Entry) -> 
 fn Meaning.rank(self) -> (Int, Int) { (-@tags.score, -@captions) }
 
 fn open_standing(member: Member, meanings: [Meaning]) -> Standing {
+  claim if meanings.first() is some(first) {
+    (result is :apart(_)) == member.disagrees(first.subject)
+  }
+
   favorite = meanings.min_by(meaning => -member.support(meaning.subject)) else return :together
   if member.disagrees(meanings[0].subject) { :apart(favorite.subject) } else { :together }
 }
@@ -77,6 +81,10 @@ fn Member.support(self, subject: SubjectId) -> Int { @caption.get(subject)?.scor
 
 // A caption disagrees with a subject if it points more strongly to another meaning.
 fn Member.disagrees(self, subject: SubjectId) -> Bool {
+  claim result == any other, evidence in @caption {
+    other != subject and evidence.score > (@caption.get(subject)?.score else 0)
+  }
+
   @caption.any((_, evidence) => evidence.score > @support(subject))
 }
 

@@ -1,6 +1,6 @@
 // A batch under review: what was loaded, what has been decided, and which tags are still open.
 import ./batch { Picture, Shoot }
-import ./decisions { Change, Decisions, Edits, Undo }
+import ./decisions { Change, Decisions, Edits, PictureId, Undo }
 import ./question { Question }
 import ./queue { Entry }
 import ./sheet
@@ -83,6 +83,11 @@ pub fn Review.next_open(self, start: Size) -> Size? {
 
 // Changes the pictures at these positions in one shoot.
 pub fn Review.apply(edit self, shoot: Size, pictures: [Size], change: Change) -> Step {
+  claim every id: PictureId {
+    id.shoot == @shoots[shoot].id
+      or identical(@decided.by_picture.get(id), (old @decided).by_picture.get(id))
+  }
+
   files = pictures.map(at => @shoots[shoot].pictures[at].file)
   undo = @decided.apply(@shoots[shoot].id, files, change)
   @note_change(shoot)

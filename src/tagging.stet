@@ -12,9 +12,10 @@ pub type Reading = open | discarded | subject(SubjectId)
 pub fn reading(tree: Vocabulary, edits: Edits, key: Str) -> Reading {
   // A tag that the editor hasn't decided is settled just if it has exactly one meaning.
   claim if not edits.choices.has(key) { (result is :open) == (tree.meanings(key).size != 1) }
-  claim if edits.choices.get(key) is some(:discarded) { result is :discarded }
-  claim if edits.choices.get(key) is some(:meaning(name)) and result is :subject(id) {
-    tree.find(name) == id
+  claim if not edits.choices.has(key) and result is :subject(id) { tree.meanings(key) == [id] }
+  claim (result is :discarded) == (edits.choices.get(key) is some(:discarded))
+  claim if edits.choices.get(key) is some(:meaning(name)) {
+    if tree.find(name) is some(id) { result == :subject(id) } else { result is :open }
   }
 
   match edits.choices.get(key) {
@@ -54,6 +55,18 @@ pub fn selection(tree: Vocabulary, picture: Picture, edits: Edits) -> Selection 
 pub fn keyword_names(tree: Vocabulary, picture: Picture, edits: Edits) -> List<Text> {
   claim result.size <= tree.limit
   claim result.all_distinct(name => unicode.name_key(name))
+
+  // A keyword that's due is missing only if the picture is full.
+  claim result.size == tree.limit or every id: SubjectId {
+    if keywords.is_due(
+      tree,
+      tagged_subjects(tree, picture, edits),
+      removed_subjects(tree, edits),
+      id,
+    ) {
+      Int(id) < tree.subjects.size and result.has(tree.subjects[id].name)
+    }
+  }
 
   selection(tree, picture, edits).kept.map(id => tree.subjects[id].name)
 }
