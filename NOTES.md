@@ -18,3 +18,31 @@
 5. No picture gets a duplicate keyword, or more than the agency's limit.
 6. Specific terms come ahead of general ones, and are the last to be cut.
 7. My decisions are still there when I come back, and my input files are never changed.
+
+## Other rules
+- Tags match whatever their case and punctuation. A tag with exactly one meaning is taken without
+  asking. One with none joins the queue, after its shoot's ambiguous tags.
+- A word that the vocabulary lacks is tried in its regular English singular and plural. That's a
+  clue or an offer, and never settles a tag.
+- A shoot is its exact name and its photographer. A file name may appear once in a shoot.
+- Two subjects are as close as the number of levels that they share from the top of the tree. Each
+  tag of the shoot counts once for each picture that has it, and for half while it's ambiguous.
+  Discarded tags and removed keywords don't count.
+- Captions rank the meanings only when the tags tie. If they tie too, Enter chooses nothing.
+- A caption disagrees with a meaning if its words are closer to another. The longest phrase is read,
+  and "not" isn't understood. A caption never adds a keyword.
+- A choice leaves out the selected pictures whose captions disagree with it. To overrule those,
+  select only them and choose again. Discarding leaves none of the selected pictures out.
+- Decisions belong to pictures, so one that's added to a shoot later is asked about. Decisions about
+  pictures that aren't in the file are kept.
+- A decision about a subject that has left the vocabulary doesn't apply, and its tag is open again.
+  The first screen names such subjects.
+- A removed keyword stays off its picture until it's restored, even if a later choice would add it.
+- Keywords that are equally specific keep the photographer's order. A removal makes room for one that
+  was over the limit.
+- Decisions are saved about 200 ms after they're made, and on leaving. If the last save fails, the
+  text of decisions.json is printed, and the exit code is 1. Undo reaches back only to this run's start.
+- One run uses a folder at a time. A damaged decisions.json is refused, and isn't replaced.
+- The export lists the pictures shoot by shoot, and replaces the last one. A cell that a spreadsheet
+  would run as a formula gets a ' in front.
+- A subject's name can't have a comma or a semicolon.
