@@ -46,10 +46,13 @@ fn pick(tree: Vocabulary, numbers: [u8]) -> List<SubjectId> {
   numbers.map(number => SubjectId.at(tree.subjects, Int(number) % tree.subjects.size))
 }
 
+// A random tree has at most 16 subjects, so a longer list would only repeat them.
+type Picks = List<u8> where it.size <= 40
+
 test "a removal never pushes another keyword over the limit" (
   parents: List<u8>,
-  tags: List<u8>,
-  removals: List<u8>,
+  tags: Picks,
+  removals: Picks,
   limit: u8,
 ) {
   tree = random_tree(parents, 1 + Int(limit) % 8)
