@@ -27,6 +27,11 @@ pub fn names(tree: Vocabulary, ids: [SubjectId]) -> Text { ids.map(id => tree.na
 // Each row has a shoot, a file, a caption and tags.
 pub fn shoots_of(rows: Str) -> List<Shoot> { batch.parse("shoot,file,caption,tags\n{rows}") }
 
+// One shoot, with a picture for each caption, all tagged alike. Their files are 1, 2 and so on.
+pub fn rows_with(tags: Str, captions: [Text]) -> Text {
+  List.filled_by(captions.size, at => "A,{at + 1},\"{captions[at]}\",\"{tags}\"").join("\n")
+}
+
 pub fn review_of(rows: Str) -> Review {
   Review.new(example_tree(), shoots_of(rows), Decisions.new())
 }

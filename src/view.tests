@@ -1,8 +1,10 @@
 // A Session runs the view with no terminal, on the example's files.
+import csv
 import extra/tui { Frame }
 import ./batch
 import ./decisions { Decisions }
-import ./fixtures { example_tree, keywords_of, pictures_text, review_of, shoots_of }
+import ./export
+import ./fixtures { example_tree, keywords_of, pictures_text, review_of, rows_with, shoots_of }
 import ./outline
 import ./review { Review }
 
@@ -36,6 +38,77 @@ test "the first screen ranks the meanings, and shows why a picture is set apart"
   expect screen.contains("1 Crane (bird) ◂ Enter  Nature › Animals › Birds")
   expect screen.contains("! 1 picture set apart: Crane (machine)?")
   expect screen.contains("[tower crane, building")
+}
+
+const tower_crane_in_marsh = "A tower crane rises behind the marsh, with herons in the reeds"
+const bird_and_heron = "Crane (bird); Heron; Birds; Animals; Nature"
+
+fn shoot_with(tags: Str, captions: List<Text>) -> App {
+  App.new(review_of(rows_with(tags, captions)))
+}
+
+// Returns each picture's keywords, as the export has them.
+fn exported(state: App) -> List<Text> {
+  text = export.to_csv(state.work.tree, state.work.shoots, state.work.decided)
+  csv.rows(text, ',')[1..].map(row => row[4])
+}
+
+test "a caption that names the machine is set apart, though its other words are about birds" {
+  var state = shoot_with("crane, heron", ["A crane wades", "Early mist", tower_crane_in_marsh])
+  screen = type_into(edit state, "")
+  expect screen.contains("1 Crane (bird) ◂ Enter") and screen.contains("? 2 pictures to decide")
+  expect screen.contains("! 1 picture set apart: Crane (machine)?")
+  expect screen.contains("[tower crane]")
+
+  _ = type_into(edit state, "\r\r")
+  machine = "Crane (machine); Heron; Machinery; Birds; Construction; Animals; Industry; Nature"
+  expect exported(state) == [bird_and_heron, bird_and_heron, machine]
+}
+
+test "a caption that names a meaning can be overruled" {
+  var state = shoot_with("crane, heron", ["A crane wades", "Early mist", tower_crane_in_marsh])
+  expect type_into(edit state, "\r").contains("! 1 picture set apart: Crane (machine)?")
+  _ = type_into(edit state, "1")
+  expect exported(state) == [bird_and_heron, bird_and_heron, bird_and_heron]
+}
+
+test "a caption that names the bird stays open when its shoot becomes the machine" {
+  caption = "A sandhill crane flies over a digger on the building site"
+  var state = shoot_with("crane, excavator", ["A crane", caption])
+  screen = type_into(edit state, "")
+  expect screen.contains("1 Crane (machine) ◂ Enter")
+  expect screen.contains("! 1 picture set apart: Crane (bird)?")
+
+  expect type_into(edit state, "\r").contains("1 of 1 tag open")
+  expect exported(state)[1] == "Excavator; Machinery; Construction; Industry"
+}
+
+test "a caption that names the first meaning stays with its shoot, whatever else it says" {
+  var state = shoot_with("crane, excavator", ["A crane", tower_crane_in_marsh])
+  expect not type_into(edit state, "").contains("set apart")
+  _ = type_into(edit state, "\r")
+  machine = "Crane (machine); Excavator; Machinery; Construction; Industry"
+  expect exported(state) == [machine, machine]
+}
+
+test "a caption that names two meanings agrees with the weaker one too" {
+  caption = "A sandhill crane flies past a tower crane and a digger"
+  var state = shoot_with("crane, heron", ["Early mist", caption])
+  expect not type_into(edit state, "").contains("set apart")
+  _ = type_into(edit state, "\r")
+  expect exported(state) == [bird_and_heron, bird_and_heron]
+}
+
+test "a caption is set apart under the closest meaning that it names, or of all if it names none" {
+  caption = each(
+    "Paper cranes hang from a gantry on the building site, among herons, nests and feathers",
+    "Diggers on the building site",
+  )
+
+  var state = shoot_with("crane, heron", ["Early mist", caption])
+  screen = type_into(edit state, "")
+  expect screen.contains("1 Crane (bird) ◂ Enter")
+  expect screen.contains("! 1 picture set apart: Crane (machine)?")
 }
 
 test "Enter follows the group that's selected" {
