@@ -62,6 +62,11 @@ fn longest_match(tree: Vocabulary, words: [Text]) -> (Clue, Size)? {
   none
 }
 
+// A caption names a subject if one of its phrases stands for that subject and for no other.
+pub spec fn names(tree: Vocabulary, caption: Str, subject: SubjectId) -> Bool {
+  any clue, _ in from_caption(tree, caption) { clue.subjects == [subject] }
+}
+
 pub fn weigh(tree: Vocabulary, clues: Clues, meaning: SubjectId, rivals: [SubjectId]) -> Evidence {
   var pulls = Map<Text, Int>()
   for clue, count in clues {

@@ -25,6 +25,13 @@ pub data Group { standing: Standing, members: List<Member> }
 pub data Question { meanings: List<Meaning>, groups: List<Group> }
 
 pub fn ask(tree: Vocabulary, shoot: Shoot, decided: Decisions, entry: Entry) -> Question {
+  // A caption that names any of an ambiguous tag's meanings agrees with just those that it names.
+  claim every group in result.groups {
+    every member in group.members {
+      follows_names(tree, shoot, tree.possible_meanings(entry.tag.key), member)
+    }
+  }
+
   rivals = tree.possible_meanings(entry.tag.key)
   members = entry.pictures.map(picture => {
     found = clues.from_caption(tree, shoot.pictures[picture].caption)
@@ -53,6 +60,18 @@ pub fn ask(tree: Vocabulary, shoot: Shoot, decided: Decisions, entry: Entry) -> 
   }
 
   Question { meanings, groups: by_standing.values().sorted_by(group => place(group.standing)) }
+}
+
+spec fn follows_names(tree: Vocabulary, shoot: Shoot, rivals: [SubjectId], member: Member) -> Bool {
+  picture = shoot.pictures.get(member.picture) else return false
+  caption = picture.caption
+  if rivals.size >= 2 and any rival in rivals { clues.names(tree, caption, rival) } {
+    every subject: SubjectId {
+      member.disagrees(subject) != (rivals.has(subject) and clues.names(tree, caption, subject))
+    }
+  } else {
+    true
+  }
 }
 
 // The other tags decide, and the captions only break a tie.
