@@ -1,6 +1,9 @@
 # Notes
 
 ## Open questions about the spec
+- **Which named meaning is "listed first"?** When a caption that's set apart names two meanings, and
+  its words are equally close to both, we take the one that's higher on the screen. So the shoot's
+  ranking decides, and the vocabulary's order only if that ties too.
 - **What is "specific"?** Depth alone would let an added "Birds" push out a photographer's own
   "Sunrise". So a keyword counts as general if the picture has a narrower one, and as specific if it
   doesn't, however shallow it is. Within each kind, deeper subjects come first.
@@ -18,6 +21,9 @@
 5. No picture gets a duplicate keyword, or more than the agency's limit.
 6. Specific terms come ahead of general ones, and are the last to be cut.
 7. My decisions are still there when I come back, and my input files are never changed.
+8. A picture whose caption names other meanings, and not the one I choose, gets my choice only when I
+   overrule it.
+9. A picture whose caption names the meaning I choose is never held back from that choice.
 
 ## Other rules
 - Tags match whatever their case and punctuation. A tag with exactly one meaning is taken without
@@ -29,8 +35,15 @@
   tag of the shoot counts once for each picture that has it, and for half while it's ambiguous.
   Discarded tags and removed keywords don't count.
 - Captions rank the meanings only when the tags tie. If they tie too, Enter chooses nothing.
-- A caption disagrees with a meaning if its words are closer to another. The longest phrase is read,
-  and "not" isn't understood. A caption never adds a keyword.
+- A caption is read by its longest phrases, and "not" isn't understood. It never settles a tag or
+  adds a keyword.
+- For a tag with two or more meanings, a caption *names* one if it has a phrase that stands for that
+  subject and for no other in the vocabulary, such as "tower crane". It then agrees with every meaning
+  that it names, and disagrees with every other subject, whatever else it says.
+- A caption that names none disagrees with a subject if its words are closer to another meaning.
+- A caption that disagrees with the first meaning is set apart. It goes under the meaning that its
+  words are closest to, among those that it names if there are any, and then the one listed first.
+  The words shown beside it include the phrase that names that meaning.
 - A choice leaves out the selected pictures whose captions disagree with it. To overrule those,
   select only them and choose again. Discarding leaves none of the selected pictures out.
 - Decisions belong to pictures, so one that's added to a shoot later is asked about. Decisions about

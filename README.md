@@ -2,7 +2,8 @@
 
 A keyword review queue for the terminal. It maps photographers' loose tags to an agency's
 vocabulary, and asks about each ambiguous tag once for a whole shoot. The meanings are ranked by the
-shoot's other tags, and pictures whose captions disagree are set apart.
+shoot's other tags, and pictures whose captions disagree are set apart. A caption that names a
+meaning, as "tower crane" does, is taken at its word, whatever else it describes.
 
     ╭ “crane” in Marsh at dawn (Ines Duarte) ────────────────╮
     │1 Crane (bird) ◂ Enter  Nature › Animals › Birds        │
@@ -71,11 +72,13 @@ look like `Crane (bird); Birds; Animals`.
 - A picture's keywords have no name twice, and never exceed the limit.
 - No keyword comes ahead of a narrower one, or is kept while a narrower one is cut. Those with nothing
   narrower on the picture come before all the rest.
-- Given the captions' scores, a choice holds back the pictures whose captions disagree with it,
-  unless all of the selected ones do.
+- Given the phrases found in a caption, one that names any of an ambiguous tag's meanings agrees with
+  those, and disagrees with every other subject. Any other caption goes by its scores.
+- A choice holds back just the selected pictures whose captions disagree with it, unless all of them
+  do. Finding a caption's phrases and scoring them are only tested.
 
 ## What's only tested
-Reading the files, matching words to subjects, scoring and ranking, which pictures a key acts on,
-looking up a picture's decisions, what undo restores, the screens, saving and writing the CSV. The
-tests cover signals, a power loss, a full disk, two runs at once and random keys. One runs the built
-program on 50,000 pictures and 20,000 subjects.
+Reading the files, matching words to subjects, scoring and ranking, which group a picture is listed
+in, which pictures a key acts on, looking up a picture's decisions, what undo restores, the screens,
+saving and writing the CSV. The tests cover signals, a power loss, a full disk, two runs at once,
+random captions and random keys. One runs the built program on 50,000 pictures and 20,000 subjects.

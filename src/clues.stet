@@ -67,6 +67,12 @@ pub spec fn names(tree: Vocabulary, caption: Str, subject: SubjectId) -> Bool {
   any clue, _ in from_caption(tree, caption) { clue.subjects == [subject] }
 }
 
+// Returns the clues that name one of the rivals. A lone meaning has no other to be told from.
+pub fn naming(clues: Clues, rivals: [SubjectId]) -> List<Clue> {
+  if rivals.size < 2 { return [] }
+  clues.keys().filter(clue => clue.subjects is [only] and rivals.has(only))
+}
+
 pub fn weigh(tree: Vocabulary, clues: Clues, meaning: SubjectId, rivals: [SubjectId]) -> Evidence {
   var pulls = Map<Text, Int>()
   for clue, count in clues {

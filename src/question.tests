@@ -56,6 +56,25 @@ test "captions break a tie, and nothing is suggested if the tie remains" {
   expect first_question("A,0,Mist,moody").suggestion(:together) is none
 }
 
+test "of named meanings that are equally close, a caption goes under the one that's ranked first" {
+  (tag, meaning) = each(("digger", "Crane (machine)"), ("toys", "Crane (origami)"))
+  rows = "A,0,A gantry and a paper crane,crane; heron; nest; {tag}"
+  expect groups(first_question(rows)) == [(:apart(id(meaning)), [0])]
+}
+
+test "a phrase that names some other subject isn't a name for the tag" {
+  question = first_question("A,0,A heron,crane; heron\nA,1,A heron and a gantry,crane")
+  expect groups(question) == [(:together, [0]), (:apart(id("Crane (machine)")), [1])]
+}
+
+test "a caption names a meaning of a plural tag, unless that tag has only one" {
+  expect groups(first_question("A,0,A gantry among herons and nests,cranes; heron"))
+    == [(:apart(id("Crane (machine)")), [0])]
+
+  members = first_question("A,0,A grey heron,herons\nA,1,Mist,herons").groups[0].members
+  expect reach(members, id("Birds")) == members
+}
+
 test "settled pictures are grouped by their choice, after the open ones" {
   var decided = Decisions.new()
   _ = decided.apply(batch.ShootId { name: "A" }, ["0"], :choose("crane", :discarded))

@@ -111,6 +111,13 @@ test "a caption is set apart under the closest meaning that it names, or of all 
   expect screen.contains("! 1 picture set apart: Crane (machine)?")
 }
 
+test "the phrase that names a meaning is shown, even if it's as close to the others" {
+  tree = outline.parse("limit: 9\nCrane = hoist\n Crane (tall)\n  Jib")
+  var state = App.new(Review.new(tree, shoots_of("A,1,A hoist,crane; jib"), Decisions.new()))
+  screen = type_into(edit state, "")
+  expect screen.contains("set apart: Crane?") and screen.contains("A hoist [hoist]")
+}
+
 test "Enter follows the group that's selected" {
   expect screen_after("\r").contains("3 Crane (machine) ◂ Enter")
   expect screen_after("\r\r{left}").contains("✓ 1 picture: Crane (machine)")
