@@ -4,14 +4,6 @@
 - **Which named meaning is "listed first"?** When a caption that's set apart names two meanings, and
   its words are equally close to both, we take the one that's higher on the screen. So the shoot's
   ranking decides, and the vocabulary's order only if that ties too.
-- **What is "specific"?** Depth alone would let an added "Birds" push out a photographer's own
-  "Sunrise". So a keyword counts as general if the picture has a narrower one, and as specific if it
-  doesn't, however shallow it is. Within each kind, deeper subjects come first.
-- **May a broader subject be removed while a narrower one supports it?** We say yes. Only that
-  keyword goes, and the subjects above it stay.
-- **May she export before the queue is finished?** We say yes, after a warning. Open tags are left
-  out, and never guessed.
-- **Which file formats does the agency use?** The spec names none, so README.md defines them.
 
 ## Rules that must always hold
 1. A choice for one shoot never settles another.
@@ -51,11 +43,18 @@
 - A decision about a subject that has left the vocabulary doesn't apply, and its tag is open again.
   The first screen names such subjects.
 - A removed keyword stays off its picture until it's restored, even if a later choice would add it.
+- A broader subject may be removed while a narrower one supports it. Only that keyword goes, and the
+  subjects above it stay.
+- A keyword counts as general if the picture has a narrower one, and as specific if it doesn't,
+  however shallow it is. Within each kind, deeper subjects come first.
 - Keywords that are equally specific keep the photographer's order. A removal makes room for one that
   was over the limit.
 - Decisions are saved about 200 ms after they're made, and on leaving. If the last save fails, the
   text of decisions.json is printed, and the exit code is 1. Undo reaches back only to this run's start.
 - One run uses a folder at a time. A damaged decisions.json is refused, and isn't replaced.
+- I may export before the queue is finished, after a warning. Open tags are left out, and never
+  guessed.
 - The export lists the pictures shoot by shoot, and replaces the last one. A cell that a spreadsheet
   would run as a formula gets a ' in front.
+- The file formats are the ones that README.md defines.
 - A subject's name can't have a comma or a semicolon.
