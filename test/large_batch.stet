@@ -27,12 +27,18 @@ fn subjects() -> Text {
   text
 }
 
-// The tags lean toward the bird. The caption of each shoot's last picture says otherwise.
+// The tags lean toward the bird. The caption of each shoot's last picture names the machine, though
+// its other words lean toward the bird too.
 fn pictures() -> Text {
   var text = "shoot,file,caption,tags\n"
   for shoot in 0..shoots {
     for at in 0..shoot_size {
-      opening = if at == shoot_size - 1 { "A tower crane" } else { "A crane" }
+      opening = if at == shoot_size - 1 {
+        "A tower crane by word0x1 and word0x2 and word0x3"
+      } else {
+        "A crane"
+      }
+
       caption = "{opening} stands very still in the cold light of an early morning in March"
       tags = List.filled_by(30, tag => "word{2 + (at + tag) % (branches - 2)}x{at % leaves}")
       text.add("Shoot {shoot},{at}.jpg,{caption},crane; word0x{at % leaves}; {tags.join("; ")}\n")
