@@ -26,9 +26,56 @@ pub type Undo { pub readonly shoot: ShootId, earlier: Map<Text, Edits> }
 
 const no_edits = Edits {}
 
-pub fn Decisions.new() -> Decisions { Decisions {} }
+// What has been decided about one picture. One that has no record has had nothing decided.
+pub spec fn Decisions.about(self, id: PictureId) -> Edits { @by_picture.get(id) else Edits {} }
+
+pub spec fn Decisions.is_same_as(self, other: Decisions) -> Bool {
+  every id: PictureId { identical(@about(id), other.about(id)) }
+}
+
+// A change settles or reopens its one tag, or removes or restores its one keyword, and that's all.
+pub spec fn Change.turns(self, before: Edits, after: Edits) -> Bool {
+  opaque
+  (every key: Text { after.choices.get(key) == @choice_after(before, key) })
+    and every name: Text { after.removed.has(name) == @is_removed_after(before, name) }
+}
+
+pub spec fn Change.choice_after(self, before: Edits, key: Text) -> Choice? {
+  match self {
+    :choose(tag, choice) if key == tag => choice
+    :reopen(tag) if key == tag => none
+    else => before.choices.get(key)
+  }
+}
+
+pub spec fn Change.is_removed_after(self, before: Edits, name: Text) -> Bool {
+  match self {
+    :remove(keyword) if name == keyword => true
+    :restore(keyword) if unicode.name_key(name) == unicode.name_key(keyword) => false
+    else => before.removed.has(name)
+  }
+}
+
+// What a picture would have if this were undone now.
+pub spec fn Undo.restores(self, now: Decisions, id: PictureId) -> Edits {
+  if id.shoot == @shoot and @earlier.get(id.file) is some(edits) { edits } else { now.about(id) }
+}
+
+// Undoing this now would give every picture just what it had before.
+pub spec fn Undo.leads_back(self, now: Decisions, before: Decisions) -> Bool {
+  every id: PictureId { identical(@restores(now, id), before.about(id)) }
+}
+
+pub fn Decisions.new() -> Decisions {
+  claim result.by_picture.is_empty()
+
+  Decisions {}
+}
 
 pub fn Decisions.edits(self, shoot: ShootId, file: Str) -> read Edits {
+  // A picture reads its own record, and never that of the same file name in another shoot.
+  claim identical(result, @about(PictureId { shoot, file }))
+
   @by_picture.get(PictureId { shoot, file }) else no_edits
 }
 
@@ -47,11 +94,31 @@ pub fn Decisions.apply(edit self, shoot: ShootId, files: [Text], change: Change)
     }
   }
 
-  claim result.shoot == shoot
+  claim every file in files {
+    change.turns((old self).about(PictureId { shoot, file }), @about(PictureId { shoot, file }))
+  }
+
+  claim result.shoot == shoot and result.leads_back(self, old self)
 
   var earlier = Map<Text, Edits>()
-  for file in files { earlier[file] = @edits(shoot, file) }
-  for file in files {
+  for at, file in files {
+    invariant every each in files[..at] { earlier.has(each) }
+    invariant every each, edits in earlier {
+      identical(edits, @about(PictureId { shoot, file: each }))
+    }
+
+    earlier[file] = @edits(shoot, file)
+  }
+
+  for at, file in files {
+    invariant every id: PictureId {
+      if id.shoot == shoot and files[..at].has(id.file) {
+        @by_picture.get(id) is some(edits) and change.turns((old self).about(id), edits)
+      } else {
+        identical(@by_picture.get(id), (old @by_picture).get(id))
+      }
+    }
+
     @by_picture.get_or_insert(PictureId { shoot, file }, Edits {}).apply(change)
   }
 
@@ -63,10 +130,29 @@ pub fn Decisions.undo(edit self, step: Undo) {
     id.shoot == step.shoot or identical(@by_picture.get(id), (old @by_picture).get(id))
   }
 
-  for file, edits in step.earlier { @by_picture[PictureId { shoot: step.shoot, file }] = edits }
+  claim every id: PictureId { identical(@about(id), step.restores(old self, id)) }
+
+  for file, edits in step.earlier {
+    invariant every id: PictureId {
+      if id.shoot == step.shoot and step.earlier.has(id.file) and not _rest.has(id.file) {
+        identical(@by_picture.get(id), step.earlier.get(id.file))
+      } else {
+        identical(@by_picture.get(id), (old @by_picture).get(id))
+      }
+    }
+
+    @by_picture[PictureId { shoot: step.shoot, file }] = edits
+  }
 }
 
 fn Edits.apply(edit self, change: Change) {
+  claim change.turns(old self, self)
+
+  // Making a change twice is the same as making it once.
+  claim every first: Edits {
+    if change.turns(first, old self) { change.turns(first, self) }
+  }
+
   match change {
     :choose(tag, choice) => @choices[tag] = choice
     :reopen(tag) => _ = @choices.swap_remove(tag)
@@ -74,4 +160,9 @@ fn Edits.apply(edit self, change: Change) {
     :restore(keyword) =>
       @removed.retain(name => unicode.name_key(name) != unicode.name_key(keyword))
   }
+}
+
+// What's saved is read back as the same decisions, about the same pictures.
+pub proof fn reads_back(decided: Decisions) {
+  claim json.decode_saved<Decisions>(json.encode(decided)) == decided
 }
