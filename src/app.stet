@@ -1,8 +1,8 @@
 // The state of the interface, and what the editor can do to it. It knows nothing about the screen.
-import ./decisions { Change }
+import ./decisions { Change, Undo }
 import ./question { Group, Member, Question }
 import ./queue { Entry }
-import ./review { Place, Review, Step }
+import ./review { Place, Review }
 import ./vocabulary { SubjectId }
 
 // How many pictures of a group are listed, unless the editor asks for them all. A long group would
@@ -20,7 +20,7 @@ pub data Search { query: Text, found: List<SubjectId>, selected: Size = 0 }
 pub type Export = idle | confirming | requested
 
 // A change that can be undone, and where it was made.
-type Done { step: Step, summary: Text, origin: Origin }
+type Done { step: Undo, summary: Text, origin: Origin }
 type Origin = entry(Size) | picture(Size)
 
 pub type App {

@@ -33,8 +33,16 @@ pub fn ShootId.title(self) -> Text {
   phrase.tidy(if @photographer.is_empty() { @name } else { "{@name} ({@photographer})" })
 }
 
+// Decisions go by the shoot's id and the file's name, so no two pictures may share both.
+pub spec fn has_unique_ids(shoots: [Shoot]) -> Bool {
+  shoots.all_distinct(shoot => shoot.id)
+    and every shoot in shoots { shoot.pictures.all_distinct(picture => picture.file) }
+}
+
 // Returns the shoots in the order in which they first appear. There's at least one.
 pub fn parse(text: Str) -> List<Shoot> {
+  claim if succeeds { has_unique_ids(result) }
+
   read_shoots(text) catch csv.ParseError(e) {
     fail Error { line: e.line, problem: :not_csv(e.kind) }
   }
@@ -49,6 +57,12 @@ fn read_shoots(text: Str) -> List<Shoot> {
 
   var shoots = Map<ShootId, Shoot>(), seen = Set<(ShootId, Text)>()
   while rows.next() {
+    invariant every key, shoot in shoots {
+      shoot.id == key
+        and shoot.pictures.all_distinct(picture => picture.file)
+        and every picture in shoot.pictures { seen.has((key, picture.file)) }
+    }
+
     // A spreadsheet may leave rows of empty cells at its end.
     if rows.row.all(cell => cell.is_blank()) { continue }
 

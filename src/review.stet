@@ -1,5 +1,5 @@
 // A batch under review: what was loaded, what has been decided, and which tags are still open.
-import ./batch { Picture, Shoot }
+import ./batch { Picture, Shoot, ShootId }
 import ./decisions { Change, Decisions, Edits, PictureId, Undo }
 import ./question { Question }
 import ./queue { Entry }
@@ -21,15 +21,29 @@ pub type Review {
   // Goes up with every change and every undo.
   pub readonly revision: Int = 0,
 }
-
-// What it takes to undo a change. `shoot` is a position in the batch.
-pub type Step { shoot: Size, undo: Undo }
+  claim batch.has_unique_ids(@shoots)
+  claim every entry in @entries { entry.fits(@shoots) }
+  // An entry is marked as settled just when its own pictures are, whatever other shoots have.
+  claim @is_open.size == @entries.size and every at, entry in @entries {
+    @is_open[at] == entry.has_open_picture(@tree, @shoots[entry.shoot], @decided)
+  }
+  // The inputs stay as they were read, and no change goes unnoticed by the code that saves.
+  claim every method {
+    identical(@tree, old @tree)
+      and @shoots == old @shoots
+      and @places == old @places
+      and @entries == old @entries
+      and @revision > old @revision
+  }
 
 pub fn Review.new(
   take tree: Vocabulary,
   take shoots: List<Shoot>,
   take decided: Decisions,
 ) -> Review {
+  proved require batch.has_unique_ids(shoots)
+  claim identical(result.decided, decided) and result.revision == 0
+
   var places = List<Place>()
   for at, shoot in shoots {
     for picture in 0..shoot.pictures.size { places.push(Place { shoot: at, picture }) }
@@ -82,28 +96,67 @@ pub fn Review.next_open(self, start: Size) -> Size? {
 }
 
 // Changes the pictures at these positions in one shoot.
-pub fn Review.apply(edit self, shoot: Size, pictures: [Size], change: Change) -> Step {
+pub fn Review.apply(edit self, shoot: Size, pictures: [Size], change: Change) -> Undo {
   claim every id: PictureId {
     id.shoot == @shoots[shoot].id
       or identical(@decided.by_picture.get(id), (old @decided).by_picture.get(id))
   }
 
-  files = pictures.map(at => @shoots[shoot].pictures[at].file)
-  undo = @decided.apply(@shoots[shoot].id, files, change)
-  @note_change(shoot)
-  Step { shoot, undo }
-}
-
-pub fn Review.undo(edit self, step: Step) {
-  @decided.undo(step.undo)
-  @note_change(step.shoot)
-}
-
-fn Review.note_change(edit self, shoot: Size) {
-  @revision += 1
-  for at, entry in @entries {
-    if entry.shoot == shoot {
-      @is_open[at] = entry.is_open(@tree, @shoots[shoot], @decided)
+  // Within that shoot, these pictures get the change and the others stay as they were.
+  claim every at, picture in @shoots[shoot].pictures {
+    id = PictureId { shoot: @shoots[shoot].id, file: picture.file }
+    if pictures.has(at) {
+      change.turns((old @decided).about(id), @decided.about(id))
+    } else {
+      identical(@decided.about(id), (old @decided).about(id))
     }
+  }
+
+  claim result.shoot == @shoots[shoot].id and result.leads_back(@decided, old @decided)
+
+  files = pictures.map(at => @shoots[shoot].pictures[at].file)
+  step = @decided.apply(@shoots[shoot].id, files, change)
+  @revision += 1
+  mark_open(edit @is_open, @entries, @tree, @shoots, @decided, step.shoot)
+  step
+}
+
+pub fn Review.undo(edit self, step: Undo) {
+  claim every id: PictureId {
+    id.shoot == step.shoot or identical(@decided.about(id), (old @decided).about(id))
+  }
+
+  claim every id: PictureId {
+    identical(@decided.about(id), step.restores(old @decided, id))
+  }
+
+  @decided.undo(step)
+  @revision += 1
+  mark_open(edit @is_open, @entries, @tree, @shoots, @decided, step.shoot)
+}
+
+// Brings the marks of one shoot's entries up to date.
+fn mark_open(
+  edit is_open: List<Bool>,
+  entries: [Entry],
+  tree: Vocabulary,
+  shoots: [Shoot],
+  decided: Decisions,
+  changed: ShootId,
+) {
+  proved require is_open.size == entries.size
+    and every entry in entries { entry.shoot < shoots.size }
+  claim is_open.size == entries.size and every at, entry in entries {
+    is_open[at]
+      == if shoots[entry.shoot].id == changed {
+        entry.has_open_picture(tree, shoots[entry.shoot], decided)
+      } else {
+        (old is_open)[at]
+      }
+  }
+
+  for at, entry in entries {
+    shoot = shoots[entry.shoot]
+    if shoot.id == changed { is_open[at] = entry.is_open(tree, shoot, decided) }
   }
 }
