@@ -1,6 +1,6 @@
 // Turns a picture's subjects into its ordered keywords. `tagged` is the subjects that its tags
 // stand for, and `removed` is those that the editor has struck from it.
-import ./vocabulary { SubjectId, Vocabulary, is_above }
+import ./vocabulary { SubjectId, Vocabulary, depth, is_above }
 
 // The keywords that are exported, and those that the agency's limit leaves no room for.
 pub data Selection { kept: List<SubjectId>, cut: List<SubjectId> }
@@ -33,6 +33,16 @@ spec fn is_specific_first(tree: Vocabulary, ordered: [SubjectId]) -> Bool {
   }
 }
 
+// Among the specific subjects, and among the general ones, a deeper one comes first.
+spec fn is_deeper_first(tree: Vocabulary, ordered: [SubjectId]) -> Bool {
+  every later in 0..ordered.size {
+    every earlier in 0..later {
+      is_general(tree, ordered, ordered[earlier]) != is_general(tree, ordered, ordered[later])
+        or depth(tree, ordered[earlier]) >= depth(tree, ordered[later])
+    }
+  }
+}
+
 pub fn select(tree: Vocabulary, tagged: [SubjectId], removed: [SubjectId]) -> Selection {
   claim result.kept.size <= tree.limit
   claim result.cut.is_empty() or result.kept.size == tree.limit
@@ -42,6 +52,7 @@ pub fn select(tree: Vocabulary, tagged: [SubjectId], removed: [SubjectId]) -> Se
   }
 
   claim is_specific_first(tree, result.kept + result.cut)
+  claim is_deeper_first(tree, result.kept + result.cut)
 
   ordered = specific_first(tree, supported(tree, tagged, removed))
   room = min(ordered.size, tree.limit)
@@ -96,6 +107,7 @@ fn supported(tree: Vocabulary, tagged: [SubjectId], removed: [SubjectId]) -> Lis
 fn specific_first(tree: Vocabulary, subjects: [SubjectId]) -> List<SubjectId> {
   claim is_permutation(result, subjects)
   claim is_specific_first(tree, result)
+  claim is_deeper_first(tree, result)
 
   general = broader_than_any(tree, subjects)
   subjects.sorted_by(id => (general.has(id), -tree.broader(id).size))

@@ -21,7 +21,15 @@ pub data Error { line: Int, problem: Problem }
 // A subject that later lines may still be nested under.
 type Branch { indent: Text, id: SubjectId }
 
+// A name that had a separator would be exported as two keywords, which might repeat another or
+// exceed the limit.
+spec fn has_no_separators(tree: Vocabulary) -> Bool {
+  every subject in tree.subjects { not subject.name.has(',') and not subject.name.has(';') }
+}
+
 pub fn parse(text: Str) -> Vocabulary {
+  claim if succeeds { has_no_separators(result) }
+
   var lines = List<(Int, Str)>()
   for index, line in text.trim_prefix("\u{feff}").lines() {
     if not line.is_blank() and not line.trim().starts_with("#") { lines.push((index + 1, line)) }
@@ -33,6 +41,8 @@ pub fn parse(text: Str) -> Vocabulary {
 
   var tree = Vocabulary.new(limit), branches = List<Branch>()
   for (number, line) in lines[1..] {
+    invariant has_no_separators(tree)
+
     add_line(edit tree, edit branches, line) catch problem { fail Error { line: number, problem } }
   }
 

@@ -3,9 +3,45 @@ import unicode
 import ./batch { Picture }
 import ./decisions { Edits }
 import ./keywords { Selection }
-import ./vocabulary { SubjectId, Vocabulary }
+import ./vocabulary { SubjectId, Vocabulary, depth, is_above, is_called }
 
 pub type Reading = open | discarded | subject(SubjectId)
+
+pub spec fn is_removed(tree: Vocabulary, edits: Edits, id: SubjectId) -> Bool {
+  any name in edits.removed { tree.find(name) == id }
+}
+
+// A picture should have the subjects of its settled tags and those above them, apart from what was
+// removed and what only that supported.
+pub spec fn deserves(tree: Vocabulary, picture: Picture, edits: Edits, id: SubjectId) -> Bool {
+  not is_removed(tree, edits, id) and any tag in picture.tags {
+    reading(tree, edits, tag.key) is :subject(tagged)
+      and not is_removed(tree, edits, tagged)
+      and (tagged == id or is_above(tree, id, tagged))
+  }
+}
+
+spec fn has_narrower(tree: Vocabulary, picture: Picture, edits: Edits, id: SubjectId) -> Bool {
+  any other: SubjectId {
+    deserves(tree, picture, edits, other) and is_above(tree, id, other)
+  }
+}
+
+// One with nothing narrower on the picture is more specific than one that has. Otherwise the
+// deeper one is.
+spec fn is_more_specific(
+  tree: Vocabulary,
+  picture: Picture,
+  edits: Edits,
+  id: SubjectId,
+  other: SubjectId,
+) -> Bool {
+  if has_narrower(tree, picture, edits, id) == has_narrower(tree, picture, edits, other) {
+    depth(tree, id) > depth(tree, other)
+  } else {
+    has_narrower(tree, picture, edits, other)
+  }
+}
 
 // A choice whose subject has left the vocabulary leaves its tag open, even if there's only one
 // meaning now. That may be the very one that the editor turned down.
@@ -44,10 +80,22 @@ pub fn tagged_subjects(tree: Vocabulary, picture: Picture, edits: Edits) -> List
 }
 
 pub fn removed_subjects(tree: Vocabulary, edits: Edits) -> List<SubjectId> {
+  claim every id: SubjectId { result.has(id) == is_removed(tree, edits, id) }
+
   edits.removed.filter_map(name => tree.find(name))
 }
 
 pub fn selection(tree: Vocabulary, picture: Picture, edits: Edits) -> Selection {
+  claim every id: SubjectId {
+    (result.kept + result.cut).has(id) == deserves(tree, picture, edits, id)
+  }
+
+  claim every later, id in result.kept + result.cut {
+    every earlier in 0..later {
+      not is_more_specific(tree, picture, edits, id, (result.kept + result.cut)[earlier])
+    }
+  }
+
   keywords.select(tree, tagged_subjects(tree, picture, edits), removed_subjects(tree, edits))
 }
 
@@ -58,15 +106,57 @@ pub fn keyword_names(tree: Vocabulary, picture: Picture, edits: Edits) -> List<T
 
   // A keyword that's due is missing only if the picture is full.
   claim result.size == tree.limit or every id: SubjectId {
-    if keywords.is_due(
-      tree,
-      tagged_subjects(tree, picture, edits),
-      removed_subjects(tree, edits),
-      id,
-    ) {
+    if deserves(tree, picture, edits, id) {
       Int(id) < tree.subjects.size and result.has(tree.subjects[id].name)
     }
   }
 
-  selection(tree, picture, edits).kept.map(id => tree.subjects[id].name)
+  // Each name that goes out is that of a subject that the picture should have.
+  claim every name in result {
+    any id: SubjectId {
+      is_called(tree, id, name) and deserves(tree, picture, edits, id)
+    }
+  }
+
+  // Whatever is narrower or more specific than a keyword is there too, and ahead of it.
+  claim every at, name in result {
+    every keyword: SubjectId {
+      every id: SubjectId {
+        if is_called(tree, keyword, name)
+            and deserves(tree, picture, edits, id)
+            and (is_above(tree, keyword, id)
+              or is_more_specific(tree, picture, edits, id, keyword)) {
+          any earlier in 0..at { is_called(tree, id, result[earlier]) }
+        }
+      }
+    }
+  }
+
+  chosen = selection(tree, picture, edits)
+  names = chosen.kept.map(id => tree.subjects[id].name)
+  spec ordered = chosen.kept + chosen.cut
+  prove every at, name in names {
+    every keyword: SubjectId {
+      if is_called(tree, keyword, name) { keyword == ordered[at] }
+    }
+  }
+
+  prove every at, name in names { is_called(tree, ordered[at], name) }
+  prove every keyword: SubjectId {
+    every id: SubjectId {
+      if deserves(tree, picture, edits, id) and is_above(tree, keyword, id) {
+        is_more_specific(tree, picture, edits, id, keyword)
+      }
+    }
+  }
+
+  prove every at in 0..names.size {
+    every position, id in ordered {
+      if is_more_specific(tree, picture, edits, id, ordered[at]) {
+        position < at and is_called(tree, id, names[position])
+      }
+    }
+  }
+
+  names
 }

@@ -26,9 +26,20 @@ pub type Vocabulary {
   claim every at, subject in @subjects {
     @by_name.get(unicode.name_key(subject.name)) is some(id) and Int(id) == at
   }
+  claim every key, id in @by_name {
+    Int(id) < @subjects.size and unicode.name_key(@subjects[id].name) == key
+  }
 
 pub spec fn is_above(tree: Vocabulary, upper: SubjectId, lower: SubjectId) -> Bool {
   Int(lower) < tree.subjects.size and tree.subjects[lower].broader.has(upper)
+}
+
+pub spec fn is_called(tree: Vocabulary, id: SubjectId, name: Str) -> Bool {
+  Int(id) < tree.subjects.size and tree.subjects[id].name == name
+}
+
+pub spec fn depth(tree: Vocabulary, id: SubjectId) -> Int {
+  if Int(id) < tree.subjects.size { tree.subjects[id].broader.size } else { 0 }
 }
 
 pub data NameTaken {}
@@ -77,7 +88,16 @@ fn without_qualifier(name: Str) -> Str {
   if name.ends_with(")") and not bare.is_blank() { bare } else { name }
 }
 
-pub fn Vocabulary.find(self, name: Str) -> SubjectId? { @by_name.get(unicode.name_key(name)) }
+pub fn Vocabulary.find(self, name: Str) -> SubjectId? {
+  // It finds the subject that has this name, in any case, and no other.
+  claim every id: SubjectId {
+    (result == id)
+      == (Int(id) < @subjects.size
+        and unicode.name_key(@subjects[id].name) == unicode.name_key(name))
+  }
+
+  @by_name.get(unicode.name_key(name))
+}
 
 // Returns the subjects that have a phrase as a name or a synonym, in the vocabulary's order.
 pub fn Vocabulary.meanings(self, key: Str) -> List<SubjectId> { @by_phrase.get(key) else [] }
