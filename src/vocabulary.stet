@@ -22,6 +22,12 @@ pub type Vocabulary {
       Int(above) < @subjects.size and @subjects[above].broader.size == level
     }
   }
+  // What's above a broader subject is above the narrower one too.
+  claim every subject in @subjects {
+    every level, above in subject.broader {
+      Int(above) < @subjects.size and @subjects[above].broader == subject.broader[..level]
+    }
+  }
   // No two subjects have the same name, even in another case.
   claim every at, subject in @subjects {
     @by_name.get(unicode.name_key(subject.name)) is some(id) and Int(id) == at
@@ -40,6 +46,17 @@ pub spec fn is_called(tree: Vocabulary, id: SubjectId, name: Str) -> Bool {
 
 pub spec fn depth(tree: Vocabulary, id: SubjectId) -> Int {
   if Int(id) < tree.subjects.size { tree.subjects[id].broader.size } else { 0 }
+}
+
+// The subjects from the top of the tree down to this one.
+spec fn lineage(tree: Vocabulary, id: SubjectId) -> [SubjectId] {
+  if Int(id) < tree.subjects.size { tree.subjects[id].broader + [id] } else { [] }
+}
+
+pub spec fn shared_levels(tree: Vocabulary, first: SubjectId, second: SubjectId) -> Int {
+  opaque
+  range_list(0, lineage(tree, first).size)
+    .count(level => lineage(tree, first).get(level) == lineage(tree, second).get(level))
 }
 
 pub data NameTaken {}
@@ -134,8 +151,11 @@ pub fn Vocabulary.broader(self, id: SubjectId) -> [SubjectId] { @subjects[id].br
 
 // Counts the subjects that two paths from the top of the tree have in common, including their ends.
 pub fn Vocabulary.closeness(self, first: SubjectId, second: SubjectId) -> Size {
+  claim result == shared_levels(self, first, second)
+
   first_path = @broader(first) + [first]
   second_path = @broader(second) + [second]
+  prove every level, id in first_path { second_path.has(id) == (second_path.get(level) == id) }
   first_path.count(id => second_path.has(id))
 }
 
