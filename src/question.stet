@@ -1,8 +1,8 @@
 // One tag of one shoot, as it's put to the editor: its meanings in order, and its pictures in
 // groups.
 import ./batch { Shoot }
-import ./clues { Clue, Evidence }
-import ./decisions { Decisions }
+import ./clues { Clue, Clues, Evidence }
+import ./decisions { Decisions, PictureId }
 import ./queue { Entry }
 import ./tagging
 import ./vocabulary { SubjectId, Vocabulary }
@@ -25,29 +25,144 @@ pub data Group { standing: Standing, members: List<Member> }
 // The likeliest meaning is first, and the open groups come before the settled ones.
 pub data Question { meanings: List<Meaning>, groups: List<Group> }
 
-pub fn ask(tree: Vocabulary, shoot: Shoot, decided: Decisions, entry: Entry) -> Question {
-  claim every group in result.groups {
+spec fn caption_score(
+  tree: Vocabulary,
+  caption: Str,
+  rivals: [SubjectId],
+  subject: SubjectId,
+) -> Int {
+  if rivals.has(subject) {
+    clues.score(tree, clues.from_caption(tree, caption), subject, rivals)
+  } else {
+    0
+  }
+}
+
+pub spec fn names_a_meaning(tree: Vocabulary, caption: Str, rivals: [SubjectId]) -> Bool {
+  rivals.size >= 2 and any rival in rivals { clues.names(tree, caption, rival) }
+}
+
+// A caption that names any of an ambiguous tag's meanings agrees with just those that it names. Any
+// other agrees with a subject unless it scores more for another meaning.
+pub spec fn caption_agrees(
+  tree: Vocabulary,
+  caption: Str,
+  rivals: [SubjectId],
+  subject: SubjectId,
+) -> Bool {
+  opaque
+  if names_a_meaning(tree, caption, rivals) {
+    rivals.has(subject) and clues.names(tree, caption, subject)
+  } else {
+    every rival in rivals {
+      caption_score(tree, caption, rivals, rival) <= caption_score(tree, caption, rivals, subject)
+    }
+  }
+}
+
+// A member is a picture of the shoot, and says what that picture's caption does.
+pub spec fn Member.follows_caption(
+  self,
+  tree: Vocabulary,
+  shoot: Shoot,
+  rivals: [SubjectId],
+) -> Bool {
+  opaque
+  picture = shoot.pictures.get(@picture) else return false
+  every subject: SubjectId {
+    @disagrees(subject) != caption_agrees(tree, picture.caption, rivals, subject)
+  }
+}
+
+// Each member is one of the entry's pictures.
+pub spec fn Question.is_about(self, tree: Vocabulary, shoot: Shoot, entry: Entry) -> Bool {
+  every group in @groups {
     every member in group.members {
-      follows_names(tree, shoot, tree.possible_meanings(entry.tag.key), member)
+      entry.pictures.has(member.picture)
+        and member.follows_caption(tree, shoot, tree.possible_meanings(entry.tag.key))
+    }
+  }
+}
+
+// An open picture is with the rest just if its caption agrees with the first meaning, and a settled
+// one is under what was decided for it.
+spec fn Standing.suits(
+  self,
+  reading: tagging.Reading,
+  member: Member,
+  meanings: [Meaning],
+) -> Bool {
+  opaque
+  match self {
+    :together =>
+      reading is :open and (meanings.is_empty() or not member.disagrees(meanings[0].subject))
+    :apart(_) =>
+      reading is :open and not meanings.is_empty() and member.disagrees(meanings[0].subject)
+    :chosen(id) => reading is :subject(chosen) and chosen == id
+    :discarded => reading is :discarded
+  }
+}
+
+spec fn Group.is_right(
+  self,
+  tree: Vocabulary,
+  shoot: Shoot,
+  decided: Decisions,
+  key: Str,
+  meanings: [Meaning],
+) -> Bool {
+  every member in @members {
+    shoot.pictures.get(member.picture) is some(picture)
+      and @standing.suits(
+        tagging.reading(
+          tree,
+          decided.about(PictureId { shoot: shoot.id, file: picture.file }),
+          key,
+        ),
+        member,
+        meanings,
+      )
+  }
+}
+
+pub fn ask(tree: Vocabulary, shoot: Shoot, decided: Decisions, entry: Entry) -> Question {
+  claim result.is_about(tree, shoot, entry)
+  claim every group in result.groups {
+    group.is_right(tree, shoot, decided, entry.tag.key, result.meanings)
+  }
+
+  // Every meaning is offered, and none comes ahead of one that the shoot's other tags are closer
+  // to.
+  spec offered = tree.possible_meanings(entry.tag.key)
+  spec tags = clues.from_tags(tree, shoot, decided, entry.tag.key)
+  claim is_permutation(result.meanings.map(meaning => meaning.subject), offered)
+  claim every later, second in result.meanings {
+    every first in result.meanings[..later] {
+      lead = clues.nearness(tree, tags, first.subject, offered)
+        - clues.nearness(tree, tags, second.subject, offered)
+      lead > 0 or (lead == 0 and first.captions >= second.captions)
     }
   }
 
   rivals = tree.possible_meanings(entry.tag.key)
   members = entry.pictures.map(picture => read_caption(tree, shoot, rivals, picture))
   neighbors = clues.from_tags(tree, shoot, decided, entry.tag.key)
-  var meanings = rivals.map(subject => Meaning {
-    subject,
-    tags: clues.weigh(tree, neighbors, subject, rivals),
-    captions: members.sum(member => member.support(subject)),
-  })
-
-  meanings.sort_by(meaning => meaning.rank())
+  meanings = rank_meanings(tree, neighbors, rivals, members)
 
   var by_standing = Map<Standing, Group>()
-  prove every member in members { follows_names(tree, shoot, rivals, member) }
+  prove every member in members {
+    entry.pictures.has(member.picture) and member.follows_caption(tree, shoot, rivals)
+  }
+
   for member in members {
     invariant every _, group in by_standing {
-      every each in group.members { follows_names(tree, shoot, rivals, each) }
+      every each in group.members {
+        entry.pictures.has(each.picture) and each.follows_caption(tree, shoot, rivals)
+      }
+    }
+
+    invariant every key, group in by_standing {
+      group.standing == key and group.is_right(tree, shoot, decided, entry.tag.key, meanings)
     }
 
     edits = decided.edits(shoot.id, shoot.pictures[member.picture].file)
@@ -64,29 +179,78 @@ pub fn ask(tree: Vocabulary, shoot: Shoot, decided: Decisions, entry: Entry) -> 
 }
 
 fn read_caption(tree: Vocabulary, shoot: Shoot, rivals: [SubjectId], picture: Size) -> Member {
-  claim follows_names(tree, shoot, rivals, result)
+  claim result.picture == picture and result.follows_caption(tree, shoot, rivals)
 
   found = clues.from_caption(tree, shoot.pictures[picture].caption)
-  Member {
+  member = Member {
     picture,
-    caption: Map.of(rivals, id => (id, clues.weigh(tree, found, id, rivals))),
+    caption: weigh_each(tree, found, rivals),
     naming: clues.naming(found, rivals),
   }
+
+  spec caption = shoot.pictures[picture].caption
+  prove every id: SubjectId {
+    member.support(id) == caption_score(tree, caption, rivals, id)
+  }
+
+  prove member.naming.is_empty() != names_a_meaning(tree, caption, rivals)
+  prove every id: SubjectId {
+    member.names(id) == (rivals.size >= 2 and rivals.has(id) and clues.names(tree, caption, id))
+  }
+
+  prove if not names_a_meaning(tree, caption, rivals) {
+    every id: SubjectId {
+      member.disagrees(id) == any rival in rivals { member.support(rival) > member.support(id) }
+    }
+  }
+
+  member
 }
 
-// A caption that names any of an ambiguous tag's meanings agrees with just those that it names. Any
-// other caption is left to its scores.
-spec fn follows_names(tree: Vocabulary, shoot: Shoot, rivals: [SubjectId], member: Member) -> Bool {
-  opaque
-  picture = shoot.pictures.get(member.picture) else return false
-  caption = picture.caption
-  if rivals.size >= 2 and any rival in rivals { clues.names(tree, caption, rival) } {
-    every subject: SubjectId {
-      member.disagrees(subject) != (rivals.has(subject) and clues.names(tree, caption, subject))
+fn weigh_each(tree: Vocabulary, found: Clues, rivals: [SubjectId]) -> Map<SubjectId, Evidence> {
+  claim every id: SubjectId { result.has(id) == rivals.has(id) }
+  claim every id, evidence in result { evidence.score == clues.score(tree, found, id, rivals) }
+
+  Map.of(rivals, id => (id, clues.weigh(tree, found, id, rivals)))
+}
+
+fn rank_meanings(
+  tree: Vocabulary,
+  neighbors: Clues,
+  rivals: [SubjectId],
+  members: [Member],
+) -> List<Meaning> {
+  claim is_permutation(result.map(meaning => meaning.subject), rivals)
+  claim every later, second in result {
+    every first in result[..later] {
+      lead = clues.nearness(tree, neighbors, first.subject, rivals)
+        - clues.nearness(tree, neighbors, second.subject, rivals)
+      lead > 0 or (lead == 0 and first.captions >= second.captions)
     }
-  } else {
-    member.naming.is_empty()
   }
+
+  var meanings = rivals.map(subject => Meaning {
+    subject,
+    tags: clues.weigh(tree, neighbors, subject, rivals),
+    captions: members.sum(member => member.support(subject)),
+  })
+
+  meanings.sort_by(meaning => meaning.rank())
+  prove every meaning in meanings {
+    meaning.tags.score == clues.score(tree, neighbors, meaning.subject, rivals)
+  }
+
+  prove every first in meanings {
+    every second in meanings {
+      first.tags.score - second.tags.score
+        == clues.nearness(tree, neighbors, first.subject, rivals)
+          - clues.nearness(tree, neighbors, second.subject, rivals)
+    }
+  } by {
+    clues.scores_follow_nearness(tree, neighbors, first.subject, second.subject, rivals)
+  }
+
+  meanings
 }
 
 // The other tags decide, and the captions only break a tie.
@@ -150,6 +314,12 @@ fn Member.disagrees(self, subject: SubjectId) -> Bool {
 
 // Returns the meaning to offer for an open group. There's none if the clues leave a tie.
 pub fn Question.suggestion(self, standing: Standing) -> SubjectId? {
+  // The rest of the shoot is offered the first meaning, and just if the second doesn't tie with it.
+  claim if standing is :together and @meanings is [first, second, ..] {
+    is_tie = first.tags.score == second.tags.score and first.captions == second.captions
+    if is_tie { result is none } else { result == first.subject }
+  }
+
   match standing {
     :together => match @meanings {
       [only] => only.subject
