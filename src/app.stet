@@ -1,9 +1,13 @@
 // The state of the interface, and what the editor can do to it. It knows nothing about the screen.
-import ./decisions { Change, Undo }
+part app_rules
+
+import ./batch { Shoot }
+import ./clues
+import ./decisions { Change, Decisions, PictureId, Undo }
 import ./question { Group, Member, Question }
 import ./queue { Entry }
 import ./review { Place, Review }
-import ./vocabulary { SubjectId }
+import ./vocabulary { SubjectId, is_called }
 
 // How many pictures of a group are listed, unless the editor asks for them all. A long group would
 // otherwise hide those that are set apart.
@@ -42,6 +46,18 @@ pub type App {
   pub save_failure: Text? = none,
   history: List<Done> = [],
 }
+  // The pictures that are listed are those of the current entry's shoot, with their own captions.
+  claim if @work.entries.get(@entry) is some(current) {
+    @asked.is_about(@work.tree, @work.shoots[current.shoot], current)
+  }
+  // Whatever is done in the queue, no shoot changes but the current entry's.
+  claim every method except [undo, remove_or_restore] {
+    every id: PictureId {
+      identical(@work.decided.about(id), (old @work).decided.about(id))
+        or ((old @work).entries.get(old @entry) is some(current)
+          and id.shoot == (old @work).shoots[current.shoot].id)
+    }
+  }
 
 pub fn App.new(take work: Review) -> App {
   var app = App { work }
@@ -62,9 +78,9 @@ pub fn App.current_group(self) -> read Group? { @asked.groups[(try @rows.get(@ro
 // Does nothing past either end of the queue.
 pub fn App.go_to(edit self, entry: Int) {
   if not 0 <= entry < @work.entries.size { return }
-  (@entry, @row, @is_expanded) = (entry, 0, false)
+  (@row, @is_expanded) = (0, false)
   @notice.clear()
-  @ask_again()
+  @ask(entry)
 }
 
 pub fn App.go_to_next_open(edit self) {
@@ -79,8 +95,9 @@ pub fn App.toggle_expanded(edit self) {
   @row = @rows.find_where(row => row.group == selected.group) else panic("a group has a heading")
 }
 
-fn App.ask_again(edit self) {
-  @asked = @work.ask(@entry)
+fn App.ask(edit self, entry: Size) {
+  @asked = @work.ask(entry)
+  @entry = entry
   @rows = list_rows(@asked, @is_expanded)
   if @row >= @rows.size { @row = 0 }
 }
@@ -97,6 +114,16 @@ fn list_rows(asked: Question, is_expanded: Bool) -> List<Row> {
 }
 
 fn App.selected_members(self) -> List<Member> {
+  claim every picture: Size {
+    result.any(member => member.picture == picture) == @is_selected(picture)
+  }
+
+  claim every subject: SubjectId {
+    every member in result {
+      @entry >= @work.entries.size or member.disagrees(subject) != @agrees(member.picture, subject)
+    }
+  }
+
   row = @rows.get(@row) else return []
   members = @asked.groups[row.group].members
   if row.member is some(at) { [members[at]] } else { members }
@@ -113,9 +140,18 @@ pub fn App.accept_suggestion(edit self) {
 }
 
 pub fn App.choose(edit self, subject: SubjectId) {
+  spec was = old self
+  claim is_choice(was, subject, @work.decided)
+
   tag = (@current_entry() else return).tag
   selected = @selected_members()
   reached = question.reach(selected, subject)
+  prove selected.all(member => member.disagrees(subject)) == was.is_overruling(subject)
+  prove every picture: Size {
+    reached.any(member => member.picture == picture)
+      == (was.is_selected(picture) and (was.agrees(picture, subject) or was.is_overruling(subject)))
+  }
+
   name = @work.tree.subjects[subject].name
   @decide(reached, :choose(tag.key, :meaning(name)), "“{tag.text}” is {name}")
 
@@ -150,11 +186,34 @@ pub fn App.choose_found(edit self) {
 }
 
 pub fn App.discard(edit self) {
+  spec was = old self
+  claim if was.work.entries.get(was.entry) is some(entry) {
+    changes_just(
+      was.work.decided,
+      @work.decided,
+      was.work.shoots[entry.shoot],
+      :choose(entry.tag.key, :discarded),
+      at => was.is_selected(at),
+    )
+  }
+
   tag = (@current_entry() else return).tag
   @decide(@selected_members(), :choose(tag.key, :discarded), "“{tag.text}” is discarded")
 }
 
 pub fn App.reopen(edit self) {
+  spec was = old self
+  claim if was.work.entries.get(was.entry) is some(entry) {
+    identical(@work.decided, was.work.decided)
+      or changes_just(
+        was.work.decided,
+        @work.decided,
+        was.work.shoots[entry.shoot],
+        :reopen(entry.tag.key),
+        at => was.is_selected(at),
+      )
+  }
+
   tag = (@current_entry() else return).tag
   if (@current_group() else return).standing.is_open() { return }
   @decide(@selected_members(), :reopen(tag.key), "“{tag.text}” is reopened")
@@ -162,6 +221,14 @@ pub fn App.reopen(edit self) {
 
 // Settling the last open picture of an entry moves on to the next open entry.
 fn App.decide(edit self, members: [Member], change: Change, what: Str) {
+  claim changes_just(
+    (old @work).decided,
+    @work.decided,
+    (old @work).shoots[(old @work).entries[old @entry].shoot],
+    change,
+    at => members.any(member => member.picture == at),
+  )
+
   shoot = @work.entries[@entry].shoot
   was_open = @work.is_open[@entry]
   step = @work.apply(shoot, members.map(member => member.picture), change)
@@ -172,7 +239,7 @@ fn App.decide(edit self, members: [Member], change: Change, what: Str) {
   if was_open and not @work.is_open[@entry] and @work.next_open(@entry) is some(next) {
     @go_to(next)
   } else {
-    @ask_again()
+    @ask(@entry)
   }
 
   @notice = "{summary}."
@@ -188,7 +255,7 @@ pub fn App.switch_screen(edit self) {
       @screen = :queue
 
       // A removed keyword is no longer a clue.
-      if not @work.entries.is_empty() { @ask_again() }
+      if not @work.entries.is_empty() { @ask(@entry) }
     }
   }
 }
@@ -208,6 +275,12 @@ pub fn App.select_picture(edit self, picture: Size) {
 
 // Removes the selected keyword from this one picture, or restores it if it was removed.
 pub fn App.remove_or_restore(edit self) {
+  claim every id: PictureId {
+    identical(@work.decided.about(id), (old @work).decided.about(id))
+      or (id.shoot == @work.shoots[@work.places[@picture].shoot].id
+        and id.file == @work.picture(@picture).file)
+  }
+
   before = @work.keyword_lines(@picture)
   line = before.get(@keyword) else return
   name = @work.tree.subjects[line.subject].name

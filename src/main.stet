@@ -28,6 +28,9 @@ Options is cli.Cli {
   vocabulary as "VOCABULARY", pictures as "PICTURES", folder as "FOLDER"
 }
 
+// Every decision is made by one of these, so their claims cover all that the editor can do.
+claim never uses Review.apply except [App.choose, App.discard, App.reopen, App.remove_or_restore]
+
 // How long the program has to finish after a signal such as SIGTERM.
 const time_to_stop = 5s
 

@@ -301,7 +301,7 @@ pub fn Member.words_for(self, meaning: SubjectId) -> List<Text> {
 
 // A caption that names any meanings disagrees with every other subject. One that names none
 // disagrees with a subject if it points more strongly to another meaning.
-fn Member.disagrees(self, subject: SubjectId) -> Bool {
+pub fn Member.disagrees(self, subject: SubjectId) -> Bool {
   claim if @naming.is_empty() {
     result == any other, evidence in @caption {
       other != subject and evidence.score > (@caption.get(subject)?.score else 0)
@@ -338,6 +338,13 @@ pub fn reach(members: [Member], subject: SubjectId) -> List<Member> {
   claim every member in result { members.has(member) }
   claim result.all(member => not member.disagrees(subject))
     or (members.all(member => member.disagrees(subject)) and result == members)
+
+  claim every picture: Size {
+    result.any(member => member.picture == picture) == any member in members {
+      member.picture == picture
+        and (not member.disagrees(subject) or members.all(each => each.disagrees(subject)))
+    }
+  }
 
   agreeing = members.filter(member => not member.disagrees(subject))
   if agreeing.is_empty() { members } else { agreeing }

@@ -112,6 +112,11 @@ pub fn Review.apply(edit self, shoot: Size, pictures: [Size], change: Change) ->
     }
   }
 
+  claim every id: PictureId {
+    identical(@decided.about(id), (old @decided).about(id))
+      or any at in pictures { id.file == @shoots[shoot].pictures[at].file }
+  }
+
   claim result.shoot == @shoots[shoot].id and result.leads_back(@decided, old @decided)
 
   files = pictures.map(at => @shoots[shoot].pictures[at].file)

@@ -1,0 +1,77 @@
+// The terms that the claims in app.stet use: which pictures a key acts on, and what it does to
+// them.
+part of app
+
+// Whether the selected row stands for the picture at this position in the current entry's shoot.
+spec fn App.is_selected(self, picture: Size) -> Bool {
+  row = @rows.get(@row) else return false
+  group = @asked.groups.get(row.group) else return false
+  any at, member in group.members {
+    member.picture == picture and (row.member is none or row.member == at)
+  }
+}
+
+spec fn App.agrees(self, picture: Size, subject: SubjectId) -> Bool {
+  entry = @work.entries.get(@entry) else return false
+  found = @work.shoots[entry.shoot].pictures.get(picture) else return false
+  rivals = @work.tree.possible_meanings(entry.tag.key)
+  question.caption_agrees(@work.tree, found.caption, rivals, subject)
+}
+
+// The editor overrules captions by selecting only those that disagree with her choice.
+spec fn App.is_overruling(self, subject: SubjectId) -> Bool {
+  every picture: Size { not (@is_selected(picture) and @agrees(picture, subject)) }
+}
+
+// The pictures of a shoot that are reached get the change, and its others stay as they were.
+spec fn changes_just(
+  before: Decisions,
+  after: Decisions,
+  shoot: Shoot,
+  change: Change,
+  is_reached: fn(Size) -> Bool,
+) -> Bool {
+  every at, picture in shoot.pictures {
+    id = PictureId { shoot: shoot.id, file: picture.file }
+    if is_reached(at) {
+      change.turns(before.about(id), after.about(id))
+    } else {
+      identical(after.about(id), before.about(id))
+    }
+  }
+}
+
+// A choice reaches the selected pictures whose captions agree with it, or all of them if none do.
+spec fn is_choice(was: App, subject: SubjectId, after: Decisions) -> Bool {
+  entry = was.work.entries.get(was.entry) else return true
+  Int(subject) < was.work.tree.subjects.size
+    and changes_just(
+      was.work.decided,
+      after,
+      was.work.shoots[entry.shoot],
+      :choose(entry.tag.key, :meaning(was.work.tree.subjects[subject].name)),
+      at => was.is_selected(at) and (was.agrees(at, subject) or was.is_overruling(subject)),
+    )
+}
+
+// The harms that a choice must never do: hold back a picture whose caption names it, or take one
+// whose caption names only other meanings along with one whose caption agrees.
+pub proof fn choice_heeds_names(was: App, subject: SubjectId, after: Decisions, at: Size) {
+  require is_choice(was, subject, after) and was.entry < was.work.entries.size
+
+  spec tree = was.work.tree
+  spec entry = was.work.entries[was.entry]
+  spec shoot = was.work.shoots[entry.shoot]
+  spec rivals = tree.possible_meanings(entry.tag.key)
+  claim if shoot.pictures.get(at) is some(picture)
+      and question.names_a_meaning(tree, picture.caption, rivals) {
+    id = PictureId { shoot: shoot.id, file: picture.file }
+    if rivals.has(subject) and clues.names(tree, picture.caption, subject) {
+      not was.is_selected(at)
+        or (after.about(id).choices.get(entry.tag.key) is some(:meaning(name))
+          and is_called(tree, subject, name))
+    } else {
+      was.is_overruling(subject) or identical(after.about(id), was.work.decided.about(id))
+    }
+  }
+}
