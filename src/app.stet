@@ -24,7 +24,7 @@ pub data Search { query: Text, found: List<SubjectId>, selected: Size = 0 }
 pub type Export = idle | confirming | requested
 
 // A change that can be undone, and where it was made.
-type Done { step: Undo, summary: Text, origin: Origin }
+type Done { step: Undo, summary: Text, origin: Origin, before: ProofOnly<Decisions> }
 type Origin = entry(Size) | picture(Size)
 
 pub type App {
@@ -49,6 +49,21 @@ pub type App {
   // The pictures that are listed are those of the current entry's shoot, with their own captions.
   claim if @work.entries.get(@entry) is some(current) {
     @asked.is_about(@work.tree, @work.shoots[current.shoot], current)
+  }
+  // Each step of the history leads back from the next one, or from the present.
+  claim every at, done in @history {
+    if at + 1 < @history.size {
+      done.step.leads_back(@history[at + 1].before, done.before)
+    } else {
+      done.step.leads_back(@work.decided, done.before)
+    }
+  }
+  // Every change is one step of the history, which remembers the decisions from just before it.
+  claim every method except [undo] {
+    (identical(@work.decided, (old @work).decided) and identical(@history, old @history))
+      or (@history.size == (old @history).size + 1
+        and identical(@history[..@history.size - 1], old @history)
+        and identical(@history[@history.size - 1].before, (old @work).decided))
   }
   // Whatever is done in the queue, no shoot changes but the current entry's.
   claim every method except [undo, remove_or_restore] {
@@ -231,9 +246,10 @@ fn App.decide(edit self, members: [Member], change: Change, what: Str) {
 
   shoot = @work.entries[@entry].shoot
   was_open = @work.is_open[@entry]
+  spec earlier = @work.decided
   step = @work.apply(shoot, members.map(member => member.picture), change)
   summary = "{what} on {members.size.with_noun("picture")} of {@work.shoots[shoot].id.title()}"
-  @history.push(Done { step, summary, origin: :entry(@entry) })
+  @history.push(Done { step, summary, origin: :entry(@entry), before: proof_only(earlier) })
 
   if @rows[@row].member is none { @row = 0 }
   if was_open and not @work.is_open[@entry] and @work.next_open(@entry) is some(next) {
@@ -286,6 +302,7 @@ pub fn App.remove_or_restore(edit self) {
   name = @work.tree.subjects[line.subject].name
   is_restoring = line.status is :removed
   place = @work.places[@picture]
+  spec earlier = @work.decided
   step = @work.apply(
     place.shoot,
     [place.picture],
@@ -294,7 +311,7 @@ pub fn App.remove_or_restore(edit self) {
 
   verb = if is_restoring { "restored to" } else { "removed from" }
   summary = "{name} is {verb} {@work.picture(@picture).file}"
-  @history.push(Done { step, summary, origin: :picture(@picture) })
+  @history.push(Done { step, summary, origin: :picture(@picture), before: proof_only(earlier) })
 
   after = Set.of(@work.keyword_lines(@picture).map(other => other.subject))
   gone = before.filter(other => other.subject != line.subject and not after.has(other.subject))
@@ -309,6 +326,14 @@ pub fn App.start_export(edit self) {
 
 // Goes back to where the change was made, so that nothing is undone out of sight.
 pub fn App.undo(edit self) {
+  // Every picture gets back what it had before the last change that's still in the history.
+  claim if (old @history).last() is some(last) {
+    @work.decided.is_same_as(last.before)
+      and identical(@history, (old @history)[..(old @history).size - 1])
+  } else {
+    identical(@work.decided, (old @work).decided)
+  }
+
   done = @history.pop() else {
     @notice = "There's nothing to undo."
     return
