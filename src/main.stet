@@ -31,6 +31,9 @@ Options is cli.Cli {
 // Every decision is made by one of these, so their claims cover all that the editor can do.
 claim never uses Review.apply except [App.choose, App.discard, App.reopen, App.remove_or_restore]
 
+// Nothing is written but the folder, its decisions and its export.
+claim never uses files except [files.read, Workspace.open, Workspace.save, Workspace.export]
+
 // How long the program has to finish after a signal such as SIGTERM.
 const time_to_stop = 5s
 
@@ -90,6 +93,11 @@ fn load_decisions(folder: Workspace) -> Decisions {
 fn State.is_saved(self) -> Bool { @saved_revision == @app.work.revision }
 
 fn State.save(edit self, folder: Workspace) {
+  // The decisions count as saved only once they have been.
+  claim before Workspace.save(_, decided) { identical(decided, (old @app).work.decided) }
+  claim @is_saved() == ((old self).is_saved() or Workspace.save returned _)
+  claim succeeds == @is_saved()
+
   if @is_saved() { return }
   folder.save(@app.work.decided)
   @saved_revision = @app.work.revision
@@ -105,6 +113,11 @@ fn autosave(edit state: State, folder: Workspace) {
 }
 
 fn export_if_requested(edit app: App, folder: Workspace) {
+  claim before Workspace.export(_, text) {
+    work = (old app).work
+    (old app).export is :requested and text == export.to_csv(work.tree, work.shoots, work.decided)
+  }
+
   if app.export is not :requested { return }
   app.export = :idle
   folder.export(export.to_csv(app.work.tree, app.work.shoots, app.work.decided)) catch e {
@@ -134,6 +147,12 @@ fn run_on_screen(edit state: State, folder: Workspace) -> ui.Ending {
 }
 
 fn run(options: Options) -> ui.Ending {
+  // The review starts only if neither input is one of the files that it writes.
+  claim before run_on_screen(_, _) {
+    Workspace.would_overwrite(input: options.vocabulary.path()) returned false
+      and Workspace.would_overwrite(input: options.pictures.path()) returned false
+  }
+
   tree = load_vocabulary(options.vocabulary.path())
   shoots = load_shoots(options.pictures.path())
   folder = open_workspace(options.folder.path())

@@ -1,4 +1,5 @@
 // These tests run the real main on a simulated machine.
+import csv
 import tasks
 import extra/tui
 import server/scenarios {
@@ -207,5 +208,69 @@ test "an input is never overwritten" with scenarios {
     write_file("keywords.csv", pictures_text())
     result = run_command("subjects.txt keywords.csv .")
     expect result.exit_code == 1 and result.stderr.contains("would be overwritten")
+  })
+}
+
+test "neither input may be a file that the review writes" with scenarios {
+  path = each("work/keywords.csv", "work/decisions.json")
+  (command, text) = each(
+    ("{path} pictures.csv work", subjects_text()),
+    ("subjects.txt {path} work", pictures_text()),
+  )
+
+  with_machine(() => {
+    write_file(path, text)
+    result = run_command(command)
+    expect result.exit_code == 1 and result.stderr.contains("would be overwritten")
+    expect read_file(path) == text
+  })
+}
+
+// This is written out, since a round trip wouldn't notice a change in how tags are keyed.
+const saved_earlier = `{"by_picture":[`
+  + `[{"shoot":{"photographer":"Ann","name":"Day 1"},"file":"1.jpg"},`
+  + `{"choices":{"crane":{"meaning":"Crane (bird)"},"hard hat":"discarded"},"removed":["Animals"]}],`
+  + `[{"shoot":{"photographer":"Cy","name":"Day 1"},"file":"1.jpg"},`
+  + `{"choices":{"kite":{"meaning":"Kite (toy)"}},"removed":[]}]]}`
+
+test "decisions that an earlier version saved go to their own shoots' pictures" with scenarios {
+  with_machine(() => {
+    write_file("work/decisions.json", saved_earlier)
+    write_file(
+      "pictures.csv",
+      """
+        photographer,shoot,file,caption,tags
+        Ann,Day 1,1.jpg,,CRANE; Hard-Hat
+        Ann,Day 1,2.jpg,,crane
+        Bo,Day 1,1.jpg,,crane; hard hat
+        """,
+    )
+
+    process = start("2 of 3 tags open")
+    press(process, "ey", "Exported 3 pictures")
+    expect csv.rows(read_file("work/keywords.csv") else "", ',')[1..] == [
+      ["Ann", "Day 1", "1.jpg", "", "Crane (bird); Birds; Nature"],
+      ["Ann", "Day 1", "2.jpg", "", ""],
+      ["Bo", "Day 1", "1.jpg", "", "Hard hat; Construction; Industry"],
+    ]
+
+    // A later save keeps the decision about a picture that isn't in the file.
+    press(process, "d", "1 of 3 tags open")
+    quit(process)
+    expect read_file("work/decisions.json") is some(saved) and saved.contains("Kite (toy)")
+  })
+}
+
+test "an undo is saved too, though it goes back to how the run began" with scenarios {
+  with_machine(() => {
+    first = start("11 of 11 tags open")
+    press(first, "\r\r", "10 of 11 tags open")
+    _ = tasks.sleep(1s)
+    press(first, "uu", "11 of 11 tags open")
+    quit(first)
+
+    second = start("11 of 11 tags open")
+    expect screen(second).contains("? 3 pictures to decide")
+    quit(second)
   })
 }

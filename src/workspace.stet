@@ -24,6 +24,17 @@ pub fn Workspace.would_overwrite(self, input: Path) -> Bool {
 
 // A damaged file is a failure, since the next save would erase what's left of it.
 pub fn Workspace.load(self) -> Decisions {
+  // It gives the decisions that the file spells, and starts afresh only if there's no file.
+  claim every decided: Decisions {
+    every io.read(path, _) returned text {
+      path == @decisions_path()
+        and (not json.spells(text, decided) or (succeeds and result == decided))
+    }
+  }
+
+  claim io.read called
+  claim every io.read(_, _) failed problem { fails or problem.reason is :missing }
+
   saved = io.read(@decisions_path()) catch io.Error { reason: :missing, .. } {
     return Decisions.new()
   }
@@ -31,6 +42,16 @@ pub fn Workspace.load(self) -> Decisions {
   json.decode_saved<Decisions>(saved)
 }
 
-pub fn Workspace.save(self, decided: Decisions) { io.save(@decisions_path(), json.encode(decided)) }
+pub fn Workspace.save(self, decided: Decisions) {
+  claim before io.save(path, text, _) { path == @decisions_path() and json.spells(text, decided) }
+  claim if succeeds { io.save returned _ }
 
-pub fn Workspace.export(self, text: Str) { io.save(@export_path(), text) }
+  io.save(@decisions_path(), json.encode(decided))
+}
+
+pub fn Workspace.export(self, text: Str) {
+  claim before io.save(path, saved, _) { path == @export_path() and saved == text.bytes }
+  claim if succeeds { io.save returned _ }
+
+  io.save(@export_path(), text)
+}
