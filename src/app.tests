@@ -1,6 +1,9 @@
+import random
+import ./batch
 import ./clues
 import ./decisions { Decisions }
 import ./fixtures { keywords_of, review_of, rows_with, shoots_of, subject, subjects_text }
+import ./model { Model, Ranked }
 import ./outline
 import ./tagging
 import ./vocabulary { Vocabulary }
@@ -113,7 +116,8 @@ type Choices = List<(u8, Choice)> where it.size <= 4
 
 fn text_of(caption: Caption) -> Text { caption.map(phrase => phrase.words).join(" and ") }
 
-// The rule in the editor's words. Only the scores come from the program.
+// The rule in the editor's words. Only the scores come from the program, and the model checks
+// those.
 fn agrees(tree: Vocabulary, caption: Caption, choice: SubjectId) -> Bool {
   named = caption.filter_map(phrase => phrase.names)
   if not named.is_empty() { return named.has(tree.name(choice)) }
@@ -162,5 +166,49 @@ test "whatever the captions say, a choice reaches those that agree, or overrules
 
     app.choose(chosen)
     expect crane_readings(app) == expected
+  }
+}
+
+fn app_for(plain: Model, take decided: Decisions) -> App {
+  tree = outline.parse(plain.vocabulary_text())
+  App.new(Review.new(tree, batch.parse(plain.pictures_text()), decided))
+}
+
+fn plain_standing(standing: question.Standing) -> model.Standing {
+  match standing {
+    :together => :together
+    :apart(id) => :apart(Size(Int(id)))
+    :chosen(id) => :chosen(Size(Int(id)))
+    :discarded => :discarded
+  }
+}
+
+// Compares the meanings, scores, groups and suggestions that are on the screen.
+fn expect_same_question(app: App, plain: Model) {
+  (shoot, tag) = plain.queue().get(app.entry) else return
+  expect plain.ranking(shoot, tag) == app.asked.meanings.map(meaning => Ranked {
+    subject: Size(Int(meaning.subject)),
+    tags: meaning.tags.score,
+    captions: meaning.captions,
+  })
+
+  expect plain.groups(shoot, tag) == app.asked.groups.map(group => {
+    (plain_standing(group.standing), group.members.map(member => member.picture))
+  })
+
+  for group in app.asked.groups {
+    expect plain.suggestion(shoot, tag, plain_standing(group.standing))
+      == app.asked.suggestion(group.standing).map(id => Size(Int(id)))
+  }
+}
+
+test "the queue, scores, ranking and groups match a plain model's, in any vocabulary" (seed: u64) {
+  var rng = random.new(seed)
+  plain = Model.draw(edit rng)
+  var app = app_for(plain, Decisions.new())
+  expect app.work.entries.map(entry => (entry.shoot, entry.tag.text)) == plain.queue()
+  for entry in 0..app.work.entries.size {
+    app.go_to(entry)
+    expect_same_question(app, plain)
   }
 }

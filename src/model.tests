@@ -1,0 +1,250 @@
+// A slow, plain version of the rules in NOTES.md, to compare the program with. It mustn't call the
+// program, or a mistake would be in both. A subject is its position in `subjects`.
+import random { Rng }
+
+// So few phrases often collide. Some overlap, and some are regular plurals of others.
+const phrases: List<Text> = [
+  "crane", "cranes", "kite", "heron", "herons", "tower", "tower crane", "old tower",
+  "old tower crane", "mist",
+]
+
+// Two share a name, and two a photographer.
+pub const shoot_ids: List<(Text, Text)> = [("Ann", "Day 1"), ("Bo", "Day 1"), ("Bo", "Day 2")]
+
+pub data Subject { parent: Size?, synonyms: List<Text> }
+
+pub type Reading = open | discarded | subject(Size)
+
+pub data Picture {
+  shoot: Size,
+  file: Text,
+  caption: Text,
+  tags: List<Text>,
+  decided: Map<Text, Reading> = Map(),
+  removed: List<Size> = [],
+}
+
+pub data Model { limit: Int, subjects: List<Subject>, pictures: List<Picture> }
+
+pub data Ranked { subject: Size, tags: Int, captions: Int }
+
+pub type Standing = together | apart(Size) | chosen(Size) | discarded
+
+pub fn Model.draw(edit rng: Rng) -> Model {
+  var model = Model { limit: rng.between(1, 8), subjects: [], pictures: [] }
+  for at in 0..rng.between(3, 12) {
+    // An outline can go on below any subject of its latest branch, or start a new one.
+    branch = if at == 0 { List<Size>() } else { model.path(at - 1) }
+    parent = if rng.chance(0.2) { none } else { rng.choice(branch) }
+    model.subjects.push(Subject { parent, synonyms: rng.sample(phrases, rng.below(3)) })
+  }
+
+  for shoot in 0..shoot_ids.size {
+    for at in 0..rng.between(1, 4) {
+      caption = rng.sample(phrases, rng.below(4)).join(" ")
+      tags = rng.sample(phrases.first_items(6), rng.below(5))
+      model.pictures.push(Picture { shoot, file: "{at}.jpg", caption, tags })
+    }
+  }
+
+  model
+}
+
+pub fn name(subject: Size) -> Text { "Subject {subject}" }
+
+pub fn Model.vocabulary_text(self) -> Text {
+  var text = "limit: {@limit}\n"
+  for at, subject in @subjects {
+    text.add("{"  ".repeat(@path(at).size - 1)}{name(at)} = {subject.synonyms.join(", ")}\n")
+  }
+
+  text
+}
+
+pub fn Model.pictures_text(self) -> Text {
+  var text = "photographer,shoot,file,caption,tags\n"
+  for picture in @pictures {
+    (photographer, shoot) = shoot_ids[picture.shoot]
+    text.add("{photographer},{shoot},{picture.file},{picture.caption},{picture.tags.join(";")}\n")
+  }
+
+  text
+}
+
+// The subjects from the top of the tree down to this one.
+fn Model.path(self, subject: Size) -> List<Size> {
+  if @subjects[subject].parent is some(parent) { @path(parent) + [subject] } else { [subject] }
+}
+
+fn Model.shared_levels(self, first: Size, second: Size) -> Size {
+  var levels: Size = 0
+  while @path(first).get(levels) is some(above) and @path(second).get(levels) == above {
+    levels += 1
+  }
+
+  levels
+}
+
+fn Model.meanings(self, phrase: Str) -> List<Size> {
+  List.filled_by(@subjects.size, at => Size(at)).filter(at => @subjects[at].synonyms.has(phrase))
+}
+
+fn Model.guesses(self, phrase: Str) -> List<Size> {
+  if not @meanings(phrase).is_empty() { return @meanings(phrase) }
+  if phrase.strip_suffix("s") is some(singular) {
+    @meanings(singular)
+  } else {
+    @meanings("{phrase}s")
+  }
+}
+
+fn Model.reading(self, picture: Picture, tag: Str) -> Reading {
+  if picture.decided.get(tag) is some(decided) { return decided }
+  if @meanings(tag) is [only] { :subject(only) } else { :open }
+}
+
+pub fn Model.pictures_of(self, shoot: Size) -> List<Picture> {
+  @pictures.filter(picture => picture.shoot == shoot)
+}
+
+// Each shoot's tags that need the editor: the ambiguous ones, and those with no meaning last.
+pub fn Model.queue(self) -> List<(Size, Text)> {
+  var queue = List<(Size, Text)>()
+  for shoot in 0..shoot_ids.size {
+    tags = Set.of(@pictures_of(shoot).flat_map(picture => picture.tags)).keys()
+    for kind in [2, 1, 0] {
+      for tag in tags {
+        if @meanings(tag).size != 1 and min(@guesses(tag).size, 2) == kind {
+          queue.push((shoot, tag))
+        }
+      }
+    }
+  }
+
+  queue
+}
+
+// A clue is the subjects that a tag or a phrase may stand for.
+fn Model.tag_clues(self, shoot: Size, asked: Str) -> List<List<Size>> {
+  var clues = List<List<Size>>()
+  for picture in @pictures_of(shoot) {
+    for tag in picture.tags.filter(tag => tag != asked) {
+      subjects: List<Size> = match @reading(picture, tag) {
+        :open => @guesses(tag)
+        :discarded => []
+        :subject(subject) => [subject]
+      }
+
+      clues.push(subjects.filter(subject => not picture.removed.has(subject)))
+    }
+  }
+
+  clues
+}
+
+// Reads from the left, taking the longest phrase each time. One that's repeated counts once.
+fn Model.caption_clues(self, caption: Str) -> List<List<Size>> {
+  words = caption.words().list()
+  var found = Set<Text>(), start = 0
+  while start < words.size {
+    var next = start + 1
+    for end in reverse start + 1..words.size + 1 {
+      phrase = words[start..end].join(" ")
+      if not @guesses(phrase).is_empty() {
+        _ = found.add(phrase)
+        next = end
+        break
+      }
+    }
+
+    start = next
+  }
+
+  found.keys().map(phrase => @guesses(phrase))
+}
+
+// A clue scores two for each level by which it's closer to this meaning than to the farthest, or
+// one if it's ambiguous.
+fn Model.score(self, clues: [List<Size>], meaning: Size, rivals: [Size]) -> Int {
+  if not rivals.has(meaning) { return 0 }
+
+  var score = 0
+  for clue in clues {
+    if clue.is_empty() or clue.count(subject => rivals.has(subject)) >= 2 { continue }
+    levels = rivals.map(
+      rival => clue.map(subject => @shared_levels(subject, rival)).sorted()[clue.size - 1]
+    )
+    lead = levels[rivals.find(meaning) else panic("it's a rival")] - levels.sorted()[0]
+    score += if clue.size == 1 { 2 * lead } else { lead }
+  }
+
+  score
+}
+
+fn Model.caption_score(self, caption: Str, tag: Str, meaning: Size) -> Int {
+  @score(@caption_clues(caption), meaning, @guesses(tag))
+}
+
+fn Model.named(self, caption: Str, tag: Str) -> List<Size> {
+  if @guesses(tag).size < 2 { return [] }
+  @guesses(tag).filter(meaning => @caption_clues(caption).any(clue => clue == [meaning]))
+}
+
+fn Model.agrees(self, caption: Str, tag: Str, subject: Size) -> Bool {
+  if not @named(caption, tag).is_empty() { return @named(caption, tag).has(subject) }
+  score = @caption_score(caption, tag, subject)
+  @guesses(tag).all(rival => @caption_score(caption, tag, rival) <= score)
+}
+
+pub fn Model.ranking(self, shoot: Size, tag: Str) -> List<Ranked> {
+  tagged = @pictures_of(shoot).filter(picture => picture.tags.has(tag))
+  ranking = @guesses(tag).map(subject => Ranked {
+    subject,
+    tags: @score(@tag_clues(shoot, tag), subject, @guesses(tag)),
+    captions: tagged.sum(picture => @caption_score(picture.caption, tag, subject)),
+  })
+
+  ranking.sorted_by(meaning => (-meaning.tags, -meaning.captions))
+}
+
+fn Model.standing(self, picture: Picture, tag: Str, ranking: [Size]) -> Standing {
+  match @reading(picture, tag) {
+    :subject(subject) => return :chosen(subject)
+    :discarded => return :discarded
+    :open => {}
+  }
+
+  if ranking.is_empty() or @agrees(picture.caption, tag, ranking[0]) { return :together }
+  named = @named(picture.caption, tag)
+  candidates = ranking.filter(meaning => named.is_empty() or named.has(meaning))
+  :apart(candidates.sorted_by(meaning => -@caption_score(picture.caption, tag, meaning))[0])
+}
+
+table order(standing: Standing) -> Int {
+  :together  => 0
+  :apart(_)  => 1
+  :chosen(_) => 2
+  :discarded => 3
+}
+
+// Each group has its pictures' positions in the shoot.
+pub fn Model.groups(self, shoot: Size, tag: Str) -> List<(Standing, List<Size>)> {
+  ranking = @ranking(shoot, tag).map(meaning => meaning.subject)
+  var groups = Map<Standing, List<Size>>()
+  for at, picture in @pictures_of(shoot) {
+    if picture.tags.has(tag) {
+      groups.get_or_insert(@standing(picture, tag, ranking), []).push(at)
+    }
+  }
+
+  groups.entry_list().sorted_by(group => order(group.key)).map(group => (group.key, group.value))
+}
+
+pub fn Model.suggestion(self, shoot: Size, tag: Str, standing: Standing) -> Size? {
+  if standing is :apart(subject) { return subject }
+  if standing is not :together { return none }
+  ranking = @ranking(shoot, tag)
+  best = try ranking.first()
+  ties = ranking.count(other => other.tags == best.tags and other.captions == best.captions)
+  if ties == 1 { best.subject } else { none }
+}
