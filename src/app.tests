@@ -1,7 +1,10 @@
-import random
+import csv
+import json
+import random { Rng }
 import ./batch
 import ./clues
 import ./decisions { Decisions }
+import ./export
 import ./fixtures { keywords_of, review_of, rows_with, shoots_of, subject, subjects_text }
 import ./model { Model, Ranked }
 import ./outline
@@ -210,5 +213,110 @@ test "the queue, scores, ranking and groups match a plain model's, in any vocabu
   for entry in 0..app.work.entries.size {
     app.go_to(entry)
     expect_same_question(app, plain)
+  }
+}
+
+type Action = accept | choose | discard | reopen | remove_or_restore | undo | restart
+
+// Selects any row of any entry, and acts on it in both. Returns whether that's a step to undo.
+fn act_in_queue(edit app: App, edit plain: Model, action: Action, edit rng: Rng) -> Bool {
+  if plain.queue().is_empty() { return false }
+  if app.screen is :pictures { app.switch_screen() }
+
+  // Often it stays on the entry that the last action left it on.
+  if rng.chance(0.5) { app.go_to(rng.below(plain.queue().size)) }
+  if rng.chance(0.3) { app.toggle_expanded() }
+  expect_same_question(app, plain)
+
+  app.row = rng.below(app.rows.size)
+  row = app.rows[app.row]
+  (shoot, tag) = plain.queue()[app.entry]
+  (standing, members) = plain.groups(shoot, tag)[row.group]
+  selected: List<Size> = if row.member is some(at) { [members[at]] } else { members }
+
+  decision: model.Reading = match action {
+    :accept => {
+      app.accept_suggestion()
+      :subject(plain.suggestion(shoot, tag, standing) else return false)
+    }
+    :choose => {
+      offered = rng.choice(plain.ranking(shoot, tag))?.subject
+      chosen: Size = if offered is some(meaning) and rng.chance(0.7) {
+        meaning
+      } else {
+        rng.below(plain.subjects.size)
+      }
+
+      app.choose(subject(app.work.tree, model.name(chosen)))
+      :subject(chosen)
+    }
+    :discard => {
+      app.discard()
+      :discarded
+    }
+    :reopen => {
+      app.reopen()
+      if standing is :together | :apart(_) { return false }
+      :open
+    }
+    else => panic("that isn't done in the queue")
+  }
+
+  plain.decide(shoot, tag, selected, decision)
+  true
+}
+
+// The same for any line of any picture's keywords.
+fn act_on_keyword(edit app: App, edit plain: Model, edit rng: Rng) -> Bool {
+  if app.screen is :queue { app.switch_screen() }
+  app.select_picture(rng.below(plain.pictures.size))
+  lines = plain.keywords(plain.pictures[app.picture]) + plain.pictures[app.picture].removed
+  expect app.work.keyword_lines(app.picture).map(line => Size(Int(line.subject))) == lines
+
+  app.keyword = rng.below(max(lines.size, 1))
+  line = lines.get(app.keyword)
+  app.remove_or_restore()
+  keyword = line else return false
+  edit removed = plain.pictures[app.picture].removed
+  if removed.has(keyword) {
+    removed.retain(other => other != keyword)
+  } else {
+    removed.push(keyword)
+  }
+
+  true
+}
+
+test "whatever the editor does, the screen and the export match a plain model's" (seed: u64) {
+  var rng = random.new(seed)
+  var plain = Model.draw(edit rng), past = List<Model>()
+  var app = app_for(plain, Decisions.new())
+  for _ in 0..20 {
+    before = plain
+    action = Action.all[rng.below(Action.all.size)]
+    match action {
+      :accept | :choose | :discard | :reopen => if act_in_queue(
+        edit app,
+        edit plain,
+        action,
+        edit rng,
+      ) {
+        past.push(before)
+      }
+      :remove_or_restore => if act_on_keyword(edit app, edit plain, edit rng) { past.push(before) }
+      :undo => for _ in 0..rng.between(1, 3) {
+        app.undo()
+        if past.pop() is some(earlier) { plain = earlier }
+      }
+      :restart => {
+        app = app_for(plain, json.decode_saved<Decisions>(json.encode(app.work.decided)))
+        past.clear()
+      }
+    }
+
+    if app.screen is :queue { expect_same_question(app, plain) }
+    expect app.work.is_open == plain.queue().map(((shoot, tag)) => plain.is_open(shoot, tag))
+    text = export.to_csv(app.work.tree, app.work.shoots, app.work.decided)
+    expect csv.rows(text, ',')[1..] == plain.export_rows()
   }
 }

@@ -248,3 +248,54 @@ pub fn Model.suggestion(self, shoot: Size, tag: Str, standing: Standing) -> Size
   ties = ranking.count(other => other.tags == best.tags and other.captions == best.captions)
   if ties == 1 { best.subject } else { none }
 }
+
+// `selected` has positions in the shoot.
+pub fn Model.decide(edit self, shoot: Size, tag: Str, selected: [Size], decision: Reading) {
+  pictures = @pictures_of(shoot)
+  var reached = copy selected
+  if decision is :subject(subject) {
+    agreeing = selected.filter(at => @agrees(pictures[at].caption, tag, subject))
+    if not agreeing.is_empty() { reached = agreeing }
+  }
+
+  for edit picture in @pictures {
+    if picture.shoot == shoot and reached.any(at => pictures[at].file == picture.file) {
+      if decision is :open {
+        _ = picture.decided.swap_remove(tag)
+      } else {
+        picture.decided[tag] = decision
+      }
+    }
+  }
+}
+
+pub fn Model.is_open(self, shoot: Size, tag: Str) -> Bool {
+  @pictures_of(shoot).any(picture => picture.tags.has(tag) and @reading(picture, tag) is :open)
+}
+
+// All of a picture's keywords in order, including any that are over the limit.
+pub fn Model.keywords(self, picture: Picture) -> List<Size> {
+  var tagged = List<Size>()
+  for tag in picture.tags {
+    if @reading(picture, tag) is :subject(subject) { tagged.push(subject) }
+  }
+
+  due = Set.of(tagged.filter(tag => not picture.removed.has(tag)).flat_map(tag => @path(tag)))
+    .keys()
+    .filter(subject => not picture.removed.has(subject))
+
+  due.sorted_by(subject => {
+    is_general = due.any(other => other != subject and @path(other).has(subject))
+    first_below = tagged.find_where(tag => @path(tag).has(subject)) else panic("a tag supports it")
+    (is_general, -@path(subject).size, tagged.find(subject) else (tagged.size + first_below))
+  })
+}
+
+pub fn Model.export_rows(self) -> List<List<Text>> {
+  @pictures.map(picture => {
+    (photographer, shoot) = shoot_ids[picture.shoot]
+    keywords = @keywords(picture).first_items(@limit).map(subject => name(subject))
+    row: List<Text> = [photographer, shoot, picture.file, picture.caption, keywords.join("; ")]
+    row
+  })
+}
