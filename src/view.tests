@@ -1,5 +1,6 @@
 // A Session runs the view with no terminal, on the example's files.
 import csv
+import random
 import extra/tui { Frame }
 import ./batch
 import ./decisions { Decisions }
@@ -47,11 +48,12 @@ fn shoot_with(tags: Str, captions: List<Text>) -> App {
   App.new(review_of(rows_with(tags, captions)))
 }
 
-// Returns each picture's keywords, as the export has them.
-fn exported(state: App) -> List<Text> {
-  text = export.to_csv(state.work.tree, state.work.shoots, state.work.decided)
-  csv.rows(text, ',')[1..].map(row => row[4])
+fn export_rows(state: App) -> List<List<Text>> {
+  csv.rows(export.to_csv(state.work.tree, state.work.shoots, state.work.decided), ',')[1..]
 }
+
+// Returns each picture's keywords, as the export has them.
+fn exported(state: App) -> List<Text> { export_rows(state).map(row => row[4]) }
 
 test "a caption that names the machine is set apart, though its other words are about birds" {
   var state = shoot_with("crane, heron", ["A crane wades", "Early mist", tower_crane_in_marsh])
@@ -243,4 +245,74 @@ test "whatever is pressed, only the shoot on the screen changes, and undo takes 
 
   for _ in 0..40 { state.undo() }
   expect keywords_of(state.work) == at_start
+}
+
+// These shoots have the same name, files and tags, so only the screen tells them apart.
+const twin_shoots = """
+  photographer,shoot,file,caption,tags
+  Ann,Day 1,1.jpg,Frame one,crane; heron; kite
+  Bo,Day 1,1.jpg,Frame two,crane; heron; kite
+  Ann,Day 1,2.jpg,Frame three has a gantry,crane; heron
+  Bo,Day 1,2.jpg,Frame four has a gantry,crane; heron
+  """
+
+const single_keys: List<Text> = [
+  up,
+  down,
+  left,
+  right,
+  "\r",
+  "\t",
+  "1",
+  "2",
+  "d",
+  "r",
+  "x",
+  "n",
+  " ",
+  "u",
+]
+
+// Whether the queue's title names the picture's shoot, or the keywords' panel has its caption.
+fn is_shown(screen: Str, row: [Text]) -> Bool {
+  screen.contains("” in {row[1]} ({row[0]})")
+    or (screen.contains("Tags: ") and screen.contains(row[3]))
+}
+
+test "a key changes the export only for the shoot or picture that the screen's text names" (
+  seed: u64,
+) {
+  var rng = random.new(seed), session = ui.Session.new((80, 24))
+  var state = App.new(Review.new(example_tree(), batch.parse(twin_shoots), Decisions.new()))
+  var screen = render(edit session, edit state).text()
+  for _ in 0..30 {
+    (screen_before, rows_before) = (screen, export_rows(state))
+    keys = if state.screen is :queue and rng.chance(0.1) {
+      "/\r"
+    } else {
+      single_keys[rng.below(single_keys.size)]
+    }
+
+    session.send_keys(keys, uses_alt: false)
+    screen = render(edit session, edit state).text()
+
+    for at, row in export_rows(state) {
+      expect row == rows_before[at]
+        or is_shown(if keys == "u" { screen } else { screen_before }, row)
+    }
+  }
+}
+
+test "a key goes to the shoot that's shown when it's pressed, even in a burst of keys" {
+  keys = each("{right}{right}1", "nn\r", "{right}{right}/\r", "ddd1", "{right}{right}\t\t1")
+  var state = App.new(Review.new(example_tree(), batch.parse(twin_shoots), Decisions.new()))
+  _ = type_into(edit state, keys)
+  expect export_rows(state).filter(row => row[4].contains("Crane (bird)")).map(row => row[3])
+    == ["Frame two"]
+}
+
+test "keys that are typed in a dialog don't reach the queue behind it" {
+  var state = example()
+  _ = type_into(edit state, each("/\td1\t", "e\r1dr{right}x\tu"))
+  expect state.work.revision == 0 and state.entry == 0 and state.screen is :queue
 }
