@@ -47,6 +47,16 @@ test "a caption is read by whole phrases, in the singular or plural" {
     == [0, 0, 0]
 }
 
+// This records what it does today. NOTES.md asks the owner whether it should.
+test "of two phrases that overlap the first wins, and punctuation doesn't end a phrase" {
+  (caption, found) = each(
+    ("A folded paper crane", "folded paper, crane"),
+    ("On the water tower. Crane in flight", "tower crane"),
+  )
+
+  expect from_caption(example_tree(), caption).keys().map(clue => clue.word).join(", ") == found
+}
+
 test "the strongest words are named first" {
   tree = example_tree()
   expect for_cranes(tree, from_caption(tree, "Marsh, dawn, heron"))[0].words == ["heron", "marsh"]

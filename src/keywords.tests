@@ -25,6 +25,12 @@ test "a removal takes only the broader subjects that nothing else supports" {
   expect kept(["Heron"], ["Heron"]) == ""
 }
 
+test "broader subjects follow the photographer's order, and a removal doesn't reshuffle them" {
+  tagged = ["Heron", "Reeds", "Nest"]
+  expect kept(tagged) == "Heron; Reeds; Nest; Birds; Wetland; Animals; Landscape; Nature"
+  expect kept(tagged, ["Heron"]) == "Reeds; Nest; Birds; Wetland; Animals; Landscape; Nature"
+}
+
 test "a broader subject can be removed by itself" {
   expect kept(["Heron"], ["Birds"]) == "Heron; Animals; Nature"
 }
