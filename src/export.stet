@@ -32,7 +32,7 @@ fn write_rows(rows: [List<Text>]) -> Text {
   // Most cells come from photographers, so a spreadsheet mustn't run one as a formula.
   var out = csv.Writer.for_people(',')
   for at, cells in rows {
-    invariant out.escapes_formulas() and out.separator_byte() == ','
+    // The text so far reads back as the rows so far.
     invariant csv.is_written_table(out.pending_text(), rows[..at], ',', true)
 
     spec before = out

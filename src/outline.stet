@@ -41,8 +41,6 @@ pub fn parse(text: Str) -> Vocabulary {
 
   var tree = Vocabulary.new(limit), branches = List<Branch>()
   for (number, line) in lines[1..] {
-    invariant has_no_separators(tree)
-
     add_line(edit tree, edit branches, line) catch problem { fail Error { line: number, problem } }
   }
 

@@ -155,12 +155,6 @@ pub fn ask(tree: Vocabulary, shoot: Shoot, decided: Decisions, entry: Entry) -> 
   }
 
   for member in members {
-    invariant every _, group in by_standing {
-      every each in group.members {
-        entry.pictures.has(each.picture) and each.follows_caption(tree, shoot, rivals)
-      }
-    }
-
     invariant every key, group in by_standing {
       group.standing == key and group.is_right(tree, shoot, decided, entry.tag.key, meanings)
     }

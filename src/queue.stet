@@ -21,8 +21,6 @@ pub fn build(tree: Vocabulary, shoots: [Shoot], decided: Decisions) -> List<Entr
 
   var entries = List<Entry>()
   for at, shoot in shoots {
-    invariant every entry in entries { entry.fits(shoots) }
-
     var by_key = Map<Text, Entry>()
     for position, picture in shoot.pictures {
       invariant every key, entry in by_key {
@@ -30,10 +28,6 @@ pub fn build(tree: Vocabulary, shoots: [Shoot], decided: Decisions) -> List<Entr
       }
 
       for tag in picture.tags {
-        invariant every key, entry in by_key {
-          entry.tag.key == key and entry.shoot == at and entry.fits(shoots)
-        }
-
         by_key.get_or_insert_by(tag.key, () => Entry { shoot: at, tag }).pictures.push(position)
       }
     }

@@ -141,15 +141,6 @@ pub fn keyword_names(tree: Vocabulary, picture: Picture, edits: Edits) -> List<T
     }
   }
 
-  prove every at, name in names { is_called(tree, ordered[at], name) }
-  prove every keyword: SubjectId {
-    every id: SubjectId {
-      if deserves(tree, picture, edits, id) and is_above(tree, keyword, id) {
-        is_more_specific(tree, picture, edits, id, keyword)
-      }
-    }
-  }
-
   prove every at in 0..names.size {
     every position, id in ordered {
       if is_more_specific(tree, picture, edits, id, ordered[at]) {

@@ -155,6 +155,8 @@ pub fn Vocabulary.closeness(self, first: SubjectId, second: SubjectId) -> Size {
 
   first_path = @broader(first) + [first]
   second_path = @broader(second) + [second]
+
+  // A subject has one level, so it's at the same place in any path that has it.
   prove every level, id in first_path { second_path.has(id) == (second_path.get(level) == id) }
   first_path.count(id => second_path.has(id))
 }
