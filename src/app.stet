@@ -219,14 +219,17 @@ pub fn App.discard(edit self) {
 pub fn App.reopen(edit self) {
   spec was = old self
   claim if was.work.entries.get(was.entry) is some(entry) {
-    identical(@work.decided, was.work.decided)
-      or changes_just(
+    if was.current_group() is some(group) and group.standing is :chosen(_) | :discarded {
+      changes_just(
         was.work.decided,
         @work.decided,
         was.work.shoots[entry.shoot],
         :reopen(entry.tag.key),
         at => was.is_selected(at),
       )
+    } else {
+      identical(@work.decided, was.work.decided)
+    }
   }
 
   tag = (@current_entry() else return).tag
@@ -295,6 +298,14 @@ pub fn App.remove_or_restore(edit self) {
     identical(@work.decided.about(id), (old @work).decided.about(id))
       or (id.shoot == @work.shoots[@work.places[@picture].shoot].id
         and id.file == @work.picture(@picture).file)
+  }
+
+  // The selected keyword changes, and nothing else on that picture does.
+  spec was = old self
+  claim if was.work.keyword_lines(was.picture).get(was.keyword) is some(selected) {
+    keyword = was.work.tree.subjects[selected.subject].name
+    change: Change = if selected.status is :removed { :restore(keyword) } else { :remove(keyword) }
+    change.turns(was.work.edits(was.picture), @work.edits(was.picture))
   }
 
   before = @work.keyword_lines(@picture)
