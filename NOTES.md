@@ -1,6 +1,11 @@
 # Notes
 
 ## Open questions about the spec
+- **Should a phrase name a meaning when an earlier phrase overlaps it?** In the example's vocabulary,
+  "A folded paper crane among herons" is read as "folded paper" and "crane". So it doesn't name the
+  origami, and can go out as a bird with its shoot, which is what rule 8 is there to stop. Phrases
+  also run across punctuation, so "the water tower. Crane in flight" names the machine. You asked that
+  phrases be found as they were, so both are unchanged.
 - **Which named meaning is "listed first"?** When a caption that's set apart names two meanings, and
   its words are equally close to both, we take the one that's higher on the screen. So the shoot's
   ranking decides, and the vocabulary's order only if that ties too.
@@ -25,14 +30,16 @@
 - A shoot is its exact name and its photographer. A file name may appear once in a shoot.
 - Two subjects are as close as the number of levels that they share from the top of the tree. Each
   tag of the shoot counts once for each picture that has it, and for half while it's ambiguous.
-  Discarded tags and removed keywords don't count.
+  Discarded tags and removed keywords don't count, and nor does a word that may itself be two of the
+  meanings.
 - Captions rank the meanings only when the tags tie. If they tie too, Enter chooses nothing.
-- A caption is read by its longest phrases, and "not" isn't understood. It never settles a tag or
-  adds a keyword.
+- A caption is read from the left, taking the longest phrase each time, and one that's repeated counts
+  once. "Not" isn't understood. A caption never settles a tag or adds a keyword.
 - For a tag with two or more meanings, a caption *names* one if it has a phrase that stands for that
   subject and for no other in the vocabulary, such as "tower crane". It then agrees with every meaning
   that it names, and disagrees with every other subject, whatever else it says.
-- A caption that names none disagrees with a subject if its words are closer to another meaning.
+- A caption that names none disagrees with a subject if its words are closer to another meaning. If
+  they favor any meaning, it disagrees with every subject that isn't one of the tag's meanings.
 - A caption that disagrees with the first meaning is set apart. It goes under the meaning that its
   words are closest to, among those that it names if there are any, and then the one listed first.
   The words shown beside it include the phrase that names that meaning.
@@ -47,8 +54,8 @@
   subjects above it stay.
 - A keyword counts as general if the picture has a narrower one, and as specific if it doesn't,
   however shallow it is. Within each kind, deeper subjects come first.
-- Keywords that are equally specific keep the photographer's order. A removal makes room for one that
-  was over the limit.
+- Keywords that are equally specific keep the photographer's order, with those that were tagged ahead
+  of those that were added. A removal makes room for one that was over the limit.
 - Decisions are saved about 200 ms after they're made, and on leaving. If the last save fails, the
   text of decisions.json is printed, and the exit code is 1. Undo reaches back only to this run's start.
 - One run uses a folder at a time. A damaged decisions.json is refused, and isn't replaced.

@@ -64,21 +64,60 @@ The **export** has the columns photographer, shoot, file, caption and keywords. 
 look like `Crane (bird); Birds; Animals`.
 
 ## What's proved
-- Recording a choice, a removal or an undo for one shoot changes no decision about another.
+Each proof is about the calls that return, so it doesn't rule out a panic.
+
+**Decisions**
+- No action in the queue changes a decision about any shoot but the current tag's. Removing or
+  restoring a keyword changes just that keyword of the selected picture.
+- A choice goes to just the selected pictures whose captions agree with it, or to all of them if none
+  do. Discarding goes to all that are selected, and so does reopening a settled group. None of these
+  changes another tag or a removal.
+- Each undo gives every picture the decisions that it had before the last change that isn't undone.
+- No two pictures share both a shoot and a file name, and each reads only its own decisions. A tag in
+  the queue is marked as open just when one of the pictures listed for it is.
+
+That a key calls the right action, and that the screen draws the current tag and selection, are only
+tested. So is that the queue has every tag that needs you, and lists each picture that has it.
+
+**Captions and ranking**
+- A caption that names any of an ambiguous tag's meanings agrees with those, and disagrees with every
+  other subject. Any other agrees with a subject unless it scores more for another meaning.
+- When the groups are made, an open picture is set apart just if its caption disagrees with the first
+  meaning.
+- Scores follow the levels that subjects share, as NOTES.md weighs them. Every meaning is in the
+  ranking, and none is ahead of one that the shoot's clues are closer to.
+
+These start from the clues that were found. Finding a caption's phrases, collecting a shoot's tags
+and matching words to subjects are only tested. So are adding up the captions that break a tie,
+which meaning a picture is set apart under, and that the groups are made again after each change.
+
+**Keywords and the export**
 - A tag with several meanings, or none, gives no keyword until you choose one, and then it stands for
   the one that you chose.
-- A picture's keywords are its settled tags' subjects and those above them, less what you removed and
-  what only that supported. Nothing else is left out unless the picture is at the limit.
-- A picture's keywords have no name twice, and never exceed the limit.
-- No keyword comes ahead of a narrower one, or is kept while a narrower one is cut. Those with nothing
-  narrower on the picture come before all the rest.
-- Given the phrases found in a caption, one that names any of an ambiguous tag's meanings agrees with
-  those, and disagrees with every other subject. Any other caption goes by its scores.
-- A choice holds back just the selected pictures whose captions disagree with it, unless all of them
-  do. Finding a caption's phrases and scoring them are only tested.
+- A picture's keywords are the names of its settled tags' subjects and those above them, less what you
+  removed and what only that supported. Nothing else is left out unless the picture is at the limit.
+- They have no name twice and never exceed the limit, and no name has a comma or a semicolon.
+- Those with nothing narrower on the picture come before all the rest, and within each kind the deeper
+  ones come first. None is kept while a narrower or more specific one is cut.
+- The export is a CSV file with one row for each picture, in order. A row has that picture's keywords,
+  from its own decisions alone, and reads back as written apart from the marks against formulas.
 
-## What's only tested
-Reading the files, matching words to subjects, scoring and ranking, which group a picture is listed
-in, which pictures a key acts on, looking up a picture's decisions, what undo restores, the screens,
-saving and writing the CSV. The tests cover signals, a power loss, a full disk, two runs at once,
-random captions and random keys. One runs the built program on 50,000 pictures and 20,000 subjects.
+Reading the pictures and the tree from your files is only tested, and so is the order of keywords that
+are equally specific.
+
+**Files**
+- Decisions count as saved only once they've been written. A file that was saved loads as the same
+  decisions, and the review starts afresh only if there's no file.
+- It writes nothing but its folder, decisions.json and keywords.csv.
+
+That neither input is one of those two files is checked when it starts. The check is proved to come
+first, but comparing the files is only tested. So are when saves happen, the folder's lock, and the
+warning before an export.
+
+## How the rest is tested
+src/model.tests is a plain version of the rules, which shares no code with the program. On random
+vocabularies and shoots, the two are compared after each random choice, removal, undo and restart: the
+queue, the scores, the ranking, the groups and the whole export. Random keys are checked against the
+shoot that the screen's text names. Other tests cover signals, a power loss, a full disk, two runs at
+once and an earlier version's saved file. One runs the built program on 50,000 pictures and 20,000
+subjects.
