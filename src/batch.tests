@@ -13,6 +13,15 @@ test "two photographers' shoots stay apart, though they have the same name" {
   expect shoots.map(shoot => shoot.id.title()) == ["Day 1 (Ann)", "Day 1 (Bo)"]
 }
 
+test "they stay apart if the photographer's heading ends in a no-break space" {
+  shoots = parse("photographer\u{a0},{header}Ann,Day 1,1.jpg,,\nBo,Day 1,2.jpg,,\n")
+  expect shoots.map(shoot => shoot.id.title()) == ["Day 1 (Ann)", "Day 1 (Bo)"]
+}
+
+test "a shoot's name is blank if it's just a no-break space" {
+  expect parse(header + "\u{a0},1.jpg,,") fails Error { line: 2, problem: :blank("shoot") }
+}
+
 test "a tag counts once, however it's spelled" {
   picture = parse(header + "Marsh,1.jpg,\"Two\nlines\",\"Crane, dawn; CRANE,,\"")[0].pictures[0]
   expect picture.caption == "Two lines"

@@ -27,6 +27,16 @@ test "indentation makes the tree" {
   expect broader_names(tree, "Crane (machine)") == ["Machines"]
 }
 
+test "no-break spaces indent too, as in an outline that was pasted from a web page" {
+  tree = parse(cranes.replace("  ", "\u{a0}\u{a0}"))
+  expect broader_names(tree, "Crane (bird)") == ["Animals", "Birds"]
+}
+
+test "a subject that's indented with a no-break space isn't put beside its parent" {
+  tree = parse("limit: 3\nAnimals\n  Birds\n  \u{a0} Heron")
+  expect broader_names(tree, "Heron") == ["Animals", "Birds"]
+}
+
 test "a subject answers to its name, its name without the qualifier, and its synonyms" {
   tree = parse(cranes)
   expect meaning_names(tree, "CRANE") == ["Crane (bird)", "Crane (machine)"]
