@@ -1,3 +1,7 @@
+import random
+import ./fixtures { draw_gap }
+import ./model { Model }
+
 const header = "shoot,file,caption,tags\n"
 
 fn files(shoot: Shoot) -> List<Text> { shoot.pictures.map(picture => picture.file) }
@@ -20,6 +24,22 @@ test "they stay apart if the photographer's heading ends in a no-break space" {
 
 test "a shoot's name is blank if it's just a no-break space" {
   expect parse(header + "\u{a0},1.jpg,,") fails Error { line: 2, problem: :blank("shoot") }
+}
+
+test "each picture is in its own shoot, whatever spaces are around the headings" (seed: u64) {
+  var rng = random.new(seed)
+  plain = Model.draw(edit rng)
+  (headings, rows) = plain.pictures_text().cut('\n')
+  var padded = List<Text>()
+  for name in headings.split(',') {
+    padded.push(if rng.chance(0.3) { draw_gap(edit rng) + name + draw_gap(edit rng) } else { name })
+  }
+
+  shoots = parse("{padded.join(",")}\n{rows else ""}{draw_gap(edit rng)},,,,\n")
+  expect shoots.map(shoot => (shoot.id.photographer, shoot.id.name)) == model.shoot_ids
+  for at, shoot in shoots {
+    expect files(shoot) == plain.pictures_of(at).map(picture => picture.file)
+  }
 }
 
 test "a tag counts once, however it's spelled" {

@@ -1,4 +1,5 @@
 // What several modules' tests share.
+import random { Rng }
 import ./batch { Shoot }
 import ./decisions { Decisions }
 import ./outline
@@ -41,4 +42,13 @@ pub fn keywords_of(work: Review) -> List<List<Text>> {
   work.shoots.flat_map(shoot => shoot.pictures.map(picture => {
     tagging.keyword_names(work.tree, picture, work.decided.edits(shoot.id, picture.file))
   }))
+}
+
+// Every character that Unicode counts as a space within a line.
+const spaces = " \t\u{a0}\u{1680}\u{2000}\u{2001}\u{2002}\u{2003}\u{2004}\u{2005}\u{2006}\u{2007}"
+  + "\u{2008}\u{2009}\u{200a}\u{202f}\u{205f}\u{3000}"
+
+// One or two spaces of any kinds.
+pub fn draw_gap(edit rng: Rng) -> Text {
+  rng.sample(spaces.char_list(), rng.between(1, 2)).map(space => "{space}").join("")
 }

@@ -1,3 +1,7 @@
+import random
+import ./fixtures { draw_gap }
+import ./model { Model }
+
 fn broader_names(tree: Vocabulary, name: Str) -> List<Str> {
   tree.broader(tree.find(name) else panic("no such subject")).map(id => tree.name(id))
 }
@@ -35,6 +39,22 @@ test "no-break spaces indent too, as in an outline that was pasted from a web pa
 test "a subject that's indented with a no-break space isn't put beside its parent" {
   tree = parse("limit: 3\nAnimals\n  Birds\n  \u{a0} Heron")
   expect broader_names(tree, "Heron") == ["Animals", "Birds"]
+}
+
+fn expect_same_tree(tree: Vocabulary, plain: Model) {
+  expect tree.limit == plain.limit and tree.subjects.size == plain.subjects.size
+  for at, subject in plain.subjects {
+    expect broader_names(tree, model.name(at)).last().map(name => Text(name))
+      == subject.parent.map(parent => model.name(parent))
+    for synonym in subject.synonyms { expect meaning_names(tree, synonym).has(model.name(at)) }
+  }
+}
+
+test "any outline is read as the tree that it shows, whatever its spaces are" (seed: u64) {
+  var rng = random.new(seed)
+  plain = Model.draw(edit rng)
+  text = plain.vocabulary_text() + " \n  # A comment\n"
+  expect_same_tree(parse(text.replace(" ", draw_gap(edit rng))), plain)
 }
 
 test "a subject answers to its name, its name without the qualifier, and its synonyms" {
