@@ -4,6 +4,7 @@
 //     Animals
 //       Birds = bird, fowl
 //         Crane (bird)
+import unicode
 import ./phrase
 import ./vocabulary { Limit, SubjectId, Vocabulary }
 
@@ -32,7 +33,8 @@ pub fn parse(text: Str) -> Vocabulary {
 
   var lines = List<(Int, Str)>()
   for index, line in text.trim_prefix("\u{feff}").lines() {
-    if not line.is_blank() and not line.trim().starts_with("#") { lines.push((index + 1, line)) }
+    content = phrase.tidy(line)
+    if not content.is_empty() and not content.starts_with("#") { lines.push((index + 1, line)) }
   }
 
   (limit_number, limit_line) = lines.first() else fail Error { line: 1, problem: :no_limit }
@@ -48,12 +50,12 @@ pub fn parse(text: Str) -> Vocabulary {
 }
 
 fn parse_limit(line: Str) -> Limit? {
-  number = try line.trim().strip_prefix("limit:")
-  Limit.of(try number.trim().to_int())
+  number = try unicode.trim(line).strip_prefix("limit:")
+  Limit.of(try unicode.trim(number).to_int())
 }
 
 fn add_line(edit tree: Vocabulary, edit branches: List<Branch>, line: Str) {
-  indent = line.trim_suffix(line.trim_start())
+  (indent, _) = unicode.split_prefix_where(line, char => char.is_space())
   close_branches(edit branches, indent)
 
   (heading, synonyms) = line.cut('=')
@@ -69,7 +71,7 @@ fn add_line(edit tree: Vocabulary, edit branches: List<Branch>, line: Str) {
 }
 
 // Leaves just the branches above a line. Indentation is compared as text, so that a mix of tabs and
-// spaces is refused, and doesn't put a subject under the wrong parent.
+// spaces, or of kinds of space, is refused, and doesn't put a subject under the wrong parent.
 fn close_branches(edit branches: List<Branch>, indent: Str) {
   if branches.find_where(branch => branch.indent == indent) is some(sibling) {
     branches.truncate(sibling)
