@@ -1,5 +1,6 @@
 import ./batch { ShootId }
 import ./fixtures { example_tree, shoots_of }
+import ./outline
 
 const marsh = ShootId { name: "Marsh" }
 
@@ -11,6 +12,12 @@ fn exported(rows: Str, decided: Decisions) -> List<Text> {
 test "synonyms become one keyword, and open tags are left out" {
   rows = "Marsh,1.jpg,A sandhill crane,crane; dawn; Sunrise; moody; herons"
   expect exported(rows, Decisions.new()) == ["Sunrise; Time of day"]
+}
+
+test "a picture that's tagged with a snowflake doesn't get the keyword for a sun" {
+  tree = outline.parse("limit: 4\nSun = ☀\u{fe0f}")
+  text = to_csv(tree, shoots_of("A,1,,❄\u{fe0f}\nA,2,,☀\u{fe0f}"), Decisions.new())
+  expect csv.rows(text, ',')[1..].map(row => row[4]) == ["", "Sun"]
 }
 
 test "a choice settles its own shoot, and not the same tag and file in another" {

@@ -66,6 +66,11 @@ test "a subject answers to its name, its name without the qualifier, and its syn
   expect meaning_names(tree, "tower").is_empty()
 }
 
+test "a mark that doesn't show after its qualifier doesn't hide one of a tag's meanings" {
+  tree = parse(cranes.replace("(bird)", "(bird)\u{200e}"))
+  expect tree.meanings("crane").size == 2
+}
+
 test "the limit has to come first, and be at least 1" {
   text = each("", "Animals", "limit: 0\nA", "limit: many\nA", "limit: 99999999999999999999\nA")
   expect parse(text) fails Error { line: 1, problem: :no_limit }

@@ -67,6 +67,13 @@ test "a caption that names the machine is set apart, though its other words are 
   expect exported(state) == [bird_and_heron, bird_and_heron, machine]
 }
 
+test "a caption names the machine though it has a character that doesn't show" {
+  // The first is a left-to-right mark, and the emoji ends in a variation selector.
+  caption = each("\u{200e}Tower crane", "🏗\u{fe0f}Tower crane", "A gan\u{ad}try")
+  var state = shoot_with("crane, heron", ["Early mist", caption])
+  expect type_into(edit state, "\r").contains("! 1 picture set apart: Crane (machine)?")
+}
+
 test "a caption that names a meaning can be overruled" {
   var state = shoot_with("crane, heron", ["A crane wades", "Early mist", tower_crane_in_marsh])
   expect type_into(edit state, "\r").contains("! 1 picture set apart: Crane (machine)?")
