@@ -5,7 +5,9 @@ import ./batch
 import ./clues
 import ./decisions { Decisions }
 import ./export
-import ./fixtures { keywords_of, review_of, rows_with, shoots_of, subject, subjects_text }
+import ./fixtures {
+  keywords_of, review_of, rows_with, shoots_of, subject, subjects_text, with_invisibles,
+}
 import ./model { Model, Ranked }
 import ./outline
 import ./tagging
@@ -210,6 +212,30 @@ test "the queue, scores, ranking and groups match a plain model's, in any vocabu
   plain = Model.draw(edit rng)
   var app = app_for(plain, Decisions.new())
   expect app.work.entries.map(entry => (entry.shoot, entry.tag.text)) == plain.queue()
+  for entry in 0..app.work.entries.size {
+    app.go_to(entry)
+    expect_same_question(app, plain)
+  }
+}
+
+test "files that look the same are reviewed the same, whatever is in them that doesn't show" (
+  seed: u64,
+) {
+  var rng = random.new(seed)
+  plain = Model.draw(edit rng)
+  var marked = copy plain
+  for edit picture in marked.pictures {
+    picture.caption = with_invisibles(picture.caption, edit rng)
+    for edit tag in picture.tags { tag = with_invisibles(tag, edit rng) }
+  }
+
+  (headings, rows) = marked.pictures_text().cut('\n')
+  shoots = batch.parse("{with_invisibles(headings, edit rng)}\n{rows else ""}")
+  tree = outline.parse(with_invisibles(plain.vocabulary_text() + "  \n# A comment\n", edit rng))
+  expect tree.subjects.size == plain.subjects.size
+
+  var app = App.new(Review.new(tree, shoots, Decisions.new()))
+  expect app.work.entries.map(entry => (entry.shoot, entry.tag.key)) == plain.queue()
   for entry in 0..app.work.entries.size {
     app.go_to(entry)
     expect_same_question(app, plain)

@@ -52,3 +52,21 @@ const spaces = " \t\u{a0}\u{1680}\u{2000}\u{2001}\u{2002}\u{2003}\u{2004}\u{2005
 pub fn draw_gap(edit rng: Rng) -> Text {
   rng.sample(spaces.char_list(), rng.between(1, 2)).map(space => "{space}").join("")
 }
+
+// A soft hyphen, a zero-width space, joiners, marks of direction, selectors and a byte-order mark.
+const invisibles = "\u{ad}\u{200b}\u{200c}\u{200d}\u{200e}\u{200f}\u{202a}\u{202c}\u{2060}\u{2066}"
+  + "\u{fe0e}\u{fe0f}\u{feff}"
+
+// Returns text that looks the same, but may have characters that don't show anywhere in it.
+pub fn with_invisibles(text: Str, edit rng: Rng) -> Text {
+  var marked = ""
+  for char in text.chars {
+    if rng.chance(0.1) and rng.choice(invisibles.char_list()) is some(mark) {
+      marked.push_char(mark)
+    }
+
+    marked.push_char(char)
+  }
+
+  marked
+}

@@ -1,5 +1,5 @@
 import random
-import ./fixtures { draw_gap }
+import ./fixtures { draw_gap, with_invisibles }
 import ./model { Model }
 
 fn broader_names(tree: Vocabulary, name: Str) -> List<Str> {
@@ -69,6 +69,11 @@ test "a subject answers to its name, its name without the qualifier, and its syn
 test "a mark that doesn't show after its qualifier doesn't hide one of a tag's meanings" {
   tree = parse(cranes.replace("(bird)", "(bird)\u{200e}"))
   expect tree.meanings("crane").size == 2
+}
+
+test "a name answers without its qualifier, whatever is in it that doesn't show" (seed: u64) {
+  var rng = random.new(seed)
+  expect parse(with_invisibles(cranes + " \n", edit rng)).meanings("crane").size == 2
 }
 
 test "the limit has to come first, and be at least 1" {
