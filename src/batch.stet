@@ -1,6 +1,5 @@
 // The photographers' pictures, grouped into shoots, as read from a CSV file.
 import csv
-import unicode
 import ./phrase
 
 // Two photographers may both call a shoot "Day 1". Those are different shoots.
@@ -51,7 +50,7 @@ pub fn parse(text: Str) -> List<Shoot> {
 
 fn read_shoots(text: Str) -> List<Shoot> {
   var rows = csv.named_reader(text, csv.guess_separator(text))
-  rows.rename_columns(name => unicode.trim(name).lower_ascii())
+  rows.rename_columns(name => phrase.tidy(phrase.visible(name)).lower_ascii())
   for column in ["shoot", "file", "caption", "tags"] {
     if not rows.names.has(column) { fail Error { line: 1, problem: :missing_column(column) } }
   }
@@ -65,7 +64,7 @@ fn read_shoots(text: Str) -> List<Shoot> {
     }
 
     // A spreadsheet may leave rows of empty cells at its end.
-    if rows.row.all(cell => is_blank(cell)) { continue }
+    if rows.row.all(cell => phrase.is_blank(cell)) { continue }
 
     id = ShootId { photographer: cell(rows, "photographer"), name: required_cell(rows, "shoot") }
     file = required_cell(rows, "file")
@@ -80,15 +79,13 @@ fn read_shoots(text: Str) -> List<Shoot> {
   shoots.values()
 }
 
-fn is_blank(text: Str) -> Bool { unicode.trim(text).is_empty() }
-
 // A column that the file doesn't have reads as blank. Saved decisions go by what this returns, so
 // trimming any more would part them from their pictures.
 fn cell(rows: csv.Reader, column: Str) -> Text { (rows.get(column) else "").trim() }
 
 fn required_cell(rows: csv.Reader, column: Str) -> Text {
   text = cell(rows, column)
-  if is_blank(text) { fail Error { line: rows.line, problem: :blank(column) } }
+  if phrase.is_blank(text) { fail Error { line: rows.line, problem: :blank(column) } }
   text
 }
 

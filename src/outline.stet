@@ -32,13 +32,14 @@ pub fn parse(text: Str) -> Vocabulary {
   claim if succeeds { has_no_separators(result) }
 
   var lines = List<(Int, Str)>()
-  for index, line in text.trim_prefix("\u{feff}").lines() {
-    content = phrase.tidy(line)
+  for index, line in text.lines() {
+    content = phrase.tidy(phrase.visible(line))
     if not content.is_empty() and not content.starts_with("#") { lines.push((index + 1, line)) }
   }
 
   (limit_number, limit_line) = lines.first() else fail Error { line: 1, problem: :no_limit }
-  limit = parse_limit(limit_line) else fail Error { line: limit_number, problem: :no_limit }
+  limit = parse_limit(phrase.visible(limit_line))
+    else fail Error { line: limit_number, problem: :no_limit }
   if lines.size == 1 { fail Error { line: limit_number + 1, problem: :no_subjects } }
 
   var tree = Vocabulary.new(limit), branches = List<Branch>()
@@ -55,10 +56,12 @@ fn parse_limit(line: Str) -> Limit? {
 }
 
 fn add_line(edit tree: Vocabulary, edit branches: List<Branch>, line: Str) {
-  (indent, _) = unicode.split_prefix_where(line, char => char.is_space())
+  (margin, rest) =
+    unicode.split_prefix_where(line, char => char.is_space() or unicode.is_default_ignorable(char))
+  indent = phrase.visible(margin)
   close_branches(edit branches, indent)
 
-  (heading, synonyms) = line.cut('=')
+  (heading, synonyms) = rest.cut('=')
   name = phrase.tidy(heading)
   if name.is_empty() { fail Problem.no_name }
   if name.has(',') or name.has(';') { fail Problem.separator_in_name }

@@ -1,14 +1,24 @@
-// How tags, synonyms and captions are compared: word by word, ignoring case and punctuation.
+// How tags, synonyms and captions are compared: word by word, ignoring case, punctuation and
+// characters that don't show.
 import unicode
+
+// Ends an emoji such as the # key, and is no word of its own.
+const keycap = '\u{20e3}'
 
 // A plus sign belongs to its word, so that "C++" isn't read as "C".
 fn is_word_break(char: Char) -> Bool {
-  char.is_space() or (unicode.is_punctuation_or_symbol(char) and char != '+')
+  char.is_space() or char == keycap or (unicode.is_punctuation_or_symbol(char) and char != '+')
+}
+
+// Leaves out soft hyphens, marks of direction, the selectors that follow emoji, and the like.
+pub fn visible(text: Str) -> Text {
+  if text.is_ascii() { return text }
+  unicode.split_where(text, unicode.is_default_ignorable).join("")
 }
 
 // Returns the words of `text`, in the form in which they're compared.
 pub fn words(text: Str) -> List<Text> {
-  folded = unicode.name_key(text)
+  folded = unicode.name_key(visible(text))
   var found = List<Text>()
   for word in unicode.split_where(folded, is_word_break) {
     if not word.is_empty() { found.push(word) }
@@ -49,12 +59,15 @@ pub fn other_forms(phrase_key: Str) -> List<Text> {
 // Puts text on one line, with single spaces.
 pub fn tidy(text: Str) -> Text { unicode.words(text).join(" ") }
 
+// Whether there's nothing to see.
+pub fn is_blank(text: Str) -> Bool { unicode.trim(visible(text)).is_empty() }
+
 // Splits a list of tags or synonyms at its commas, semicolons and line breaks.
 pub fn split_list(text: Str) -> List<Text> {
   unicode
     .split_where(text, char => char is ',' | ';' | '\n')
     .map(item => tidy(item))
-    .filter(item => not item.is_empty())
+    .filter(item => not is_blank(item))
 }
 
 expect key("  Hard-Hat ") == "hard hat" and key("#crane") == "crane"

@@ -89,7 +89,8 @@ pub fn Vocabulary.add(edit self, name: Str, parent: SubjectId?, synonyms: [Text]
   id = SubjectId.at(@subjects, @subjects.size - 1)
   @by_name[unicode.name_key(name)] = id
 
-  for spelling in [name, without_qualifier(name)] { @add_phrase(spelling, id) }
+  shown = phrase.visible(name)
+  for spelling in [name, without_qualifier(unicode.trim(shown))] { @add_phrase(spelling, id) }
   for synonym in synonyms { @add_phrase(synonym, id) }
   id
 }
