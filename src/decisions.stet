@@ -3,6 +3,7 @@
 import json { Json }
 import unicode
 import ./batch { ShootId }
+import ./phrase
 
 pub type Choice = meaning(Text) | discarded
 
@@ -159,6 +160,26 @@ fn Edits.apply(edit self, change: Change) {
     :remove(keyword) => @removed.push_unique(keyword)
     :restore(keyword) =>
       @removed.retain(name => unicode.name_key(name) != unicode.name_key(keyword))
+  }
+}
+
+// A saved file may have keys with characters that don't show, which no tag's key has. This moves
+// those choices to the keys that their tags have now.
+pub fn Decisions.update_keys(edit self) {
+  for _, edit edits in @by_picture { edits.update_keys() }
+}
+
+fn Edits.update_keys(edit self) {
+  // No choice under a current key is changed, and no removal is.
+  claim every key, choice in old @choices { phrase.key(key) != key or @choices.get(key) == choice }
+
+  claim @removed == old @removed
+
+  for saved in @choices.keys() {
+    key = phrase.key(saved)
+    if key != saved and @choices.swap_remove(saved) is some(choice) and not @choices.has(key) {
+      @choices[key] = choice
+    }
   }
 }
 

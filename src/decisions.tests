@@ -51,3 +51,15 @@ test "decisions read back as they were saved" (steps: List<(ShootId, Text, Chang
   for (shoot, file, change) in steps { _ = decisions.apply(shoot, [file], change) }
   expect json.decode_saved<Decisions>(json.encode(decisions)) == decisions
 }
+
+test "a choice under a tag's current key is kept, ahead of one under an older key" (tag: Text) {
+  var decisions = Decisions.new()
+  _ = decisions.apply(marsh, ["1.jpg"], :choose(phrase.key(tag), :meaning("Heron")))
+  current = decisions
+  if not phrase.words(tag).is_empty() {
+    _ = decisions.apply(marsh, ["1.jpg"], :choose("\u{200e}{phrase.key(tag)}", :discarded))
+  }
+
+  decisions.update_keys()
+  expect decisions == current
+}

@@ -80,7 +80,7 @@ fn protect_input(folder: Workspace, input: Path) {
 }
 
 fn load_decisions(folder: Workspace) -> Decisions {
-  folder.load() catch e {
+  var decided = folder.load() catch e {
     match e {
       json.Error(reason) => fail Failure {
         message: "{folder.decisions_path().display()} is damaged: {reason}",
@@ -88,6 +88,9 @@ fn load_decisions(folder: Workspace) -> Decisions {
       io.Error(reason) => fail Failure { message: "{reason}" }
     }
   }
+
+  decided.update_keys()
+  decided
 }
 
 fn State.is_saved(self) -> Bool { @saved_revision == @app.work.revision }

@@ -261,6 +261,23 @@ test "decisions that an earlier version saved go to their own shoots' pictures" 
   })
 }
 
+test "a choice that was saved with a character that doesn't show still applies" with scenarios {
+  with_machine(() => {
+    saved = saved_earlier.replace(`"crane"`, `"\u200ecrane"`).replace("hard hat", `hard hat \ufe0f`)
+    write_file("work/decisions.json", saved)
+    write_file(
+      "pictures.csv",
+      "photographer,shoot,file,caption,tags\nAnn,Day 1,1.jpg,,\u{200e}Crane; hard hat ⛑\u{fe0f}",
+    )
+
+    process = start("All tags are settled")
+    press(process, "e", "Exported 1 picture")
+    expect csv.rows(read_file("work/keywords.csv") else "", ',')[1][4]
+      == "Crane (bird); Birds; Nature"
+    quit(process)
+  })
+}
+
 test "an undo is saved too, though it goes back to how the run began" with scenarios {
   with_machine(() => {
     first = start("11 of 11 tags open")
