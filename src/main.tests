@@ -1,5 +1,6 @@
 // These tests run the real main on a simulated machine.
 import csv
+import json
 import tasks
 import extra/tui
 import server/scenarios {
@@ -139,6 +140,26 @@ test "a choice whose subject was renamed is asked again, and isn't forgotten" wi
 
     write_file("subjects.txt", subjects_text())
     quit(start("9 of 11 tags open"))
+  })
+}
+
+// Runs a review whose folder has each change for the example's first picture, and quits. Returns
+// all that the terminal was sent.
+fn output_after(changes: [decisions.Change]) -> Text {
+  var decided = Decisions.new()
+  shoot = batch.ShootId { photographer: "Ines Duarte", name: "Marsh at dawn" }
+  for change in changes { _ = decided.apply(shoot, ["marsh-01.jpg"], change) }
+  write_file("work/decisions.json", json.encode(decided))
+
+  process = start("tags open")
+  quit(process)
+  process.terminal_output()
+}
+
+test "the last of 20 removed keywords is named, when all have been renamed" with scenarios {
+  with_machine(() => {
+    removals = List.filled_by(20, at => decisions.Change.remove("Renamed-{at + 1}"))
+    expect output_after(removals).contains("Renamed-20")
   })
 }
 
