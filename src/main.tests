@@ -1,6 +1,7 @@
 // These tests run the real main on a simulated machine.
 import csv
 import json
+import random
 import tasks
 import extra/tui
 import server/scenarios {
@@ -160,6 +161,21 @@ test "the last of 20 removed keywords is named, when all have been renamed" with
   with_machine(() => {
     removals = List.filled_by(20, at => decisions.Change.remove("Renamed-{at + 1}"))
     expect output_after(removals).contains("Renamed-20")
+  })
+}
+
+test "every subject that has left is named, however many there are and however long" (seed: u64)
+    with scenarios {
+  var rng = random.new(seed), names = List<Text>(), changes = List<decisions.Change>()
+  for at in 0..rng.between(1, 300) {
+    name = "Gone-{"x".repeat(rng.below(40))}({at})"
+    changes.push(if rng.chance(0.5) { :remove(name) } else { :choose("tag {at}", :meaning(name)) })
+    names.push(name)
+  }
+
+  with_machine(() => {
+    output = output_after(changes)
+    expect names.filter(name => not output.contains(name)).is_empty()
   })
 }
 
