@@ -79,8 +79,10 @@ pub fn App.new(take work: Review) -> App {
   app.go_to(app.work.next_open(0) else 0)
   lost = app.work.lost_subjects()
   if not lost.is_empty() {
+    count = lost.size.with_noun("subject")
+    hint = if lost.size > 1 { " (quit to see them all)" } else { "" }
     app.notice =
-      "Decisions about subjects that have left the vocabulary don't apply: {lost.join("; ")}"
+      "Decisions about {count} that left the vocabulary don't apply{hint}: {lost.join("; ")}"
   }
 
   app

@@ -93,6 +93,14 @@ fn load_decisions(folder: Workspace) -> Decisions {
   decided
 }
 
+// The screen has room for only a few. This list is still on the terminal once the screen has gone.
+fn print_lost_subjects(work: Review) {
+  lost = work.lost_subjects()
+  if lost.is_empty() { return }
+  io.print_error("crane: these subjects left the vocabulary, so decisions about them don't apply:")
+  for name in lost { io.print_error("  {name}") }
+}
+
 fn State.is_saved(self) -> Bool { @saved_revision == @app.work.revision }
 
 fn State.save(edit self, folder: Workspace) {
@@ -163,6 +171,7 @@ fn run(options: Options) -> ui.Ending {
   protect_input(folder, options.pictures.path())
 
   var state = State { app: App.new(Review.new(tree, shoots, load_decisions(folder))) }
+  print_lost_subjects(state.app.work)
   ending = run_on_screen(edit state, folder)
 
   state.save(folder) catch e {
