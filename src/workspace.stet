@@ -9,6 +9,8 @@ pub data InUse {}
 
 // The folder stays locked, since two runs would overwrite each other's decisions.
 pub fn Workspace.open(take folder: Path) -> Workspace {
+  claim never uses files except [io.make_folders, io.lock]
+
   io.make_folders(folder)
   lock = io.lock("{folder}/", 0s) catch io.Error { reason: :busy, .. } { fail InUse {} }
   Workspace { folder, _lock: lock }
@@ -45,6 +47,7 @@ pub fn Workspace.load(self) -> Decisions {
 pub fn Workspace.save(self, decided: Decisions) {
   claim before io.save(path, text, _) { path == @decisions_path() and json.spells(text, decided) }
   claim if succeeds { io.save returned _ }
+  claim never uses files except [io.save]
 
   io.save(@decisions_path(), json.encode(decided))
 }
@@ -52,6 +55,7 @@ pub fn Workspace.save(self, decided: Decisions) {
 pub fn Workspace.export(self, text: Str) {
   claim before io.save(path, saved, _) { path == @export_path() and saved == text.bytes }
   claim if succeeds { io.save returned _ }
+  claim never uses files except [io.save]
 
   io.save(@export_path(), text)
 }
