@@ -4,8 +4,23 @@
 - **Should a phrase name a meaning when an earlier phrase overlaps it?** In the example's vocabulary,
   "A folded paper crane among herons" is read as "folded paper" and "crane". So it doesn't name the
   origami, and can go out as a bird with its shoot, which is what rule 8 is there to stop. Phrases
-  also run across punctuation, so "the water tower. Crane in flight" names the machine. You asked that
-  phrases be found as they were, so both are unchanged.
+  also run across punctuation, so "Herons nest on the water tower. Cranes feed in the reeds" names the
+  machine, and goes out as one in a shoot of machines. You asked that phrases be found as they were, so
+  both are unchanged. We'd let any phrase name a meaning, and end phrases at a full stop, except where
+  the vocabulary's own phrase has one.
+- **Should a tag be asked about when its plural is another subject?** With "Cranes (birds)" and "Crane
+  (machine)" in the vocabulary, the tag "crane" has one meaning. It goes out as the machine without a
+  question, even under the caption "A sandhill crane". Asking would also ask about "glass" and
+  "glasses". For now, give "Cranes (birds)" the synonym "crane".
+- **Which signs belong to a tag?** Only + does. So "€100 bill" is taken as "$100 bill", "C#" as "C" and
+  "B-" as "B", without a question, if the vocabulary has just the second. We could ask whenever a tag's
+  signs differ from the vocabulary's, which would also ask about "#heron" and "Lego®".
+- **Should reopening always leave a tag open?** It forgets the decision. If the vocabulary has changed
+  so that the tag has one meaning, the tag takes that at once, even if it's the one that you turned down.
+- **Should a removal outlast a new name for its subject?** It doesn't, so the keyword goes out again
+  under the new name. You're told when the review starts, but not which pictures, and not at the export.
+- **Should two files that were joined into one be refused?** A second `limit:` line is read as a
+  subject, and the first limit applies. A second row of headings is read as a picture.
 - **Which named meaning is "listed first"?** When a caption that's set apart names two meanings, and
   its words are equally close to both, we take the one that's higher on the screen. So the shoot's
   ranking decides, and the vocabulary's order only if that ties too.
@@ -23,8 +38,12 @@
 9. A picture whose caption names the meaning I choose is never held back from that choice.
 
 ## Other rules
-- Tags match whatever their case and punctuation. A tag with exactly one meaning is taken without
-  asking. One with none joins the queue, after its shoot's ambiguous tags.
+- Tags match whatever their case, punctuation and symbols. One that has nothing else, such as an emoji,
+  stands for itself. A tag with exactly one meaning is taken without asking. One with none joins the
+  queue, after its shoot's ambiguous tags.
+- Characters that don't show, such as a soft hyphen, are ignored when tags, captions, synonyms and
+  headings are matched. Choices that were saved with them still apply.
+- Any kind of space may indent a subject, but its indentation has to begin with its parent's.
 - A word that the vocabulary lacks is tried in its regular English singular and plural. That's a
   clue or an offer, and never settles a tag.
 - A shoot is its exact name and its photographer. A file name may appear once in a shoot.
@@ -48,7 +67,8 @@
 - Decisions belong to pictures, so one that's added to a shoot later is asked about. Decisions about
   pictures that aren't in the file are kept.
 - A decision about a subject that has left the vocabulary doesn't apply, and its tag is open again.
-  The first screen names such subjects.
+  The first screen counts such subjects and names those that fit. All of them are on the terminal after
+  I quit.
 - A removed keyword stays off its picture until it's restored, even if a later choice would add it.
 - A broader subject may be removed while a narrower one supports it. Only that keyword goes, and the
   subjects above it stay.
@@ -62,6 +82,6 @@
 - I may export before the queue is finished, after a warning. Open tags are left out, and never
   guessed.
 - The export lists the pictures shoot by shoot, and replaces the last one. A cell that a spreadsheet
-  would run as a formula gets a ' in front.
+  would run as a formula gets a ' in front. A caption goes out on one line, with single spaces.
 - The file formats are the ones that README.md defines.
 - A subject's name can't have a comma or a semicolon.

@@ -67,8 +67,8 @@ look like `Crane (bird); Birds; Animals`.
 Each proof is about the calls that return, so it doesn't rule out a panic.
 
 **Decisions**
-- No action in the queue changes a decision about any shoot but the current tag's. Removing or
-  restoring a keyword changes just that keyword of the selected picture.
+- Apart from undo, no action in the queue changes a decision about any shoot but the current tag's.
+  Removing or restoring a keyword changes just that keyword of the selected picture.
 - A choice goes to just the selected pictures whose captions agree with it, or to all of them if none
   do. Discarding goes to all that are selected, and so does reopening a settled group. None of these
   changes another tag or a removal.
@@ -102,8 +102,8 @@ which meaning a picture is set apart under, and that the groups are made again a
 - The export is a CSV file with one row for each picture, in order. A row has that picture's keywords,
   from its own decisions alone, and reads back as written apart from the marks against formulas.
 
-Reading the pictures and the tree from your files is only tested, and so is the order of keywords that
-are equally specific.
+Reading the tree, the limit and the pictures from your files is only tested, including which shoot a
+picture is in. So is the order of keywords that are equally specific.
 
 **Files**
 - Decisions count as saved only once they've been written. A file that was saved loads as the same
@@ -111,13 +111,13 @@ are equally specific.
 - It writes nothing but its folder, decisions.json and keywords.csv.
 
 That neither input is one of those two files is checked when it starts. The check is proved to come
-first, but comparing the files is only tested. So are when saves happen, the folder's lock, and the
-warning before an export.
+first, but comparing the files is only tested. So are when saves happen, the folder's lock, the
+warnings, and matching the saved choices to their tags when a review starts.
 
 ## How the rest is tested
 src/model.tests is a plain version of the rules, which shares no code with the program. On random
 vocabularies and shoots, the two are compared after each random choice, removal, undo and restart: the
-queue, the scores, the ranking, the groups and the whole export. Random keys are checked against the
-shoot that the screen's text names. Other tests cover signals, a power loss, a full disk, two runs at
-once and an earlier version's saved file. One runs the built program on 50,000 pictures and 20,000
-subjects.
+queue, the scores, the ranking, the groups and the whole export. The same files are also read with
+unusual spaces, and with characters that don't show. Random keys are checked against the shoot that the
+screen's text names. Other tests cover signals, a power loss, a full disk, two runs at once and an
+earlier version's saved file. One runs the built program on 50,000 pictures and 20,000 subjects.
