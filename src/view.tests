@@ -323,3 +323,31 @@ test "keys that are typed in a dialog don't reach the queue behind it" {
   _ = type_into(edit state, each("/\td1\t", "e\r1dr{right}x\tu"))
   expect state.work.revision == 0 and state.entry == 0 and state.screen is :queue
 }
+
+fn app_with(subjects: Str, rows: Str) -> App {
+  App.new(Review.new(outline.parse("limit: 9\n{subjects}"), shoots_of(rows), Decisions.new()))
+}
+
+const plural_cranes = """
+  Animals
+    Birds
+      Cranes (birds) = sandhill crane
+      Herons = heron
+  Machinery
+    Crane (machine) = tower crane
+  """
+
+test "a tag is asked about when its singular and its plural are different subjects" {
+  tag = each("crane", "cranes")
+  captions: List<Text> = ["A sandhill crane", "A crane", "Two tower cranes"]
+  var state = app_with(plural_cranes, rows_with("{tag}, heron", captions))
+  herons = "Herons; Birds; Animals"
+  expect exported(state) == [herons, herons, herons]
+
+  screen = type_into(edit state, "")
+  expect screen.contains("1 of 1 tag open") and screen.contains("1 Cranes (birds) ◂ Enter")
+  expect screen.contains("! 1 picture set apart: Crane (machine)?")
+
+  _ = type_into(edit state, "\r")
+  expect exported(state) == ["Cranes (birds); {herons}", "Cranes (birds); {herons}", herons]
+}
