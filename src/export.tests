@@ -52,3 +52,21 @@ test "a photographer's text is quoted, and can't run as a formula" {
     ["", "Marsh", "2.jpg", "Wet, cold", ""],
   ]
 }
+
+test "a tag that's two subjects by any regular plural isn't exported unasked" {
+  (one, many) = each(
+    ("turkey", "turkeys"),
+    ("glass", "glasses"),
+    ("box", "boxes"),
+    ("waltz", "waltzes"),
+    ("match", "matches"),
+    ("ash", "ashes"),
+    ("domino", "dominoes"),
+    ("piano", "pianos"),
+    ("day lily", "day lilies"),
+  )
+
+  tree = outline.parse("limit: 4\nFirst = {one}\nSecond = {many}")
+  text = to_csv(tree, shoots_of("A,1,,{one}; {many}"), Decisions.new())
+  expect csv.rows(text, ',')[1][4] == ""
+}

@@ -89,18 +89,18 @@ fn Model.meanings(self, phrase: Str) -> List<Size> {
   List.filled_by(@subjects.size, at => Size(at)).filter(at => @subjects[at].synonyms.has(phrase))
 }
 
+// Every subject that has the phrase in the singular or the plural, in the vocabulary's order.
 fn Model.guesses(self, phrase: Str) -> List<Size> {
-  if not @meanings(phrase).is_empty() { return @meanings(phrase) }
-  if phrase.strip_suffix("s") is some(singular) {
-    @meanings(singular)
-  } else {
-    @meanings("{phrase}s")
-  }
+  List.filled_by(@subjects.size, at => Size(at)).filter(at => {
+    @subjects[at].synonyms.any(synonym => synonym.trim_suffix("s") == phrase.trim_suffix("s"))
+  })
 }
+
+fn Model.is_asked(self, tag: Str) -> Bool { @guesses(tag).size != 1 or @meanings(tag).is_empty() }
 
 fn Model.reading(self, picture: Picture, tag: Str) -> Reading {
   if picture.decided.get(tag) is some(decided) { return decided }
-  if @meanings(tag) is [only] { :subject(only) } else { :open }
+  if @is_asked(tag) { :open } else { :subject(@guesses(tag)[0]) }
 }
 
 pub fn Model.pictures_of(self, shoot: Size) -> List<Picture> {
@@ -114,9 +114,7 @@ pub fn Model.queue(self) -> List<(Size, Text)> {
     tags = Set.of(@pictures_of(shoot).flat_map(picture => picture.tags)).keys()
     for kind in [2, 1, 0] {
       for tag in tags {
-        if @meanings(tag).size != 1 and min(@guesses(tag).size, 2) == kind {
-          queue.push((shoot, tag))
-        }
+        if @is_asked(tag) and min(@guesses(tag).size, 2) == kind { queue.push((shoot, tag)) }
       }
     }
   }

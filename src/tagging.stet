@@ -3,6 +3,7 @@ import unicode
 import ./batch { Picture }
 import ./decisions { Edits }
 import ./keywords { Selection }
+import ./phrase
 import ./vocabulary { SubjectId, Vocabulary, depth, is_above, is_called }
 
 pub type Reading = open | discarded | subject(SubjectId)
@@ -52,6 +53,13 @@ pub fn reading(tree: Vocabulary, edits: Edits, key: Str) -> Reading {
   claim (result is :discarded) == (edits.choices.get(key) is some(:discarded))
   claim if edits.choices.get(key) is some(:meaning(name)) {
     if tree.find(name) is some(id) { result == :subject(id) } else { result is :open }
+  }
+
+  // No tag becomes a keyword by itself while its singular or its plural is another subject.
+  claim if not edits.choices.has(key) and result is :subject(id) {
+    every form in phrase.other_forms(key) {
+      every other in tree.meanings(form) { other == id }
+    }
   }
 
   match edits.choices.get(key) {
