@@ -8,10 +8,6 @@
   machine, and goes out as one in a shoot of machines. You asked that phrases be found as they were, so
   both are unchanged. We'd let any phrase name a meaning, and end phrases at a full stop, except where
   the vocabulary's own phrase has one.
-- **Should a tag be asked about when its plural is another subject?** With "Cranes (birds)" and "Crane
-  (machine)" in the vocabulary, the tag "crane" has one meaning. It goes out as the machine without a
-  question, even under the caption "A sandhill crane". Asking would also ask about "glass" and
-  "glasses". For now, give "Cranes (birds)" the synonym "crane".
 - **Which signs belong to a tag?** Only + does. So "€100 bill" is taken as "$100 bill", "C#" as "C" and
   "B-" as "B", without a question, if the vocabulary has just the second. We could ask whenever a tag's
   signs differ from the vocabulary's, which would also ask about "#heron" and "Lego®".
@@ -21,13 +17,10 @@
   under the new name. You're told when the review starts, but not which pictures, and not at the export.
 - **Should two files that were joined into one be refused?** A second `limit:` line is read as a
   subject, and the first limit applies. A second row of headings is read as a picture.
-- **Which named meaning is "listed first"?** When a caption that's set apart names two meanings, and
-  its words are equally close to both, we take the one that's higher on the screen. So the shoot's
-  ranking decides, and the vocabulary's order only if that ties too.
 
 ## Rules that must always hold
 1. A choice for one shoot never settles another.
-2. An ambiguous tag becomes a keyword only when I choose its meaning.
+2. A tag that could be two subjects, in the singular or the plural, becomes a keyword only when I choose.
 3. A picture whose caption disagrees isn't swept along with the rest of its shoot.
 4. Removing a keyword removes only the broader subjects that nothing else supports.
 5. No picture gets a duplicate keyword, or more than the agency's limit.
@@ -39,19 +32,20 @@
 
 ## Other rules
 - Tags match whatever their case, punctuation and symbols. One that has nothing else, such as an emoji,
-  stands for itself. A tag with exactly one meaning is taken without asking. One with none joins the
-  queue, after its shoot's ambiguous tags.
+  stands for itself. A tag with no meaning joins the queue, after its shoot's ambiguous tags.
 - Characters that don't show, such as a soft hyphen, are ignored when tags, captions, synonyms and
   headings are matched. Choices that were saved with them still apply.
 - Any kind of space may indent a subject, but its indentation has to begin with its parent's.
-- A word that the vocabulary lacks is tried in its regular English singular and plural. That's a
-  clue or an offer, and never settles a tag.
+- A word or phrase, in a tag or a caption, stands for every subject that answers to it or to its regular
+  English singular or plural. A tag is taken without asking only if it stands for one subject, and the
+  vocabulary has it in that form.
 - A shoot is its exact name and its photographer. A file name may appear once in a shoot.
 - Two subjects are as close as the number of levels that they share from the top of the tree. Each
   tag of the shoot counts once for each picture that has it, and for half while it's ambiguous.
   Discarded tags and removed keywords don't count, and nor does a word that may itself be two of the
   meanings.
-- Captions rank the meanings only when the tags tie. If they tie too, Enter chooses nothing.
+- Captions rank the meanings only when the tags tie. If they tie too, the meanings are in the
+  vocabulary's order, and Enter chooses nothing.
 - A caption is read from the left, taking the longest phrase each time, and one that's repeated counts
   once. "Not" isn't understood. A caption never settles a tag or adds a keyword.
 - For a tag with two or more meanings, a caption *names* one if it has a phrase that stands for that
@@ -60,8 +54,8 @@
 - A caption that names none disagrees with a subject if its words are closer to another meaning. If
   they favor any meaning, it disagrees with every subject that isn't one of the tag's meanings.
 - A caption that disagrees with the first meaning is set apart. It goes under the meaning that its
-  words are closest to, among those that it names if there are any, and then the one listed first.
-  The words shown beside it include the phrase that names that meaning.
+  words are closest to, among those that it names if there are any, and then the one that's higher on
+  the screen. The words shown beside it include the phrase that names that meaning.
 - A choice leaves out the selected pictures whose captions disagree with it. To overrule those,
   select only them and choose again. Discarding leaves none of the selected pictures out.
 - Decisions belong to pictures, so one that's added to a shoot later is asked about. Decisions about

@@ -67,8 +67,10 @@ test "a root that every subject shares is no clue" {
   expect for_cranes(tree, from_caption(tree, "dawn")) == [Evidence {}, Evidence {}]
 }
 
-test "a plural is tried only if the vocabulary lacks the word" {
-  tree = outline.parse("limit: 9\nGlass\nGlasses\nBoxes")
-  expect tree.possible_meanings("glasses") == [subject(tree, "Glasses")]
+test "a word stands for the subjects of its singular and plural too, in the vocabulary's order" {
+  tree = outline.parse("limit: 9\nGlass\nGlasses\nBoxes\nBras\nBrass")
+  expect tree.possible_meanings(each("glass", "glasses"))
+    == [subject(tree, "Glass"), subject(tree, "Glasses")]
   expect tree.possible_meanings("box") == [subject(tree, "Boxes")]
+  for word in ["bras", "brass"] { expect tree.possible_meanings(word) == [subject(tree, word)] }
 }

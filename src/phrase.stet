@@ -39,18 +39,26 @@ const endings = [
   ("", "s"),
   ("s", "ses"),
   ("x", "xes"),
+  ("z", "zes"),
   ("ch", "ches"),
   ("sh", "shes"),
   ("o", "oes"),
   ("y", "ies"),
 ]
 
-// Guesses at a phrase's singular and plural. Some of the guesses aren't words.
+// Guesses at a phrase's singular and plural. Some of the guesses aren't words. No plural ends in
+// "ss", so brass isn't bras.
 pub fn other_forms(phrase_key: Str) -> List<Text> {
   var forms = List<Text>()
   for (singular, plural) in endings {
-    if phrase_key.strip_suffix(plural) is some(stem) { forms.push("{stem}{singular}") }
-    if phrase_key.strip_suffix(singular) is some(stem) { forms.push("{stem}{plural}") }
+    if phrase_key.strip_suffix(plural) is some(stem) and not phrase_key.ends_with("ss") {
+      forms.push("{stem}{singular}")
+    }
+
+    if phrase_key.strip_suffix(singular) is some(stem) {
+      form = "{stem}{plural}"
+      if not form.ends_with("ss") { forms.push(form) }
+    }
   }
 
   forms

@@ -42,7 +42,7 @@ pub fn build(tree: Vocabulary, shoots: [Shoot], decided: Decisions) -> List<Entr
 
 // A tag that was once decided stays in the queue, so that the decision can be seen and changed.
 fn needs_review(tree: Vocabulary, shoot: Shoot, decided: Decisions, entry: Entry) -> Bool {
-  tree.meanings(entry.tag.key).size != 1
+  tree.sure_meaning(entry.tag.key) is none
     or entry.pictures.any(
       at => decided.edits(shoot.id, shoot.pictures[at].file).choices.has(entry.tag.key)
     )

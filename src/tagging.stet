@@ -47,8 +47,13 @@ spec fn is_more_specific(
 // A choice whose subject has left the vocabulary leaves its tag open, even if there's only one
 // meaning now. That may be the very one that the editor turned down.
 pub fn reading(tree: Vocabulary, edits: Edits, key: Str) -> Reading {
-  // A tag that the editor hasn't decided is settled just if it has exactly one meaning.
-  claim if not edits.choices.has(key) { (result is :open) == (tree.meanings(key).size != 1) }
+  // A tag that the editor hasn't decided is settled just if the vocabulary has it for one subject,
+  // and it stands for no other.
+  claim if not edits.choices.has(key) {
+    (result is :open)
+      != (tree.meanings(key) is [only] and tree.possible_meanings(key).all(id => id == only))
+  }
+
   claim if not edits.choices.has(key) and result is :subject(id) { tree.meanings(key) == [id] }
   claim (result is :discarded) == (edits.choices.get(key) is some(:discarded))
   claim if edits.choices.get(key) is some(:meaning(name)) {
@@ -65,7 +70,7 @@ pub fn reading(tree: Vocabulary, edits: Edits, key: Str) -> Reading {
   match edits.choices.get(key) {
     some(:discarded) => :discarded
     some(:meaning(name)) => if tree.find(name) is some(id) { :subject(id) } else { :open }
-    none => if tree.meanings(key) is [only] { :subject(only) } else { :open }
+    none => if tree.sure_meaning(key) is some(only) { :subject(only) } else { :open }
   }
 }
 

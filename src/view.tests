@@ -351,3 +351,10 @@ test "a tag is asked about when its singular and its plural are different subjec
   _ = type_into(edit state, "\r")
   expect exported(state) == ["Cranes (birds); {herons}", "Cranes (birds); {herons}", herons]
 }
+
+test "a search has the form that was typed first" {
+  name = each("Glass", "Glasses")
+  var state = app_with("Glass\nGlasses", "A,1,,shiny")
+  _ = type_into(edit state, "/{name}\r")
+  expect exported(state) == [name]
+}

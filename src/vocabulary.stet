@@ -120,17 +120,45 @@ pub fn Vocabulary.find(self, name: Str) -> SubjectId? {
 // Returns the subjects that have a phrase as a name or a synonym, in the vocabulary's order.
 pub fn Vocabulary.meanings(self, key: Str) -> List<SubjectId> { @by_phrase.get(key) else [] }
 
-// Like `meanings`, but tries the singular and plural of a phrase that the vocabulary lacks. That's
-// only a guess, since glasses aren't glass.
+// Returns every subject that a phrase may stand for, in the vocabulary's order: those that have it,
+// its singular or its plural.
 pub fn Vocabulary.possible_meanings(self, key: Str) -> List<SubjectId> {
-  var found = @meanings(key)
-  if not found.is_empty() { return found }
-
-  for form in phrase.other_forms(key) {
-    for id in @meanings(form) { found.push_unique(id) }
+  claim every id: SubjectId {
+    result.has(id)
+      == (@meanings(key).has(id) or phrase.other_forms(key).any(form => @meanings(form).has(id)))
   }
 
+  var found = @meanings(key)
+  forms = phrase.other_forms(key)
+  for at, form in forms {
+    invariant every id: SubjectId {
+      found.has(id) == (@meanings(key).has(id) or forms[..at].any(done => @meanings(done).has(id)))
+    }
+
+    found += @meanings(form)
+  }
+
+  found.sort_by(id => Int(id))
+  found.dedup()
   found
+}
+
+// Returns the subject that a tag is taken for without asking. Another form alone is only a guess,
+// since glasses aren't glass.
+pub fn Vocabulary.sure_meaning(self, key: Str) -> SubjectId? {
+  claim (result is not none)
+    == (@meanings(key) is [id] and @possible_meanings(key).all(other => other == id))
+  claim if result is some(id) { @meanings(key) == [id] }
+
+  some([only]) = @by_phrase.get(key) else return none
+  for form in phrase.other_forms(key) {
+    if @meanings(form).first_where(id => id != only) is some(rival) {
+      prove @possible_meanings(key).has(rival)
+      return none
+    }
+  }
+
+  only
 }
 
 // Returns the subjects with a name or synonym in which a word starts with `query`. Exact matches
@@ -138,7 +166,7 @@ pub fn Vocabulary.possible_meanings(self, key: Str) -> List<SubjectId> {
 pub fn Vocabulary.search(self, query: Str) -> List<SubjectId> {
   key = phrase.key(query)
   later_word = " {key}"
-  var found = Set.of(@possible_meanings(key))
+  var found = Set.of(@by_phrase.get(key) else @possible_meanings(key))
   for spelling, ids in @by_phrase {
     if spelling.starts_with(key) or spelling.contains(later_word) { found.extend(ids) }
   }
