@@ -5,7 +5,9 @@ import extra/tui { Frame }
 import ./batch
 import ./decisions { Decisions }
 import ./export
-import ./fixtures { example_tree, keywords_of, pictures_text, review_of, rows_with, shoots_of }
+import ./fixtures {
+  example_tree, keywords_of, pictures_text, review_of, rows_with, shoots_of, subject,
+}
 import ./outline
 import ./review { Review }
 
@@ -357,4 +359,16 @@ test "a search has the form that was typed first" {
   var state = app_with("Glass\nGlasses", "A,1,,shiny")
   _ = type_into(edit state, "/{name}\r")
   expect exported(state) == [name]
+}
+
+test "a phrase names its meaning though an earlier one overlaps it" {
+  var state = shoot_with("crane, heron", ["A folded paper crane among herons", "Mist"])
+  screen = type_into(edit state, "")
+  expect screen.contains("1 Crane (bird) ◂ Enter")
+  expect screen.contains("! 1 picture set apart: Crane (origami)?")
+  origami = subject(state.work.tree, "Crane (origami)")
+  expect state.asked.groups[1].members[0].words_for(origami) == ["folded paper", "paper crane"]
+
+  _ = type_into(edit state, "\r")
+  expect exported(state) == ["Heron; Birds; Animals; Nature", bird_and_heron]
 }
