@@ -346,3 +346,29 @@ test "whatever the editor does, the screen and the export match a plain model's"
     expect csv.rows(text, ',')[1..] == plain.export_rows()
   }
 }
+
+// So few words make phrases that overlap and nest all the time.
+fn draw_words(edit rng: Rng, most: Int) -> Text {
+  words = ["paper", "tower", "kite", "kites"]
+  List.filled_by(rng.between(1, most), _ => words[rng.below(words.size)]).join(" ")
+}
+
+test "captions are read as the model reads them, however their phrases are tangled" (seed: u64) {
+  var rng = random.new(seed), plain = Model { limit: 9, subjects: [], pictures: [] }
+  for at in 0..5 {
+    plain.subjects.push(model.Subject {
+      parent: none,
+      synonyms: ["crane", draw_words(edit rng, 3)],
+    })
+
+    caption = draw_words(edit rng, 7)
+    plain.pictures.push(model.Picture { shoot: 0, file: "{at}", caption, tags: ["crane"] })
+  }
+
+  app = app_for(plain, Decisions.new())
+  expect_same_question(app, plain)
+  for member in app.asked.groups.flat_map(group => group.members) {
+    expect Set.of(member.naming.map(clue => Size(Int(clue.subjects[0]))))
+      == plain.named_subjects(plain.pictures[member.picture].caption)
+  }
+}

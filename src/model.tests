@@ -183,9 +183,39 @@ fn Model.caption_score(self, caption: Str, tag: Str, meaning: Size) -> Int {
   @score(@caption_clues(caption), meaning, @guesses(tag))
 }
 
+// A phrase of the vocabulary, and the positions of the caption's words that it covers.
+type Span { phrase: Text, start: Int, end: Int }
+
+fn Model.spans(self, caption: Str) -> List<Span> {
+  words = caption.words().list()
+  var spans = List<Span>()
+  for start in 0..words.size {
+    for end in start + 1..=words.size {
+      phrase = words[start..end].join(" ")
+      if not @guesses(phrase).is_empty() { spans.push(Span { phrase, start, end }) }
+    }
+  }
+
+  spans
+}
+
+// The subjects that some phrase stands for alone, unless it's wholly inside a longer one.
+pub fn Model.named_subjects(self, caption: Str) -> Set<Size> {
+  spans = @spans(caption)
+  var named = Set<Size>()
+  for span in spans {
+    is_inside =
+      spans.any(other => other != span and other.start <= span.start and span.end <= other.end)
+    if not is_inside and @guesses(span.phrase) is [only] { _ = named.add(only) }
+  }
+
+  named
+}
+
 fn Model.named(self, caption: Str, tag: Str) -> List<Size> {
   if @guesses(tag).size < 2 { return [] }
-  @guesses(tag).filter(meaning => @caption_clues(caption).any(clue => clue == [meaning]))
+  named = @named_subjects(caption)
+  @guesses(tag).filter(meaning => named.has(meaning))
 }
 
 fn Model.agrees(self, caption: Str, tag: Str, subject: Size) -> Bool {
