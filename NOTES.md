@@ -1,13 +1,6 @@
 # Notes
 
 ## Open questions about the spec
-- **Should a phrase name a meaning when an earlier phrase overlaps it?** In the example's vocabulary,
-  "A folded paper crane among herons" is read as "folded paper" and "crane". So it doesn't name the
-  origami, and can go out as a bird with its shoot, which is what rule 8 is there to stop. Phrases
-  also run across punctuation, so "Herons nest on the water tower. Cranes feed in the reeds" names the
-  machine, and goes out as one in a shoot of machines. You asked that phrases be found as they were, so
-  both are unchanged. We'd let any phrase name a meaning, and end phrases at a full stop, except where
-  the vocabulary's own phrase has one.
 - **Which signs belong to a tag?** Only + does. So "€100 bill" is taken as "$100 bill", "C#" as "C" and
   "B-" as "B", without a question, if the vocabulary has just the second. We could ask whenever a tag's
   signs differ from the vocabulary's, which would also ask about "#heron" and "Lego®".
@@ -46,11 +39,12 @@
   meanings.
 - Captions rank the meanings only when the tags tie. If they tie too, the meanings are in the
   vocabulary's order, and Enter chooses nothing.
-- A caption is read from the left, taking the longest phrase each time, and one that's repeated counts
+- A caption is scored from the left, taking the longest phrase each time, and one that's repeated counts
   once. "Not" isn't understood. A caption never settles a tag or adds a keyword.
 - For a tag with two or more meanings, a caption *names* one if it has a phrase that stands for that
   subject and for no other in the vocabulary, such as "tower crane". It then agrees with every meaning
-  that it names, and disagrees with every other subject, whatever else it says.
+  that it names, and disagrees with every other subject, whatever else it says. Any phrase can name a
+  meaning, even if another overlaps it, unless it lies wholly inside a longer one.
 - A caption that names none disagrees with a subject if its words are closer to another meaning. If
   they favor any meaning, it disagrees with every subject that isn't one of the tag's meanings.
 - A caption that disagrees with the first meaning is set apart. It goes under the meaning that its

@@ -128,7 +128,7 @@ fn agrees(tree: Vocabulary, caption: Caption, choice: SubjectId) -> Bool {
   if not named.is_empty() { return named.has(tree.name(choice)) }
 
   rivals = tree.meanings("crane")
-  found = clues.from_caption(tree, text_of(caption))
+  found = clues.from_caption(tree, text_of(caption)).scoring
   score = if rivals.has(choice) { clues.weigh(tree, found, choice, rivals).score } else { 0 }
   rivals.all(rival => clues.weigh(tree, found, rival, rivals).score <= score)
 }

@@ -11,6 +11,10 @@ pub data Clue { word: Text, subjects: List<SubjectId> }
 // Each clue, and how many pictures have it.
 pub type Clues = Map<Clue, Int>
 
+// A caption's phrases. `scoring` has those that are read from the left, taking the longest each
+// time. `outermost` has all that aren't wholly inside a longer one, even if they overlap.
+pub data CaptionClues { scoring: Clues = Clues(), outermost: Set<Clue> = Set() }
+
 // How strongly some clues point to a meaning. `words` has the strongest first.
 pub data Evidence { score: Int = 0, words: List<Text> = [] }
 
@@ -36,20 +40,25 @@ pub fn from_tags(tree: Vocabulary, shoot: Shoot, decided: Decisions, key: Str) -
   clues
 }
 
-// Finds the vocabulary's phrases in a caption. The longest wins, so "tower crane" isn't "crane".
-pub fn from_caption(tree: Vocabulary, caption: Str) -> Clues {
+// Finds the vocabulary's phrases in a caption.
+pub fn from_caption(tree: Vocabulary, caption: Str) -> CaptionClues {
   words = phrase.words(caption)
-  var clues = Clues(), at = 0
-  while at < words.size {
-    if longest_match(tree, words[at..]) is some((clue, length)) {
-      clues[clue] = 1
-      at += length
-    } else {
-      at += 1
+  var found = CaptionClues {}, scored_to = 0, covered_to = 0
+  for start in 0..words.size {
+    (clue, length) = longest_match(tree, words[start..]) else continue
+    end = start + length
+    if start >= scored_to {
+      found.scoring[clue] = 1
+      scored_to = end
+    }
+
+    if end > covered_to {
+      _ = found.outermost.add(clue)
+      covered_to = end
     }
   }
 
-  clues
+  found
 }
 
 fn longest_match(tree: Vocabulary, words: [Text]) -> (Clue, Size)? {
@@ -64,13 +73,13 @@ fn longest_match(tree: Vocabulary, words: [Text]) -> (Clue, Size)? {
 
 // A caption names a subject if one of its phrases stands for that subject and for no other.
 pub spec fn names(tree: Vocabulary, caption: Str, subject: SubjectId) -> Bool {
-  any clue, _ in from_caption(tree, caption) { clue.subjects == [subject] }
+  any clue in from_caption(tree, caption).outermost { clue.subjects == [subject] }
 }
 
 // Returns the clues that name one of the rivals. A lone meaning has no other to be told from.
-pub fn naming(clues: Clues, rivals: [SubjectId]) -> List<Clue> {
+pub fn naming(found: CaptionClues, rivals: [SubjectId]) -> List<Clue> {
   if rivals.size < 2 { return [] }
-  clues.keys().filter(clue => clue.subjects is [only] and rivals.has(only))
+  found.outermost.keys().filter(clue => clue.subjects is [only] and rivals.has(only))
 }
 
 // A clue is as close to a meaning as the closest subject that it may stand for.

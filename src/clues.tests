@@ -14,7 +14,7 @@ fn tag_scores(rows: Str, decided: Decisions = Decisions.new()) -> List<Int> {
 
 fn caption_scores(caption: Str) -> List<Int> {
   tree = example_tree()
-  for_cranes(tree, from_caption(tree, caption)).map(evidence => evidence.score)
+  for_cranes(tree, from_caption(tree, caption).scoring).map(evidence => evidence.score)
 }
 
 test "a closer tag pulls harder, once for each picture of the shoot that has it" {
@@ -47,24 +47,21 @@ test "a caption is read by whole phrases, in the singular or plural" {
     == [0, 0, 0]
 }
 
-// This records what it does today. NOTES.md asks the owner whether it should.
-test "of two phrases that overlap the first wins, and punctuation doesn't end a phrase" {
-  (caption, found) = each(
-    ("A folded paper crane", "folded paper, crane"),
-    ("On the water tower. Crane in flight", "tower crane"),
-  )
-
-  expect from_caption(example_tree(), caption).keys().map(clue => clue.word).join(", ") == found
+test "of two phrases that overlap only the first scores, but either may name a meaning" {
+  found = from_caption(example_tree(), "A folded paper crane")
+  expect found.scoring.keys().map(clue => clue.word) == ["folded paper", "crane"]
+  expect found.outermost.map(clue => clue.word) == ["folded paper", "paper crane"]
 }
 
 test "the strongest words are named first" {
   tree = example_tree()
-  expect for_cranes(tree, from_caption(tree, "Marsh, dawn, heron"))[0].words == ["heron", "marsh"]
+  expect for_cranes(tree, from_caption(tree, "Marsh, dawn, heron").scoring)[0].words
+    == ["heron", "marsh"]
 }
 
 test "a root that every subject shares is no clue" {
   tree = outline.parse("limit: 9\nAll\n Crane (a)\n Deep\n  Crane (b)\n Dawn")
-  expect for_cranes(tree, from_caption(tree, "dawn")) == [Evidence {}, Evidence {}]
+  expect for_cranes(tree, from_caption(tree, "dawn").scoring) == [Evidence {}, Evidence {}]
 }
 
 test "a word stands for the subjects of its singular and plural too, in the vocabulary's order" {

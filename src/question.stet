@@ -32,7 +32,7 @@ spec fn caption_score(
   subject: SubjectId,
 ) -> Int {
   if rivals.has(subject) {
-    clues.score(tree, clues.from_caption(tree, caption), subject, rivals)
+    clues.score(tree, clues.from_caption(tree, caption).scoring, subject, rivals)
   } else {
     0
   }
@@ -178,7 +178,7 @@ fn read_caption(tree: Vocabulary, shoot: Shoot, rivals: [SubjectId], picture: Si
   found = clues.from_caption(tree, shoot.pictures[picture].caption)
   member = Member {
     picture,
-    caption: weigh_each(tree, found, rivals),
+    caption: weigh_each(tree, found.scoring, rivals),
     naming: clues.naming(found, rivals),
   }
 
