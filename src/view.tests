@@ -372,3 +372,28 @@ test "a phrase names its meaning though an earlier one overlaps it" {
   _ = type_into(edit state, "\r")
   expect exported(state) == ["Heron; Birds; Animals; Nature", bird_and_heron]
 }
+
+test "a phrase doesn't run on into the next sentence" {
+  caption = "Herons nest on the water tower. Cranes feed in the reeds"
+  var state = shoot_with("crane, excavator", [caption, "Morning"])
+  screen = type_into(edit state, "")
+  expect screen.contains("1 Crane (machine) ◂ Enter")
+  expect screen.contains("! 1 picture set apart: Crane (bird)?")
+
+  _ = type_into(edit state, "\r")
+  excavator = "Excavator; Machinery; Construction; Industry"
+  expect exported(state) == [excavator, "Crane (machine); {excavator}"]
+}
+
+test "a phrase runs across a comma, and across a full stop that the vocabulary has" {
+  (tag, caption, chosen) = each(
+    ("home", "Dawn in St. Louis", "St. Louis; Places"),
+    ("portland", "Portland, Maine", "Portland (Maine); Places"),
+    ("portland", "Portland. Maine is next", ""),
+  )
+
+  places = "Places\n St. Louis = home\n Portland (Oregon) = home\n Portland (Maine)"
+  var state = app_with(places, rows_with(tag, [caption]))
+  _ = type_into(edit state, "\r")
+  expect exported(state) == [chosen]
+}
