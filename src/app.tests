@@ -347,10 +347,17 @@ test "whatever the editor does, the screen and the export match a plain model's"
   }
 }
 
-// So few words make phrases that overlap and nest all the time.
-fn draw_words(edit rng: Rng, most: Int) -> Text {
+// So few words make phrases that overlap and nest all the time. Some end in one of `stops`.
+fn draw_words(edit rng: Rng, most: Int, stops: Str) -> Text {
   words = ["paper", "tower", "kite", "kites"]
-  List.filled_by(rng.between(1, most), _ => words[rng.below(words.size)]).join(" ")
+  var drawn = List<Text>()
+  for _ in 0..rng.between(1, most) {
+    word = words[rng.below(words.size)]
+    stop = Char(stops[rng.below(stops.size)])
+    drawn.push(if rng.chance(0.25) { "{word}{stop}" } else { word })
+  }
+
+  drawn.join(" ")
 }
 
 test "captions are read as the model reads them, however their phrases are tangled" (seed: u64) {
@@ -358,10 +365,10 @@ test "captions are read as the model reads them, however their phrases are tangl
   for at in 0..5 {
     plain.subjects.push(model.Subject {
       parent: none,
-      synonyms: ["crane", draw_words(edit rng, 3)],
+      synonyms: ["crane", draw_words(edit rng, 3, ".?!")],
     })
 
-    caption = draw_words(edit rng, 7)
+    caption = draw_words(edit rng, 7, ".?!;")
     plain.pictures.push(model.Picture { shoot: 0, file: "{at}", caption, tags: ["crane"] })
   }
 

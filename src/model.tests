@@ -85,15 +85,26 @@ fn Model.shared_levels(self, first: Size, second: Size) -> Size {
   levels
 }
 
+// In a caption or a synonym, a word may end in one of these.
+const stops = ascii_set(".?!;")
+
+fn bare(phrase: Str) -> Text { phrase.words().map(word => word.trim_chars(stops)).join(" ") }
+
+fn is_either_form(synonym: Str, phrase: Str) -> Bool {
+  bare(synonym).trim_suffix("s") == phrase.trim_suffix("s")
+}
+
 fn Model.meanings(self, phrase: Str) -> List<Size> {
-  List.filled_by(@subjects.size, at => Size(at)).filter(at => @subjects[at].synonyms.has(phrase))
+  List
+    .filled_by(@subjects.size, at => Size(at))
+    .filter(at => @subjects[at].synonyms.any(synonym => bare(synonym) == phrase))
 }
 
 // Every subject that has the phrase in the singular or the plural, in the vocabulary's order.
 fn Model.guesses(self, phrase: Str) -> List<Size> {
-  List.filled_by(@subjects.size, at => Size(at)).filter(at => {
-    @subjects[at].synonyms.any(synonym => synonym.trim_suffix("s") == phrase.trim_suffix("s"))
-  })
+  List
+    .filled_by(@subjects.size, at => Size(at))
+    .filter(at => @subjects[at].synonyms.any(synonym => is_either_form(synonym, phrase)))
 }
 
 fn Model.is_asked(self, tag: Str) -> Bool { @guesses(tag).size != 1 or @meanings(tag).is_empty() }
@@ -140,22 +151,39 @@ fn Model.tag_clues(self, shoot: Size, asked: Str) -> List<List<Size>> {
   clues
 }
 
+// A phrase of the vocabulary, and the positions of the caption's words that it covers.
+type Span { phrase: Text, start: Int, end: Int }
+
+fn has_stop(word: Str) -> Bool { word.find_in(stops) is not none }
+
+fn Model.spans(self, caption: Str) -> List<Span> {
+  words = caption.words().list()
+  synonyms = @subjects.flat_map(subject => subject.synonyms)
+  var spans = List<Span>()
+  for start in 0..words.size {
+    for end in start + 1..=words.size {
+      phrase = bare(words[start..end].join(" "))
+      spellings = synonyms.filter(synonym => is_either_form(synonym, phrase))
+      var is_phrase = not spellings.is_empty()
+      for at, word in words[start..end - 1] {
+        if has_stop(word) and not spellings.any(spelling => has_stop(spelling.words().list()[at])) {
+          is_phrase = false
+        }
+      }
+
+      if is_phrase { spans.push(Span { phrase, start, end }) }
+    }
+  }
+
+  spans
+}
+
 // Reads from the left, taking the longest phrase each time. One that's repeated counts once.
 fn Model.caption_clues(self, caption: Str) -> List<List<Size>> {
-  words = caption.words().list()
-  var found = Set<Text>(), start = 0
-  while start < words.size {
-    var next = start + 1
-    for end in reverse start + 1..words.size + 1 {
-      phrase = words[start..end].join(" ")
-      if not @guesses(phrase).is_empty() {
-        _ = found.add(phrase)
-        next = end
-        break
-      }
-    }
-
-    start = next
+  var found = Set<Text>(), rest = @spans(caption)
+  while rest.min_by(span => (span.start, -span.end)) is some(next) {
+    _ = found.add(next.phrase)
+    rest = rest.filter(span => span.start >= next.end)
   }
 
   found.keys().map(phrase => @guesses(phrase))
@@ -181,22 +209,6 @@ fn Model.score(self, clues: [List<Size>], meaning: Size, rivals: [Size]) -> Int 
 
 fn Model.caption_score(self, caption: Str, tag: Str, meaning: Size) -> Int {
   @score(@caption_clues(caption), meaning, @guesses(tag))
-}
-
-// A phrase of the vocabulary, and the positions of the caption's words that it covers.
-type Span { phrase: Text, start: Int, end: Int }
-
-fn Model.spans(self, caption: Str) -> List<Span> {
-  words = caption.words().list()
-  var spans = List<Span>()
-  for start in 0..words.size {
-    for end in start + 1..=words.size {
-      phrase = words[start..end].join(" ")
-      if not @guesses(phrase).is_empty() { spans.push(Span { phrase, start, end }) }
-    }
-  }
-
-  spans
 }
 
 // The subjects that some phrase stands for alone, unless it's wholly inside a longer one.
