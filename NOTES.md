@@ -41,6 +41,9 @@
   vocabulary's order, and Enter chooses nothing.
 - A caption is scored from the left, taking the longest phrase each time, and one that's repeated counts
   once. "Not" isn't understood. A caption never settles a tag or adds a keyword.
+- No phrase of a caption runs across a full stop, question mark, exclamation mark or semicolon, unless
+  the vocabulary spells that phrase, or its singular or plural, with one of them in that place. An
+  ellipsis counts as a full stop. A comma doesn't end a phrase.
 - For a tag with two or more meanings, a caption *names* one if it has a phrase that stands for that
   subject and for no other in the vocabulary, such as "tower crane". It then agrees with every meaning
   that it names, and disagrees with every other subject, whatever else it says. Any phrase can name a

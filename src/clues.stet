@@ -42,10 +42,10 @@ pub fn from_tags(tree: Vocabulary, shoot: Shoot, decided: Decisions, key: Str) -
 
 // Finds the vocabulary's phrases in a caption.
 pub fn from_caption(tree: Vocabulary, caption: Str) -> CaptionClues {
-  words = phrase.words(caption)
+  wording = phrase.wording(caption)
   var found = CaptionClues {}, scored_to = 0, covered_to = 0
-  for start in 0..words.size {
-    (clue, length) = longest_match(tree, words[start..]) else continue
+  for start in 0..wording.words.size {
+    (clue, length) = longest_match(tree, wording, start) else continue
     end = start + length
     if start >= scored_to {
       found.scoring[clue] = 1
@@ -61,11 +61,20 @@ pub fn from_caption(tree: Vocabulary, caption: Str) -> CaptionClues {
   found
 }
 
-fn longest_match(tree: Vocabulary, words: [Text]) -> (Clue, Size)? {
+// A phrase runs across a stop only where the vocabulary spells it with one, as in "St. Louis".
+fn longest_match(tree: Vocabulary, caption: phrase.Wording, start: Size) -> (Clue, Size)? {
+  words = caption.words[start..]
   for length in reverse 1..min(words.size, tree.longest_phrase) + 1 {
     word = words[..length].join(" ")
     subjects = tree.possible_meanings(word)
-    if not subjects.is_empty() { return (Clue { word, subjects }, length) }
+    if subjects.is_empty() { continue }
+
+    var is_broken = false
+    for at in 1..length {
+      if caption.stops.has(start + at) and not tree.spells_stop(word, at) { is_broken = true }
+    }
+
+    if not is_broken { return (Clue { word, subjects }, length) }
   }
 
   none

@@ -53,6 +53,16 @@ test "of two phrases that overlap only the first scores, but either may name a m
   expect found.outermost.map(clue => clue.word) == ["folded paper", "paper crane"]
 }
 
+test "a stop ends a phrase however it's typed, and other punctuation doesn't" {
+  for stop in [".", " ; ", "?!", ".” (", "… ", "。", "！", ".\u{200e} "] {
+    expect caption_scores("A tower{stop}Cranes") == [0, 0, 0]
+  }
+
+  for mark in [", ", ": ", " — ", "/"] {
+    expect caption_scores("...a tower{mark}crane.") == [0, 8, 0]
+  }
+}
+
 test "the strongest words are named first" {
   tree = example_tree()
   expect for_cranes(tree, from_caption(tree, "Marsh, dawn, heron").scoring)[0].words

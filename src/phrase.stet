@@ -27,6 +27,28 @@ pub fn words(text: Str) -> List<Text> {
   found
 }
 
+// A full stop, a question mark, an exclamation mark or a semicolon. An ellipsis is three full
+// stops, and the rest are how other scripts write them.
+fn is_stop(char: Char) -> Bool {
+  char is '.' | '?' | '!' | ';' | '…' | '‼' | '⁉'
+    or char is '。' | '．' | '？' | '！' | '；' | '।' | '\u{37e}' | '\u{61b}' | '\u{61f}'
+      | '\u{6d4}'
+}
+
+// `stops` has the position of each word that has a stop between it and the one before.
+pub data Wording { words: List<Text> = [], stops: Set<Int> = Set() }
+
+pub fn wording(text: Str) -> Wording {
+  var found = Wording {}
+  for sentence in unicode.split_where(text, is_stop) {
+    more = words(sentence)
+    if not found.words.is_empty() and not more.is_empty() { _ = found.stops.add(found.words.size) }
+    found.words.append(more)
+  }
+
+  found
+}
+
 // Two spellings are the same phrase if they have the same key. Text that has no words, such as an
 // emoji, stands for itself.
 pub fn key(text: Str) -> Text {

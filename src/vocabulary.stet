@@ -15,6 +15,8 @@ pub type Vocabulary {
   pub readonly longest_phrase: Size = 0,
   by_name: Map<Text, SubjectId> = Map(),
   by_phrase: Map<Text, List<SubjectId>> = Map(),
+  // Where phrases are spelled with a stop, as "st louis" is before its word 1.
+  stops: Set<(Text, Int)> = Set(),
 }
   // A broader subject is nearer the top, so no subject is above itself.
   claim every subject in @subjects {
@@ -96,8 +98,11 @@ pub fn Vocabulary.add(edit self, name: Str, parent: SubjectId?, synonyms: [Text]
 }
 
 fn Vocabulary.add_phrase(edit self, spelling: Str, id: SubjectId) {
-  @by_phrase.get_or_insert(phrase.key(spelling), []).push_unique(id)
-  @longest_phrase = max(@longest_phrase, phrase.words(spelling).size)
+  key = phrase.key(spelling)
+  wording = phrase.wording(spelling)
+  @by_phrase.get_or_insert(key, []).push_unique(id)
+  for position in wording.stops { _ = @stops.add((key, position)) }
+  @longest_phrase = max(@longest_phrase, wording.words.size)
 }
 
 // "Crane (bird)" also answers to "Crane".
@@ -159,6 +164,12 @@ pub fn Vocabulary.sure_meaning(self, key: Str) -> SubjectId? {
   }
 
   only
+}
+
+// Whether a phrase, its singular or its plural is spelled with a stop before the word at
+// `position`.
+pub fn Vocabulary.spells_stop(self, key: Str, position: Int) -> Bool {
+  @stops.has((key, position)) or phrase.other_forms(key).any(form => @stops.has((form, position)))
 }
 
 // Returns the subjects with a name or synonym in which a word starts with `query`. Exact matches
