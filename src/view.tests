@@ -397,3 +397,14 @@ test "a phrase runs across a comma, and across a full stop that the vocabulary h
   _ = type_into(edit state, "\r")
   expect exported(state) == [chosen]
 }
+
+test "a currency sign, and a # that ends a word, belong to the word" {
+  rows = "A,1,,€100 bill; C#; #c"
+  var state = app_with("Money\n $100 bill\nCode\n C", rows)
+  expect exported(state) == ["C; Code"]
+  expect state.work.entries.map(entry => entry.tag.text) == ["€100 bill", "C#"]
+  for at in 0..2 { expect state.work.ask(at).meanings.is_empty() }
+
+  state = app_with("Money\n $100 bill\n €100 bill\nCode\n C\n C#", rows)
+  expect state.work.entries.is_empty() and exported(state) == ["€100 bill; C#; C; Money; Code"]
+}
