@@ -1,9 +1,6 @@
 # Notes
 
 ## Open questions about the spec
-- **Which signs belong to a tag?** Only + does. So "€100 bill" is taken as "$100 bill", "C#" as "C" and
-  "B-" as "B", without a question, if the vocabulary has just the second. We could ask whenever a tag's
-  signs differ from the vocabulary's, which would also ask about "#heron" and "Lego®".
 - **Should reopening always leave a tag open?** It forgets the decision. If the vocabulary has changed
   so that the tag has one meaning, the tag takes that at once, even if it's the one that you turned down.
 - **Should a removal outlast a new name for its subject?** It doesn't, so the keyword goes out again
@@ -24,8 +21,11 @@
 9. A picture whose caption names the meaning I choose is never held back from that choice.
 
 ## Other rules
-- Tags match whatever their case, punctuation and symbols. One that has nothing else, such as an emoji,
-  stands for itself. A tag with no meaning joins the queue, after its shoot's ambiguous tags.
+- Tags match whatever their case, punctuation and symbols, apart from the signs below. One that has
+  nothing else, such as an emoji, stands for itself. A tag with no meaning joins the queue, after its
+  shoot's ambiguous tags.
+- A +, a currency sign and a # that ends a word belong to the word. A # that a letter or a digit follows,
+  as in "#crane#heron", doesn't.
 - Characters that don't show, such as a soft hyphen, are ignored when tags, captions, synonyms and
   headings are matched. Choices that were saved with them still apply.
 - Any kind of space may indent a subject, but its indentation has to begin with its parent's.

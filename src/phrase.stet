@@ -5,9 +5,20 @@ import unicode
 // Ends an emoji such as the # key, and is no word of its own.
 const keycap = '\u{20e3}'
 
-// A plus sign belongs to its word, so that "C++" isn't read as "C".
+pub fn is_currency(char: Char) -> Bool { unicode.category(char) is :currency_symbol }
+
+// A plus or a currency sign belongs to its word, so that "C++" isn't "C", and "€5" isn't "$5".
 fn is_word_break(char: Char) -> Bool {
-  char.is_space() or char == keycap or (unicode.is_punctuation_or_symbol(char) and char != '+')
+  char.is_space()
+    or char == keycap
+    or (unicode.is_punctuation_or_symbol(char) and char != '+' and not is_currency(char))
+}
+
+// Given the text after a word, returns the # signs that end it. "C#" has one, and "#a#b" has none.
+fn final_sharps(after: Str) -> Str {
+  (sharps, rest) = unicode.split_prefix_where(after, char => char == '#')
+  goes_on = rest.decode_char(0) is some((next, _)) and (next == keycap or not is_word_break(next))
+  if goes_on { "" } else { sharps }
 }
 
 // Leaves out soft hyphens, marks of direction, the selectors that follow emoji, and the like.
@@ -19,9 +30,11 @@ pub fn visible(text: Str) -> Text {
 // Returns the words of `text`, in the form in which they're compared.
 pub fn words(text: Str) -> List<Text> {
   folded = unicode.name_key(visible(text))
-  var found = List<Text>()
-  for word in unicode.split_where(folded, is_word_break) {
-    if not word.is_empty() { found.push(word) }
+  var found = List<Text>(), rest = folded[..]
+  while not rest.is_empty() {
+    (word, after) = unicode.split_prefix_where(rest, char => not is_word_break(char))
+    if not word.is_empty() { found.push(word + final_sharps(after)) }
+    rest = unicode.split_prefix_where(after, is_word_break).1
   }
 
   found
@@ -103,5 +116,6 @@ pub fn split_list(text: Str) -> List<Text> {
 expect key("  Hard-Hat ") == "hard hat" and key("#crane") == "crane"
 expect key("CAFE\u{301}") == key("café")
 expect key("C++") != key("C") and key("🐦") != key("🏗")
+expect key("#crane#heron") == "crane heron" and key("Call#\u{fe0f}\u{20e3}") == "call"
 expect split_list("crane,  tower   crane;;\r\n dawn, ") == ["crane", "tower crane", "dawn"]
 expect other_forms("tower cranes").has("tower crane") and other_forms("city").has("cities")

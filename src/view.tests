@@ -408,3 +408,9 @@ test "a currency sign, and a # that ends a word, belong to the word" {
   state = app_with("Money\n $100 bill\n €100 bill\nCode\n C\n C#", rows)
   expect state.work.entries.is_empty() and exported(state) == ["€100 bill; C#; C; Money; Code"]
 }
+
+test "a search finds an amount with or without its currency sign" {
+  var state = app_with("$100 bill", "A,1,,banknote")
+  _ = type_into(edit state, each("/100\r", "/$100\r"))
+  expect exported(state) == ["$100 bill"]
+}

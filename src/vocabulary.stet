@@ -172,14 +172,19 @@ pub fn Vocabulary.spells_stop(self, key: Str, position: Int) -> Bool {
   @stops.has((key, position)) or phrase.other_forms(key).any(form => @stops.has((form, position)))
 }
 
-// Returns the subjects with a name or synonym in which a word starts with `query`. Exact matches
-// come first.
+// Returns the subjects with a name or synonym in which a word starts with `query`, even after a
+// currency sign. Exact matches come first.
 pub fn Vocabulary.search(self, query: Str) -> List<SubjectId> {
   key = phrase.key(query)
   later_word = " {key}"
   var found = Set.of(@by_phrase.get(key) else @possible_meanings(key))
   for spelling, ids in @by_phrase {
-    if spelling.starts_with(key) or spelling.contains(later_word) { found.extend(ids) }
+    if not spelling.contains(key) { continue }
+    if spelling.starts_with(key)
+        or spelling.contains(later_word)
+        or unicode.split_where(spelling, phrase.is_currency).any(part => part.starts_with(key)) {
+      found.extend(ids)
+    }
   }
 
   found.keys()
