@@ -25,7 +25,8 @@
   nothing else, such as an emoji, stands for itself. A tag with no meaning joins the queue, after its
   shoot's ambiguous tags.
 - A +, a currency sign and a # that ends a word belong to the word. A # that a letter or a digit follows,
-  as in "#crane#heron", doesn't.
+  as in "#crane#heron", doesn't. A choice that was saved before these signs counted still applies, to
+  every tag of its picture that shared it.
 - Characters that don't show, such as a soft hyphen, are ignored when tags, captions, synonyms and
   headings are matched. Choices that were saved with them still apply.
 - Any kind of space may indent a subject, but its indentation has to begin with its parent's.

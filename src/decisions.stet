@@ -2,7 +2,7 @@
 // its meaning when the vocabulary is rearranged.
 import json { Json }
 import unicode
-import ./batch { ShootId }
+import ./batch { Shoot, ShootId, Tag }
 import ./phrase
 
 pub type Choice = meaning(Text) | discarded
@@ -18,7 +18,13 @@ pub type Change =
 
 pub data PictureId { shoot: ShootId, file: Text }
 
-pub type Decisions { pub readonly by_picture: Map<PictureId, Edits> = Map() }
+pub type Decisions {
+  pub readonly by_picture: Map<PictureId, Edits> = Map(),
+  // The keys of choices that were saved before signs counted, and whose tags haven't been seen
+  // since. Such a "c" may be for "C#", as a later one never is. A file from that time has none
+  // here.
+  unsigned_keys: Map<PictureId, List<Text>>? = none,
+}
 
 pub Decisions is Json { is_saved = true }
 
@@ -70,7 +76,7 @@ pub spec fn Undo.leads_back(self, now: Decisions, before: Decisions) -> Bool {
 pub fn Decisions.new() -> Decisions {
   claim result.by_picture.is_empty()
 
-  Decisions {}
+  Decisions { unsigned_keys: Map() }
 }
 
 pub fn Decisions.edits(self, shoot: ShootId, file: Str) -> read Edits {
@@ -181,6 +187,36 @@ fn Edits.update_keys(edit self) {
       @choices[key] = choice
     }
   }
+}
+
+// Gives each choice from before signs counted to the tags that it was made for. One whose picture
+// or tag isn't here waits for a later run. This has to come after `update_keys`.
+pub fn Decisions.add_signs(edit self, shoots: [Shoot]) {
+  var waiting = @unsigned_keys.take()
+    else Map.of_pairs(@by_picture.map((id, edits) => (id, edits.choices.keys())))
+  for shoot in shoots {
+    for picture in shoot.pictures {
+      id = PictureId { shoot: shoot.id, file: picture.file }
+      edit keys = waiting.get(id) else continue
+      edit edits = @by_picture.get(id) else continue
+      by_key = picture.tags.group_by(tag => phrase.unsigned_key(tag.text))
+      for key in keys {
+        if by_key.get(key) is some(tags) { edits.move_choice(key, tags) }
+      }
+
+      keys.retain(key => not by_key.has(key))
+    }
+  }
+
+  waiting.retain((_, keys) => not keys.is_empty())
+  @unsigned_keys = waiting
+}
+
+// Tags that shared a choice all keep it. One that lost it might be taken without asking, though the
+// editor had discarded it.
+fn Edits.move_choice(edit self, key: Str, tags: [Tag]) {
+  choice = @choices.swap_remove(key) else return
+  for tag in tags { @choices[tag.key] = choice }
 }
 
 // What's saved is read back as the same decisions, about the same pictures.

@@ -79,7 +79,7 @@ fn protect_input(folder: Workspace, input: Path) {
   }
 }
 
-fn load_decisions(folder: Workspace) -> Decisions {
+fn load_decisions(folder: Workspace, shoots: [Shoot]) -> Decisions {
   var decided = folder.load() catch e {
     match e {
       json.Error(reason) => fail Failure {
@@ -90,6 +90,7 @@ fn load_decisions(folder: Workspace) -> Decisions {
   }
 
   decided.update_keys()
+  decided.add_signs(shoots)
   decided
 }
 
@@ -170,7 +171,8 @@ fn run(options: Options) -> ui.Ending {
   protect_input(folder, options.vocabulary.path())
   protect_input(folder, options.pictures.path())
 
-  var state = State { app: App.new(Review.new(tree, shoots, load_decisions(folder))) }
+  decided = load_decisions(folder, shoots)
+  var state = State { app: App.new(Review.new(tree, shoots, decided)) }
   print_lost_subjects(state.app.work)
   ending = run_on_screen(edit state, folder)
 

@@ -328,3 +328,58 @@ test "an undo is saved too, though it goes back to how the run began" with scena
     quit(second)
   })
 }
+
+const signed_subjects = "limit: 9\n$100 bill\n€100 bill\nC\nC#\nMusic"
+
+// Before signs counted, "€100 bill" was given a subject and "C#" was discarded, on pictures 1
+// and 2.
+fn save_without_signs() {
+  choices = `{"100 bill":{"meaning":"Music"},"c":"discarded"}`
+  records = ["1", "2"].map(file => {
+    `[{"shoot":{"name":"A"},"file":"` + file + `"},{"choices":` + choices + `,"removed":[]}]`
+  })
+
+  write_file("subjects.txt", signed_subjects)
+  write_file("work/decisions.json", `{"by_picture":[` + records.join(",") + "]}")
+}
+
+// Returns the keywords that a run exports for these rows. It also discards a tag of a shoot of its
+// own, so that the decisions are saved again.
+fn keywords_from_run(run_name: Str, rows: Str) -> List<Text> {
+  write_file("pictures.csv", "shoot,file,caption,tags\n{run_name},1,,moody\n{rows}")
+  process = start("“moody” in {run_name}")
+  press(process, "de", "Exported")
+  quit(process)
+  csv.rows(read_file("work/keywords.csv") else "", ',')[2..].map(row => row[4])
+}
+
+test "choices that were saved before signs counted still apply, even shared ones" with scenarios {
+  tags = each("€100 bill; C#", "100 € bill; #C#", "$100 bill; €100 bill; C; C#", "100 bill; C")
+  with_machine(() => {
+    save_without_signs()
+    for run_name in ["First", "Second"] {
+      expect keywords_from_run(run_name, "A,1,,{tags}") == ["Music"]
+    }
+  })
+}
+
+test "they wait for a picture or a tag that isn't in the file at first" with scenarios {
+  with_machine(() => {
+    save_without_signs()
+    expect keywords_from_run("First", "A,1,,€100 bill") == ["Music"]
+    expect keywords_from_run("Second", "A,1,,€100 bill; C#\nA,2,,€100 bill; C#")
+      == ["Music", "Music"]
+  })
+}
+
+test "a choice that's made for C now never goes to C#" with scenarios {
+  tags = each("C#", "C; C#")
+  with_machine(() => {
+    write_file("subjects.txt", "limit: 9\nC#")
+    write_file("pictures.csv", "shoot,file,caption,tags\nA,1,,C")
+    process = start("1 of 1 tag open")
+    press(process, "d", "All tags are settled")
+    quit(process)
+    expect keywords_from_run("Second", "A,1,,{tags}") == ["C#"]
+  })
+}

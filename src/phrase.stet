@@ -69,6 +69,12 @@ pub fn key(text: Str) -> Text {
   if found.is_empty() { unicode.name_key(text) } else { found.join(" ") }
 }
 
+// The key in older saved decisions, in which neither # nor a currency sign counts.
+pub fn unsigned_key(text: Str) -> Text {
+  found = words(unicode.split_where(text, char => char == '#' or is_currency(char)).join(" "))
+  if found.is_empty() { unicode.name_key(text) } else { found.join(" ") }
+}
+
 // The regular English endings, as (singular, plural).
 const endings = [
   ("", "s"),
