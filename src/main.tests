@@ -383,3 +383,25 @@ test "a choice that's made for C now never goes to C#" with scenarios {
     expect keywords_from_run("Second", "A,1,,{tags}") == ["C#"]
   })
 }
+
+test "files that were joined are refused, with the line where the second begins" with scenarios {
+  (path, text, problem) = each(
+    (
+      "pictures.csv",
+      "shoot,file,caption,tags\ns,1.jpg,,heron\nFile,Shoot,Caption,Tags\n2.jpg,t,,heron\n",
+      "this is a second row of headings, as if two files were joined",
+    ),
+    (
+      "subjects.txt",
+      "limit: 9\nA\nlimit: 2\nB\n",
+      "this is a second limit, as if two files were joined",
+    ),
+  )
+
+  with_machine(() => {
+    write_file(path, text)
+    expect run_command(arguments)
+      == CommandResult { exit_code: 1, stderr: "crane: \"{path}\", line 3: {problem}\n" }
+    expect read_file("work/keywords.csv") is none
+  })
+}
