@@ -1,5 +1,5 @@
 import random
-import ./fixtures { draw_gap }
+import ./fixtures { draw_gap, with_invisibles }
 import ./model { Model }
 
 const header = "shoot,file,caption,tags\n"
@@ -69,4 +69,25 @@ test "a mistake is reported with its line" {
 test "any text is either read or refused" (text: Text) {
   shoots = parse(header + text) catch _ { return }
   expect not shoots.is_empty()
+}
+
+test "any two files are refused when they're joined, however the second is headed" (seed: u64) {
+  var rng = random.new(seed)
+  first = Model.draw(edit rng).pictures_text()
+  var headings: List<Text> = ["shoot", "file", "caption", "tags"]
+  headings.push(["photographer", "iso", ""][rng.below(3)])
+  rng.shuffle(edit headings)
+  for edit name in headings {
+    if rng.chance(0.3) { name = name.upper_ascii() }
+    if rng.chance(0.3) {
+      name = draw_gap(edit rng) + with_invisibles("{name} ", edit rng)
+    }
+  }
+
+  expect parse("{first}{headings.join(",")}\na,b,c,d,e\n") fails Error { line, .. }
+    and line == first.lines().size + 1
+}
+
+test "a picture may have some of the headings as its cells" {
+  expect parse(header + each("shoot,file,caption,", "tags,tags,tags,tags")).size == 1
 }

@@ -93,3 +93,15 @@ test "a mistake is reported with its line" {
 test "any text is either read or refused" (text: Text) {
   _ = parse("limit: 3\n{text}") catch _ { return }
 }
+
+test "any two outlines are refused when they're joined, however the second begins" (seed: u64) {
+  var rng = random.new(seed)
+  first = Model.draw(edit rng).vocabulary_text()
+  margin = if rng.chance(0.3) { draw_gap(edit rng) } else { "" }
+  second = with_invisibles(first.replace("Subject", "Other"), edit rng)
+  expect parse(first + margin + second) fails Error { line, .. } and line == first.lines().size + 1
+}
+
+test "a subject may have the word limit in it" {
+  expect parse("limit: 3\nlimit\nSpeed limit: 30\nSign = limit: 50\n# limit: 2").subjects.size == 3
+}
