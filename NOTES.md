@@ -5,8 +5,6 @@
   so that the tag has one meaning, the tag takes that at once, even if it's the one that you turned down.
 - **Should a removal outlast a new name for its subject?** It doesn't, so the keyword goes out again
   under the new name. You're told when the review starts, but not which pictures, and not at the export.
-- **Should two files that were joined into one be refused?** A second `limit:` line is read as a
-  subject, and the first limit applies. A second row of headings is read as a picture.
 
 ## Rules that must always hold
 1. A choice for one shoot never settles another.
@@ -76,4 +74,6 @@
 - The export lists the pictures shoot by shoot, and replaces the last one. A cell that a spreadsheet
   would run as a formula gets a ' in front. A caption goes out on one line, with single spaces.
 - The file formats are the ones that README.md defines.
+- A second line that begins with `limit:` is refused, and so is a second row of headings. That's a row
+  with the cells shoot, file, caption and tags, in any order, matched as headings are.
 - A subject's name can't have a comma or a semicolon.

@@ -2,6 +2,8 @@
 import csv
 import ./phrase
 
+const required_columns = ["shoot", "file", "caption", "tags"]
+
 // Two photographers may both call a shoot "Day 1". Those are different shoots.
 pub data ShootId { photographer: Text = "", name: Text }
 
@@ -15,6 +17,7 @@ pub type Problem =
   | missing_column(Text)
   | blank(Text)
   | repeated_file
+  | repeated_headings
   | no_pictures
 
 pub data Error { line: Int, problem: Problem }
@@ -25,6 +28,7 @@ pub fn Problem.message(self) -> LogLine {
     :missing_column(name) => "there's no column called {name}"
     :blank(column) => "the {column} is blank"
     :repeated_file => "this shoot already has a picture with this file name"
+    :repeated_headings => "this is a second row of headings, as if two files were joined"
     :no_pictures => "there are no pictures"
   }
 }
@@ -50,8 +54,8 @@ pub fn parse(text: Str) -> List<Shoot> {
 
 fn read_shoots(text: Str) -> List<Shoot> {
   var rows = csv.named_reader(text, csv.guess_separator(text))
-  rows.rename_columns(name => phrase.tidy(phrase.visible(name)).lower_ascii())
-  for column in ["shoot", "file", "caption", "tags"] {
+  rows.rename_columns(heading_key)
+  for column in required_columns {
     if not rows.names.has(column) { fail Error { line: 1, problem: :missing_column(column) } }
   }
 
@@ -65,6 +69,7 @@ fn read_shoots(text: Str) -> List<Shoot> {
 
     // A spreadsheet may leave rows of empty cells at its end.
     if rows.row.all(cell => phrase.is_blank(cell)) { continue }
+    if is_heading_row(rows.row) { fail Error { line: rows.line, problem: :repeated_headings } }
 
     id = ShootId { photographer: cell(rows, "photographer"), name: required_cell(rows, "shoot") }
     file = required_cell(rows, "file")
@@ -77,6 +82,12 @@ fn read_shoots(text: Str) -> List<Shoot> {
 
   if shoots.is_empty() { fail Error { line: 2, problem: :no_pictures } }
   shoots.values()
+}
+
+fn heading_key(text: Str) -> Text { phrase.tidy(phrase.visible(text)).lower_ascii() }
+
+fn is_heading_row(cells: [Text]) -> Bool {
+  required_columns.all(column => cells.any(text => heading_key(text) == column))
 }
 
 // A column that the file doesn't have reads as blank. Saved decisions go by what this returns, so

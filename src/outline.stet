@@ -8,8 +8,11 @@ import unicode
 import ./phrase
 import ./vocabulary { Limit, SubjectId, Vocabulary }
 
+const limit_prefix = "limit:"
+
 pub table Problem   | message: LogLine {
   no_limit          | "expected the agency's limit, such as `limit: 25`, which is at least 1"
+  repeated_limit    | "this is a second limit, as if two files were joined"
   no_subjects       | "expected at least one subject"
   bad_indent        | "the indentation doesn't line up with any subject above"
   no_name           | "a subject needs a name"
@@ -51,13 +54,15 @@ pub fn parse(text: Str) -> Vocabulary {
 }
 
 fn parse_limit(line: Str) -> Limit? {
-  number = try unicode.trim(line).strip_prefix("limit:")
+  number = try unicode.trim(line).strip_prefix(limit_prefix)
   Limit.of(try unicode.trim(number).to_int())
 }
 
 fn add_line(edit tree: Vocabulary, edit branches: List<Branch>, line: Str) {
   (margin, rest) =
     unicode.split_prefix_where(line, char => char.is_space() or unicode.is_default_ignorable(char))
+  if phrase.visible(rest).starts_with(limit_prefix) { fail Problem.repeated_limit }
+
   indent = phrase.visible(margin)
   close_branches(edit branches, indent)
 
