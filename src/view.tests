@@ -414,3 +414,11 @@ test "a search finds an amount with or without its currency sign" {
   _ = type_into(edit state, each("/100\r", "/$100\r"))
   expect exported(state) == ["$100 bill"]
 }
+
+test "a long name doesn't hide whose shoot it is, on either screen" {
+  name = "Wetland wildlife and migration survey autumn 2026 day one"
+  text = "photographer,shoot,file,caption,tags\nAnn Lee,{name},1,,crane\nBo Chen,{name},1,,crane"
+  var state = App.new(Review.new(example_tree(), batch.parse(text), Decisions.new()))
+  screen = type_into(edit state, each(right, "{right}\t", "\t{down}"))
+  expect screen.contains(name) and screen.contains("Bo Chen") and not screen.contains("Ann Lee")
+}
