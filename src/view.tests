@@ -422,3 +422,36 @@ test "a long name doesn't hide whose shoot it is, on either screen" {
   screen = type_into(edit state, each(right, "{right}\t", "\t{down}"))
   expect screen.contains(name) and screen.contains("Bo Chen") and not screen.contains("Ann Lee")
 }
+
+// Words of any lengths that take just these columns, with one letter or its wide counterpart.
+fn draw_name(edit rng: random.Rng, columns: Int, narrow: Str, wide: Str) -> Text {
+  gaps = [0.0, 0.02, 0.2][rng.below(3)]
+  var name = Text(narrow), room = columns - 1
+  while room > 0 {
+    is_gap = room > 1 and not name.ends_with(" ") and rng.chance(gaps)
+    is_wide = not is_gap and room > 1 and rng.chance(0.2)
+    name.add(if is_gap { " " } else if is_wide { wide } else { narrow })
+    room -= if is_wide { 2 } else { 1 }
+  }
+
+  name
+}
+
+test "any shoot and photographer of up to 120 columns can be read, on either screen" (seed: u64) {
+  var rng = random.new(seed)
+  total = if rng.chance(0.5) { 120 } else { rng.between(2, 120) }
+  columns = rng.between(1, total - 1)
+  name = draw_name(edit rng, columns, "ж", "鶴")
+  photographer = draw_name(edit rng, total - columns, "ю", "陳")
+  text = "photographer,shoot,file,caption,tags\n,A,1,,crane\n{photographer},{name},1,Mist,crane"
+  var state = App.new(Review.new(example_tree(), batch.parse(text), Decisions.new()))
+  state.go_to(1)
+  (state.notice, state.save_failure) = ("A long notice. ".repeat(20), "the disk is full")
+
+  for keys in ["", "\t"] {
+    letters = type_into(edit state, keys).words().list().join("")
+    for shown in [name, photographer, "Mist", "q quit"] {
+      expect letters.contains(shown.replace(" ", ""))
+    }
+  }
+}
