@@ -32,6 +32,8 @@
   English singular or plural. A tag is taken without asking only if it stands for one subject, and the
   vocabulary has it in that form.
 - A shoot is its exact name and its photographer. A file name may appear once in a shoot.
+- At 80 by 24, both screens show the current shoot's whole name and its photographer, when together
+  they take up to 120 columns.
 - Two subjects are as close as the number of levels that they share from the top of the tree. Each
   tag of the shoot counts once for each picture that has it, and for half while it's ambiguous.
   Discarded tags and removed keywords don't count, and nor does a word that may itself be two of the

@@ -92,6 +92,14 @@ pub fn App.current_entry(self) -> read Entry? { @work.entries.get(@entry) }
 
 pub fn App.current_group(self) -> read Group? { @asked.groups[(try @rows.get(@row)).group] }
 
+// The shoot that the keys act on. An empty queue has none.
+pub fn App.current_shoot(self) -> read Shoot? {
+  match @screen {
+    :queue => @work.shoots[(try @current_entry()).shoot]
+    :pictures => @work.shoots[@work.places[@picture].shoot]
+  }
+}
+
 // Does nothing past either end of the queue.
 pub fn App.go_to(edit self, entry: Int) {
   if not 0 <= entry < @work.entries.size { return }

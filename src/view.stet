@@ -1,14 +1,21 @@
 // The frame around the screens, and the keys that work on all of them.
+import unicode
 import extra/term_ui as ui
 import extra/tui { Run }
 import ./app { App, Screen }
+import ./batch { ShootId }
+import ./phrase
 import ./pictures_view
 import ./queue_view
 import ./search_view
 import ./styles { accent, muted, run, settled, strong, warning }
 
+// At 80 columns, this is enough for a name of 120, wherever its words break.
+const name_rows = 3
+
 pub fn show(edit state: App) {
   title_bar(state)
+  if state.current_shoot() is some(shoot) { shoot_lines(shoot.id) }
   match state.screen {
     :queue => queue_view.show(edit state)
     :pictures => pictures_view.show(edit state)
@@ -50,6 +57,20 @@ fn title_bar(state: App) {
       ui.label("All tags are settled. Press e to export.", style: settled)
     } else {
       ui.label("{open.with_commas()} of {state.work.entries.size.with_noun("tag")} open")
+    }
+  })
+}
+
+// If they don't fit on one line, the photographer gets lines that no name can push off the screen.
+fn shoot_lines(shoot: ShootId) {
+  ui.with_size(height: :fit, (columns, _) => {
+    if unicode.display_width(shoot.title()) <= columns {
+      return ui.label(shoot.title(), style: accent)
+    }
+
+    for name in [phrase.tidy(shoot.name), phrase.tidy(shoot.photographer)] {
+      if name.is_empty() { continue }
+      ui.column(height: :at_most(name_rows), () => ui.text(name, style: accent))
     }
   })
 }
