@@ -405,3 +405,31 @@ test "files that were joined are refused, with the line where the second begins"
     expect read_file("work/keywords.csv") is none
   })
 }
+
+// Discards "crane" and removes Children from 1.jpg. Then it starts again, once the machine has left
+// the vocabulary and Children has a new name.
+fn start_after_renaming() -> HostProcess {
+  birds = "limit: 9\nBirds\n Crane (bird)\nMachinery\n"
+  write_file("subjects.txt", "{birds} Crane (machine)\nPeople\n Children = kids")
+  write_file(
+    "pictures.csv",
+    "shoot,file,caption,tags\nPark,1.jpg,,crane; kids\nPark,2.jpg,,crane; kids",
+  )
+
+  first = start("1 of 1 tag open")
+  press(first, "d\t\x1b[Cx", "Children is removed from 1.jpg")
+  quit(first)
+
+  write_file("subjects.txt", "{birds}People\n Child = kids")
+  start("don't apply: Children")
+}
+
+test "reopening a tag that now has one meaning names that meaning" with scenarios {
+  with_machine(() => {
+    process = start_after_renaming()
+    press(process, "r", "on 2 pictures of Park.")
+    expect screen(process).contains("“crane” now stands for Crane (bird) on 2 pictures")
+    expect not screen(process).contains("reopened")
+    quit(process)
+  })
+}
