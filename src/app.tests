@@ -379,3 +379,28 @@ test "captions are read as the model reads them, however their phrases are tangl
       == plain.named_subjects(plain.pictures[member.picture].caption)
   }
 }
+
+test "the notice after reopening says what became of the tag, in any vocabulary" (seed: u64) {
+  var rng = random.new(seed), decided = Decisions.new()
+  plain = Model.draw(edit rng)
+  for picture in plain.pictures {
+    (photographer, name) = model.shoot_ids[picture.shoot]
+    for tag in picture.tags {
+      _ = decided.apply(
+        batch.ShootId { photographer, name },
+        [picture.file],
+        :choose(tag, :discarded),
+      )
+    }
+  }
+
+  var app = app_for(plain, decided)
+  for entry in 0..app.work.entries.size {
+    app.go_to(entry)
+    app.reopen()
+    expect app.notice.contains("reopened") == app.work.is_open[entry]
+    if app.asked.groups[0].standing is :chosen(id) {
+      expect app.notice.contains(" {app.work.tree.name(id)} ")
+    }
+  }
+}
