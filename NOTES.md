@@ -1,8 +1,6 @@
 # Notes
 
 ## Open questions about the spec
-- **Should reopening always leave a tag open?** It forgets the decision. If the vocabulary has changed
-  so that the tag has one meaning, the tag takes that at once, even if it's the one that you turned down.
 - **Should a removal outlast a new name for its subject?** It doesn't, so the keyword goes out again
   under the new name. You're told when the review starts, but not which pictures, and not at the export.
 
@@ -56,6 +54,8 @@
   the screen. The words shown beside it include the phrase that names that meaning.
 - A choice leaves out the selected pictures whose captions disagree with it. To overrule those,
   select only them and choose again. Discarding leaves none of the selected pictures out.
+- Reopening forgets the decision. If the tag would now be taken without asking, it is, and the notice
+  names its subject.
 - Decisions belong to pictures, so one that's added to a shoot later is asked about. Decisions about
   pictures that aren't in the file are kept.
 - A decision about a subject that has left the vocabulary doesn't apply, and its tag is open again.

@@ -244,7 +244,13 @@ pub fn App.reopen(edit self) {
 
   tag = (@current_entry() else return).tag
   if (@current_group() else return).standing.is_open() { return }
-  @decide(@selected_members(), :reopen(tag.key), "“{tag.text}” is reopened")
+  outcome = if @work.tree.sure_meaning(tag.key) is some(subject) {
+    "now stands for {@work.tree.name(subject)}"
+  } else {
+    "is reopened"
+  }
+
+  @decide(@selected_members(), :reopen(tag.key), "“{tag.text}” {outcome}")
 }
 
 // Settling the last open picture of an entry moves on to the next open entry.
