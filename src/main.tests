@@ -433,3 +433,12 @@ test "reopening a tag that now has one meaning names that meaning" with scenario
     quit(process)
   })
 }
+
+test "after quitting, the terminal says where a renamed subject was removed" with scenarios {
+  with_machine(() => {
+    process = start_after_renaming()
+    quit(process)
+    expect screen(process).contains("  Children\n    removed from 1.jpg in Park")
+    expect not screen(process).contains("2.jpg")
+  })
+}
