@@ -442,3 +442,41 @@ test "after quitting, the terminal says where a renamed subject was removed" wit
     expect not screen(process).contains("2.jpg")
   })
 }
+
+test "each lost subject is listed with just the loaded pictures that it was removed from" (
+  seed: u64,
+) with scenarios {
+  var rng = random.new(seed), decided = Decisions.new(), expected = Map<Text, List<Text>>()
+  var rows = "photographer,shoot,file,caption,tags\n,Other,1,,crane\n"
+  for (photographer, title) in [("", "Park"), ("Ann", "Park (Ann)"), ("Bo", "Park (Bo)")] {
+    shoot = batch.ShootId { photographer, name: "Park" }
+    for file in ["1.jpg", "2.jpg", "3.jpg"] {
+      is_loaded = rng.chance(0.7)
+      if is_loaded { rows.add("{photographer},Park,{file},,\n") }
+      for name in rng.sample(["Gone", "Renamed", "Heron"], rng.below(4)) {
+        is_removal = rng.chance(0.7)
+        change: decisions.Change = if is_removal {
+          :remove(name)
+        } else {
+          :choose(name.lower_ascii(), :meaning(name))
+        }
+
+        _ = decided.apply(shoot, [file], change)
+        if not is_loaded or name == "Heron" { continue }
+
+        edit places = expected.get_or_insert(name, [])
+        if is_removal { places.push("removed from {file} in {title}") }
+      }
+    }
+  }
+
+  with_machine(() => {
+    write_file("pictures.csv", rows)
+    write_file("work/decisions.json", json.encode(decided))
+    process = start("tag open")
+    quit(process)
+    listed = screen(process).lines().filter(line => line.starts_with(" "))
+    expect listed.map(line => Text(line.trim()))
+      == expected.entry_list().flat_map(entry => [entry.key] + entry.value)
+  })
+}
