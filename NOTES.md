@@ -1,8 +1,8 @@
 # Notes
 
 ## Open questions about the spec
-- **Should a removal outlast a new name for its subject?** It doesn't, so the keyword goes out again
-  under the new name. You're told when the review starts, but not which pictures, and not at the export.
+- **Does a caption's stop have to be the one that the vocabulary has?** We take any of the four for any
+  other, so "St; Louis" is read as "St. Louis".
 
 ## Rules that must always hold
 1. A choice for one shoot never settles another.
@@ -60,7 +60,8 @@
   pictures that aren't in the file are kept.
 - A decision about a subject that has left the vocabulary doesn't apply, and its tag is open again.
   The first screen counts such subjects and names those that fit. All of them are on the terminal after
-  I quit.
+  I quit, each with the shoot, any photographer and the file of every loaded picture that it was removed
+  from. A subject that's renamed counts as having left, so its removals don't apply to the new name.
 - A removed keyword stays off its picture until it's restored, even if a later choice would add it.
 - A broader subject may be removed while a narrower one supports it. Only that keyword goes, and the
   subjects above it stay.

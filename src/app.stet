@@ -77,7 +77,7 @@ pub type App {
 pub fn App.new(take work: Review) -> App {
   var app = App { work }
   app.go_to(app.work.next_open(0) else 0)
-  lost = app.work.lost_subjects()
+  lost = app.work.lost_subjects().keys()
   if not lost.is_empty() {
     count = lost.size.with_noun("subject")
     hint = if lost.size > 1 { " (quit to see them all)" } else { "" }

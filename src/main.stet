@@ -4,6 +4,7 @@
 import cli
 import io
 import json
+import printf
 import screen_io { ScreenIo }
 import terminal
 import extra/term_ui as ui
@@ -99,7 +100,13 @@ fn print_lost_subjects(work: Review) {
   lost = work.lost_subjects()
   if lost.is_empty() { return }
   io.print_error("crane: these subjects left the vocabulary, so decisions about them don't apply:")
-  for name in lost { io.print_error("  {name}") }
+  for name, pictures in lost {
+    io.print_error("  {name}")
+    for picture in pictures {
+      place = printf.replace_control_chars("{picture.file} in {picture.shoot.title()}")
+      io.print_error("    removed from {place}")
+    }
+  }
 }
 
 fn State.is_saved(self) -> Bool { @saved_revision == @app.work.revision }

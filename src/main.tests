@@ -475,8 +475,17 @@ test "each lost subject is listed with just the loaded pictures that it was remo
     write_file("work/decisions.json", json.encode(decided))
     process = start("tag open")
     quit(process)
-    listed = screen(process).lines().filter(line => line.starts_with(" "))
-    expect listed.map(line => Text(line.trim()))
-      == expected.entry_list().flat_map(entry => [entry.key] + entry.value)
+    var listed = Map<Text, List<Text>>(), name = ""
+    for line in screen(process).trim().lines()[1..] {
+      if line.starts_with("    ") {
+        listed[name].push(line.trim())
+      } else {
+        name = line.trim()
+        expect not listed.has(name)
+        listed[name] = []
+      }
+    }
+
+    expect listed == expected
   })
 }

@@ -74,20 +74,25 @@ pub fn Review.keyword_lines(self, at: Size) -> List<sheet.Line> {
 
 pub fn Review.open_count(self) -> Size { @is_open.count(is_open => is_open) }
 
-// Returns the subjects that these pictures' decisions name, but the vocabulary no longer has.
-pub fn Review.lost_subjects(self) -> List<Text> {
-  var named = Set<Text>()
+// Returns the subjects that these pictures' decisions name, but the vocabulary no longer has. With
+// each are the pictures that it was removed from.
+pub fn Review.lost_subjects(self) -> Map<Text, List<PictureId>> {
+  var named = Map<Text, List<PictureId>>()
   for shoot in @shoots {
     for picture in shoot.pictures {
       edits = @decided.edits(shoot.id, picture.file)
-      named.extend(edits.removed)
+      for name in edits.removed {
+        named.get_or_insert(name, []).push(PictureId { shoot: shoot.id, file: picture.file })
+      }
+
       for _, choice in edits.choices {
-        if choice is :meaning(name) { _ = named.add(name) }
+        if choice is :meaning(name) and not named.has(name) { named[name] = [] }
       }
     }
   }
 
-  named.keys().filter(name => @tree.find(name) is none)
+  named.retain((name, _) => @tree.find(name) is none)
+  named
 }
 
 // Returns the first open entry from `start` on, going around to the top if need be.
