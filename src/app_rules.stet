@@ -12,6 +12,7 @@ spec fn App.is_selected(self, picture: Size) -> Bool {
 }
 
 spec fn App.agrees(self, picture: Size, subject: SubjectId) -> Bool {
+  opaque
   entry = @work.entries.get(@entry) else return false
   found = @work.shoots[entry.shoot].pictures.get(picture) else return false
   rivals = @work.tree.possible_meanings(entry.tag.key)
