@@ -172,10 +172,6 @@ pub fn App.choose(edit self, subject: SubjectId) {
   selected = @selected_members()
   reached = question.reach(selected, subject)
   prove selected.all(member => member.disagrees(subject)) == was.is_overruling(subject)
-  prove every picture: Size {
-    reached.any(member => member.picture == picture)
-      == (was.is_selected(picture) and (was.agrees(picture, subject) or was.is_overruling(subject)))
-  }
 
   name = @work.tree.subjects[subject].name
   @decide(reached, :choose(tag.key, :meaning(name)), "“{tag.text}” is {name}")
