@@ -63,6 +63,17 @@ by commas or semicolons.
 The **export** has the columns photographer, shoot, file, caption and keywords. A picture's keywords
 look like `Crane (bird); Birds; Animals`.
 
+A file that was joined from two is refused, at its second `limit:` line or row of headings.
+
+## Limits
+- **"Not"** isn't understood, so the caption "Not a sandhill crane" names the bird.
+- **Irregular plurals** aren't known. A tag stands for the subjects of its regular singular and plural,
+  which change only its last word. So give "Geese" the synonym "goose", and "Birds of prey" the synonym
+  "bird of prey", or another subject that has that form is taken without a question.
+- **Other signs** than +, a currency sign and a # that ends a word are ignored, so "B-" is taken as "B".
+- **Renaming** a subject can't be told from replacing it. Where you chose it, you're asked again. Where
+  you removed it, it comes back under the new name, and the terminal lists those pictures after you quit.
+
 ## What's proved
 Each proof is about the calls that return, so it doesn't rule out a panic.
 
@@ -92,8 +103,9 @@ and matching words to subjects are only tested. So are adding up the captions th
 which meaning a picture is set apart under, and that the groups are made again after each change.
 
 **Keywords and the export**
-- A tag with several meanings, or none, gives no keyword until you choose one, and then it stands for
-  the one that you chose.
+- A tag is taken without asking just if one subject has it in that form, and no other has it, its
+  singular or its plural. Any other gives no keyword until you choose, and then it stands for the
+  subject that you chose.
 - A picture's keywords are the names of its settled tags' subjects and those above them, less what you
   removed and what only that supported. Nothing else is left out unless the picture is at the limit.
 - They have no name twice and never exceed the limit, and no name has a comma or a semicolon.
@@ -103,7 +115,8 @@ which meaning a picture is set apart under, and that the groups are made again a
   from its own decisions alone, and reads back as written apart from the marks against formulas.
 
 Reading the tree, the limit and the pictures from your files is only tested, including which shoot a
-picture is in. So is the order of keywords that are equally specific.
+picture is in. So are working out a tag's words, singular and plural, and the order of keywords that
+are equally specific.
 
 **Files**
 - Decisions count as saved only once they've been written. A file that was saved loads as the same
@@ -118,6 +131,7 @@ warnings, and matching the saved choices to their tags when a review starts.
 src/model.tests is a plain version of the rules, which shares no code with the program. On random
 vocabularies and shoots, the two are compared after each random choice, removal, undo and restart: the
 queue, the scores, the ranking, the groups and the whole export. The same files are also read with
-unusual spaces, and with characters that don't show. Random keys are checked against the shoot that the
-screen's text names. Other tests cover signals, a power loss, a full disk, two runs at once and an
-earlier version's saved file. One runs the built program on 50,000 pictures and 20,000 subjects.
+unusual spaces, and with characters that don't show. Captions are also drawn with phrases that overlap
+and cross full stops. Random keys are checked against the shoot that the screen's text names. Other tests
+cover long names, joined files, signals, a power loss, a full disk, two runs at once and earlier
+versions' saved files. One runs the built program on 50,000 pictures and 20,000 subjects.
