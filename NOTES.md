@@ -1,8 +1,11 @@
 # Notes
 
 ## Open questions about the spec
-- **Does a caption's stop have to be the one that the vocabulary has?** We take any of the four for any
-  other, so "St; Louis" is read as "St. Louis".
+- **Should a change heed the tags that it doesn't change?** We ask the caption only about the tags that
+  would change, as the ticket says. So changing Heron to Crane (machine) reaches a picture whose "crane"
+  is open and whose caption is "A sandhill crane", though adding Crane (machine) would leave it out.
+- **Is a correction a choice, under rule 9?** We take a choice to be one that's made in the queue. So a
+  correction leaves out a picture that its subject was removed from, even if the caption names it.
 
 ## Rules that must always hold
 1. A choice for one shoot never settles another.
@@ -15,6 +18,8 @@
 8. A picture whose caption names other meanings, and not the one I choose, gets my choice only when I
    overrule it.
 9. A picture whose caption names the meaning I choose is never held back from that choice.
+10. A correction never changes another shoot, or a picture that it leaves out.
+11. One undo gives every picture exactly what it had before the correction.
 
 ## Other rules
 - Tags match whatever their case, punctuation and symbols, apart from the signs below. One that has
@@ -30,8 +35,8 @@
   English singular or plural. A tag is taken without asking only if it stands for one subject, and the
   vocabulary has it in that form.
 - A shoot is its exact name and its photographer. A file name may appear once in a shoot.
-- At 80 by 24, both screens show the current shoot's whole name and its photographer, when together
-  they take up to 120 columns.
+- At 80 by 24, every screen shows its keys, and the current shoot's whole name and its photographer,
+  when together they take up to 120 columns.
 - Two subjects are as close as the number of levels that they share from the top of the tree. Each
   tag of the shoot counts once for each picture that has it, and for half while it's ambiguous.
   Discarded tags and removed keywords don't count, and nor does a word that may itself be two of the
@@ -41,8 +46,8 @@
 - A caption is scored from the left, taking the longest phrase each time, and one that's repeated counts
   once. "Not" isn't understood. A caption never settles a tag or adds a keyword.
 - No phrase of a caption runs across a full stop, question mark, exclamation mark or semicolon, unless
-  the vocabulary spells that phrase, or its singular or plural, with one of them in that place. An
-  ellipsis counts as a full stop. A comma doesn't end a phrase.
+  the vocabulary spells that phrase, or its singular or plural, with one of them in that place. Any of
+  them may stand for another, and an ellipsis counts as a full stop. A comma doesn't end a phrase.
 - For a tag with two or more meanings, a caption *names* one if it has a phrase that stands for that
   subject and for no other in the vocabulary, such as "tower crane". It then agrees with every meaning
   that it names, and disagrees with every other subject, whatever else it says. Any phrase can name a
@@ -61,14 +66,16 @@
 - A decision about a subject that has left the vocabulary doesn't apply, and its tag is open again.
   The first screen counts such subjects and names those that fit. All of them are on the terminal after
   I quit, each with the shoot, any photographer and the file of every loaded picture that it was removed
-  from. A subject that's renamed counts as having left, so its removals don't apply to the new name.
+  from or added to. A subject that's renamed counts as having left, so its removals and additions don't
+  apply to the new name.
 - A removed keyword stays off its picture until it's restored, even if a later choice would add it.
 - A broader subject may be removed while a narrower one supports it. Only that keyword goes, and the
   subjects above it stay.
 - A keyword counts as general if the picture has a narrower one, and as specific if it doesn't,
   however shallow it is. Within each kind, deeper subjects come first.
-- Keywords that are equally specific keep the photographer's order, with those that were tagged ahead
-  of those that were added. A removal makes room for one that was over the limit.
+- Keywords that are equally specific keep the photographer's order, then that of my additions, and then
+  come those that are only there as broader subjects. A removal makes room for one that was over the
+  limit.
 - Decisions are saved about 200 ms after they're made, and on leaving. If the last save fails, the
   text of decisions.json is printed, and the exit code is 1. Undo reaches back only to this run's start.
 - One run uses a folder at a time. A damaged decisions.json is refused, and isn't replaced.
@@ -80,3 +87,35 @@
 - A second line that begins with `limit:` is refused, and so is a second row of headings. That's a row
   with the cells shoot, file, caption and tags, in any order, matched as headings are.
 - A subject's name can't have a comma or a semicolon.
+
+### Corrections
+A correction removes, restores, adds or changes a subject on the shoot's screen, or adds or changes one
+on the pictures' screen. A picture *has* a subject if that's exported or over the limit.
+- The shoot's screen opens on the current shoot, or the first if there's none, and goes back to the place
+  that I left. It lists each subject that the shoot's pictures have or have had removed, in the
+  vocabulary's order.
+- Removing reaches each picture of the shoot that has the subject, and restoring each that it was
+  removed from.
+- An addition counts as one more settled tag, after the photographer's and any earlier additions. It's a
+  clue for ranking, and never settles an open tag.
+- A picture that already has the subject from a settled tag or an addition gets no second one, and
+  doesn't count as left out.
+- Adding leaves out a picture that the subject was removed from. It also leaves out one with a tag that
+  has that meaning and another, if I discarded that tag or chose another subject, or if it's open and
+  the caption disagrees.
+- A change reaches the pictures that have the old subject. Each settled tag and addition that stands for
+  it comes to stand for the new one, in the same place. Two additions that become the same count once, in
+  the earlier place.
+- A subject that's only there as a broader one, or that's removed, can't be changed. The notice says so
+  in place of the search.
+- Changing leaves out a picture that the new subject was removed from, or whose caption disagrees with it
+  for a tag that would change, even if that's every picture.
+- A changed tag that was taken without asking joins the queue at once, as settled, and undoing the change
+  takes it out again. If I reopen it, it stays listed until I quit.
+- A correction of one picture overrules every reason for leaving it out, and restores the new subject.
+- The search for a subject to add or change to lists nothing until I type.
+- The notice counts the pictures that changed, any where the limit now cuts a keyword that was going out,
+  and any that were left out. It names those that were left out, as space allows.
+- Each correction is one step of undo, which returns to where I made it. One that changes nothing is no
+  step.
+- Corrections are saved and belong to pictures, so one that joins the shoot later has none.
