@@ -1,9 +1,10 @@
 // The state of the interface, and what the editor can do to it. It knows nothing about the screen.
-part app_rules
+part app_rules, app_shoot
 
 import ./batch { Shoot }
 import ./clues
 import ./decisions { Change, Decisions, PictureId, Undo }
+import ./overview { Tally }
 import ./question { Group, Member, Question }
 import ./queue { Entry }
 import ./review { Place, Review }
@@ -16,7 +17,7 @@ pub const preview_size = 3
 // A row is a group's heading, or one of its members. The keys act on all that the row stands for.
 pub data Row { group: Size, member: Size? = none }
 
-pub type Screen = queue | pictures
+pub type Screen = queue | pictures | shoot
 
 pub data Search { query: Text, found: List<SubjectId>, selected: Size = 0 }
 
@@ -40,6 +41,11 @@ pub type App {
   // The selection on the pictures' screen.
   pub readonly picture: Size = 0,
   pub keyword: Size = 0,
+  // The shoot's screen: its shoot, that shoot's subjects, the selected one, and the way back.
+  pub readonly shoot: Size = 0,
+  pub readonly tallies: List<Tally> = [],
+  pub tally: Size = 0,
+  came_from: Screen = :queue,
   pub export: Export = :idle,
   pub notice: Text = "",
   // Why the latest decisions aren't on the disk.
@@ -97,6 +103,7 @@ pub fn App.current_shoot(self) -> read Shoot? {
   match @screen {
     :queue => @work.shoots[(try @current_entry()).shoot]
     :pictures => @work.shoots[@work.places[@picture].shoot]
+    :shoot => @work.shoots[@shoot]
   }
 }
 
@@ -282,13 +289,16 @@ pub fn App.switch_screen(edit self) {
       @screen = :pictures
       @follow_queue()
     }
-    :pictures => {
-      @screen = :queue
-
-      // A removed keyword is no longer a clue.
-      if not @work.entries.is_empty() { @ask(@entry) }
-    }
+    :pictures => @show(:queue)
+    :shoot => {}
   }
+}
+
+fn App.show(edit self, screen: Screen) {
+  @screen = screen
+
+  // What was done on another screen may have changed the clues.
+  if screen is :queue and not @work.entries.is_empty() { @ask(@entry) }
 }
 
 // Selects the picture that the queue is on. On a group's row, any picture of its shoot will do, so

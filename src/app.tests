@@ -207,6 +207,13 @@ fn expect_same_question(app: App, plain: Model) {
   }
 }
 
+fn expect_same_counts(app: App, plain: Model) {
+  expect plain.counts(app.shoot) == app.tallies.map(tally => {
+    counts: [Int; 3] = [tally.count(:kept), tally.count(:cut), tally.count(:removed)]
+    (Size(Int(tally.subject)), counts)
+  })
+}
+
 test "the queue, scores, ranking and groups match a plain model's, in any vocabulary" (seed: u64) {
   var rng = random.new(seed)
   plain = Model.draw(edit rng)
@@ -242,11 +249,12 @@ test "files that look the same are reviewed the same, whatever is in them that d
   }
 }
 
-type Action = accept | choose | discard | reopen | remove_or_restore | undo | restart
+type Action = accept | choose | discard | reopen | remove_or_restore | look | undo | restart
 
 // Selects any row of any entry, and acts on it in both. Returns whether that's a step to undo.
 fn act_in_queue(edit app: App, edit plain: Model, action: Action, edit rng: Rng) -> Bool {
   if plain.queue().is_empty() { return false }
+  if app.screen is :shoot { app.toggle_shoot() }
   if app.screen is :pictures { app.switch_screen() }
 
   // Often it stays on the entry that the last action left it on.
@@ -294,6 +302,7 @@ fn act_in_queue(edit app: App, edit plain: Model, action: Action, edit rng: Rng)
 
 // The same for any line of any picture's keywords.
 fn act_on_keyword(edit app: App, edit plain: Model, edit rng: Rng) -> Bool {
+  if app.screen is :shoot { app.toggle_shoot() }
   if app.screen is :queue { app.switch_screen() }
   app.select_picture(rng.below(plain.pictures.size))
   lines = plain.keywords(plain.pictures[app.picture]) + plain.pictures[app.picture].removed
@@ -330,6 +339,7 @@ test "whatever the editor does, the screen and the export match a plain model's"
         past.push(before)
       }
       :remove_or_restore => if act_on_keyword(edit app, edit plain, edit rng) { past.push(before) }
+      :look => app.go_to_shoot(rng.below(model.shoot_ids.size))
       :undo => for _ in 0..rng.between(1, 3) {
         app.undo()
         if past.pop() is some(earlier) { plain = earlier }
@@ -341,6 +351,7 @@ test "whatever the editor does, the screen and the export match a plain model's"
     }
 
     if app.screen is :queue { expect_same_question(app, plain) }
+    if app.screen is :shoot { expect_same_counts(app, plain) }
     expect app.work.is_open == plain.queue().map(((shoot, tag)) => plain.is_open(shoot, tag))
     text = export.to_csv(app.work.tree, app.work.shoots, app.work.decided)
     expect csv.rows(text, ',')[1..] == plain.export_rows()

@@ -339,3 +339,19 @@ pub fn Model.export_rows(self) -> List<List<Text>> {
     row
   })
 }
+
+// Each subject of a shoot, with how many pictures export it, have it over the limit and had it
+// removed.
+pub fn Model.counts(self, shoot: Size) -> List<(Size, [Int; 3])> {
+  pictures = @pictures_of(shoot)
+  keywords = pictures.map(picture => @keywords(picture))
+  var counts = List<(Size, [Int; 3])>()
+  for subject in 0..@subjects.size {
+    exported: Int = keywords.count(all => all.find(subject) is some(at) and at < @limit)
+    over: Int = keywords.count(all => all.find(subject) is some(at) and at >= @limit)
+    removed: Int = pictures.count(picture => picture.removed.has(subject))
+    if exported + over + removed > 0 { counts.push((subject, [exported, over, removed])) }
+  }
+
+  counts
+}

@@ -1,6 +1,7 @@
 // A batch under review: what was loaded, what has been decided, and which tags are still open.
 import ./batch { Picture, Shoot, ShootId }
 import ./decisions { Change, Decisions, Edits, PictureId, Undo }
+import ./overview { Tally }
 import ./question { Question }
 import ./queue { Entry }
 import ./sheet
@@ -57,6 +58,10 @@ pub fn Review.new(
 pub fn Review.ask(self, at: Size) -> Question {
   entry = @entries[at]
   question.ask(@tree, @shoots[entry.shoot], @decided, entry)
+}
+
+pub fn Review.tallies(self, shoot: Size) -> List<Tally> {
+  overview.tallies(@tree, @shoots[shoot], @decided)
 }
 
 // This and the next two take a position in `places`.

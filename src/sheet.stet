@@ -10,16 +10,19 @@ pub type Status = kept | cut | removed
 pub data Line { subject: SubjectId, status: Status, is_tagged: Bool, narrower: List<SubjectId> }
 
 // Lists the exported keywords in their order, then those over the limit, then the removed ones.
+pub fn statuses(tree: Vocabulary, picture: Picture, edits: Edits) -> List<(SubjectId, Status)> {
+  selection = tagging.selection(tree, picture, edits)
+  var listed = selection.kept.map(id => (id, Status.kept))
+  listed += selection.cut.map(id => (id, Status.cut))
+  listed += tagging.removed_subjects(tree, edits).map(id => (id, Status.removed))
+  listed
+}
+
 pub fn lines(tree: Vocabulary, picture: Picture, edits: Edits) -> List<Line> {
   removed = tagging.removed_subjects(tree, edits)
   tagged =
     Set.of(tagging.tagged_subjects(tree, picture, edits)).keys().filter(id => not removed.has(id))
-  selection = tagging.selection(tree, picture, edits)
-
-  var listed = selection.kept.map(id => (id, Status.kept))
-  listed += selection.cut.map(id => (id, Status.cut))
-  listed += removed.map(id => (id, Status.removed))
-  listed.map(((subject, status)) => Line {
+  statuses(tree, picture, edits).map(((subject, status)) => Line {
     subject,
     status,
     is_tagged: tagged.has(subject),

@@ -8,6 +8,7 @@ import ./phrase
 import ./pictures_view
 import ./queue_view
 import ./search_view
+import ./shoot_view
 import ./styles { accent, muted, run, settled, strong, warning }
 
 // At 80 columns, this is enough for a name of 120, wherever its words break.
@@ -19,11 +20,13 @@ pub fn show(edit state: App) {
   match state.screen {
     :queue => queue_view.show(edit state)
     :pictures => pictures_view.show(edit state)
+    :shoot => shoot_view.show(edit state)
   }
 
   status_lines(state)
   key_lines(state.screen)
   if ui.is_pressed(:tab) { state.switch_screen() }
+  if ui.is_pressed(:char('s')) { state.toggle_shoot() }
   if ui.is_pressed(:char('u')) { state.undo() }
   if ui.is_pressed(:char('e')) { state.start_export() }
   if ui.is_pressed(:char('q')) { ui.quit() }
@@ -79,12 +82,13 @@ fn key_lines(screen: Screen) {
   match screen {
     :queue => {
       key_line("Enter accept, 1-9 choose, / search, d discard, r reopen, Space list all")
-      key_line("↑↓ picture, ←→ tag, n next open, Tab keywords, u undo, e export, q quit")
+      key_line("↑↓ picture, ←→ tag, n next open, Tab keywords, s shoot, u undo, e export, q quit")
     }
     :pictures => {
       key_line("x remove or restore the selected keyword")
-      key_line("↑↓ move, ←→ pictures or keywords, Tab queue, u undo, e export, q quit")
+      key_line("↑↓ move, ←→ pictures or keywords, Tab queue, s shoot, u undo, e export, q quit")
     }
+    :shoot => key_line("↑↓ subject, ←→ shoot, s back, u undo, e export, q quit")
   }
 }
 
@@ -93,7 +97,8 @@ fn key_line(help: Str) {
   var line = List<Run>()
   for item in help.split(',') {
     (key, action) = item.trim().cut(' ')
-    line.extend([run(key, accent), run(" {action else ""}  ", muted)])
+    if not line.is_empty() { line.push(run("  ")) }
+    line.extend([run(key, accent), run(" {action else ""}", muted)])
   }
 
   ui.styled_text(line, wraps: false)

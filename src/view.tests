@@ -216,11 +216,12 @@ test "a tenth meaning is reached by the search" {
   expect keywords_of(state.work)[0] == ["Set (10)"]
 }
 
-// A key on the pictures' screen acts on the selected picture's shoot, and elsewhere on the tag's.
+// A key acts on the tag's shoot, the selected picture's or the one whose screen this is.
 fn shoot_on_screen(state: App) -> Size {
   match state.screen {
     :queue => state.work.entries[state.entry].shoot
     :pictures => state.work.places[state.picture].shoot
+    :shoot => state.shoot
   }
 }
 
@@ -437,19 +438,21 @@ fn draw_name(edit rng: random.Rng, columns: Int, narrow: Str, wide: Str) -> Text
   name
 }
 
-test "any shoot and photographer of up to 120 columns can be read, on either screen" (seed: u64) {
+test "any shoot and photographer of up to 120 columns can be read, on every screen" (seed: u64) {
   var rng = random.new(seed)
   total = if rng.chance(0.5) { 120 } else { rng.between(2, 120) }
   columns = rng.between(1, total - 1)
   name = draw_name(edit rng, columns, "ж", "鶴")
   photographer = draw_name(edit rng, total - columns, "ю", "陳")
-  text = "photographer,shoot,file,caption,tags\n,A,1,,crane\n{photographer},{name},1,Mist,crane"
+  text =
+    "photographer,shoot,file,caption,tags\n,A,1,,crane\n{photographer},{name},1,Mist,crane;dawn"
   var state = App.new(Review.new(example_tree(), batch.parse(text), Decisions.new()))
   state.go_to(1)
-  (state.notice, state.save_failure) = ("A long notice. ".repeat(20), "the disk is full")
 
-  for keys in ["", "\t"] {
-    letters = type_into(edit state, keys).words().list().join("")
+  for keys in ["", "\t", "s"] {
+    _ = type_into(edit state, keys)
+    (state.notice, state.save_failure) = ("A long notice. ".repeat(20), "the disk is full")
+    letters = type_into(edit state, "").words().list().join("")
     for shown in [name, photographer, "Mist", "q quit"] {
       expect letters.contains(shown.replace(" ", ""))
     }

@@ -1,0 +1,126 @@
+// These tests press keys on the whole view, at 80 by 24.
+import ./batch
+import ./decisions { Decisions }
+import ./fixtures { example_tree, keywords_of, pictures_text, review_of }
+import ./outline
+import ./review { Review }
+import ./view
+
+const up = "\x1b[A"
+const down = "\x1b[B"
+const right = "\x1b[C"
+const left = "\x1b[D"
+
+// `screen` is what the last key left on the terminal.
+type Desk { state: App, session: ui.Session, screen: Text = "" }
+
+fn Desk.new(take work: Review) -> Desk {
+  Desk { state: App.new(work), session: ui.Session.new((80, 24)) }
+}
+
+fn Desk.press(edit self, keys: Str) {
+  @session.send_keys(keys, uses_alt: false)
+  @screen = @session
+    .render((edit provider) => with ui.View = edit provider { view.show(edit @state) })
+    .text()
+}
+
+// Whether the screen has these words together on one line, however they're spaced.
+fn Desk.shows(self, words: Str) -> Bool {
+  @screen.replace("│", " ")
+    .lines()
+    .any(line => " {line.words().list().join(" ")} ".contains(" {words} "))
+}
+
+// Moves to a subject on the shoot's screen.
+fn Desk.select(edit self, name: Str) {
+  at = @state.tallies.find_where(tally => @state.work.tree.name(tally.subject) == name)
+    else panic("{name} isn't listed")
+  @press(up.repeat(@state.tally) + down.repeat(at))
+}
+
+fn Desk.exported(self) -> List<Text> { keywords_of(@state.work).map(names => names.join("; ")) }
+
+// The shoot A, whose pictures are 1.jpg, 2.jpg and so on. Each has its tags and its caption.
+fn desk_with(pictures: [(Str, Str)]) -> Desk {
+  rows = List.filled_by(pictures.size, at => "A,{at + 1}.jpg,{pictures[at].1},\"{pictures[at].0}\"")
+  Desk(review_of(rows.join("\n")))
+}
+
+fn desk_tagged(tags: [Str]) -> Desk { desk_with(tags.map(each => (each, "Mist"))) }
+
+fn example() -> Desk {
+  Desk(Review.new(example_tree(), batch.parse(pictures_text()), Decisions.new()))
+}
+
+const turkey_subjects = "limit: 9\nAnimals\n Birds\n  Turkey (bird)\nPlaces\n Türkiye\n  Istanbul"
+
+const two_trips = """
+  photographer,shoot,file,caption,tags
+  Ann,Trip,1.jpg,The old town,turkey; istanbul
+  Ann,Trip,2.jpg,A ferry,turkey
+  Bo,Trip,1.jpg,A farm,turkey
+  """
+
+fn trips() -> Desk {
+  Desk(Review.new(outline.parse(turkey_subjects), batch.parse(two_trips), Decisions.new()))
+}
+
+test "with an empty queue, s lists the first shoot's subjects in the vocabulary's order" {
+  var desk = trips()
+  desk.press("s")
+  expect desk.shows("Trip (Ann)") and desk.shows("Subject Exported Over the limit Removed")
+  for name in ["Animals", "Birds", "Turkey (bird)"] { expect desk.shows("{name} 2 0 0") }
+  for name in ["Places", "Türkiye", "Istanbul"] { expect desk.shows("{name} 1 0 0") }
+  expect desk.state.tallies.map(tally => desk.state.work.tree.name(tally.subject))
+    == ["Animals", "Birds", "Turkey (bird)", "Places", "Türkiye", "Istanbul"]
+}
+
+test "the selected subject has its place in the tree, its tags and its pictures" {
+  var desk = trips()
+  desk.press("s")
+  expect desk.shows("At the top of the tree") and desk.shows("Tags: none")
+  desk.select("Turkey (bird)")
+  expect desk.shows("Animals › Birds › Turkey (bird)") and desk.shows("Tags: turkey")
+  expect desk.shows("1.jpg The old town") and desk.shows("2.jpg A ferry")
+}
+
+test "pictures are counted as exported, over the limit or removed, and listed as space allows" {
+  var desk = desk_tagged(["dawn", "heron, reeds, Dawn"] + List.filled(9, "sunrise"))
+  desk.press("\t{right}{down}xs")
+  desk.select("Time of day")
+  expect desk.shows("Time of day 9 1 1") and desk.shows("Sunrise 11 0 0")
+  expect desk.shows("1.jpg (removed) Mist") and desk.shows("2.jpg (over the limit) Mist")
+  expect desk.shows("3.jpg Mist") and desk.shows("and 8 more")
+  desk.select("Sunrise")
+  expect desk.shows("Tags: dawn, sunrise")
+}
+
+test "s opens on the current shoot, the arrows change shoots, and s goes back to the same place" {
+  var desk = example()
+  desk.press(each(right.repeat(5), "\t{down.repeat(7)}"))
+  before = desk.screen
+  desk.press("s")
+  expect desk.shows("Night shift (Tom Okafor)") and desk.shows("Shoot 2 of 3")
+  desk.press(right.repeat(3))
+  expect desk.shows("Street festival (Mei Tanaka)")
+  desk.press("{left.repeat(5)}\t")
+  expect desk.shows("Marsh at dawn (Ines Duarte)") and desk.shows("Shoot 1 of 3")
+  desk.press("s")
+  expect desk.screen == before
+}
+
+test "a shoot with no keywords says so, and u and e work as usual" {
+  var desk = desk_tagged(["crane"])
+  desk.press("dse")
+  expect desk.shows("These pictures have no keywords.") and desk.state.export is :requested
+  desk.press("u")
+  expect desk.shows("? 1 picture to decide")
+}
+
+test "each screen's keys fit" {
+  var desk = example()
+  desk.press(each("", "\t", "s"))
+  keys = desk.screen.lines().last_items(2).join("\n")
+  expect keys.contains("  s ") and keys.trim().ends_with("q quit") and not keys.contains("…")
+}
