@@ -3,12 +3,13 @@ part app_rules, app_shoot
 
 import ./batch { Shoot }
 import ./clues
+import ./correction { Correction, Plan }
 import ./decisions { Change, Decisions, PictureId, Undo }
 import ./overview { Tally }
 import ./question { Group, Member, Question }
 import ./queue { Entry }
 import ./review { Place, Review }
-import ./vocabulary { SubjectId, is_called }
+import ./vocabulary { SubjectId, Vocabulary, is_called }
 
 // How many pictures of a group are listed, unless the editor asks for them all. A long group would
 // otherwise hide those that are set apart.
@@ -26,7 +27,7 @@ pub type Export = idle | confirming | requested
 
 // A change that can be undone, and where it was made.
 type Done { step: Undo, summary: Text, origin: Origin, before: ProofOnly<Decisions> }
-type Origin = entry(Size) | picture(Size)
+type Origin = entry(Size) | picture(Size) | shoot(Size, selected: SubjectId?)
 
 pub type App {
   pub readonly work: Review,
@@ -72,7 +73,7 @@ pub type App {
         and identical(@history[@history.size - 1].before, (old @work).decided))
   }
   // Whatever is done in the queue, no shoot changes but the current entry's.
-  claim every method except [undo, remove_or_restore] {
+  claim every method except [undo, remove_or_restore, correct] {
     every id: PictureId {
       identical(@work.decided.about(id), (old @work).decided.about(id))
         or ((old @work).entries.get(old @entry) is some(current)
@@ -381,6 +382,10 @@ pub fn App.undo(edit self) {
     :picture(picture) => {
       @screen = :pictures
       @select_picture(picture)
+    }
+    :shoot(shoot, selected) => {
+      @go_to_shoot(shoot)
+      @select_subject(selected)
     }
   }
 

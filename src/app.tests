@@ -249,7 +249,16 @@ test "files that look the same are reviewed the same, whatever is in them that d
   }
 }
 
-type Action = accept | choose | discard | reopen | remove_or_restore | look | undo | restart
+type Action =
+  | accept
+  | choose
+  | discard
+  | reopen
+  | remove_or_restore
+  | look
+  | correct
+  | undo
+  | restart
 
 // Selects any row of any entry, and acts on it in both. Returns whether that's a step to undo.
 fn act_in_queue(edit app: App, edit plain: Model, action: Action, edit rng: Rng) -> Bool {
@@ -322,6 +331,29 @@ fn act_on_keyword(edit app: App, edit plain: Model, edit rng: Rng) -> Bool {
   true
 }
 
+// The same for any correction of any shoot.
+fn act_on_shoot(edit app: App, edit plain: Model, edit rng: Rng) -> Bool {
+  shoot: Size = rng.below(model.shoot_ids.size)
+  app.go_to_shoot(shoot)
+  (listed, _) = rng.choice(plain.counts(shoot)) else return false
+  selected = subject(app.work.tree, model.name(listed))
+  (wanted, plainly): (Correction, model.Correction) = match rng.below(2) {
+    0 => (:remove(selected), :remove(listed))
+    else => (:restore(selected), :restore(listed))
+  }
+
+  app.correct(wanted)
+  expected = plain.correct(shoot, plainly)
+  expect_report(app.notice, expected)
+  expected.changed > 0
+}
+
+fn expect_report(notice: Str, expected: model.Report) {
+  expect notice.starts_with("{expected.changed.with_noun("picture")} changed.")
+  expect notice.contains("limit") == (expected.cut > 0)
+  expect expected.cut == 0 or notice.contains("cuts a keyword on {expected.cut} picture")
+}
+
 test "whatever the editor does, the screen and the export match a plain model's" (seed: u64) {
   var rng = random.new(seed)
   var plain = Model.draw(edit rng), past = List<Model>()
@@ -340,6 +372,7 @@ test "whatever the editor does, the screen and the export match a plain model's"
       }
       :remove_or_restore => if act_on_keyword(edit app, edit plain, edit rng) { past.push(before) }
       :look => app.go_to_shoot(rng.below(model.shoot_ids.size))
+      :correct => if act_on_shoot(edit app, edit plain, edit rng) { past.push(before) }
       :undo => for _ in 0..rng.between(1, 3) {
         app.undo()
         if past.pop() is some(earlier) { plain = earlier }

@@ -18,3 +18,53 @@ pub fn App.go_to_shoot(edit self, shoot: Int) {
   @tallies = @work.tallies(shoot)
   @notice.clear()
 }
+
+pub fn App.selected_subject(self) -> SubjectId? { @tallies.get(@tally)?.subject }
+
+// If the subject isn't listed, the selection stays as near to its row as it can.
+fn App.select_subject(edit self, subject: SubjectId?) {
+  @tally = @tallies.find_where(tally => tally.subject == subject)
+    else min(@tally, max(@tallies.size - 1, 0))
+}
+
+// Corrects the shoot on the screen, as one step of undo.
+pub fn App.correct(edit self, wanted: Correction) {
+  shoot = @work.shoots[@shoot]
+  plan = correction.plan(@work.tree, shoot, @work.decided, wanted)
+  @notice = report(plan)
+  if plan.changed.is_empty() { return }
+
+  pictures = "{plan.changed.size.with_noun("picture")} of {shoot.id.title()}"
+  summary = "{describe(@work.tree, wanted)} {pictures}"
+  @notice.add(" {summary}.")
+
+  selected = @selected_subject()
+  spec earlier = @work.decided
+  step = @work.revise(@shoot, plan.changed)
+  @history.push(Done {
+    step,
+    summary,
+    origin: :shoot(@shoot, selected),
+    before: proof_only(earlier),
+  })
+
+  @tallies = @work.tallies(@shoot)
+  @select_subject(selected)
+}
+
+fn describe(tree: Vocabulary, wanted: Correction) -> Text {
+  match wanted {
+    :remove(subject) => "{tree.name(subject)} is removed from"
+    :restore(subject) => "{tree.name(subject)} is restored to"
+  }
+}
+
+// The counts come ahead of any name, which might push them off the screen.
+fn report(plan: Plan) -> Text {
+  var text = "{plan.changed.size.with_noun("picture")} changed."
+  if plan.cut_count > 0 {
+    text.add(" The limit now cuts a keyword on {plan.cut_count.with_noun("picture")}.")
+  }
+
+  text
+}

@@ -63,6 +63,16 @@ pub spec fn Change.is_removed_after(self, before: Edits, name: Text) -> Bool {
   }
 }
 
+// What a picture would have if some files of one shoot were given these records.
+pub spec fn Decisions.revised(
+  self,
+  shoot: ShootId,
+  records: Map<Text, Edits>,
+  id: PictureId,
+) -> Edits {
+  if id.shoot == shoot and records.get(id.file) is some(edits) { edits } else { @about(id) }
+}
+
 // What a picture would have if this were undone now.
 pub spec fn Undo.restores(self, now: Decisions, id: PictureId) -> Edits {
   if id.shoot == @shoot and @earlier.get(id.file) is some(edits) { edits } else { now.about(id) }
@@ -139,20 +149,45 @@ pub fn Decisions.undo(edit self, step: Undo) {
 
   claim every id: PictureId { identical(@about(id), step.restores(old self, id)) }
 
-  for file, edits in step.earlier {
+  @put_all(step.shoot, step.earlier)
+}
+
+// Gives some files of one shoot these records, in place of those that they have.
+pub fn Decisions.revise(edit self, shoot: ShootId, records: Map<Text, Edits>) -> Undo {
+  claim every id: PictureId {
+    identical(@about(id), (old self).revised(shoot, records, id))
+  }
+
+  claim result.shoot == shoot and result.leads_back(self, old self)
+
+  earlier = Map.of(records.keys(), file => (file, copy @edits(shoot, file)))
+  @put_all(shoot, records)
+  Undo { shoot, earlier }
+}
+
+fn Decisions.put_all(edit self, shoot: ShootId, records: Map<Text, Edits>) {
+  claim every id: PictureId {
+    if id.shoot == shoot and records.has(id.file) {
+      identical(@by_picture.get(id), records.get(id.file))
+    } else {
+      identical(@by_picture.get(id), (old @by_picture).get(id))
+    }
+  }
+
+  for file, edits in records {
     invariant every id: PictureId {
-      if id.shoot == step.shoot and step.earlier.has(id.file) and not _rest.has(id.file) {
-        identical(@by_picture.get(id), step.earlier.get(id.file))
+      if id.shoot == shoot and records.has(id.file) and not _rest.has(id.file) {
+        identical(@by_picture.get(id), records.get(id.file))
       } else {
         identical(@by_picture.get(id), (old @by_picture).get(id))
       }
     }
 
-    @by_picture[PictureId { shoot: step.shoot, file }] = edits
+    @by_picture[PictureId { shoot, file }] = edits
   }
 }
 
-fn Edits.apply(edit self, change: Change) {
+pub fn Edits.apply(edit self, change: Change) {
   claim change.turns(old self, self)
 
   // Making a change twice is the same as making it once.

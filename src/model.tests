@@ -355,3 +355,35 @@ pub fn Model.counts(self, shoot: Size) -> List<(Size, [Int; 3])> {
 
   counts
 }
+
+pub type Correction = remove(Size) | restore(Size)
+
+// How many pictures changed, and on how many the limit now cuts a keyword that was going out.
+pub data Report { changed: Int = 0, cut: Int = 0 }
+
+fn Model.corrected(self, picture: Picture, correction: Correction) -> Picture {
+  var after = copy picture
+  match correction {
+    :remove(subject) => if @keywords(picture).has(subject) { after.removed.push(subject) }
+    :restore(subject) => after.removed.retain(other => other != subject)
+  }
+
+  after
+}
+
+pub fn Model.correct(edit self, shoot: Size, correction: Correction) -> Report {
+  var report = Report {}
+  for at, picture in copy @pictures {
+    if picture.shoot != shoot { continue }
+    after = @corrected(picture, correction)
+    if after != picture { report.changed += 1 }
+    going_out = @keywords(picture).first_items(@limit)
+    if going_out.any(subject => @keywords(after).find(subject) is some(place) and place >= @limit) {
+      report.cut += 1
+    }
+
+    @pictures[at] = after
+  }
+
+  report
+}

@@ -136,6 +136,20 @@ pub fn Review.apply(edit self, shoot: Size, pictures: [Size], change: Change) ->
   step
 }
 
+// Gives some files of one shoot these records.
+pub fn Review.revise(edit self, shoot: Size, records: Map<Text, Edits>) -> Undo {
+  claim every id: PictureId {
+    identical(@decided.about(id), (old @decided).revised(@shoots[shoot].id, records, id))
+  }
+
+  claim result.shoot == @shoots[shoot].id and result.leads_back(@decided, old @decided)
+
+  step = @decided.revise(@shoots[shoot].id, records)
+  @revision += 1
+  mark_open(edit @is_open, @entries, @tree, @shoots, @decided, step.shoot)
+  step
+}
+
 pub fn Review.undo(edit self, step: Undo) {
   claim every id: PictureId {
     id.shoot == step.shoot or identical(@decided.about(id), (old @decided).about(id))

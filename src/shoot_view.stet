@@ -19,6 +19,11 @@ pub fn show(edit state: App) {
   })
 
   if state.tallies.get(state.tally) is some(tally) { subject_panel(state, tally) }
+  if state.selected_subject() is some(subject) {
+    if ui.is_pressed(:char('x')) { state.correct(:remove(subject)) }
+    if ui.is_pressed(:char('r')) { state.correct(:restore(subject)) }
+  }
+
   if ui.is_pressed(:left) { state.go_to_shoot(state.shoot - 1) }
   if ui.is_pressed(:right) { state.go_to_shoot(state.shoot + 1) }
 }

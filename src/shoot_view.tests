@@ -27,7 +27,9 @@ fn Desk.press(edit self, keys: Str) {
 
 // Whether the screen has these words together on one line, however they're spaced.
 fn Desk.shows(self, words: Str) -> Bool {
-  @screen.replace("│", " ")
+  @screen
+    .replace("│", " ")
+    .replace("┃", " ")
     .lines()
     .any(line => " {line.words().list().join(" ")} ".contains(" {words} "))
 }
@@ -89,11 +91,11 @@ test "pictures are counted as exported, over the limit or removed, and listed as
   var desk = desk_tagged(["dawn", "heron, reeds, Dawn"] + List.filled(9, "sunrise"))
   desk.press("\t{right}{down}xs")
   desk.select("Time of day")
-  expect desk.shows("Time of day 9 1 1") and desk.shows("Sunrise 11 0 0")
+  expect desk.shows("Time of day 9 1 1")
   expect desk.shows("1.jpg (removed) Mist") and desk.shows("2.jpg (over the limit) Mist")
   expect desk.shows("3.jpg Mist") and desk.shows("and 8 more")
   desk.select("Sunrise")
-  expect desk.shows("Tags: dawn, sunrise")
+  expect desk.shows("Sunrise 11 0 0") and desk.shows("Tags: dawn, sunrise")
 }
 
 test "s opens on the current shoot, the arrows change shoots, and s goes back to the same place" {
@@ -123,4 +125,53 @@ test "each screen's keys fit" {
   desk.press(each("", "\t", "s"))
   keys = desk.screen.lines().last_items(2).join("\n")
   expect keys.contains("  s ") and keys.trim().ends_with("q quit") and not keys.contains("…")
+}
+
+const heron = "Heron; Birds; Animals; Nature"
+const trout = "Trout; Fish; Animals; Nature"
+
+test "x removes a subject from the shoot, u takes back just that, and r restores it everywhere" {
+  var desk = desk_tagged(["heron, trout", "heron", "heron"])
+  at_start = desk.exported()
+  desk.press("\t{down}{down}{right}xs")
+  desk.select("Heron")
+  expect desk.shows("Heron 2 0 1")
+
+  desk.press("x")
+  expect desk.exported() == [trout, "", ""] and desk.shows("2 pictures changed.")
+  expect desk.shows("Heron 0 0 3") and desk.shows("Nature › Animals › Birds › Heron")
+  desk.press("u")
+  expect desk.exported() == [at_start[0], heron, ""] and desk.shows("Heron 2 0 1")
+  desk.press("r")
+  expect desk.exported() == at_start and desk.shows("1 picture changed.")
+}
+
+test "x reaches a subject that's over the limit, and r says when the limit cuts another" {
+  var desk = desk_tagged(["heron, reeds, dawn"])
+  desk.press("s")
+  desk.select("Time of day")
+  desk.press("x")
+  expect desk.shows("Time of day 0 0 1")
+  desk.select("Birds")
+  desk.press("x")
+  desk.select("Time of day")
+  desk.press("r")
+  expect desk.shows("Time of day 1 0 0") and not desk.screen.contains("cuts")
+  desk.select("Birds")
+  desk.press("r")
+  expect desk.shows("1 picture changed. The limit now cuts a keyword on 1 picture.")
+}
+
+test "undo returns to the correction's shoot and subject, and skips one that changed nothing" {
+  var desk = trips()
+  at_start = desk.exported()
+  desk.press("s{right}{down}xx")
+  expect desk.exported() == at_start[..2] + ["Turkey (bird); Animals"]
+  expect desk.shows("0 pictures changed.")
+  desk.press("{left}rs\tu")
+  expect desk.shows("Undone: Birds is removed from 1 picture of Trip (Bo).")
+  expect desk.shows("Shoot 2 of 2") and desk.shows("Animals › Birds")
+  expect desk.exported() == at_start
+  desk.press("u")
+  expect desk.shows("There's nothing to undo.")
 }

@@ -88,7 +88,10 @@ fn key_lines(screen: Screen) {
       key_line("x remove or restore the selected keyword")
       key_line("↑↓ move, ←→ pictures or keywords, Tab queue, s shoot, u undo, e export, q quit")
     }
-    :shoot => key_line("↑↓ subject, ←→ shoot, s back, u undo, e export, q quit")
+    :shoot => {
+      key_line("x remove, r restore")
+      key_line("↑↓ subject, ←→ shoot, s back, u undo, e export, q quit")
+    }
   }
 }
 
