@@ -18,7 +18,7 @@ pub data CaptionClues { scoring: Clues = Clues(), outermost: Set<Clue> = Set() }
 // How strongly some clues point to a meaning. `words` has the strongest first.
 pub data Evidence { score: Int = 0, words: List<Text> = [] }
 
-// Collects the tags other than `key` from one shoot.
+// Collects the tags other than `key` from one shoot, and its additions.
 pub fn from_tags(tree: Vocabulary, shoot: Shoot, decided: Decisions, key: Str) -> Clues {
   var clues = Clues()
   for picture in shoot.pictures {
@@ -34,6 +34,12 @@ pub fn from_tags(tree: Vocabulary, shoot: Shoot, decided: Decisions, key: Str) -
 
       subjects.retain(id => not removed.has(id))
       if not subjects.is_empty() { clues.increment(Clue { word: tag.key, subjects }) }
+    }
+
+    for id in tagging.added_subjects(tree, edits) {
+      if not removed.has(id) {
+        clues.increment(Clue { word: phrase.key(tree.name(id)), subjects: [id] })
+      }
     }
   }
 

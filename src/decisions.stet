@@ -7,8 +7,13 @@ import ./phrase
 
 pub type Choice = meaning(Text) | discarded
 
-// `choices` goes by the tag's key. `removed` names the keywords that were struck from the picture.
-pub data Edits { choices: Map<Text, Choice> = Map(), removed: List<Text> = [] }
+// `choices` goes by the tag's key. `removed` names the keywords that were struck from the picture,
+// and `added` those that the editor gave it, in order.
+pub data Edits {
+  choices: Map<Text, Choice> = Map(),
+  removed: List<Text> = [],
+  added: List<Text> = [],
+}
 
 pub type Change =
   | choose(tag: Text, choice: Choice)
@@ -44,7 +49,8 @@ pub spec fn Decisions.is_same_as(self, other: Decisions) -> Bool {
 pub spec fn Change.turns(self, before: Edits, after: Edits) -> Bool {
   opaque
   (every key: Text { after.choices.get(key) == @choice_after(before, key) })
-    and every name: Text { after.removed.has(name) == @is_removed_after(before, name) }
+    and (every name: Text { after.removed.has(name) == @is_removed_after(before, name) })
+    and after.added == before.added
 }
 
 pub spec fn Change.choice_after(self, before: Edits, key: Text) -> Choice? {
@@ -211,10 +217,10 @@ pub fn Decisions.update_keys(edit self) {
 }
 
 fn Edits.update_keys(edit self) {
-  // No choice under a current key is changed, and no removal is.
+  // No choice under a current key is changed, and no removal or addition is.
   claim every key, choice in old @choices { phrase.key(key) != key or @choices.get(key) == choice }
 
-  claim @removed == old @removed
+  claim @removed == old @removed and @added == old @added
 
   for saved in @choices.keys() {
     key = phrase.key(saved)

@@ -1,5 +1,5 @@
-// Turns a picture's subjects into its ordered keywords. `tagged` is the subjects that its tags
-// stand for, and `removed` is those that the editor has struck from it.
+// Turns a picture's subjects into its ordered keywords. `tagged` is the subjects that its tags and
+// additions stand for, and `removed` is those that the editor has struck from it.
 import ./vocabulary { SubjectId, Vocabulary, depth, is_above }
 
 // The keywords that are exported, and those that the agency's limit leaves no room for.

@@ -10,7 +10,7 @@ import terminal
 import extra/term_ui as ui
 import ./app { App }
 import ./batch { Shoot }
-import ./decisions { Decisions }
+import ./decisions { Decisions, PictureId }
 import ./export
 import ./outline
 import ./review { Review }
@@ -103,11 +103,14 @@ fn print_lost_subjects(work: Review) {
   io.print_error("crane: these subjects left the vocabulary, so decisions about them don't apply:")
   for name, pictures in lost {
     io.print_error("  {name}")
-    for picture in pictures {
-      place = printf.replace_control_chars("{picture.file} in {picture.shoot.title()}")
-      io.print_error("    removed from {place}")
-    }
+    for picture in pictures.added_to { print_place("added to", picture) }
+    for picture in pictures.removed_from { print_place("removed from", picture) }
   }
+}
+
+fn print_place(what: Str, picture: PictureId) {
+  place = printf.replace_control_chars("{picture.file} in {picture.shoot.title()}")
+  io.print_error("    {what} {place}")
 }
 
 fn State.is_saved(self) -> Bool { @saved_revision == @app.work.revision }

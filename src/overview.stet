@@ -6,11 +6,12 @@ import ./tagging
 import ./vocabulary { SubjectId, Vocabulary }
 
 // `pictures` has positions in the shoot. `tags` has the first spelling of each settled tag that
-// stands for the subject, by its key.
+// stands for the subject, by its key, and `added_count` is how many pictures it was added to.
 pub data Tally {
   subject: SubjectId,
   pictures: List<(Size, Status)> = [],
   tags: Map<Text, Text> = Map(),
+  added_count: Int = 0,
 }
 
 // Lists each subject that the pictures have or have had removed, in the vocabulary's order.
@@ -27,6 +28,8 @@ pub fn tallies(tree: Vocabulary, shoot: Shoot, decided: Decisions) -> List<Tally
         _ = found[subject].tags.get_or_insert(tag.key, tag.text)
       }
     }
+
+    for subject in tagging.added_subjects(tree, edits) { found[subject].added_count += 1 }
   }
 
   found.values().sorted_by(tally => Int(tally.subject))

@@ -34,6 +34,7 @@ fn keyword_panel(edit state: App) {
   ui.panel(title, width: :fill, () => {
     ui.column(height: :at_most(3), () => ui.text(state.work.picture(state.picture).caption))
     ui.column(height: :at_most(3), () => ui.styled_text(tag_runs(state.work, state.picture)))
+    addition_line(state.work, state.picture)
     ui.separator()
 
     lines = state.work.keyword_lines(state.picture)
@@ -62,14 +63,32 @@ fn tag_runs(work: Review, picture: Size) -> List<Run> {
   runs
 }
 
-fn keyword_row(work: Review, at: Size, line: Line) {
-  var sources = line.narrower.map(id => work.tree.subjects[id].name).join(", ")
-  if not sources.is_empty() {
-    sources = if line.is_tagged { "tagged, and from {sources}" } else { "from {sources}" }
+fn addition_line(work: Review, picture: Size) {
+  added = tagging.added_subjects(work.tree, work.edits(picture))
+  if added.is_empty() { return }
+  names = added.map(id => work.tree.name(id)).join(", ")
+  ui.column(height: :at_most(2), () => ui.styled_text([run("You added: ", muted), run(names)]))
+}
+
+// Says why a picture has a keyword, unless it's only that the photographer tagged it.
+fn sources(work: Review, line: Line) -> Text {
+  var found = List<Text>()
+  if line.is_added { found.push("added") }
+  if not line.narrower.is_empty() {
+    found.push("from {line.narrower.map(id => work.tree.name(id)).join(", ")}")
   }
 
+  if line.is_tagged and not found.is_empty() { found.insert(0, "tagged") }
+  found.join(", and ")
+}
+
+fn keyword_row(work: Review, at: Size, line: Line) {
   (mark, style, reason): (Text, Style, Text) = match line.status {
-    :kept => ("{at + 1}", if line.is_tagged { strong } else { plain }, sources)
+    :kept => (
+      "{at + 1}",
+      if line.is_tagged or line.is_added { strong } else { plain },
+      sources(work, line),
+    )
     :cut => ("–", muted, "over the limit")
     :removed => ("✗", Style { dim: true, strike: true }, "removed")
   }

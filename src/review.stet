@@ -10,6 +10,9 @@ import ./vocabulary { Vocabulary }
 // Where a picture is: its shoot's position in the batch, and its own in that shoot.
 pub data Place { shoot: Size, picture: Size }
 
+// The pictures that a subject was removed from or added to, before it left the vocabulary.
+pub data Lost { removed_from: List<PictureId> = [], added_to: List<PictureId> = [] }
+
 pub type Review {
   pub readonly tree: Vocabulary,
   pub readonly shoots: List<Shoot>,
@@ -79,19 +82,18 @@ pub fn Review.keyword_lines(self, at: Size) -> List<sheet.Line> {
 
 pub fn Review.open_count(self) -> Size { @is_open.count(is_open => is_open) }
 
-// Returns the subjects that these pictures' decisions name, but the vocabulary no longer has. With
-// each are the pictures that it was removed from.
-pub fn Review.lost_subjects(self) -> Map<Text, List<PictureId>> {
-  var named = Map<Text, List<PictureId>>()
+// Returns the subjects that these pictures' decisions name, but the vocabulary no longer has.
+pub fn Review.lost_subjects(self) -> Map<Text, Lost> {
+  var named = Map<Text, Lost>()
   for shoot in @shoots {
     for picture in shoot.pictures {
       edits = @decided.edits(shoot.id, picture.file)
-      for name in edits.removed {
-        named.get_or_insert(name, []).push(PictureId { shoot: shoot.id, file: picture.file })
-      }
+      id = PictureId { shoot: shoot.id, file: picture.file }
+      for name in edits.removed { named.get_or_insert(name, Lost {}).removed_from.push(id) }
+      for name in edits.added { named.get_or_insert(name, Lost {}).added_to.push(id) }
 
       for _, choice in edits.choices {
-        if choice is :meaning(name) and not named.has(name) { named[name] = [] }
+        if choice is :meaning(name) and not named.has(name) { named[name] = Lost {} }
       }
     }
   }

@@ -6,8 +6,14 @@ import ./vocabulary { SubjectId, Vocabulary }
 
 pub type Status = kept | cut | removed
 
-// `narrower` is the tagged subjects below this one that support it.
-pub data Line { subject: SubjectId, status: Status, is_tagged: Bool, narrower: List<SubjectId> }
+// `narrower` is the tagged or added subjects below this one that support it.
+pub data Line {
+  subject: SubjectId,
+  status: Status,
+  is_tagged: Bool,
+  is_added: Bool,
+  narrower: List<SubjectId>,
+}
 
 // Lists the exported keywords in their order, then those over the limit, then the removed ones.
 pub fn statuses(tree: Vocabulary, picture: Picture, edits: Edits) -> List<(SubjectId, Status)> {
@@ -22,10 +28,13 @@ pub fn lines(tree: Vocabulary, picture: Picture, edits: Edits) -> List<Line> {
   removed = tagging.removed_subjects(tree, edits)
   tagged =
     Set.of(tagging.tagged_subjects(tree, picture, edits)).keys().filter(id => not removed.has(id))
+  settled = tagging.settled_subjects(tree, picture, edits)
+  added = tagging.added_subjects(tree, edits)
   statuses(tree, picture, edits).map(((subject, status)) => Line {
     subject,
     status,
-    is_tagged: tagged.has(subject),
+    is_tagged: settled.has(subject),
+    is_added: added.has(subject),
     narrower: tagged.filter(id => tree.broader(id).has(subject)),
   })
 }

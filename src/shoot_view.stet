@@ -61,6 +61,10 @@ fn subject_panel(state: App, tally: Tally) {
     )
     tags = if tally.tags.is_empty() { "none" } else { tally.tags.values().join(", ") }
     ui.styled_text([run("Tags: ", muted), run(tags)], wraps: false)
+    if tally.added_count > 0 {
+      ui.label("You added it to {tally.added_count.with_noun("picture")}")
+    }
+
     ui.with_size((_, rows) => picture_rows(state.work.shoots[state.shoot], tally, rows))
   })
 }

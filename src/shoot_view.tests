@@ -1,7 +1,7 @@
 // These tests press keys on the whole view, at 80 by 24.
 import ./batch
-import ./decisions { Decisions }
-import ./fixtures { example_tree, keywords_of, pictures_text, review_of }
+import ./decisions { Decisions, Edits }
+import ./fixtures { example_tree, keywords_of, pictures_text, review_of, shoots_of }
 import ./outline
 import ./review { Review }
 import ./view
@@ -174,4 +174,38 @@ test "undo returns to the correction's shoot and subject, and skips one that cha
   expect desk.exported() == at_start
   desk.press("u")
   expect desk.shows("There's nothing to undo.")
+}
+
+// One picture of the shoot A, to which these subjects were added in an earlier run.
+fn desk_with_additions(tags: Str, added: List<Text>) -> Desk {
+  var decided = Decisions.new()
+  _ = decided.revise(batch.ShootId { name: "A" }, Map.of_pairs([(Text("1.jpg"), Edits { added })]))
+  Desk(Review.new(example_tree(), shoots_of("A,1.jpg,Mist,{tags}"), decided))
+}
+
+test "additions come after the photographer's tags, in order, and a lost one doesn't apply" {
+  var desk = desk_with_additions("heron", ["Trout", "Gone", "Nest"])
+  desk.press("")
+  expect desk.exported() == ["Heron; Trout; Nest; Birds; Fish; Animals; Nature"]
+  expect desk.shows("don't apply: Gone")
+}
+
+test "the screens tell additions from the photographer's tags" {
+  var desk = desk_with_additions("heron; dawn", ["Trout", "Birds", "Sunrise"])
+  desk.press("\t")
+  expect desk.shows("Tags: heron, dawn") and desk.shows("You added: Trout, Birds, Sunrise")
+  expect desk.shows("2 Trout added") and desk.shows("Birds added, and from Heron")
+  expect desk.shows("Sunrise tagged, and added") and not desk.shows("Heron added")
+  desk.press("s")
+  desk.select("Trout")
+  expect desk.shows("Tags: none") and desk.shows("You added it to 1 picture")
+}
+
+test "an addition is a clue until it's removed, and leaves the tag open" {
+  var desk = desk_with_additions("crane", ["Excavator"])
+  desk.press("")
+  expect desk.shows("1 Crane (machine) ◂ Enter") and desk.shows("■■■■■ excavator")
+  expect desk.shows("1 of 1 tag open")
+  desk.press("\t{right}x\t")
+  expect desk.exported() == [""] and not desk.shows("◂ Enter")
 }

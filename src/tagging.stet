@@ -12,11 +12,21 @@ pub spec fn is_removed(tree: Vocabulary, edits: Edits, id: SubjectId) -> Bool {
   any name in edits.removed { tree.find(name) == id }
 }
 
-// A picture should have the subjects of its settled tags and those above them, apart from what was
-// removed and what only that supported.
+pub spec fn is_added(tree: Vocabulary, edits: Edits, id: SubjectId) -> Bool {
+  any name in edits.added { tree.find(name) == id }
+}
+
+// Whether a settled tag or an addition stands for this very subject.
+pub spec fn is_tagged(tree: Vocabulary, picture: Picture, edits: Edits, id: SubjectId) -> Bool {
+  is_added(tree, edits, id)
+    or any tag in picture.tags { reading(tree, edits, tag.key) == :subject(id) }
+}
+
+// A picture should have the subjects of its settled tags and additions, and those above them, apart
+// from what was removed and what only that supported.
 pub spec fn deserves(tree: Vocabulary, picture: Picture, edits: Edits, id: SubjectId) -> Bool {
-  not is_removed(tree, edits, id) and any tag in picture.tags {
-    reading(tree, edits, tag.key) is :subject(tagged)
+  not is_removed(tree, edits, id) and any tagged: SubjectId {
+    is_tagged(tree, picture, edits, tagged)
       and not is_removed(tree, edits, tagged)
       and (tagged == id or is_above(tree, id, tagged))
   }
@@ -74,8 +84,15 @@ pub fn reading(tree: Vocabulary, edits: Edits, key: Str) -> Reading {
   }
 }
 
-// Returns the subjects of a picture's settled tags, in the photographer's order.
+// Returns the subjects of a picture's settled tags, in the photographer's order, and then those of
+// its additions.
 pub fn tagged_subjects(tree: Vocabulary, picture: Picture, edits: Edits) -> List<SubjectId> {
+  claim every id: SubjectId { result.has(id) == is_tagged(tree, picture, edits, id) }
+
+  settled_subjects(tree, picture, edits) + added_subjects(tree, edits)
+}
+
+pub fn settled_subjects(tree: Vocabulary, picture: Picture, edits: Edits) -> List<SubjectId> {
   claim every id in result {
     any tag in picture.tags { reading(tree, edits, tag.key) == :subject(id) }
   }
@@ -90,6 +107,12 @@ pub fn tagged_subjects(tree: Vocabulary, picture: Picture, edits: Edits) -> List
   }
 
   subjects
+}
+
+pub fn added_subjects(tree: Vocabulary, edits: Edits) -> List<SubjectId> {
+  claim every id: SubjectId { result.has(id) == is_added(tree, edits, id) }
+
+  edits.added.filter_map(name => tree.find(name))
 }
 
 pub fn removed_subjects(tree: Vocabulary, edits: Edits) -> List<SubjectId> {
