@@ -3,7 +3,7 @@ part app_rules, app_shoot
 
 import ./batch { Shoot }
 import ./clues
-import ./correction { Correction, Plan }
+import ./correction { Correction, Plan, Scope }
 import ./decisions { Change, Decisions, PictureId, Undo }
 import ./overview { Tally }
 import ./question { Group, Member, Question }
@@ -20,7 +20,10 @@ pub data Row { group: Size, member: Size? = none }
 
 pub type Screen = queue | pictures | shoot
 
-pub data Search { query: Text, found: List<SubjectId>, selected: Size = 0 }
+// What a search is for: the current tag's meaning, or a subject to add.
+pub type Purpose = meaning | addition
+
+pub data Search { purpose: Purpose, query: Text, found: List<SubjectId>, selected: Size = 0 }
 
 // An export is requested here, and carried out by whoever can write files.
 pub type Export = idle | confirming | requested
@@ -190,28 +193,33 @@ pub fn App.choose(edit self, subject: SubjectId) {
   }
 }
 
-pub fn App.open_search(edit self) { @search = @new_search("") }
+pub fn App.open_search(edit self, purpose: Purpose) { @search = @new_search(purpose, "") }
 
 pub fn App.search_for(edit self, query: Str) {
-  if @search is some(search) and search.query != query { @search = @new_search(query) }
+  if @search is some(search) and search.query != query {
+    @search = @new_search(search.purpose, query)
+  }
 }
 
-// Until something is typed, a search lists the tag's own meanings, however many it has.
-fn App.new_search(self, query: Str) -> Search {
-  found = if query.is_blank() {
+// Until something is typed, a search for a tag's meaning lists its own, however many it has.
+fn App.new_search(self, purpose: Purpose, query: Str) -> Search {
+  found: List<SubjectId> = if not query.is_blank() {
+    @work.tree.search(query)
+  } else if purpose is :meaning {
     @asked.meanings.map(meaning => meaning.subject)
   } else {
-    @work.tree.search(query)
+    []
   }
 
-  Search { query, found }
+  Search { purpose, query, found }
 }
 
-pub fn App.choose_found(edit self) {
-  search = @search else return
-  subject = search.found.get(search.selected) else return
+// Returns the selected subject and closes the search, unless it has found none.
+pub fn App.take_found(edit self) -> SubjectId? {
+  search = try @search
+  subject = try search.found.get(search.selected)
   @search = none
-  @choose(subject)
+  subject
 }
 
 pub fn App.discard(edit self) {

@@ -309,11 +309,15 @@ fn act_in_queue(edit app: App, edit plain: Model, action: Action, edit rng: Rng)
   true
 }
 
-// The same for any line of any picture's keywords.
-fn act_on_keyword(edit app: App, edit plain: Model, edit rng: Rng) -> Bool {
+fn go_to_picture(edit app: App, picture: Size) {
   if app.screen is :shoot { app.toggle_shoot() }
   if app.screen is :queue { app.switch_screen() }
-  app.select_picture(rng.below(plain.pictures.size))
+  app.select_picture(picture)
+}
+
+// The same for any line of any picture's keywords.
+fn act_on_keyword(edit app: App, edit plain: Model, edit rng: Rng) -> Bool {
+  go_to_picture(edit app, rng.below(plain.pictures.size))
   lines = plain.keywords(plain.pictures[app.picture]) + plain.pictures[app.picture].removed
   expect app.work.keyword_lines(app.picture).map(line => Size(Int(line.subject))) == lines
 
@@ -331,19 +335,25 @@ fn act_on_keyword(edit app: App, edit plain: Model, edit rng: Rng) -> Bool {
   true
 }
 
-// The same for any correction of any shoot.
+// The same for any correction of any shoot, or of one of its pictures.
 fn act_on_shoot(edit app: App, edit plain: Model, edit rng: Rng) -> Bool {
-  shoot: Size = rng.below(model.shoot_ids.size)
-  app.go_to_shoot(shoot)
-  (listed, _) = rng.choice(plain.counts(shoot)) else return false
+  at: Size = rng.below(plain.pictures.size)
+  shoot = plain.pictures[at].shoot
+  only: Size? = if rng.chance(0.3) { at } else { none }
+  if only is none { app.go_to_shoot(shoot) } else { go_to_picture(edit app, at) }
+
+  picked: Size = rng.below(plain.subjects.size)
+  listed = rng.choice(plain.counts(shoot))?.0 else picked
   selected = subject(app.work.tree, model.name(listed))
-  (wanted, plainly): (Correction, model.Correction) = match rng.below(2) {
-    0 => (:remove(selected), :remove(listed))
-    else => (:restore(selected), :restore(listed))
+  found = subject(app.work.tree, model.name(picked))
+  (wanted, plainly): (Correction, model.Correction) = match rng.below(4) {
+    0 if only is none => (:remove(selected), :remove(listed))
+    1 if only is none => (:restore(selected), :restore(listed))
+    else => (:add(found), :add(picked))
   }
 
   app.correct(wanted)
-  expected = plain.correct(shoot, plainly)
+  expected = plain.correct(shoot, only, plainly)
   expect_report(app.notice, expected)
   expected.changed > 0
 }
@@ -352,15 +362,24 @@ fn expect_report(notice: Str, expected: model.Report) {
   expect notice.starts_with("{expected.changed.with_noun("picture")} changed.")
   expect notice.contains("limit") == (expected.cut > 0)
   expect expected.cut == 0 or notice.contains("cuts a keyword on {expected.cut} picture")
+  expect notice.contains("left out") != expected.left_out.is_empty()
+  count = expected.left_out.size.with_noun("was", "were")
+  expect expected.left_out.is_empty()
+    or notice.contains(" {count} left out: {expected.left_out.join(", ")}.")
 }
 
 test "whatever the editor does, the screen and the export match a plain model's" (seed: u64) {
   var rng = random.new(seed)
   var plain = Model.draw(edit rng), past = List<Model>()
   var app = app_for(plain, Decisions.new())
-  for _ in 0..20 {
+  for _ in 0..35 {
     before = plain
-    action = Action.all[rng.below(Action.all.size)]
+    action: Action = if rng.chance(0.25) {
+      :correct
+    } else {
+      Action.all[rng.below(Action.all.size)]
+    }
+
     match action {
       :accept | :choose | :discard | :reopen => if act_in_queue(
         edit app,

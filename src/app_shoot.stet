@@ -1,4 +1,4 @@
-// What the editor can do to a whole shoot.
+// What the editor can do on the shoot's screen, and the same corrections for one picture.
 part of app
 
 // Opens the shoot's screen, or goes back from it.
@@ -27,35 +27,46 @@ fn App.select_subject(edit self, subject: SubjectId?) {
     else min(@tally, max(@tallies.size - 1, 0))
 }
 
-// Corrects the shoot on the screen, as one step of undo.
+// Corrects the shoot or the one picture that's on the screen, as one step of undo.
 pub fn App.correct(edit self, wanted: Correction) {
-  shoot = @work.shoots[@shoot]
-  plan = correction.plan(@work.tree, shoot, @work.decided, wanted)
+  selected = @selected_subject()
+  (at, scope, origin): (Size, Scope, Origin) = match @screen {
+    :queue => return
+    :pictures => {
+      place = @work.places[@picture]
+      (place.shoot, :picture(place.picture), :picture(@picture))
+    }
+    :shoot => (@shoot, :whole_shoot, :shoot(@shoot, selected))
+  }
+
+  shoot = @work.shoots[at]
+  plan = correction.plan(@work.tree, shoot, @work.decided, wanted, scope)
   @notice = report(plan)
   if plan.changed.is_empty() { return }
 
-  pictures = "{plan.changed.size.with_noun("picture")} of {shoot.id.title()}"
+  pictures: Text = match scope {
+    :whole_shoot => "{plan.changed.size.with_noun("picture")} of {shoot.id.title()}"
+    :picture(only) => shoot.pictures[only].file
+  }
+
   summary = "{describe(@work.tree, wanted)} {pictures}"
   @notice.add(" {summary}.")
 
-  selected = @selected_subject()
   spec earlier = @work.decided
-  step = @work.revise(@shoot, plan.changed)
-  @history.push(Done {
-    step,
-    summary,
-    origin: :shoot(@shoot, selected),
-    before: proof_only(earlier),
-  })
+  step = @work.revise(at, plan.changed)
+  @history.push(Done { step, summary, origin, before: proof_only(earlier) })
 
-  @tallies = @work.tallies(@shoot)
-  @select_subject(selected)
+  if @screen is :shoot {
+    @tallies = @work.tallies(@shoot)
+    @select_subject(selected)
+  }
 }
 
 fn describe(tree: Vocabulary, wanted: Correction) -> Text {
   match wanted {
     :remove(subject) => "{tree.name(subject)} is removed from"
     :restore(subject) => "{tree.name(subject)} is restored to"
+    :add(subject) => "{tree.name(subject)} is added to"
   }
 }
 
@@ -64,6 +75,11 @@ fn report(plan: Plan) -> Text {
   var text = "{plan.changed.size.with_noun("picture")} changed."
   if plan.cut_count > 0 {
     text.add(" The limit now cuts a keyword on {plan.cut_count.with_noun("picture")}.")
+  }
+
+  if not plan.left_out.is_empty() {
+    count = plan.left_out.size.with_noun("was", "were")
+    text.add(" {count} left out: {plan.left_out.join(", ")}.")
   }
 
   text

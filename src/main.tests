@@ -489,3 +489,31 @@ test "each lost subject is listed with just the loaded pictures that it was remo
     expect listed == expected
   })
 }
+
+test "an addition is saved with its picture, and is reported if its subject leaves" with scenarios {
+  with_machine(() => {
+    rows = "shoot,file,caption,tags\nRiver,1.jpg,Mist,trout\n"
+    write_file("pictures.csv", rows)
+    first = start("All tags are settled")
+    press(first, "saNight\r", "1 picture changed")
+    quit(first)
+
+    write_file("pictures.csv", "{rows}River,2.jpg,Mist,trout")
+    second = start("All tags are settled")
+    trout = "Trout; Fish; Animals; Nature"
+    expect export_from(second) == ["Trout; Night; Fish; Animals; Nature; Time of day", trout]
+    quit(second)
+
+    write_file("subjects.txt", subjects_text().replace("  Night\n", ""))
+    third = start("don't apply: Night")
+    expect export_from(third) == [trout, trout]
+    quit(third)
+    expect screen(third).contains("  Night\n    added to 1.jpg in River")
+    expect not screen(third).contains("2.jpg")
+  })
+}
+
+fn export_from(process: HostProcess) -> List<Text> {
+  press(process, "e", "Exported")
+  csv.rows(read_file("work/keywords.csv") else "", ',')[1..].map(row => row[4])
+}

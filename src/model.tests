@@ -22,6 +22,7 @@ pub data Picture {
   tags: List<Text>,
   decided: Map<Text, Reading> = Map(),
   removed: List<Size> = [],
+  added: List<Size> = [],
 }
 
 pub data Model { limit: Int, subjects: List<Subject>, pictures: List<Picture> }
@@ -145,6 +146,10 @@ fn Model.tag_clues(self, shoot: Size, asked: Str) -> List<List<Size>> {
       }
 
       clues.push(subjects.filter(subject => not picture.removed.has(subject)))
+    }
+
+    for subject in picture.added {
+      if not picture.removed.has(subject) { clues.push([subject]) }
     }
   }
 
@@ -313,13 +318,19 @@ pub fn Model.is_open(self, shoot: Size, tag: Str) -> Bool {
   @pictures_of(shoot).any(picture => picture.tags.has(tag) and @reading(picture, tag) is :open)
 }
 
-// All of a picture's keywords in order, including any that are over the limit.
-pub fn Model.keywords(self, picture: Picture) -> List<Size> {
+// An addition is one more settled tag, after the photographer's.
+fn Model.tagged(self, picture: Picture) -> List<Size> {
   var tagged = List<Size>()
   for tag in picture.tags {
     if @reading(picture, tag) is :subject(subject) { tagged.push(subject) }
   }
 
+  tagged + picture.added
+}
+
+// All of a picture's keywords in order, including any that are over the limit.
+pub fn Model.keywords(self, picture: Picture) -> List<Size> {
+  tagged = @tagged(picture)
   due = Set.of(tagged.filter(tag => not picture.removed.has(tag)).flat_map(tag => @path(tag)))
     .keys()
     .filter(subject => not picture.removed.has(subject))
@@ -356,27 +367,54 @@ pub fn Model.counts(self, shoot: Size) -> List<(Size, [Int; 3])> {
   counts
 }
 
-pub type Correction = remove(Size) | restore(Size)
+pub type Correction = remove(Size) | restore(Size) | add(Size)
 
-// How many pictures changed, and on how many the limit now cuts a keyword that was going out.
-pub data Report { changed: Int = 0, cut: Int = 0 }
+// How many pictures changed, on how many the limit now cuts a keyword that was going out, and the
+// files that were left out.
+pub data Report { changed: Int = 0, cut: Int = 0, left_out: List<Text> = [] }
 
+// What a picture becomes if nothing leaves it out.
 fn Model.corrected(self, picture: Picture, correction: Correction) -> Picture {
   var after = copy picture
   match correction {
     :remove(subject) => if @keywords(picture).has(subject) { after.removed.push(subject) }
     :restore(subject) => after.removed.retain(other => other != subject)
+    :add(subject) => {
+      if not @tagged(picture).has(subject) { after.added.push(subject) }
+      after.removed.retain(other => other != subject)
+    }
   }
 
   after
 }
 
-pub fn Model.correct(edit self, shoot: Size, correction: Correction) -> Report {
+fn Model.leaves_out(self, picture: Picture, correction: Correction) -> Bool {
+  match correction {
+    :remove(_) | :restore(_) => false
+    :add(subject) => picture.removed.has(subject) or picture.tags.any(tag => {
+      @guesses(tag).size > 1
+        and @guesses(tag).has(subject)
+        and if picture.decided.has(tag) {
+          picture.decided[tag] != :subject(subject)
+        } else {
+          not @agrees(picture.caption, tag, subject)
+        }
+    })
+  }
+}
+
+// `only` is a position in `pictures`, if the correction is for that one alone.
+pub fn Model.correct(edit self, shoot: Size, only: Size?, correction: Correction) -> Report {
   var report = Report {}
   for at, picture in copy @pictures {
-    if picture.shoot != shoot { continue }
     after = @corrected(picture, correction)
-    if after != picture { report.changed += 1 }
+    if picture.shoot != shoot or (only is not none and only != at) or after == picture { continue }
+    if only is none and @leaves_out(picture, correction) {
+      report.left_out.push(picture.file)
+      continue
+    }
+
+    report.changed += 1
     going_out = @keywords(picture).first_items(@limit)
     if going_out.any(subject => @keywords(after).find(subject) is some(place) and place >= @limit) {
       report.cut += 1

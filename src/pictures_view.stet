@@ -16,6 +16,8 @@ pub fn show(edit state: App) {
 
     keyword_panel(edit state)
   })
+
+  if ui.is_pressed(:char('a')) { state.open_search(:addition) }
 }
 
 fn picture_list(edit state: App) {

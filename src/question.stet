@@ -172,6 +172,20 @@ pub fn ask(tree: Vocabulary, shoot: Shoot, decided: Decisions, entry: Entry) -> 
   Question { meanings, groups: by_standing.values().sorted_by(group => place(group.standing)) }
 }
 
+// Whether a picture's caption disagrees with taking one of its tags for this subject.
+pub fn caption_disagrees(
+  tree: Vocabulary,
+  shoot: Shoot,
+  picture: Size,
+  key: Str,
+  subject: SubjectId,
+) -> Bool {
+  claim result
+    != caption_agrees(tree, shoot.pictures[picture].caption, tree.possible_meanings(key), subject)
+
+  read_caption(tree, shoot, tree.possible_meanings(key), picture).disagrees(subject)
+}
+
 fn read_caption(tree: Vocabulary, shoot: Shoot, rivals: [SubjectId], picture: Size) -> Member {
   claim result.picture == picture and result.follows_caption(tree, shoot, rivals)
 

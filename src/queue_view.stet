@@ -33,7 +33,7 @@ pub fn show(edit state: App) {
     }
   }
 
-  if ui.is_pressed(:char('/')) { state.open_search() }
+  if ui.is_pressed(:char('/')) { state.open_search(:meaning) }
   if ui.is_pressed(:char('d')) { state.discard() }
   if ui.is_pressed(:char('r')) { state.reopen() }
   if ui.is_pressed(:char(' ')) { state.toggle_expanded() }

@@ -1,21 +1,41 @@
-// The dialog for mapping a tag to any subject of the vocabulary.
+// The dialog for picking any subject of the vocabulary.
 import extra/term_ui as ui
-import ./app { App }
+import ./app { App, Purpose }
 import ./styles { muted, run }
 
 pub fn show(edit state: App) {
-  var query = copy (state.search else return).query
-  title = "What does “{state.work.entries[state.entry].tag.text}” mean here?"
-  ui.dialog("search", title, width: :percent(85), height: :percent(70), () => {
+  search = state.search else return
+  purpose = search.purpose
+  var query = copy search.query
+  ui.dialog("search", title(state, purpose), width: :percent(85), height: :percent(70), () => {
     is_submitted = ui.text_input("query", edit query, placeholder: "Type a subject or a synonym")
     state.search_for(query)
     ui.separator()
     result_list(edit state)
     ui.label("↑↓ move  Enter choose  Esc cancel", style: muted)
 
-    if is_submitted { state.choose_found() }
+    if is_submitted and state.take_found() is some(subject) {
+      match purpose {
+        :meaning => state.choose(subject)
+        :addition => state.correct(:add(subject))
+      }
+    }
+
     if ui.is_pressed(:escape) { state.search = none }
   })
+}
+
+fn title(state: App, purpose: Purpose) -> Text {
+  target = if state.screen is :pictures {
+    state.work.picture(state.picture).file[..]
+  } else {
+    "this shoot"
+  }
+
+  match purpose {
+    :meaning => "What does “{state.work.entries[state.entry].tag.text}” mean here?"
+    :addition => "Add which subject to {target}?"
+  }
 }
 
 fn result_list(edit state: App) {

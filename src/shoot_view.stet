@@ -24,6 +24,7 @@ pub fn show(edit state: App) {
     if ui.is_pressed(:char('r')) { state.correct(:restore(subject)) }
   }
 
+  if ui.is_pressed(:char('a')) { state.open_search(:addition) }
   if ui.is_pressed(:left) { state.go_to_shoot(state.shoot - 1) }
   if ui.is_pressed(:right) { state.go_to_shoot(state.shoot + 1) }
 }

@@ -5,6 +5,7 @@ import ./fixtures { example_tree, keywords_of, pictures_text, review_of, shoots_
 import ./outline
 import ./review { Review }
 import ./view
+import ./vocabulary { SubjectId }
 
 const up = "\x1b[A"
 const down = "\x1b[B"
@@ -208,4 +209,83 @@ test "an addition is a clue until it's removed, and leaves the tag open" {
   expect desk.shows("1 of 1 tag open")
   desk.press("\t{right}x\t")
   expect desk.exported() == [""] and not desk.shows("◂ Enter")
+}
+
+test "adding leaves out a picture that the subject was removed from, until it's added there" {
+  var desk = desk_tagged(["heron", "heron, dawn", "heron, dawn"])
+  desk.press("\t{down}{down}{right}{down}xsaSunrise\r")
+  both = "Heron; Sunrise; Birds; Animals; Nature; Time of day"
+  expect desk.exported() == [both, both, heron]
+  expect desk.shows("1 picture changed. 1 was left out: 3.jpg.")
+
+  desk.press("saSunrise\r")
+  expect desk.exported() == [both, both, both] and desk.shows("Sunrise is added to 3.jpg.")
+  expect not desk.shows("You added:")
+  desk.press("{up}{up}su")
+  expect desk.exported() == [both, both, heron] and desk.screen.contains("╭ 3.jpg")
+}
+
+test "an addition obeys the order and the limit, and can be removed" {
+  var desk = desk_tagged(["heron, reeds, dawn"])
+  at_start = "Heron; Reeds; Sunrise; Birds; Wetland; Animals; Landscape; Nature"
+  expect desk.exported() == [at_start]
+  desk.press("saTrout\r")
+  expect desk.exported() == ["Heron; Reeds; Trout; Sunrise; Birds; Wetland; Fish; Animals"]
+  expect desk.shows("The limit now cuts a keyword on 1 picture.")
+  desk.select("Landscape")
+  expect desk.shows("Landscape 0 1 0")
+  desk.select("Trout")
+  desk.press("x")
+  expect desk.exported() == [at_start]
+}
+
+test "adding a tag's meaning heeds its captions and my decisions, and leaves it open" {
+  tags = "crane, heron"
+  var desk = desk_with([(tags, "Mist"), (tags, "A tower crane"), (tags, "Mist")])
+  desk.press("{down}{down}dsaCrane (bird)\r")
+  expect desk.shows("1 picture changed. 2 were left out: 2.jpg, 3.jpg.")
+  expect desk.exported() == ["Heron; Crane (bird); Birds; Animals; Nature", heron, heron]
+
+  desk.press("s")
+  expect desk.shows("? 1 picture to decide") and desk.shows("! 1 picture set apart:")
+}
+
+test "adding leaves out a picture whose tag I gave another meaning" {
+  var desk = desk_tagged(["crane"])
+  desk.press("2saCrane (bird)\r")
+  expect desk.shows("0 pictures changed. 1 was left out: 1.jpg.")
+}
+
+test "a tag with one meaning doesn't keep it out, even if it was discarded" {
+  var desk = desk_tagged(["herons"])
+  desk.press("dsaHeron\r")
+  expect desk.exported() == [heron]
+}
+
+test "a picture that already has the subject isn't changed or left out" {
+  var desk = desk_tagged(["crane, sandhill crane", "dawn"])
+  desk.press("dsaCrane (bird)\raCrane (bird)\r")
+  expect desk.shows("0 pictures changed.") and not desk.shows("left out:")
+  desk.press("u")
+  expect desk.exported() == ["Crane (bird); Birds; Animals; Nature", "Sunrise; Time of day"]
+}
+
+test "a search for an addition doesn't offer the queue's meanings, and Esc adds nothing" {
+  var desk = example()
+  desk.press(each("s", "\t") + "a\r")
+  expect desk.shows("Add which subject to") and desk.state.search?.found == List<SubjectId>()
+  desk.press("trout\x1b")
+  expect desk.state.search is none and desk.state.work.revision == 0
+}
+
+test "the notice has its counts, however many pictures it has to name" {
+  pictures = [("heron, reeds, dawn", "Mist")] + List.filled(1200, ("crane", "A tower crane"))
+  var desk = desk_with(pictures)
+  desk.press("saCrane (bird)\r")
+  expect desk.screen.words()
+    .list()
+    .join(" ")
+    .contains(
+      "1 picture changed. The limit now cuts a keyword on 1 picture. 1,200 were left out: 2.jpg, 3.jpg,"
+    )
 }
