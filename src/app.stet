@@ -15,21 +15,35 @@ import ./vocabulary { SubjectId, Vocabulary, is_called }
 // otherwise hide those that are set apart.
 pub const preview_size = 3
 
+const no_question = Question { meanings: [], groups: [] }
+
 // A row is a group's heading, or one of its members. The keys act on all that the row stands for.
 pub data Row { group: Size, member: Size? = none }
 
 pub type Screen = queue | pictures | shoot
 
-// What a search is for: the current tag's meaning, or a subject to add.
-pub type Purpose = meaning | addition
+// What a search is for: the current tag's meaning, a subject to add, or one to take another's
+// place.
+pub type Purpose = meaning | addition | replacement(SubjectId)
 
 pub data Search { purpose: Purpose, query: Text, found: List<SubjectId>, selected: Size = 0 }
 
 // An export is requested here, and carried out by whoever can write files.
 pub type Export = idle | confirming | requested
 
-// A change that can be undone, and where it was made.
-type Done { step: Undo, summary: Text, origin: Origin, before: ProofOnly<Decisions> }
+// The tags that one shoot had in the queue.
+type Queued { shoot: Size, keys: Set<Text> }
+
+// A change that can be undone, and where it was made. If it may have put tags in the queue, undo
+// goes back to `queued`, so that the entry of an earlier origin is where it was.
+type Done {
+  step: Undo,
+  summary: Text,
+  origin: Origin,
+  queued: Queued? = none,
+  before: ProofOnly<Decisions>,
+}
+
 type Origin = entry(Size) | picture(Size) | shoot(Size, selected: SubjectId?)
 
 pub type App {
@@ -37,7 +51,7 @@ pub type App {
   pub readonly screen: Screen = :queue,
   pub readonly entry: Size = 0,
   // The current entry's question and its rows, which are empty if the queue is.
-  pub readonly asked: Question = Question { meanings: [], groups: [] },
+  pub readonly asked: Question = no_question,
   pub readonly rows: List<Row> = [],
   pub row: Size = 0,
   pub readonly is_expanded: Bool = false,
@@ -382,6 +396,7 @@ pub fn App.undo(edit self) {
   }
 
   @work.undo(done.step)
+  if done.queued is some(queued) { @requeue(queued) }
   match done.origin {
     :entry(entry) => {
       @screen = :queue

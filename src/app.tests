@@ -346,10 +346,11 @@ fn act_on_shoot(edit app: App, edit plain: Model, edit rng: Rng) -> Bool {
   listed = rng.choice(plain.counts(shoot))?.0 else picked
   selected = subject(app.work.tree, model.name(listed))
   found = subject(app.work.tree, model.name(picked))
-  (wanted, plainly): (Correction, model.Correction) = match rng.below(4) {
+  (wanted, plainly): (Correction, model.Correction) = match rng.below(7) {
     0 if only is none => (:remove(selected), :remove(listed))
     1 if only is none => (:restore(selected), :restore(listed))
-    else => (:add(found), :add(picked))
+    2 | 3 => (:add(found), :add(picked))
+    else => (:change(selected, found), :change(listed, picked))
   }
 
   app.correct(wanted)
@@ -398,12 +399,14 @@ test "whatever the editor does, the screen and the export match a plain model's"
       }
       :restart => {
         app = app_for(plain, json.decode_saved<Decisions>(json.encode(app.work.decided)))
+        plain.restart()
         past.clear()
       }
     }
 
     if app.screen is :queue { expect_same_question(app, plain) }
     if app.screen is :shoot { expect_same_counts(app, plain) }
+    expect app.work.entries.map(entry => (entry.shoot, entry.tag.text)) == plain.queue()
     expect app.work.is_open == plain.queue().map(((shoot, tag)) => plain.is_open(shoot, tag))
     text = export.to_csv(app.work.tree, app.work.shoots, app.work.decided)
     expect csv.rows(text, ',')[1..] == plain.export_rows()

@@ -27,18 +27,30 @@ fn App.select_subject(edit self, subject: SubjectId?) {
     else min(@tally, max(@tallies.size - 1, 0))
 }
 
+// The shoot that a correction would be for, and which of its pictures. The queue has no
+// corrections.
+fn App.target(self) -> (Size, Scope)? {
+  match @screen {
+    :queue => none
+    :pictures => (@work.places[@picture].shoot, Scope.picture(@work.places[@picture].picture))
+    :shoot => (@shoot, Scope.whole_shoot)
+  }
+}
+
+// Searches for a subject to take this one's place, if anything stands for it.
+pub fn App.start_change(edit self, subject: SubjectId) {
+  (at, scope) = @target() else return
+  if correction.obstacle(@work.tree, @work.shoots[at], @work.decided, subject, scope)
+      is some(obstacle) {
+    @notice = "{@work.tree.name(subject)} {obstacle.reason}, so it can't be changed."
+  } else {
+    @open_search(:replacement(subject))
+  }
+}
+
 // Corrects the shoot or the one picture that's on the screen, as one step of undo.
 pub fn App.correct(edit self, wanted: Correction) {
-  selected = @selected_subject()
-  (at, scope, origin): (Size, Scope, Origin) = match @screen {
-    :queue => return
-    :pictures => {
-      place = @work.places[@picture]
-      (place.shoot, :picture(place.picture), :picture(@picture))
-    }
-    :shoot => (@shoot, :whole_shoot, :shoot(@shoot, selected))
-  }
-
+  (at, scope) = @target() else return
   shoot = @work.shoots[at]
   plan = correction.plan(@work.tree, shoot, @work.decided, wanted, scope)
   @notice = report(plan)
@@ -52,14 +64,39 @@ pub fn App.correct(edit self, wanted: Correction) {
   summary = "{describe(@work.tree, wanted)} {pictures}"
   @notice.add(" {summary}.")
 
+  selected = @selected_subject()
+  origin: Origin = if @screen is :shoot { :shoot(at, selected) } else { :picture(@picture) }
+
+  // A change decides tags that were taken without asking, and those join the queue.
+  queued: Queued? = if wanted is :change(_, _) {
+    Queued { shoot: at, keys: @work.queued_keys(at) }
+  } else {
+    none
+  }
+
   spec earlier = @work.decided
   step = @work.revise(at, plan.changed)
-  @history.push(Done { step, summary, origin, before: proof_only(earlier) })
+  @history.push(Done { step, summary, origin, queued, before: proof_only(earlier) })
+  if queued is some(kept) { @requeue(kept) }
 
   if @screen is :shoot {
-    @tallies = @work.tallies(@shoot)
+    @tallies = @work.tallies(at)
+
+    // If the old subject has gone from the list, the new one is selected.
+    if wanted is :change(_, to) { @select_subject(to) }
     @select_subject(selected)
   }
+}
+
+// The queue stays on its tag, unless that has left it.
+fn App.requeue(edit self, kept: Queued) {
+  current = @current_entry().map(entry => (entry.shoot, copy entry.tag.key))
+  (@asked, @rows) = (no_question, [])
+  @work.requeue(kept.shoot, kept.keys)
+  if @work.entries.is_empty() { return }
+  same = @work.entries.find_where(entry => current == (entry.shoot, entry.tag.key))
+  if same is none { @row = 0 }
+  @ask(same else min(@entry, @work.entries.size - 1))
 }
 
 fn describe(tree: Vocabulary, wanted: Correction) -> Text {
@@ -67,6 +104,7 @@ fn describe(tree: Vocabulary, wanted: Correction) -> Text {
     :remove(subject) => "{tree.name(subject)} is removed from"
     :restore(subject) => "{tree.name(subject)} is restored to"
     :add(subject) => "{tree.name(subject)} is added to"
+    :change(from, to) => "{tree.name(from)} is changed to {tree.name(to)} on"
   }
 }
 

@@ -25,7 +25,13 @@ pub data Picture {
   added: List<Size> = [],
 }
 
-pub data Model { limit: Int, subjects: List<Subject>, pictures: List<Picture> }
+// `joined` has each shoot's tags that have had a decision in this run.
+pub data Model {
+  limit: Int,
+  subjects: List<Subject>,
+  pictures: List<Picture>,
+  joined: Set<(Size, Text)> = Set(),
+}
 
 pub data Ranked { subject: Size, tags: Int, captions: Int }
 
@@ -126,12 +132,24 @@ pub fn Model.queue(self) -> List<(Size, Text)> {
     tags = Set.of(@pictures_of(shoot).flat_map(picture => picture.tags)).keys()
     for kind in [2, 1, 0] {
       for tag in tags {
-        if @is_asked(tag) and min(@guesses(tag).size, 2) == kind { queue.push((shoot, tag)) }
+        is_listed = @is_asked(tag) or @joined.has((shoot, tag))
+        if is_listed and min(@guesses(tag).size, 2) == kind { queue.push((shoot, tag)) }
       }
     }
   }
 
   queue
+}
+
+pub fn Model.restart(edit self) {
+  @joined = Set()
+  @join_decided()
+}
+
+fn Model.join_decided(edit self) {
+  for picture in @pictures {
+    for tag, _ in picture.decided { _ = @joined.add((picture.shoot, tag)) }
+  }
 }
 
 // A clue is the subjects that a tag or a phrase may stand for.
@@ -367,11 +385,15 @@ pub fn Model.counts(self, shoot: Size) -> List<(Size, [Int; 3])> {
   counts
 }
 
-pub type Correction = remove(Size) | restore(Size) | add(Size)
+pub type Correction = remove(Size) | restore(Size) | add(Size) | change(Size, Size)
 
 // How many pictures changed, on how many the limit now cuts a keyword that was going out, and the
 // files that were left out.
 pub data Report { changed: Int = 0, cut: Int = 0, left_out: List<Text> = [] }
+
+fn Model.tags_for(self, picture: Picture, subject: Size) -> List<Text> {
+  picture.tags.filter(tag => @reading(picture, tag) == :subject(subject))
+}
 
 // What a picture becomes if nothing leaves it out.
 fn Model.corrected(self, picture: Picture, correction: Correction) -> Picture {
@@ -382,6 +404,17 @@ fn Model.corrected(self, picture: Picture, correction: Correction) -> Picture {
     :add(subject) => {
       if not @tagged(picture).has(subject) { after.added.push(subject) }
       after.removed.retain(other => other != subject)
+    }
+    :change(from, to) => if from != to
+        and @keywords(picture).has(from)
+        and @tagged(picture).has(from) {
+      for tag in @tags_for(picture, from) { after.decided[tag] = :subject(to) }
+      after.added.clear()
+      for subject in picture.added {
+        after.added.push_unique(if subject == from { to } else { subject })
+      }
+
+      after.removed.retain(other => other != to)
     }
   }
 
@@ -400,6 +433,8 @@ fn Model.leaves_out(self, picture: Picture, correction: Correction) -> Bool {
           not @agrees(picture.caption, tag, subject)
         }
     })
+    :change(from, to) => picture.removed.has(to)
+      or not @tags_for(picture, from).all(tag => @agrees(picture.caption, tag, to))
   }
 }
 
@@ -423,5 +458,6 @@ pub fn Model.correct(edit self, shoot: Size, only: Size?, correction: Correction
     @pictures[at] = after
   }
 
+  @join_decided()
   report
 }

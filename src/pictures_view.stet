@@ -46,6 +46,10 @@ fn keyword_panel(edit state: App) {
       ui.list("keywords", lines.size, state.keyword, at => keyword_row(state.work, at, lines[at]))
 
     if ui.is_pressed(:char('x')) or ui.is_pressed(:delete) { state.remove_or_restore() }
+    if lines.get(state.keyword) is some(line) and ui.is_pressed(:char('c')) {
+      state.start_change(line.subject)
+    }
+
     if ui.is_pressed(:left) or ui.is_pressed(:escape) { ui.focus("batch") }
   })
 }

@@ -15,29 +15,41 @@ pub spec fn Entry.fits(self, shoots: [Shoot]) -> Bool {
   }
 }
 
-// Within a shoot, tags with several meanings come first and those with none come last.
 pub fn build(tree: Vocabulary, shoots: [Shoot], decided: Decisions) -> List<Entry> {
   claim every entry in result { entry.fits(shoots) }
 
   var entries = List<Entry>()
-  for at, shoot in shoots {
-    var by_key = Map<Text, Entry>()
-    for position, picture in shoot.pictures {
-      invariant every key, entry in by_key {
-        entry.tag.key == key and entry.shoot == at and entry.fits(shoots)
-      }
+  for at in 0..shoots.size { entries.append(for_shoot(tree, shoots, at, decided, Set())) }
+  entries
+}
 
-      for tag in picture.tags {
-        by_key.get_or_insert_by(tag.key, () => Entry { shoot: at, tag }).pictures.push(position)
-      }
+// Lists a shoot's tags that need review, and those whose keys are in `kept`. Tags with several
+// meanings come first and those with none come last.
+pub fn for_shoot(
+  tree: Vocabulary,
+  shoots: [Shoot],
+  at: Size,
+  decided: Decisions,
+  kept: Set<Text>,
+) -> List<Entry> {
+  claim every entry in result { entry.fits(shoots) }
+
+  shoot = shoots[at]
+  var by_key = Map<Text, Entry>()
+  for position, picture in shoot.pictures {
+    invariant every key, entry in by_key {
+      entry.tag.key == key and entry.shoot == at and entry.fits(shoots)
     }
 
-    var asked = by_key.values().filter(entry => needs_review(tree, shoot, decided, entry))
-    asked.sort_by(entry => -min(tree.possible_meanings(entry.tag.key).size, 2))
-    entries.append(asked)
+    for tag in picture.tags {
+      by_key.get_or_insert_by(tag.key, () => Entry { shoot: at, tag }).pictures.push(position)
+    }
   }
 
-  entries
+  var asked = by_key.values()
+    .filter(entry => kept.has(entry.tag.key) or needs_review(tree, shoot, decided, entry))
+  asked.sort_by(entry => -min(tree.possible_meanings(entry.tag.key).size, 2))
+  asked
 }
 
 // A tag that was once decided stays in the queue, so that the decision can be seen and changed.

@@ -33,12 +33,9 @@ pub type Review {
   }
   // The inputs stay as they were read, and no change goes unnoticed by the code that saves.
   claim every method {
-    identical(@tree, old @tree)
-      and @shoots == old @shoots
-      and @places == old @places
-      and @entries == old @entries
-      and @revision > old @revision
+    identical(@tree, old @tree) and @shoots == old @shoots and @places == old @places
   }
+  claim every method except [requeue] { @entries == old @entries and @revision > old @revision }
 
 pub fn Review.new(
   take tree: Vocabulary,
@@ -164,6 +161,22 @@ pub fn Review.undo(edit self, step: Undo) {
   @decided.undo(step)
   @revision += 1
   mark_open(edit @is_open, @entries, @tree, @shoots, @decided, step.shoot)
+}
+
+pub fn Review.queued_keys(self, shoot: Size) -> Set<Text> {
+  Set.of(@entries.filter(entry => entry.shoot == shoot).map(entry => entry.tag.key))
+}
+
+// Makes one shoot's part of the queue again, with the tags that need review and those in `kept`.
+pub fn Review.requeue(edit self, shoot: Size, kept: Set<Text>) {
+  claim identical(@decided, old @decided) and @revision == old @revision
+
+  start = @entries.count(entry => entry.shoot < shoot)
+  end = @entries.count(entry => entry.shoot <= shoot)
+  listed = queue.for_shoot(@tree, @shoots, shoot, @decided, kept)
+  marks = listed.map(entry => entry.is_open(@tree, @shoots[entry.shoot], @decided))
+  @entries = @entries[..start] + listed + @entries[end..]
+  @is_open = @is_open[..start] + marks + @is_open[end..]
 }
 
 // Brings the marks of one shoot's entries up to date.

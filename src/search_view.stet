@@ -18,6 +18,7 @@ pub fn show(edit state: App) {
       match purpose {
         :meaning => state.choose(subject)
         :addition => state.correct(:add(subject))
+        :replacement(from) => state.correct(:change(from, subject))
       }
     }
 
@@ -35,6 +36,7 @@ fn title(state: App, purpose: Purpose) -> Text {
   match purpose {
     :meaning => "What does “{state.work.entries[state.entry].tag.text}” mean here?"
     :addition => "Add which subject to {target}?"
+    :replacement(from) => "Change {state.work.tree.name(from)} to which subject, on {target}?"
   }
 }
 

@@ -22,6 +22,7 @@ pub fn show(edit state: App) {
   if state.selected_subject() is some(subject) {
     if ui.is_pressed(:char('x')) { state.correct(:remove(subject)) }
     if ui.is_pressed(:char('r')) { state.correct(:restore(subject)) }
+    if ui.is_pressed(:char('c')) { state.start_change(subject) }
   }
 
   if ui.is_pressed(:char('a')) { state.open_search(:addition) }

@@ -289,3 +289,107 @@ test "the notice has its counts, however many pictures it has to name" {
       "1 picture changed. The limit now cuts a keyword on 1 picture. 1,200 were left out: 2.jpg, 3.jpg,"
     )
 }
+
+fn Desk.change(edit self, from: Str, to: Str) {
+  @select(from)
+  @press("c{to}\r")
+}
+
+const turkey = "Turkey (bird); Birds; Animals"
+
+test "a tag that was taken without asking is changed for one shoot, and joins the queue" {
+  var desk = trips()
+  at_start = desk.exported()
+  desk.press("s")
+  desk.select("Birds")
+  desk.press("c")
+  expect desk.shows("Birds is only there as a broader subject, so it can't be changed.")
+  expect desk.state.search is none and desk.state.work.revision == 0
+
+  desk.change("Turkey (bird)", "Türkiye")
+  expect desk.exported() == ["Istanbul; Türkiye; Places", "Türkiye; Places", turkey]
+  expect desk.shows("Places › Türkiye") and desk.shows("Tags: turkey")
+  desk.press("s")
+  expect desk.shows("✓ turkey 2") and desk.shows("✓ 2 pictures: Türkiye")
+  expect desk.state.work.entries.map(entry => entry.shoot) == [0]
+  desk.press("r")
+  expect desk.exported() == at_start
+
+  desk.press("u")
+  expect desk.shows("✓ 2 pictures: Türkiye")
+  desk.press("us")
+  expect desk.exported() == at_start and desk.shows("Every tag has exactly one meaning.")
+}
+
+test "a tag that joins the queue doesn't move me, or an earlier step of undo, to another" {
+  var desk = Desk(review_of("A,1,,heron\nB,1,,crane\nC,1,,kite"))
+  desk.press("ds{left}{left}")
+  desk.change("Heron", "Trout")
+  desk.press("s")
+  expect desk.shows("✓ heron 1") and desk.shows("“kite” in C")
+  desk.press("uu")
+  expect desk.shows("“crane” in B") and not desk.shows("heron")
+}
+
+test "changing leaves out a caption that disagrees, until it's changed on that picture" {
+  var desk = desk_with([("crane, dawn", "Mist"), ("crane, dawn", "A sandhill crane")])
+  desk.press("1s")
+  bird = "Crane (bird); Sunrise; Birds; Animals; Nature; Time of day"
+  machine = "Crane (machine); Sunrise; Machinery; Construction; Industry; Time of day"
+  expect desk.exported() == [bird, bird]
+  for notice in ["1 picture changed.", "0 pictures changed."] {
+    desk.change("Crane (bird)", "Crane (machine)")
+    expect desk.exported() == [machine, bird] and desk.shows("{notice} 1 was left out: 2.jpg.")
+  }
+
+  desk.press("s\t{down}{right}cCrane (machine)\r")
+  expect desk.exported() == [machine, machine]
+  desk.press("uu")
+  expect desk.exported() == [bird, bird]
+}
+
+test "an addition ranks an open tag's meanings, as it's changed and removed" {
+  var desk = desk_tagged(["crane"])
+  desk.press("")
+  expect not desk.shows("◂ Enter")
+  desk.press("saExcavator\rs")
+  expect desk.shows("Crane (machine) ◂ Enter") and desk.shows("1 of 1 tag open")
+  expect desk.exported() == ["Excavator; Machinery; Construction; Industry"]
+
+  desk.press("s")
+  desk.change("Excavator", "Heron")
+  desk.press("s")
+  expect desk.shows("Crane (bird) ◂ Enter") and desk.exported() == [heron]
+
+  desk.press("s")
+  desk.select("Heron")
+  desk.press("xs")
+  expect not desk.shows("◂ Enter")
+}
+
+test "changing leaves out a picture that the new subject was removed from, unless it's alone" {
+  var desk = desk_tagged(["trout, heron", "heron"])
+  desk.press("\t{right}xs")
+  desk.change("Heron", "Trout")
+  expect desk.exported() == [heron, trout] and desk.shows("1 was left out: 1.jpg.")
+  desk.press("s{right}cTrout\r")
+  expect desk.exported() == [trout, trout]
+}
+
+test "a changed addition keeps its place, and two that become the same count once" {
+  var desk = desk_with_additions("", ["Heron", "Nest", "Feathers"])
+  desk.press("s")
+  desk.change("Heron", "Feathers")
+  expect desk.exported() == ["Feathers; Nest; Birds; Animals; Nature"]
+  expect desk.state.work.edits(0).added == ["Feathers", "Nest"]
+}
+
+test "a removed keyword can't be changed, and a change to the same subject is no step" {
+  var desk = desk_tagged(["night"])
+  desk.press("\tc")
+  expect desk.state.search is none
+  desk.press("{right}cNight\ru")
+  expect desk.shows("There's nothing to undo.") and desk.state.work.entries.is_empty()
+  desk.press("x" + each("c", "sc"))
+  expect desk.shows("Night is removed, so it can't be changed.")
+}

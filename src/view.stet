@@ -85,11 +85,11 @@ fn key_lines(screen: Screen) {
       key_line("↑↓ picture, ←→ tag, n next open, Tab keywords, s shoot, u undo, e export, q quit")
     }
     :pictures => {
-      key_line("x remove or restore the selected keyword, a add")
+      key_line("x remove or restore the selected keyword, c change it, a add a keyword")
       key_line("↑↓ move, ←→ pictures or keywords, Tab queue, s shoot, u undo, e export, q quit")
     }
     :shoot => {
-      key_line("x remove, r restore, a add")
+      key_line("x remove, r restore, a add, c change")
       key_line("↑↓ subject, ←→ shoot, s back, u undo, e export, q quit")
     }
   }
