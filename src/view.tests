@@ -458,3 +458,42 @@ test "any shoot and photographer of up to 120 columns can be read, on every scre
     }
   }
 }
+
+const correcting_keys: List<Text> = [
+  "s", "s", "x", "r", "atrout\r", "agantry\r", "cnest\r", "cgantry\r",
+]
+
+test "a correction changes just the shoot that the screen names, and one undo takes it back" (
+  seed: u64,
+) {
+  var rng = random.new(seed), session = ui.Session.new((80, 24))
+  var state = App.new(Review.new(example_tree(), batch.parse(twin_shoots), Decisions.new()))
+  var screen = render(edit session, edit state).text()
+  for _ in 0..30 {
+    (screen_before, rows_before, is_queue) = (screen, export_rows(state), state.screen is :queue)
+    edits_before = List.filled_by(rows_before.size, at => copy state.work.edits(at))
+    pool = if rng.chance(0.5) { correcting_keys } else { single_keys }
+    keys = pool[rng.below(pool.size)]
+
+    // The rest of the keys are typed only if the first one opens a search.
+    (first, rest) = if keys.ends_with("\r") { (keys[..1], keys[1..]) } else { (keys[..], "") }
+    session.send_keys(first, uses_alt: false)
+    _ = render(edit session, edit state)
+    if state.search is not none { session.send_keys(rest, uses_alt: false) }
+    screen = render(edit session, edit state).text()
+    if is_queue or keys == "u" { continue }
+
+    var is_changed = false
+    for at, row in rows_before {
+      if state.work.edits(at) == edits_before[at] { continue }
+      is_changed = true
+      expect screen_before.lines()[1].trim() == "{row[1]} ({row[0]})"
+      expect screen_before.contains("╭ Shoot ") or is_shown(screen_before, row)
+    }
+
+    var undone = copy state
+    undone.undo()
+    expect not is_changed
+      or List.filled_by(rows_before.size, at => copy undone.work.edits(at)) == edits_before
+  }
+}

@@ -60,6 +60,20 @@ fn press(terminal: net.Conn, edit screen: tui.Pane, keys: Str, text: Str) {
   Console.print("{(Clock.monotonic() - start).ms()} ms until: {text}")
 }
 
+// Makes each kind of correction, and undoes all but an addition.
+fn correct_last_shoot(terminal: net.Conn, edit screen: tui.Pane) {
+  press(terminal, edit screen, "s", "Shoot 10 of 10")
+  press(terminal, edit screen, "x", "Branch 0 is removed from 5,000 pictures")
+  press(terminal, edit screen, "r", "Branch 0 is restored to 5,000 pictures")
+  press(terminal, edit screen, "aCrane (bird)\r", "1 was left out: 4999.jpg.")
+  press(terminal, edit screen, "\x1b[BcCrane (machine)\r", "Crane (bird) is changed")
+  press(terminal, edit screen, "u", "Undone: Crane (bird) is changed")
+  press(terminal, edit screen, "\x1b[Bcword1x1\r", "Leaf 0 0 is changed")
+  press(terminal, edit screen, "uuuu", "Undone: Branch 0 is removed")
+  press(terminal, edit screen, "\x1b[D\x1b[BcCrane (machine)\r", "4,999 pictures changed.")
+  press(terminal, edit screen, "u\x1b[Caword1x1\r", "Leaf 1 1 is added to 5,000 pictures")
+}
+
 fn check_export() {
   rows = csv.rows(io.read_text("work/keywords.csv"), ',')[1..]
   if rows.size != shoots * shoot_size { panic("it exported {rows.size} pictures") }
@@ -73,6 +87,12 @@ fn check_export() {
     expected: List<Str> = if is_decided { [crane] } else { [] }
     if keywords.filter(name => name.starts_with("Crane")) != expected {
       panic("wrong crane: {row}")
+    }
+
+    // An addition comes after the photographer's 31 tags, so the limit cuts it.
+    if keywords.has("Leaf 1 1")
+        or keywords[if is_decided { 1 } else { 0 }] != "Leaf 0 {at % leaves}" {
+      panic("a correction went out: {row}")
     }
   }
 }
@@ -100,6 +120,7 @@ fn main() {
   press(terminal, edit screen, "\r", "“crane” in Shoot 1")
   press(terminal, edit screen, "\r\r".repeat(shoots - 2), "“crane” in Shoot 9")
   press(terminal, edit screen, "\t", "25 of 25 keywords")
+  correct_last_shoot(terminal, edit screen)
   press(terminal, edit screen, "ey", "Exported 50,000 pictures")
   terminal.add("q".bytes)
 
