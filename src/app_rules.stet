@@ -55,6 +55,28 @@ spec fn is_choice(was: App, subject: SubjectId, after: Decisions) -> Bool {
     )
 }
 
+// Each picture of the shoot has what the correction should leave it with.
+spec fn is_correction(
+  was: App,
+  at: Size,
+  scope: Scope,
+  wanted: Correction,
+  after: Decisions,
+) -> Bool {
+  shoot = was.work.shoots.get(at) else return false
+  every position, picture in shoot.pictures {
+    id = PictureId { shoot: shoot.id, file: picture.file }
+    wanted.leaves(
+      was.work.tree,
+      picture,
+      position,
+      scope,
+      was.work.decided.about(id),
+      after.about(id),
+    )
+  }
+}
+
 // The harms that a choice must never do: hold back a picture whose caption names it, or take one
 // whose caption names only other meanings along with one whose caption agrees.
 pub proof fn choice_heeds_names(was: App, subject: SubjectId, after: Decisions, at: Size) {

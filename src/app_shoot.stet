@@ -50,6 +50,21 @@ pub fn App.start_change(edit self, subject: SubjectId) {
 
 // Corrects the shoot or the one picture that's on the screen, as one step of undo.
 pub fn App.correct(edit self, wanted: Correction) {
+  spec was = old self
+  claim every id: PictureId {
+    identical(@work.decided.about(id), was.work.decided.about(id))
+      or (was.current_shoot() is some(current) and id.shoot == current.id)
+  }
+
+  claim if was.screen is :shoot {
+    is_correction(was, was.shoot, :whole_shoot, wanted, @work.decided)
+  }
+
+  claim if was.screen is :pictures {
+    place = was.work.places[was.picture]
+    is_correction(was, place.shoot, :picture(place.picture), wanted, @work.decided)
+  }
+
   (at, scope) = @target() else return
   shoot = @work.shoots[at]
   plan = correction.plan(@work.tree, shoot, @work.decided, wanted, scope)

@@ -1,9 +1,11 @@
 // What a correction does to each picture of a shoot. Nothing here changes the review.
+part correction_rules
+
 import ./batch { Picture, Shoot }
-import ./decisions { Decisions, Edits }
+import ./decisions { Choice, Decisions, Edits, PictureId }
 import ./question
-import ./tagging
-import ./vocabulary { SubjectId, Vocabulary }
+import ./tagging { deserves, is_added, is_removed, is_tagged }
+import ./vocabulary { SubjectId, Vocabulary, is_called }
 
 pub type Correction =
   | remove(SubjectId)
@@ -35,8 +37,26 @@ pub fn plan(
   correction: Correction,
   scope: Scope,
 ) -> Plan {
+  proved require shoot.pictures.all_distinct(picture => picture.file)
+  claim every at in 0..shoot.pictures.size {
+    result.suits(tree, shoot, decided, correction, scope, at)
+  }
+
+  claim every file, _ in result.changed {
+    any picture in shoot.pictures { picture.file == file }
+  }
+
   var planned = Plan {}
   for at, picture in shoot.pictures {
+    invariant every done in 0..at { planned.suits(tree, shoot, decided, correction, scope, done) }
+    invariant every later in shoot.pictures[at..] {
+      not planned.changed.has(later.file) and not planned.left_out.has(later.file)
+    }
+
+    invariant every file, _ in planned.changed {
+      any each in shoot.pictures { each.file == file }
+    }
+
     if not scope.has(at) { continue }
     before = decided.edits(shoot.id, picture.file)
     match outcome(tree, shoot, at, before, correction, scope is :picture(_)) {
@@ -65,9 +85,20 @@ fn outcome(
   correction: Correction,
   is_overruling: Bool,
 ) -> Outcome {
+  proved require at < shoot.pictures.size
+  claim result.is_right(tree, shoot.pictures[at], edits, correction, is_overruling)
+
   match correction {
-    :remove(subject) => remove(tree, shoot.pictures[at], edits, subject)
-    :restore(subject) => restore(tree, edits, subject)
+    :remove(subject) => if has(tree, shoot.pictures[at], edits, subject) {
+      :changed(Edits { ..edits, removed: edits.removed + [tree.subjects[subject].name] })
+    } else {
+      :unaffected
+    }
+    :restore(subject) => if tagging.removed_subjects(tree, edits).has(subject) {
+      :changed(without_removal(tree, edits, subject))
+    } else {
+      :unaffected
+    }
     :add(subject) => add(tree, shoot, at, edits, subject, is_overruling)
     :change(from, to) => change(tree, shoot, at, edits, from, to, is_overruling)
   }
@@ -75,22 +106,17 @@ fn outcome(
 
 // A picture has a subject even if that's over the limit.
 fn has(tree: Vocabulary, picture: Picture, edits: Edits, subject: SubjectId) -> Bool {
+  claim result == deserves(tree, picture, edits, subject)
+
   selection = tagging.selection(tree, picture, edits)
   (selection.kept + selection.cut).has(subject)
 }
 
-fn remove(tree: Vocabulary, picture: Picture, edits: Edits, subject: SubjectId) -> Outcome {
-  if not has(tree, picture, edits, subject) { return :unaffected }
-  var after = copy edits
-  after.apply(:remove(tree.subjects[subject].name))
-  :changed(after)
-}
+fn without_removal(tree: Vocabulary, edits: Edits, subject: SubjectId) -> Edits {
+  claim restores(tree, edits, result, subject)
+  claim identical(result.choices, edits.choices) and result.added == edits.added
 
-fn restore(tree: Vocabulary, edits: Edits, subject: SubjectId) -> Outcome {
-  if not tagging.removed_subjects(tree, edits).has(subject) { return :unaffected }
-  var after = copy edits
-  after.apply(:restore(tree.subjects[subject].name))
-  :changed(after)
+  Edits { ..edits, removed: edits.removed.filter(name => tree.find(name) != subject) }
 }
 
 fn add(
@@ -101,20 +127,20 @@ fn add(
   subject: SubjectId,
   is_overruling: Bool,
 ) -> Outcome {
+  claim result.is_right(tree, shoot.pictures[at], edits, :add(subject), is_overruling)
+
   picture = shoot.pictures[at]
-  is_tagged = tagging.tagged_subjects(tree, picture, edits).has(subject)
-  is_removed = tagging.removed_subjects(tree, edits).has(subject)
-  if is_tagged and not is_removed { return :unaffected }
+  was_tagged = tagging.tagged_subjects(tree, picture, edits).has(subject)
+  was_removed = tagging.removed_subjects(tree, edits).has(subject)
+  if was_tagged and not was_removed { return :unaffected }
   if not is_overruling
-      and (is_removed
+      and (was_removed
         or picture.tags.any(tag => tag_objects(tree, shoot, at, edits, tag.key, subject))) {
     return :left_out
   }
 
-  name = tree.subjects[subject].name
-  var after = copy edits
-  after.apply(:restore(name))
-  if not is_tagged { after.added.push(name) }
+  var after = without_removal(tree, edits, subject)
+  if not was_tagged { after.added.push(tree.subjects[subject].name) }
   :changed(after)
 }
 
@@ -128,6 +154,9 @@ fn tag_objects(
   key: Str,
   subject: SubjectId,
 ) -> Bool {
+  proved require at < shoot.pictures.size
+  claim result == speaks_against(tree, shoot.pictures[at], edits, key, subject)
+
   meanings = tree.possible_meanings(key)
   if meanings.size < 2 or not meanings.has(subject) { return false }
   match tagging.reading(tree, edits, key) {
@@ -170,6 +199,8 @@ fn change(
   to: SubjectId,
   is_overruling: Bool,
 ) -> Outcome {
+  claim result.is_right(tree, shoot.pictures[at], edits, :change(from, to), is_overruling)
+
   picture = shoot.pictures[at]
   if from == to or not is_changeable(tree, picture, edits, from) { return :unaffected }
 
@@ -180,18 +211,44 @@ fn change(
     return :left_out
   }
 
+  var after = without_removal(tree, edits, to)
   name = tree.subjects[to].name
-  var after = copy edits
-  after.apply(:restore(name))
-  for tag in tags { after.choices[tag.key] = :meaning(name) }
+  for done, tag in tags {
+    invariant every key: Text {
+      after.choices.get(key)
+        == if tags[..done].any(each => each.key == key) {
+          Choice.meaning(name)
+        } else {
+          edits.choices.get(key)
+        }
+    }
 
-  // Two additions that become the same count once, in the earlier place.
-  renamed = edits.added.map(each => if tree.find(each) == from or tree.find(each) == to {
-    name
-  } else {
-    each
-  })
+    after.choices[tag.key] = :meaning(name)
+  }
 
-  after.added = Set.of(renamed).keys()
+  after.added = changed_additions(tree, edits.added, from, to)
+  prove restores(tree, edits, after, to)
+  prove changes_tags(tree, picture, edits, after, from, to)
   :changed(after)
+}
+
+// Two additions that become the same count once, in the earlier place.
+fn changed_additions(
+  tree: Vocabulary,
+  added: [Text],
+  from: SubjectId,
+  to: SubjectId,
+) -> List<Text> {
+  claim changes_additions(tree, added, result, from, to)
+
+  name = tree.subjects[to].name
+  var changed = List<Text>()
+  for at, addition in added {
+    invariant changes_additions(tree, added[..at], changed, from, to)
+
+    subject = tree.find(addition)
+    changed.push_unique(if subject == from or subject == to { name } else { addition })
+  }
+
+  changed
 }

@@ -193,7 +193,7 @@ fn Decisions.put_all(edit self, shoot: ShootId, records: Map<Text, Edits>) {
   }
 }
 
-pub fn Edits.apply(edit self, change: Change) {
+fn Edits.apply(edit self, change: Change) {
   claim change.turns(old self, self)
 
   // Making a change twice is the same as making it once.

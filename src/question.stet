@@ -159,6 +159,12 @@ pub fn ask(tree: Vocabulary, shoot: Shoot, decided: Decisions, entry: Entry) -> 
       group.standing == key and group.is_right(tree, shoot, decided, entry.tag.key, meanings)
     }
 
+    invariant every _, group in by_standing {
+      every each in group.members {
+        entry.pictures.has(each.picture) and each.follows_caption(tree, shoot, rivals)
+      }
+    }
+
     edits = decided.edits(shoot.id, shoot.pictures[member.picture].file)
     standing: Standing = match tagging.reading(tree, edits, entry.tag.key) {
       :open => open_standing(member, meanings)
