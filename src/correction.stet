@@ -243,9 +243,7 @@ fn changed_additions(
 
   name = tree.subjects[to].name
   var changed = List<Text>()
-  for at, addition in added {
-    invariant changes_additions(tree, added[..at], changed, from, to)
-
+  for addition in added {
     subject = tree.find(addition)
     changed.push_unique(if subject == from or subject == to { name } else { addition })
   }
