@@ -21,7 +21,10 @@ spec fn App.agrees(self, picture: Size, subject: SubjectId) -> Bool {
 
 // The editor overrules captions by selecting only those that disagree with her choice.
 spec fn App.is_overruling(self, subject: SubjectId) -> Bool {
-  every picture: Size { not (@is_selected(picture) and @agrees(picture, subject)) }
+  entry = @work.entries.get(@entry) else return true
+  every picture in 0..@work.shoots[entry.shoot].pictures.size {
+    not (@is_selected(picture) and @agrees(picture, subject))
+  }
 }
 
 // The pictures of a shoot that are reached get the change, and its others stay as they were.
