@@ -4,7 +4,7 @@ part correction_rules
 import ./batch { Picture, Shoot }
 import ./decisions { Choice, Decisions, Edits, PictureId }
 import ./question
-import ./tagging { deserves, is_added, is_removed, is_tagged }
+import ./tagging { deserves, is_removed, is_tagged }
 import ./vocabulary { SubjectId, Vocabulary, is_called }
 
 pub type Correction =

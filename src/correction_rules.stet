@@ -174,3 +174,23 @@ pub spec fn Plan.suits(
         and correction.concerns(tree, picture, before)
         and correction.spares(tree, picture, before))
 }
+
+// The harms that adding or changing must never do to a whole shoot: bring back a keyword that the
+// editor removed, or settle a tag that's open or discarded.
+pub proof fn sweeps_respect_decisions(
+  tree: Vocabulary,
+  picture: Picture,
+  at: Size,
+  correction: Correction,
+  before: Edits,
+  after: Edits,
+) {
+  require correction is :add(_) | :change(_, _)
+  require correction.leaves(tree, picture, at, :whole_shoot, before, after)
+
+  claim every id: SubjectId { is_removed(tree, after, id) == is_removed(tree, before, id) }
+  claim every tag in picture.tags {
+    tagging.reading(tree, before, tag.key) is :subject(_)
+      or after.choices.get(tag.key) == before.choices.get(tag.key)
+  }
+}
