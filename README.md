@@ -38,8 +38,23 @@ review, and `e` writes keywords.csv there.
 | r | Reopen it |
 | Space | List all of the pictures, and not just three of each group |
 | ← →, n | Go to the previous tag, the next, or the next open one |
-| Tab | Switch to the pictures' keywords and back. There → selects a keyword, and x removes or restores it. |
+| Tab | Switch to the pictures' keywords and back. There → selects a keyword, x removes or restores it, and c changes it. a adds one. |
+| s | See and correct the whole shoot's keywords, and go back |
 | u, e, q | Undo, export, quit |
+
+The shoot's screen lists each subject, with how many pictures export it, have it over the limit and had
+it removed. That's where you'd see that "turkey" was taken for the bird without a question.
+
+| Key | On the shoot's screen |
+|-|-|
+| ↑ ↓, ← → | Select a subject, or another shoot |
+| x, r | Remove the subject from each picture that has it, or restore it |
+| a | Search for a subject, and add it to the pictures |
+| c | Search for a subject to take the selected one's place |
+
+Adding and changing leave out a picture where a caption or an earlier decision of yours speaks against
+them, as NOTES.md sets out, and the notice names it. To overrule that, press a or c on the pictures'
+screen.
 
 ## The files
 All are UTF-8. The **vocabulary** starts with the agency's limit on keywords for one picture. Each
@@ -72,7 +87,8 @@ A file that was joined from two is refused, at its second `limit:` line or row o
   "bird of prey", or another subject that has that form is taken without a question.
 - **Other signs** than +, a currency sign and a # that ends a word are ignored, so "B-" is taken as "B".
 - **Renaming** a subject can't be told from replacing it. Where you chose it, you're asked again. Where
-  you removed it, it comes back under the new name, and the terminal lists those pictures after you quit.
+  you removed it, it comes back under the new name, and where you added it, it's gone. The terminal
+  lists those pictures after you quit.
 
 ## What's proved
 Each proof is about the calls that return, so it doesn't rule out a panic.
@@ -90,6 +106,22 @@ Each proof is about the calls that return, so it doesn't rule out a panic.
 That a key calls the right action, and that the screen draws the current tag and selection, are only
 tested. So is that the queue has every tag that needs you, and lists each picture that has it.
 
+**Corrections**
+- A correction changes no shoot but the one on the screen. It's made on just the pictures that it
+  concerns and doesn't leave out, by the rules in NOTES.md, and every other keeps exactly what it had.
+  On the pictures' screen it reaches the selected picture alone, and nothing leaves that out.
+- Removing, restoring and adding decide no tag. An addition goes after any earlier ones, and only to a
+  picture that has no settled tag or addition for that subject.
+- A change gives the new subject to each settled tag and addition that stood for the old one, and to no
+  other of the picture's tags or additions.
+- Adding or changing on a whole shoot never brings back a keyword that you removed, or settles a tag
+  that's open or discarded.
+- A correction that changes anything is one step of undo, so one undo takes all of it back.
+
+The counts on the shoot's screen, the notice and where undo returns to are only tested. So are that a
+changed addition keeps its place, that a changed tag joins the queue, and that a correction that changes
+nothing is no step.
+
 **Captions and ranking**
 - A caption that names any of an ambiguous tag's meanings agrees with those, and disagrees with every
   other subject. Any other agrees with a subject unless it scores more for another meaning.
@@ -99,15 +131,16 @@ tested. So is that the queue has every tag that needs you, and lists each pictur
   ranking, and none is ahead of one that the shoot's clues are closer to.
 
 These start from the clues that were found. Finding a caption's phrases, collecting a shoot's tags
-and matching words to subjects are only tested. So are adding up the captions that break a tie,
+and additions, and matching words to subjects are only tested. So are adding up the captions that break a tie,
 which meaning a picture is set apart under, and that the groups are made again after each change.
 
 **Keywords and the export**
 - A tag is taken without asking just if one subject has it in that form, and no other has it, its
   singular or its plural. Any other gives no keyword until you choose, and then it stands for the
   subject that you chose.
-- A picture's keywords are the names of its settled tags' subjects and those above them, less what you
-  removed and what only that supported. Nothing else is left out unless the picture is at the limit.
+- A picture's keywords are the names of its settled tags' subjects, your additions and those above them,
+  less what you removed and what only that supported. Nothing else is left out unless the picture is at
+  the limit.
 - They have no name twice and never exceed the limit, and no name has a comma or a semicolon.
 - Those with nothing narrower on the picture come before all the rest, and within each kind the deeper
   ones come first. None is kept while a narrower or more specific one is cut.
@@ -129,9 +162,10 @@ warnings, and matching the saved choices to their tags when a review starts.
 
 ## How the rest is tested
 src/model.tests is a plain version of the rules, which shares no code with the program. On random
-vocabularies and shoots, the two are compared after each random choice, removal, undo and restart: the
-queue, the scores, the ranking, the groups and the whole export. The same files are also read with
-unusual spaces, and with characters that don't show. Captions are also drawn with phrases that overlap
-and cross full stops. Random keys are checked against the shoot that the screen's text names. Other tests
-cover long names, joined files, signals, a power loss, a full disk, two runs at once and earlier
-versions' saved files. One runs the built program on 50,000 pictures and 20,000 subjects.
+vocabularies and shoots, the two are compared after each random choice, removal, correction, undo and
+restart: the queue, the scores, the ranking, the groups, the shoot's counts, a correction's notice and
+the whole export. The same files are also read with unusual spaces, and with characters that don't show.
+Captions are also drawn with phrases that overlap and cross full stops. Random keys are checked against
+the shoot that the screen's text names. Other tests cover long names, joined files, signals, a power
+loss, a full disk, two runs at once and earlier versions' saved files. One runs the built program on
+50,000 pictures and 20,000 subjects.
