@@ -1,11 +1,12 @@
 # Notes
 
 ## Open questions about the spec
-- **Should a change heed the tags that it doesn't change?** We ask the caption only about the tags that
-  would change, as the ticket says. So changing Heron to Crane (machine) reaches a picture whose "crane"
-  is open and whose caption is "A sandhill crane", though adding Crane (machine) would leave it out.
-- **Is a correction a choice, under rule 9?** We take a choice to be one that's made in the queue. So a
-  correction leaves out a picture that its subject was removed from, even if the caption names it.
+- **Should `p` reach a picture whose caption disagrees?** The ticket gives the earlier answer to all of
+  the tag's open pictures, but rules 3 and 8 forbid that for such a picture, so we keep the rules and
+  leave it open. `p` ignores the selection, so it never overrules a caption, even if all that are open
+  disagree.
+- **Should a repeated discard reach the pictures that are set apart?** We take it that a caption can
+  disagree only with a subject, so it reaches every open picture, as the ticket says.
 
 ## Rules that must always hold
 1. A choice for one shoot never settles another.
@@ -20,6 +21,8 @@
 9. A picture whose caption names the meaning I choose is never held back from that choice.
 10. A correction never changes another shoot, or a picture that it leaves out.
 11. One undo gives every picture exactly what it had before the correction.
+12. `p` never changes a picture on which the tag is already settled or discarded.
+13. One undo takes back all that `p` did, and nothing else.
 
 ## Other rules
 - Tags match whatever their case, punctuation and symbols, apart from the signs below. One that has
@@ -90,7 +93,8 @@
 
 ### Corrections
 A correction removes, restores, adds or changes a subject on the shoot's screen, or adds or changes one
-on the pictures' screen. A picture *has* a subject if that's exported or over the limit.
+on the pictures' screen. It isn't a choice, so rule 9 doesn't apply to it. A picture *has* a subject if
+that's exported or over the limit.
 - The shoot's screen opens on the current shoot, or the first if there's none, and goes back to the place
   that I left. It lists each subject that the shoot's pictures have or have had removed, in the
   vocabulary's order.
@@ -109,7 +113,7 @@ on the pictures' screen. A picture *has* a subject if that's exported or over th
 - A subject that's only there as a broader one, or that's removed, can't be changed. The notice says so
   in place of the search.
 - Changing leaves out a picture that the new subject was removed from, or whose caption disagrees with it
-  for a tag that would change, even if that's every picture.
+  for a tag that would change, even if that's every picture. It doesn't heed the picture's other tags.
 - A changed tag that was taken without asking joins the queue at once, as settled, and undoing the change
   takes it out again. If I reopen it, it stays listed until I quit.
 - A correction of one picture overrules every reason for leaving it out, and restores the new subject.
@@ -119,3 +123,19 @@ on the pictures' screen. A picture *has* a subject if that's exported or over th
 - Each correction is one step of undo, which returns to where I made it. One that changes nothing is no
   step.
 - Corrections are saved and belong to pictures, so one that joins the shoot later has none.
+
+### Earlier answers
+An *answer* is a subject that I gave a tag, by choosing or by changing, or a discard.
+- A tag's earlier answer is the one that the most pictures of this shoot have for it. If none of them has
+  one, it's the one that the most pictures of all shoots have. A tie for the most means that there's none,
+  so other shoots don't break a tie in this one.
+- Saved answers count, even for pictures that are no longer in the file or no longer have the tag. Tags
+  taken without asking don't count, and nor do subjects that have left the vocabulary.
+- An answer that was saved before signs counted, and whose tag hasn't been loaded since, counts for the
+  tag without its signs.
+- While the current tag has an open picture, the queue shows any earlier answer, the key `p`, the count
+  that won, and whether that's from this shoot or from others. This fits at 80 by 24.
+- `p` gives the earlier answer to the tag's open pictures in this shoot, whichever row is selected. A
+  subject leaves out those whose captions disagree with it, and the first of their groups is selected.
+- The notice names the answer, and counts the pictures that got it and any that stayed out.
+- `p` is one step of undo. When it changes nothing, the notice says why, and it's no step.
