@@ -5,6 +5,7 @@ import ./batch { Shoot }
 import ./clues
 import ./correction { Correction, Plan, Scope }
 import ./decisions { Change, Decisions, PictureId, Undo }
+import ./earlier { Earlier }
 import ./overview { Tally }
 import ./question { Group, Member, Question }
 import ./queue { Entry }
@@ -53,6 +54,8 @@ pub type App {
   // The current entry's question and its rows, which are empty if the queue is.
   pub readonly asked: Question = no_question,
   pub readonly rows: List<Row> = [],
+  // Its earlier answer. Finding that reads every saved decision, so it isn't done for each frame.
+  pub readonly earlier_answer: Earlier? = none,
   pub row: Size = 0,
   pub readonly is_expanded: Bool = false,
   pub search: Search? = none,
@@ -147,6 +150,7 @@ pub fn App.toggle_expanded(edit self) {
 
 fn App.ask(edit self, entry: Size) {
   @asked = @work.ask(entry)
+  @earlier_answer = @work.earlier_answer(entry)
   @entry = entry
   @rows = list_rows(@asked, @is_expanded)
   if @row >= @rows.size { @row = 0 }

@@ -188,7 +188,16 @@ fn plain_standing(standing: question.Standing) -> model.Standing {
   }
 }
 
-// Compares the meanings, scores, groups and suggestions that are on the screen.
+fn plain_earlier(found: Earlier) -> model.Earlier {
+  answer: model.Reading = match found.answer {
+    :subject(id) => :subject(Size(Int(id)))
+    :discarded => :discarded
+  }
+
+  model.Earlier { answer, count: found.count, is_from_this_shoot: found.source is :this_shoot }
+}
+
+// Compares the meanings, scores, groups, suggestions and earlier answer that are on the screen.
 fn expect_same_question(app: App, plain: Model) {
   (shoot, tag) = plain.queue().get(app.entry) else return
   expect plain.ranking(shoot, tag) == app.asked.meanings.map(meaning => Ranked {
@@ -205,6 +214,9 @@ fn expect_same_question(app: App, plain: Model) {
     expect plain.suggestion(shoot, tag, plain_standing(group.standing))
       == app.asked.suggestion(group.standing).map(id => Size(Int(id)))
   }
+
+  offered = if plain.is_open(shoot, tag) { plain.earlier(shoot, tag) } else { none }
+  expect app.earlier_answer.map(found => plain_earlier(found)) == offered
 }
 
 fn expect_same_counts(app: App, plain: Model) {

@@ -106,7 +106,7 @@ pub fn App.correct(edit self, wanted: Correction) {
 // The queue stays on its tag, unless that has left it.
 fn App.requeue(edit self, kept: Queued) {
   current = @current_entry().map(entry => (entry.shoot, copy entry.tag.key))
-  (@asked, @rows) = (no_question, [])
+  (@asked, @rows, @earlier_answer) = (no_question, [], none)
   @work.requeue(kept.shoot, kept.keys)
   if @work.entries.is_empty() { return }
   same = @work.entries.find_where(entry => current == (entry.shoot, entry.tag.key))

@@ -336,6 +336,27 @@ pub fn Model.is_open(self, shoot: Size, tag: Str) -> Bool {
   @pictures_of(shoot).any(picture => picture.tags.has(tag) and @reading(picture, tag) is :open)
 }
 
+pub data Earlier { answer: Reading, count: Int, is_from_this_shoot: Bool }
+
+// The answer that the most pictures of this shoot have, or of all shoots if this one has none.
+pub fn Model.earlier(self, shoot: Size, tag: Str) -> Earlier? {
+  own = @pictures_of(shoot).filter_map(picture => picture.decided.get(tag))
+  answers = if own.is_empty() {
+    @pictures.filter_map(picture => picture.decided.get(tag))
+  } else {
+    own
+  }
+
+  for answer in answers {
+    count = answers.count(each => each == answer)
+    if answers.all(other => other == answer or answers.count(each => each == other) < count) {
+      return Earlier { answer, count, is_from_this_shoot: not own.is_empty() }
+    }
+  }
+
+  none
+}
+
 // An addition is one more settled tag, after the photographer's.
 fn Model.tagged(self, picture: Picture) -> List<Size> {
   var tagged = List<Size>()

@@ -5,6 +5,7 @@ import extra/term_ui as ui
 import extra/tui { Run }
 import ./app { App, Row, preview_size }
 import ./batch { Shoot }
+import ./earlier { Earlier }
 import ./question { Group, Meaning }
 import ./styles { accent, muted, plain, run, settled, strong, warning }
 
@@ -26,6 +27,8 @@ pub fn show(edit state: App) {
     question_panel(edit state)
   })
 
+  if state.earlier_answer is some(found) { earlier_line(state, found) }
+
   if ui.is_pressed(:enter) { state.accept_suggestion() }
   for at, digit in digits {
     if at < state.asked.meanings.size and ui.is_pressed(:char(digit)) {
@@ -40,6 +43,21 @@ pub fn show(edit state: App) {
   if ui.is_pressed(:char('n')) { state.go_to_next_open() }
   if ui.is_pressed(:left) { state.go_to(state.entry - 1) }
   if ui.is_pressed(:right) { state.go_to(state.entry + 1) }
+}
+
+// This is below the panels, where it has the whole width and no list of meanings can push it out.
+fn earlier_line(state: App, found: Earlier) {
+  answer = match found.answer {
+    :subject(subject) => state.work.tree.name(subject)
+    :discarded => "discard"
+  }
+
+  ui.styled_text([
+    run("p ", accent),
+    run("Earlier answer: "),
+    run(answer, strong),
+    run(", on {found.count.with_noun("picture")} of {found.source.words}"),
+  ])
 }
 
 fn tag_list(edit state: App) {

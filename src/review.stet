@@ -1,6 +1,7 @@
 // A batch under review: what was loaded, what has been decided, and which tags are still open.
 import ./batch { Picture, Shoot, ShootId }
 import ./decisions { Change, Decisions, Edits, PictureId, Undo }
+import ./earlier { Earlier }
 import ./overview { Tally }
 import ./question { Question }
 import ./queue { Entry }
@@ -58,6 +59,12 @@ pub fn Review.new(
 pub fn Review.ask(self, at: Size) -> Question {
   entry = @entries[at]
   question.ask(@tree, @shoots[entry.shoot], @decided, entry)
+}
+
+// An entry that's settled has none to offer.
+pub fn Review.earlier_answer(self, at: Size) -> Earlier? {
+  if not @is_open[at] { return none }
+  earlier.find(@tree, @decided, @shoots[@entries[at].shoot].id, @entries[at].tag.key)
 }
 
 pub fn Review.tallies(self, shoot: Size) -> List<Tally> {

@@ -497,3 +497,59 @@ test "a correction changes just the shoot that the screen names, and one undo ta
       or List.filled_by(rows_before.size, at => copy undone.work.edits(at)) == edits_before
   }
 }
+
+const heron = "Heron; Birds; Animals; Nature"
+
+// Shoots A, B and so on, with this many pictures each, all tagged alike.
+fn shoots_with(tags: Str, sizes: [Size]) -> App {
+  var rows = ""
+  for shoot, size in sizes {
+    for at in 1..=size {
+      rows.add("{"ABC"[shoot..shoot + 1]},{at}.jpg,Mist,\"{tags}\"\n")
+    }
+  }
+
+  App.new(review_of(rows))
+}
+
+test "the earlier answer is shown while the tag is open, and settles nothing" {
+  var state = shoots_with("egret", [2, 2])
+  expect not type_into(edit state, "").contains("Earlier")
+
+  screen = type_into(edit state, "/Heron\r")
+  expect screen.contains("“egret” in B")
+  expect screen.contains("p Earlier answer: Heron, on 2 pictures of other shoots")
+  expect exported(state) == [heron, heron, "", ""]
+
+  expect not type_into(edit state, each(left, "d", "u", "\t", "s")).contains("Earlier")
+}
+
+test "an earlier answer leaves the ranking and Enter as they are" {
+  var state = App.new(review_of("A,1.jpg,Mist,crane; heron\nB,1.jpg,Mist,crane; excavator"))
+  screen = type_into(edit state, "\r")
+  expect screen.contains("p Earlier answer: Crane (bird), on 1 picture of other shoots")
+  expect screen.contains("1 Crane (machine) ◂ Enter")
+
+  _ = type_into(edit state, "\r")
+  expect exported(state)[1] == "Crane (machine); Excavator; Machinery; Construction; Industry"
+}
+
+test "a changed tag is an earlier answer as soon as the queue is shown again" {
+  var state = shoots_with("egret", [1, 1])
+  screen = type_into(edit state, "/Heron\rs{left}{down.repeat(3)}cTrout\rs")
+  expect screen.contains("“egret” in B") and screen.contains("Earlier answer: Trout, on 1 picture")
+  expect type_into(edit state, "us").contains("Earlier answer: Heron, on 1 picture")
+}
+
+test "the earlier answer fits beside long names, ten meanings and a long notice" {
+  name = "Set (the scenery that is built for a play or a film or a television show)"
+  subjects = List.filled_by(9, at => "Set ({at + 1})").join("\n") + "\n{name}"
+  shoot = "Backstage at the winter festival ".repeat(3).trim()
+  var state = app_with(subjects, "A,1,,set\n{shoot},1,Mist,set")
+  _ = type_into(edit state, "/scenery\r")
+  state.notice = "A long notice. ".repeat(20)
+
+  words = type_into(edit state, "").words().list().join(" ")
+  expect words.contains("p Earlier answer: {name}, on 1 picture of other shoots")
+  for shown in [shoot, "and 1 more", "Mist", "q quit"] { expect words.contains(shown) }
+}
