@@ -183,6 +183,8 @@ fn App.selected_members(self) -> List<Member> {
   if row.member is some(at) { [members[at]] } else { members }
 }
 
+fn positions(members: [Member]) -> List<Size> { members.map(member => member.picture) }
+
 pub fn App.suggestion(self) -> SubjectId? { @asked.suggestion((try @current_group()).standing) }
 
 pub fn App.accept_suggestion(edit self) {
@@ -203,9 +205,42 @@ pub fn App.choose(edit self, subject: SubjectId) {
   prove selected.all(member => member.disagrees(subject)) == was.is_overruling(subject)
 
   name = @work.tree.subjects[subject].name
-  @decide(reached, :choose(tag.key, :meaning(name)), "“{tag.text}” is {name}")
+  @decide(positions(reached), :choose(tag.key, :meaning(name)), "“{tag.text}” is {name}")
+  @report_held(selected.size - reached.size)
+}
 
-  held = selected.size - reached.size
+// Gives the current tag's earlier answer to its open pictures, whichever row is selected.
+pub fn App.repeat_answer(edit self) {
+  entry = @current_entry() else {
+    @notice = "Nothing changed: no tag needs an answer."
+    return
+  }
+
+  tag = entry.tag
+  found = @work.earlier_answer(@entry) else {
+    reason = if @work.is_open[@entry] { "has no earlier answer" } else { "is already settled here" }
+    @notice = "Nothing changed: “{tag.text}” {reason}."
+    return
+  }
+
+  (choice, outcome): (decisions.Choice, Text) = match found.answer {
+    :subject(subject) => (:meaning(@work.tree.name(subject)), @work.tree.name(subject))
+    :discarded => (:discarded, "discarded")
+  }
+
+  reach = earlier.reach(@work.tree, @work.shoots[entry.shoot], @work.decided, entry, found.answer)
+  if reach.pictures.is_empty() {
+    @notice = "Nothing changed: every open picture's caption disagrees with {outcome}."
+    return
+  }
+
+  // Any pictures that stay out will be at the top.
+  @row = 0
+  @decide(reach.pictures, :choose(tag.key, choice), "“{tag.text}” is {outcome}")
+  @report_held(reach.held)
+}
+
+fn App.report_held(edit self, held: Int) {
   if held > 0 {
     @notice = "{held.with_noun("caption")} disagreed and stayed out. {@notice}"
   }
@@ -253,7 +288,7 @@ pub fn App.discard(edit self) {
   }
 
   tag = (@current_entry() else return).tag
-  @decide(@selected_members(), :choose(tag.key, :discarded), "“{tag.text}” is discarded")
+  @decide(positions(@selected_members()), :choose(tag.key, :discarded), "“{tag.text}” is discarded")
 }
 
 pub fn App.reopen(edit self) {
@@ -280,24 +315,24 @@ pub fn App.reopen(edit self) {
     "is reopened"
   }
 
-  @decide(@selected_members(), :reopen(tag.key), "“{tag.text}” {outcome}")
+  @decide(positions(@selected_members()), :reopen(tag.key), "“{tag.text}” {outcome}")
 }
 
 // Settling the last open picture of an entry moves on to the next open entry.
-fn App.decide(edit self, members: [Member], change: Change, what: Str) {
+fn App.decide(edit self, pictures: [Size], change: Change, what: Str) {
   claim changes_just(
     (old @work).decided,
     @work.decided,
     (old @work).shoots[(old @work).entries[old @entry].shoot],
     change,
-    at => members.any(member => member.picture == at),
+    at => pictures.has(at),
   )
 
   shoot = @work.entries[@entry].shoot
   was_open = @work.is_open[@entry]
   spec earlier = @work.decided
-  step = @work.apply(shoot, members.map(member => member.picture), change)
-  summary = "{what} on {members.size.with_noun("picture")} of {@work.shoots[shoot].id.title()}"
+  step = @work.apply(shoot, pictures, change)
+  summary = "{what} on {pictures.size.with_noun("picture")} of {@work.shoots[shoot].id.title()}"
   @history.push(Done { step, summary, origin: :entry(@entry), before: proof_only(earlier) })
 
   if @rows[@row].member is none { @row = 0 }

@@ -517,3 +517,52 @@ fn export_from(process: HostProcess) -> List<Text> {
   press(process, "e", "Exported")
   csv.rows(read_file("work/keywords.csv") else "", ',')[1..].map(row => row[4])
 }
+
+// Each picture has its shoot, its file and its tags.
+fn write_pictures(pictures: [(Str, Str, Str)]) {
+  rows = pictures.map(((shoot, file, tags)) => "{shoot},{file},Mist,{tags}")
+  write_file("pictures.csv", "shoot,file,caption,tags\n{rows.join("\n")}")
+}
+
+test "p gives late pictures their shoot's answer, and leaves a discarded one alone" with scenarios {
+  with_machine(() => {
+    pictures = ["1.jpg", "2.jpg", "3.jpg", "4.jpg", "5.jpg"].map(file => ("A", file, "crane"))
+    write_pictures(pictures[..3])
+    first = start("1 of 1 tag open")
+    press(first, "\x1b[B".repeat(3) + "d", "✗ 1 picture: discarded")
+    press(first, "\x1b[A".repeat(3) + "1", "All tags are settled")
+    quit(first)
+
+    write_pictures(pictures)
+    second = start("p Earlier answer: Crane (bird), on 2 pictures of this shoot")
+    press(second, "pe", "Exported 5 pictures")
+    bird = "Crane (bird); Birds; Animals; Nature"
+    expect csv.rows(read_file("work/keywords.csv") else "", ',')[1..].map(row => row[4])
+      == [bird, bird, "", bird, bird]
+
+    press(second, "p", "Nothing changed")
+    press(second, "u", "? 2 pictures to decide")
+    expect screen(second).contains("✓ 2 pictures: Crane (bird)")
+    press(second, "p", "All tags are settled")
+    quit(second)
+    quit(start("All tags are settled"))
+  })
+}
+
+test "an answer outlasts its shoot's pictures, but not its subject" with scenarios {
+  with_machine(() => {
+    write_pictures([("A", "1.jpg", "egret")])
+    first = start("1 of 1 tag open")
+    press(first, "/Heron\r", "All tags are settled")
+    quit(first)
+
+    write_pictures([("B", "1.jpg", "Egret!")])
+    quit(start("p Earlier answer: Heron, on 1 picture of other shoots"))
+
+    write_file("subjects.txt", subjects_text().replace("Heron = grey heron", "Stork"))
+    third = start("“Egret!” in B")
+    expect not screen(third).contains("Earlier")
+    press(third, "p", "has no earlier answer")
+    quit(third)
+  })
+}

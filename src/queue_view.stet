@@ -17,6 +17,9 @@ const file_width = 24
 const roomy_meanings = 4
 
 pub fn show(edit state: App) {
+  // This has something to say even if the queue is empty.
+  if ui.is_pressed(:char('p')) { state.repeat_answer() }
+
   if state.work.entries.is_empty() {
     ui.panel("Queue", height: :fill, () => ui.text("Every tag has exactly one meaning."))
     return

@@ -553,3 +553,96 @@ test "the earlier answer fits beside long names, ten meanings and a long notice"
   expect words.contains("p Earlier answer: {name}, on 1 picture of other shoots")
   for shown in [shoot, "and 1 more", "Mist", "q quit"] { expect words.contains(shown) }
 }
+
+const bird = "Crane (bird); Birds; Animals; Nature"
+const machine_alone = "Crane (machine); Machinery; Construction; Industry"
+
+test "p repeats another shoot's answer, and one undo takes back just that" {
+  var state = shoots_with("egret", [2, 2])
+  expect type_into(edit state, "p").contains("Nothing changed: “egret” has no earlier answer.")
+  expect state.work.revision == 0
+
+  expect type_into(edit state, "/Heron\rp").contains("“egret” is Heron on 2 pictures of B.")
+  expect exported(state) == [heron, heron, heron, heron]
+  expect type_into(edit state, "u").contains("? 2 pictures to decide")
+  expect exported(state) == [heron, heron, "", ""]
+}
+
+test "p repeats a discard, and moves on to the next shoot" {
+  var state = shoots_with("moody, trout", [1, 1, 1])
+  expect type_into(edit state, "d").contains("answer: discard, on 1 picture of other shoots")
+
+  screen = type_into(edit state, "p")
+  expect screen.contains("“moody” is discarded on 1 picture of B.")
+  expect screen.contains("“moody” in C")
+  expect screen.contains("answer: discard, on 2 pictures of other shoots")
+
+  expect type_into(edit state, "p").contains("All tags are settled.")
+  expect exported(state) == List.filled(3, Text("Trout; Fish; Animals; Nature"))
+}
+
+test "the most pictures win, and after a tie p is no step of undo" {
+  var state = shoots_with("egret", [3, 1, 1])
+  keys = "/Heron\r/Birds\r"
+  expect type_into(edit state, keys).contains("answer: Heron, on 3 pictures of other shoots")
+
+  state = shoots_with("egret", [1, 1, 1])
+  expect not type_into(edit state, keys).contains("Earlier")
+  expect type_into(edit state, "p").contains("has no earlier answer")
+  expect exported(state) == [heron, "Birds; Animals; Nature", ""]
+  expect type_into(edit state, "u").contains("Undone: “egret” is Birds on 1 picture of B.")
+  expect exported(state) == [heron, "", ""]
+}
+
+test "p gives this shoot's own answer to its open pictures, though a settled one is selected" {
+  var state = shoots_with("crane", [3, 3])
+  screen = type_into(edit state, "1{down}2")
+  expect screen.contains("p Earlier answer: Crane (machine), on 1 picture of this shoot")
+
+  _ = type_into(edit state, down.repeat(9))
+  expect state.current_group()?.standing is some(:chosen(_)) and state.rows[state.row].member == 0
+  expect type_into(edit state, "p").contains("“crane” is Crane (machine) on 2 pictures of B.")
+  expect exported(state) == [bird, bird, bird, machine_alone, machine_alone, machine_alone]
+}
+
+test "p never overrules a caption, however often it's pressed" {
+  caption = each("A tower crane", "Diggers on the building site")
+  var state = App.new(review_of("A,1,Mist,crane\nB,1,{caption},crane\nB,2,Mist,crane"))
+  expect type_into(edit state, "1{down.repeat(9)}p")
+    .contains("1 caption disagreed and stayed out. “crane” is Crane (bird) on 1 picture of B.")
+  expect state.row == 0 and exported(state) == [bird, "", bird]
+
+  expect type_into(edit state, "p{down}p")
+    .contains("Nothing changed: every open picture's caption disagrees with Crane (bird).")
+  expect exported(state) == [bird, "", bird]
+  _ = type_into(edit state, "u")
+  expect exported(state) == [bird, "", ""]
+}
+
+test "p doesn't overrule a shoot whose only caption disagrees" {
+  var state = App.new(review_of("A,1,Mist,crane\nB,1,A tower crane,crane"))
+  expect type_into(edit state, "1p").contains("caption disagrees with Crane (bird)")
+  expect exported(state) == [bird, ""]
+}
+
+test "p reaches a picture that's set apart, if its caption agrees or the answer is a discard" {
+  (key, standing) = each(("2", "✓ 2 pictures: Crane (machine)"), ("d", "✗ 2 pictures: discarded"))
+  var state = App.new(review_of("A,1,Mist,crane\nB,1,Mist,crane; heron\nB,2,A gantry,crane"))
+  expect type_into(edit state, key).contains("! 1 picture set apart")
+  expect type_into(edit state, "p").contains(standing)
+}
+
+test "p says why it does nothing on a settled tag, or in an empty queue" {
+  var state = shoots_with("egret", [1, 2])
+  expect type_into(edit state, "d/Heron\r{left}p").contains("“egret” is already settled here.")
+  expect exported(state) == ["", heron, heron]
+
+  state = shoots_with("heron", [1])
+  expect type_into(edit state, "p").contains("Nothing changed: no tag needs an answer.")
+}
+
+test "p does nothing in a dialog, or on another screen" {
+  var state = shoots_with("egret", [1, 1])
+  _ = type_into(edit state, "/Heron\r" + each("/p", "ep", "\tp", "sp"))
+  expect exported(state) == [heron, ""]
+}
