@@ -266,6 +266,7 @@ type Action =
   | choose
   | discard
   | reopen
+  | repeat
   | remove_or_restore
   | look
   | correct
@@ -314,10 +315,26 @@ fn act_in_queue(edit app: App, edit plain: Model, action: Action, edit rng: Rng)
       if standing is :together | :apart(_) { return false }
       :open
     }
+    :repeat => return repeat_in_both(edit app, edit plain)
     else => panic("that isn't done in the queue")
   }
 
   plain.decide(shoot, tag, selected, decision)
+  true
+}
+
+fn repeat_in_both(edit app: App, edit plain: Model) -> Bool {
+  (shoot, tag) = plain.queue()[app.entry]
+  answer = plain.earlier(shoot, tag)?.answer
+  app.repeat_answer()
+  count = plain.repeat(shoot, tag)
+  if count == 0 {
+    expect app.notice.starts_with("Nothing changed: ")
+    return false
+  }
+
+  name = if answer is some(:subject(chosen)) { model.name(chosen) } else { "discarded" }
+  expect app.notice.contains("“{tag}” is {name} on {count.with_noun("picture")} of ")
   true
 }
 
@@ -394,7 +411,7 @@ test "whatever the editor does, the screen and the export match a plain model's"
     }
 
     match action {
-      :accept | :choose | :discard | :reopen => if act_in_queue(
+      :accept | :choose | :discard | :reopen | :repeat => if act_in_queue(
         edit app,
         edit plain,
         action,
@@ -422,6 +439,55 @@ test "whatever the editor does, the screen and the export match a plain model's"
     expect app.work.is_open == plain.queue().map(((shoot, tag)) => plain.is_open(shoot, tag))
     text = export.to_csv(app.work.tree, app.work.shoots, app.work.decided)
     expect csv.rows(text, ',')[1..] == plain.export_rows()
+  }
+}
+
+test "among many saved answers, p and its undo match a plain model's on every tag" (seed: u64) {
+  var rng = random.new(seed), decided = Decisions.new()
+  var plain = Model.draw(edit rng)
+  for edit picture in plain.pictures {
+    (photographer, name) = model.shoot_ids[picture.shoot]
+    for tag in picture.tags.filter(_ => rng.chance(0.5)) {
+      chosen: Size = rng.below(3)
+      (answer, choice): (model.Reading, decisions.Choice) = if rng.chance(0.25) {
+        (:discarded, :discarded)
+      } else {
+        (:subject(chosen), :meaning(model.name(chosen)))
+      }
+
+      picture.decided[tag] = answer
+      _ = decided.apply(batch.ShootId { photographer, name }, [picture.file], :choose(tag, choice))
+    }
+  }
+
+  plain.restart()
+  var app = app_for(plain, decided), past = List<Model>()
+  for entry in 0..app.work.entries.size {
+    app.go_to(entry)
+    app.row = rng.below(app.rows.size)
+    expect_same_question(app, plain)
+    before = plain
+    if repeat_in_both(edit app, edit plain) { past.push(before) }
+    expect_same_answers(app, plain)
+  }
+
+  for before in reverse past {
+    app.undo()
+    expect_same_answers(app, before)
+  }
+}
+
+// The export alone can't tell an open tag from a discarded one.
+fn expect_same_answers(app: App, plain: Model) {
+  for at, picture in plain.pictures {
+    expect picture.decided == Map.of_pairs(app.work.edits(at).choices.map((tag, choice) => {
+      answer: model.Reading = match choice {
+        :meaning(name) => :subject(Size(Int(subject(app.work.tree, name))))
+        :discarded => :discarded
+      }
+
+      (tag, answer)
+    }))
   }
 }
 

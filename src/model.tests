@@ -357,6 +357,21 @@ pub fn Model.earlier(self, shoot: Size, tag: Str) -> Earlier? {
   none
 }
 
+// Returns how many pictures got the earlier answer.
+pub fn Model.repeat(edit self, shoot: Size, tag: Str) -> Int {
+  answer = (@earlier(shoot, tag) else return 0).answer
+  var count = 0
+  for at, picture in copy @pictures {
+    if picture.shoot != shoot or not picture.tags.has(tag) { continue }
+    if @reading(picture, tag) is not :open { continue }
+    if answer is :subject(subject) and not @agrees(picture.caption, tag, subject) { continue }
+    @pictures[at].decided[tag] = answer
+    count += 1
+  }
+
+  count
+}
+
 // An addition is one more settled tag, after the photographer's.
 fn Model.tagged(self, picture: Picture) -> List<Size> {
   var tagged = List<Size>()

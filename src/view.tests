@@ -279,6 +279,7 @@ const single_keys: List<Text> = [
   "r",
   "x",
   "n",
+  "p",
   " ",
   "u",
 ]

@@ -60,6 +60,15 @@ fn press(terminal: net.Conn, edit screen: tui.Pane, keys: Str, text: Str) {
   Console.print("{(Clock.monotonic() - start).ms()} ms until: {text}")
 }
 
+// Each move to the open shoot counts the other 45,000 pictures' answers. It's left open again.
+fn repeat_in_last_shoot(terminal: net.Conn, edit screen: tui.Pane) {
+  press(terminal, edit screen, "\x1b[D", "“crane” in Shoot 8")
+  press(terminal, edit screen, "\x1b[C", "Crane (bird), on 44,991 pictures of other shoots")
+  press(terminal, edit screen, "p", "Crane (bird), on 4,999 pictures of this shoot")
+  press(terminal, edit screen, "p", "every open picture's caption disagrees")
+  press(terminal, edit screen, "u", "Undone: “crane” is Crane (bird) on 4,999 pictures of Shoot 9")
+}
+
 // Makes each kind of correction, and undoes all but an addition.
 fn correct_last_shoot(terminal: net.Conn, edit screen: tui.Pane) {
   press(terminal, edit screen, "s", "Shoot 10 of 10")
@@ -119,6 +128,7 @@ fn main() {
   press(terminal, edit screen, "\x15crane\r", "on 4,999 pictures of Shoot 0")
   press(terminal, edit screen, "\r", "“crane” in Shoot 1")
   press(terminal, edit screen, "\r\r".repeat(shoots - 2), "“crane” in Shoot 9")
+  repeat_in_last_shoot(terminal, edit screen)
   press(terminal, edit screen, "\t", "25 of 25 keywords")
   correct_last_shoot(terminal, edit screen)
   press(terminal, edit screen, "ey", "Exported 50,000 pictures")
