@@ -10,6 +10,7 @@ import ./overview { Tally }
 import ./question { Group, Member, Question }
 import ./queue { Entry }
 import ./review { Place, Review }
+import ./tagging
 import ./vocabulary { SubjectId, Vocabulary, is_called }
 
 // How many pictures of a group are listed, unless the editor asks for them all. A long group would
@@ -183,7 +184,13 @@ fn App.selected_members(self) -> List<Member> {
   if row.member is some(at) { [members[at]] } else { members }
 }
 
-fn positions(members: [Member]) -> List<Size> { members.map(member => member.picture) }
+fn positions(members: [Member]) -> List<Size> {
+  claim every at: Size {
+    result.has(at) == members.any(member => member.picture == at)
+  }
+
+  members.map(member => member.picture)
+}
 
 pub fn App.suggestion(self) -> SubjectId? { @asked.suggestion((try @current_group()).standing) }
 
@@ -211,6 +218,26 @@ pub fn App.choose(edit self, subject: SubjectId) {
 
 // Gives the current tag's earlier answer to its open pictures, whichever row is selected.
 pub fn App.repeat_answer(edit self) {
+  spec was = old self
+  claim if was.work.entries.get(was.entry) is some(current)
+      and earlier.find(
+        was.work.tree,
+        was.work.decided,
+        was.work.shoots[current.shoot].id,
+        current.tag.key,
+      ) is some(winner) {
+    is_repeat(was, winner.answer, @work.decided)
+  } else {
+    identical(@work.decided, was.work.decided)
+  }
+
+  // A picture whose tag is settled or discarded keeps all that it had, in any shoot.
+  claim every id: PictureId {
+    identical(@work.decided.about(id), was.work.decided.about(id))
+      or (was.work.entries.get(was.entry) is some(current)
+        and tagging.reading(was.work.tree, was.work.decided.about(id), current.tag.key) is :open)
+  }
+
   entry = @current_entry() else {
     @notice = "Nothing changed: no tag needs an answer."
     return

@@ -58,6 +58,25 @@ spec fn is_choice(was: App, subject: SubjectId, after: Decisions) -> Bool {
     )
 }
 
+// An answer that's repeated goes to just the pictures that are due it.
+spec fn is_repeat(was: App, answer: earlier.Answer, after: Decisions) -> Bool {
+  entry = was.work.entries.get(was.entry) else return false
+  (tree, shoot, before) = (was.work.tree, was.work.shoots[entry.shoot], was.work.decided)
+  if answer is :subject(subject) and Int(subject) >= tree.subjects.size { return false }
+  choice: decisions.Choice = match answer {
+    :subject(subject) => :meaning(tree.subjects[subject].name)
+    :discarded => :discarded
+  }
+
+  changes_just(
+    before,
+    after,
+    shoot,
+    :choose(entry.tag.key, choice),
+    at => earlier.is_due(tree, shoot, before, entry, answer, at),
+  )
+}
+
 // Each picture of the shoot has what the correction should leave it with.
 spec fn is_correction(
   was: App,
@@ -99,5 +118,21 @@ pub proof fn choice_heeds_names(was: App, subject: SubjectId, after: Decisions, 
     } else {
       was.is_overruling(subject) or identical(after.about(id), was.work.decided.about(id))
     }
+  }
+}
+
+// A repeated subject never overrules a caption that names only other meanings, whatever is selected
+// and however few pictures are open.
+pub proof fn repeat_heeds_names(was: App, subject: SubjectId, after: Decisions, at: Size) {
+  require is_repeat(was, :subject(subject), after) and was.entry < was.work.entries.size
+
+  spec tree = was.work.tree
+  spec entry = was.work.entries[was.entry]
+  spec shoot = was.work.shoots[entry.shoot]
+  claim if shoot.pictures.get(at) is some(picture)
+      and question.names_a_meaning(tree, picture.caption, tree.possible_meanings(entry.tag.key))
+      and not clues.names(tree, picture.caption, subject) {
+    id = PictureId { shoot: shoot.id, file: picture.file }
+    identical(after.about(id), was.work.decided.about(id))
   }
 }
