@@ -36,11 +36,20 @@ review, and `e` writes keywords.csv there.
 | / | Search for any subject |
 | d | Discard the tag |
 | r | Reopen it |
+| p | Repeat the earlier answer on the tag's open pictures, whichever row is selected |
 | Space | List all of the pictures, and not just three of each group |
 | ← →, n | Go to the previous tag, the next, or the next open one |
 | Tab | Switch to the pictures' keywords and back. There → selects a keyword, x removes or restores it, and c changes it. a adds one. |
 | s | See and correct the whole shoot's keywords, and go back |
 | u, e, q | Undo, export, quit |
+
+If you've answered an open tag before, a line below the panels has the answer that the most pictures of
+this shoot have, or of other shoots if this one has none. A tie shows nothing.
+
+    p Earlier answer: Heron, on 2 pictures of other shoots
+
+`p` leaves a picture open if its caption disagrees with that subject. To overrule the caption, select the
+picture and choose as usual.
 
 The shoot's screen lists each subject, with how many pictures export it, have it over the limit and had
 it removed. That's where you'd see that "turkey" was taken for the bird without a question.
@@ -106,6 +115,18 @@ Each proof is about the calls that return, so it doesn't rule out a panic.
 That a key calls the right action, and that the screen draws the current tag and selection, are only
 tested. So is that the queue has every tag that needs you, and lists each picture that has it.
 
+**Earlier answers**
+- An answer is the earlier one just if more pictures have it on record than any other: in this shoot, or
+  in the others if this one has none. Its count is right, and subjects that have left don't count.
+- `p` gives it to just those of the tag's listed pictures that are open and whose captions don't disagree
+  with it, and changes nothing else on them. Without an earlier answer, it changes nothing.
+- `p` never changes another shoot, or a picture on which the tag is settled or discarded. Nor does it
+  give a subject to a picture whose caption names only other meanings.
+- All that `p` changes is one step of undo, so one undo takes back that and nothing else.
+
+That the screen shows the current earlier answer is only tested. So are the notice, moving on to the next
+tag, and that a `p` that changes nothing is no step.
+
 **Corrections**
 - A correction changes no shoot but the one on the screen. It's made on just the pictures that it
   concerns and doesn't leave out, by the rules in NOTES.md, and every other keeps exactly what it had.
@@ -162,9 +183,10 @@ warnings, and matching the saved choices to their tags when a review starts.
 
 ## How the rest is tested
 src/model.tests is a plain version of the rules, which shares no code with the program. On random
-vocabularies and shoots, the two are compared after each random choice, removal, correction, undo and
-restart: the queue, the scores, the ranking, the groups, the shoot's counts, a correction's notice and
-the whole export. The same files are also read with unusual spaces, and with characters that don't show.
+vocabularies and shoots, the two are compared after each random choice, repeat, removal, correction, undo
+and restart: the queue, the scores, the ranking, the groups, the earlier answer, the shoot's counts, a
+correction's notice and the whole export. The same files are also read with unusual spaces, and with
+characters that don't show.
 Captions are also drawn with phrases that overlap and cross full stops. Random keys are checked against
 the shoot that the screen's text names. Other tests cover long names, joined files, signals, a power
 loss, a full disk, two runs at once and earlier versions' saved files. One runs the built program on
