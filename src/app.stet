@@ -355,6 +355,13 @@ fn App.decide(edit self, pictures: [Size], change: Change, what: Str) {
     at => pictures.has(at),
   )
 
+  // No other record changes, even that of a picture that's no longer in the file.
+  claim every id: PictureId {
+    current = (old @work).shoots[(old @work).entries[old @entry].shoot]
+    identical(@work.decided.about(id), (old @work).decided.about(id))
+      or (id.shoot == current.id and any at in pictures { id.file == current.pictures[at].file })
+  }
+
   shoot = @work.entries[@entry].shoot
   was_open = @work.is_open[@entry]
   spec earlier = @work.decided
