@@ -100,11 +100,17 @@ A file that was joined from two is refused, at its second `limit:` line or row o
   lists those pictures after you quit.
 
 ## What's proved
-Each proof is about the calls that return, so it doesn't rule out a panic.
+No proof rules out a crash. And every rule below relies on three jobs that are only tested:
+- **Reading your files:** the tree, the limit, the pictures, and which shoot each is in.
+- **Matching words:** which words a subject answers to, their singulars and plurals, and which phrases a
+  caption has. So "names" and "agrees" mean what the program found in a caption, which may not be what you
+  would read there.
+- **The keys and the screen:** that a key calls the right action, and that the screen shows the current
+  tag, selection and earlier answer.
 
 **Decisions**
 - Apart from undo, no action in the queue changes a decision about any shoot but the current tag's.
-  Removing or restoring a keyword changes just that keyword of the selected picture.
+- Removing or restoring a keyword on the pictures' screen changes no other decision, and no other picture.
 - A choice goes to just the selected pictures whose captions agree with it, or to all of them if none
   do. Discarding goes to all that are selected, and so does reopening a settled group. None of these
   changes another tag or a removal.
@@ -112,20 +118,18 @@ Each proof is about the calls that return, so it doesn't rule out a panic.
 - No two pictures share both a shoot and a file name, and each reads only its own decisions. A tag in
   the queue is marked as open just when one of the pictures listed for it is.
 
-That a key calls the right action, and that the screen draws the current tag and selection, are only
-tested. So is that the queue has every tag that needs you, and lists each picture that has it.
+That the queue has every tag that needs you, and lists each picture that has it, is only tested.
 
 **Earlier answers**
-- An answer is the earlier one just if more pictures have it on record than any other: in this shoot, or
-  in the others if this one has none. Its count is right, and subjects that have left don't count.
-- `p` gives it to just those of the tag's listed pictures that are open and whose captions don't disagree
-  with it, and changes nothing else on them. Without an earlier answer, it changes nothing.
+- The earlier answer is the one that the most pictures of this shoot have, or of the others if this one has
+  none. A tie gives none. Its count is right, and subjects that have left the vocabulary don't count.
+- `p` gives it to each open picture that's listed for the tag, unless it's a subject that the caption
+  disagrees with, and changes nothing else on them. Without an earlier answer, it changes nothing.
 - `p` never changes another shoot, or a picture on which the tag is settled or discarded. Nor does it
   give a subject to a picture whose caption names only other meanings.
 - All that `p` changes is one step of undo, so one undo takes back that and nothing else.
 
-That the screen shows the current earlier answer is only tested. So are the notice, moving on to the next
-tag, and that a `p` that changes nothing is no step.
+The notice, moving on to the next tag, and that a `p` that changes nothing is no step are only tested.
 
 **Corrections**
 - A correction changes no shoot but the one on the screen. It's made on just the pictures that it
@@ -133,8 +137,8 @@ tag, and that a `p` that changes nothing is no step.
   On the pictures' screen it reaches the selected picture alone, and nothing leaves that out.
 - Removing, restoring and adding decide no tag. An addition goes after any earlier ones, and only to a
   picture that has no settled tag or addition for that subject.
-- A change gives the new subject to each settled tag and addition that stood for the old one, and to no
-  other of the picture's tags or additions.
+- On a picture that it reaches, a change gives the new subject to each settled tag and addition that stood
+  for the old one, and to no others.
 - Adding or changing on a whole shoot never brings back a keyword that you removed, or settles a tag
   that's open or discarded.
 - A correction that changes anything is one step of undo, so one undo takes all of it back.
@@ -151,26 +155,24 @@ nothing is no step.
 - Scores follow the levels that subjects share, as NOTES.md weighs them. Every meaning is in the
   ranking, and none is ahead of one that the shoot's clues are closer to.
 
-These start from the clues that were found. Finding a caption's phrases, collecting a shoot's tags
-and additions, and matching words to subjects are only tested. So are adding up the captions that break a tie,
-which meaning a picture is set apart under, and that the groups are made again after each change.
+Collecting a shoot's tags and additions as clues is only tested. So are adding up the captions that break
+a tie, which meaning a picture is set apart under, and that the groups are made again after each change.
 
 **Keywords and the export**
-- A tag is taken without asking just if one subject has it in that form, and no other has it, its
-  singular or its plural. Any other gives no keyword until you choose, and then it stands for the
-  subject that you chose.
+- A tag is taken without asking just if one subject answers to it as it's written, and no other answers to
+  it, its singular or its plural. Any other tag gives no keyword until you choose, and then it stands for
+  the subject that you chose.
 - A picture's keywords are the names of its settled tags' subjects, your additions and those above them,
   less what you removed and what only that supported. Nothing else is left out unless the picture is at
   the limit.
-- They have no name twice and never exceed the limit, and no name has a comma or a semicolon.
+- They never exceed the limit, and no name has a comma or a semicolon. No name is there twice, though two
+  that differ only by a character that doesn't show count as different names.
 - Those with nothing narrower on the picture come before all the rest, and within each kind the deeper
   ones come first. None is kept while a narrower or more specific one is cut.
 - The export is a CSV file with one row for each picture, in order. A row has that picture's keywords,
   from its own decisions alone, and reads back as written apart from the marks against formulas.
 
-Reading the tree, the limit and the pictures from your files is only tested, including which shoot a
-picture is in. So are working out a tag's words, singular and plural, and the order of keywords that
-are equally specific.
+The order of keywords that are equally specific is only tested.
 
 **Files**
 - Decisions count as saved only once they've been written. A file that was saved loads as the same
