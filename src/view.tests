@@ -647,3 +647,42 @@ test "p does nothing in a dialog, or on another screen" {
   _ = type_into(edit state, "/Heron\r" + each("/p", "ep", "\tp", "sp"))
   expect exported(state) == [heron, ""]
 }
+
+const tower_cranes = """
+  Birds
+    Crane (bird)
+    Heron
+    Nest
+  Machinery
+    Crane (machine)
+      Tower crane
+      Jib
+  """
+
+test "a narrower subject names its meaning if its phrase has the tag, and else only scores" {
+  captions: List<Text> = ["Mist", "Herons nest on a tower crane", "Herons nest on a jib"]
+  var state = app_with(tower_cranes, rows_with(each("crane, heron", "cranes, heron"), captions))
+  screen = type_into(edit state, "")
+  expect screen.contains("! 1 picture set apart: Crane (machine)?")
+  expect screen.contains("Herons nest on a tower crane [tower crane]")
+
+  _ = type_into(edit state, "\r")
+  wader = "Crane (bird); Heron; Birds"
+  expect exported(state) == [wader, "Heron; Birds", wader]
+  _ = type_into(edit state, "\r")
+  expect exported(state) == [wader, "Crane (machine); Heron; Machinery; Birds", wader]
+}
+
+test "a narrower subject names nothing if the tag is only a part of one of its words" {
+  subjects = "{tower_cranes}\n    Craneway"
+  var state = app_with(subjects, rows_with("crane, heron", ["Herons nest on a craneway"]))
+  expect not type_into(edit state, "").contains("set apart")
+}
+
+test "of two meanings that are one below the other, a phrase names just the nearer" {
+  subjects = "New York (state)\n Albany\n New York (city) = New York City\n  New York subway"
+  caption = each("New York City", "The New York subway")
+  var state = app_with(subjects, rows_with("new york", [caption, "Mist"]))
+  expect type_into(edit state, "/state\r").contains("1 caption disagreed and stayed out")
+  expect exported(state) == ["", "New York (state)"]
+}
