@@ -520,7 +520,30 @@ test "captions are read as the model reads them, however their phrases are tangl
   expect_same_question(app, plain)
   for member in app.asked.groups.flat_map(group => group.members) {
     expect Set.of(member.naming.map(clue => Size(Int(clue.subjects[0]))))
-      == plain.named_subjects(plain.pictures[member.picture].caption)
+      == Set.of(plain.named(plain.pictures[member.picture].caption, "crane"))
+  }
+}
+
+test "in any tree, a caption agrees with just the subjects that the model says" (seed: u64) {
+  var rng = random.new(seed), plain = Model { limit: 9, subjects: [], pictures: [] }
+  tag = ["kite", "kites", "paper kite"][rng.below(3)]
+  for at in 0..8 {
+    var synonyms: List<Text> = [draw_words(edit rng, 3, ".?!")]
+    if rng.chance(0.4) { synonyms.push(tag) }
+    plain.subjects.push(model.Subject { parent: plain.draw_parent(edit rng), synonyms })
+
+    caption = draw_words(edit rng, 7, ".?!;")
+    plain.pictures.push(model.Picture { shoot: 0, file: "{at}", caption, tags: [tag] })
+  }
+
+  app = app_for(plain, Decisions.new())
+  expect_same_question(app, plain)
+  for at, picture in plain.pictures {
+    for chosen in 0..plain.subjects.size {
+      id = subject(app.work.tree, model.name(chosen))
+      expect question.caption_disagrees(app.work.tree, app.work.shoots[0], at, tag, id)
+        != plain.agrees(picture.caption, tag, chosen)
+    }
   }
 }
 

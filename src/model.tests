@@ -39,10 +39,8 @@ pub type Standing = together | apart(Size) | chosen(Size) | discarded
 
 pub fn Model.draw(edit rng: Rng) -> Model {
   var model = Model { limit: rng.between(1, 8), subjects: [], pictures: [] }
-  for at in 0..rng.between(3, 12) {
-    // An outline can go on below any subject of its latest branch, or start a new one.
-    branch = if at == 0 { List<Size>() } else { model.path(at - 1) }
-    parent = if rng.chance(0.2) { none } else { rng.choice(branch) }
+  for _ in 0..rng.between(3, 12) {
+    parent = model.draw_parent(edit rng)
     model.subjects.push(Subject { parent, synonyms: rng.sample(phrases, rng.below(3)) })
   }
 
@@ -55,6 +53,12 @@ pub fn Model.draw(edit rng: Rng) -> Model {
   }
 
   model
+}
+
+// An outline can go on below any subject of its latest branch, or start a new one.
+pub fn Model.draw_parent(self, edit rng: Rng) -> Size? {
+  branch = if @subjects.is_empty() { List<Size>() } else { @path(@subjects.size - 1) }
+  if rng.chance(0.2) { none } else { rng.choice(branch) }
 }
 
 pub fn name(subject: Size) -> Text { "Subject {subject}" }
@@ -234,26 +238,43 @@ fn Model.caption_score(self, caption: Str, tag: Str, meaning: Size) -> Int {
   @score(@caption_clues(caption), meaning, @guesses(tag))
 }
 
-// The subjects that some phrase stands for alone, unless it's wholly inside a longer one.
-pub fn Model.named_subjects(self, caption: Str) -> Set<Size> {
+// Each phrase that stands for one subject alone, and isn't wholly inside a longer one.
+fn Model.mentions(self, caption: Str) -> List<(Span, Size)> {
   spans = @spans(caption)
-  var named = Set<Size>()
+  var mentions = List<(Span, Size)>()
   for span in spans {
     is_inside =
       spans.any(other => other != span and other.start <= span.start and span.end <= other.end)
-    if not is_inside and @guesses(span.phrase) is [only] { _ = named.add(only) }
+    if not is_inside and @guesses(span.phrase) is [only] { mentions.push((span, only)) }
   }
 
-  named
+  mentions
 }
 
-fn Model.named(self, caption: Str, tag: Str) -> List<Size> {
+fn has_tag(phrase: Str, tag: Str) -> Bool {
+  words = phrase.words().list()
+  for start in 0..words.size {
+    for end in start + 1..=words.size {
+      if is_either_form(words[start..end].join(" "), tag) { return true }
+    }
+  }
+
+  false
+}
+
+// A phrase names its own subject, or if it has the tag in it, the nearest meaning above that.
+pub fn Model.named(self, caption: Str, tag: Str) -> List<Size> {
   if @guesses(tag).size < 2 { return [] }
-  named = @named_subjects(caption)
+  var named = List<Size>()
+  for (span, subject) in @mentions(caption) {
+    meaning = @path(subject).filter(above => @guesses(tag).has(above)).last() else continue
+    if meaning == subject or has_tag(span.phrase, tag) { named.push(meaning) }
+  }
+
   @guesses(tag).filter(meaning => named.has(meaning))
 }
 
-fn Model.agrees(self, caption: Str, tag: Str, subject: Size) -> Bool {
+pub fn Model.agrees(self, caption: Str, tag: Str, subject: Size) -> Bool {
   if not @named(caption, tag).is_empty() { return @named(caption, tag).has(subject) }
   score = @caption_score(caption, tag, subject)
   @guesses(tag).all(rival => @caption_score(caption, tag, rival) <= score)
