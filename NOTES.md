@@ -1,12 +1,9 @@
 # Notes
 
 ## Open questions about the spec
-- **Should `p` reach a picture whose caption disagrees?** The ticket gives the earlier answer to all of
-  the tag's open pictures, but rules 3 and 8 forbid that for such a picture, so we keep the rules and
-  leave it open. `p` ignores the selection, so it never overrules a caption, even if all that are open
-  disagree.
-- **Should a repeated discard reach the pictures that are set apart?** We take it that a caption can
-  disagree only with a subject, so it reaches every open picture, as the ticket says.
+- **If one meaning is below another, which does a phrase name?** With New York (city) under New York
+  (state), we take "New York City" and "New York subway" to name just the city. If they named the state
+  too, choosing it would sweep along pictures that are set apart today, against rule 3.
 
 ## Rules that must always hold
 1. A choice for one shoot never settles another.
@@ -55,6 +52,8 @@
   subject and for no other in the vocabulary, such as "tower crane". It then agrees with every meaning
   that it names, and disagrees with every other subject, whatever else it says. Any phrase can name a
   meaning, even if another overlaps it, unless it lies wholly inside a longer one.
+- A phrase also names a meaning if it stands only for a subject below that, and has the tag among its
+  words, in the singular or the plural. Other narrower subjects only score.
 - A caption that names none disagrees with a subject if its words are closer to another meaning. If
   they favor any meaning, it disagrees with every subject that isn't one of the tag's meanings.
 - A caption that disagrees with the first meaning is set apart. It goes under the meaning that its
@@ -136,6 +135,7 @@ An *answer* is a subject that I gave a tag, by choosing or by changing, or a dis
 - While the current tag has an open picture, the queue shows any earlier answer, the key `p`, the count
   that won, and whether that's from this shoot or from others. This fits at 80 by 24.
 - `p` gives the earlier answer to the tag's open pictures in this shoot, whichever row is selected. A
-  subject leaves out those whose captions disagree with it, and the first of their groups is selected.
+  subject leaves out those whose captions disagree with it, even if that's all of them, and the first of
+  their groups is selected. A discard reaches those that are set apart too.
 - The notice names the answer, and counts the pictures that got it and any that stayed out.
 - `p` is one step of undo. When it changes nothing, the notice says why, and it's no step.

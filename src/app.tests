@@ -519,7 +519,7 @@ test "captions are read as the model reads them, however their phrases are tangl
   app = app_for(plain, Decisions.new())
   expect_same_question(app, plain)
   for member in app.asked.groups.flat_map(group => group.members) {
-    expect Set.of(member.naming.map(clue => Size(Int(clue.subjects[0]))))
+    expect Set.of(member.naming.map(named => Size(Int(named.meaning))))
       == Set.of(plain.named(plain.pictures[member.picture].caption, "crane"))
   }
 }

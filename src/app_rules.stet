@@ -15,8 +15,7 @@ spec fn App.agrees(self, picture: Size, subject: SubjectId) -> Bool {
   opaque
   entry = @work.entries.get(@entry) else return false
   found = @work.shoots[entry.shoot].pictures.get(picture) else return false
-  rivals = @work.tree.possible_meanings(entry.tag.key)
-  question.caption_agrees(@work.tree, found.caption, rivals, subject)
+  question.caption_agrees(@work.tree, found.caption, entry.tag.key, subject)
 }
 
 // The editor overrules captions by selecting only those that disagree with her choice.
@@ -107,11 +106,10 @@ pub proof fn choice_heeds_names(was: App, subject: SubjectId, after: Decisions, 
   spec tree = was.work.tree
   spec entry = was.work.entries[was.entry]
   spec shoot = was.work.shoots[entry.shoot]
-  spec rivals = tree.possible_meanings(entry.tag.key)
   claim if shoot.pictures.get(at) is some(picture)
-      and question.names_a_meaning(tree, picture.caption, rivals) {
+      and question.names_a_meaning(tree, picture.caption, entry.tag.key) {
     id = PictureId { shoot: shoot.id, file: picture.file }
-    if rivals.has(subject) and clues.names(tree, picture.caption, subject) {
+    if clues.names(tree, picture.caption, entry.tag.key, subject) {
       not was.is_selected(at)
         or (after.about(id).choices.get(entry.tag.key) is some(:meaning(name))
           and is_called(tree, subject, name))
@@ -130,8 +128,8 @@ pub proof fn repeat_heeds_names(was: App, subject: SubjectId, after: Decisions, 
   spec entry = was.work.entries[was.entry]
   spec shoot = was.work.shoots[entry.shoot]
   claim if shoot.pictures.get(at) is some(picture)
-      and question.names_a_meaning(tree, picture.caption, tree.possible_meanings(entry.tag.key))
-      and not clues.names(tree, picture.caption, subject) {
+      and question.names_a_meaning(tree, picture.caption, entry.tag.key)
+      and not clues.names(tree, picture.caption, entry.tag.key, subject) {
     id = PictureId { shoot: shoot.id, file: picture.file }
     identical(after.about(id), was.work.decided.about(id))
   }

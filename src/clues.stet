@@ -3,7 +3,7 @@ import ./batch { Shoot }
 import ./decisions { Decisions }
 import ./phrase
 import ./tagging
-import ./vocabulary { SubjectId, Vocabulary, shared_levels }
+import ./vocabulary { SubjectId, Vocabulary, is_above, shared_levels }
 
 // A neighboring tag or a phrase of a caption, and the subjects that it may stand for.
 pub data Clue { word: Text, subjects: List<SubjectId> }
@@ -14,6 +14,9 @@ pub type Clues = Map<Clue, Int>
 // A caption's phrases. `scoring` has those that are read from the left, taking the longest each
 // time. `outermost` has all that aren't wholly inside a longer one, even if they overlap.
 pub data CaptionClues { scoring: Clues = Clues(), outermost: Set<Clue> = Set() }
+
+// A phrase of a caption, and the meaning of a tag that it names.
+pub data Naming { word: Text, meaning: SubjectId }
 
 // How strongly some clues point to a meaning. `words` has the strongest first.
 pub data Evidence { score: Int = 0, words: List<Text> = [] }
@@ -86,15 +89,44 @@ fn longest_match(tree: Vocabulary, caption: phrase.Wording, start: Size) -> (Clu
   none
 }
 
-// A caption names a subject if one of its phrases stands for that subject and for no other.
-pub spec fn names(tree: Vocabulary, caption: Str, subject: SubjectId) -> Bool {
-  any clue in from_caption(tree, caption).outermost { clue.subjects == [subject] }
+// Whether a caption names this meaning of a tag. A lone meaning has no other to be told from.
+pub spec fn names(tree: Vocabulary, caption: Str, key: Str, meaning: SubjectId) -> Bool {
+  rivals = tree.possible_meanings(key)
+  rivals.size >= 2 and any clue in from_caption(tree, caption).outermost {
+    meaning_of(tree, clue, key, rivals) == meaning
+  }
 }
 
-// Returns the clues that name one of the rivals. A lone meaning has no other to be told from.
-pub fn naming(found: CaptionClues, rivals: [SubjectId]) -> List<Clue> {
+// Returns the phrases that name one of the rivals, which are the meanings of the tag `key`.
+pub fn naming(
+  tree: Vocabulary,
+  found: CaptionClues,
+  key: Str,
+  rivals: [SubjectId],
+) -> List<Naming> {
   if rivals.size < 2 { return [] }
-  found.outermost.keys().filter(clue => clue.subjects is [only] and rivals.has(only))
+  found.outermost.keys().filter_map(clue => Naming {
+    word: clue.word,
+    meaning: try meaning_of(tree, clue, key, rivals),
+  })
+}
+
+// A phrase that stands for one subject alone speaks for it, if that's a meaning. If it's below one,
+// as a tower crane is, the phrase speaks for the nearest, so long as it has the tag in it.
+fn meaning_of(tree: Vocabulary, clue: Clue, key: Str, rivals: [SubjectId]) -> SubjectId? {
+  claim (result is not none)
+    == (clue.subjects is [only]
+      and (rivals.has(only)
+        or (phrase.contains(clue.word, key) and rivals.any(rival => is_above(tree, rival, only)))))
+  claim if result is some(meaning) and clue.subjects is [only] {
+    rivals.has(meaning)
+      and if rivals.has(only) { meaning == only } else { is_above(tree, meaning, only) }
+  }
+
+  [only] = clue.subjects else return none
+  if rivals.has(only) { return only }
+  nearest = try tree.broader(only).last_where(above => rivals.has(above))
+  if phrase.contains(clue.word, key) { nearest } else { none }
 }
 
 // A clue is as close to a meaning as the closest subject that it may stand for.

@@ -16,7 +16,7 @@ spec fn Correction.concerns(self, tree: Vocabulary, picture: Picture, edits: Edi
 }
 
 spec fn agrees(tree: Vocabulary, picture: Picture, key: Str, subject: SubjectId) -> Bool {
-  question.caption_agrees(tree, picture.caption, tree.possible_meanings(key), subject)
+  question.caption_agrees(tree, picture.caption, key, subject)
 }
 
 spec fn speaks_against(

@@ -123,9 +123,8 @@ pub spec fn is_due(
 ) -> Bool {
   picture = shoot.pictures.get(at) else return false
   edits = decided.about(PictureId { shoot: shoot.id, file: picture.file })
-  rivals = tree.possible_meanings(entry.tag.key)
   entry.pictures.has(at) and tagging.reading(tree, edits, entry.tag.key) is :open and match answer {
-    :subject(subject) => question.caption_agrees(tree, picture.caption, rivals, subject)
+    :subject(subject) => question.caption_agrees(tree, picture.caption, entry.tag.key, subject)
     :discarded => true
   }
 }

@@ -105,6 +105,12 @@ pub fn other_forms(phrase_key: Str) -> List<Text> {
   forms
 }
 
+// Whether a phrase has another among its words, in the singular or the plural. Both are keys.
+pub fn contains(outer: Str, inner: Str) -> Bool {
+  spaced = " {outer} "
+  spaced.contains(" {inner} ") or other_forms(inner).any(form => spaced.contains(" {form} "))
+}
+
 // Puts text on one line, with single spaces.
 pub fn tidy(text: Str) -> Text { unicode.words(text).join(" ") }
 

@@ -1,7 +1,7 @@
 // One tag of one shoot, as it's put to the editor: its meanings in order, and its pictures in
 // groups.
 import ./batch { Shoot }
-import ./clues { Clue, Clues, Evidence }
+import ./clues { Clues, Evidence, Naming }
 import ./decisions { Decisions, PictureId }
 import ./queue { Entry }
 import ./tagging
@@ -12,7 +12,7 @@ pub data Meaning { subject: SubjectId, tags: Evidence, captions: Int }
 
 // A picture, by its position in the shoot, and what its caption says for each meaning. `naming` has
 // the caption's phrases that name one of them.
-pub data Member { picture: Size, caption: Map<SubjectId, Evidence>, naming: List<Clue> }
+pub data Member { picture: Size, caption: Map<SubjectId, Evidence>, naming: List<Naming> }
 
 pub type Standing =
   | together          // open, and the captions don't disagree with the first meaning
@@ -38,21 +38,17 @@ spec fn caption_score(
   }
 }
 
-pub spec fn names_a_meaning(tree: Vocabulary, caption: Str, rivals: [SubjectId]) -> Bool {
-  rivals.size >= 2 and any rival in rivals { clues.names(tree, caption, rival) }
+pub spec fn names_a_meaning(tree: Vocabulary, caption: Str, key: Str) -> Bool {
+  any rival in tree.possible_meanings(key) { clues.names(tree, caption, key, rival) }
 }
 
 // A caption that names any of an ambiguous tag's meanings agrees with just those that it names. Any
 // other agrees with a subject unless it scores more for another meaning.
-pub spec fn caption_agrees(
-  tree: Vocabulary,
-  caption: Str,
-  rivals: [SubjectId],
-  subject: SubjectId,
-) -> Bool {
+pub spec fn caption_agrees(tree: Vocabulary, caption: Str, key: Str, subject: SubjectId) -> Bool {
   opaque
-  if names_a_meaning(tree, caption, rivals) {
-    rivals.has(subject) and clues.names(tree, caption, subject)
+  rivals = tree.possible_meanings(key)
+  if names_a_meaning(tree, caption, key) {
+    clues.names(tree, caption, key, subject)
   } else {
     every rival in rivals {
       caption_score(tree, caption, rivals, rival) <= caption_score(tree, caption, rivals, subject)
@@ -61,16 +57,11 @@ pub spec fn caption_agrees(
 }
 
 // A member is a picture of the shoot, and says what that picture's caption does.
-pub spec fn Member.follows_caption(
-  self,
-  tree: Vocabulary,
-  shoot: Shoot,
-  rivals: [SubjectId],
-) -> Bool {
+pub spec fn Member.follows_caption(self, tree: Vocabulary, shoot: Shoot, key: Str) -> Bool {
   opaque
   picture = shoot.pictures.get(@picture) else return false
   every subject: SubjectId {
-    @disagrees(subject) != caption_agrees(tree, picture.caption, rivals, subject)
+    @disagrees(subject) != caption_agrees(tree, picture.caption, key, subject)
   }
 }
 
@@ -78,8 +69,7 @@ pub spec fn Member.follows_caption(
 pub spec fn Question.is_about(self, tree: Vocabulary, shoot: Shoot, entry: Entry) -> Bool {
   every group in @groups {
     every member in group.members {
-      entry.pictures.has(member.picture)
-        and member.follows_caption(tree, shoot, tree.possible_meanings(entry.tag.key))
+      entry.pictures.has(member.picture) and member.follows_caption(tree, shoot, entry.tag.key)
     }
   }
 }
@@ -145,13 +135,13 @@ pub fn ask(tree: Vocabulary, shoot: Shoot, decided: Decisions, entry: Entry) -> 
   }
 
   rivals = tree.possible_meanings(entry.tag.key)
-  members = entry.pictures.map(picture => read_caption(tree, shoot, rivals, picture))
+  members = entry.pictures.map(picture => read_caption(tree, shoot, entry.tag.key, rivals, picture))
   neighbors = clues.from_tags(tree, shoot, decided, entry.tag.key)
   meanings = rank_meanings(tree, neighbors, rivals, members)
 
   var by_standing = Map<Standing, Group>()
   prove every member in members {
-    entry.pictures.has(member.picture) and member.follows_caption(tree, shoot, rivals)
+    entry.pictures.has(member.picture) and member.follows_caption(tree, shoot, entry.tag.key)
   }
 
   for member in members {
@@ -161,7 +151,7 @@ pub fn ask(tree: Vocabulary, shoot: Shoot, decided: Decisions, entry: Entry) -> 
 
     invariant every _, group in by_standing {
       every each in group.members {
-        entry.pictures.has(each.picture) and each.follows_caption(tree, shoot, rivals)
+        entry.pictures.has(each.picture) and each.follows_caption(tree, shoot, entry.tag.key)
       }
     }
 
@@ -186,20 +176,26 @@ pub fn caption_disagrees(
   key: Str,
   subject: SubjectId,
 ) -> Bool {
-  claim result
-    != caption_agrees(tree, shoot.pictures[picture].caption, tree.possible_meanings(key), subject)
+  claim result != caption_agrees(tree, shoot.pictures[picture].caption, key, subject)
 
-  read_caption(tree, shoot, tree.possible_meanings(key), picture).disagrees(subject)
+  read_caption(tree, shoot, key, tree.possible_meanings(key), picture).disagrees(subject)
 }
 
-fn read_caption(tree: Vocabulary, shoot: Shoot, rivals: [SubjectId], picture: Size) -> Member {
-  claim result.picture == picture and result.follows_caption(tree, shoot, rivals)
+fn read_caption(
+  tree: Vocabulary,
+  shoot: Shoot,
+  key: Str,
+  rivals: [SubjectId],
+  picture: Size,
+) -> Member {
+  proved require rivals == tree.possible_meanings(key)
+  claim result.picture == picture and result.follows_caption(tree, shoot, key)
 
   found = clues.from_caption(tree, shoot.pictures[picture].caption)
   member = Member {
     picture,
     caption: weigh_each(tree, found.scoring, rivals),
-    naming: clues.naming(found, rivals),
+    naming: clues.naming(tree, found, key, rivals),
   }
 
   spec caption = shoot.pictures[picture].caption
@@ -207,12 +203,10 @@ fn read_caption(tree: Vocabulary, shoot: Shoot, rivals: [SubjectId], picture: Si
     member.support(id) == caption_score(tree, caption, rivals, id)
   }
 
-  prove member.naming.is_empty() != names_a_meaning(tree, caption, rivals)
-  prove every id: SubjectId {
-    member.names(id) == (rivals.size >= 2 and rivals.has(id) and clues.names(tree, caption, id))
-  }
+  prove member.naming.is_empty() != names_a_meaning(tree, caption, key)
+  prove every id: SubjectId { member.names(id) == clues.names(tree, caption, key, id) }
 
-  prove if not names_a_meaning(tree, caption, rivals) {
+  prove if not names_a_meaning(tree, caption, key) {
     every id: SubjectId {
       member.disagrees(id) == any rival in rivals { member.support(rival) > member.support(id) }
     }
@@ -298,16 +292,14 @@ pub fn Standing.is_open(self) -> Bool { self is :together | :apart(_) }
 // A subject that isn't one of the tag's meanings gets no support from a caption.
 fn Member.support(self, subject: SubjectId) -> Int { @caption.get(subject)?.score else 0 }
 
-fn Member.names(self, subject: SubjectId) -> Bool {
-  @naming.any(clue => clue.subjects == [subject])
-}
+fn Member.names(self, subject: SubjectId) -> Bool { @naming.any(named => named.meaning == subject) }
 
 // Returns the caption's words that point to a meaning. A phrase that names it is among them even if
 // it scores nothing, as it does when all the other meanings are narrower.
 pub fn Member.words_for(self, meaning: SubjectId) -> List<Text> {
   var words = @caption[meaning].words
-  for clue in @naming {
-    if clue.subjects == [meaning] { words.push_unique(clue.word) }
+  for named in @naming {
+    if named.meaning == meaning { words.push_unique(named.word) }
   }
 
   words
