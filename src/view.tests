@@ -686,3 +686,32 @@ test "of two meanings that are one below the other, a phrase names just the near
   expect type_into(edit state, "/state\r").contains("1 caption disagreed and stayed out")
   expect exported(state) == ["", "New York (state)"]
 }
+
+test "parentheses that are read as plain words name nothing, beside a phrase that does" {
+  captions: List<Text> = [
+    "Mist",
+    "Tower crane, bird's-eye view",
+    each("Tower crane bird's-eye view", "A tower crane, birds perched on its jib"),
+    each("A crane (bird) on the building site", "Tower crane, bird's-eye view of a crane (bird)"),
+  ]
+
+  var state = shoot_with("crane, heron", captions)
+  expect type_into(edit state, "").contains("! 2 pictures set apart: Crane (machine)?")
+  _ = type_into(edit state, "\r")
+  expect exported(state) == [bird_and_heron, heron, heron, bird_and_heron]
+}
+
+test "parentheses that are read as plain words give way to a narrower subject's phrase too" {
+  var state = app_with(tower_cranes, rows_with("crane, heron", ["Tower crane, bird's-eye view"]))
+  expect type_into(edit state, "").contains("! 1 picture set apart: Crane (machine)?")
+}
+
+test "\"crane bird\" still names the bird if it's alone, or is also a synonym" {
+  (subjects, caption) = each(
+    (Text(tower_cranes), "Crane, bird's-eye view of machinery and a jib"),
+    (tower_cranes.replace("(bird)", "(bird) = crane birds"), "Tower crane, bird's-eye view"),
+  )
+
+  var state = app_with(subjects, rows_with("crane, heron", [caption]))
+  expect not type_into(edit state, "").contains("set apart")
+}
