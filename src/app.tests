@@ -491,12 +491,14 @@ fn expect_same_answers(app: App, plain: Model) {
   }
 }
 
-// So few words make phrases that overlap and nest all the time. Some end in one of `stops`.
+// So few words make phrases that overlap and nest all the time. Some are in parentheses, and some
+// end in one of `stops`.
 fn draw_words(edit rng: Rng, most: Int, stops: Str) -> Text {
   words = ["paper", "tower", "kite", "kites"]
   var drawn = List<Text>()
   for _ in 0..rng.between(1, most) {
-    word = words[rng.below(words.size)]
+    var word = Text(words[rng.below(words.size)])
+    if rng.chance(0.2) { word = "({word})" }
     stop = Char(stops[rng.below(stops.size)])
     drawn.push(if rng.chance(0.25) { "{word}{stop}" } else { word })
   }

@@ -99,7 +99,10 @@ fn Model.shared_levels(self, first: Size, second: Size) -> Size {
 // In a caption or a synonym, a word may end in one of these.
 const stops = ascii_set(".?!;")
 
-fn bare(phrase: Str) -> Text { phrase.words().map(word => word.trim_chars(stops)).join(" ") }
+// A word may also be in parentheses.
+const marks = ascii_set(".?!;()")
+
+fn bare(phrase: Str) -> Text { phrase.words().map(word => word.trim_chars(marks)).join(" ") }
 
 fn is_either_form(synonym: Str, phrase: Str) -> Bool {
   bare(synonym).trim_suffix("s") == phrase.trim_suffix("s")
@@ -178,8 +181,11 @@ fn Model.tag_clues(self, shoot: Size, asked: Str) -> List<List<Size>> {
   clues
 }
 
-// A phrase of the vocabulary, and the positions of the caption's words that it covers.
-type Span { phrase: Text, start: Int, end: Int }
+// A phrase of the vocabulary, and the positions of the caption's words that it covers. It's
+// ordinary if some spelling of it has no parentheses.
+type Span { phrase: Text, start: Int, end: Int, is_ordinary: Bool }
+
+fn Span.positions(self) -> List<Int> { List.filled_by(@end - @start, at => @start + at) }
 
 fn has_stop(word: Str) -> Bool { word.find_in(stops) is not none }
 
@@ -198,7 +204,8 @@ fn Model.spans(self, caption: Str) -> List<Span> {
         }
       }
 
-      if is_phrase { spans.push(Span { phrase, start, end }) }
+      is_ordinary = spellings.any(spelling => not spelling.has('('))
+      if is_phrase { spans.push(Span { phrase, start, end, is_ordinary }) }
     }
   }
 
@@ -262,13 +269,23 @@ fn has_tag(phrase: Str, tag: Str) -> Bool {
   false
 }
 
-// A phrase names its own subject, or if it has the tag in it, the nearest meaning above that.
+// A phrase names its own subject, or if it has the tag in it, the nearest meaning above that. One
+// that isn't ordinary names nothing if it shares a word with an ordinary one that names a meaning.
 pub fn Model.named(self, caption: Str, tag: Str) -> List<Size> {
   if @guesses(tag).size < 2 { return [] }
-  var named = List<Size>()
+  var candidates = List<(Span, Size)>()
   for (span, subject) in @mentions(caption) {
     meaning = @path(subject).filter(above => @guesses(tag).has(above)).last() else continue
-    if meaning == subject or has_tag(span.phrase, tag) { named.push(meaning) }
+    if meaning == subject or has_tag(span.phrase, tag) { candidates.push((span, meaning)) }
+  }
+
+  var taken = Set<Int>(), named = Set<Size>()
+  for (span, _) in candidates {
+    if span.is_ordinary { taken.extend(span.positions()) }
+  }
+
+  for (span, meaning) in candidates {
+    if span.is_ordinary or not span.positions().any(at => taken.has(at)) { _ = named.add(meaning) }
   }
 
   @guesses(tag).filter(meaning => named.has(meaning))
