@@ -50,10 +50,13 @@
   them may stand for another, and an ellipsis counts as a full stop. A comma doesn't end a phrase.
 - For a tag with two or more meanings, a caption *names* one if it has a phrase that stands for that
   subject and for no other in the vocabulary, such as "tower crane". It then agrees with every meaning
-  that it names, and disagrees with every other subject, whatever else it says. Any phrase can name a
-  meaning, even if another overlaps it, unless it lies wholly inside a longer one.
+  that it names, and disagrees with every other subject, whatever else it says. An ordinary phrase can name
+  a meaning even if another overlaps it, unless it lies wholly inside a longer one.
 - A phrase also names a meaning if it stands only for a subject below that, and has the tag among its
   words, in the singular or the plural. Other narrower subjects only score.
+- A phrase that matches only by reading the parentheses of a name or a synonym as plain words, as "crane
+  bird" does, names nothing where it overlaps an ordinary phrase that names a meaning. That holds however
+  the caption punctuates it, and it still scores.
 - A caption that names none disagrees with a subject if its words are closer to another meaning. If
   they favor any meaning, it disagrees with every subject that isn't one of the tag's meanings.
 - A caption that disagrees with the first meaning is set apart. It goes under the meaning that its

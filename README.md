@@ -91,6 +91,9 @@ A file that was joined from two is refused, at its second `limit:` line or row o
 
 ## Limits
 - **"Not"** isn't understood, so the caption "Not a sandhill crane" names the bird.
+- **Parentheses** in a name also match as plain words, so "Portland, Maine" names Portland (Maine). That
+  gives way to an ordinary phrase, as in "Tower crane, bird's-eye view", but "Crane, bird's-eye view" alone
+  still names the bird.
 - **Irregular plurals** aren't known. A tag stands for the subjects of its regular singular and plural,
   which change only its last word. So give "Geese" the synonym "goose", and "Birds of prey" the synonym
   "bird of prey", or another subject that has that form is taken without a question.

@@ -11,9 +11,12 @@ pub data Clue { word: Text, subjects: List<SubjectId> }
 // Each clue, and how many pictures have it.
 pub type Clues = Map<Clue, Int>
 
+// A phrase of a caption, and the positions of the words that it covers.
+pub data Span { clue: Clue, start: Int, end: Int }
+
 // A caption's phrases. `scoring` has those that are read from the left, taking the longest each
 // time. `outermost` has all that aren't wholly inside a longer one, even if they overlap.
-pub data CaptionClues { scoring: Clues = Clues(), outermost: Set<Clue> = Set() }
+pub data CaptionClues { scoring: Clues = Clues(), outermost: List<Span> = [] }
 
 // A phrase of a caption, and the meaning of a tag that it names.
 pub data Naming { word: Text, meaning: SubjectId }
@@ -62,7 +65,7 @@ pub fn from_caption(tree: Vocabulary, caption: Str) -> CaptionClues {
     }
 
     if end > covered_to {
-      _ = found.outermost.add(clue)
+      found.outermost.push(Span { clue, start, end })
       covered_to = end
     }
   }
@@ -89,11 +92,19 @@ fn longest_match(tree: Vocabulary, caption: phrase.Wording, start: Size) -> (Clu
   none
 }
 
-// Whether a caption names this meaning of a tag. A lone meaning has no other to be told from.
+// Whether a caption names this meaning of a tag. A lone meaning has no other to be told from. A
+// phrase that isn't ordinary, such as "crane bird", gives way to one that is.
 pub spec fn names(tree: Vocabulary, caption: Str, key: Str, meaning: SubjectId) -> Bool {
   rivals = tree.possible_meanings(key)
-  rivals.size >= 2 and any clue in from_caption(tree, caption).outermost {
-    meaning_of(tree, clue, key, rivals) == meaning
+  spans = from_caption(tree, caption).outermost
+  rivals.size >= 2 and any span in spans {
+    meaning_of(tree, span.clue, key, rivals) == meaning
+      and (tree.is_ordinary(span.clue.word) or every other in spans {
+        other.end <= span.start
+          or span.end <= other.start
+          or not tree.is_ordinary(other.clue.word)
+          or meaning_of(tree, other.clue, key, rivals) is none
+      })
   }
 }
 
@@ -105,9 +116,15 @@ pub fn naming(
   rivals: [SubjectId],
 ) -> List<Naming> {
   if rivals.size < 2 { return [] }
-  found.outermost.keys().filter_map(clue => Naming {
-    word: clue.word,
-    meaning: try meaning_of(tree, clue, key, rivals),
+  ordinary = found.outermost.filter(span => {
+    meaning_of(tree, span.clue, key, rivals) is not none and tree.is_ordinary(span.clue.word)
+  })
+
+  found.outermost.filter_map(span => {
+    meaning = try meaning_of(tree, span.clue, key, rivals)
+    gives_way = not tree.is_ordinary(span.clue.word)
+      and ordinary.any(other => other.start < span.end and span.start < other.end)
+    if gives_way { none } else { Naming { word: span.clue.word, meaning } }
   })
 }
 

@@ -50,7 +50,7 @@ test "a caption is read by whole phrases, in the singular or plural" {
 test "of two phrases that overlap only the first scores, but either may name a meaning" {
   found = from_caption(example_tree(), "A folded paper crane")
   expect found.scoring.keys().map(clue => clue.word) == ["folded paper", "crane"]
-  expect found.outermost.map(clue => clue.word) == ["folded paper", "paper crane"]
+  expect found.outermost.map(span => span.clue.word) == ["folded paper", "paper crane"]
 }
 
 test "a stop ends a phrase however it's typed, and other punctuation doesn't" {

@@ -111,6 +111,10 @@ pub fn contains(outer: Str, inner: Str) -> Bool {
   spaced.contains(" {inner} ") or other_forms(inner).any(form => spaced.contains(" {form} "))
 }
 
+fn is_opening(char: Char) -> Bool { char is '(' | '（' }
+
+pub fn has_parentheses(text: Str) -> Bool { text.chars.any(char => is_opening(char)) }
+
 // Puts text on one line, with single spaces.
 pub fn tidy(text: Str) -> Text { unicode.words(text).join(" ") }
 

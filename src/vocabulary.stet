@@ -17,6 +17,8 @@ pub type Vocabulary {
   by_phrase: Map<Text, List<SubjectId>> = Map(),
   // Where phrases are spelled with a stop, as "st louis" is before its word 1.
   stops: Set<(Text, Int)> = Set(),
+  // The phrases that are spelled without parentheses, as "crane bird" isn't.
+  ordinary: Set<Text> = Set(),
 }
   // A broader subject is nearer the top, so no subject is above itself.
   claim every subject in @subjects {
@@ -102,6 +104,7 @@ fn Vocabulary.add_phrase(edit self, spelling: Str, id: SubjectId) {
   wording = phrase.wording(spelling)
   @by_phrase.get_or_insert(key, []).push_unique(id)
   for position in wording.stops { _ = @stops.add((key, position)) }
+  if not phrase.has_parentheses(spelling) { _ = @ordinary.add(key) }
   @longest_phrase = max(@longest_phrase, wording.words.size)
 }
 
@@ -170,6 +173,11 @@ pub fn Vocabulary.sure_meaning(self, key: Str) -> SubjectId? {
 // `position`.
 pub fn Vocabulary.spells_stop(self, key: Str, position: Int) -> Bool {
   @stops.has((key, position)) or phrase.other_forms(key).any(form => @stops.has((form, position)))
+}
+
+// Whether a phrase, its singular or its plural matches without reading parentheses as plain words.
+pub fn Vocabulary.is_ordinary(self, key: Str) -> Bool {
+  @ordinary.has(key) or phrase.other_forms(key).any(form => @ordinary.has(form))
 }
 
 // Returns the subjects with a name or synonym in which a word starts with `query`, even after a
