@@ -398,6 +398,35 @@ fn expect_report(notice: Str, expected: model.Report) {
     or notice.contains(" {count} left out: {expected.left_out.join(", ")}.")
 }
 
+// Saves the decisions, and starts both again with some other captions.
+fn restart_both(edit app: App, edit plain: Model, edit rng: Rng) {
+  plain.recaption(edit rng)
+  app = app_for(plain, json.decode_saved<Decisions>(json.encode(app.work.decided)))
+  count = plain.restart()
+  expect_same_answers(app, plain)
+  expect if count == 0 {
+    app.notice.is_empty()
+  } else {
+    app.notice.starts_with("Reopened {count.with_noun("picture")} ")
+  }
+}
+
+test "over many batches, new captions reopen just the choices that the model says" (seed: u64) {
+  var rng = random.new(seed)
+  var plain = Model.draw(edit rng)
+  var app = app_for(plain, Decisions.new())
+  for _ in 0..5 {
+    for action in [Action.choose, :accept, :repeat, :choose, :discard, :choose, :repeat] {
+      _ = act_in_queue(edit app, edit plain, action, edit rng)
+    }
+
+    for _ in 0..3 { _ = act_on_shoot(edit app, edit plain, edit rng) }
+    restart_both(edit app, edit plain, edit rng)
+    text = export.to_csv(app.work.tree, app.work.shoots, app.work.decided)
+    expect csv.rows(text, ',')[1..] == plain.export_rows()
+  }
+}
+
 test "whatever the editor does, the screen and the export match a plain model's" (seed: u64) {
   var rng = random.new(seed)
   var plain = Model.draw(edit rng), past = List<Model>()
@@ -427,8 +456,7 @@ test "whatever the editor does, the screen and the export match a plain model's"
         if past.pop() is some(earlier) { plain = earlier }
       }
       :restart => {
-        app = app_for(plain, json.decode_saved<Decisions>(json.encode(app.work.decided)))
-        plain.restart()
+        restart_both(edit app, edit plain, edit rng)
         past.clear()
       }
     }
@@ -460,7 +488,7 @@ test "among many saved answers, p and its undo match a plain model's on every ta
     }
   }
 
-  plain.restart()
+  _ = plain.restart()
   var app = app_for(plain, decided), past = List<Model>()
   for entry in 0..app.work.entries.size {
     app.go_to(entry)

@@ -15,12 +15,14 @@ pub data Subject { parent: Size?, synonyms: List<Text> }
 
 pub type Reading = open | discarded | subject(Size)
 
+// `captions_then` has the caption that the picture had when each tag was last decided.
 pub data Picture {
   shoot: Size,
   file: Text,
   caption: Text,
   tags: List<Text>,
   decided: Map<Text, Reading> = Map(),
+  captions_then: Map<Text, Text> = Map(),
   removed: List<Size> = [],
   added: List<Size> = [],
 }
@@ -46,13 +48,33 @@ pub fn Model.draw(edit rng: Rng) -> Model {
 
   for shoot in 0..shoot_ids.size {
     for at in 0..rng.between(1, 4) {
-      caption = rng.sample(phrases, rng.below(4)).join(" ")
+      caption = draw_caption(edit rng)
       tags = rng.sample(phrases.first_items(6), rng.below(5))
       model.pictures.push(Picture { shoot, file: "{at}.jpg", caption, tags })
     }
   }
 
   model
+}
+
+fn draw_caption(edit rng: Rng) -> Text { rng.sample(phrases, rng.below(4)).join(" ") }
+
+fn single_spaced(caption: Str) -> Text { caption.words().list().join(" ") }
+
+// As in a later batch, some pictures get another caption, and some only other spacing.
+pub fn Model.recaption(edit self, edit rng: Rng) {
+  for edit picture in @pictures {
+    match rng.below(4) {
+      0 => picture.caption = draw_caption(edit rng)
+      1 => picture.caption = " {picture.caption.replace(" ", "  ")}"
+      else => {}
+    }
+  }
+}
+
+fn Picture.decide(edit self, tag: Str, decision: Reading) {
+  @decided[tag] = decision
+  @captions_then[tag] = @caption
 }
 
 // An outline can go on below any subject of its latest branch, or start a new one.
@@ -148,9 +170,25 @@ pub fn Model.queue(self) -> List<(Size, Text)> {
   queue
 }
 
-pub fn Model.restart(edit self) {
+// A subject is taken from a tag if the caption has changed since it was given, and now disagrees.
+// Returns on how many pictures that happened.
+pub fn Model.restart(edit self) -> Int {
+  var count = 0
+  for at, picture in copy @pictures {
+    for tag, caption in picture.captions_then {
+      if picture.decided.get(tag) is some(:subject(subject))
+          and single_spaced(caption) != single_spaced(picture.caption)
+          and not @agrees(picture.caption, tag, subject) {
+        _ = @pictures[at].decided.swap_remove(tag)
+      }
+    }
+
+    if @pictures[at] != picture { count += 1 }
+  }
+
   @joined = Set()
   @join_decided()
+  count
 }
 
 fn Model.join_decided(edit self) {
@@ -364,7 +402,7 @@ pub fn Model.decide(edit self, shoot: Size, tag: Str, selected: [Size], decision
       if decision is :open {
         _ = picture.decided.swap_remove(tag)
       } else {
-        picture.decided[tag] = decision
+        picture.decide(tag, decision)
       }
     }
   }
@@ -403,7 +441,7 @@ pub fn Model.repeat(edit self, shoot: Size, tag: Str) -> Int {
     if picture.shoot != shoot or not picture.tags.has(tag) { continue }
     if @reading(picture, tag) is not :open { continue }
     if answer is :subject(subject) and not @agrees(picture.caption, tag, subject) { continue }
-    @pictures[at].decided[tag] = answer
+    @pictures[at].decide(tag, answer)
     count += 1
   }
 
@@ -438,7 +476,8 @@ pub fn Model.export_rows(self) -> List<List<Text>> {
   @pictures.map(picture => {
     (photographer, shoot) = shoot_ids[picture.shoot]
     keywords = @keywords(picture).first_items(@limit).map(subject => name(subject))
-    row: List<Text> = [photographer, shoot, picture.file, picture.caption, keywords.join("; ")]
+    caption = single_spaced(picture.caption)
+    row: List<Text> = [photographer, shoot, picture.file, caption, keywords.join("; ")]
     row
   })
 }
@@ -482,7 +521,7 @@ fn Model.corrected(self, picture: Picture, correction: Correction) -> Picture {
     :change(from, to) => if from != to
         and @keywords(picture).has(from)
         and @tagged(picture).has(from) {
-      for tag in @tags_for(picture, from) { after.decided[tag] = :subject(to) }
+      for tag in @tags_for(picture, from) { after.decide(tag, :subject(to)) }
       after.added.clear()
       for subject in picture.added {
         after.added.push_unique(if subject == from { to } else { subject })
