@@ -4,6 +4,9 @@
 - **If one meaning is below another, which does a phrase name?** With New York (city) under New York
   (state), we take "New York City" and "New York subway" to name just the city. If they named the state
   too, choosing it would sweep along pictures that are set apart today, against rule 3.
+- **Should a new caption reopen a choice for a tag that the picture no longer has?** There's no tag to
+  ask about, so we keep the choice, and check it when the tag comes back. Until then it gives no keyword,
+  but still counts as an earlier answer.
 
 ## Rules that must always hold
 1. A choice for one shoot never settles another.
@@ -12,7 +15,8 @@
 4. Removing a keyword removes only the broader subjects that nothing else supports.
 5. No picture gets a duplicate keyword, or more than the agency's limit.
 6. Specific terms come ahead of general ones, and are the last to be cut.
-7. My decisions are still there when I come back, and my input files are never changed.
+7. A choice never outlasts a new caption that disagrees with it. Every other decision is still there when
+   I come back, and my input files are never changed.
 8. A picture whose caption names other meanings, and not the one I choose, gets my choice only when I
    overrule it.
 9. A picture whose caption names the meaning I choose is never held back from that choice.
@@ -125,6 +129,18 @@ that's exported or over the limit.
 - Each correction is one step of undo, which returns to where I made it. One that changes nothing is no
   step.
 - Corrections are saved and belong to pictures, so one that joins the shoot later has none.
+
+### New captions
+- When a review starts, a subject that I gave a tag, by choosing, by `p` or by a change, is reopened if the
+  picture's caption has changed since then, and now disagrees with it. The first screen counts those
+  pictures. Discards, removals and additions stay.
+- Each choice goes by the caption that it was made under, so one that overruled a caption stays while that
+  caption does.
+- A change of spacing alone is no change, and nor is one of characters that don't show. A space that splits
+  a word or joins two is a change, and so is one of case or punctuation.
+- A choice that was saved without its caption, by an earlier version, applies whatever the caption, until I
+  choose again.
+- The reopening is saved, and is no step of undo. The choice doesn't come back with the old caption.
 
 ### Earlier answers
 An *answer* is a subject that I gave a tag, by choosing or by changing, or a discard.

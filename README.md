@@ -26,7 +26,8 @@ meaning, as "tower crane" does, is taken at its word, whatever else it describes
     tmp/main example/subjects.txt example/pictures.csv tmp/review
 
 The last argument is a folder. Decisions are saved there as you go, so the same command resumes the
-review, and `e` writes keywords.csv there.
+review, and `e` writes keywords.csv there. If a picture's caption has changed and now disagrees with your
+choice, you're asked again, and the first screen counts those pictures.
 
 | Key | In the queue |
 |-|-|
@@ -98,6 +99,9 @@ A file that was joined from two is refused, at its second `limit:` line or row o
   which change only its last word. So give "Geese" the synonym "goose", and "Birds of prey" the synonym
   "bird of prey", or another subject that has that form is taken without a question.
 - **Other signs** than +, a currency sign and a # that ends a word are ignored, so "B-" is taken as "B".
+- **A reused file name** in the same shoot keeps its choice, unless the new caption disagrees. It keeps its
+  discards, removals and additions in any case, and any choice that an earlier version saved without a caption.
+- **Only its caption** sets a picture apart. Its own tags don't, even "tower crane".
 - **Renaming** a subject can't be told from replacing it. Where you chose it, you're asked again. Where
   you removed it, it comes back under the new name, and where you added it, it's gone. The terminal
   lists those pictures after you quit.

@@ -105,14 +105,27 @@ pub type App {
 pub fn App.new(take work: Review) -> App {
   var app = App { work }
   app.go_to(app.work.next_open(0) else 0)
+
+  // The count comes ahead of any names, which might push it off the screen.
+  var notices = List<Text>()
+  if app.work.reopened_count > 0 {
+    pictures = app.work.reopened_count.with_noun(
+      "picture whose new caption disagrees",
+      "pictures whose new captions disagree",
+    )
+    notices.push("Reopened {pictures}.")
+  }
+
   lost = app.work.lost_subjects().keys()
   if not lost.is_empty() {
     count = lost.size.with_noun("subject")
     hint = if lost.size > 1 { " (quit to see them all)" } else { "" }
-    app.notice =
+    notices.push(
       "Decisions about {count} that left the vocabulary don't apply{hint}: {lost.join("; ")}"
+    )
   }
 
+  app.notice = notices.join(" ")
   app
 }
 
@@ -423,7 +436,11 @@ pub fn App.remove_or_restore(edit self) {
   claim if was.work.keyword_lines(was.picture).get(was.keyword) is some(selected) {
     keyword = was.work.tree.subjects[selected.subject].name
     change: Change = if selected.status is :removed { :restore(keyword) } else { :remove(keyword) }
-    change.turns(was.work.edits(was.picture), @work.edits(was.picture))
+    change.turns(
+      was.work.picture(was.picture).caption,
+      was.work.edits(was.picture),
+      @work.edits(was.picture),
+    )
   }
 
   before = @work.keyword_lines(@picture)

@@ -6,7 +6,7 @@ import ./clues
 import ./decisions { Decisions }
 import ./export
 import ./fixtures {
-  keywords_of, review_of, rows_with, shoots_of, subject, subjects_text, with_invisibles,
+  files_of, keywords_of, review_of, rows_with, shoots_of, subject, subjects_text, with_invisibles,
 }
 import ./model { Model, Ranked }
 import ./outline
@@ -484,7 +484,8 @@ test "among many saved answers, p and its undo match a plain model's on every ta
       }
 
       picture.decided[tag] = answer
-      _ = decided.apply(batch.ShootId { photographer, name }, [picture.file], :choose(tag, choice))
+      files = Map.of_pairs([(picture.file, picture.caption)])
+      _ = decided.apply(batch.ShootId { photographer, name }, files, :choose(tag, choice))
     }
   }
 
@@ -585,7 +586,7 @@ test "the notice after reopening says what became of the tag, in any vocabulary"
     for tag in picture.tags {
       _ = decided.apply(
         batch.ShootId { photographer, name },
-        [picture.file],
+        files_of([picture.file]),
         :choose(tag, :discarded),
       )
     }

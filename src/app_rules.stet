@@ -37,7 +37,7 @@ spec fn changes_just(
   every at, picture in shoot.pictures {
     id = PictureId { shoot: shoot.id, file: picture.file }
     if is_reached(at) {
-      change.turns(before.about(id), after.about(id))
+      change.turns(picture.caption, before.about(id), after.about(id))
     } else {
       identical(after.about(id), before.about(id))
     }

@@ -1,4 +1,4 @@
-import ./fixtures { example_tree, shoots_of, subject }
+import ./fixtures { example_tree, files_of, shoots_of, subject }
 import ./outline
 
 fn for_cranes(tree: Vocabulary, clues: Clues) -> List<Evidence> {
@@ -36,7 +36,7 @@ test "an open tag counts for half, until it's decided" {
   )
 
   var decided = Decisions.new()
-  _ = decided.apply(batch.ShootId { name: "A" }, ["1"], change)
+  _ = decided.apply(batch.ShootId { name: "A" }, files_of(["1"]), change)
   expect tag_scores(rows, decided) == scores
 }
 

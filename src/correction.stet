@@ -114,7 +114,7 @@ fn has(tree: Vocabulary, picture: Picture, edits: Edits, subject: SubjectId) -> 
 
 fn without_removal(tree: Vocabulary, edits: Edits, subject: SubjectId) -> Edits {
   claim restores(tree, edits, result, subject)
-  claim identical(result.choices, edits.choices) and result.added == edits.added
+  claim has_same_choices(edits, result) and result.added == edits.added
 
   Edits { ..edits, removed: edits.removed.filter(name => tree.find(name) != subject) }
 }
@@ -223,7 +223,7 @@ fn change(
         }
     }
 
-    after.choices[tag.key] = :meaning(name)
+    after.apply(:choose(tag.key, :meaning(name)), picture.caption)
   }
 
   after.added = changed_additions(tree, edits.added, from, to)

@@ -8,11 +8,13 @@ import ./phrase
 pub type Choice = meaning(Text) | discarded
 
 // `choices` goes by the tag's key. `removed` names the keywords that were struck from the picture,
-// and `added` those that the editor gave it, in order.
+// and `added` those that the editor gave it, in order. `captions` has the picture's caption from
+// when each tag was given its subject, unless an earlier version saved that choice.
 pub data Edits {
   choices: Map<Text, Choice> = Map(),
   removed: List<Text> = [],
   added: List<Text> = [],
+  captions: Map<Text, Text> = Map(),
 }
 
 pub type Change =
@@ -46,9 +48,13 @@ pub spec fn Decisions.is_same_as(self, other: Decisions) -> Bool {
 }
 
 // A change settles or reopens its one tag, or removes or restores its one keyword, and that's all.
-pub spec fn Change.turns(self, before: Edits, after: Edits) -> Bool {
+// A subject is recorded with the caption that the picture has now.
+pub spec fn Change.turns(self, caption: Text, before: Edits, after: Edits) -> Bool {
   opaque
   (every key: Text { after.choices.get(key) == @choice_after(before, key) })
+    and (every key: Text {
+      after.captions.get(key) == @caption_after(caption, before, key)
+    })
     and (every name: Text { after.removed.has(name) == @is_removed_after(before, name) })
     and after.added == before.added
 }
@@ -58,6 +64,14 @@ pub spec fn Change.choice_after(self, before: Edits, key: Text) -> Choice? {
     :choose(tag, choice) if key == tag => choice
     :reopen(tag) if key == tag => none
     else => before.choices.get(key)
+  }
+}
+
+pub spec fn Change.caption_after(self, caption: Text, before: Edits, key: Text) -> Text? {
+  match self {
+    :choose(tag, :meaning(_)) if key == tag => caption
+    :choose(tag, _) | :reopen(tag) if key == tag => none
+    else => before.captions.get(key)
   }
 }
 
@@ -102,8 +116,8 @@ pub fn Decisions.edits(self, shoot: ShootId, file: Str) -> read Edits {
   @by_picture.get(PictureId { shoot, file }) else no_edits
 }
 
-// Makes a change to these files of one shoot.
-pub fn Decisions.apply(edit self, shoot: ShootId, files: [Text], change: Change) -> Undo {
+// Makes a change to these files of one shoot. Each comes with its caption.
+pub fn Decisions.apply(edit self, shoot: ShootId, files: Map<Text, Text>, change: Change) -> Undo {
   // No picture of another shoot is touched, and nor is any other picture of this one.
   claim every id: PictureId {
     (id.shoot == shoot and files.has(id.file))
@@ -112,37 +126,30 @@ pub fn Decisions.apply(edit self, shoot: ShootId, files: [Text], change: Change)
 
   // Each of these pictures gets the choice.
   claim if change is :choose(tag, choice) {
-    every file in files {
+    every file, _ in files {
       @by_picture.get(PictureId { shoot, file }) is some(edits) and edits.choices.get(tag) == choice
     }
   }
 
-  claim every file in files {
-    change.turns((old self).about(PictureId { shoot, file }), @about(PictureId { shoot, file }))
+  claim every file, caption in files {
+    id = PictureId { shoot, file }
+    change.turns(caption, (old self).about(id), @about(id))
   }
 
   claim result.shoot == shoot and result.leads_back(self, old self)
 
-  var earlier = Map<Text, Edits>()
-  for at, file in files {
-    invariant every each in files[..at] { earlier.has(each) }
-    invariant every each, edits in earlier {
-      identical(edits, @about(PictureId { shoot, file: each }))
-    }
-
-    earlier[file] = @edits(shoot, file)
-  }
-
-  for at, file in files {
+  earlier = Map.of(files.keys(), file => (file, copy @edits(shoot, file)))
+  for file, caption in files {
     invariant every id: PictureId {
-      if id.shoot == shoot and files[..at].has(id.file) {
-        @by_picture.get(id) is some(edits) and change.turns((old self).about(id), edits)
+      if id.shoot == shoot and files.get(id.file) is some(its_caption) and not _rest.has(id.file) {
+        @by_picture.get(id) is some(edits)
+          and change.turns(its_caption, (old self).about(id), edits)
       } else {
         identical(@by_picture.get(id), (old @by_picture).get(id))
       }
     }
 
-    @by_picture.get_or_insert(PictureId { shoot, file }, Edits {}).apply(change)
+    @by_picture.get_or_insert(PictureId { shoot, file }, Edits {}).apply(change, caption)
   }
 
   Undo { shoot, earlier }
@@ -193,21 +200,30 @@ fn Decisions.put_all(edit self, shoot: ShootId, records: Map<Text, Edits>) {
   }
 }
 
-fn Edits.apply(edit self, change: Change) {
-  claim change.turns(old self, self)
-
-  // Making a change twice is the same as making it once.
-  claim every first: Edits {
-    if change.turns(first, old self) { change.turns(first, self) }
-  }
+pub fn Edits.apply(edit self, change: Change, caption: Str) {
+  claim change.turns(caption, old self, self)
 
   match change {
-    :choose(tag, choice) => @choices[tag] = choice
-    :reopen(tag) => _ = @choices.swap_remove(tag)
+    :choose(tag, choice) => {
+      @choices[tag] = choice
+      if choice is :meaning(_) { @captions[tag] = caption } else { _ = @captions.swap_remove(tag) }
+    }
+    :reopen(tag) => {
+      _ = @choices.swap_remove(tag)
+      _ = @captions.swap_remove(tag)
+    }
     :remove(keyword) => @removed.push_unique(keyword)
     :restore(keyword) =>
       @removed.retain(name => unicode.name_key(name) != unicode.name_key(keyword))
   }
+}
+
+// Returns this record without the choices for these tags.
+pub fn Edits.reopened(self, keys: [Text]) -> Edits {
+  var rest = copy self
+  rest.choices.retain((key, _) => not keys.has(key))
+  rest.captions.retain((key, _) => not keys.has(key))
+  rest
 }
 
 // A saved file may have keys with characters that don't show, which no tag's key has. This moves

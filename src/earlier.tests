@@ -1,5 +1,5 @@
 import ./decisions { Choice }
-import ./fixtures { example_tree, subject }
+import ./fixtures { example_tree, files_of, subject }
 
 // Each picture has its shoot's name, and a subject's name or "-" for a discard. Returns the earlier
 // answer in shoot A.
@@ -7,7 +7,7 @@ fn earlier_after(pictures: [(Str, Str)]) -> Earlier? {
   var decided = Decisions.new()
   for at, (shoot, name) in pictures {
     choice: Choice = if name == "-" { :discarded } else { :meaning(name) }
-    _ = decided.apply(ShootId { name: shoot }, ["{at}.jpg"], :choose("egret", choice))
+    _ = decided.apply(ShootId { name: shoot }, files_of(["{at}.jpg"]), :choose("egret", choice))
   }
 
   find(example_tree(), decided, ShootId { name: "A" }, "egret")

@@ -1,5 +1,5 @@
 import ./batch { ShootId }
-import ./fixtures { example_tree, shoots_of }
+import ./fixtures { example_tree, files_of, shoots_of }
 import ./outline
 
 const marsh = ShootId { name: "Marsh" }
@@ -22,21 +22,21 @@ test "a picture that's tagged with a snowflake doesn't get the keyword for a sun
 
 test "a choice settles its own shoot, and not the same tag and file in another" {
   var decided = Decisions.new()
-  _ = decided.apply(marsh, ["1.jpg"], :choose("crane", :meaning("Crane (bird)")))
+  _ = decided.apply(marsh, files_of(["1.jpg"]), :choose("crane", :meaning("Crane (bird)")))
   expect exported("Marsh,1.jpg,,crane\nDocks,1.jpg,,crane", decided)
     == ["Crane (bird); Birds; Animals; Nature", ""]
 }
 
 test "a discarded tag and a removed keyword are left out" {
   var decided = Decisions.new()
-  _ = decided.apply(marsh, ["1.jpg"], :choose("crane", :discarded))
-  _ = decided.apply(marsh, ["1.jpg"], :remove("Heron"))
+  _ = decided.apply(marsh, files_of(["1.jpg"]), :choose("crane", :discarded))
+  _ = decided.apply(marsh, files_of(["1.jpg"]), :remove("Heron"))
   expect exported("Marsh,1.jpg,,crane; heron; dusk", decided) == ["Sunset; Time of day"]
 }
 
 test "a tag whose chosen subject is gone doesn't fall to the meaning that's left" {
   var decided = Decisions.new()
-  _ = decided.apply(marsh, ["1.jpg"], :choose("heron", :meaning("Heron (boat)")))
+  _ = decided.apply(marsh, files_of(["1.jpg"]), :choose("heron", :meaning("Heron (boat)")))
   expect exported("Marsh,1.jpg,,heron", decided) == [""]
 }
 

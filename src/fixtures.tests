@@ -33,6 +33,9 @@ pub fn rows_with(tags: Str, captions: [Text]) -> Text {
   List.filled_by(captions.size, at => "A,{at + 1},\"{captions[at]}\",\"{tags}\"").join("\n")
 }
 
+// Files for `Decisions.apply`, whose captions are blank.
+pub fn files_of(names: [Text]) -> Map<Text, Text> { Map.of(names, name => (copy name, Text(""))) }
+
 pub fn review_of(rows: Str) -> Review {
   Review.new(example_tree(), shoots_of(rows), Decisions.new())
 }

@@ -8,7 +8,7 @@ import server/scenarios {
   CommandResult, HostProcess, becomes_true, main_host, read_file, run_command, start_command,
   write_file,
 }
-import ./fixtures { pictures_text, rows_with, subjects_text }
+import ./fixtures { files_of, pictures_text, rows_with, subjects_text }
 
 const arguments = "subjects.txt pictures.csv work"
 
@@ -149,7 +149,7 @@ test "a choice whose subject was renamed is asked again, and isn't forgotten" wi
 fn output_after(changes: [decisions.Change]) -> Text {
   var decided = Decisions.new()
   shoot = batch.ShootId { photographer: "Ines Duarte", name: "Marsh at dawn" }
-  for change in changes { _ = decided.apply(shoot, ["marsh-01.jpg"], change) }
+  for change in changes { _ = decided.apply(shoot, files_of(["marsh-01.jpg"]), change) }
   write_file("work/decisions.json", json.encode(decided))
 
   process = start("tags open")
@@ -461,7 +461,7 @@ test "each lost subject is listed with just the loaded pictures that it was remo
           :choose(name.lower_ascii(), :meaning(name))
         }
 
-        _ = decided.apply(shoot, [file], change)
+        _ = decided.apply(shoot, files_of([file]), change)
         if not is_loaded or name == "Heron" { continue }
 
         edit places = expected.get_or_insert(name, [])

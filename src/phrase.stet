@@ -118,6 +118,13 @@ pub fn has_parentheses(text: Str) -> Bool { text.chars.any(char => is_opening(ch
 // Puts text on one line, with single spaces.
 pub fn tidy(text: Str) -> Text { unicode.words(text).join(" ") }
 
+// A space that splits a word in two is more than spacing. A character that doesn't show is less.
+pub fn differ_only_in_spacing(first: Str, second: Str) -> Bool {
+  first == second or (unspaced(first) == unspaced(second) and words(first) == words(second))
+}
+
+fn unspaced(text: Str) -> Text { unicode.words(visible(text)).join("") }
+
 // Whether there's nothing to see.
 pub fn is_blank(text: Str) -> Bool { unicode.trim(visible(text)).is_empty() }
 

@@ -1,7 +1,7 @@
 // One tag of one shoot, as it's put to the editor: its meanings in order, and its pictures in
 // groups.
 import ./batch { Shoot }
-import ./clues { Clues, Evidence, Naming }
+import ./clues { CaptionClues, Clues, Evidence, Naming }
 import ./decisions { Decisions, PictureId }
 import ./queue { Entry }
 import ./tagging
@@ -192,6 +192,22 @@ fn read_caption(
   claim result.picture == picture and result.follows_caption(tree, shoot, key)
 
   found = clues.from_caption(tree, shoot.pictures[picture].caption)
+  weigh_caption(tree, shoot, picture, found, key, rivals)
+}
+
+// Works out what a caption says about one tag, given the phrases that were found in it.
+pub fn weigh_caption(
+  tree: Vocabulary,
+  shoot: Shoot,
+  picture: Size,
+  found: CaptionClues,
+  key: Str,
+  rivals: [SubjectId],
+) -> Member {
+  proved require picture < shoot.pictures.size and rivals == tree.possible_meanings(key)
+  proved require identical(found, clues.from_caption(tree, shoot.pictures[picture].caption))
+  claim result.picture == picture and result.follows_caption(tree, shoot, key)
+
   member = Member {
     picture,
     caption: weigh_each(tree, found.scoring, rivals),

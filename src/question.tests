@@ -1,4 +1,4 @@
-import ./fixtures { example_tree, names, shoots_of, subject }
+import ./fixtures { example_tree, files_of, names, shoots_of, subject }
 
 fn first_question(rows: Str, decided: Decisions = Decisions.new()) -> Question {
   tree = example_tree()
@@ -34,7 +34,11 @@ test "the queue has each unsettled tag once for each shoot, the ambiguous ones f
 
 test "a decided tag stays in the queue, though it now has only one meaning" {
   var decided = Decisions.new()
-  _ = decided.apply(batch.ShootId { name: "A" }, ["1"], :choose("heron", :meaning("Gone")))
+  _ = decided.apply(
+    batch.ShootId { name: "A" },
+    files_of(["1"]),
+    :choose("heron", :meaning("Gone")),
+  )
   expect groups(first_question("A,1,,heron", decided)) == [(:together, [0])]
 }
 
@@ -77,10 +81,10 @@ test "a caption names a meaning of a plural tag, unless that tag has only one" {
 
 test "settled pictures are grouped by their choice, after the open ones" {
   var decided = Decisions.new()
-  _ = decided.apply(batch.ShootId { name: "A" }, ["0"], :choose("crane", :discarded))
+  _ = decided.apply(batch.ShootId { name: "A" }, files_of(["0"]), :choose("crane", :discarded))
   _ = decided.apply(
     batch.ShootId { name: "A" },
-    ["1", "3", "4"],
+    files_of(["1", "3", "4"]),
     :choose("crane", :meaning("Toys")),
   )
   expect groups(first_question(marsh, decided))

@@ -2,6 +2,7 @@
 import ./batch { Picture, Shoot, ShootId }
 import ./decisions { Change, Decisions, Edits, PictureId, Undo }
 import ./earlier { Earlier }
+import ./outdated
 import ./overview { Tally }
 import ./question { Question }
 import ./queue { Entry }
@@ -23,8 +24,10 @@ pub type Review {
   pub readonly entries: List<Entry>,
   // Whether each entry has a picture that's still undecided.
   pub readonly is_open: List<Bool>,
-  // Goes up with every change and every undo.
-  pub readonly revision: Int = 0,
+  // How many pictures had a choice reopened at the start, for their new captions.
+  pub readonly reopened_count: Int,
+  // Goes up with every change and every undo. It's 0 while the decisions are as they were loaded.
+  pub readonly revision: Int,
 }
   claim batch.has_unique_ids(@shoots)
   claim every entry in @entries { entry.fits(@shoots) }
@@ -41,10 +44,15 @@ pub type Review {
 pub fn Review.new(
   take tree: Vocabulary,
   take shoots: List<Shoot>,
-  take decided: Decisions,
+  take saved: Decisions,
 ) -> Review {
   proved require batch.has_unique_ids(shoots)
-  claim identical(result.decided, decided) and result.revision == 0
+  claim outdated.renews(result.tree, result.shoots, old saved, result.decided)
+  claim result.revision > 0 or result.decided.is_same_as(old saved)
+
+  var decided = saved
+  reopened_count = outdated.reopen(tree, shoots, edit decided)
+  revision = if reopened_count == 0 { 0 } else { 1 }
 
   var places = List<Place>()
   for at, shoot in shoots {
@@ -53,7 +61,7 @@ pub fn Review.new(
 
   entries = queue.build(tree, shoots, decided)
   is_open = entries.map(entry => entry.is_open(tree, shoots[entry.shoot], decided))
-  Review { tree, shoots, places, decided, entries, is_open }
+  Review { tree, shoots, places, decided, entries, is_open, reopened_count, revision }
 }
 
 pub fn Review.ask(self, at: Size) -> Question {
@@ -122,7 +130,7 @@ pub fn Review.apply(edit self, shoot: Size, pictures: [Size], change: Change) ->
   claim every at, picture in @shoots[shoot].pictures {
     id = PictureId { shoot: @shoots[shoot].id, file: picture.file }
     if pictures.has(at) {
-      change.turns((old @decided).about(id), @decided.about(id))
+      change.turns(picture.caption, (old @decided).about(id), @decided.about(id))
     } else {
       identical(@decided.about(id), (old @decided).about(id))
     }
@@ -135,7 +143,10 @@ pub fn Review.apply(edit self, shoot: Size, pictures: [Size], change: Change) ->
 
   claim result.shoot == @shoots[shoot].id and result.leads_back(@decided, old @decided)
 
-  files = pictures.map(at => @shoots[shoot].pictures[at].file)
+  files = Map.of(
+    pictures,
+    at => (copy @shoots[shoot].pictures[at].file, copy @shoots[shoot].pictures[at].caption),
+  )
   step = @decided.apply(@shoots[shoot].id, files, change)
   @revision += 1
   mark_open(edit @is_open, @entries, @tree, @shoots, @decided, step.shoot)
