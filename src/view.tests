@@ -715,3 +715,40 @@ test "\"crane bird\" still names the bird if it's alone, or is also a synonym" {
   var state = app_with(subjects, rows_with("crane, heron", [caption]))
   expect not type_into(edit state, "").contains("set apart")
 }
+
+const grey_herons = """
+  A,1.jpg,A grey heron,crane
+  A,2.jpg,Mist,crane
+  B,1.jpg,A grey heron,crane
+  B,2.jpg,A heron on a tower crane,crane
+  """
+
+test "a caption agrees with a subject that it mentions, unless it names a meaning instead" {
+  var state = App.new(review_of(grey_herons))
+  screen = type_into(edit state, "/Heron\r")
+  expect screen.contains("“crane” is Heron on 2 pictures of A.") and not screen.contains("stayed")
+  expect type_into(edit state, "p").contains("1 caption disagreed and stayed out.")
+  expect exported(state) == [heron, heron, heron, ""]
+}
+
+test "a change reaches a caption that mentions the new subject" {
+  var state = App.new(review_of(grey_herons))
+  expect type_into(edit state, "1s{left}{down.repeat(3)}cHeron\r").contains("2 pictures changed.")
+  expect exported(state) == [heron, heron, "", ""]
+}
+
+test "a caption agrees with a subject that it mentions below the meaning that it names" {
+  var state = app_with(tower_cranes, rows_with("crane", ["Two tower cranes", "Mist"]))
+  expect not type_into(edit state, "/Tower crane\r").contains("stayed out")
+  expect exported(state) == List.filled(2, Text("Tower crane; Crane (machine); Machinery"))
+}
+
+test "a phrase that's shared, or inside a longer one, doesn't make a caption agree" {
+  subjects = tower_cranes
+    .replace("Nest", "Nest = heron colony\n  Egret = wader")
+    .replace("Heron", "Heron = wader")
+  caption = each("A heron colony", "A wader")
+  var state = app_with(subjects, rows_with("crane", [caption, "Mist"]))
+  expect type_into(edit state, "/Heron\r").contains("1 caption disagreed and stayed out.")
+  expect exported(state) == ["", "Heron; Birds"]
+}
