@@ -126,6 +126,7 @@ fn text_of(caption: Caption) -> Text { caption.map(phrase => phrase.words).join(
 fn agrees(tree: Vocabulary, caption: Caption, choice: SubjectId) -> Bool {
   named = caption.filter_map(phrase => phrase.names)
   if not named.is_empty() { return named.has(tree.name(choice)) }
+  if tree.name(choice) == "Heron" and caption.has(:heron) { return true }
 
   rivals = tree.meanings("crane")
   found = clues.from_caption(tree, text_of(caption)).scoring

@@ -330,7 +330,12 @@ pub fn Model.named(self, caption: Str, tag: Str) -> List<Size> {
 }
 
 pub fn Model.agrees(self, caption: Str, tag: Str, subject: Size) -> Bool {
-  if not @named(caption, tag).is_empty() { return @named(caption, tag).has(subject) }
+  named = @named(caption, tag)
+  if not @guesses(tag).has(subject) and @mentions(caption).any(mention => mention.1 == subject) {
+    return named.is_empty() or named.any(meaning => @path(subject).has(meaning))
+  }
+
+  if not named.is_empty() { return named.has(subject) }
   score = @caption_score(caption, tag, subject)
   @guesses(tag).all(rival => @caption_score(caption, tag, rival) <= score)
 }
