@@ -18,7 +18,7 @@
 7. A choice never outlasts a new caption that disagrees with it. Every other decision is still there when
    I come back, and my input files are never changed.
 8. A picture whose caption names other meanings, and not the one I choose, gets my choice only when I
-   overrule it.
+   overrule it. A subject that it mentions below one of those meanings isn't another.
 9. A picture whose caption names the meaning I choose is never held back from that choice.
 10. A correction never changes another shoot, or a picture that it leaves out.
 11. One undo gives every picture exactly what it had before the correction.
@@ -63,6 +63,9 @@
   the caption punctuates it, and it still scores.
 - A caption that names none disagrees with a subject if its words are closer to another meaning. If
   they favor any meaning, it disagrees with every subject that isn't one of the tag's meanings.
+- There's one exception to those rules. A caption agrees with a subject outside the tag's meanings if it
+  *mentions* it, by a phrase for that subject alone that isn't wholly inside a longer one. If the caption
+  names any meanings, the subject has to be below one of them.
 - A caption that disagrees with the first meaning is set apart. It goes under the meaning that its
   words are closest to, among those that it names if there are any, and then the one that's higher on
   the screen. The words shown beside it include the phrase that names that meaning.

@@ -98,29 +98,31 @@ spec fn is_correction(
   }
 }
 
-// The harms that a choice must never do: hold back a picture whose caption names it, or take one
-// whose caption names only other meanings along with one whose caption agrees.
+// The harms that a choice must never do: hold back a picture whose caption names it or speaks for
+// it, or take one whose caption names only other meanings along with one whose caption agrees.
 pub proof fn choice_heeds_names(was: App, subject: SubjectId, after: Decisions, at: Size) {
   require is_choice(was, subject, after) and was.entry < was.work.entries.size
 
   spec tree = was.work.tree
   spec entry = was.work.entries[was.entry]
   spec shoot = was.work.shoots[entry.shoot]
-  claim if shoot.pictures.get(at) is some(picture)
-      and question.names_a_meaning(tree, picture.caption, entry.tag.key) {
+  claim if shoot.pictures.get(at) is some(picture) {
     id = PictureId { shoot: shoot.id, file: picture.file }
-    if clues.names(tree, picture.caption, entry.tag.key, subject) {
+    if clues.names(tree, picture.caption, entry.tag.key, subject)
+        or question.is_alternative(tree, picture.caption, entry.tag.key, subject) {
       not was.is_selected(at)
         or (after.about(id).choices.get(entry.tag.key) is some(:meaning(name))
           and is_called(tree, subject, name))
     } else {
-      was.is_overruling(subject) or identical(after.about(id), was.work.decided.about(id))
+      not question.names_a_meaning(tree, picture.caption, entry.tag.key)
+        or was.is_overruling(subject)
+        or identical(after.about(id), was.work.decided.about(id))
     }
   }
 }
 
 // A repeated subject never overrules a caption that names only other meanings, whatever is selected
-// and however few pictures are open.
+// and however few pictures are open. A subject that it mentions below one of those isn't another.
 pub proof fn repeat_heeds_names(was: App, subject: SubjectId, after: Decisions, at: Size) {
   require is_repeat(was, :subject(subject), after) and was.entry < was.work.entries.size
 
@@ -129,7 +131,8 @@ pub proof fn repeat_heeds_names(was: App, subject: SubjectId, after: Decisions, 
   spec shoot = was.work.shoots[entry.shoot]
   claim if shoot.pictures.get(at) is some(picture)
       and question.names_a_meaning(tree, picture.caption, entry.tag.key)
-      and not clues.names(tree, picture.caption, entry.tag.key, subject) {
+      and not clues.names(tree, picture.caption, entry.tag.key, subject)
+      and not question.is_alternative(tree, picture.caption, entry.tag.key, subject) {
     id = PictureId { shoot: shoot.id, file: picture.file }
     identical(after.about(id), was.work.decided.about(id))
   }

@@ -92,6 +92,15 @@ fn longest_match(tree: Vocabulary, caption: phrase.Wording, start: Size) -> (Clu
   none
 }
 
+// A caption mentions a subject if one of its phrases stands for that subject and for no other.
+pub spec fn mentions(tree: Vocabulary, caption: Str, subject: SubjectId) -> Bool {
+  any span in from_caption(tree, caption).outermost { span.clue.subjects == [subject] }
+}
+
+pub fn mentioned(found: CaptionClues) -> List<SubjectId> {
+  found.outermost.filter_map(span => if span.clue.subjects is [only] { only } else { none })
+}
+
 // Whether a caption names this meaning of a tag. A lone meaning has no other to be told from. A
 // phrase that isn't ordinary, such as "crane bird", gives way to one that is.
 pub spec fn names(tree: Vocabulary, caption: Str, key: Str, meaning: SubjectId) -> Bool {

@@ -5,14 +5,20 @@ import ./clues { CaptionClues, Clues, Evidence, Naming }
 import ./decisions { Decisions, PictureId }
 import ./queue { Entry }
 import ./tagging
-import ./vocabulary { SubjectId, Vocabulary }
+import ./vocabulary { SubjectId, Vocabulary, is_above }
 
 // `captions` is the total score that a meaning gets from the captions.
 pub data Meaning { subject: SubjectId, tags: Evidence, captions: Int }
 
 // A picture, by its position in the shoot, and what its caption says for each meaning. `naming` has
-// the caption's phrases that name one of them.
-pub data Member { picture: Size, caption: Map<SubjectId, Evidence>, naming: List<Naming> }
+// the caption's phrases that name one of them, and `alternatives` the other subjects that it speaks
+// for.
+pub data Member {
+  picture: Size,
+  caption: Map<SubjectId, Evidence>,
+  naming: List<Naming>,
+  alternatives: List<SubjectId>,
+}
 
 pub type Standing =
   | together          // open, and the captions don't disagree with the first meaning
@@ -42,18 +48,31 @@ pub spec fn names_a_meaning(tree: Vocabulary, caption: Str, key: Str) -> Bool {
   any rival in tree.possible_meanings(key) { clues.names(tree, caption, key, rival) }
 }
 
-// A caption that names any of an ambiguous tag's meanings agrees with just those that it names. Any
-// other agrees with a subject unless it scores more for another meaning.
+// A caption speaks for a subject outside the tag's meanings if it mentions it. If it names any
+// meanings, the subject also has to be below one of those.
+pub spec fn is_alternative(tree: Vocabulary, caption: Str, key: Str, subject: SubjectId) -> Bool {
+  rivals = tree.possible_meanings(key)
+  not rivals.has(subject)
+    and clues.mentions(tree, caption, subject)
+    and (not names_a_meaning(tree, caption, key) or any rival in rivals {
+      clues.names(tree, caption, key, rival) and is_above(tree, rival, subject)
+    })
+}
+
+// A caption agrees with its alternatives. Apart from those, one that names any of an ambiguous
+// tag's meanings agrees with just those that it names, and any other agrees with a subject unless
+// it scores more for another meaning.
 pub spec fn caption_agrees(tree: Vocabulary, caption: Str, key: Str, subject: SubjectId) -> Bool {
   opaque
   rivals = tree.possible_meanings(key)
-  if names_a_meaning(tree, caption, key) {
-    clues.names(tree, caption, key, subject)
-  } else {
-    every rival in rivals {
-      caption_score(tree, caption, rivals, rival) <= caption_score(tree, caption, rivals, subject)
+  is_alternative(tree, caption, key, subject)
+    or if names_a_meaning(tree, caption, key) {
+      clues.names(tree, caption, key, subject)
+    } else {
+      every rival in rivals {
+        caption_score(tree, caption, rivals, rival) <= caption_score(tree, caption, rivals, subject)
+      }
     }
-  }
 }
 
 // A member is a picture of the shoot, and says what that picture's caption does.
@@ -208,10 +227,17 @@ pub fn weigh_caption(
   proved require identical(found, clues.from_caption(tree, shoot.pictures[picture].caption))
   claim result.picture == picture and result.follows_caption(tree, shoot, key)
 
+  naming = clues.naming(tree, found, key, rivals)
+  alternatives = clues.mentioned(found).filter(subject => {
+    not rivals.has(subject)
+      and (naming.is_empty() or naming.any(named => tree.broader(subject).has(named.meaning)))
+  })
+
   member = Member {
     picture,
     caption: weigh_each(tree, found.scoring, rivals),
-    naming: clues.naming(tree, found, key, rivals),
+    naming,
+    alternatives,
   }
 
   spec caption = shoot.pictures[picture].caption
@@ -222,9 +248,15 @@ pub fn weigh_caption(
   prove member.naming.is_empty() != names_a_meaning(tree, caption, key)
   prove every id: SubjectId { member.names(id) == clues.names(tree, caption, key, id) }
 
+  prove every id: SubjectId {
+    member.alternatives.has(id) == is_alternative(tree, caption, key, id)
+  }
+
   prove if not names_a_meaning(tree, caption, key) {
     every id: SubjectId {
-      member.disagrees(id) == any rival in rivals { member.support(rival) > member.support(id) }
+      member.disagrees(id)
+        == (not member.alternatives.has(id)
+          and any rival in rivals { member.support(rival) > member.support(id) })
     }
   }
 
@@ -305,7 +337,7 @@ table place(standing: Standing) -> Int {
 
 pub fn Standing.is_open(self) -> Bool { self is :together | :apart(_) }
 
-// A subject that isn't one of the tag's meanings gets no support from a caption.
+// A subject that isn't one of the tag's meanings gets no score from a caption.
 fn Member.support(self, subject: SubjectId) -> Int { @caption.get(subject)?.score else 0 }
 
 fn Member.names(self, subject: SubjectId) -> Bool { @naming.any(named => named.meaning == subject) }
@@ -321,15 +353,17 @@ pub fn Member.words_for(self, meaning: SubjectId) -> List<Text> {
   words
 }
 
-// A caption that names any meanings disagrees with every other subject. One that names none
-// disagrees with a subject if it points more strongly to another meaning.
+// Apart from its alternatives, a caption that names any meanings disagrees with every other
+// subject. One that names none disagrees with a subject if it points more strongly to another
+// meaning.
 pub fn Member.disagrees(self, subject: SubjectId) -> Bool {
-  claim if @naming.is_empty() {
+  claim if @naming.is_empty() and not @alternatives.has(subject) {
     result == any other, evidence in @caption {
       other != subject and evidence.score > (@caption.get(subject)?.score else 0)
     }
   }
 
+  if @alternatives.has(subject) { return false }
   if not @naming.is_empty() { return not @names(subject) }
   @caption.any((_, evidence) => evidence.score > @support(subject))
 }
