@@ -105,3 +105,10 @@ test "any two outlines are refused when they're joined, however the second begin
 test "a subject may have the word limit in it" {
   expect parse("limit: 3\nlimit\nSpeed limit: 30\nSign = limit: 50\n# limit: 2").subjects.size == 3
 }
+
+test "a name with several parts in parentheses answers with them, and without the last" {
+  tree = parse("limit: 3\nCrane (bird) (Gruidae)\nKite (bird (Milvus))")
+  for tag in ["crane bird gruidae", "crane bird", "kite bird milvus", "kite bird"] {
+    expect tree.meanings(tag).size == 1 and not tree.is_ordinary(tag)
+  }
+}

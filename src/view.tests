@@ -752,3 +752,12 @@ test "a phrase that's shared, or inside a longer one, doesn't make a caption agr
   expect type_into(edit state, "/Heron\r").contains("1 caption disagreed and stayed out.")
   expect exported(state) == ["", "Heron; Birds"]
 }
+
+test "a tag is asked about, wherever a meaning's name has its parentheses" {
+  name = each("Crane (bird) (Gruidae)", "Crane (bird (Gruidae))", "(Common) Crane", "Crane（bird）")
+  subjects = "Birds\n {name}\nMachinery\n Crane (machine)"
+  var state = app_with(subjects, rows_with("crane", ["A crane among the birds"]))
+  expect exported(state) == [""] and type_into(edit state, "").contains("1 of 1 tag open")
+  _ = type_into(edit state, "\r")
+  expect exported(state) == ["{name}; Birds"]
+}
