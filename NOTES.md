@@ -38,6 +38,9 @@
 - A word or phrase, in a tag or a caption, stands for every subject that answers to it or to its regular
   English singular or plural. A tag is taken without asking only if it stands for one subject, and the
   vocabulary has it in that form.
+- A name that ends in a part in parentheses also answers without just that part. A part between two letters
+  may be inside a word or between two, so "Salt(sea)water" answers to "saltwater" and to "salt water". A
+  parenthesis that has no partner is only punctuation.
 - A shoot is its exact name and its photographer. A file name may appear once in a shoot.
 - At 80 by 24, every screen shows its keys, and the current shoot's whole name and its photographer,
   when together they take up to 120 columns.

@@ -69,8 +69,8 @@ screen.
 ## The files
 All are UTF-8. The **vocabulary** starts with the agency's limit on keywords for one picture. Each
 subject is indented below its broader one, with any synonyms after `=`. Names are unique, and a
-subject also answers to its name without the part in parentheses. A line that starts with `#` is a
-comment.
+subject also answers to its name without its parts in parentheses, wherever they stand, even nested or
+full-width ones. A line that starts with `#` is a comment.
 
     limit: 25
     Animals = wildlife

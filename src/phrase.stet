@@ -115,6 +115,22 @@ fn is_opening(char: Char) -> Bool { char is '(' | '（' }
 
 pub fn has_parentheses(text: Str) -> Bool { text.chars.any(char => is_opening(char)) }
 
+// Puts `gap` in place of each part in parentheses. One that has no partner is left where it is.
+pub fn without_parentheses(text: Str, gap: Str) -> Text {
+  var rest = "", starts = List<Size>()
+  for char in text.chars {
+    if char is ')' | '）' and starts.pop() is some(start) {
+      rest.truncate(start)
+      rest.add(gap)
+    } else {
+      if is_opening(char) { starts.push(rest.size) }
+      rest.push_char(char)
+    }
+  }
+
+  rest
+}
+
 // Puts text on one line, with single spaces.
 pub fn tidy(text: Str) -> Text { unicode.words(text).join(" ") }
 

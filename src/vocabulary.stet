@@ -93,8 +93,7 @@ pub fn Vocabulary.add(edit self, name: Str, parent: SubjectId?, synonyms: [Text]
   id = SubjectId.at(@subjects, @subjects.size - 1)
   @by_name[unicode.name_key(name)] = id
 
-  shown = phrase.visible(name)
-  for spelling in [name, without_qualifier(unicode.trim(shown))] { @add_phrase(spelling, id) }
+  for spelling in spellings(name) { @add_phrase(spelling, id) }
   for synonym in synonyms { @add_phrase(synonym, id) }
   id
 }
@@ -108,7 +107,20 @@ fn Vocabulary.add_phrase(edit self, spelling: Str, id: SubjectId) {
   @longest_phrase = max(@longest_phrase, wording.words.size)
 }
 
-// "Crane (bird)" also answers to "Crane".
+// "Crane (bird) (Gruidae)" also answers to "Crane (bird)" and to "Crane". A part in parentheses may
+// be inside a word, as in "Colo(u)r", or all that's between two, so it's dropped both ways.
+fn spellings(name: Str) -> List<Text> {
+  shown = phrase.visible(name)
+  var found: List<Text> = [name]
+  found.push_unique(unicode.trim(without_qualifier(unicode.trim(shown))))
+  for gap in ["", " "] {
+    bare = phrase.without_parentheses(shown, gap)
+    if not phrase.is_blank(bare) { found.push_unique(unicode.trim(bare)) }
+  }
+
+  found
+}
+
 fn without_qualifier(name: Str) -> Str {
   (bare, _) = name.cut_last('(')
   if name.ends_with(")") and not bare.is_blank() { bare } else { name }
