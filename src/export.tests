@@ -70,3 +70,13 @@ test "a tag that's two subjects by any regular plural isn't exported unasked" {
   text = to_csv(tree, shoots_of("A,1,,{one}; {many}"), Decisions.new())
   expect csv.rows(text, ',')[1][4] == ""
 }
+
+test "a plain file name goes out as it is, and the cells around it keep their marks" {
+  rows = "A,-01.jpg,=1+1,heron\nA,=1+1.jpg,Mist,heron\n-B,-02.jpg,-02.jpg,"
+  text = to_csv(example_tree(2), shoots_of(rows), Decisions.new())
+  expect csv.rows(text, ',')[1..] == [
+    ["", "A", "-01.jpg", "'=1+1", "Heron; Birds"],
+    ["", "A", "'=1+1.jpg", "Mist", "Heron; Birds"],
+    ["", "'-B", "-02.jpg", "'-02.jpg", ""],
+  ]
+}
