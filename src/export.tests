@@ -1,3 +1,4 @@
+import random
 import ./batch { ShootId }
 import ./fixtures { example_tree, files_of, shoots_of }
 import ./outline
@@ -79,4 +80,56 @@ test "a plain file name goes out as it is, and the cells around it keep their ma
     ["", "A", "'=1+1.jpg", "Mist", "Heron; Birds"],
     ["", "'-B", "-02.jpg", "'-02.jpg", ""],
   ]
+}
+
+const plain_pieces: List<Text> = [
+  "-",
+  "-",
+  " ",
+  "\u{202f}",
+  ".",
+  "_",
+  "0",
+  "٣",
+  "a",
+  "é",
+  "e\u{301}",
+  "鶴",
+]
+
+const other_pieces: List<Text> = [
+  "=", "+", "@", "(", "|", "!", "'", "\"", ",", ";", "\t", "\n", "－",
+]
+
+// Returns a cell's text, and whether that's only letters, digits, spaces, dots, hyphens and
+// underscores.
+fn draw_cell(edit rng: random.Rng) -> (Text, Bool) {
+  var pieces = rng.sample(plain_pieces, rng.below(4))
+  is_plain = rng.chance(0.5)
+  if not is_plain { pieces += rng.sample(other_pieces, rng.between(1, 2)) }
+  rng.shuffle(edit pieces)
+  ((if rng.chance(0.5) { "-" } else { "" }) + pieces.join(""), is_plain)
+}
+
+test "any plain file name goes out exactly, and every other cell as for a spreadsheet" (seed: u64) {
+  var rng = random.new(seed), shoots = List<Shoot>(), expected: List<List<Text>> = [heading]
+  for _ in 0..3 {
+    id = ShootId { photographer: draw_cell(edit rng).0, name: draw_cell(edit rng).0 }
+    var pictures = List<Picture>()
+    for _ in 0..rng.between(1, 3) {
+      (file, is_plain) = draw_cell(edit rng)
+      caption = draw_cell(edit rng).0
+      pictures.push(Picture { file, caption, tags: [] })
+
+      var marked = csv.Writer.for_people(',')
+      marked.write_row([id.photographer, id.name, file, caption, ""])
+      var cells = csv.rows(marked.take_text(), ',')[0]
+      if is_plain { cells[2] = file }
+      expected.push(cells)
+    }
+
+    shoots.push(Shoot { id, pictures })
+  }
+
+  expect csv.rows(to_csv(example_tree(), shoots, Decisions.new()), ',') == expected
 }
