@@ -97,7 +97,9 @@
 - I may export before the queue is finished, after a warning. Open tags are left out, and never
   guessed.
 - The export lists the pictures shoot by shoot, and replaces the last one. A cell that a spreadsheet
-  would run as a formula gets a ' in front. A caption goes out on one line, with single spaces.
+  would run as a formula gets a ' in front, except a file name that has only letters, digits, spaces,
+  dots, hyphens and underscores, in any script. A file name is read without any spaces around it. A
+  caption goes out on one line, with single spaces.
 - The file formats are the ones that README.md defines.
 - A second line that begins with `limit:` is refused, and so is a second row of headings. That's a row
   with the cells shoot, file, caption and tags, in any order, matched as headings are.

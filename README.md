@@ -102,6 +102,8 @@ A file that was joined from two is refused, at its second `limit:` line or row o
 - **A reused file name** in the same shoot keeps its choice, unless the new caption disagrees. It keeps its
   discards, removals and additions in any case, and any choice that an earlier version saved without a caption.
 - **Only its caption** sets a picture apart. Its own tags don't, even "tower crane".
+- **A file name** such as `-01.jpg` goes out as it is, so a spreadsheet may show it as an error. One with
+  other signs, such as `-01 (2).jpg`, still gets a ' in front, and then doesn't match its file.
 - **Renaming** a subject can't be told from replacing it. Where you chose it, you're asked again. Where
   you removed it, it comes back under the new name, and where you added it, it's gone. The terminal
   lists those pictures after you quit.
