@@ -119,6 +119,17 @@ pub proof fn choice_heeds_names(was: App, subject: SubjectId, after: Decisions, 
         or identical(after.about(id), was.work.decided.about(id))
     }
   }
+
+  if shoot.pictures.get(at) is some(picture) {
+    spec is_for = clues.names(tree, picture.caption, entry.tag.key, subject)
+      or question.is_alternative(tree, picture.caption, entry.tag.key, subject)
+    prove was.agrees(at, subject)
+      == question.caption_agrees(tree, picture.caption, entry.tag.key, subject)
+    prove if is_for { was.agrees(at, subject) }
+    prove if not is_for and question.names_a_meaning(tree, picture.caption, entry.tag.key) {
+      not was.agrees(at, subject)
+    }
+  }
 }
 
 // A repeated subject never overrules a caption that names only other meanings, whatever is selected

@@ -98,32 +98,52 @@ pub spec fn mentions(tree: Vocabulary, caption: Str, subject: SubjectId) -> Bool
 }
 
 pub fn mentioned(found: CaptionClues) -> List<SubjectId> {
+  claim every id: SubjectId {
+    result.has(id) == any span in found.outermost { span.clue.subjects == [id] }
+  }
+
   found.outermost.filter_map(span => if span.clue.subjects is [only] { only } else { none })
 }
 
-// Whether a caption names this meaning of a tag. A lone meaning has no other to be told from. A
-// phrase that isn't ordinary, such as "crane bird", gives way to one that is.
+// Whether a caption names this meaning of a tag.
 pub spec fn names(tree: Vocabulary, caption: Str, key: Str, meaning: SubjectId) -> Bool {
   rivals = tree.possible_meanings(key)
-  spans = from_caption(tree, caption).outermost
-  rivals.size >= 2 and any span in spans {
-    meaning_of(tree, span.clue, key, rivals) == meaning
-      and (tree.is_ordinary(span.clue.word) or every other in spans {
-        other.end <= span.start
-          or span.end <= other.start
-          or not tree.is_ordinary(other.clue.word)
-          or meaning_of(tree, other.clue, key, rivals) is none
-      })
+  rivals.has(meaning) and any named in naming(tree, from_caption(tree, caption), key, rivals) {
+    named.meaning == meaning
   }
 }
 
-// Returns the phrases that name one of the rivals, which are the meanings of the tag `key`.
+// Returns the phrases that name one of the rivals, which are the meanings of the tag `key`. A lone
+// meaning has no other to be told from.
 pub fn naming(
   tree: Vocabulary,
   found: CaptionClues,
   key: Str,
   rivals: [SubjectId],
 ) -> List<Naming> {
+  // A phrase that speaks for a meaning names it, unless it isn't ordinary and overlaps one that is.
+  claim every named in result {
+    rivals.size >= 2 and rivals.has(named.meaning) and any span in found.outermost {
+      meaning_of(tree, span.clue, key, rivals) == named.meaning
+        and (tree.is_ordinary(span.clue.word) or every other in found.outermost {
+          not other.overlaps(span)
+            or not tree.is_ordinary(other.clue.word)
+            or meaning_of(tree, other.clue, key, rivals) is none
+        })
+    }
+  }
+
+  claim rivals.size < 2 or every span in found.outermost {
+    if meaning_of(tree, span.clue, key, rivals) is some(meaning) {
+      result.any(named => named.meaning == meaning)
+        or (not tree.is_ordinary(span.clue.word) and any other in found.outermost {
+          other.overlaps(span)
+            and tree.is_ordinary(other.clue.word)
+            and meaning_of(tree, other.clue, key, rivals) is not none
+        })
+    }
+  }
+
   if rivals.size < 2 { return [] }
   ordinary = found.outermost.filter(span => {
     meaning_of(tree, span.clue, key, rivals) is not none and tree.is_ordinary(span.clue.word)
@@ -131,11 +151,12 @@ pub fn naming(
 
   found.outermost.filter_map(span => {
     meaning = try meaning_of(tree, span.clue, key, rivals)
-    gives_way = not tree.is_ordinary(span.clue.word)
-      and ordinary.any(other => other.start < span.end and span.start < other.end)
+    gives_way = not tree.is_ordinary(span.clue.word) and ordinary.any(other => other.overlaps(span))
     if gives_way { none } else { Naming { word: span.clue.word, meaning } }
   })
 }
+
+fn Span.overlaps(self, other: Span) -> Bool { @start < other.end and other.start < @end }
 
 // A phrase that stands for one subject alone speaks for it, if that's a meaning. If it's below one,
 // as a tower crane is, the phrase speaks for the nearest, so long as it has the tag in it.

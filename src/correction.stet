@@ -223,6 +223,15 @@ fn change(
         }
     }
 
+    invariant every key: Text {
+      after.captions.get(key)
+        == if tags[..done].any(each => each.key == key) {
+          picture.caption
+        } else {
+          edits.captions.get(key)
+        }
+    }
+
     after.apply(:choose(tag.key, :meaning(name)), picture.caption)
   }
 

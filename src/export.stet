@@ -48,6 +48,14 @@ pub fn to_csv(tree: Vocabulary, shoots: [Shoot], decided: Decisions) -> Text {
 }
 
 fn file_changes(rows: [List<Text>]) -> List<csv.Change> {
+  claim every change in result {
+    change is :set(number, column, name)
+      and column == file_column
+      and 1 <= number <= rows.size
+      and rows[number - 1].get(column) == name
+      and is_wrongly_marked(name)
+  }
+
   var changes = List<csv.Change>()
   for at, cells in rows {
     name = cells[file_column]

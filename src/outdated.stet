@@ -9,6 +9,7 @@ import ./vocabulary { Vocabulary }
 
 // A tag of this picture was given a subject under another caption, and this one disagrees with it.
 spec fn is_outdated(tree: Vocabulary, picture: Picture, edits: Edits, key: Text) -> Bool {
+  opaque
   picture.tags.any(tag => tag.key == key)
     and edits.captions.get(key) is some(earlier)
     and not phrase.differ_only_in_spacing(earlier, picture.caption)
@@ -51,7 +52,10 @@ pub fn reopen(tree: Vocabulary, shoots: [Shoot], edit decided: Decisions) -> Int
   claim result > 0 or decided.is_same_as(old decided)
 
   var count = 0
-  for shoot in shoots {
+  for at, shoot in shoots {
+    invariant renews(tree, shoots[..at], old decided, decided)
+    invariant count > 0 or decided.is_same_as(old decided)
+
     records = renewed_records(tree, shoot, decided)
     _ = decided.revise(shoot.id, records)
     count += records.size
@@ -62,8 +66,27 @@ pub fn reopen(tree: Vocabulary, shoots: [Shoot], edit decided: Decisions) -> Int
 
 // Returns the new record of each picture that has an outdated choice, by its file.
 fn renewed_records(tree: Vocabulary, shoot: Shoot, decided: Decisions) -> Map<Text, Edits> {
+  proved require shoot.pictures.all_distinct(picture => picture.file)
+  claim every picture in shoot.pictures {
+    before = decided.about(PictureId { shoot: shoot.id, file: picture.file })
+    is_renewed(tree, picture, before, result.get(picture.file) else before)
+  }
+
+  claim every file, _ in result {
+    any picture in shoot.pictures { picture.file == file }
+  }
+
   var records = Map<Text, Edits>()
   for at, picture in shoot.pictures {
+    invariant every file, _ in records {
+      any done in shoot.pictures[..at] { done.file == file }
+    }
+
+    invariant every done in shoot.pictures[..at] {
+      before = decided.about(PictureId { shoot: shoot.id, file: done.file })
+      is_renewed(tree, done, before, records.get(done.file) else before)
+    }
+
     edits = decided.edits(shoot.id, picture.file)
     keys = outdated_keys(tree, shoot, at, edits)
     if not keys.is_empty() { records[picture.file] = edits.reopened(keys) }
@@ -84,11 +107,44 @@ fn outdated_keys(tree: Vocabulary, shoot: Shoot, at: Size, edits: Edits) -> List
   // Reading a caption is slow, so that's done once, and only if it has changed.
   if keys.is_empty() { return [] }
   found = clues.from_caption(tree, picture.caption)
-  keys.filter(key => {
-    picture.tags.any(tag => tag.key == key)
-      and edits.choices.get(key) is some(:meaning(name))
-      and tree.find(name) is some(subject)
-      and question.weigh_caption(tree, shoot, at, found, key, tree.possible_meanings(key))
-        .disagrees(subject)
-  })
+  var outdated = List<Text>()
+  for done, key in keys {
+    invariant every each: Text {
+      outdated.has(each) == (keys[..done].has(each) and is_outdated(tree, picture, edits, each))
+    }
+
+    if not picture.tags.any(tag => tag.key == key) { continue }
+    some(:meaning(name)) = edits.choices.get(key) else continue
+    subject = tree.find(name) else continue
+    said = question.weigh_caption(tree, shoot, at, found, key, tree.possible_meanings(key))
+    if said.disagrees(subject) { outdated.push(key) }
+  }
+
+  outdated
+}
+
+// The harms that starting a review must never do: leave a tag with a subject that its new caption
+// disagrees with, or forget a discard, or a choice whose caption is unchanged or wasn't saved.
+pub proof fn keeps_just_what_stands(
+  tree: Vocabulary,
+  picture: Picture,
+  before: Edits,
+  after: Edits,
+) {
+  require is_renewed(tree, picture, before, after)
+
+  claim every tag in picture.tags {
+    if after.choices.get(tag.key) is some(:meaning(name))
+        and tree.find(name) is some(subject)
+        and before.captions.get(tag.key) is some(earlier) {
+      phrase.differ_only_in_spacing(earlier, picture.caption)
+        or question.caption_agrees(tree, picture.caption, tag.key, subject)
+    }
+  }
+
+  claim every key, choice in before.choices {
+    if choice is :discarded or (before.captions.get(key) else picture.caption) == picture.caption {
+      after.choices.get(key) == choice
+    }
+  }
 }

@@ -228,11 +228,7 @@ pub fn weigh_caption(
   claim result.picture == picture and result.follows_caption(tree, shoot, key)
 
   naming = clues.naming(tree, found, key, rivals)
-  alternatives = clues.mentioned(found).filter(subject => {
-    not rivals.has(subject)
-      and (naming.is_empty() or naming.any(named => tree.broader(subject).has(named.meaning)))
-  })
-
+  alternatives = alternatives_in(tree, found, naming, rivals)
   member = Member {
     picture,
     caption: weigh_each(tree, found.scoring, rivals),
@@ -261,6 +257,25 @@ pub fn weigh_caption(
   }
 
   member
+}
+
+fn alternatives_in(
+  tree: Vocabulary,
+  found: CaptionClues,
+  naming: [Naming],
+  rivals: [SubjectId],
+) -> List<SubjectId> {
+  claim every id: SubjectId {
+    result.has(id)
+      == (not rivals.has(id)
+        and (any span in found.outermost { span.clue.subjects == [id] })
+        and (naming.is_empty() or any named in naming { is_above(tree, named.meaning, id) }))
+  }
+
+  clues.mentioned(found).filter(subject => {
+    not rivals.has(subject)
+      and (naming.is_empty() or naming.any(named => tree.broader(subject).has(named.meaning)))
+  })
 }
 
 fn weigh_each(tree: Vocabulary, found: Clues, rivals: [SubjectId]) -> Map<SubjectId, Evidence> {

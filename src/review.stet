@@ -143,14 +143,33 @@ pub fn Review.apply(edit self, shoot: Size, pictures: [Size], change: Change) ->
 
   claim result.shoot == @shoots[shoot].id and result.leads_back(@decided, old @decided)
 
-  files = Map.of(
-    pictures,
-    at => (copy @shoots[shoot].pictures[at].file, copy @shoots[shoot].pictures[at].caption),
-  )
-  step = @decided.apply(@shoots[shoot].id, files, change)
+  step = @decided.apply(@shoots[shoot].id, captions_by_file(@shoots[shoot], pictures), change)
   @revision += 1
   mark_open(edit @is_open, @entries, @tree, @shoots, @decided, step.shoot)
   step
+}
+
+fn captions_by_file(shoot: Shoot, positions: [Size]) -> Map<Text, Text> {
+  proved require shoot.pictures.all_distinct(picture => picture.file)
+  claim every at in positions { at < shoot.pictures.size }
+  claim every at, picture in shoot.pictures {
+    if positions.has(at) {
+      result.get(picture.file) == picture.caption
+    } else {
+      not result.has(picture.file)
+    }
+  }
+
+  claim every file, _ in result {
+    any at in positions { file == shoot.pictures[at].file }
+  }
+
+  var captions = Map<Text, Text>()
+  for at in positions {
+    captions[shoot.pictures[at].file] = shoot.pictures[at].caption
+  }
+
+  captions
 }
 
 // Gives some files of one shoot these records.
