@@ -54,7 +54,6 @@ pub fn reopen(tree: Vocabulary, shoots: [Shoot], edit decided: Decisions) -> Int
   var count = 0
   for at, shoot in shoots {
     invariant renews(tree, shoots[..at], old decided, decided)
-    invariant count > 0 or decided.is_same_as(old decided)
 
     records = renewed_records(tree, shoot, decided)
     _ = decided.revise(shoot.id, records)

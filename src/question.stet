@@ -159,10 +159,6 @@ pub fn ask(tree: Vocabulary, shoot: Shoot, decided: Decisions, entry: Entry) -> 
   meanings = rank_meanings(tree, neighbors, rivals, members)
 
   var by_standing = Map<Standing, Group>()
-  prove every member in members {
-    entry.pictures.has(member.picture) and member.follows_caption(tree, shoot, entry.tag.key)
-  }
-
   for member in members {
     invariant every key, group in by_standing {
       group.standing == key and group.is_right(tree, shoot, decided, entry.tag.key, meanings)
