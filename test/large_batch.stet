@@ -27,21 +27,27 @@ fn subjects() -> Text {
   text
 }
 
+// Every other shoot's files start with a hyphen, which a spreadsheet takes for a formula.
+fn file_name(shoot: Int, at: Int) -> Text {
+  if shoot % 2 == 0 { "-{at}.jpg" } else { "{at}.jpg" }
+}
+
 // The tags lean toward the bird. The caption of each shoot's last picture names the machine, though
-// its other words lean toward the bird too.
-fn pictures() -> Text {
+// its other words lean toward the bird too. The rest begin with `usual_opening`.
+fn pictures(usual_opening: Str) -> Text {
   var text = "shoot,file,caption,tags\n"
   for shoot in 0..shoots {
     for at in 0..shoot_size {
       opening = if at == shoot_size - 1 {
         "A tower crane by word0x1 and word0x2 and word0x3"
       } else {
-        "A crane"
+        usual_opening
       }
 
       caption = "{opening} stands very still in the cold light of an early morning in March"
       tags = List.filled_by(30, tag => "word{2 + (at + tag) % (branches - 2)}x{at % leaves}")
-      text.add("Shoot {shoot},{at}.jpg,{caption},crane; word0x{at % leaves}; {tags.join("; ")}\n")
+      file = file_name(shoot, at)
+      text.add("Shoot {shoot},{file},{caption},crane; word0x{at % leaves}; {tags.join("; ")}\n")
     }
   }
 
@@ -87,6 +93,8 @@ fn check_export() {
   rows = csv.rows(io.read_text("work/keywords.csv"), ',')[1..]
   if rows.size != shoots * shoot_size { panic("it exported {rows.size} pictures") }
   for at, row in rows {
+    if row[2] != file_name(at / shoot_size, at % shoot_size) { panic("wrong file name: {row}") }
+
     keywords = row[4].split(';').map(name => name.trim())
     if keywords.size != limit or Set.of(keywords).size != limit { panic("bad keywords: {row}") }
 
@@ -106,10 +114,8 @@ fn check_export() {
   }
 }
 
-fn main() {
-  io.save("subjects.txt", subjects())
-  io.save("pictures.csv", pictures())
-
+// Starts the program, and quits once `work` has typed into it.
+fn run_program<E>(work: fn(net.Conn, edit tui.Pane) fails E) {
   program = settings.program("PROGRAM") else panic("PROGRAM isn't set")
   options = exec.Start {
     input: :terminal,
@@ -123,6 +129,15 @@ fn main() {
     exec.start("{program} subjects.txt pictures.csv work", options) else panic("it didn't start")
   terminal = Exec.stream(child, :input) else panic("it has no terminal")
   var screen = tui.Pane.new(80, 24, 0)
+  work(terminal, edit screen)
+  terminal.add("q".bytes)
+
+  // Read to the end, since it can't end while the terminal's buffer is full.
+  while tasks.limit_waits(40s, () => terminal.next()) is not none {}
+  if not exec.wait_for_end(child) is :exited(0) { panic("it didn't end cleanly") }
+}
+
+fn review_batch(terminal: net.Conn, edit screen: tui.Pane) {
   press(terminal, edit screen, "", "1 picture set apart")
   press(terminal, edit screen, "/word199x9", "Leaf 199 9")
   press(terminal, edit screen, "\x15crane\r", "on 4,999 pictures of Shoot 0")
@@ -132,10 +147,17 @@ fn main() {
   press(terminal, edit screen, "\t", "25 of 25 keywords")
   correct_last_shoot(terminal, edit screen)
   press(terminal, edit screen, "ey", "Exported 50,000 pictures")
-  terminal.add("q".bytes)
+}
 
-  // Read to the end, since it can't end while the terminal's buffer is full.
-  while tasks.limit_waits(40s, () => terminal.next()) is not none {}
-  if not exec.wait_for_end(child) is :exited(0) { panic("it didn't end cleanly") }
+fn main() {
+  io.save("subjects.txt", subjects())
+  io.save("pictures.csv", pictures("A crane"))
+  run_program((terminal, edit screen) => review_batch(terminal, edit screen))
   check_export()
+
+  // A later batch has the same names, and captions that disagree with every bird.
+  io.save("pictures.csv", pictures("A tower crane"))
+  run_program(
+    (terminal, edit screen) => press(terminal, edit screen, "", "Reopened 44,991 pictures")
+  )
 }
