@@ -702,7 +702,9 @@ test "parentheses that are read as plain words name nothing, beside a phrase tha
 }
 
 test "parentheses that are read as plain words give way to a narrower subject's phrase too" {
-  var state = app_with(tower_cranes, rows_with("crane, heron", ["Tower crane, bird's-eye view"]))
+  name = each("Crane (bird)", "Crane（bird）", "Crane (bird) (Gruidae)", "Crane (bird (Gruidae))")
+  subjects = tower_cranes.replace("Crane (bird)", name)
+  var state = app_with(subjects, rows_with("crane, heron", ["Tower crane, bird's-eye view"]))
   expect type_into(edit state, "").contains("! 1 picture set apart: Crane (machine)?")
 }
 
