@@ -15,8 +15,8 @@
 4. Removing a keyword removes only the broader subjects that nothing else supports.
 5. No picture gets a duplicate keyword, or more than the agency's limit.
 6. Specific terms come ahead of general ones, and are the last to be cut.
-7. A choice never outlasts a new caption that disagrees with it. Every other decision is still there when
-   I come back, and my input files are never changed.
+7. A choice never outlasts a new caption that disagrees with it, unless an earlier version saved it. Every
+   other decision is still there when I come back, and my input files are never changed.
 8. A picture whose caption names other meanings, and not the one I choose, gets my choice only when I
    overrule it. A subject that it mentions below one of those meanings isn't another.
 9. A picture whose caption names the meaning I choose is never held back from that choice.

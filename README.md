@@ -111,9 +111,10 @@ A file that was joined from two is refused, at its second `limit:` line or row o
 ## What's proved
 No proof rules out a crash. And every rule below relies on three jobs that are only tested:
 - **Reading your files:** the tree, the limit, the pictures, and which shoot each is in.
-- **Matching words:** which words a subject answers to, their singulars and plurals, and which phrases a
-  caption has. So "names" and "agrees" mean what the program found in a caption, which may not be what you
-  would read there.
+- **Matching words:** which words a subject answers to, with or without its parentheses, their singulars
+  and plurals, which phrases a caption has, whether one has the tag in it, and whether two captions differ
+  only in spacing. So "names", "mentions" and "agrees" mean what the program found in a caption, which may
+  not be what you would read there.
 - **The keys and the screen:** that a key calls the right action, and that the screen shows the current
   tag, selection and earlier answer.
 
@@ -129,13 +130,22 @@ No proof rules out a crash. And every rule below relies on three jobs that are o
 
 That the queue has every tag that needs you, and lists each picture that has it, is only tested.
 
+**New captions**
+- A subject that you give a tag, by choosing, by `p` or by a change, is recorded with the picture's caption.
+- When a review starts, such a choice is forgotten just if the picture still has the tag, the subject is still
+  in the vocabulary, and the caption has changed and now disagrees. Every other choice, discard, removal and
+  addition is kept, and so is all that's saved about pictures that aren't in the file.
+
+The count on the first screen, and that the tag is then open in the queue, are only tested.
+
 **Earlier answers**
 - The earlier answer is the one that the most pictures of this shoot have, or of the others if this one has
   none. A tie gives none. Its count is right, and subjects that have left the vocabulary don't count.
 - `p` gives it to each open picture that's listed for the tag, unless it's a subject that the caption
   disagrees with, and changes nothing else on them. Without an earlier answer, it changes nothing.
 - `p` never changes another shoot, or a picture on which the tag is settled or discarded. Nor does it
-  give a subject to a picture whose caption names only other meanings.
+  give a subject to a picture whose caption names only other meanings, unless the caption mentions that
+  subject and it's below one of them.
 - All that `p` changes is one step of undo, so one undo takes back that and nothing else.
 
 The notice, moving on to the next tag, and that a `p` that changes nothing is no step are only tested.
@@ -157,15 +167,21 @@ changed addition keeps its place, that a changed tag joins the queue, and that a
 nothing is no step.
 
 **Captions and ranking**
-- A caption that names any of an ambiguous tag's meanings agrees with those, and disagrees with every
-  other subject. Any other agrees with a subject unless it scores more for another meaning.
+- A phrase names one of an ambiguous tag's meanings just if it stands for that alone, or has the tag in it
+  and stands only for a subject below that. The exception is one that reads parentheses as plain words, and
+  overlaps an ordinary phrase that names a meaning.
+- A caption agrees with a subject outside the tag's meanings that it mentions, by a phrase for that subject
+  alone. If it names any meanings, the subject has to be below one of them.
+- Apart from that, a caption that names any meanings agrees with those, and disagrees with every other
+  subject. Any other agrees with a subject unless it scores more for another meaning.
 - When the groups are made, an open picture is set apart just if its caption disagrees with the first
   meaning.
 - Scores follow the levels that subjects share, as NOTES.md weighs them. Every meaning is in the
   ranking, and none is ahead of one that the shoot's clues are closer to.
 
 Collecting a shoot's tags and additions as clues is only tested. So are adding up the captions that break
-a tie, which meaning a picture is set apart under, and that the groups are made again after each change.
+a tie, which meaning a picture is set apart under, and that the groups are made again after each change. If
+a phrase's subject is below two meanings, it's proved to name one, and only tested that this is the nearer.
 
 **Keywords and the export**
 - A tag is taken without asking just if one subject answers to it as it's written, and no other answers to
@@ -179,9 +195,11 @@ a tie, which meaning a picture is set apart under, and that the groups are made 
 - Those with nothing narrower on the picture come before all the rest, and within each kind the deeper
   ones come first. None is kept while a narrower or more specific one is cut.
 - The export is a CSV file with one row for each picture, in order. A row has that picture's keywords,
-  from its own decisions alone, and reads back as written apart from the marks against formulas.
+  from its own decisions alone, and reads back as written apart from the marks against formulas. If a plain
+  file name starts with a hyphen, that's proved of the text before such names are written again.
 
-The order of keywords that are equally specific is only tested.
+Writing those names again, which cells have a mark, and the order of keywords that are equally specific are
+only tested.
 
 **Files**
 - Decisions count as saved only once they've been written. A file that was saved loads as the same
@@ -194,11 +212,13 @@ warnings, and matching the saved choices to their tags when a review starts.
 
 ## How the rest is tested
 src/model.tests is a plain version of the rules, which shares no code with the program. On random
-vocabularies and shoots, the two are compared after each random choice, repeat, removal, correction, undo
-and restart: the queue, the scores, the ranking, the groups, the earlier answer, the shoot's counts, a
-correction's notice and the whole export. The same files are also read with unusual spaces, and with
-characters that don't show.
-Captions are also drawn with phrases that overlap and cross full stops. Random keys are checked against
-the shoot that the screen's text names. Other tests cover long names, joined files, signals, a power
-loss, a full disk, two runs at once and earlier versions' saved files. One runs the built program on
-50,000 pictures and 20,000 subjects.
+vocabularies and shoots, the two are compared after each random choice, repeat, removal, correction,
+undo and restart with other captions: the queue, the scores, the ranking, the groups, the earlier
+answer, the shoot's counts, a correction's notice and the whole export. The same files are also read
+with unusual spaces, and with characters that don't show.
+
+Captions are also drawn with phrases that overlap, cross full stops and have parentheses, and are
+compared with every subject of a drawn tree. Names are drawn with parentheses anywhere, and file names
+with any signs. Random keys are checked against the shoot that the screen's text names. Other tests
+cover long names, joined files, signals, a power loss, a full disk, two runs at once and earlier
+versions' saved files. One runs the built program on 50,000 pictures and 20,000 subjects.
