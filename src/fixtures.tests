@@ -1,4 +1,5 @@
 // What several modules' tests share.
+import csv
 import random { Rng }
 import ./batch { Shoot }
 import ./decisions { Decisions }
@@ -9,6 +10,13 @@ import ./vocabulary { SubjectId, Vocabulary }
 
 const subjects_file: [u8] = embed "../example/subjects.txt"
 const pictures_file: [u8] = embed "../example/pictures.csv"
+
+// What a picture exports if it has just these subjects of the example.
+pub const heron = "Heron; Birds; Animals; Nature"
+pub const trout = "Trout; Fish; Animals; Nature"
+pub const bird_alone = "Crane (bird); Birds; Animals; Nature"
+pub const machine_alone = "Crane (machine); Machinery; Construction; Industry"
+pub const bird_and_heron = "Crane (bird); Heron; Birds; Animals; Nature"
 
 pub fn pictures_text() -> Text { pictures_file.utf8_lossy() }
 
@@ -46,6 +54,11 @@ pub fn keywords_of(work: Review) -> List<List<Text>> {
     tagging.keyword_names(work.tree, picture, work.decided.edits(shoot.id, picture.file))
   }))
 }
+
+// Returns an export's rows, without its heading.
+pub fn rows_in(export: Str) -> List<List<Text>> { csv.rows(export, ',')[1..] }
+
+pub fn keywords_in(export: Str) -> List<Text> { rows_in(export).map(row => row[4]) }
 
 // Every character that Unicode counts as a space within a line.
 const spaces = " \t\u{a0}\u{1680}\u{2000}\u{2001}\u{2002}\u{2003}\u{2004}\u{2005}\u{2006}\u{2007}"

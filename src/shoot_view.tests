@@ -1,60 +1,10 @@
-// These tests press keys on the whole view, at 80 by 24.
 import ./batch
 import ./decisions { Decisions, Edits }
-import ./fixtures { example_tree, keywords_of, pictures_text, review_of, shoots_of }
+import ./fixtures { example_tree, heron, review_of, shoots_of, trout }
+import ./harness { Desk, desk_tagged, desk_with, down, example, left, right, up }
 import ./outline
 import ./review { Review }
-import ./view
 import ./vocabulary { SubjectId }
-
-const up = "\x1b[A"
-const down = "\x1b[B"
-const right = "\x1b[C"
-const left = "\x1b[D"
-
-// `screen` is what the last key left on the terminal.
-type Desk { state: App, session: ui.Session, screen: Text = "" }
-
-fn Desk.new(take work: Review) -> Desk {
-  Desk { state: App.new(work), session: ui.Session.new((80, 24)) }
-}
-
-fn Desk.press(edit self, keys: Str) {
-  @session.send_keys(keys, uses_alt: false)
-  @screen = @session
-    .render((edit provider) => with ui.View = edit provider { view.show(edit @state) })
-    .text()
-}
-
-// Whether the screen has these words together on one line, however they're spaced.
-fn Desk.shows(self, words: Str) -> Bool {
-  @screen
-    .replace("│", " ")
-    .replace("┃", " ")
-    .lines()
-    .any(line => " {line.words().list().join(" ")} ".contains(" {words} "))
-}
-
-// Moves to a subject on the shoot's screen.
-fn Desk.select(edit self, name: Str) {
-  at = @state.tallies.find_where(tally => @state.work.tree.name(tally.subject) == name)
-    else panic("{name} isn't listed")
-  @press(up.repeat(@state.tally) + down.repeat(at))
-}
-
-fn Desk.exported(self) -> List<Text> { keywords_of(@state.work).map(names => names.join("; ")) }
-
-// The shoot A, whose pictures are 1.jpg, 2.jpg and so on. Each has its tags and its caption.
-fn desk_with(pictures: [(Str, Str)]) -> Desk {
-  rows = List.filled_by(pictures.size, at => "A,{at + 1}.jpg,{pictures[at].1},\"{pictures[at].0}\"")
-  Desk(review_of(rows.join("\n")))
-}
-
-fn desk_tagged(tags: [Str]) -> Desk { desk_with(tags.map(each => (each, "Mist"))) }
-
-fn example() -> Desk {
-  Desk(Review.new(example_tree(), batch.parse(pictures_text()), Decisions.new()))
-}
 
 const turkey_subjects = "limit: 9\nAnimals\n Birds\n  Turkey (bird)\nPlaces\n Türkiye\n  Istanbul"
 
@@ -128,9 +78,6 @@ test "each screen's keys fit" {
   expect keys.contains("  s ") and keys.trim().ends_with("q quit") and not keys.contains("…")
 }
 
-const heron = "Heron; Birds; Animals; Nature"
-const trout = "Trout; Fish; Animals; Nature"
-
 test "x removes a subject from the shoot, u takes back just that, and r restores it everywhere" {
   var desk = desk_tagged(["heron, trout", "heron", "heron"])
   at_start = desk.exported()
@@ -186,7 +133,6 @@ fn desk_with_additions(tags: Str, added: List<Text>) -> Desk {
 
 test "additions come after the photographer's tags, in order, and a lost one doesn't apply" {
   var desk = desk_with_additions("heron", ["Trout", "Gone", "Nest"])
-  desk.press("")
   expect desk.exported() == ["Heron; Trout; Nest; Birds; Fish; Animals; Nature"]
   expect desk.shows("don't apply: Gone")
 }
@@ -204,7 +150,6 @@ test "the screens tell additions from the photographer's tags" {
 
 test "an addition is a clue until it's removed, and leaves the tag open" {
   var desk = desk_with_additions("crane", ["Excavator"])
-  desk.press("")
   expect desk.shows("1 Crane (machine) ◂ Enter") and desk.shows("■■■■■ excavator")
   expect desk.shows("1 of 1 tag open")
   desk.press("\t{right}x\t")
@@ -350,7 +295,6 @@ test "changing leaves out a caption that disagrees, until it's changed on that p
 
 test "an addition ranks an open tag's meanings, as it's changed and removed" {
   var desk = desk_tagged(["crane"])
-  desk.press("")
   expect not desk.shows("◂ Enter")
   desk.press("saExcavator\rs")
   expect desk.shows("Crane (machine) ◂ Enter") and desk.shows("1 of 1 tag open")

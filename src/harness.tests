@@ -1,0 +1,72 @@
+// Presses keys on the whole view, with no terminal and no files.
+import extra/term_ui as ui
+import ./app { App }
+import ./batch
+import ./decisions { Decisions }
+import ./export
+import ./fixtures { example_tree, keywords_in, pictures_text, review_of, rows_in }
+import ./review { Review }
+import ./view
+
+pub const up = "\x1b[A"
+pub const down = "\x1b[B"
+pub const right = "\x1b[C"
+pub const left = "\x1b[D"
+
+// `screen` is what the last key left on the terminal.
+pub data Desk { state: App, session: ui.Session, screen: Text = "" }
+
+pub fn Desk.new(take work: Review, size: (Int, Int) = (80, 24)) -> Desk {
+  var desk = Desk { state: App.new(work), session: ui.Session.new(size) }
+  desk.draw()
+  desk
+}
+
+pub fn Desk.draw(edit self) {
+  @screen = @session
+    .render((edit provider) => with ui.View = edit provider { view.show(edit @state) })
+    .text()
+}
+
+// Returns the screen after the last of the keys.
+pub fn Desk.press(edit self, keys: Str) -> ignorable Text {
+  @session.send_keys(keys, uses_alt: false)
+  @draw()
+  @screen
+}
+
+// Whether the screen has these words together on one line, however they're spaced.
+pub fn Desk.shows(self, words: Str) -> Bool {
+  @screen
+    .replace("│", " ")
+    .replace("┃", " ")
+    .lines()
+    .any(line => " {line.words().list().join(" ")} ".contains(" {words} "))
+}
+
+// Moves to a subject on the shoot's screen.
+pub fn Desk.select(edit self, name: Str) {
+  at = @state.tallies.find_where(tally => @state.work.tree.name(tally.subject) == name)
+    else panic("{name} isn't listed")
+  @press(up.repeat(@state.tally) + down.repeat(at))
+}
+
+fn Desk.export_text(self) -> Text {
+  export.to_csv(@state.work.tree, @state.work.shoots, @state.work.decided)
+}
+
+pub fn Desk.exported_rows(self) -> List<List<Text>> { rows_in(@export_text()) }
+
+pub fn Desk.exported(self) -> List<Text> { keywords_in(@export_text()) }
+
+pub fn example(size: (Int, Int) = (80, 24)) -> Desk {
+  Desk(Review.new(example_tree(), batch.parse(pictures_text()), Decisions.new()), size)
+}
+
+// The shoot A, whose pictures are 1.jpg, 2.jpg and so on. Each has its tags and its caption.
+pub fn desk_with(pictures: [(Str, Str)]) -> Desk {
+  rows = List.filled_by(pictures.size, at => "A,{at + 1}.jpg,{pictures[at].1},\"{pictures[at].0}\"")
+  Desk(review_of(rows.join("\n")))
+}
+
+pub fn desk_tagged(tags: [Str]) -> Desk { desk_with(tags.map(each => (each, "Mist"))) }
