@@ -4,7 +4,10 @@ import ./app { App }
 import ./batch
 import ./decisions { Decisions }
 import ./export
-import ./fixtures { example_tree, keywords_in, pictures_text, review_of, rows_in }
+import ./fixtures {
+  example_tree, keywords_in, pictures_text, review_of, rows_in, rows_with, shoots_of,
+}
+import ./outline
 import ./review { Review }
 import ./view
 
@@ -63,10 +66,23 @@ pub fn example(size: (Int, Int) = (80, 24)) -> Desk {
   Desk(Review.new(example_tree(), batch.parse(pictures_text()), Decisions.new()), size)
 }
 
+// Each row has a shoot, a file, a caption and tags. The vocabulary is the example's.
+pub fn desk_of(rows: Str) -> Desk { Desk(review_of(rows)) }
+
+// The same, over an outline of other subjects.
+pub fn desk_over(subjects: Str, rows: Str) -> Desk {
+  Desk(Review.new(outline.parse("limit: 9\n{subjects}"), shoots_of(rows), Decisions.new()))
+}
+
 // The shoot A, whose pictures are 1.jpg, 2.jpg and so on. Each has its tags and its caption.
 pub fn desk_with(pictures: [(Str, Str)]) -> Desk {
   rows = List.filled_by(pictures.size, at => "A,{at + 1}.jpg,{pictures[at].1},\"{pictures[at].0}\"")
-  Desk(review_of(rows.join("\n")))
+  desk_of(rows.join("\n"))
 }
 
 pub fn desk_tagged(tags: [Str]) -> Desk { desk_with(tags.map(each => (each, "Mist"))) }
+
+// The shoot A, with a picture for each caption, all tagged alike.
+pub fn desk_captioned(tags: Str, captions: List<Text>) -> Desk {
+  desk_of(rows_with(tags, captions))
+}

@@ -1,7 +1,7 @@
 import ./batch
 import ./decisions { Decisions, Edits }
 import ./fixtures { example_tree, heron, review_of, shoots_of, trout }
-import ./harness { Desk, desk_tagged, desk_with, down, example, left, right, up }
+import ./harness { Desk, desk_of, desk_tagged, desk_with, down, example, left, right, up }
 import ./outline
 import ./review { Review }
 import ./vocabulary { SubjectId }
@@ -267,7 +267,7 @@ test "a tag that was taken without asking is changed for one shoot, and joins th
 }
 
 test "a tag that joins the queue doesn't move me, or an earlier step of undo, to another" {
-  var desk = Desk(review_of("A,1,,heron\nB,1,,crane\nC,1,,kite"))
+  var desk = desk_of("A,1,,heron\nB,1,,crane\nC,1,,kite")
   desk.press("ds{left}{left}")
   desk.change("Heron", "Trout")
   desk.press("s")

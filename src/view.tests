@@ -1,38 +1,17 @@
-// A Session runs the view with no terminal, on the example's files.
-import csv
 import random
-import extra/tui { Frame }
 import ./batch
 import ./decisions { Decisions }
-import ./export
 import ./fixtures {
-  example_tree, keywords_of, pictures_text, review_of, rows_with, shoots_of, subject,
+  bird_alone, bird_and_heron, example_tree, heron, keywords_of, machine_alone, review_of, rows_with,
+  shoots_of, subject, trout,
 }
+import ./harness { Desk, desk_captioned, desk_of, desk_over, down, example, left, right, up }
 import ./outline
 import ./review { Review }
 
-const up = "\x1b[A"
-const down = "\x1b[B"
-const right = "\x1b[C"
-const left = "\x1b[D"
-
-fn example() -> App {
-  App.new(Review.new(example_tree(), batch.parse(pictures_text()), Decisions.new()))
-}
-
-fn render(edit session: ui.Session, edit state: App) -> Frame {
-  session.render((edit provider) => with ui.View = edit provider { show(edit state) })
-}
-
-fn type_into(edit state: App, keys: Str) -> Text {
-  var session = ui.Session.new((80, 24))
-  session.send_keys(keys, uses_alt: false)
-  render(edit session, edit state).text()
-}
-
 fn screen_after(keys: Str) -> Text {
-  var state = example()
-  type_into(edit state, keys)
+  var desk = example()
+  desk.press(keys)
 }
 
 test "the first screen ranks the meanings, and shows why a picture is set apart" {
@@ -44,70 +23,57 @@ test "the first screen ranks the meanings, and shows why a picture is set apart"
 }
 
 const tower_crane_in_marsh = "A tower crane rises behind the marsh, with herons in the reeds"
-const bird_and_heron = "Crane (bird); Heron; Birds; Animals; Nature"
-
-fn shoot_with(tags: Str, captions: List<Text>) -> App {
-  App.new(review_of(rows_with(tags, captions)))
-}
-
-fn export_rows(state: App) -> List<List<Text>> {
-  csv.rows(export.to_csv(state.work.tree, state.work.shoots, state.work.decided), ',')[1..]
-}
-
-// Returns each picture's keywords, as the export has them.
-fn exported(state: App) -> List<Text> { export_rows(state).map(row => row[4]) }
 
 test "a caption that names the machine is set apart, though its other words are about birds" {
-  var state = shoot_with("crane, heron", ["A crane wades", "Early mist", tower_crane_in_marsh])
-  screen = type_into(edit state, "")
-  expect screen.contains("1 Crane (bird) ◂ Enter") and screen.contains("? 2 pictures to decide")
-  expect screen.contains("! 1 picture set apart: Crane (machine)?")
-  expect screen.contains("[tower crane]")
+  var desk = desk_captioned("crane, heron", ["A crane wades", "Early mist", tower_crane_in_marsh])
+  expect desk.screen.contains("1 Crane (bird) ◂ Enter")
+    and desk.screen.contains("? 2 pictures to decide")
+  expect desk.screen.contains("! 1 picture set apart: Crane (machine)?")
+  expect desk.screen.contains("[tower crane]")
 
-  _ = type_into(edit state, "\r\r")
+  desk.press("\r\r")
   machine = "Crane (machine); Heron; Machinery; Birds; Construction; Animals; Industry; Nature"
-  expect exported(state) == [bird_and_heron, bird_and_heron, machine]
+  expect desk.exported() == [bird_and_heron, bird_and_heron, machine]
 }
 
 test "a caption names the machine though it has a character that doesn't show" {
   // The first is a left-to-right mark, and the emoji ends in a variation selector.
   caption = each("\u{200e}Tower crane", "🏗\u{fe0f}Tower crane", "A gan\u{ad}try")
-  var state = shoot_with("crane, heron", ["Early mist", caption])
-  expect type_into(edit state, "\r").contains("! 1 picture set apart: Crane (machine)?")
+  var desk = desk_captioned("crane, heron", ["Early mist", caption])
+  expect desk.press("\r").contains("! 1 picture set apart: Crane (machine)?")
 }
 
 test "a caption that names a meaning can be overruled" {
-  var state = shoot_with("crane, heron", ["A crane wades", "Early mist", tower_crane_in_marsh])
-  expect type_into(edit state, "\r").contains("! 1 picture set apart: Crane (machine)?")
-  _ = type_into(edit state, "1")
-  expect exported(state) == [bird_and_heron, bird_and_heron, bird_and_heron]
+  var desk = desk_captioned("crane, heron", ["A crane wades", "Early mist", tower_crane_in_marsh])
+  expect desk.press("\r").contains("! 1 picture set apart: Crane (machine)?")
+  desk.press("1")
+  expect desk.exported() == [bird_and_heron, bird_and_heron, bird_and_heron]
 }
 
 test "a caption that names the bird stays open when its shoot becomes the machine" {
   caption = "A sandhill crane flies over a digger on the building site"
-  var state = shoot_with("crane, excavator", ["A crane", caption])
-  screen = type_into(edit state, "")
-  expect screen.contains("1 Crane (machine) ◂ Enter")
-  expect screen.contains("! 1 picture set apart: Crane (bird)?")
+  var desk = desk_captioned("crane, excavator", ["A crane", caption])
+  expect desk.screen.contains("1 Crane (machine) ◂ Enter")
+  expect desk.screen.contains("! 1 picture set apart: Crane (bird)?")
 
-  expect type_into(edit state, "\r").contains("1 of 1 tag open")
-  expect exported(state)[1] == "Excavator; Machinery; Construction; Industry"
+  expect desk.press("\r").contains("1 of 1 tag open")
+  expect desk.exported()[1] == "Excavator; Machinery; Construction; Industry"
 }
 
 test "a caption that names the first meaning stays with its shoot, whatever else it says" {
-  var state = shoot_with("crane, excavator", ["A crane", tower_crane_in_marsh])
-  expect not type_into(edit state, "").contains("set apart")
-  _ = type_into(edit state, "\r")
+  var desk = desk_captioned("crane, excavator", ["A crane", tower_crane_in_marsh])
+  expect not desk.screen.contains("set apart")
+  desk.press("\r")
   machine = "Crane (machine); Excavator; Machinery; Construction; Industry"
-  expect exported(state) == [machine, machine]
+  expect desk.exported() == [machine, machine]
 }
 
 test "a caption that names two meanings agrees with the weaker one too" {
   caption = "A sandhill crane flies past a tower crane and a digger"
-  var state = shoot_with("crane, heron", ["Early mist", caption])
-  expect not type_into(edit state, "").contains("set apart")
-  _ = type_into(edit state, "\r")
-  expect exported(state) == [bird_and_heron, bird_and_heron]
+  var desk = desk_captioned("crane, heron", ["Early mist", caption])
+  expect not desk.screen.contains("set apart")
+  desk.press("\r")
+  expect desk.exported() == [bird_and_heron, bird_and_heron]
 }
 
 test "a caption is set apart under the closest meaning that it names, or of all if it names none" {
@@ -116,17 +82,14 @@ test "a caption is set apart under the closest meaning that it names, or of all 
     "Diggers on the building site",
   )
 
-  var state = shoot_with("crane, heron", ["Early mist", caption])
-  screen = type_into(edit state, "")
-  expect screen.contains("1 Crane (bird) ◂ Enter")
-  expect screen.contains("! 1 picture set apart: Crane (machine)?")
+  var desk = desk_captioned("crane, heron", ["Early mist", caption])
+  expect desk.screen.contains("1 Crane (bird) ◂ Enter")
+  expect desk.screen.contains("! 1 picture set apart: Crane (machine)?")
 }
 
 test "the phrase that names a meaning is shown, even if it's as close to the others" {
-  tree = outline.parse("limit: 9\nCrane = hoist\n Crane (tall)\n  Jib")
-  var state = App.new(Review.new(tree, shoots_of("A,1,A hoist,crane; jib"), Decisions.new()))
-  screen = type_into(edit state, "")
-  expect screen.contains("set apart: Crane?") and screen.contains("A hoist [hoist]")
+  var desk = desk_over("Crane = hoist\n Crane (tall)\n  Jib", "A,1,A hoist,crane; jib")
+  expect desk.screen.contains("set apart: Crane?") and desk.screen.contains("A hoist [hoist]")
 }
 
 test "Enter follows the group that's selected" {
@@ -153,8 +116,8 @@ test "the up and down keys never leave the tag" {
 }
 
 test "a photographer's text can't send commands to the terminal" {
-  var state = App.new(review_of("A\x1b[2J,1\x1b[2J,Mist\x1b[2J,crane\x1b[2J"))
-  expect not type_into(edit state, "").has('\x1b')
+  var desk = desk_of("A\x1b[2J,1\x1b[2J,Mist\x1b[2J,crane\x1b[2J")
+  expect not desk.screen.has('\x1b')
 }
 
 test "Tab shows the picture's keywords, and why each is there" {
@@ -169,18 +132,18 @@ test "Tab shows the picture's keywords, and why each is there" {
 }
 
 test "x removes a keyword from one picture, and says what went with it" {
-  var state = App.new(review_of("A,1,,heron; reeds\nA,2,,heron"))
-  screen = type_into(edit state, "\t{right}x")
+  var desk = desk_of("A,1,,heron; reeds\nA,2,,heron")
+  screen = desk.press("\t{right}x")
   expect screen.contains("Heron is removed from 1, along with Birds, Animals.")
-  expect keywords_of(state.work).map(names => names.join("; "))
-    == ["Reeds; Wetland; Landscape; Nature", "Heron; Birds; Animals; Nature"]
+  expect keywords_of(desk.state.work).map(names => names.join("; "))
+    == ["Reeds; Wetland; Landscape; Nature", heron]
 }
 
 test "a removal is taken back by x on its row, or by undo from either screen" {
-  var state = App.new(review_of("A,1,,heron; reeds; crane"))
-  before = keywords_of(state.work)
-  screen = type_into(edit state, "\t{right}x" + each(down.repeat(9) + "x", "u", "\tu"))
-  expect keywords_of(state.work) == before and screen.contains("1 Heron")
+  var desk = desk_of("A,1,,heron; reeds; crane")
+  before = keywords_of(desk.state.work)
+  screen = desk.press("\t{right}x" + each(down.repeat(9) + "x", "u", "\tu"))
+  expect keywords_of(desk.state.work) == before and screen.contains("1 Heron")
 }
 
 test "x does nothing until a keyword is selected" {
@@ -188,17 +151,16 @@ test "x does nothing until a keyword is selected" {
 }
 
 test "a search maps an unknown tag to any subject, by a word of its name or a synonym" {
-  var state = App.new(review_of("A,1,,quayside"))
-  expect type_into(edit state, "").contains("This isn't in the vocabulary.")
-  _ = type_into(edit state, each("/Harb{down}\r", "/dock\r"))
-  expect keywords_of(state.work)[0].join("; ") == "Harbor; Shipping; Industry"
+  var desk = desk_of("A,1,,quayside")
+  expect desk.screen.contains("This isn't in the vocabulary.")
+  desk.press(each("/Harb{down}\r", "/dock\r"))
+  expect keywords_of(desk.state.work)[0].join("; ") == "Harbor; Shipping; Industry"
 }
 
 test "a plural is offered, but is left for the editor to accept" {
-  var state = App.new(review_of("A,1,,herons"))
-  screen = type_into(edit state, "")
-  expect screen.contains("Did they mean:") and screen.contains("1 Heron ◂ Enter")
-  expect keywords_of(state.work)[0].is_empty()
+  var desk = desk_of("A,1,,herons")
+  expect desk.screen.contains("Did they mean:") and desk.screen.contains("1 Heron ◂ Enter")
+  expect keywords_of(desk.state.work)[0].is_empty()
 }
 
 test "letters typed in a search aren't commands, and Esc decides nothing" {
@@ -208,12 +170,11 @@ test "letters typed in a search aren't commands, and Esc decides nothing" {
 
 test "a tenth meaning is reached by the search" {
   subjects = List.filled_by(10, at => "Set ({at + 1})").join("\n")
-  var state = App.new(
-    Review.new(outline.parse("limit: 1\n{subjects}"), shoots_of("A,1,,set"), Decisions.new())
-  )
-  expect type_into(edit state, "").contains("and 1 more")
-  _ = type_into(edit state, "/{down.repeat(9)}\r")
-  expect keywords_of(state.work)[0] == ["Set (10)"]
+  var desk =
+    Desk(Review.new(outline.parse("limit: 1\n{subjects}"), shoots_of("A,1,,set"), Decisions.new()))
+  expect desk.screen.contains("and 1 more")
+  desk.press("/{down.repeat(9)}\r")
+  expect keywords_of(desk.state.work)[0] == ["Set (10)"]
 }
 
 // A key acts on the tag's shoot, the selected picture's or the one whose screen this is.
@@ -230,31 +191,30 @@ test "whatever is pressed, only the shoot on the screen changes, and undo takes 
   columns: u8,
   rows: u8,
 ) {
-  var state = example(), session = ui.Session.new((1 + Int(columns) % 120, 1 + Int(rows) % 40))
-  at_start = keywords_of(state.work)
-  _ = render(edit session, edit state)
+  var desk = example((1 + Int(columns) % 120, 1 + Int(rows) % 40))
+  at_start = keywords_of(desk.state.work)
 
   for choice in choices.first_items(40) {
-    (before, shoot_before) = (keywords_of(state.work), shoot_on_screen(state))
-    events = session.active_events()
+    (before, shoot_before) = (keywords_of(desk.state.work), shoot_on_screen(desk.state))
+    events = desk.session.active_events()
     event = events[choice % events.size]
-    session.send_event(event)
-    _ = render(edit session, edit state)
+    desk.session.send_event(event)
+    desk.draw()
 
     // Undo moves to the change that it takes back.
-    shoot = if event is :key(:char('u'), _) { shoot_on_screen(state) } else { shoot_before }
-    for at, after in keywords_of(state.work) {
-      expect after == before[at] or state.work.places[at].shoot == shoot
+    shoot = if event is :key(:char('u'), _) { shoot_on_screen(desk.state) } else { shoot_before }
+    for at, after in keywords_of(desk.state.work) {
+      expect after == before[at] or desk.state.work.places[at].shoot == shoot
     }
 
-    for at in 0..state.work.entries.size {
-      expect state.work.is_open[at]
-        == state.work.ask(at).groups.any(group => group.standing.is_open())
+    for at in 0..desk.state.work.entries.size {
+      expect desk.state.work.is_open[at]
+        == desk.state.work.ask(at).groups.any(group => group.standing.is_open())
     }
   }
 
-  for _ in 0..40 { state.undo() }
-  expect keywords_of(state.work) == at_start
+  for _ in 0..40 { desk.state.undo() }
+  expect keywords_of(desk.state.work) == at_start
 }
 
 // These shoots have the same name, files and tags, so only the screen tells them apart.
@@ -293,43 +253,36 @@ fn is_shown(screen: Str, row: [Text]) -> Bool {
 test "a key changes the export only for the shoot or picture that the screen's text names" (
   seed: u64,
 ) {
-  var rng = random.new(seed), session = ui.Session.new((80, 24))
-  var state = App.new(Review.new(example_tree(), batch.parse(twin_shoots), Decisions.new()))
-  var screen = render(edit session, edit state).text()
+  var rng = random.new(seed)
+  var desk = Desk(Review.new(example_tree(), batch.parse(twin_shoots), Decisions.new()))
   for _ in 0..30 {
-    (screen_before, rows_before) = (screen, export_rows(state))
-    keys = if state.screen is :queue and rng.chance(0.1) {
+    (screen_before, rows_before) = (desk.screen, desk.exported_rows())
+    keys = if desk.state.screen is :queue and rng.chance(0.1) {
       "/\r"
     } else {
       single_keys[rng.below(single_keys.size)]
     }
 
-    session.send_keys(keys, uses_alt: false)
-    screen = render(edit session, edit state).text()
-
-    for at, row in export_rows(state) {
+    desk.press(keys)
+    for at, row in desk.exported_rows() {
       expect row == rows_before[at]
-        or is_shown(if keys == "u" { screen } else { screen_before }, row)
+        or is_shown(if keys == "u" { desk.screen } else { screen_before }, row)
     }
   }
 }
 
 test "a key goes to the shoot that's shown when it's pressed, even in a burst of keys" {
   keys = each("{right}{right}1", "nn\r", "{right}{right}/\r", "ddd1", "{right}{right}\t\t1")
-  var state = App.new(Review.new(example_tree(), batch.parse(twin_shoots), Decisions.new()))
-  _ = type_into(edit state, keys)
-  expect export_rows(state).filter(row => row[4].contains("Crane (bird)")).map(row => row[3])
+  var desk = Desk(Review.new(example_tree(), batch.parse(twin_shoots), Decisions.new()))
+  desk.press(keys)
+  expect desk.exported_rows().filter(row => row[4].contains("Crane (bird)")).map(row => row[3])
     == ["Frame two"]
 }
 
 test "keys that are typed in a dialog don't reach the queue behind it" {
-  var state = example()
-  _ = type_into(edit state, each("/\td1\t", "e\r1dr{right}x\tu"))
-  expect state.work.revision == 0 and state.entry == 0 and state.screen is :queue
-}
-
-fn app_with(subjects: Str, rows: Str) -> App {
-  App.new(Review.new(outline.parse("limit: 9\n{subjects}"), shoots_of(rows), Decisions.new()))
+  var desk = example()
+  desk.press(each("/\td1\t", "e\r1dr{right}x\tu"))
+  expect desk.state.work.revision == 0 and desk.state.entry == 0 and desk.state.screen is :queue
 }
 
 const plural_cranes = """
@@ -344,47 +297,45 @@ const plural_cranes = """
 test "a tag is asked about when its singular and its plural are different subjects" {
   tag = each("crane", "cranes")
   captions: List<Text> = ["A sandhill crane", "A crane", "Two tower cranes"]
-  var state = app_with(plural_cranes, rows_with("{tag}, heron", captions))
+  var desk = desk_over(plural_cranes, rows_with("{tag}, heron", captions))
   herons = "Herons; Birds; Animals"
-  expect exported(state) == [herons, herons, herons]
+  expect desk.exported() == [herons, herons, herons]
 
-  screen = type_into(edit state, "")
-  expect screen.contains("1 of 1 tag open") and screen.contains("1 Cranes (birds) ◂ Enter")
-  expect screen.contains("! 1 picture set apart: Crane (machine)?")
+  expect desk.screen.contains("1 of 1 tag open")
+    and desk.screen.contains("1 Cranes (birds) ◂ Enter")
+  expect desk.screen.contains("! 1 picture set apart: Crane (machine)?")
 
-  _ = type_into(edit state, "\r")
-  expect exported(state) == ["Cranes (birds); {herons}", "Cranes (birds); {herons}", herons]
+  desk.press("\r")
+  expect desk.exported() == ["Cranes (birds); {herons}", "Cranes (birds); {herons}", herons]
 }
 
 test "a search has the form that was typed first" {
   name = each("Glass", "Glasses")
-  var state = app_with("Glass\nGlasses", "A,1,,shiny")
-  _ = type_into(edit state, "/{name}\r")
-  expect exported(state) == [name]
+  var desk = desk_over("Glass\nGlasses", "A,1,,shiny")
+  desk.press("/{name}\r")
+  expect desk.exported() == [name]
 }
 
 test "a phrase names its meaning though an earlier one overlaps it" {
-  var state = shoot_with("crane, heron", ["A folded paper crane among herons", "Mist"])
-  screen = type_into(edit state, "")
-  expect screen.contains("1 Crane (bird) ◂ Enter")
-  expect screen.contains("! 1 picture set apart: Crane (origami)?")
-  origami = subject(state.work.tree, "Crane (origami)")
-  expect state.asked.groups[1].members[0].words_for(origami) == ["folded paper", "paper crane"]
+  var desk = desk_captioned("crane, heron", ["A folded paper crane among herons", "Mist"])
+  expect desk.screen.contains("1 Crane (bird) ◂ Enter")
+  expect desk.screen.contains("! 1 picture set apart: Crane (origami)?")
+  origami = subject(desk.state.work.tree, "Crane (origami)")
+  expect desk.state.asked.groups[1].members[0].words_for(origami) == ["folded paper", "paper crane"]
 
-  _ = type_into(edit state, "\r")
-  expect exported(state) == ["Heron; Birds; Animals; Nature", bird_and_heron]
+  desk.press("\r")
+  expect desk.exported() == [heron, bird_and_heron]
 }
 
 test "a phrase doesn't run on into the next sentence" {
   caption = "Herons nest on the water tower. Cranes feed in the reeds"
-  var state = shoot_with("crane, excavator", [caption, "Morning"])
-  screen = type_into(edit state, "")
-  expect screen.contains("1 Crane (machine) ◂ Enter")
-  expect screen.contains("! 1 picture set apart: Crane (bird)?")
+  var desk = desk_captioned("crane, excavator", [caption, "Morning"])
+  expect desk.screen.contains("1 Crane (machine) ◂ Enter")
+  expect desk.screen.contains("! 1 picture set apart: Crane (bird)?")
 
-  _ = type_into(edit state, "\r")
+  desk.press("\r")
   excavator = "Excavator; Machinery; Construction; Industry"
-  expect exported(state) == [excavator, "Crane (machine); {excavator}"]
+  expect desk.exported() == [excavator, "Crane (machine); {excavator}"]
 }
 
 test "a phrase runs across a comma, and across a full stop that the vocabulary has" {
@@ -395,33 +346,33 @@ test "a phrase runs across a comma, and across a full stop that the vocabulary h
   )
 
   places = "Places\n St. Louis = home\n Portland (Oregon) = home\n Portland (Maine)"
-  var state = app_with(places, rows_with(tag, [caption]))
-  _ = type_into(edit state, "\r")
-  expect exported(state) == [chosen]
+  var desk = desk_over(places, rows_with(tag, [caption]))
+  desk.press("\r")
+  expect desk.exported() == [chosen]
 }
 
 test "a currency sign, and a # that ends a word, belong to the word" {
   rows = "A,1,,€100 bill; C#; #c"
-  var state = app_with("Money\n $100 bill\nCode\n C", rows)
-  expect exported(state) == ["C; Code"]
-  expect state.work.entries.map(entry => entry.tag.text) == ["€100 bill", "C#"]
-  for at in 0..2 { expect state.work.ask(at).meanings.is_empty() }
+  var desk = desk_over("Money\n $100 bill\nCode\n C", rows)
+  expect desk.exported() == ["C; Code"]
+  expect desk.state.work.entries.map(entry => entry.tag.text) == ["€100 bill", "C#"]
+  for at in 0..2 { expect desk.state.work.ask(at).meanings.is_empty() }
 
-  state = app_with("Money\n $100 bill\n €100 bill\nCode\n C\n C#", rows)
-  expect state.work.entries.is_empty() and exported(state) == ["€100 bill; C#; C; Money; Code"]
+  desk = desk_over("Money\n $100 bill\n €100 bill\nCode\n C\n C#", rows)
+  expect desk.state.work.entries.is_empty() and desk.exported() == ["€100 bill; C#; C; Money; Code"]
 }
 
 test "a search finds an amount with or without its currency sign" {
-  var state = app_with("$100 bill", "A,1,,banknote")
-  _ = type_into(edit state, each("/100\r", "/$100\r"))
-  expect exported(state) == ["$100 bill"]
+  var desk = desk_over("$100 bill", "A,1,,banknote")
+  desk.press(each("/100\r", "/$100\r"))
+  expect desk.exported() == ["$100 bill"]
 }
 
 test "a long name doesn't hide whose shoot it is, on either screen" {
   name = "Wetland wildlife and migration survey autumn 2026 day one"
   text = "photographer,shoot,file,caption,tags\nAnn Lee,{name},1,,crane\nBo Chen,{name},1,,crane"
-  var state = App.new(Review.new(example_tree(), batch.parse(text), Decisions.new()))
-  screen = type_into(edit state, each(right, "{right}\t", "\t{down}"))
+  var desk = Desk(Review.new(example_tree(), batch.parse(text), Decisions.new()))
+  screen = desk.press(each(right, "{right}\t", "\t{down}"))
   expect screen.contains(name) and screen.contains("Bo Chen") and not screen.contains("Ann Lee")
 }
 
@@ -447,13 +398,15 @@ test "any shoot and photographer of up to 120 columns can be read, on every scre
   photographer = draw_name(edit rng, total - columns, "ю", "陳")
   text =
     "photographer,shoot,file,caption,tags\n,A,1,,crane\n{photographer},{name},1,Mist,crane;dawn"
-  var state = App.new(Review.new(example_tree(), batch.parse(text), Decisions.new()))
-  state.go_to(1)
+  var desk = Desk(Review.new(example_tree(), batch.parse(text), Decisions.new()))
+  desk.state.go_to(1)
 
   for keys in ["", "\t", "s"] {
-    _ = type_into(edit state, keys)
-    (state.notice, state.save_failure) = ("A long notice. ".repeat(20), "the disk is full")
-    letters = type_into(edit state, "").words().list().join("")
+    desk.press(keys)
+    (desk.state.notice, desk.state.save_failure) =
+      ("A long notice. ".repeat(20), "the disk is full")
+    desk.draw()
+    letters = desk.screen.words().list().join("")
     for shown in [name, photographer, "Mist", "q quit"] {
       expect letters.contains(shown.replace(" ", ""))
     }
@@ -467,42 +420,38 @@ const correcting_keys: List<Text> = [
 test "a correction changes just the shoot that the screen names, and one undo takes it back" (
   seed: u64,
 ) {
-  var rng = random.new(seed), session = ui.Session.new((80, 24))
-  var state = App.new(Review.new(example_tree(), batch.parse(twin_shoots), Decisions.new()))
-  var screen = render(edit session, edit state).text()
+  var rng = random.new(seed)
+  var desk = Desk(Review.new(example_tree(), batch.parse(twin_shoots), Decisions.new()))
   for _ in 0..30 {
-    (screen_before, rows_before, is_queue) = (screen, export_rows(state), state.screen is :queue)
-    edits_before = List.filled_by(rows_before.size, at => copy state.work.edits(at))
+    (screen_before, rows_before, is_queue) =
+      (desk.screen, desk.exported_rows(), desk.state.screen is :queue)
+    edits_before = List.filled_by(rows_before.size, at => copy desk.state.work.edits(at))
     pool = if rng.chance(0.5) { correcting_keys } else { single_keys }
     keys = pool[rng.below(pool.size)]
 
     // The rest of the keys are typed only if the first one opens a search.
     (first, rest) = if keys.ends_with("\r") { (keys[..1], keys[1..]) } else { (keys[..], "") }
-    session.send_keys(first, uses_alt: false)
-    _ = render(edit session, edit state)
-    if state.search is not none { session.send_keys(rest, uses_alt: false) }
-    screen = render(edit session, edit state).text()
+    desk.press(first)
+    if desk.state.search is not none { desk.press(rest) }
     if is_queue or keys == "u" { continue }
 
     var is_changed = false
     for at, row in rows_before {
-      if state.work.edits(at) == edits_before[at] { continue }
+      if desk.state.work.edits(at) == edits_before[at] { continue }
       is_changed = true
       expect screen_before.lines()[1].trim() == "{row[1]} ({row[0]})"
       expect screen_before.contains("╭ Shoot ") or is_shown(screen_before, row)
     }
 
-    var undone = copy state
+    var undone = copy desk.state
     undone.undo()
     expect not is_changed
       or List.filled_by(rows_before.size, at => copy undone.work.edits(at)) == edits_before
   }
 }
 
-const heron = "Heron; Birds; Animals; Nature"
-
 // Shoots A, B and so on, with this many pictures each, all tagged alike.
-fn shoots_with(tags: Str, sizes: [Size]) -> App {
+fn shoots_with(tags: Str, sizes: [Size]) -> Desk {
   var rows = ""
   for shoot, size in sizes {
     for at in 1..=size {
@@ -510,142 +459,142 @@ fn shoots_with(tags: Str, sizes: [Size]) -> App {
     }
   }
 
-  App.new(review_of(rows))
+  desk_of(rows)
 }
 
 test "the earlier answer is shown while the tag is open, and settles nothing" {
-  var state = shoots_with("egret", [2, 2])
-  expect not type_into(edit state, "").contains("Earlier")
+  var desk = shoots_with("egret", [2, 2])
+  expect not desk.screen.contains("Earlier")
 
-  screen = type_into(edit state, "/Heron\r")
+  screen = desk.press("/Heron\r")
   expect screen.contains("“egret” in B")
   expect screen.contains("p Earlier answer: Heron, on 2 pictures of other shoots")
-  expect exported(state) == [heron, heron, "", ""]
+  expect desk.exported() == [heron, heron, "", ""]
 
-  expect not type_into(edit state, each(left, "d", "u", "\t", "s")).contains("Earlier")
+  expect not desk.press(each(left, "d", "u", "\t", "s")).contains("Earlier")
 }
 
 test "an earlier answer leaves the ranking and Enter as they are" {
-  var state = App.new(review_of("A,1.jpg,Mist,crane; heron\nB,1.jpg,Mist,crane; excavator"))
-  screen = type_into(edit state, "\r")
+  var desk = desk_of("A,1.jpg,Mist,crane; heron\nB,1.jpg,Mist,crane; excavator")
+  screen = desk.press("\r")
   expect screen.contains("p Earlier answer: Crane (bird), on 1 picture of other shoots")
   expect screen.contains("1 Crane (machine) ◂ Enter")
 
-  _ = type_into(edit state, "\r")
-  expect exported(state)[1] == "Crane (machine); Excavator; Machinery; Construction; Industry"
+  desk.press("\r")
+  expect desk.exported()[1] == "Crane (machine); Excavator; Machinery; Construction; Industry"
 }
 
 test "a changed tag is an earlier answer as soon as the queue is shown again" {
-  var state = shoots_with("egret", [1, 1])
-  screen = type_into(edit state, "/Heron\rs{left}{down.repeat(3)}cTrout\rs")
+  var desk = shoots_with("egret", [1, 1])
+  screen = desk.press("/Heron\rs{left}{down.repeat(3)}cTrout\rs")
   expect screen.contains("“egret” in B") and screen.contains("Earlier answer: Trout, on 1 picture")
-  expect type_into(edit state, "us").contains("Earlier answer: Heron, on 1 picture")
+  expect desk.press("us").contains("Earlier answer: Heron, on 1 picture")
 }
 
 test "the earlier answer fits beside long names, ten meanings and a long notice" {
   name = "Set (the scenery that is built for a play or a film or a television show)"
   subjects = List.filled_by(9, at => "Set ({at + 1})").join("\n") + "\n{name}"
   shoot = "Backstage at the winter festival ".repeat(3).trim()
-  var state = app_with(subjects, "A,1,,set\n{shoot},1,Mist,set")
-  _ = type_into(edit state, "/scenery\r")
-  state.notice = "A long notice. ".repeat(20)
+  var desk = desk_over(subjects, "A,1,,set\n{shoot},1,Mist,set")
+  desk.press("/scenery\r")
+  desk.state.notice = "A long notice. ".repeat(20)
+  desk.draw()
 
-  words = type_into(edit state, "").words().list().join(" ")
+  words = desk.screen.words().list().join(" ")
   expect words.contains("p Earlier answer: {name}, on 1 picture of other shoots")
   for shown in [shoot, "and 1 more", "Mist", "q quit"] { expect words.contains(shown) }
 }
 
-const bird = "Crane (bird); Birds; Animals; Nature"
-const machine_alone = "Crane (machine); Machinery; Construction; Industry"
-
 test "p repeats another shoot's answer, and one undo takes back just that" {
-  var state = shoots_with("egret", [2, 2])
-  expect type_into(edit state, "p").contains("Nothing changed: “egret” has no earlier answer.")
-  expect state.work.revision == 0
+  var desk = shoots_with("egret", [2, 2])
+  expect desk.press("p").contains("Nothing changed: “egret” has no earlier answer.")
+  expect desk.state.work.revision == 0
 
-  expect type_into(edit state, "/Heron\rp").contains("“egret” is Heron on 2 pictures of B.")
-  expect exported(state) == [heron, heron, heron, heron]
-  expect type_into(edit state, "u").contains("? 2 pictures to decide")
-  expect exported(state) == [heron, heron, "", ""]
+  expect desk.press("/Heron\rp").contains("“egret” is Heron on 2 pictures of B.")
+  expect desk.exported() == [heron, heron, heron, heron]
+  expect desk.press("u").contains("? 2 pictures to decide")
+  expect desk.exported() == [heron, heron, "", ""]
 }
 
 test "p repeats a discard, and moves on to the next shoot" {
-  var state = shoots_with("moody, trout", [1, 1, 1])
-  expect type_into(edit state, "d").contains("answer: discard, on 1 picture of other shoots")
+  var desk = shoots_with("moody, trout", [1, 1, 1])
+  expect desk.press("d").contains("answer: discard, on 1 picture of other shoots")
 
-  screen = type_into(edit state, "p")
+  screen = desk.press("p")
   expect screen.contains("“moody” is discarded on 1 picture of B.")
   expect screen.contains("“moody” in C")
   expect screen.contains("answer: discard, on 2 pictures of other shoots")
 
-  expect type_into(edit state, "p").contains("All tags are settled.")
-  expect exported(state) == List.filled(3, Text("Trout; Fish; Animals; Nature"))
+  expect desk.press("p").contains("All tags are settled.")
+  expect desk.exported() == List.filled(3, Text(trout))
 }
 
 test "the most pictures win, and after a tie p is no step of undo" {
-  var state = shoots_with("egret", [3, 1, 1])
+  var desk = shoots_with("egret", [3, 1, 1])
   keys = "/Heron\r/Birds\r"
-  expect type_into(edit state, keys).contains("answer: Heron, on 3 pictures of other shoots")
+  expect desk.press(keys).contains("answer: Heron, on 3 pictures of other shoots")
 
-  state = shoots_with("egret", [1, 1, 1])
-  expect not type_into(edit state, keys).contains("Earlier")
-  expect type_into(edit state, "p").contains("has no earlier answer")
-  expect exported(state) == [heron, "Birds; Animals; Nature", ""]
-  expect type_into(edit state, "u").contains("Undone: “egret” is Birds on 1 picture of B.")
-  expect exported(state) == [heron, "", ""]
+  desk = shoots_with("egret", [1, 1, 1])
+  expect not desk.press(keys).contains("Earlier")
+  expect desk.press("p").contains("has no earlier answer")
+  expect desk.exported() == [heron, "Birds; Animals; Nature", ""]
+  expect desk.press("u").contains("Undone: “egret” is Birds on 1 picture of B.")
+  expect desk.exported() == [heron, "", ""]
 }
 
 test "p gives this shoot's own answer to its open pictures, though a settled one is selected" {
-  var state = shoots_with("crane", [3, 3])
-  screen = type_into(edit state, "1{down}2")
+  var desk = shoots_with("crane", [3, 3])
+  screen = desk.press("1{down}2")
   expect screen.contains("p Earlier answer: Crane (machine), on 1 picture of this shoot")
 
-  _ = type_into(edit state, down.repeat(9))
-  expect state.current_group()?.standing is some(:chosen(_)) and state.rows[state.row].member == 0
-  expect type_into(edit state, "p").contains("“crane” is Crane (machine) on 2 pictures of B.")
-  expect exported(state) == [bird, bird, bird, machine_alone, machine_alone, machine_alone]
+  desk.press(down.repeat(9))
+  expect desk.state.current_group()?.standing is some(:chosen(_))
+    and desk.state.rows[desk.state.row].member == 0
+  expect desk.press("p").contains("“crane” is Crane (machine) on 2 pictures of B.")
+  expect desk.exported()
+    == [bird_alone, bird_alone, bird_alone, machine_alone, machine_alone, machine_alone]
 }
 
 test "p never overrules a caption, however often it's pressed" {
   caption = each("A tower crane", "Diggers on the building site")
-  var state = App.new(review_of("A,1,Mist,crane\nB,1,{caption},crane\nB,2,Mist,crane"))
-  expect type_into(edit state, "1{down.repeat(9)}p")
+  var desk = desk_of("A,1,Mist,crane\nB,1,{caption},crane\nB,2,Mist,crane")
+  expect desk.press("1{down.repeat(9)}p")
     .contains("1 caption disagreed and stayed out. “crane” is Crane (bird) on 1 picture of B.")
-  expect state.row == 0 and exported(state) == [bird, "", bird]
+  expect desk.state.row == 0 and desk.exported() == [bird_alone, "", bird_alone]
 
-  expect type_into(edit state, "p{down}p")
+  expect desk.press("p{down}p")
     .contains("Nothing changed: every open picture's caption disagrees with Crane (bird).")
-  expect exported(state) == [bird, "", bird]
-  _ = type_into(edit state, "u")
-  expect exported(state) == [bird, "", ""]
+  expect desk.exported() == [bird_alone, "", bird_alone]
+  desk.press("u")
+  expect desk.exported() == [bird_alone, "", ""]
 }
 
 test "p doesn't overrule a shoot whose only caption disagrees" {
-  var state = App.new(review_of("A,1,Mist,crane\nB,1,A tower crane,crane"))
-  expect type_into(edit state, "1p").contains("caption disagrees with Crane (bird)")
-  expect exported(state) == [bird, ""]
+  var desk = desk_of("A,1,Mist,crane\nB,1,A tower crane,crane")
+  expect desk.press("1p").contains("caption disagrees with Crane (bird)")
+  expect desk.exported() == [bird_alone, ""]
 }
 
 test "p reaches a picture that's set apart, if its caption agrees or the answer is a discard" {
   (key, standing) = each(("2", "✓ 2 pictures: Crane (machine)"), ("d", "✗ 2 pictures: discarded"))
-  var state = App.new(review_of("A,1,Mist,crane\nB,1,Mist,crane; heron\nB,2,A gantry,crane"))
-  expect type_into(edit state, key).contains("! 1 picture set apart")
-  expect type_into(edit state, "p").contains(standing)
+  var desk = desk_of("A,1,Mist,crane\nB,1,Mist,crane; heron\nB,2,A gantry,crane")
+  expect desk.press(key).contains("! 1 picture set apart")
+  expect desk.press("p").contains(standing)
 }
 
 test "p says why it does nothing on a settled tag, or in an empty queue" {
-  var state = shoots_with("egret", [1, 2])
-  expect type_into(edit state, "d/Heron\r{left}p").contains("“egret” is already settled here.")
-  expect exported(state) == ["", heron, heron]
+  var desk = shoots_with("egret", [1, 2])
+  expect desk.press("d/Heron\r{left}p").contains("“egret” is already settled here.")
+  expect desk.exported() == ["", heron, heron]
 
-  state = shoots_with("heron", [1])
-  expect type_into(edit state, "p").contains("Nothing changed: no tag needs an answer.")
+  desk = shoots_with("heron", [1])
+  expect desk.press("p").contains("Nothing changed: no tag needs an answer.")
 }
 
 test "p does nothing in a dialog, or on another screen" {
-  var state = shoots_with("egret", [1, 1])
-  _ = type_into(edit state, "/Heron\r" + each("/p", "ep", "\tp", "sp"))
-  expect exported(state) == [heron, ""]
+  var desk = shoots_with("egret", [1, 1])
+  desk.press("/Heron\r" + each("/p", "ep", "\tp", "sp"))
+  expect desk.exported() == [heron, ""]
 }
 
 const tower_cranes = """
@@ -661,30 +610,29 @@ const tower_cranes = """
 
 test "a narrower subject names its meaning if its phrase has the tag, and else only scores" {
   captions: List<Text> = ["Mist", "Herons nest on a tower crane", "Herons nest on a jib"]
-  var state = app_with(tower_cranes, rows_with(each("crane, heron", "cranes, heron"), captions))
-  screen = type_into(edit state, "")
-  expect screen.contains("! 1 picture set apart: Crane (machine)?")
-  expect screen.contains("Herons nest on a tower crane [tower crane]")
+  var desk = desk_over(tower_cranes, rows_with(each("crane, heron", "cranes, heron"), captions))
+  expect desk.screen.contains("! 1 picture set apart: Crane (machine)?")
+  expect desk.screen.contains("Herons nest on a tower crane [tower crane]")
 
-  _ = type_into(edit state, "\r")
+  desk.press("\r")
   wader = "Crane (bird); Heron; Birds"
-  expect exported(state) == [wader, "Heron; Birds", wader]
-  _ = type_into(edit state, "\r")
-  expect exported(state) == [wader, "Crane (machine); Heron; Machinery; Birds", wader]
+  expect desk.exported() == [wader, "Heron; Birds", wader]
+  desk.press("\r")
+  expect desk.exported() == [wader, "Crane (machine); Heron; Machinery; Birds", wader]
 }
 
 test "a narrower subject names nothing if the tag is only a part of one of its words" {
   subjects = "{tower_cranes}\n    Craneway"
-  var state = app_with(subjects, rows_with("crane, heron", ["Herons nest on a craneway"]))
-  expect not type_into(edit state, "").contains("set apart")
+  var desk = desk_over(subjects, rows_with("crane, heron", ["Herons nest on a craneway"]))
+  expect not desk.screen.contains("set apart")
 }
 
 test "of two meanings that are one below the other, a phrase names just the nearer" {
-  subjects = "New York (state)\n Albany\n New York (city) = New York City\n  New York subway"
+  subjects = "New York (desk.state)\n Albany\n New York (city) = New York City\n  New York subway"
   caption = each("New York City", "The New York subway")
-  var state = app_with(subjects, rows_with("new york", [caption, "Mist"]))
-  expect type_into(edit state, "/state\r").contains("1 caption disagreed and stayed out")
-  expect exported(state) == ["", "New York (state)"]
+  var desk = desk_over(subjects, rows_with("new york", [caption, "Mist"]))
+  expect desk.press("/state\r").contains("1 caption disagreed and stayed out")
+  expect desk.exported() == ["", "New York (desk.state)"]
 }
 
 test "parentheses that are read as plain words name nothing, beside a phrase that does" {
@@ -695,17 +643,17 @@ test "parentheses that are read as plain words name nothing, beside a phrase tha
     each("A crane (bird) on the building site", "Tower crane, bird's-eye view of a crane (bird)"),
   ]
 
-  var state = shoot_with("crane, heron", captions)
-  expect type_into(edit state, "").contains("! 2 pictures set apart: Crane (machine)?")
-  _ = type_into(edit state, "\r")
-  expect exported(state) == [bird_and_heron, heron, heron, bird_and_heron]
+  var desk = desk_captioned("crane, heron", captions)
+  expect desk.screen.contains("! 2 pictures set apart: Crane (machine)?")
+  desk.press("\r")
+  expect desk.exported() == [bird_and_heron, heron, heron, bird_and_heron]
 }
 
 test "parentheses that are read as plain words give way to a narrower subject's phrase too" {
   name = each("Crane (bird)", "Crane（bird）", "Crane (bird) (Gruidae)", "Crane (bird (Gruidae))")
   subjects = tower_cranes.replace("Crane (bird)", name)
-  var state = app_with(subjects, rows_with("crane, heron", ["Tower crane, bird's-eye view"]))
-  expect type_into(edit state, "").contains("! 1 picture set apart: Crane (machine)?")
+  var desk = desk_over(subjects, rows_with("crane, heron", ["Tower crane, bird's-eye view"]))
+  expect desk.screen.contains("! 1 picture set apart: Crane (machine)?")
 }
 
 test "\"crane bird\" still names the bird if it's alone, or is also a synonym" {
@@ -714,8 +662,8 @@ test "\"crane bird\" still names the bird if it's alone, or is also a synonym" {
     (tower_cranes.replace("(bird)", "(bird) = crane birds"), "Tower crane, bird's-eye view"),
   )
 
-  var state = app_with(subjects, rows_with("crane, heron", [caption]))
-  expect not type_into(edit state, "").contains("set apart")
+  var desk = desk_over(subjects, rows_with("crane, heron", [caption]))
+  expect not desk.screen.contains("set apart")
 }
 
 const grey_herons = """
@@ -726,23 +674,23 @@ const grey_herons = """
   """
 
 test "a caption agrees with a subject that it mentions, unless it names a meaning instead" {
-  var state = App.new(review_of(grey_herons))
-  screen = type_into(edit state, "/Heron\r")
+  var desk = desk_of(grey_herons)
+  screen = desk.press("/Heron\r")
   expect screen.contains("“crane” is Heron on 2 pictures of A.") and not screen.contains("stayed")
-  expect type_into(edit state, "p").contains("1 caption disagreed and stayed out.")
-  expect exported(state) == [heron, heron, heron, ""]
+  expect desk.press("p").contains("1 caption disagreed and stayed out.")
+  expect desk.exported() == [heron, heron, heron, ""]
 }
 
 test "a change reaches a caption that mentions the new subject" {
-  var state = App.new(review_of(grey_herons))
-  expect type_into(edit state, "1s{left}{down.repeat(3)}cHeron\r").contains("2 pictures changed.")
-  expect exported(state) == [heron, heron, "", ""]
+  var desk = desk_of(grey_herons)
+  expect desk.press("1s{left}{down.repeat(3)}cHeron\r").contains("2 pictures changed.")
+  expect desk.exported() == [heron, heron, "", ""]
 }
 
 test "a caption agrees with a subject that it mentions below the meaning that it names" {
-  var state = app_with(tower_cranes, rows_with("crane", ["Two tower cranes", "Mist"]))
-  expect not type_into(edit state, "/Tower crane\r").contains("stayed out")
-  expect exported(state) == List.filled(2, Text("Tower crane; Crane (machine); Machinery"))
+  var desk = desk_over(tower_cranes, rows_with("crane", ["Two tower cranes", "Mist"]))
+  expect not desk.press("/Tower crane\r").contains("stayed out")
+  expect desk.exported() == List.filled(2, Text("Tower crane; Crane (machine); Machinery"))
 }
 
 test "a phrase that's shared, or inside a longer one, doesn't make a caption agree" {
@@ -750,16 +698,16 @@ test "a phrase that's shared, or inside a longer one, doesn't make a caption agr
     .replace("Nest", "Nest = heron colony\n  Egret = wader")
     .replace("Heron", "Heron = wader")
   caption = each("A heron colony", "A wader")
-  var state = app_with(subjects, rows_with("crane", [caption, "Mist"]))
-  expect type_into(edit state, "/Heron\r").contains("1 caption disagreed and stayed out.")
-  expect exported(state) == ["", "Heron; Birds"]
+  var desk = desk_over(subjects, rows_with("crane", [caption, "Mist"]))
+  expect desk.press("/Heron\r").contains("1 caption disagreed and stayed out.")
+  expect desk.exported() == ["", "Heron; Birds"]
 }
 
 test "a tag is asked about, wherever a meaning's name has its parentheses" {
   name = each("Crane (bird) (Gruidae)", "Crane (bird (Gruidae))", "(Common) Crane", "Crane（bird）")
   subjects = "Birds\n {name}\nMachinery\n Crane (machine)"
-  var state = app_with(subjects, rows_with("crane", ["A crane among the birds"]))
-  expect exported(state) == [""] and type_into(edit state, "").contains("1 of 1 tag open")
-  _ = type_into(edit state, "\r")
-  expect exported(state) == ["{name}; Birds"]
+  var desk = desk_over(subjects, rows_with("crane", ["A crane among the birds"]))
+  expect desk.exported() == [""] and desk.screen.contains("1 of 1 tag open")
+  desk.press("\r")
+  expect desk.exported() == ["{name}; Birds"]
 }
