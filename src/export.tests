@@ -1,13 +1,12 @@
 import random
 import ./batch { ShootId }
-import ./fixtures { example_tree, files_of, shoots_of }
+import ./fixtures { example_tree, bird_alone, files_of, keywords_in, rows_in, shoots_of }
 import ./outline
 
 const marsh = ShootId { name: "Marsh" }
 
-// Returns the last cell of each picture's row.
 fn exported(rows: Str, decided: Decisions) -> List<Text> {
-  csv.rows(to_csv(example_tree(4), shoots_of(rows), decided), ',')[1..].map(row => row[4])
+  keywords_in(to_csv(example_tree(4), shoots_of(rows), decided))
 }
 
 test "synonyms become one keyword, and open tags are left out" {
@@ -18,14 +17,13 @@ test "synonyms become one keyword, and open tags are left out" {
 test "a picture that's tagged with a snowflake doesn't get the keyword for a sun" {
   tree = outline.parse("limit: 4\nSun = ☀\u{fe0f}")
   text = to_csv(tree, shoots_of("A,1,,❄\u{fe0f}\nA,2,,☀\u{fe0f}"), Decisions.new())
-  expect csv.rows(text, ',')[1..].map(row => row[4]) == ["", "Sun"]
+  expect keywords_in(text) == ["", "Sun"]
 }
 
 test "a choice settles its own shoot, and not the same tag and file in another" {
   var decided = Decisions.new()
   _ = decided.apply(marsh, files_of(["1.jpg"]), :choose("crane", :meaning("Crane (bird)")))
-  expect exported("Marsh,1.jpg,,crane\nDocks,1.jpg,,crane", decided)
-    == ["Crane (bird); Birds; Animals; Nature", ""]
+  expect exported("Marsh,1.jpg,,crane\nDocks,1.jpg,,crane", decided) == [bird_alone, ""]
 }
 
 test "a discarded tag and a removed keyword are left out" {
@@ -69,13 +67,13 @@ test "a tag that's two subjects by any regular plural isn't exported unasked" {
 
   tree = outline.parse("limit: 4\nFirst = {one}\nSecond = {many}")
   text = to_csv(tree, shoots_of("A,1,,{one}; {many}"), Decisions.new())
-  expect csv.rows(text, ',')[1][4] == ""
+  expect keywords_in(text) == [""]
 }
 
 test "a plain file name goes out as it is, and the cells around it keep their marks" {
   rows = "A,-01.jpg,=1+1,heron\nA,=1+1.jpg,Mist,heron\n-B,-02.jpg,-02.jpg,"
   text = to_csv(example_tree(2), shoots_of(rows), Decisions.new())
-  expect csv.rows(text, ',')[1..] == [
+  expect rows_in(text) == [
     ["", "A", "-01.jpg", "'=1+1", "Heron; Birds"],
     ["", "A", "'=1+1.jpg", "Mist", "Heron; Birds"],
     ["", "'-B", "-02.jpg", "'-02.jpg", ""],

@@ -1,5 +1,4 @@
 // These tests run the real main on a simulated machine.
-import csv
 import json
 import random
 import tasks
@@ -8,7 +7,10 @@ import server/scenarios {
   CommandResult, HostProcess, becomes_true, main_host, read_file, run_command, start_command,
   write_file,
 }
-import ./fixtures { files_of, pictures_text, rows_with, subjects_text }
+import ./fixtures {
+  bird_alone, bird_and_heron, files_of, heron, keywords_in, pictures_text, rows_in, rows_with,
+  subjects_text, trout,
+}
 
 const arguments = "subjects.txt pictures.csv work"
 
@@ -37,6 +39,19 @@ fn start(expected: Str) -> HostProcess {
   process = start_command(arguments, has_terminal: true)
   press(process, "", expected)
   process
+}
+
+fn quit(process: HostProcess) {
+  process.type_text("q")
+  expect process.wait_for_exit(5s) == 0
+}
+
+fn export_file() -> Text? { read_file("work/keywords.csv") }
+
+// Types keys that end by exporting, and returns each picture's keywords.
+fn keywords_after(process: HostProcess, keys: Str) -> List<Text> {
+  press(process, keys, "Exported")
+  keywords_in(export_file() else panic("there's no export"))
 }
 
 test "q quits, and Ctrl-C isn't a success" with scenarios {
@@ -73,11 +88,6 @@ test "it says so if there's no terminal" with scenarios {
     result = run_command(arguments)
     expect result.exit_code == 1 and result.stderr.contains("can't use the terminal")
   })
-}
-
-fn quit(process: HostProcess) {
-  process.type_text("q")
-  expect process.wait_for_exit(5s) == 0
 }
 
 type Stop = quit | interrupt | terminate | hang_up | power_loss_a_moment_later
@@ -212,7 +222,7 @@ test "a finished review is exported" with scenarios {
       `"","A","1","","Crane (bird); Heron; Birds; Animals; Nature"`,
       `"","A","2","Tower crane","Crane (machine); Machinery; Construction; Industry"`,
     ]
-    expect read_file("work/keywords.csv") == rows.join("\r\n") + "\r\n"
+    expect export_file() == rows.join("\r\n") + "\r\n"
     quit(process)
   })
 }
@@ -222,10 +232,10 @@ test "open tags are left out of an export only after y" with scenarios {
     process = start("11 of 11 tags open")
     press(process, "e", "11 open tags will be left out")
     press(process, "\rnu", "nothing to undo")
-    expect read_file("work/keywords.csv") is none
+    expect export_file() is none
     process.type_text("eyq")
     expect process.wait_for_exit(5s) == 0
-    expect read_file("work/keywords.csv") is some(text) and not text.contains("Crane (")
+    expect export_file() is some(text) and not text.contains("Crane (")
   })
 }
 
@@ -235,7 +245,7 @@ test "an export that fails says so, and leaves the last one" with scenarios {
     process = start("11 of 11 tags open")
     main_host().edit_disk(disk => disk.free_bytes = 0)
     press(process, "ey", "Not exported")
-    expect read_file("work/keywords.csv") == "the last export"
+    expect export_file() == "the last export"
     quit(process)
   })
 }
@@ -285,7 +295,7 @@ test "decisions that an earlier version saved go to their own shoots' pictures" 
 
     process = start("2 of 3 tags open")
     press(process, "ey", "Exported 3 pictures")
-    expect csv.rows(read_file("work/keywords.csv") else "", ',')[1..] == [
+    expect rows_in(export_file() else "") == [
       ["Ann", "Day 1", "1.jpg", "", "Crane (bird); Birds; Nature"],
       ["Ann", "Day 1", "2.jpg", "", ""],
       ["Bo", "Day 1", "1.jpg", "", "Hard hat; Construction; Industry"],
@@ -308,9 +318,8 @@ test "a choice that was saved with a character that doesn't show still applies" 
     )
 
     process = start("All tags are settled")
-    press(process, "e", "Exported 1 picture")
-    expect csv.rows(read_file("work/keywords.csv") else "", ',')[1][4]
-      == "Crane (bird); Birds; Nature"
+    expect keywords_after(process, "e") == ["Crane (bird); Birds; Nature"]
+    expect screen(process).contains("Exported 1 picture")
     quit(process)
   })
 }
@@ -348,9 +357,9 @@ fn save_without_signs() {
 fn keywords_from_run(run_name: Str, rows: Str) -> List<Text> {
   write_file("pictures.csv", "shoot,file,caption,tags\n{run_name},1,,moody\n{rows}")
   process = start("“moody” in {run_name}")
-  press(process, "de", "Exported")
+  keywords = keywords_after(process, "de")
   quit(process)
-  csv.rows(read_file("work/keywords.csv") else "", ',')[2..].map(row => row[4])
+  keywords[1..]
 }
 
 test "choices that were saved before signs counted still apply, even shared ones" with scenarios {
@@ -402,7 +411,7 @@ test "files that were joined are refused, with the line where the second begins"
     write_file(path, text)
     expect run_command(arguments)
       == CommandResult { exit_code: 1, stderr: "crane: \"{path}\", line 3: {problem}\n" }
-    expect read_file("work/keywords.csv") is none
+    expect export_file() is none
   })
 }
 
@@ -500,22 +509,17 @@ test "an addition is saved with its picture, and is reported if its subject leav
 
     write_file("pictures.csv", "{rows}River,2.jpg,Mist,trout")
     second = start("All tags are settled")
-    trout = "Trout; Fish; Animals; Nature"
-    expect export_from(second) == ["Trout; Night; Fish; Animals; Nature; Time of day", trout]
+    expect keywords_after(second, "e")
+      == ["Trout; Night; Fish; Animals; Nature; Time of day", trout]
     quit(second)
 
     write_file("subjects.txt", subjects_text().replace("  Night\n", ""))
     third = start("don't apply: Night")
-    expect export_from(third) == [trout, trout]
+    expect keywords_after(third, "e") == [trout, trout]
     quit(third)
     expect screen(third).contains("  Night\n    added to 1.jpg in River")
     expect not screen(third).contains("2.jpg")
   })
-}
-
-fn export_from(process: HostProcess) -> List<Text> {
-  press(process, "e", "Exported")
-  csv.rows(read_file("work/keywords.csv") else "", ',')[1..].map(row => row[4])
 }
 
 // Each picture has its shoot, its file and its tags.
@@ -535,10 +539,8 @@ test "p gives late pictures their shoot's answer, and leaves a discarded one alo
 
     write_pictures(pictures)
     second = start("p Earlier answer: Crane (bird), on 2 pictures of this shoot")
-    press(second, "pe", "Exported 5 pictures")
-    bird = "Crane (bird); Birds; Animals; Nature"
-    expect csv.rows(read_file("work/keywords.csv") else "", ',')[1..].map(row => row[4])
-      == [bird, bird, "", bird, bird]
+    expect keywords_after(second, "pe") == [bird_alone, bird_alone, "", bird_alone, bird_alone]
+    expect screen(second).contains("Exported 5 pictures")
 
     press(second, "p", "Nothing changed")
     press(second, "u", "? 2 pictures to decide")
@@ -567,9 +569,6 @@ test "an answer outlasts its shoot's pictures, but not its subject" with scenari
   })
 }
 
-const heron = "Heron; Birds; Animals; Nature"
-const bird_and_heron = "Crane (bird); Heron; Birds; Animals; Nature"
-
 fn write_captions(tags: Str, captions: [Text]) {
   write_file("pictures.csv", "shoot,file,caption,tags\n{rows_with(tags, captions)}")
 }
@@ -581,11 +580,6 @@ fn run_with(keys: Str, expected: Str) {
   quit(process)
 }
 
-fn export_anyway(process: HostProcess) -> List<Text> {
-  press(process, "ey", "Exported")
-  csv.rows(read_file("work/keywords.csv") else "", ',')[1..].map(row => row[4])
-}
-
 test "a choice is reopened by a new caption that disagrees, until I overrule that" with scenarios {
   with_machine(() => {
     write_captions("crane, heron", ["Mist", "Mist", "Mist"])
@@ -594,13 +588,13 @@ test "a choice is reopened by a new caption that disagrees, until I overrule tha
     write_captions("crane, heron", ["A tower crane", "A crane in the reeds", "Mist"])
     second = start("Reopened 1 picture whose new caption disagrees.")
     expect screen(second).contains("! 1 picture set apart: Crane (machine)?")
-    expect export_anyway(second) == [heron, bird_and_heron, bird_and_heron]
+    expect keywords_after(second, "ey") == [heron, bird_and_heron, bird_and_heron]
     press(second, "\x1b[B1", "All tags are settled")
     quit(second)
 
     third = start("All tags are settled")
     expect not screen(third).contains("Reopened")
-    expect export_from(third) == [bird_and_heron, bird_and_heron, bird_and_heron]
+    expect keywords_after(third, "e") == [bird_and_heron, bird_and_heron, bird_and_heron]
     quit(third)
   })
 }
@@ -614,7 +608,7 @@ test "so is a subject that came from p or from a change" with scenarios {
 
     write_captions("crane", ["A tower crane", "Mist"])
     second = start("Reopened 1 picture")
-    expect export_anyway(second) == ["", "Crane (bird); Birds; Animals; Nature"]
+    expect keywords_after(second, "ey") == ["", bird_alone]
     quit(second)
   })
 }
@@ -659,7 +653,7 @@ test "a picture counts once, and keeps its discards, removals and additions" wit
     write_captions("crane, kite, seal, heron", ["A box kite, a gantry and a wax seal"])
     second = start("Reopened 1 picture whose")
     expect screen(second).contains("2 of 3 tags open")
-    expect export_anyway(second) == ["Heron; Night; Birds; Animals; Time of day"]
+    expect keywords_after(second, "ey") == ["Heron; Night; Birds; Animals; Time of day"]
     quit(second)
   })
 }
@@ -674,7 +668,7 @@ test "each choice goes by the caption that it was made under" with scenarios {
 
     write_captions("crane, seal", ["A gantry and a wax seal"])
     third = start("Reopened 1 picture")
-    expect export_anyway(third) == ["Seal (animal); Mammals; Animals; Nature"]
+    expect keywords_after(third, "ey") == ["Seal (animal); Mammals; Animals; Nature"]
     quit(third)
   })
 }
@@ -693,7 +687,7 @@ test "a choice that was saved without its caption applies whatever the caption" 
       write_captions("crane, heron, {tag}", [caption])
       process = start("1 of 2 tags open")
       press(process, "d", "All tags are settled")
-      expect export_from(process) == [bird_and_heron]
+      expect keywords_after(process, "e") == [bird_and_heron]
       quit(process)
     }
   })
