@@ -18,6 +18,18 @@ pub const bird_alone = "Crane (bird); Birds; Animals; Nature"
 pub const machine_alone = "Crane (machine); Machinery; Construction; Industry"
 pub const bird_and_heron = "Crane (bird); Heron; Birds; Animals; Nature"
 
+// An outline in which a meaning has narrower subjects.
+pub const tower_cranes = """
+  Birds
+    Crane (bird)
+    Heron
+    Nest
+  Machinery
+    Crane (machine)
+      Tower crane
+      Jib
+  """
+
 pub fn pictures_text() -> Text { pictures_file.utf8_lossy() }
 
 pub fn subjects_text() -> Text { subjects_file.utf8_lossy() }

@@ -3,7 +3,7 @@ import ./batch
 import ./decisions { Decisions }
 import ./fixtures {
   bird_alone, bird_and_heron, example_tree, heron, keywords_of, machine_alone, review_of, rows_with,
-  shoots_of, subject, trout,
+  shoots_of, tower_cranes, trout,
 }
 import ./harness { Desk, desk_captioned, desk_of, desk_over, down, example, left, right, up }
 import ./outline
@@ -20,76 +20,6 @@ test "the first screen ranks the meanings, and shows why a picture is set apart"
   expect screen.contains("1 Crane (bird) ◂ Enter  Nature › Animals › Birds")
   expect screen.contains("! 1 picture set apart: Crane (machine)?")
   expect screen.contains("[tower crane, building")
-}
-
-const tower_crane_in_marsh = "A tower crane rises behind the marsh, with herons in the reeds"
-
-test "a caption that names the machine is set apart, though its other words are about birds" {
-  var desk = desk_captioned("crane, heron", ["A crane wades", "Early mist", tower_crane_in_marsh])
-  expect desk.screen.contains("1 Crane (bird) ◂ Enter")
-    and desk.screen.contains("? 2 pictures to decide")
-  expect desk.screen.contains("! 1 picture set apart: Crane (machine)?")
-  expect desk.screen.contains("[tower crane]")
-
-  desk.press("\r\r")
-  machine = "Crane (machine); Heron; Machinery; Birds; Construction; Animals; Industry; Nature"
-  expect desk.exported() == [bird_and_heron, bird_and_heron, machine]
-}
-
-test "a caption names the machine though it has a character that doesn't show" {
-  // The first is a left-to-right mark, and the emoji ends in a variation selector.
-  caption = each("\u{200e}Tower crane", "🏗\u{fe0f}Tower crane", "A gan\u{ad}try")
-  var desk = desk_captioned("crane, heron", ["Early mist", caption])
-  expect desk.press("\r").contains("! 1 picture set apart: Crane (machine)?")
-}
-
-test "a caption that names a meaning can be overruled" {
-  var desk = desk_captioned("crane, heron", ["A crane wades", "Early mist", tower_crane_in_marsh])
-  expect desk.press("\r").contains("! 1 picture set apart: Crane (machine)?")
-  desk.press("1")
-  expect desk.exported() == [bird_and_heron, bird_and_heron, bird_and_heron]
-}
-
-test "a caption that names the bird stays open when its shoot becomes the machine" {
-  caption = "A sandhill crane flies over a digger on the building site"
-  var desk = desk_captioned("crane, excavator", ["A crane", caption])
-  expect desk.screen.contains("1 Crane (machine) ◂ Enter")
-  expect desk.screen.contains("! 1 picture set apart: Crane (bird)?")
-
-  expect desk.press("\r").contains("1 of 1 tag open")
-  expect desk.exported()[1] == "Excavator; Machinery; Construction; Industry"
-}
-
-test "a caption that names the first meaning stays with its shoot, whatever else it says" {
-  var desk = desk_captioned("crane, excavator", ["A crane", tower_crane_in_marsh])
-  expect not desk.screen.contains("set apart")
-  desk.press("\r")
-  machine = "Crane (machine); Excavator; Machinery; Construction; Industry"
-  expect desk.exported() == [machine, machine]
-}
-
-test "a caption that names two meanings agrees with the weaker one too" {
-  caption = "A sandhill crane flies past a tower crane and a digger"
-  var desk = desk_captioned("crane, heron", ["Early mist", caption])
-  expect not desk.screen.contains("set apart")
-  desk.press("\r")
-  expect desk.exported() == [bird_and_heron, bird_and_heron]
-}
-
-test "a caption is set apart under the closest meaning that it names, or of all if it names none" {
-  caption = each(
-    "Paper cranes hang from a gantry on the building site, among herons, nests and feathers",
-    "Diggers on the building site",
-  )
-
-  var desk = desk_captioned("crane, heron", ["Early mist", caption])
-  expect desk.screen.contains("1 Crane (bird) ◂ Enter")
-  expect desk.screen.contains("! 1 picture set apart: Crane (machine)?")
-}
-
-test "the phrase that names a meaning is shown, even if it's as close to the others" {
-  var desk = desk_over("Crane = hoist\n Crane (tall)\n  Jib", "A,1,A hoist,crane; jib")
-  expect desk.screen.contains("set apart: Crane?") and desk.screen.contains("A hoist [hoist]")
 }
 
 test "Enter follows the group that's selected" {
@@ -314,41 +244,6 @@ test "a search has the form that was typed first" {
   var desk = desk_over("Glass\nGlasses", "A,1,,shiny")
   desk.press("/{name}\r")
   expect desk.exported() == [name]
-}
-
-test "a phrase names its meaning though an earlier one overlaps it" {
-  var desk = desk_captioned("crane, heron", ["A folded paper crane among herons", "Mist"])
-  expect desk.screen.contains("1 Crane (bird) ◂ Enter")
-  expect desk.screen.contains("! 1 picture set apart: Crane (origami)?")
-  origami = subject(desk.state.work.tree, "Crane (origami)")
-  expect desk.state.asked.groups[1].members[0].words_for(origami) == ["folded paper", "paper crane"]
-
-  desk.press("\r")
-  expect desk.exported() == [heron, bird_and_heron]
-}
-
-test "a phrase doesn't run on into the next sentence" {
-  caption = "Herons nest on the water tower. Cranes feed in the reeds"
-  var desk = desk_captioned("crane, excavator", [caption, "Morning"])
-  expect desk.screen.contains("1 Crane (machine) ◂ Enter")
-  expect desk.screen.contains("! 1 picture set apart: Crane (bird)?")
-
-  desk.press("\r")
-  excavator = "Excavator; Machinery; Construction; Industry"
-  expect desk.exported() == [excavator, "Crane (machine); {excavator}"]
-}
-
-test "a phrase runs across a comma, and across a full stop that the vocabulary has" {
-  (tag, caption, chosen) = each(
-    ("home", "Dawn in St. Louis", "St. Louis; Places"),
-    ("portland", "Portland, Maine", "Portland (Maine); Places"),
-    ("portland", "Portland. Maine is next", ""),
-  )
-
-  places = "Places\n St. Louis = home\n Portland (Oregon) = home\n Portland (Maine)"
-  var desk = desk_over(places, rows_with(tag, [caption]))
-  desk.press("\r")
-  expect desk.exported() == [chosen]
 }
 
 test "a currency sign, and a # that ends a word, belong to the word" {
@@ -597,44 +492,6 @@ test "p does nothing in a dialog, or on another screen" {
   expect desk.exported() == [heron, ""]
 }
 
-const tower_cranes = """
-  Birds
-    Crane (bird)
-    Heron
-    Nest
-  Machinery
-    Crane (machine)
-      Tower crane
-      Jib
-  """
-
-test "a narrower subject names its meaning if its phrase has the tag, and else only scores" {
-  captions: List<Text> = ["Mist", "Herons nest on a tower crane", "Herons nest on a jib"]
-  var desk = desk_over(tower_cranes, rows_with(each("crane, heron", "cranes, heron"), captions))
-  expect desk.screen.contains("! 1 picture set apart: Crane (machine)?")
-  expect desk.screen.contains("Herons nest on a tower crane [tower crane]")
-
-  desk.press("\r")
-  wader = "Crane (bird); Heron; Birds"
-  expect desk.exported() == [wader, "Heron; Birds", wader]
-  desk.press("\r")
-  expect desk.exported() == [wader, "Crane (machine); Heron; Machinery; Birds", wader]
-}
-
-test "a narrower subject names nothing if the tag is only a part of one of its words" {
-  subjects = "{tower_cranes}\n    Craneway"
-  var desk = desk_over(subjects, rows_with("crane, heron", ["Herons nest on a craneway"]))
-  expect not desk.screen.contains("set apart")
-}
-
-test "of two meanings that are one below the other, a phrase names just the nearer" {
-  subjects = "New York (desk.state)\n Albany\n New York (city) = New York City\n  New York subway"
-  caption = each("New York City", "The New York subway")
-  var desk = desk_over(subjects, rows_with("new york", [caption, "Mist"]))
-  expect desk.press("/state\r").contains("1 caption disagreed and stayed out")
-  expect desk.exported() == ["", "New York (desk.state)"]
-}
-
 test "parentheses that are read as plain words name nothing, beside a phrase that does" {
   captions: List<Text> = [
     "Mist",
@@ -664,43 +521,6 @@ test "\"crane bird\" still names the bird if it's alone, or is also a synonym" {
 
   var desk = desk_over(subjects, rows_with("crane, heron", [caption]))
   expect not desk.screen.contains("set apart")
-}
-
-const grey_herons = """
-  A,1.jpg,A grey heron,crane
-  A,2.jpg,Mist,crane
-  B,1.jpg,A grey heron,crane
-  B,2.jpg,A heron on a tower crane,crane
-  """
-
-test "a caption agrees with a subject that it mentions, unless it names a meaning instead" {
-  var desk = desk_of(grey_herons)
-  screen = desk.press("/Heron\r")
-  expect screen.contains("“crane” is Heron on 2 pictures of A.") and not screen.contains("stayed")
-  expect desk.press("p").contains("1 caption disagreed and stayed out.")
-  expect desk.exported() == [heron, heron, heron, ""]
-}
-
-test "a change reaches a caption that mentions the new subject" {
-  var desk = desk_of(grey_herons)
-  expect desk.press("1s{left}{down.repeat(3)}cHeron\r").contains("2 pictures changed.")
-  expect desk.exported() == [heron, heron, "", ""]
-}
-
-test "a caption agrees with a subject that it mentions below the meaning that it names" {
-  var desk = desk_over(tower_cranes, rows_with("crane", ["Two tower cranes", "Mist"]))
-  expect not desk.press("/Tower crane\r").contains("stayed out")
-  expect desk.exported() == List.filled(2, Text("Tower crane; Crane (machine); Machinery"))
-}
-
-test "a phrase that's shared, or inside a longer one, doesn't make a caption agree" {
-  subjects = tower_cranes
-    .replace("Nest", "Nest = heron colony\n  Egret = wader")
-    .replace("Heron", "Heron = wader")
-  caption = each("A heron colony", "A wader")
-  var desk = desk_over(subjects, rows_with("crane", [caption, "Mist"]))
-  expect desk.press("/Heron\r").contains("1 caption disagreed and stayed out.")
-  expect desk.exported() == ["", "Heron; Birds"]
 }
 
 test "a tag is asked about, wherever a meaning's name has its parentheses" {
