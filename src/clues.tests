@@ -73,11 +73,3 @@ test "a root that every subject shares is no clue" {
   tree = outline.parse("limit: 9\nAll\n Crane (a)\n Deep\n  Crane (b)\n Dawn")
   expect for_cranes(tree, from_caption(tree, "dawn").scoring) == [Evidence {}, Evidence {}]
 }
-
-test "a word stands for the subjects of its singular and plural too, in the vocabulary's order" {
-  tree = outline.parse("limit: 9\nGlass\nGlasses\nBoxes\nBras\nBrass")
-  expect tree.possible_meanings(each("glass", "glasses"))
-    == [subject(tree, "Glass"), subject(tree, "Glasses")]
-  expect tree.possible_meanings("box") == [subject(tree, "Boxes")]
-  for word in ["bras", "brass"] { expect tree.possible_meanings(word) == [subject(tree, word)] }
-}

@@ -4,6 +4,7 @@ import random { Rng }
 import ./batch { Shoot }
 import ./decisions { Decisions }
 import ./outline
+import ./phrase
 import ./review { Review }
 import ./tagging
 import ./vocabulary { SubjectId, Vocabulary }
@@ -44,6 +45,10 @@ pub fn subject(tree: Vocabulary, name: Str) -> SubjectId {
 }
 
 pub fn names(tree: Vocabulary, ids: [SubjectId]) -> Text { ids.map(id => tree.name(id)).join("; ") }
+
+pub fn meaning_names(tree: Vocabulary, tag: Str) -> List<Str> {
+  tree.meanings(phrase.key(tag)).map(id => tree.name(id))
+}
 
 // Each row has a shoot, a file, a caption and tags.
 pub fn shoots_of(rows: Str) -> List<Shoot> { batch.parse("shoot,file,caption,tags\n{rows}") }

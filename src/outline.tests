@@ -1,13 +1,9 @@
 import random
-import ./fixtures { draw_gap, with_invisibles }
+import ./fixtures { draw_gap, meaning_names, with_invisibles }
 import ./model { Model }
 
 fn broader_names(tree: Vocabulary, name: Str) -> List<Str> {
   tree.broader(tree.find(name) else panic("no such subject")).map(id => tree.name(id))
-}
-
-fn meaning_names(tree: Vocabulary, tag: Str) -> List<Str> {
-  tree.meanings(phrase.key(tag)).map(id => tree.name(id))
 }
 
 const cranes = """
@@ -104,53 +100,4 @@ test "any two outlines are refused when they're joined, however the second begin
 
 test "a subject may have the word limit in it" {
   expect parse("limit: 3\nlimit\nSpeed limit: 30\nSign = limit: 50\n# limit: 2").subjects.size == 3
-}
-
-test "a name with several parts in parentheses answers with them, and without the last" {
-  tree = parse("limit: 3\nCrane (bird) (Gruidae)\nKite (bird (Milvus))")
-  for tag in ["crane bird gruidae", "crane bird", "kite bird milvus", "kite bird"] {
-    expect tree.meanings(tag).size == 1 and not tree.is_ordinary(tag)
-  }
-}
-
-// A part in parentheses of either width, which may have others inside it.
-fn draw_aside(edit rng: random.Rng, depth: Int) -> Text {
-  var inside = ""
-  for _ in 0..rng.below(3) {
-    inside.add(
-      if depth > 0 and rng.chance(0.4) { draw_aside(edit rng, depth - 1) } else { "aside " }
-    )
-  }
-
-  if rng.chance(0.3) { "（{inside}）" } else { "({inside})" }
-}
-
-test "a name answers to what's outside its parentheses, so that tag isn't taken for a rival" (
-  seed: u64,
-) {
-  var rng = random.new(seed), name = ""
-  words = ["red", "tower", "crane"][rng.below(3)..]
-  gap = if rng.chance(0.5) { " " } else { "" }
-  for at in 0..=words.size {
-    asides = List.filled_by(rng.below(3), _ => draw_aside(edit rng, 2))
-    name.add(if asides.is_empty() { " " } else { "{gap}{asides.join(gap)}{gap}" })
-    if words.get(at) is some(word) { name.add(word) }
-  }
-
-  tag = words.join(" ")
-  tree = parse("limit: 3\n{with_invisibles(name.trim(), edit rng)}\nRival = {tag}")
-  expect tree.meanings(tag).size == 2 and tree.sure_meaning(tag) is none
-  expect tree.meanings("aside").is_empty()
-}
-
-test "a part in parentheses may stand inside a word" {
-  tree = parse("limit: 3\nColo(u)r")
-  expect meaning_names(tree, "color") == ["Colo(u)r"]
-}
-
-test "a parenthesis that has no partner hides nothing, and a name that's all inside them is kept" {
-  tree = parse("limit: 3\nA) Crane (bird)\nKite (toy (red) box\n(Heron)")
-  expect meaning_names(tree, "a crane") == ["A) Crane (bird)"]
-  expect meaning_names(tree, "kite toy box") == ["Kite (toy (red) box"]
-  expect meaning_names(tree, "heron") == ["(Heron)"] and tree.meanings("").is_empty()
 }

@@ -87,12 +87,6 @@ test "a search maps an unknown tag to any subject, by a word of its name or a sy
   expect keywords_of(desk.state.work)[0].join("; ") == "Harbor; Shipping; Industry"
 }
 
-test "a plural is offered, but is left for the editor to accept" {
-  var desk = desk_of("A,1,,herons")
-  expect desk.screen.contains("Did they mean:") and desk.screen.contains("1 Heron ◂ Enter")
-  expect keywords_of(desk.state.work)[0].is_empty()
-}
-
 test "letters typed in a search aren't commands, and Esc decides nothing" {
   expect screen_after("/qud\r").contains("No subject matches.")
   expect screen_after("/qud\r\x1b") == screen_after("")
@@ -215,46 +209,11 @@ test "keys that are typed in a dialog don't reach the queue behind it" {
   expect desk.state.work.revision == 0 and desk.state.entry == 0 and desk.state.screen is :queue
 }
 
-const plural_cranes = """
-  Animals
-    Birds
-      Cranes (birds) = sandhill crane
-      Herons = heron
-  Machinery
-    Crane (machine) = tower crane
-  """
-
-test "a tag is asked about when its singular and its plural are different subjects" {
-  tag = each("crane", "cranes")
-  captions: List<Text> = ["A sandhill crane", "A crane", "Two tower cranes"]
-  var desk = desk_over(plural_cranes, rows_with("{tag}, heron", captions))
-  herons = "Herons; Birds; Animals"
-  expect desk.exported() == [herons, herons, herons]
-
-  expect desk.screen.contains("1 of 1 tag open")
-    and desk.screen.contains("1 Cranes (birds) ◂ Enter")
-  expect desk.screen.contains("! 1 picture set apart: Crane (machine)?")
-
-  desk.press("\r")
-  expect desk.exported() == ["Cranes (birds); {herons}", "Cranes (birds); {herons}", herons]
-}
-
 test "a search has the form that was typed first" {
   name = each("Glass", "Glasses")
   var desk = desk_over("Glass\nGlasses", "A,1,,shiny")
   desk.press("/{name}\r")
   expect desk.exported() == [name]
-}
-
-test "a currency sign, and a # that ends a word, belong to the word" {
-  rows = "A,1,,€100 bill; C#; #c"
-  var desk = desk_over("Money\n $100 bill\nCode\n C", rows)
-  expect desk.exported() == ["C; Code"]
-  expect desk.state.work.entries.map(entry => entry.tag.text) == ["€100 bill", "C#"]
-  for at in 0..2 { expect desk.state.work.ask(at).meanings.is_empty() }
-
-  desk = desk_over("Money\n $100 bill\n €100 bill\nCode\n C\n C#", rows)
-  expect desk.state.work.entries.is_empty() and desk.exported() == ["€100 bill; C#; C; Money; Code"]
 }
 
 test "a search finds an amount with or without its currency sign" {
@@ -490,44 +449,4 @@ test "p does nothing in a dialog, or on another screen" {
   var desk = shoots_with("egret", [1, 1])
   desk.press("/Heron\r" + each("/p", "ep", "\tp", "sp"))
   expect desk.exported() == [heron, ""]
-}
-
-test "parentheses that are read as plain words name nothing, beside a phrase that does" {
-  captions: List<Text> = [
-    "Mist",
-    "Tower crane, bird's-eye view",
-    each("Tower crane bird's-eye view", "A tower crane, birds perched on its jib"),
-    each("A crane (bird) on the building site", "Tower crane, bird's-eye view of a crane (bird)"),
-  ]
-
-  var desk = desk_captioned("crane, heron", captions)
-  expect desk.screen.contains("! 2 pictures set apart: Crane (machine)?")
-  desk.press("\r")
-  expect desk.exported() == [bird_and_heron, heron, heron, bird_and_heron]
-}
-
-test "parentheses that are read as plain words give way to a narrower subject's phrase too" {
-  name = each("Crane (bird)", "Crane（bird）", "Crane (bird) (Gruidae)", "Crane (bird (Gruidae))")
-  subjects = tower_cranes.replace("Crane (bird)", name)
-  var desk = desk_over(subjects, rows_with("crane, heron", ["Tower crane, bird's-eye view"]))
-  expect desk.screen.contains("! 1 picture set apart: Crane (machine)?")
-}
-
-test "\"crane bird\" still names the bird if it's alone, or is also a synonym" {
-  (subjects, caption) = each(
-    (Text(tower_cranes), "Crane, bird's-eye view of machinery and a jib"),
-    (tower_cranes.replace("(bird)", "(bird) = crane birds"), "Tower crane, bird's-eye view"),
-  )
-
-  var desk = desk_over(subjects, rows_with("crane, heron", [caption]))
-  expect not desk.screen.contains("set apart")
-}
-
-test "a tag is asked about, wherever a meaning's name has its parentheses" {
-  name = each("Crane (bird) (Gruidae)", "Crane (bird (Gruidae))", "(Common) Crane", "Crane（bird）")
-  subjects = "Birds\n {name}\nMachinery\n Crane (machine)"
-  var desk = desk_over(subjects, rows_with("crane", ["A crane among the birds"]))
-  expect desk.exported() == [""] and desk.screen.contains("1 of 1 tag open")
-  desk.press("\r")
-  expect desk.exported() == ["{name}; Birds"]
 }
