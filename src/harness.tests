@@ -86,3 +86,9 @@ pub fn desk_tagged(tags: [Str]) -> Desk { desk_with(tags.map(each => (each, "Mis
 pub fn desk_captioned(tags: Str, captions: List<Text>) -> Desk {
   desk_of(rows_with(tags, captions))
 }
+
+// Returns the example's screen after these keys.
+pub fn screen_after(keys: Str) -> Text {
+  var desk = example()
+  desk.press(keys)
+}

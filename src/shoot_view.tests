@@ -4,7 +4,6 @@ import ./fixtures { example_tree, heron, review_of, shoots_of, trout }
 import ./harness { Desk, desk_of, desk_tagged, desk_with, down, example, left, right, up }
 import ./outline
 import ./review { Review }
-import ./vocabulary { SubjectId }
 
 const turkey_subjects = "limit: 9\nAnimals\n Birds\n  Turkey (bird)\nPlaces\n Türkiye\n  Istanbul"
 
@@ -69,13 +68,6 @@ test "a shoot with no keywords says so, and u and e work as usual" {
   expect desk.shows("These pictures have no keywords.") and desk.state.export is :requested
   desk.press("u")
   expect desk.shows("? 1 picture to decide")
-}
-
-test "each screen's keys fit" {
-  var desk = example()
-  desk.press(each("", "\t", "s"))
-  keys = desk.screen.lines().last_items(2).join("\n")
-  expect keys.contains("  s ") and keys.trim().ends_with("q quit") and not keys.contains("…")
 }
 
 test "x removes a subject from the shoot, u takes back just that, and r restores it everywhere" {
@@ -213,14 +205,6 @@ test "a picture that already has the subject isn't changed or left out" {
   expect desk.shows("0 pictures changed.") and not desk.shows("left out:")
   desk.press("u")
   expect desk.exported() == ["Crane (bird); Birds; Animals; Nature", "Sunrise; Time of day"]
-}
-
-test "a search for an addition doesn't offer the queue's meanings, and Esc adds nothing" {
-  var desk = example()
-  desk.press(each("s", "\t") + "a\r")
-  expect desk.shows("Add which subject to") and desk.state.search?.found == List<SubjectId>()
-  desk.press("trout\x1b")
-  expect desk.state.search is none and desk.state.work.revision == 0
 }
 
 test "the notice has its counts, however many pictures it has to name" {

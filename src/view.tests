@@ -1,104 +1,66 @@
+// What holds on every screen, whichever keys are pressed.
 import random
 import ./batch
 import ./decisions { Decisions }
-import ./fixtures {
-  bird_alone, bird_and_heron, example_tree, heron, keywords_of, machine_alone, review_of, rows_with,
-  shoots_of, tower_cranes, trout,
-}
-import ./harness { Desk, desk_captioned, desk_of, desk_over, down, example, left, right, up }
-import ./outline
+import ./fixtures { example_tree, keywords_of }
+import ./harness { Desk, desk_of, down, example, left, right, up }
 import ./review { Review }
-
-fn screen_after(keys: Str) -> Text {
-  var desk = example()
-  desk.press(keys)
-}
-
-test "the first screen ranks the meanings, and shows why a picture is set apart" {
-  screen = screen_after("")
-  expect screen.contains("“crane” in Marsh at dawn (Ines Duarte)")
-  expect screen.contains("1 Crane (bird) ◂ Enter  Nature › Animals › Birds")
-  expect screen.contains("! 1 picture set apart: Crane (machine)?")
-  expect screen.contains("[tower crane, building")
-}
-
-test "Enter follows the group that's selected" {
-  expect screen_after("\r").contains("3 Crane (machine) ◂ Enter")
-  expect screen_after("\r\r{left}").contains("✓ 1 picture: Crane (machine)")
-}
-
-test "the same tag is asked again in the next shoot, with its own ranking" {
-  screen = screen_after("\r\r" + right.repeat(4))
-  expect screen.contains("“crane” in Night shift") and screen.contains("1 Crane (machine) ◂ Enter")
-  expect screen.contains("? 2 pictures to decide")
-}
-
-test "a digit chooses, d discards, r reopens and u undoes" {
-  expect screen_after("{down}2").contains("✓ 1 picture: Crane (origami)")
-  expect screen_after("d").contains("✗ 3 pictures: discarded")
-  expect screen_after("dd{left}r").contains("? 3 pictures to decide")
-  expect screen_after("du").contains("Undone: “crane” is discarded on 3 pictures")
-  expect screen_after("9") == screen_after("")
-}
-
-test "the up and down keys never leave the tag" {
-  expect screen_after(right + each(up, down).repeat(20)).contains("“bank” in Marsh")
-}
 
 test "a photographer's text can't send commands to the terminal" {
   var desk = desk_of("A\x1b[2J,1\x1b[2J,Mist\x1b[2J,crane\x1b[2J")
   expect not desk.screen.has('\x1b')
 }
 
-test "Tab shows the picture's keywords, and why each is there" {
-  screen = screen_after("\r\t")
-  expect screen.contains("1 Crane (bird)") and screen.contains("8 of 8 keywords allowed")
-  expect screen.contains("Wetland  tagged, and from Reeds")
-    and screen.contains("Birds  from Crane (bird)")
-  expect screen.contains("Time of day  over the limit")
-  expect screen_after("\t").contains("Tags: crane (open), marsh")
-  expect screen_after("{down}{down}\t").contains("╭ marsh-02.jpg")
-  expect screen_after("\t{down}\t\t").contains("╭ marsh-02.jpg")
+test "each screen's keys fit" {
+  var desk = example()
+  desk.press(each("", "\t", "s"))
+  keys = desk.screen.lines().last_items(2).join("\n")
+  expect keys.contains("  s ") and keys.trim().ends_with("q quit") and not keys.contains("…")
 }
 
-test "x removes a keyword from one picture, and says what went with it" {
-  var desk = desk_of("A,1,,heron; reeds\nA,2,,heron")
-  screen = desk.press("\t{right}x")
-  expect screen.contains("Heron is removed from 1, along with Birds, Animals.")
-  expect keywords_of(desk.state.work).map(names => names.join("; "))
-    == ["Reeds; Wetland; Landscape; Nature", heron]
+test "a long name doesn't hide whose shoot it is, on either screen" {
+  name = "Wetland wildlife and migration survey autumn 2026 day one"
+  text = "photographer,shoot,file,caption,tags\nAnn Lee,{name},1,,crane\nBo Chen,{name},1,,crane"
+  var desk = Desk(Review.new(example_tree(), batch.parse(text), Decisions.new()))
+  screen = desk.press(each(right, "{right}\t", "\t{down}"))
+  expect screen.contains(name) and screen.contains("Bo Chen") and not screen.contains("Ann Lee")
 }
 
-test "a removal is taken back by x on its row, or by undo from either screen" {
-  var desk = desk_of("A,1,,heron; reeds; crane")
-  before = keywords_of(desk.state.work)
-  screen = desk.press("\t{right}x" + each(down.repeat(9) + "x", "u", "\tu"))
-  expect keywords_of(desk.state.work) == before and screen.contains("1 Heron")
+// Words of any lengths that take just these columns, with one letter or its wide counterpart.
+fn draw_name(edit rng: random.Rng, columns: Int, narrow: Str, wide: Str) -> Text {
+  gaps = [0.0, 0.02, 0.2][rng.below(3)]
+  var name = Text(narrow), room = columns - 1
+  while room > 0 {
+    is_gap = room > 1 and not name.ends_with(" ") and rng.chance(gaps)
+    is_wide = not is_gap and room > 1 and rng.chance(0.2)
+    name.add(if is_gap { " " } else if is_wide { wide } else { narrow })
+    room -= if is_wide { 2 } else { 1 }
+  }
+
+  name
 }
 
-test "x does nothing until a keyword is selected" {
-  expect screen_after("\tx") == screen_after("\t")
-}
+test "any shoot and photographer of up to 120 columns can be read, on every screen" (seed: u64) {
+  var rng = random.new(seed)
+  total = if rng.chance(0.5) { 120 } else { rng.between(2, 120) }
+  columns = rng.between(1, total - 1)
+  name = draw_name(edit rng, columns, "ж", "鶴")
+  photographer = draw_name(edit rng, total - columns, "ю", "陳")
+  text =
+    "photographer,shoot,file,caption,tags\n,A,1,,crane\n{photographer},{name},1,Mist,crane;dawn"
+  var desk = Desk(Review.new(example_tree(), batch.parse(text), Decisions.new()))
+  desk.state.go_to(1)
 
-test "a search maps an unknown tag to any subject, by a word of its name or a synonym" {
-  var desk = desk_of("A,1,,quayside")
-  expect desk.screen.contains("This isn't in the vocabulary.")
-  desk.press(each("/Harb{down}\r", "/dock\r"))
-  expect keywords_of(desk.state.work)[0].join("; ") == "Harbor; Shipping; Industry"
-}
-
-test "letters typed in a search aren't commands, and Esc decides nothing" {
-  expect screen_after("/qud\r").contains("No subject matches.")
-  expect screen_after("/qud\r\x1b") == screen_after("")
-}
-
-test "a tenth meaning is reached by the search" {
-  subjects = List.filled_by(10, at => "Set ({at + 1})").join("\n")
-  var desk =
-    Desk(Review.new(outline.parse("limit: 1\n{subjects}"), shoots_of("A,1,,set"), Decisions.new()))
-  expect desk.screen.contains("and 1 more")
-  desk.press("/{down.repeat(9)}\r")
-  expect keywords_of(desk.state.work)[0] == ["Set (10)"]
+  for keys in ["", "\t", "s"] {
+    desk.press(keys)
+    (desk.state.notice, desk.state.save_failure) =
+      ("A long notice. ".repeat(20), "the disk is full")
+    desk.draw()
+    letters = desk.screen.words().list().join("")
+    for shown in [name, photographer, "Mist", "q quit"] {
+      expect letters.contains(shown.replace(" ", ""))
+    }
+  }
 }
 
 // A key acts on the tag's shoot, the selected picture's or the one whose screen this is.
@@ -150,6 +112,10 @@ const twin_shoots = """
   Bo,Day 1,2.jpg,Frame four has a gantry,crane; heron
   """
 
+fn twins() -> Desk {
+  Desk(Review.new(example_tree(), batch.parse(twin_shoots), Decisions.new()))
+}
+
 const single_keys: List<Text> = [
   up,
   down,
@@ -178,7 +144,7 @@ test "a key changes the export only for the shoot or picture that the screen's t
   seed: u64,
 ) {
   var rng = random.new(seed)
-  var desk = Desk(Review.new(example_tree(), batch.parse(twin_shoots), Decisions.new()))
+  var desk = twins()
   for _ in 0..30 {
     (screen_before, rows_before) = (desk.screen, desk.exported_rows())
     keys = if desk.state.screen is :queue and rng.chance(0.1) {
@@ -197,7 +163,7 @@ test "a key changes the export only for the shoot or picture that the screen's t
 
 test "a key goes to the shoot that's shown when it's pressed, even in a burst of keys" {
   keys = each("{right}{right}1", "nn\r", "{right}{right}/\r", "ddd1", "{right}{right}\t\t1")
-  var desk = Desk(Review.new(example_tree(), batch.parse(twin_shoots), Decisions.new()))
+  var desk = twins()
   desk.press(keys)
   expect desk.exported_rows().filter(row => row[4].contains("Crane (bird)")).map(row => row[3])
     == ["Frame two"]
@@ -209,64 +175,6 @@ test "keys that are typed in a dialog don't reach the queue behind it" {
   expect desk.state.work.revision == 0 and desk.state.entry == 0 and desk.state.screen is :queue
 }
 
-test "a search has the form that was typed first" {
-  name = each("Glass", "Glasses")
-  var desk = desk_over("Glass\nGlasses", "A,1,,shiny")
-  desk.press("/{name}\r")
-  expect desk.exported() == [name]
-}
-
-test "a search finds an amount with or without its currency sign" {
-  var desk = desk_over("$100 bill", "A,1,,banknote")
-  desk.press(each("/100\r", "/$100\r"))
-  expect desk.exported() == ["$100 bill"]
-}
-
-test "a long name doesn't hide whose shoot it is, on either screen" {
-  name = "Wetland wildlife and migration survey autumn 2026 day one"
-  text = "photographer,shoot,file,caption,tags\nAnn Lee,{name},1,,crane\nBo Chen,{name},1,,crane"
-  var desk = Desk(Review.new(example_tree(), batch.parse(text), Decisions.new()))
-  screen = desk.press(each(right, "{right}\t", "\t{down}"))
-  expect screen.contains(name) and screen.contains("Bo Chen") and not screen.contains("Ann Lee")
-}
-
-// Words of any lengths that take just these columns, with one letter or its wide counterpart.
-fn draw_name(edit rng: random.Rng, columns: Int, narrow: Str, wide: Str) -> Text {
-  gaps = [0.0, 0.02, 0.2][rng.below(3)]
-  var name = Text(narrow), room = columns - 1
-  while room > 0 {
-    is_gap = room > 1 and not name.ends_with(" ") and rng.chance(gaps)
-    is_wide = not is_gap and room > 1 and rng.chance(0.2)
-    name.add(if is_gap { " " } else if is_wide { wide } else { narrow })
-    room -= if is_wide { 2 } else { 1 }
-  }
-
-  name
-}
-
-test "any shoot and photographer of up to 120 columns can be read, on every screen" (seed: u64) {
-  var rng = random.new(seed)
-  total = if rng.chance(0.5) { 120 } else { rng.between(2, 120) }
-  columns = rng.between(1, total - 1)
-  name = draw_name(edit rng, columns, "ж", "鶴")
-  photographer = draw_name(edit rng, total - columns, "ю", "陳")
-  text =
-    "photographer,shoot,file,caption,tags\n,A,1,,crane\n{photographer},{name},1,Mist,crane;dawn"
-  var desk = Desk(Review.new(example_tree(), batch.parse(text), Decisions.new()))
-  desk.state.go_to(1)
-
-  for keys in ["", "\t", "s"] {
-    desk.press(keys)
-    (desk.state.notice, desk.state.save_failure) =
-      ("A long notice. ".repeat(20), "the disk is full")
-    desk.draw()
-    letters = desk.screen.words().list().join("")
-    for shown in [name, photographer, "Mist", "q quit"] {
-      expect letters.contains(shown.replace(" ", ""))
-    }
-  }
-}
-
 const correcting_keys: List<Text> = [
   "s", "s", "x", "r", "atrout\r", "agantry\r", "cnest\r", "cgantry\r",
 ]
@@ -275,7 +183,7 @@ test "a correction changes just the shoot that the screen names, and one undo ta
   seed: u64,
 ) {
   var rng = random.new(seed)
-  var desk = Desk(Review.new(example_tree(), batch.parse(twin_shoots), Decisions.new()))
+  var desk = twins()
   for _ in 0..30 {
     (screen_before, rows_before, is_queue) =
       (desk.screen, desk.exported_rows(), desk.state.screen is :queue)

@@ -1,0 +1,31 @@
+import ./fixtures { heron }
+import ./harness { desk_of, down, right, screen_after }
+
+test "Tab shows the picture's keywords, and why each is there" {
+  screen = screen_after("\r\t")
+  expect screen.contains("1 Crane (bird)") and screen.contains("8 of 8 keywords allowed")
+  expect screen.contains("Wetland  tagged, and from Reeds")
+    and screen.contains("Birds  from Crane (bird)")
+  expect screen.contains("Time of day  over the limit")
+  expect screen_after("\t").contains("Tags: crane (open), marsh")
+  expect screen_after("{down}{down}\t").contains("╭ marsh-02.jpg")
+  expect screen_after("\t{down}\t\t").contains("╭ marsh-02.jpg")
+}
+
+test "x removes a keyword from one picture, and says what went with it" {
+  var desk = desk_of("A,1,,heron; reeds\nA,2,,heron")
+  screen = desk.press("\t{right}x")
+  expect screen.contains("Heron is removed from 1, along with Birds, Animals.")
+  expect desk.exported() == ["Reeds; Wetland; Landscape; Nature", heron]
+}
+
+test "a removal is taken back by x on its row, or by undo from either screen" {
+  var desk = desk_of("A,1,,heron; reeds; crane")
+  before = desk.exported()
+  screen = desk.press("\t{right}x" + each(down.repeat(9) + "x", "u", "\tu"))
+  expect desk.exported() == before and screen.contains("1 Heron")
+}
+
+test "x does nothing until a keyword is selected" {
+  expect screen_after("\tx") == screen_after("\t")
+}

@@ -1,0 +1,32 @@
+import ./harness { down, left, right, screen_after, up }
+
+test "the first screen ranks the meanings, and shows why a picture is set apart" {
+  screen = screen_after("")
+  expect screen.contains("“crane” in Marsh at dawn (Ines Duarte)")
+  expect screen.contains("1 Crane (bird) ◂ Enter  Nature › Animals › Birds")
+  expect screen.contains("! 1 picture set apart: Crane (machine)?")
+  expect screen.contains("[tower crane, building")
+}
+
+test "Enter follows the group that's selected" {
+  expect screen_after("\r").contains("3 Crane (machine) ◂ Enter")
+  expect screen_after("\r\r{left}").contains("✓ 1 picture: Crane (machine)")
+}
+
+test "the same tag is asked again in the next shoot, with its own ranking" {
+  screen = screen_after("\r\r" + right.repeat(4))
+  expect screen.contains("“crane” in Night shift") and screen.contains("1 Crane (machine) ◂ Enter")
+  expect screen.contains("? 2 pictures to decide")
+}
+
+test "a digit chooses, d discards, r reopens and u undoes" {
+  expect screen_after("{down}2").contains("✓ 1 picture: Crane (origami)")
+  expect screen_after("d").contains("✗ 3 pictures: discarded")
+  expect screen_after("dd{left}r").contains("? 3 pictures to decide")
+  expect screen_after("du").contains("Undone: “crane” is discarded on 3 pictures")
+  expect screen_after("9") == screen_after("")
+}
+
+test "the up and down keys never leave the tag" {
+  expect screen_after(right + each(up, down).repeat(20)).contains("“bank” in Marsh")
+}
