@@ -92,3 +92,17 @@ pub fn screen_after(keys: Str) -> Text {
   var desk = example()
   desk.press(keys)
 }
+
+const turkey_subjects = "limit: 9\nAnimals\n Birds\n  Turkey (bird)\nPlaces\n Türkiye\n  Istanbul"
+
+const two_trips = """
+  photographer,shoot,file,caption,tags
+  Ann,Trip,1.jpg,The old town,turkey; istanbul
+  Ann,Trip,2.jpg,A ferry,turkey
+  Bo,Trip,1.jpg,A farm,turkey
+  """
+
+// Two shoots in which "turkey" is taken for the bird without a question.
+pub fn trips() -> Desk {
+  Desk(Review.new(outline.parse(turkey_subjects), batch.parse(two_trips), Decisions.new()))
+}
