@@ -2,56 +2,26 @@
 import json
 import random
 import tasks
-import extra/tui
 import server/scenarios {
   CommandResult, HostProcess, becomes_true, main_host, read_file, run_command, start_command,
   write_file,
+}
+import ./machine {
+  arguments, export_file, keywords_after, press, quit, screen, start, write_pictures,
 }
 import ./fixtures {
   bird_alone, bird_and_heron, files_of, heron, keywords_in, pictures_text, rows_in, rows_with,
   subjects_text, trout,
 }
 
-const arguments = "subjects.txt pictures.csv work"
-
-fn with_machine(scene: fn()) {
+// The machine starts with the example's files. This is here because only this file can see main.
+pub fn with_machine(scene: fn()) {
   scenarios.run(
     main,
     autostart: false,
     files: [("subjects.txt", subjects_text()), ("pictures.csv", pictures_text())],
     scene,
   )
-}
-
-fn screen(process: HostProcess) -> Text {
-  var pane = tui.Pane.new(80, 24, 0)
-  _ = pane.push(process.terminal_output().bytes)
-  pane.frame(0).text()
-}
-
-// Types the keys, and waits for the screen to show the text.
-fn press(process: HostProcess, keys: Str, expected: Str) {
-  process.type_text(keys)
-  expect becomes_true(5s, () => screen(process).contains(expected))
-}
-
-fn start(expected: Str) -> HostProcess {
-  process = start_command(arguments, has_terminal: true)
-  press(process, "", expected)
-  process
-}
-
-fn quit(process: HostProcess) {
-  process.type_text("q")
-  expect process.wait_for_exit(5s) == 0
-}
-
-fn export_file() -> Text? { read_file("work/keywords.csv") }
-
-// Types keys that end by exporting, and returns each picture's keywords.
-fn keywords_after(process: HostProcess, keys: Str) -> List<Text> {
-  press(process, keys, "Exported")
-  keywords_in(export_file() else panic("there's no export"))
 }
 
 test "q quits, and Ctrl-C isn't a success" with scenarios {
@@ -522,12 +492,6 @@ test "an addition is saved with its picture, and is reported if its subject leav
   })
 }
 
-// Each picture has its shoot, its file and its tags.
-fn write_pictures(pictures: [(Str, Str, Str)]) {
-  rows = pictures.map(((shoot, file, tags)) => "{shoot},{file},Mist,{tags}")
-  write_file("pictures.csv", "shoot,file,caption,tags\n{rows.join("\n")}")
-}
-
 test "p gives late pictures their shoot's answer, and leaves a discarded one alone" with scenarios {
   with_machine(() => {
     pictures = ["1.jpg", "2.jpg", "3.jpg", "4.jpg", "5.jpg"].map(file => ("A", file, "crane"))
@@ -566,142 +530,5 @@ test "an answer outlasts its shoot's pictures, but not its subject" with scenari
     expect not screen(third).contains("Earlier")
     press(third, "p", "has no earlier answer")
     quit(third)
-  })
-}
-
-fn write_captions(tags: Str, captions: [Text]) {
-  write_file("pictures.csv", "shoot,file,caption,tags\n{rows_with(tags, captions)}")
-}
-
-// Starts a run, types the keys, waits for the text and quits.
-fn run_with(keys: Str, expected: Str) {
-  process = start("Which Kind of Crane")
-  press(process, keys, expected)
-  quit(process)
-}
-
-test "a choice is reopened by a new caption that disagrees, until I overrule that" with scenarios {
-  with_machine(() => {
-    write_captions("crane, heron", ["Mist", "Mist", "Mist"])
-    run_with("\r", "All tags are settled")
-
-    write_captions("crane, heron", ["A tower crane", "A crane in the reeds", "Mist"])
-    second = start("Reopened 1 picture whose new caption disagrees.")
-    expect screen(second).contains("! 1 picture set apart: Crane (machine)?")
-    expect keywords_after(second, "ey") == [heron, bird_and_heron, bird_and_heron]
-    press(second, "\x1b[B1", "All tags are settled")
-    quit(second)
-
-    third = start("All tags are settled")
-    expect not screen(third).contains("Reopened")
-    expect keywords_after(third, "e") == [bird_and_heron, bird_and_heron, bird_and_heron]
-    quit(third)
-  })
-}
-
-test "so is a subject that came from p or from a change" with scenarios {
-  // Each gives the first picture the bird, without choosing it there.
-  keys = each("\x1b[B\x1b[B1p", "2s\x1b[B\x1b[B\x1b[BcCrane (bird)\r")
-  with_machine(() => {
-    write_captions("crane", ["Mist", "Mist"])
-    run_with(keys, "Crane (bird) on")
-
-    write_captions("crane", ["A tower crane", "Mist"])
-    second = start("Reopened 1 picture")
-    expect keywords_after(second, "ey") == ["", bird_alone]
-    quit(second)
-  })
-}
-
-test "a reopened choice is gone for good, though the run decides nothing" with scenarios {
-  with_machine(() => {
-    write_captions("crane, heron", ["Mist"])
-    run_with("\r", "All tags are settled")
-    write_captions("crane, heron", ["A tower crane"])
-    run_with("u", "nothing to undo")
-
-    write_captions("crane, heron", ["Mist"])
-    third = start("1 of 1 tag open")
-    expect not screen(third).contains("Reopened")
-    quit(third)
-  })
-}
-
-test "spacing alone doesn't reopen a choice that overruled its caption" with scenarios {
-  (caption, expected) = each(
-    (" A  tower\u{a0}crane,\tat\ndawn ", "All tags are settled"),
-    ("A tower crane ,at dawn", "All tags are settled"),
-    ("A tower\u{200b} crane, at dawn", "All tags are settled"),
-    ("A tower crane, at dusk", "Reopened 1 picture"),
-    ("A tower crane, atdawn", "Reopened 1 picture"),
-  )
-
-  with_machine(() => {
-    write_captions("crane, heron", ["A tower crane, at dawn"])
-    run_with("1", "“crane” is Crane (bird)")
-    write_captions("crane, heron", [caption])
-    quit(start(expected))
-  })
-}
-
-test "a picture counts once, and keeps its discards, removals and additions" with scenarios {
-  with_machine(() => {
-    write_captions("crane, kite, seal, heron", ["Mist"])
-    run_with("11dsxaNight\r", "Night is added")
-
-    write_file("subjects.txt", subjects_text().replace("Kite (toy)", "Kite (toy) = box kite"))
-    write_captions("crane, kite, seal, heron", ["A box kite, a gantry and a wax seal"])
-    second = start("Reopened 1 picture whose")
-    expect screen(second).contains("2 of 3 tags open")
-    expect keywords_after(second, "ey") == ["Heron; Night; Birds; Animals; Time of day"]
-    quit(second)
-  })
-}
-
-test "each choice goes by the caption that it was made under" with scenarios {
-  with_machine(() => {
-    // The caption changes while the picture doesn't have the first tag.
-    write_captions("crane, heron", ["Mist"])
-    run_with("1", "“crane” is Crane (bird)")
-    write_captions("seal, heron", ["A gantry and a wax seal"])
-    run_with("1", "“seal” is Seal (animal)")
-
-    write_captions("crane, seal", ["A gantry and a wax seal"])
-    third = start("Reopened 1 picture")
-    expect keywords_after(third, "ey") == ["Seal (animal); Mammals; Animals; Nature"]
-    quit(third)
-  })
-}
-
-test "a choice that was saved without its caption applies whatever the caption" with scenarios {
-  with_machine(() => {
-    write_file(
-      "work/decisions.json",
-      `{"by_picture":[[{"shoot":{"photographer":"","name":"A"},"file":"1"},`
-        + `{"choices":{"crane":{"meaning":"Crane (bird)"}},"removed":[],"added":[]}]],`
-        + `"unsigned_keys":[]}`,
-    )
-
-    // The first run saves another decision about the picture.
-    for (tag, caption) in [("moody", "A tower crane"), ("misty", "A gantry")] {
-      write_captions("crane, heron, {tag}", [caption])
-      process = start("1 of 2 tags open")
-      press(process, "d", "All tags are settled")
-      expect keywords_after(process, "e") == [bird_and_heron]
-      quit(process)
-    }
-  })
-}
-
-test "the first screen has both the reopened pictures and the lost subjects" with scenarios {
-  with_machine(() => {
-    write_captions("crane, heron", ["Mist", "Mist"])
-    run_with("\rsaNight\r", "Night is added")
-
-    write_file("subjects.txt", subjects_text().replace("  Night\n", ""))
-    write_captions("crane, heron", ["A gantry", "A paper crane"])
-    second = start("Reopened 2 pictures whose new captions disagree.")
-    expect screen(second).contains("don't apply: Night")
-    quit(second)
   })
 }
