@@ -1,4 +1,4 @@
-import ./fixtures { example_tree, files_of, shoots_of, subject }
+import ./fixtures { example_tree, files_of, shoots_of }
 import ./outline
 
 fn for_cranes(tree: Vocabulary, clues: Clues) -> List<Evidence> {

@@ -1,7 +1,12 @@
 // Which answer is the earlier one, when it's shown, and what `p` does with it.
+import server/scenarios { write_file }
 import ./decisions { Choice }
-import ./fixtures { bird_alone, example_tree, files_of, heron, machine_alone, subject, trout }
-import ./harness { Desk, desk_of, desk_over, down, left }
+import ./fixtures {
+  bird_alone, example_tree, files_of, heron, machine_alone, subject, subjects_text, trout,
+}
+import ./harness { Desk, desk_of, desk_over, down, left, up }
+import ./machine { keywords_after, press, quit, screen, start, write_pictures }
+import ./main { with_machine }
 
 // Each picture has its shoot's name, and a subject's name or "-" for a discard. Returns the earlier
 // answer in shoot A.
@@ -195,4 +200,45 @@ test "p does nothing in a dialog, or on another screen" {
   var desk = desk_with_shoots("egret", [1, 1])
   desk.press("/Heron\r" + each("/p", "ep", "\tp", "sp"))
   expect desk.exported() == [heron, ""]
+}
+
+test "p gives late pictures their shoot's answer, and leaves a discarded one alone" with scenarios {
+  with_machine(() => {
+    pictures = ["1.jpg", "2.jpg", "3.jpg", "4.jpg", "5.jpg"].map(file => ("A", file, "crane"))
+    write_pictures(pictures[..3])
+    first = start("1 of 1 tag open")
+    press(first, down.repeat(3) + "d", "✗ 1 picture: discarded")
+    press(first, up.repeat(3) + "1", "All tags are settled")
+    quit(first)
+
+    write_pictures(pictures)
+    second = start("p Earlier answer: Crane (bird), on 2 pictures of this shoot")
+    expect keywords_after(second, "pe") == [bird_alone, bird_alone, "", bird_alone, bird_alone]
+    expect screen(second).contains("Exported 5 pictures")
+
+    press(second, "p", "Nothing changed")
+    press(second, "u", "? 2 pictures to decide")
+    expect screen(second).contains("✓ 2 pictures: Crane (bird)")
+    press(second, "p", "All tags are settled")
+    quit(second)
+    quit(start("All tags are settled"))
+  })
+}
+
+test "an answer outlasts its shoot's pictures, but not its subject" with scenarios {
+  with_machine(() => {
+    write_pictures([("A", "1.jpg", "egret")])
+    first = start("1 of 1 tag open")
+    press(first, "/Heron\r", "All tags are settled")
+    quit(first)
+
+    write_pictures([("B", "1.jpg", "Egret!")])
+    quit(start("p Earlier answer: Heron, on 1 picture of other shoots"))
+
+    write_file("subjects.txt", subjects_text().replace("Heron = grey heron", "Stork"))
+    third = start("“Egret!” in B")
+    expect not screen(third).contains("Earlier")
+    press(third, "p", "has no earlier answer")
+    quit(third)
+  })
 }

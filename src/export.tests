@@ -1,6 +1,6 @@
 import random
 import ./batch { ShootId }
-import ./fixtures { example_tree, bird_alone, files_of, keywords_in, rows_in, shoots_of }
+import ./fixtures { bird_alone, example_tree, files_of, keywords_in, rows_in, shoots_of }
 import ./outline
 
 const marsh = ShootId { name: "Marsh" }

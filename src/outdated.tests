@@ -1,6 +1,7 @@
 // Which saved choices a new caption reopens, when a review starts.
 import server/scenarios { write_file }
 import ./fixtures { bird_alone, bird_and_heron, heron, subjects_text }
+import ./harness { down }
 import ./machine { keywords_after, press, quit, run_with, screen, start, write_captions }
 import ./main { with_machine }
 
@@ -13,7 +14,7 @@ test "a choice is reopened by a new caption that disagrees, until I overrule tha
     second = start("Reopened 1 picture whose new caption disagrees.")
     expect screen(second).contains("! 1 picture set apart: Crane (machine)?")
     expect keywords_after(second, "ey") == [heron, bird_and_heron, bird_and_heron]
-    press(second, "\x1b[B1", "All tags are settled")
+    press(second, "{down}1", "All tags are settled")
     quit(second)
 
     third = start("All tags are settled")
@@ -25,7 +26,7 @@ test "a choice is reopened by a new caption that disagrees, until I overrule tha
 
 test "so is a subject that came from p or from a change" with scenarios {
   // Each gives the first picture the bird, without choosing it there.
-  keys = each("\x1b[B\x1b[B1p", "2s\x1b[B\x1b[B\x1b[BcCrane (bird)\r")
+  keys = each("{down}{down}1p", "2s{down.repeat(3)}cCrane (bird)\r")
   with_machine(() => {
     write_captions("crane", ["Mist", "Mist"])
     run_with(keys, "Crane (bird) on")
