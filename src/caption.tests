@@ -84,6 +84,13 @@ test "a caption that names the bird stays open when its shoot becomes the machin
   expect desk.exported()[1] == "Excavator; Machinery; Construction; Industry"
 }
 
+test "\"not\" doesn't keep a phrase from naming its meaning" {
+  var desk = desk_captioned("crane, excavator", ["Mist", "Not a sandhill crane"])
+  expect desk.shows("1 Crane (machine) ◂ Enter")
+  expect desk.shows("! 1 picture set apart: Crane (bird)?")
+  expect desk.shows("2.jpg Not a sandhill crane [sandhill crane]")
+}
+
 test "a caption that names the first meaning stays with its shoot, whatever else it says" {
   var desk = desk_captioned("crane, excavator", ["A crane", tower_crane_in_marsh])
   expect not desk.screen.contains("set apart")

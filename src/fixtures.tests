@@ -53,9 +53,9 @@ pub fn meaning_names(tree: Vocabulary, tag: Str) -> List<Str> {
 // Each row has a shoot, a file, a caption and tags.
 pub fn shoots_of(rows: Str) -> List<Shoot> { batch.parse("shoot,file,caption,tags\n{rows}") }
 
-// One shoot, with a picture for each caption, all tagged alike. Their files are 1, 2 and so on.
+// One shoot, with a picture for each caption, all tagged alike. Their files are 1.jpg, 2.jpg, etc.
 pub fn rows_with(tags: Str, captions: [Text]) -> Text {
-  List.filled_by(captions.size, at => "A,{at + 1},\"{captions[at]}\",\"{tags}\"").join("\n")
+  List.filled_by(captions.size, at => "A,{at + 1}.jpg,\"{captions[at]}\",\"{tags}\"").join("\n")
 }
 
 // Files for `Decisions.apply`, whose captions are blank.

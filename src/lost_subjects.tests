@@ -6,7 +6,7 @@ import ./batch
 import ./decisions { Decisions }
 import ./fixtures { files_of, subjects_text, trout }
 import ./harness { right }
-import ./machine { keywords_after, press, quit, screen, start }
+import ./machine { keywords_after, press, quit, run_with, screen, start, write_captions }
 import ./main { with_machine }
 
 test "a choice whose subject was renamed is asked again, and isn't forgotten" with scenarios {
@@ -165,5 +165,21 @@ test "an addition is saved with its picture, and is reported if its subject leav
     quit(third)
     expect screen(third).contains("  Night\n    added to 1.jpg in River")
     expect not screen(third).contains("2.jpg")
+  })
+}
+
+test "the first screen names lost additions in the order that I made them" with scenarios {
+  with_machine(() => {
+    write_captions("trout", ["Mist"])
+    run_with("saNight\raSunset\r", "Sunset is added")
+
+    subjects = subjects_text().replace("  Night\n", "").replace("  Sunset = dusk\n", "")
+    write_file("subjects.txt", subjects)
+    second = start("don't apply")
+    notice = "Decisions about 2 subjects that left the vocabulary don't apply"
+      + " (quit to see them all): Night; Sunset"
+    expect screen(second).words().list().join(" ").contains(notice)
+    expect keywords_after(second, "e") == [trout]
+    quit(second)
   })
 }

@@ -4,7 +4,7 @@ import server/scenarios {
   CommandResult, becomes_true, main_host, read_file, run_command, start_command, write_file,
 }
 import ./fixtures { pictures_text, subjects_text }
-import ./machine { arguments, export_file, press, quit, screen, start }
+import ./machine { arguments, export_file, press, quit, screen, start, write_captions }
 
 // The machine starts with the example's files. This is here because only this file can see main.
 pub fn with_machine(scene: fn()) {
@@ -182,6 +182,19 @@ test "open tags are left out of an export only after y" with scenarios {
     process.type_text("eyq")
     expect process.wait_for_exit(5s) == 0
     expect export_file() is some(text) and not text.contains("Crane (")
+  })
+}
+
+test "Esc closes the warning about open tags, and y then exports nothing" with scenarios {
+  with_machine(() => {
+    write_captions("crane", ["Mist"])
+    process = start("1 of 1 tag open")
+    press(process, "e", "1 open tag will be left out of the keywords.")
+    process.type_text("\x1b")
+    expect becomes_true(5s, () => not screen(process).contains("Export now?"))
+    process.type_text("y")
+    quit(process)
+    expect export_file() is none
   })
 }
 

@@ -69,6 +69,18 @@ test "spacing alone doesn't reopen a choice that overruled its caption" with sce
   })
 }
 
+test "a change of case alone reopens a choice that overruled its caption" with scenarios {
+  with_machine(() => {
+    write_captions("crane, heron", ["A tower crane"])
+    run_with("1", "“crane” is Crane (bird)")
+
+    write_captions("crane, heron", ["A Tower Crane"])
+    second = start("Reopened 1 picture whose new caption disagrees.")
+    expect keywords_after(second, "ey") == [heron]
+    quit(second)
+  })
+}
+
 test "a picture counts once, and keeps its discards, removals and additions" with scenarios {
   with_machine(() => {
     write_captions("crane, kite, seal, heron", ["Mist"])
@@ -98,11 +110,30 @@ test "each choice goes by the caption that it was made under" with scenarios {
   })
 }
 
+test "a choice waits for its tag to come back, and is an earlier answer until then" with scenarios {
+  with_machine(() => {
+    write_captions("crane, heron", ["Mist"])
+    run_with("\r", "“crane” is Crane (bird)")
+
+    rows = "shoot,file,caption,tags\nA,1.jpg,A tower crane,heron\nB,1.jpg,Mist,crane"
+    write_file("pictures.csv", rows)
+    second = start("Earlier answer: Crane (bird), on 1 picture of other shoots")
+    expect screen(second).contains("“crane” in B") and not screen(second).contains("Reopened")
+    quit(second)
+
+    write_file("pictures.csv", rows.replace("heron", "crane; heron"))
+    third = start("Reopened 1 picture whose new caption disagrees.")
+    press(third, "n", "“crane” in B")
+    expect screen(third).contains("2 of 2 tags open") and not screen(third).contains("Earlier")
+    quit(third)
+  })
+}
+
 test "a choice that was saved without its caption applies whatever the caption" with scenarios {
   with_machine(() => {
     write_file(
       "work/decisions.json",
-      `{"by_picture":[[{"shoot":{"photographer":"","name":"A"},"file":"1"},`
+      `{"by_picture":[[{"shoot":{"photographer":"","name":"A"},"file":"1.jpg"},`
         + `{"choices":{"crane":{"meaning":"Crane (bird)"}},"removed":[],"added":[]}]],`
         + `"unsigned_keys":[]}`,
     )

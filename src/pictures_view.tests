@@ -1,5 +1,5 @@
-import ./fixtures { heron }
-import ./harness { desk_of, down, right, screen_after }
+import ./fixtures { heron, trout }
+import ./harness { desk_of, desk_tagged, down, right, screen_after }
 
 test "Tab shows the picture's keywords, and why each is there" {
   screen = screen_after("\r\t")
@@ -24,6 +24,15 @@ test "a removal is taken back by x on its row, or by undo from either screen" {
   before = desk.exported()
   screen = desk.press("\t{right}x" + each(down.repeat(9) + "x", "u", "\tu"))
   expect desk.exported() == before and screen.contains("1 Heron")
+}
+
+test "Enter goes to the keywords, Delete removes one, and Esc goes back to the pictures" {
+  var desk = desk_tagged(["heron, trout"])
+  desk.press("\t\r\x1b[3~")
+  expect desk.shows("Heron is removed from 1.jpg, along with Birds.")
+
+  before = desk.press("\x1b")
+  expect desk.press("x") == before and desk.exported() == [trout]
 }
 
 test "x does nothing until a keyword is selected" {

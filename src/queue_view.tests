@@ -1,4 +1,4 @@
-import ./harness { down, left, right, screen_after, up }
+import ./harness { desk_of, desk_tagged, down, left, right, screen_after, up }
 
 test "the first screen ranks the meanings, and shows why a picture is set apart" {
   screen = screen_after("")
@@ -29,4 +29,25 @@ test "a digit chooses, d discards, r reopens and u undoes" {
 
 test "the up and down keys never leave the tag" {
   expect screen_after(right + each(up, down).repeat(20)).contains("“bank” in Marsh")
+}
+
+test "n goes around to the next open tag, and skips one that's settled" {
+  var desk = desk_of("A,1.jpg,Mist,crane\nB,1.jpg,Mist,crane\nC,1.jpg,Mist,crane")
+  desk.press("{right}d")
+  expect desk.shows("“crane” is discarded on 1 picture of B.") and desk.shows("“crane” in C")
+  expect desk.press("n").contains("“crane” in A")
+  expect desk.press("n").contains("“crane” in C")
+}
+
+test "Space lists all of a long group, so that its last picture can be decided alone" {
+  var desk = desk_tagged(List.filled(5, "crane, heron"))
+  expect desk.shows("? 5 pictures to decide Space lists all")
+  expect desk.screen.count(".jpg Mist") == 3
+
+  desk.press(" ")
+  expect desk.screen.count(".jpg Mist") == 5 and not desk.shows("Space lists all")
+
+  desk.press("{down.repeat(5)}d")
+  expect desk.shows("? 4 pictures to decide") and desk.shows("✗ 1 picture: discarded")
+  expect desk.state.asked.groups[1].members.map(member => member.picture) == [4]
 }
