@@ -2,7 +2,7 @@
 part app_rules, app_shoot
 
 import ./batch { Shoot }
-import ./clues
+import ./caption { Caption }
 import ./correction { Correction, Plan, Scope }
 import ./decisions { Change, Decisions, PictureId, Undo }
 import ./earlier { Earlier }
@@ -188,7 +188,8 @@ fn App.selected_members(self) -> List<Member> {
 
   claim every subject: SubjectId {
     every member in result {
-      @entry >= @work.entries.size or member.disagrees(subject) != @agrees(member.picture, subject)
+      @entry >= @work.entries.size
+        or member.verdict.agrees(subject) == @agrees(member.picture, subject)
     }
   }
 
@@ -222,7 +223,7 @@ pub fn App.choose(edit self, subject: SubjectId) {
   tag = (@current_entry() else return).tag
   selected = @selected_members()
   reached = question.reach(selected, subject)
-  prove selected.all(member => member.disagrees(subject)) == was.is_overruling(subject)
+  prove selected.all(member => not member.verdict.agrees(subject)) == was.is_overruling(subject)
 
   name = @work.tree.subjects[subject].name
   @decide(positions(reached), :choose(tag.key, :meaning(name)), "“{tag.text}” is {name}")

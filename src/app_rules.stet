@@ -15,7 +15,7 @@ spec fn App.agrees(self, picture: Size, subject: SubjectId) -> Bool {
   opaque
   entry = @work.entries.get(@entry) else return false
   found = @work.shoots[entry.shoot].pictures.get(picture) else return false
-  question.caption_agrees(@work.tree, found.caption, entry.tag.key, subject)
+  Caption(@work.tree, found.caption).agrees(@work.tree, entry.tag.key, subject)
 }
 
 // The editor overrules captions by selecting only those that disagree with her choice.
@@ -98,8 +98,9 @@ spec fn is_correction(
   }
 }
 
-// The harms that a choice must never do: hold back a picture whose caption names it or speaks for
-// it, or take one whose caption names only other meanings along with one whose caption agrees.
+// The harms that a choice must never do: hold back a picture whose caption names it or has it as an
+// alternative, or take one whose caption names only other meanings along with one whose caption
+// agrees.
 pub proof fn choice_heeds_names(was: App, subject: SubjectId, after: Decisions, at: Size) {
   require is_choice(was, subject, after) and was.entry < was.work.entries.size
 
@@ -108,25 +109,25 @@ pub proof fn choice_heeds_names(was: App, subject: SubjectId, after: Decisions, 
   spec shoot = was.work.shoots[entry.shoot]
   claim if shoot.pictures.get(at) is some(picture) {
     id = PictureId { shoot: shoot.id, file: picture.file }
-    if clues.names(tree, picture.caption, entry.tag.key, subject)
-        or question.is_alternative(tree, picture.caption, entry.tag.key, subject) {
+    if Caption(tree, picture.caption).names(tree, entry.tag.key, subject)
+        or Caption(tree, picture.caption).is_alternative(tree, entry.tag.key, subject) {
       not was.is_selected(at)
         or (after.about(id).choices.get(entry.tag.key) is some(:meaning(name))
           and is_called(tree, subject, name))
     } else {
-      not question.names_a_meaning(tree, picture.caption, entry.tag.key)
+      not Caption(tree, picture.caption).names_a_meaning(tree, entry.tag.key)
         or was.is_overruling(subject)
         or identical(after.about(id), was.work.decided.about(id))
     }
   }
 
   if shoot.pictures.get(at) is some(picture) {
-    spec is_for = clues.names(tree, picture.caption, entry.tag.key, subject)
-      or question.is_alternative(tree, picture.caption, entry.tag.key, subject)
+    spec is_for = Caption(tree, picture.caption).names(tree, entry.tag.key, subject)
+      or Caption(tree, picture.caption).is_alternative(tree, entry.tag.key, subject)
     prove was.agrees(at, subject)
-      == question.caption_agrees(tree, picture.caption, entry.tag.key, subject)
+      == Caption(tree, picture.caption).agrees(tree, entry.tag.key, subject)
     prove if is_for { was.agrees(at, subject) }
-    prove if not is_for and question.names_a_meaning(tree, picture.caption, entry.tag.key) {
+    prove if not is_for and Caption(tree, picture.caption).names_a_meaning(tree, entry.tag.key) {
       not was.agrees(at, subject)
     }
   }
@@ -141,9 +142,9 @@ pub proof fn repeat_heeds_names(was: App, subject: SubjectId, after: Decisions, 
   spec entry = was.work.entries[was.entry]
   spec shoot = was.work.shoots[entry.shoot]
   claim if shoot.pictures.get(at) is some(picture)
-      and question.names_a_meaning(tree, picture.caption, entry.tag.key)
-      and not clues.names(tree, picture.caption, entry.tag.key, subject)
-      and not question.is_alternative(tree, picture.caption, entry.tag.key, subject) {
+      and Caption(tree, picture.caption).names_a_meaning(tree, entry.tag.key)
+      and not Caption(tree, picture.caption).names(tree, entry.tag.key, subject)
+      and not Caption(tree, picture.caption).is_alternative(tree, entry.tag.key, subject) {
     id = PictureId { shoot: shoot.id, file: picture.file }
     identical(after.about(id), was.work.decided.about(id))
   }

@@ -1,22 +1,51 @@
 // When a caption agrees with a meaning. Those with parentheses are in parentheses.tests.
 import ./app { App }
-import ./clues
 import ./decisions { Decisions }
 import ./fixtures {
-  bird_and_heron, heron, rows_with, shoots_of, subject, subjects_text, tower_cranes,
+  bird_and_heron, example_tree, heron, rows_with, shoots_of, subject, subjects_text, tower_cranes,
 }
 import ./harness { desk_captioned, desk_of, desk_over, down, left }
 import ./outline
 import ./review { Review }
 import ./tagging
-import ./vocabulary { SubjectId, Vocabulary }
+
+// Returns the scores of the bird, the machine and the origami.
+fn caption_scores(text: Str) -> List<Int> {
+  tree = example_tree()
+  verdict = Caption(tree, text).verdict(tree, "crane")
+  tree.meanings("crane").map(meaning => verdict.score(meaning))
+}
+
+test "a caption is read by whole phrases, in the singular or plural" {
+  expect caption_scores("Tower cranes, at dusk.") == [0, 8, 0]
+  expect caption_scores("A crane among HERONS") == [6, 0, 0]
+  expect caption_scores(each("", "A crane", "Two cranes", "Fenced in, on a Birdseye lot"))
+    == [0, 0, 0]
+}
+
+test "of two phrases that overlap only the first scores, but either may name a meaning" {
+  found = Caption(example_tree(), "A folded paper crane")
+  expect found.scoring.keys().map(clue => clue.word) == ["folded paper", "crane"]
+  expect found.outermost.map(span => span.clue.word) == ["folded paper", "paper crane"]
+}
+
+test "a stop ends a phrase however it's typed, and other punctuation doesn't" {
+  for stop in [".", " ; ", "?!", ".” (", "… ", "。", "！", ".\u{200e} "] {
+    expect caption_scores("A tower{stop}Cranes") == [0, 0, 0]
+  }
+
+  for mark in [", ", ": ", " — ", "/"] {
+    expect caption_scores("...a tower{mark}crane.") == [0, 8, 0]
+  }
+}
 
 test "a phrase names its meaning though an earlier one overlaps it" {
   var desk = desk_captioned("crane, heron", ["A folded paper crane among herons", "Mist"])
   expect desk.screen.contains("1 Crane (bird) ◂ Enter")
   expect desk.screen.contains("! 1 picture set apart: Crane (origami)?")
   origami = subject(desk.state.work.tree, "Crane (origami)")
-  expect desk.state.asked.groups[1].members[0].words_for(origami) == ["folded paper", "paper crane"]
+  expect desk.state.asked.groups[1].members[0].verdict.words_for(origami)
+    == ["folded paper", "paper crane"]
 
   desk.press("\r")
   expect desk.exported() == [heron, bird_and_heron]
@@ -216,17 +245,17 @@ type Drawn = List<Phrase> where it.size <= 5
 type Captions = List<Drawn> where 1 <= it.size <= 5
 type Choices = List<(u8, Choice)> where it.size <= 4
 
-fn text_of(caption: Drawn) -> Text { caption.map(phrase => phrase.words).join(" and ") }
+fn text_of(caption: Drawn) -> Text { caption.map(piece => piece.words).join(" and ") }
 
 // The rule in the editor's words. Only the scores come from the program, and the model checks
 // those.
 fn should_agree(tree: Vocabulary, caption: Drawn, choice: SubjectId) -> Bool {
-  named = caption.filter_map(phrase => phrase.names)
+  named = caption.filter_map(piece => piece.names)
   if not named.is_empty() { return named.has(tree.name(choice)) }
   if tree.name(choice) == "Heron" and caption.has(:heron) { return true }
 
   rivals = tree.meanings("crane")
-  found = clues.from_caption(tree, text_of(caption)).scoring
+  found = Caption(tree, text_of(caption)).scoring
   score = if rivals.has(choice) { clues.weigh(tree, found, choice, rivals).score } else { 0 }
   rivals.all(rival => clues.weigh(tree, found, rival, rivals).score <= score)
 }

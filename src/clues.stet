@@ -3,23 +3,13 @@ import ./batch { Shoot }
 import ./decisions { Decisions }
 import ./phrase
 import ./tagging
-import ./vocabulary { SubjectId, Vocabulary, is_above, shared_levels }
+import ./vocabulary { SubjectId, Vocabulary, shared_levels }
 
 // A neighboring tag or a phrase of a caption, and the subjects that it may stand for.
 pub data Clue { word: Text, subjects: List<SubjectId> }
 
 // Each clue, and how many pictures have it.
 pub type Clues = Map<Clue, Int>
-
-// A phrase of a caption, and the positions of the words that it covers.
-pub data Span { clue: Clue, start: Int, end: Int }
-
-// A caption's phrases. `scoring` has those that are read from the left, taking the longest each
-// time. `outermost` has all that aren't wholly inside a longer one, even if they overlap.
-pub data CaptionClues { scoring: Clues = Clues(), outermost: List<Span> = [] }
-
-// A phrase of a caption, and the meaning of a tag that it names.
-pub data Naming { word: Text, meaning: SubjectId }
 
 // How strongly some clues point to a meaning. `words` has the strongest first.
 pub data Evidence { score: Int = 0, words: List<Text> = [] }
@@ -50,130 +40,6 @@ pub fn from_tags(tree: Vocabulary, shoot: Shoot, decided: Decisions, key: Str) -
   }
 
   clues
-}
-
-// Finds the vocabulary's phrases in a caption.
-pub fn from_caption(tree: Vocabulary, caption: Str) -> CaptionClues {
-  wording = phrase.wording(caption)
-  var found = CaptionClues {}, scored_to = 0, covered_to = 0
-  for start in 0..wording.words.size {
-    (clue, length) = longest_match(tree, wording, start) else continue
-    end = start + length
-    if start >= scored_to {
-      found.scoring[clue] = 1
-      scored_to = end
-    }
-
-    if end > covered_to {
-      found.outermost.push(Span { clue, start, end })
-      covered_to = end
-    }
-  }
-
-  found
-}
-
-// A phrase runs across a stop only where the vocabulary spells it with one, as in "St. Louis".
-fn longest_match(tree: Vocabulary, caption: phrase.Wording, start: Size) -> (Clue, Size)? {
-  words = caption.words[start..]
-  for length in reverse 1..min(words.size, tree.longest_phrase) + 1 {
-    word = words[..length].join(" ")
-    subjects = tree.possible_meanings(word)
-    if subjects.is_empty() { continue }
-
-    var is_broken = false
-    for at in 1..length {
-      if caption.stops.has(start + at) and not tree.spells_stop(word, at) { is_broken = true }
-    }
-
-    if not is_broken { return (Clue { word, subjects }, length) }
-  }
-
-  none
-}
-
-// A caption mentions a subject if one of its phrases stands for that subject and for no other.
-pub spec fn mentions(tree: Vocabulary, caption: Str, subject: SubjectId) -> Bool {
-  any span in from_caption(tree, caption).outermost { span.clue.subjects == [subject] }
-}
-
-pub fn mentioned(found: CaptionClues) -> List<SubjectId> {
-  claim every id: SubjectId {
-    result.has(id) == any span in found.outermost { span.clue.subjects == [id] }
-  }
-
-  found.outermost.filter_map(span => if span.clue.subjects is [only] { only } else { none })
-}
-
-// Whether a caption names this meaning of a tag.
-pub spec fn names(tree: Vocabulary, caption: Str, key: Str, meaning: SubjectId) -> Bool {
-  rivals = tree.possible_meanings(key)
-  rivals.has(meaning) and any named in naming(tree, from_caption(tree, caption), key, rivals) {
-    named.meaning == meaning
-  }
-}
-
-// Returns the phrases that name one of the rivals, which are the meanings of the tag `key`. A lone
-// meaning has no other to be told from.
-pub fn naming(
-  tree: Vocabulary,
-  found: CaptionClues,
-  key: Str,
-  rivals: [SubjectId],
-) -> List<Naming> {
-  // A phrase that speaks for a meaning names it, unless it isn't ordinary and overlaps one that is.
-  claim every named in result {
-    rivals.size >= 2 and rivals.has(named.meaning) and any span in found.outermost {
-      meaning_of(tree, span.clue, key, rivals) == named.meaning
-        and (tree.is_ordinary(span.clue.word) or every other in found.outermost {
-          not other.overlaps(span)
-            or not tree.is_ordinary(other.clue.word)
-            or meaning_of(tree, other.clue, key, rivals) is none
-        })
-    }
-  }
-
-  claim rivals.size < 2 or every span in found.outermost {
-    if meaning_of(tree, span.clue, key, rivals) is some(meaning) {
-      result.any(named => named.meaning == meaning)
-        or (not tree.is_ordinary(span.clue.word) and any other in found.outermost {
-          other.overlaps(span)
-            and tree.is_ordinary(other.clue.word)
-            and meaning_of(tree, other.clue, key, rivals) is not none
-        })
-    }
-  }
-
-  if rivals.size < 2 { return [] }
-  ordinary = found.outermost.filter(span => {
-    meaning_of(tree, span.clue, key, rivals) is not none and tree.is_ordinary(span.clue.word)
-  })
-
-  found.outermost.filter_map(span => {
-    meaning = try meaning_of(tree, span.clue, key, rivals)
-    gives_way = not tree.is_ordinary(span.clue.word) and ordinary.any(other => other.overlaps(span))
-    if gives_way { none } else { Naming { word: span.clue.word, meaning } }
-  })
-}
-
-fn Span.overlaps(self, other: Span) -> Bool { @start < other.end and other.start < @end }
-
-// A phrase that stands for one subject alone speaks for it, if that's a meaning. If it's below one,
-// as a tower crane is, the phrase speaks for the nearest, so long as it has the tag in it.
-fn meaning_of(tree: Vocabulary, clue: Clue, key: Str, rivals: [SubjectId]) -> SubjectId? {
-  claim (result is not none)
-    == (clue.subjects is [only]
-      and (rivals.has(only)
-        or (phrase.contains(clue.word, key) and rivals.any(rival => is_above(tree, rival, only)))))
-  claim if result is some(meaning) and clue.subjects is [only] {
-    rivals.has(meaning)
-      and if rivals.has(only) { meaning == only } else { is_above(tree, meaning, only) }
-  }
-
-  [only] = clue.subjects else return none
-  if rivals.has(only) { return only }
-  nearest = try tree.broader(only).last_where(above => rivals.has(above))
-  if phrase.contains(clue.word, key) { nearest } else { none }
 }
 
 // A clue is as close to a meaning as the closest subject that it may stand for.

@@ -1,3 +1,4 @@
+import ./caption { Caption }
 import ./fixtures { example_tree, files_of, shoots_of }
 import ./outline
 
@@ -10,11 +11,6 @@ fn for_cranes(tree: Vocabulary, clues: Clues) -> List<Evidence> {
 fn tag_scores(rows: Str, decided: Decisions = Decisions.new()) -> List<Int> {
   tree = example_tree()
   for_cranes(tree, from_tags(tree, shoots_of(rows)[0], decided, "crane")).map(each => each.score)
-}
-
-fn caption_scores(caption: Str) -> List<Int> {
-  tree = example_tree()
-  for_cranes(tree, from_caption(tree, caption).scoring).map(evidence => evidence.score)
 }
 
 test "a closer tag pulls harder, once for each picture of the shoot that has it" {
@@ -40,36 +36,13 @@ test "an open tag counts for half, until it's decided" {
   expect tag_scores(rows, decided) == scores
 }
 
-test "a caption is read by whole phrases, in the singular or plural" {
-  expect caption_scores("Tower cranes, at dusk.") == [0, 8, 0]
-  expect caption_scores("A crane among HERONS") == [6, 0, 0]
-  expect caption_scores(each("", "A crane", "Two cranes", "Fenced in, on a Birdseye lot"))
-    == [0, 0, 0]
-}
-
-test "of two phrases that overlap only the first scores, but either may name a meaning" {
-  found = from_caption(example_tree(), "A folded paper crane")
-  expect found.scoring.keys().map(clue => clue.word) == ["folded paper", "crane"]
-  expect found.outermost.map(span => span.clue.word) == ["folded paper", "paper crane"]
-}
-
-test "a stop ends a phrase however it's typed, and other punctuation doesn't" {
-  for stop in [".", " ; ", "?!", ".” (", "… ", "。", "！", ".\u{200e} "] {
-    expect caption_scores("A tower{stop}Cranes") == [0, 0, 0]
-  }
-
-  for mark in [", ", ": ", " — ", "/"] {
-    expect caption_scores("...a tower{mark}crane.") == [0, 8, 0]
-  }
-}
-
 test "the strongest words are named first" {
   tree = example_tree()
-  expect for_cranes(tree, from_caption(tree, "Marsh, dawn, heron").scoring)[0].words
+  expect for_cranes(tree, Caption(tree, "Marsh, dawn, heron").scoring)[0].words
     == ["heron", "marsh"]
 }
 
 test "a root that every subject shares is no clue" {
   tree = outline.parse("limit: 9\nAll\n Crane (a)\n Deep\n  Crane (b)\n Dawn")
-  expect for_cranes(tree, from_caption(tree, "dawn").scoring) == [Evidence {}, Evidence {}]
+  expect for_cranes(tree, Caption(tree, "dawn").scoring) == [Evidence {}, Evidence {}]
 }

@@ -3,6 +3,7 @@ import json
 import random { Rng }
 import ./app { App }
 import ./batch
+import ./caption { Caption }
 import ./correction { Correction }
 import ./decisions { Decisions }
 import ./earlier { Earlier }
@@ -392,8 +393,10 @@ test "captions are read as the model reads them, however their phrases are tangl
   app = app_for(plain, Decisions.new())
   expect_same_question(app, plain)
   for member in app.asked.groups.flat_map(group => group.members) {
-    expect Set.of(member.naming.map(named => Size(Int(named.meaning))))
-      == Set.of(plain.named(plain.pictures[member.picture].caption, "crane"))
+    named = plain.named(plain.pictures[member.picture].caption, "crane")
+    for at in 0..plain.subjects.size {
+      expect member.verdict.names(subject(app.work.tree, model.name(at))) == named.has(at)
+    }
   }
 }
 
@@ -412,10 +415,11 @@ test "in any tree, a caption agrees with just the subjects that the model says" 
   app = app_for(plain, Decisions.new())
   expect_same_question(app, plain)
   for at, picture in plain.pictures {
+    caption = app.work.picture(at).caption
+    verdict = Caption(app.work.tree, caption).verdict(app.work.tree, tag)
     for chosen in 0..plain.subjects.size {
       id = subject(app.work.tree, model.name(chosen))
-      expect question.caption_disagrees(app.work.tree, app.work.shoots[0], at, tag, id)
-        != plain.agrees(picture.caption, tag, chosen)
+      expect verdict.agrees(id) == plain.agrees(picture.caption, tag, chosen)
     }
   }
 }

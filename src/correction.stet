@@ -2,8 +2,8 @@
 part correction_rules
 
 import ./batch { Picture, Shoot }
+import ./caption { Caption }
 import ./decisions { Choice, Decisions, Edits, PictureId }
-import ./question
 import ./tagging { deserves, is_removed, is_tagged }
 import ./vocabulary { SubjectId, Vocabulary, is_called }
 
@@ -59,7 +59,7 @@ pub fn plan(
 
     if not scope.has(at) { continue }
     before = decided.edits(shoot.id, picture.file)
-    match outcome(tree, shoot, at, before, correction, scope is :picture(_)) {
+    match outcome(tree, picture, before, correction, scope is :picture(_)) {
       :unaffected => {}
       :left_out => planned.left_out.push(picture.file)
       :changed(after) => {
@@ -79,17 +79,15 @@ fn cuts_a_keyword(tree: Vocabulary, picture: Picture, before: Edits, after: Edit
 
 fn outcome(
   tree: Vocabulary,
-  shoot: Shoot,
-  at: Size,
+  picture: Picture,
   edits: Edits,
   correction: Correction,
   is_overruling: Bool,
 ) -> Outcome {
-  proved require at < shoot.pictures.size
-  claim result.is_right(tree, shoot.pictures[at], edits, correction, is_overruling)
+  claim result.is_right(tree, picture, edits, correction, is_overruling)
 
   match correction {
-    :remove(subject) => if has(tree, shoot.pictures[at], edits, subject) {
+    :remove(subject) => if has(tree, picture, edits, subject) {
       :changed(Edits { ..edits, removed: edits.removed + [tree.subjects[subject].name] })
     } else {
       :unaffected
@@ -99,8 +97,8 @@ fn outcome(
     } else {
       :unaffected
     }
-    :add(subject) => add(tree, shoot, at, edits, subject, is_overruling)
-    :change(from, to) => change(tree, shoot, at, edits, from, to, is_overruling)
+    :add(subject) => add(tree, picture, edits, subject, is_overruling)
+    :change(from, to) => change(tree, picture, edits, from, to, is_overruling)
   }
 }
 
@@ -121,21 +119,19 @@ fn without_removal(tree: Vocabulary, edits: Edits, subject: SubjectId) -> Edits 
 
 fn add(
   tree: Vocabulary,
-  shoot: Shoot,
-  at: Size,
+  picture: Picture,
   edits: Edits,
   subject: SubjectId,
   is_overruling: Bool,
 ) -> Outcome {
-  claim result.is_right(tree, shoot.pictures[at], edits, :add(subject), is_overruling)
+  claim result.is_right(tree, picture, edits, :add(subject), is_overruling)
 
-  picture = shoot.pictures[at]
   was_tagged = tagging.tagged_subjects(tree, picture, edits).has(subject)
   was_removed = tagging.removed_subjects(tree, edits).has(subject)
   if was_tagged and not was_removed { return :unaffected }
   if not is_overruling
       and (was_removed
-        or picture.tags.any(tag => tag_objects(tree, shoot, at, edits, tag.key, subject))) {
+        or picture.tags.any(tag => tag_objects(tree, picture, edits, tag.key, subject))) {
     return :left_out
   }
 
@@ -148,21 +144,19 @@ fn add(
 // doesn't.
 fn tag_objects(
   tree: Vocabulary,
-  shoot: Shoot,
-  at: Size,
+  picture: Picture,
   edits: Edits,
   key: Str,
   subject: SubjectId,
 ) -> Bool {
-  proved require at < shoot.pictures.size
-  claim result == speaks_against(tree, shoot.pictures[at], edits, key, subject)
+  claim result == speaks_against(tree, picture, edits, key, subject)
 
   meanings = tree.possible_meanings(key)
   if meanings.size < 2 or not meanings.has(subject) { return false }
   match tagging.reading(tree, edits, key) {
     :discarded => true
     :subject(chosen) => chosen != subject
-    :open => question.caption_disagrees(tree, shoot, at, key, subject)
+    :open => not Caption(tree, picture.caption).verdict(tree, key).agrees(subject)
   }
 }
 
@@ -192,22 +186,20 @@ pub fn obstacle(
 
 fn change(
   tree: Vocabulary,
-  shoot: Shoot,
-  at: Size,
+  picture: Picture,
   edits: Edits,
   from: SubjectId,
   to: SubjectId,
   is_overruling: Bool,
 ) -> Outcome {
-  claim result.is_right(tree, shoot.pictures[at], edits, :change(from, to), is_overruling)
+  claim result.is_right(tree, picture, edits, :change(from, to), is_overruling)
 
-  picture = shoot.pictures[at]
   if from == to or not is_changeable(tree, picture, edits, from) { return :unaffected }
 
   tags = picture.tags.filter(tag => tagging.reading(tree, edits, tag.key) == :subject(from))
   if not is_overruling
       and (tagging.removed_subjects(tree, edits).has(to)
-        or tags.any(tag => question.caption_disagrees(tree, shoot, at, tag.key, to))) {
+        or not tags.all(tag => Caption(tree, picture.caption).verdict(tree, tag.key).agrees(to))) {
     return :left_out
   }
 

@@ -16,7 +16,7 @@ spec fn Correction.concerns(self, tree: Vocabulary, picture: Picture, edits: Edi
 }
 
 spec fn agrees(tree: Vocabulary, picture: Picture, key: Str, subject: SubjectId) -> Bool {
-  question.caption_agrees(tree, picture.caption, key, subject)
+  Caption(tree, picture.caption).agrees(tree, key, subject)
 }
 
 spec fn speaks_against(

@@ -2,8 +2,8 @@
 // Nothing here changes the review.
 import unicode
 import ./batch { Shoot, ShootId }
+import ./caption { Caption }
 import ./decisions { Decisions, Edits, PictureId }
-import ./question
 import ./queue { Entry }
 import ./tagging
 import ./vocabulary { SubjectId, Vocabulary }
@@ -124,7 +124,7 @@ pub spec fn is_due(
   picture = shoot.pictures.get(at) else return false
   edits = decided.about(PictureId { shoot: shoot.id, file: picture.file })
   entry.pictures.has(at) and tagging.reading(tree, edits, entry.tag.key) is :open and match answer {
-    :subject(subject) => question.caption_agrees(tree, picture.caption, entry.tag.key, subject)
+    :subject(subject) => Caption(tree, picture.caption).agrees(tree, entry.tag.key, subject)
     :discarded => true
   }
 }
@@ -148,7 +148,8 @@ pub fn reach(
   })
 
   pictures = open.filter(at => {
-    not (answer is :subject(subject) and question.caption_disagrees(tree, shoot, at, key, subject))
+    :subject(subject) = answer else return true
+    Caption(tree, shoot.pictures[at].caption).verdict(tree, key).agrees(subject)
   })
 
   Reach { pictures, held: open.size - pictures.size }

@@ -1,10 +1,9 @@
 // The saved choices that a new caption speaks against. A later batch may use a shoot's name and a
 // file's again, for quite another picture.
 import ./batch { Picture, Shoot }
-import ./clues
+import ./caption { Caption }
 import ./decisions { Decisions, Edits, PictureId }
 import ./phrase
-import ./question
 import ./vocabulary { Vocabulary }
 
 // A tag of this picture was given a subject under another caption, and this one disagrees with it.
@@ -15,7 +14,7 @@ spec fn is_outdated(tree: Vocabulary, picture: Picture, edits: Edits, key: Text)
     and not phrase.differ_only_in_spacing(earlier, picture.caption)
     and edits.choices.get(key) is some(:meaning(name))
     and tree.find(name) is some(subject)
-    and not question.caption_agrees(tree, picture.caption, key, subject)
+    and not Caption(tree, picture.caption).agrees(tree, key, subject)
 }
 
 // A picture has lost its outdated choices, and has every other decision that it had.
@@ -87,25 +86,22 @@ fn renewed_records(tree: Vocabulary, shoot: Shoot, decided: Decisions) -> Map<Te
     }
 
     edits = decided.edits(shoot.id, picture.file)
-    keys = outdated_keys(tree, shoot, at, edits)
+    keys = outdated_keys(tree, picture, edits)
     if not keys.is_empty() { records[picture.file] = edits.reopened(keys) }
   }
 
   records
 }
 
-fn outdated_keys(tree: Vocabulary, shoot: Shoot, at: Size, edits: Edits) -> List<Text> {
-  claim every key: Text {
-    result.has(key) == is_outdated(tree, shoot.pictures[at], edits, key)
-  }
+fn outdated_keys(tree: Vocabulary, picture: Picture, edits: Edits) -> List<Text> {
+  claim every key: Text { result.has(key) == is_outdated(tree, picture, edits, key) }
 
-  picture = shoot.pictures[at]
   keys = edits.captions.keys()
     .filter(key => not phrase.differ_only_in_spacing(edits.captions[key], picture.caption))
 
   // Reading a caption is slow, so that's done once, and only if it has changed.
   if keys.is_empty() { return [] }
-  found = clues.from_caption(tree, picture.caption)
+  said = Caption(tree, picture.caption)
   var outdated = List<Text>()
   for done, key in keys {
     invariant every each: Text {
@@ -115,8 +111,7 @@ fn outdated_keys(tree: Vocabulary, shoot: Shoot, at: Size, edits: Edits) -> List
     if not picture.tags.any(tag => tag.key == key) { continue }
     some(:meaning(name)) = edits.choices.get(key) else continue
     subject = tree.find(name) else continue
-    said = question.weigh_caption(tree, shoot, at, found, key, tree.possible_meanings(key))
-    if said.disagrees(subject) { outdated.push(key) }
+    if not said.verdict(tree, key).agrees(subject) { outdated.push(key) }
   }
 
   outdated
@@ -137,7 +132,7 @@ pub proof fn keeps_just_what_stands(
         and tree.find(name) is some(subject)
         and before.captions.get(tag.key) is some(earlier) {
       phrase.differ_only_in_spacing(earlier, picture.caption)
-        or question.caption_agrees(tree, picture.caption, tag.key, subject)
+        or Caption(tree, picture.caption).agrees(tree, tag.key, subject)
     }
   }
 

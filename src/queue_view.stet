@@ -137,7 +137,7 @@ fn picture_row(state: App, shoot: Shoot, row: Row) {
 
   var line: List<Run> = [run(picture.caption)]
   if group.standing is :apart(subject) {
-    line.push(run(" [{member.words_for(subject).join(", ")}]", accent))
+    line.push(run(" [{member.verdict.words_for(subject).join(", ")}]", accent))
   }
 
   ui.row(() => {
