@@ -1,5 +1,7 @@
 // What the editor has decided, picture by picture. Subjects are held by name, so a decision keeps
 // its meaning when the vocabulary is rearranged.
+part upgrade
+
 import json { Json }
 import unicode
 import ./batch { Shoot, ShootId, Tag }
@@ -27,9 +29,9 @@ pub data PictureId { shoot: ShootId, file: Text }
 
 pub type Decisions {
   pub readonly by_picture: Map<PictureId, Edits> = Map(),
-  // The keys of choices that were saved before signs counted, and whose tags haven't been seen
-  // since. Such a "c" may be for "C#", as a later one never is. A file from that time has none
-  // here.
+  // For upgrade.stet: the keys of choices that were saved before signs counted, and whose tags
+  // haven't been seen since. Such a "c" may be for "C#", as a later one never is. A file from that
+  // time has none here.
   unsigned_keys: Map<PictureId, List<Text>>? = none,
 }
 
@@ -224,56 +226,6 @@ pub fn Edits.reopened(self, keys: [Text]) -> Edits {
   rest.choices.retain((key, _) => not keys.has(key))
   rest.captions.retain((key, _) => not keys.has(key))
   rest
-}
-
-// A saved file may have keys with characters that don't show, which no tag's key has. This moves
-// those choices to the keys that their tags have now.
-pub fn Decisions.update_keys(edit self) {
-  for _, edit edits in @by_picture { edits.update_keys() }
-}
-
-fn Edits.update_keys(edit self) {
-  // No choice under a current key is changed, and no removal or addition is.
-  claim every key, choice in old @choices { phrase.key(key) != key or @choices.get(key) == choice }
-
-  claim @removed == old @removed and @added == old @added
-
-  for saved in @choices.keys() {
-    key = phrase.key(saved)
-    if key != saved and @choices.swap_remove(saved) is some(choice) and not @choices.has(key) {
-      @choices[key] = choice
-    }
-  }
-}
-
-// Gives each choice from before signs counted to the tags that it was made for. One whose picture
-// or tag isn't here waits for a later run. This has to come after `update_keys`.
-pub fn Decisions.add_signs(edit self, shoots: [Shoot]) {
-  var waiting = @unsigned_keys.take()
-    else Map.of_pairs(@by_picture.map((id, edits) => (id, edits.choices.keys())))
-  for shoot in shoots {
-    for picture in shoot.pictures {
-      id = PictureId { shoot: shoot.id, file: picture.file }
-      edit keys = waiting.get(id) else continue
-      edit edits = @by_picture.get(id) else continue
-      by_key = picture.tags.group_by(tag => phrase.unsigned_key(tag.text))
-      for key in keys {
-        if by_key.get(key) is some(tags) { edits.move_choice(key, tags) }
-      }
-
-      keys.retain(key => not by_key.has(key))
-    }
-  }
-
-  waiting.retain((_, keys) => not keys.is_empty())
-  @unsigned_keys = waiting
-}
-
-// Tags that shared a choice all keep it. One that lost it might be taken without asking, though the
-// editor had discarded it.
-fn Edits.move_choice(edit self, key: Str, tags: [Tag]) {
-  choice = @choices.swap_remove(key) else return
-  for tag in tags { @choices[tag.key] = choice }
 }
 
 // What's saved is read back as the same decisions, about the same pictures.

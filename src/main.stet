@@ -98,8 +98,7 @@ fn load_decisions(folder: Workspace, shoots: [Shoot]) -> Decisions {
     }
   }
 
-  decided.update_keys()
-  decided.add_signs(shoots)
+  decided.upgrade(shoots)
   decided
 }
 
