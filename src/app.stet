@@ -379,7 +379,7 @@ fn App.decide(edit self, pictures: [Size], change: Change, what: Str) {
   shoot = @work.entries[@entry].shoot
   was_open = @work.is_open[@entry]
   spec earlier = @work.decided
-  step = @work.apply(shoot, pictures, change)
+  step = @work.revise(shoot, @work.decided.records_after(@work.shoots[shoot], pictures, change))
   summary = "{what} on {pictures.size.with_noun("picture")} of {@work.shoots[shoot].id.title()}"
   @history.push(Done { step, summary, origin: :entry(@entry), before: proof_only(earlier) })
 
@@ -450,11 +450,9 @@ pub fn App.remove_or_restore(edit self) {
   is_restoring = line.status is :removed
   place = @work.places[@picture]
   spec earlier = @work.decided
-  step = @work.apply(
-    place.shoot,
-    [place.picture],
-    if is_restoring { :restore(name) } else { :remove(name) },
-  )
+  change: Change = if is_restoring { :restore(name) } else { :remove(name) }
+  records = @work.decided.records_after(@work.shoots[place.shoot], [place.picture], change)
+  step = @work.revise(place.shoot, records)
 
   verb = if is_restoring { "restored to" } else { "removed from" }
   summary = "{name} is {verb} {@work.picture(@picture).file}"
@@ -486,7 +484,7 @@ pub fn App.undo(edit self) {
     return
   }
 
-  @work.undo(done.step)
+  @work.undo(take done.step)
   if done.queued is some(queued) { @requeue(queued) }
   match done.origin {
     :entry(entry) => {

@@ -1,5 +1,5 @@
 import ./caption { Caption }
-import ./fixtures { example_tree, files_of, shoots_of }
+import ./fixtures { example_tree, decide, shoots_of }
 import ./outline
 
 fn for_cranes(tree: Vocabulary, clues: Clues) -> List<Evidence> {
@@ -32,7 +32,7 @@ test "an open tag counts for half, until it's decided" {
   )
 
   var decided = Decisions.new()
-  _ = decided.apply(batch.ShootId { name: "A" }, files_of(["1"]), change)
+  decide(edit decided, shoots_of(rows)[0], [0], change)
   expect tag_scores(rows, decided) == scores
 }
 

@@ -8,7 +8,7 @@ import ./correction { Correction }
 import ./decisions { Decisions }
 import ./earlier { Earlier }
 import ./export
-import ./fixtures { files_of, rows_in, subject, with_invisibles }
+import ./fixtures { decide, rows_in, subject, with_invisibles }
 import ./model { Model, Ranked }
 import ./outline
 import ./question
@@ -330,8 +330,8 @@ test "whatever the editor does, the screen and the export match a plain model's"
 test "among many saved answers, p and its undo match a plain model's on every tag" (seed: u64) {
   var rng = random.new(seed), decided = Decisions.new()
   var plain = Model.draw(edit rng)
-  for edit picture in plain.pictures {
-    (photographer, name) = model.shoot_ids[picture.shoot]
+  work = app_for(plain, decided).work
+  for at, edit picture in plain.pictures {
     for tag in picture.tags.filter(_ => rng.chance(0.5)) {
       chosen: Size = rng.below(3)
       (answer, choice): (model.Reading, decisions.Choice) = if rng.chance(0.25) {
@@ -341,8 +341,8 @@ test "among many saved answers, p and its undo match a plain model's on every ta
       }
 
       picture.decided[tag] = answer
-      files = Map.of_pairs([(picture.file, picture.caption)])
-      _ = decided.apply(batch.ShootId { photographer, name }, files, :choose(tag, choice))
+      place = work.places[at]
+      decide(edit decided, work.shoots[place.shoot], [place.picture], :choose(tag, choice))
     }
   }
 
@@ -427,14 +427,11 @@ test "in any tree, a caption agrees with just the subjects that the model says" 
 test "the notice after reopening says what became of the tag, in any vocabulary" (seed: u64) {
   var rng = random.new(seed), decided = Decisions.new()
   plain = Model.draw(edit rng)
-  for picture in plain.pictures {
-    (photographer, name) = model.shoot_ids[picture.shoot]
-    for tag in picture.tags {
-      _ = decided.apply(
-        batch.ShootId { photographer, name },
-        files_of([picture.file]),
-        :choose(tag, :discarded),
-      )
+  for shoot in batch.parse(plain.pictures_text()) {
+    for at, picture in shoot.pictures {
+      for tag in picture.tags {
+        decide(edit decided, shoot, [at], :choose(tag.key, :discarded))
+      }
     }
   }
 

@@ -3,7 +3,7 @@ part correction_rules
 
 import ./batch { Picture, Shoot }
 import ./caption { Caption }
-import ./decisions { Choice, Decisions, Edits, PictureId }
+import ./decisions { Choice, Decisions, Edits, PictureId, Records }
 import ./tagging { deserves, is_removed, is_tagged }
 import ./vocabulary { SubjectId, Vocabulary, is_called }
 
@@ -19,7 +19,7 @@ pub type Scope = whole_shoot | picture(Size)
 
 // `changed` has the new record of each picture that changes, by its file. `cut_count` is on how
 // many of those the limit now cuts a keyword that was going out.
-pub data Plan { changed: Map<Text, Edits> = Map(), cut_count: Int = 0, left_out: List<Text> = [] }
+pub data Plan { changed: Records = Records(), cut_count: Int = 0, left_out: List<Text> = [] }
 
 pub table Obstacle | reason: Str {
   only_broader     | "is only there as a broader subject"

@@ -37,8 +37,11 @@ pub type Decisions {
 
 pub Decisions is Json { is_saved = true }
 
+// The records of some pictures of one shoot, by their files.
+pub type Records = Map<Text, Edits>
+
 // What some pictures of one shoot had before a change.
-pub type Undo { pub readonly shoot: ShootId, earlier: Map<Text, Edits> }
+pub type Undo { pub readonly shoot: ShootId, previous: Records }
 
 const no_edits = Edits {}
 
@@ -86,18 +89,13 @@ pub spec fn Change.is_removed_after(self, before: Edits, name: Text) -> Bool {
 }
 
 // What a picture would have if some files of one shoot were given these records.
-pub spec fn Decisions.revised(
-  self,
-  shoot: ShootId,
-  records: Map<Text, Edits>,
-  id: PictureId,
-) -> Edits {
+pub spec fn Decisions.revised(self, shoot: ShootId, records: Records, id: PictureId) -> Edits {
   if id.shoot == shoot and records.get(id.file) is some(edits) { edits } else { @about(id) }
 }
 
 // What a picture would have if this were undone now.
 pub spec fn Undo.restores(self, now: Decisions, id: PictureId) -> Edits {
-  if id.shoot == @shoot and @earlier.get(id.file) is some(edits) { edits } else { now.about(id) }
+  now.revised(@shoot, @previous, id)
 }
 
 // Undoing this now would give every picture just what it had before.
@@ -118,88 +116,64 @@ pub fn Decisions.edits(self, shoot: ShootId, file: Str) -> read Edits {
   @by_picture.get(PictureId { shoot, file }) else no_edits
 }
 
-// Makes a change to these files of one shoot. Each comes with its caption.
-pub fn Decisions.apply(edit self, shoot: ShootId, files: Map<Text, Text>, change: Change) -> Undo {
-  // No picture of another shoot is touched, and nor is any other picture of this one.
+// Returns the records that the pictures at these positions would have after a change.
+pub fn Decisions.records_after(self, shoot: Shoot, positions: [Size], change: Change) -> Records {
+  proved require shoot.pictures.all_distinct(picture => picture.file)
+  claim every at, picture in shoot.pictures {
+    if positions.has(at) {
+      before = @about(PictureId { shoot: shoot.id, file: picture.file })
+      result.get(picture.file) is some(after) and change.turns(picture.caption, before, after)
+    } else {
+      not result.has(picture.file)
+    }
+  }
+
+  claim every file, _ in result {
+    any at in positions { shoot.pictures.get(at)?.file == file }
+  }
+
+  var records = Records()
+  for at in positions {
+    picture = shoot.pictures[at]
+    var edits = copy @edits(shoot.id, picture.file)
+    edits.apply(change, picture.caption)
+    records[picture.file] = edits
+  }
+
+  records
+}
+
+// Gives some files of one shoot these records, in place of those that they have. Every decision is
+// made this way.
+pub fn Decisions.revise(edit self, shoot: ShootId, take records: Records) -> Undo {
   claim every id: PictureId {
-    (id.shoot == shoot and files.has(id.file))
+    identical(@about(id), (old self).revised(shoot, old records, id))
+  }
+
+  // No other picture even gets an empty record, in this shoot or another.
+  claim every id: PictureId {
+    (id.shoot == shoot and (old records).has(id.file))
       or identical(@by_picture.get(id), (old @by_picture).get(id))
   }
 
-  // Each of these pictures gets the choice.
-  claim if change is :choose(tag, choice) {
-    every file, _ in files {
-      @by_picture.get(PictureId { shoot, file }) is some(edits) and edits.choices.get(tag) == choice
-    }
-  }
-
-  claim every file, caption in files {
-    id = PictureId { shoot, file }
-    change.turns(caption, (old self).about(id), @about(id))
-  }
-
   claim result.shoot == shoot and result.leads_back(self, old self)
 
-  earlier = Map.of(files.keys(), file => (file, copy @edits(shoot, file)))
-  for file, caption in files {
-    invariant every id: PictureId {
-      if id.shoot == shoot and files.get(id.file) is some(its_caption) and not _rest.has(id.file) {
-        @by_picture.get(id) is some(edits)
-          and change.turns(its_caption, (old self).about(id), edits)
-      } else {
-        identical(@by_picture.get(id), (old @by_picture).get(id))
-      }
-    }
-
-    @by_picture.get_or_insert(PictureId { shoot, file }, Edits {}).apply(change, caption)
+  var previous = Records()
+  for file, edits in take records {
+    previous[file] = @by_picture.put(PictureId { shoot, file }, edits) else Edits {}
   }
 
-  Undo { shoot, earlier }
+  Undo { shoot, previous }
 }
 
-pub fn Decisions.undo(edit self, step: Undo) {
+pub fn Decisions.undo(edit self, take step: Undo) {
   claim every id: PictureId {
-    id.shoot == step.shoot or identical(@by_picture.get(id), (old @by_picture).get(id))
+    id.shoot == (old step).shoot or identical(@by_picture.get(id), (old @by_picture).get(id))
   }
 
-  claim every id: PictureId { identical(@about(id), step.restores(old self, id)) }
+  claim every id: PictureId { identical(@about(id), (old step).restores(old self, id)) }
 
-  @put_all(step.shoot, step.earlier)
-}
-
-// Gives some files of one shoot these records, in place of those that they have.
-pub fn Decisions.revise(edit self, shoot: ShootId, records: Map<Text, Edits>) -> Undo {
-  claim every id: PictureId {
-    identical(@about(id), (old self).revised(shoot, records, id))
-  }
-
-  claim result.shoot == shoot and result.leads_back(self, old self)
-
-  earlier = Map.of(records.keys(), file => (file, copy @edits(shoot, file)))
-  @put_all(shoot, records)
-  Undo { shoot, earlier }
-}
-
-fn Decisions.put_all(edit self, shoot: ShootId, records: Map<Text, Edits>) {
-  claim every id: PictureId {
-    if id.shoot == shoot and records.has(id.file) {
-      identical(@by_picture.get(id), records.get(id.file))
-    } else {
-      identical(@by_picture.get(id), (old @by_picture).get(id))
-    }
-  }
-
-  for file, edits in records {
-    invariant every id: PictureId {
-      if id.shoot == shoot and records.has(id.file) and not _rest.has(id.file) {
-        identical(@by_picture.get(id), records.get(id.file))
-      } else {
-        identical(@by_picture.get(id), (old @by_picture).get(id))
-      }
-    }
-
-    @by_picture[PictureId { shoot, file }] = edits
-  }
+  _ = @revise(step.shoot, step.previous)
 }
 
 pub fn Edits.apply(edit self, change: Change, caption: Str) {

@@ -1,18 +1,24 @@
-import ./fixtures { files_of }
+import ./batch { Picture }
+import ./fixtures { decide, shoots_of }
 
-const marsh = ShootId { name: "Marsh" }
-const docks = ShootId { name: "Docks" }
+// Two shoots whose pictures have the same files.
+fn twins() -> (Shoot, Shoot) {
+  shoots = shoots_of("Marsh,1.jpg,Mist,\nMarsh,2.jpg,Dawn,\nDocks,1.jpg,Mist,\nDocks,2.jpg,Dusk,")
+  (shoots[0], shoots[1])
+}
 
 test "a choice reaches only the pictures that it's made for" {
-  var decisions = Decisions.new()
-  _ = decisions.apply(marsh, files_of(["1.jpg"]), :choose("crane", :meaning("Crane (bird)")))
-  expect decisions.edits(marsh, "1.jpg").choices.get("crane") == Choice.meaning("Crane (bird)")
-  expect decisions.edits(marsh, "2.jpg") == Edits {}
-  expect decisions.edits(docks, "1.jpg") == Edits {}
+  var decided = Decisions.new()
+  (marsh, docks) = twins()
+  decide(edit decided, marsh, [0], :choose("crane", :meaning("Crane (bird)")))
+  expect decided.edits(marsh.id, "1.jpg").choices.get("crane") == Choice.meaning("Crane (bird)")
+  expect decided.edits(marsh.id, "2.jpg") == Edits {}
+  expect decided.edits(docks.id, "1.jpg") == Edits {}
 }
 
 test "reopening and restoring take back just one decision" {
-  var decisions = Decisions.new()
+  var decided = Decisions.new()
+  (marsh, _) = twins()
   changes: List<Change> = [
     :choose("crane", :discarded),
     :choose("bank", :discarded),
@@ -22,53 +28,45 @@ test "reopening and restoring take back just one decision" {
     :restore("BIRDS"),
   ]
 
-  for change in changes { _ = decisions.apply(marsh, files_of(["1.jpg"]), change) }
-  edits = decisions.edits(marsh, "1.jpg")
+  for change in changes { decide(edit decided, marsh, [0], change) }
+  edits = decided.edits(marsh.id, "1.jpg")
   expect edits.choices.keys() == ["bank"] and edits.removed == ["Nature"]
 }
 
-type File = first | second
+type Position = Size where it <= 1
 
-test "undo puts back what each picture had" (steps: List<(Bool, List<File>, Change)>) {
-  var decisions = Decisions.new(), history = List<(Decisions, Undo)>()
-  for (is_marsh, files, change) in steps {
-    before = decisions
-    step = decisions.apply(
-      if is_marsh { marsh } else { docks },
-      files_of(files.map(file => "{file}")),
-      change,
-    )
-    history.push((before, step))
+test "undo puts back what each picture had" (steps: List<(Bool, List<Position>, Change)>) {
+  var decided = Decisions.new(), history = List<(Decisions, Undo)>()
+  (marsh, docks) = twins()
+  for (is_marsh, positions, change) in steps {
+    before = decided
+    shoot = if is_marsh { marsh } else { docks }
+    history.push((before, decide(edit decided, shoot, positions.map(at => Size(at)), change)))
   }
 
   for (before, step) in reverse history {
-    decisions.undo(step)
+    decided.undo(step)
     for shoot in [marsh, docks] {
-      for file in File.all {
-        expect decisions.edits(shoot, file.name) == before.edits(shoot, file.name)
+      for picture in shoot.pictures {
+        expect decided.edits(shoot.id, picture.file) == before.edits(shoot.id, picture.file)
       }
     }
   }
 }
 
+// Each step has some files of a shoot, with their captions.
 test "decisions read back as they were saved" (steps: List<(ShootId, Map<Text, Text>, Change)>) {
-  var decisions = Decisions.new()
-  for (shoot, files, change) in steps { _ = decisions.apply(shoot, files, change) }
-  expect json.decode_saved<Decisions>(json.encode(decisions)) == decisions
-}
-
-test "a choice under a tag's current key is kept, ahead of one under an older key" (tag: Text) {
-  var decisions = Decisions.new()
-  _ = decisions.apply(marsh, files_of(["1.jpg"]), :choose(phrase.key(tag), :meaning("Heron")))
-  current = decisions
-  if not phrase.words(tag).is_empty() {
-    _ = decisions.apply(
-      marsh,
-      files_of(["1.jpg"]),
-      :choose("\u{200e}{phrase.key(tag)}", :discarded),
-    )
+  var decided = Decisions.new()
+  for (id, captions, change) in steps {
+    for file, caption in captions {
+      decide(
+        edit decided,
+        Shoot { id, pictures: [Picture { file, caption, tags: [] }] },
+        [0],
+        change,
+      )
+    }
   }
 
-  decisions.update_keys()
-  expect decisions == current
+  expect json.decode_saved<Decisions>(json.encode(decided)) == decided
 }

@@ -2,7 +2,7 @@
 import server/scenarios { write_file }
 import ./decisions { Choice }
 import ./fixtures {
-  bird_alone, example_tree, files_of, heron, machine_alone, subject, subjects_text, trout,
+  bird_alone, example_tree, decide, heron, machine_alone, shoots_of, subject, subjects_text, trout,
 }
 import ./harness { Desk, desk_of, desk_over, down, left, up }
 import ./machine { keywords_after, press, quit, screen, start, write_pictures }
@@ -14,7 +14,7 @@ fn earlier_after(pictures: [(Str, Str)]) -> Earlier? {
   var decided = Decisions.new()
   for at, (shoot, name) in pictures {
     choice: Choice = if name == "-" { :discarded } else { :meaning(name) }
-    _ = decided.apply(ShootId { name: shoot }, files_of(["{at}.jpg"]), :choose("egret", choice))
+    decide(edit decided, shoots_of("{shoot},{at}.jpg,,egret")[0], [0], :choose("egret", choice))
   }
 
   find(example_tree(), decided, ShootId { name: "A" }, "egret")

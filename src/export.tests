@@ -1,17 +1,20 @@
 import random
 import ./batch { ShootId }
-import ./fixtures { bird_alone, example_tree, files_of, keywords_in, rows_in, shoots_of }
+import ./decisions { Change }
+import ./fixtures { bird_alone, example_tree, decide, keywords_in, rows_in, shoots_of }
 import ./outline
 
-const marsh = ShootId { name: "Marsh" }
-
-fn exported(rows: Str, decided: Decisions) -> List<Text> {
-  keywords_in(to_csv(example_tree(4), shoots_of(rows), decided))
+// Returns each picture's keywords, after these changes to the first picture.
+fn exported(rows: Str, changes: [Change] = []) -> List<Text> {
+  var decided = Decisions.new()
+  shoots = shoots_of(rows)
+  for change in changes { decide(edit decided, shoots[0], [0], change) }
+  keywords_in(to_csv(example_tree(4), shoots, decided))
 }
 
 test "synonyms become one keyword, and open tags are left out" {
   rows = "Marsh,1.jpg,A sandhill crane,crane; dawn; Sunrise; moody; herons"
-  expect exported(rows, Decisions.new()) == ["Sunrise; Time of day"]
+  expect exported(rows) == ["Sunrise; Time of day"]
 }
 
 test "a picture that's tagged with a snowflake doesn't get the keyword for a sun" {
@@ -21,22 +24,18 @@ test "a picture that's tagged with a snowflake doesn't get the keyword for a sun
 }
 
 test "a choice settles its own shoot, and not the same tag and file in another" {
-  var decided = Decisions.new()
-  _ = decided.apply(marsh, files_of(["1.jpg"]), :choose("crane", :meaning("Crane (bird)")))
-  expect exported("Marsh,1.jpg,,crane\nDocks,1.jpg,,crane", decided) == [bird_alone, ""]
+  changes: List<Change> = [:choose("crane", :meaning("Crane (bird)"))]
+  expect exported("Marsh,1.jpg,,crane\nDocks,1.jpg,,crane", changes) == [bird_alone, ""]
 }
 
 test "a discarded tag and a removed keyword are left out" {
-  var decided = Decisions.new()
-  _ = decided.apply(marsh, files_of(["1.jpg"]), :choose("crane", :discarded))
-  _ = decided.apply(marsh, files_of(["1.jpg"]), :remove("Heron"))
-  expect exported("Marsh,1.jpg,,crane; heron; dusk", decided) == ["Sunset; Time of day"]
+  changes: List<Change> = [:choose("crane", :discarded), :remove("Heron")]
+  expect exported("Marsh,1.jpg,,crane; heron; dusk", changes) == ["Sunset; Time of day"]
 }
 
 test "a tag whose chosen subject is gone doesn't fall to the meaning that's left" {
-  var decided = Decisions.new()
-  _ = decided.apply(marsh, files_of(["1.jpg"]), :choose("heron", :meaning("Heron (boat)")))
-  expect exported("Marsh,1.jpg,,heron", decided) == [""]
+  changes: List<Change> = [:choose("heron", :meaning("Heron (boat)"))]
+  expect exported("Marsh,1.jpg,,heron", changes) == [""]
 }
 
 test "a photographer's text is quoted, and can't run as a formula" {

@@ -2,7 +2,7 @@
 import csv
 import random { Rng }
 import ./batch { Shoot }
-import ./decisions { Decisions }
+import ./decisions { Change, Decisions, Undo }
 import ./outline
 import ./phrase
 import ./review { Review }
@@ -58,8 +58,10 @@ pub fn rows_with(tags: Str, captions: [Text]) -> Text {
   List.filled_by(captions.size, at => "A,{at + 1}.jpg,\"{captions[at]}\",\"{tags}\"").join("\n")
 }
 
-// Files for `Decisions.apply`, whose captions are blank.
-pub fn files_of(names: [Text]) -> Map<Text, Text> { Map.of(names, name => (copy name, Text(""))) }
+// Makes a change to the pictures at these positions.
+pub fn decide(edit decided: Decisions, shoot: Shoot, at: [Size], change: Change) -> ignorable Undo {
+  decided.revise(shoot.id, decided.records_after(shoot, at, change))
+}
 
 pub fn review_of(rows: Str) -> Review {
   Review.new(example_tree(), shoots_of(rows), Decisions.new())

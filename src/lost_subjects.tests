@@ -4,7 +4,7 @@ import random
 import server/scenarios { HostProcess, write_file }
 import ./batch
 import ./decisions { Decisions }
-import ./fixtures { files_of, subjects_text, trout }
+import ./fixtures { decide, pictures_text, subjects_text, trout }
 import ./harness { right }
 import ./machine { keywords_after, press, quit, run_with, screen, start, write_captions }
 import ./main { with_machine }
@@ -30,8 +30,8 @@ test "a choice whose subject was renamed is asked again, and isn't forgotten" wi
 // all that the terminal was sent.
 fn output_after(changes: [decisions.Change]) -> Text {
   var decided = Decisions.new()
-  shoot = batch.ShootId { photographer: "Ines Duarte", name: "Marsh at dawn" }
-  for change in changes { _ = decided.apply(shoot, files_of(["marsh-01.jpg"]), change) }
+  shoot = batch.parse(pictures_text())[0]
+  for change in changes { decide(edit decided, shoot, [0], change) }
   write_file("work/decisions.json", json.encode(decided))
 
   process = start("tags open")
@@ -102,12 +102,13 @@ test "each lost subject is listed with just the loaded pictures that it was remo
   seed: u64,
 ) with scenarios {
   var rng = random.new(seed), decided = Decisions.new(), expected = Map<Text, List<Text>>()
-  var rows = "photographer,shoot,file,caption,tags\n,Other,1,,crane\n"
+  headings = "photographer,shoot,file,caption,tags\n"
+  var rows = "{headings},Other,1,,crane\n"
   for (photographer, title) in [("", "Park"), ("Ann", "Park (Ann)"), ("Bo", "Park (Bo)")] {
-    shoot = batch.ShootId { photographer, name: "Park" }
     for file in ["1.jpg", "2.jpg", "3.jpg"] {
+      row = "{photographer},Park,{file},,\n"
       is_loaded = rng.chance(0.7)
-      if is_loaded { rows.add("{photographer},Park,{file},,\n") }
+      if is_loaded { rows.add(row) }
       for name in rng.sample(["Gone", "Renamed", "Heron"], rng.below(4)) {
         is_removal = rng.chance(0.7)
         change: decisions.Change = if is_removal {
@@ -116,7 +117,7 @@ test "each lost subject is listed with just the loaded pictures that it was remo
           :choose(name.lower_ascii(), :meaning(name))
         }
 
-        _ = decided.apply(shoot, files_of([file]), change)
+        decide(edit decided, batch.parse(headings + row)[0], [0], change)
         if not is_loaded or name == "Heron" { continue }
 
         edit places = expected.get_or_insert(name, [])

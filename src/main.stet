@@ -30,15 +30,14 @@ Options is cli.Cli {
 }
 
 // Every decision is made by one of these, so their claims cover all that the editor can do.
-claim never uses Review.apply except [
+claim never uses Review.revise except [
   App.choose,
   App.discard,
   App.reopen,
   App.repeat_answer,
   App.remove_or_restore,
+  App.correct,
 ]
-
-claim never uses Review.revise except [App.correct]
 
 // Nothing is written but the folder, its decisions and its export.
 claim never uses files except [files.read, Workspace.open, Workspace.save, Workspace.export]

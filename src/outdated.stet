@@ -2,7 +2,7 @@
 // file's again, for quite another picture.
 import ./batch { Picture, Shoot }
 import ./caption { Caption }
-import ./decisions { Decisions, Edits, PictureId }
+import ./decisions { Decisions, Edits, PictureId, Records }
 import ./phrase
 import ./vocabulary { Vocabulary }
 
@@ -55,15 +55,15 @@ pub fn reopen(tree: Vocabulary, shoots: [Shoot], edit decided: Decisions) -> Int
     invariant renews(tree, shoots[..at], old decided, decided)
 
     records = renewed_records(tree, shoot, decided)
-    _ = decided.revise(shoot.id, records)
     count += records.size
+    _ = decided.revise(shoot.id, records)
   }
 
   count
 }
 
 // Returns the new record of each picture that has an outdated choice, by its file.
-fn renewed_records(tree: Vocabulary, shoot: Shoot, decided: Decisions) -> Map<Text, Edits> {
+fn renewed_records(tree: Vocabulary, shoot: Shoot, decided: Decisions) -> Records {
   proved require shoot.pictures.all_distinct(picture => picture.file)
   claim every picture in shoot.pictures {
     before = decided.about(PictureId { shoot: shoot.id, file: picture.file })
@@ -74,7 +74,7 @@ fn renewed_records(tree: Vocabulary, shoot: Shoot, decided: Decisions) -> Map<Te
     any picture in shoot.pictures { picture.file == file }
   }
 
-  var records = Map<Text, Edits>()
+  var records = Records()
   for at, picture in shoot.pictures {
     invariant every file, _ in records {
       any done in shoot.pictures[..at] { done.file == file }

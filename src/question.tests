@@ -1,4 +1,4 @@
-import ./fixtures { example_tree, files_of, names, shoots_of, subject }
+import ./fixtures { example_tree, decide, names, shoots_of, subject }
 
 fn first_question(rows: Str, decided: Decisions = Decisions.new()) -> Question {
   tree = example_tree()
@@ -34,11 +34,7 @@ test "the queue has each unsettled tag once for each shoot, the ambiguous ones f
 
 test "a decided tag stays in the queue, though it now has only one meaning" {
   var decided = Decisions.new()
-  _ = decided.apply(
-    batch.ShootId { name: "A" },
-    files_of(["1"]),
-    :choose("heron", :meaning("Gone")),
-  )
+  decide(edit decided, shoots_of("A,1,,heron")[0], [0], :choose("heron", :meaning("Gone")))
   expect groups(first_question("A,1,,heron", decided)) == [(:together, [0])]
 }
 
@@ -81,12 +77,8 @@ test "a caption names a meaning of a plural tag, unless that tag has only one" {
 
 test "settled pictures are grouped by their choice, after the open ones" {
   var decided = Decisions.new()
-  _ = decided.apply(batch.ShootId { name: "A" }, files_of(["0"]), :choose("crane", :discarded))
-  _ = decided.apply(
-    batch.ShootId { name: "A" },
-    files_of(["1", "3", "4"]),
-    :choose("crane", :meaning("Toys")),
-  )
+  decide(edit decided, shoots_of(marsh)[0], [0], :choose("crane", :discarded))
+  decide(edit decided, shoots_of(marsh)[0], [1, 3, 4], :choose("crane", :meaning("Toys")))
   expect groups(first_question(marsh, decided))
     == [(:together, [2]), (:chosen(id("Toys")), [1, 3, 4]), (:discarded, [0])]
 }

@@ -1,6 +1,6 @@
 // A batch under review: what was loaded, what has been decided, and which tags are still open.
 import ./batch { Picture, Shoot, ShootId }
-import ./decisions { Change, Decisions, Edits, PictureId, Undo }
+import ./decisions { Decisions, Edits, PictureId, Records, Undo }
 import ./earlier { Earlier }
 import ./outdated
 import ./overview { Tally }
@@ -119,63 +119,16 @@ pub fn Review.next_open(self, start: Size) -> Size? {
   if @is_open[start..].find(true) is some(offset) { start + offset } else { @is_open.find(true) }
 }
 
-// Changes the pictures at these positions in one shoot.
-pub fn Review.apply(edit self, shoot: Size, pictures: [Size], change: Change) -> Undo {
+// Gives some files of one shoot these records.
+pub fn Review.revise(edit self, shoot: Size, take records: Records) -> Undo {
+  claim every id: PictureId {
+    identical(@decided.about(id), (old @decided).revised(@shoots[shoot].id, old records, id))
+  }
+
+  // No picture of another shoot even gets an empty record.
   claim every id: PictureId {
     id.shoot == @shoots[shoot].id
       or identical(@decided.by_picture.get(id), (old @decided).by_picture.get(id))
-  }
-
-  // Within that shoot, these pictures get the change and the others stay as they were.
-  claim every at, picture in @shoots[shoot].pictures {
-    id = PictureId { shoot: @shoots[shoot].id, file: picture.file }
-    if pictures.has(at) {
-      change.turns(picture.caption, (old @decided).about(id), @decided.about(id))
-    } else {
-      identical(@decided.about(id), (old @decided).about(id))
-    }
-  }
-
-  claim every id: PictureId {
-    identical(@decided.about(id), (old @decided).about(id))
-      or any at in pictures { id.file == @shoots[shoot].pictures[at].file }
-  }
-
-  claim result.shoot == @shoots[shoot].id and result.leads_back(@decided, old @decided)
-
-  step = @decided.apply(@shoots[shoot].id, captions_by_file(@shoots[shoot], pictures), change)
-  @revision += 1
-  mark_open(edit @is_open, @entries, @tree, @shoots, @decided, step.shoot)
-  step
-}
-
-fn captions_by_file(shoot: Shoot, positions: [Size]) -> Map<Text, Text> {
-  proved require shoot.pictures.all_distinct(picture => picture.file)
-  claim every at in positions { at < shoot.pictures.size }
-  claim every at, picture in shoot.pictures {
-    if positions.has(at) {
-      result.get(picture.file) == picture.caption
-    } else {
-      not result.has(picture.file)
-    }
-  }
-
-  claim every file, _ in result {
-    any at in positions { file == shoot.pictures[at].file }
-  }
-
-  var captions = Map<Text, Text>()
-  for at in positions {
-    captions[shoot.pictures[at].file] = shoot.pictures[at].caption
-  }
-
-  captions
-}
-
-// Gives some files of one shoot these records.
-pub fn Review.revise(edit self, shoot: Size, records: Map<Text, Edits>) -> Undo {
-  claim every id: PictureId {
-    identical(@decided.about(id), (old @decided).revised(@shoots[shoot].id, records, id))
   }
 
   claim result.shoot == @shoots[shoot].id and result.leads_back(@decided, old @decided)
@@ -186,18 +139,19 @@ pub fn Review.revise(edit self, shoot: Size, records: Map<Text, Edits>) -> Undo 
   step
 }
 
-pub fn Review.undo(edit self, step: Undo) {
+pub fn Review.undo(edit self, take step: Undo) {
   claim every id: PictureId {
-    id.shoot == step.shoot or identical(@decided.about(id), (old @decided).about(id))
+    id.shoot == (old step).shoot or identical(@decided.about(id), (old @decided).about(id))
   }
 
   claim every id: PictureId {
-    identical(@decided.about(id), step.restores(old @decided, id))
+    identical(@decided.about(id), (old step).restores(old @decided, id))
   }
 
+  shoot = copy step.shoot
   @decided.undo(step)
   @revision += 1
-  mark_open(edit @is_open, @entries, @tree, @shoots, @decided, step.shoot)
+  mark_open(edit @is_open, @entries, @tree, @shoots, @decided, shoot)
 }
 
 pub fn Review.queued_keys(self, shoot: Size) -> Set<Text> {

@@ -1,6 +1,6 @@
 // The decisions that earlier versions saved still apply.
 import server/scenarios { read_file, write_file }
-import ./fixtures { rows_in }
+import ./fixtures { decide, rows_in, shoots_of }
 import ./machine { export_file, keywords_after, press, quit, screen, start }
 import ./main { with_machine }
 
@@ -53,6 +53,19 @@ test "a choice that was saved with a character that doesn't show still applies" 
     expect screen(process).contains("Exported 1 picture")
     quit(process)
   })
+}
+
+test "a choice under a tag's current key is kept, ahead of one under an older key" (tag: Text) {
+  var decided = Decisions.new()
+  shoots = shoots_of("Marsh,1.jpg,,")
+  decide(edit decided, shoots[0], [0], :choose(phrase.key(tag), :meaning("Heron")))
+  current = decided
+  if not phrase.words(tag).is_empty() {
+    decide(edit decided, shoots[0], [0], :choose("\u{200e}{phrase.key(tag)}", :discarded))
+  }
+
+  decided.upgrade(shoots)
+  expect decided == current
 }
 
 const signed_subjects = "limit: 9\n$100 bill\n€100 bill\nC\nC#\nMusic"
