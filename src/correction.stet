@@ -88,12 +88,12 @@ fn outcome(
 
   match correction {
     :remove(subject) => if has(tree, picture, edits, subject) {
-      :changed(Edits { ..edits, removed: edits.removed + [tree.subjects[subject].name] })
+      :changed(edits.changed(:remove(tree.subjects[subject].name), picture))
     } else {
       :unaffected
     }
     :restore(subject) => if tagging.removed_subjects(tree, edits).has(subject) {
-      :changed(without_removal(tree, edits, subject))
+      :changed(restored(tree, picture, edits, subject))
     } else {
       :unaffected
     }
@@ -110,11 +110,11 @@ fn has(tree: Vocabulary, picture: Picture, edits: Edits, subject: SubjectId) -> 
   (selection.kept + selection.cut).has(subject)
 }
 
-fn without_removal(tree: Vocabulary, edits: Edits, subject: SubjectId) -> Edits {
+fn restored(tree: Vocabulary, picture: Picture, edits: Edits, subject: SubjectId) -> Edits {
   claim restores(tree, edits, result, subject)
-  claim has_same_choices(edits, result) and result.added == edits.added
+  claim result.has_choices_of(edits) and result.added == edits.added
 
-  Edits { ..edits, removed: edits.removed.filter(name => tree.find(name) != subject) }
+  edits.changed(:restore(tree.subjects[subject].name), picture)
 }
 
 fn add(
@@ -135,7 +135,7 @@ fn add(
     return :left_out
   }
 
-  var after = without_removal(tree, edits, subject)
+  var after = restored(tree, picture, edits, subject)
   if not was_tagged { after.added.push(tree.subjects[subject].name) }
   :changed(after)
 }
@@ -203,28 +203,18 @@ fn change(
     return :left_out
   }
 
-  var after = without_removal(tree, edits, to)
+  var after = restored(tree, picture, edits, to)
   name = tree.subjects[to].name
   for done, tag in tags {
     invariant every key: Text {
-      after.choices.get(key)
-        == if tags[..done].any(each => each.key == key) {
-          Choice.meaning(name)
-        } else {
-          edits.choices.get(key)
-        }
+      if tags[..done].any(each => each.key == key) {
+        after.choice(key) == (some(Choice.meaning(name)), some(picture.caption))
+      } else {
+        after.choice(key) == edits.choice(key)
+      }
     }
 
-    invariant every key: Text {
-      after.captions.get(key)
-        == if tags[..done].any(each => each.key == key) {
-          picture.caption
-        } else {
-          edits.captions.get(key)
-        }
-    }
-
-    after.apply(:choose(tag.key, :meaning(name)), picture.caption)
+    after = after.changed(:choose(tag.key, :meaning(name)), picture)
   }
 
   after.added = changed_additions(tree, edits.added, from, to)

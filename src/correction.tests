@@ -52,7 +52,10 @@ test "undo returns to the correction's shoot and subject, and skips one that cha
 // One picture of the shoot A, to which these subjects were added in an earlier run.
 fn desk_with_additions(tags: Str, added: List<Text>) -> Desk {
   var decided = Decisions.new()
-  _ = decided.revise(batch.ShootId { name: "A" }, Map.of_pairs([(Text("1.jpg"), Edits { added })]))
+  shoot = batch.ShootId { name: "A" }
+  var edits = copy decided.edits(shoot, "1.jpg")
+  edits.added = added
+  _ = decided.revise(shoot, Map.of_pairs([(Text("1.jpg"), edits)]))
   Desk(Review.new(example_tree(), shoots_of("A,1.jpg,Mist,{tags}"), decided))
 }
 

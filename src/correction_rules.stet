@@ -57,10 +57,6 @@ spec fn restores(tree: Vocabulary, before: Edits, after: Edits, subject: Subject
   }
 }
 
-spec fn has_same_choices(before: Edits, after: Edits) -> Bool {
-  identical(after.choices, before.choices) and identical(after.captions, before.captions)
-}
-
 spec fn appends(tree: Vocabulary, before: [Text], after: [Text], subject: SubjectId) -> Bool {
   Int(subject) < tree.subjects.size and after == before + [tree.subjects[subject].name]
 }
@@ -74,7 +70,7 @@ spec fn Correction.turns(
   after: Edits,
 ) -> Bool {
   opaque
-  (self is :change(_, _) or has_same_choices(before, after)) and match self {
+  (self is :change(_, _) or after.has_choices_of(before)) and match self {
     :remove(subject) =>
       appends(tree, before.removed, after.removed, subject) and after.added == before.added
     :restore(subject) => restores(tree, before, after, subject) and after.added == before.added
@@ -100,12 +96,11 @@ spec fn changes_tags(
 ) -> Bool {
   every tag in picture.tags {
     if tagging.reading(tree, before, tag.key) == :subject(from) {
-      after.choices.get(tag.key) is some(:meaning(name))
+      after.choice(tag.key) is (some(:meaning(name)), some(caption))
         and is_called(tree, to, name)
-        and after.captions.get(tag.key) == picture.caption
+        and caption == picture.caption
     } else {
-      after.choices.get(tag.key) == before.choices.get(tag.key)
-        and after.captions.get(tag.key) == before.captions.get(tag.key)
+      after.choice(tag.key) == before.choice(tag.key)
     }
   }
 }

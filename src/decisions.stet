@@ -4,20 +4,23 @@ part upgrade
 
 import json { Json }
 import unicode
-import ./batch { Shoot, ShootId, Tag }
+import ./batch { Picture, Shoot, ShootId, Tag }
 import ./phrase
 
 pub type Choice = meaning(Text) | discarded
 
 // `choices` goes by the tag's key. `removed` names the keywords that were struck from the picture,
 // and `added` those that the editor gave it, in order. `captions` has the picture's caption from
-// when each tag was given its subject, unless an earlier version saved that choice.
-pub data Edits {
-  choices: Map<Text, Choice> = Map(),
-  removed: List<Text> = [],
-  added: List<Text> = [],
-  captions: Map<Text, Text> = Map(),
+// when each tag was given its subject, unless an earlier version saved that choice. It's a map of
+// its own because the saved file has it so, and only this module can write either map.
+pub type Edits {
+  pub readonly choices: Map<Text, Choice> = Map(),
+  pub readonly removed: List<Text> = [],
+  pub added: List<Text> = [],
+  pub readonly captions: Map<Text, Text> = Map(),
 }
+
+pub Edits is Json
 
 pub type Change =
   | choose(tag: Text, choice: Choice)
@@ -52,35 +55,34 @@ pub spec fn Decisions.is_same_as(self, other: Decisions) -> Bool {
   every id: PictureId { identical(@about(id), other.about(id)) }
 }
 
+// A tag's choice, and the caption that it was made under.
+pub spec fn Edits.choice(self, key: Text) -> (Choice?, Text?) {
+  (@choices.get(key), @captions.get(key))
+}
+
+pub spec fn Edits.has_choices_of(self, other: Edits) -> Bool {
+  identical(@choices, other.choices) and identical(@captions, other.captions)
+}
+
 // A change settles or reopens its one tag, or removes or restores its one keyword, and that's all.
 // A subject is recorded with the caption that the picture has now.
 pub spec fn Change.turns(self, caption: Text, before: Edits, after: Edits) -> Bool {
   opaque
-  (every key: Text { after.choices.get(key) == @choice_after(before, key) })
-    and (every key: Text {
-      after.captions.get(key) == @caption_after(caption, before, key)
-    })
+  (every key: Text { after.choice(key) == @choice_after(caption, before, key) })
     and (every name: Text { after.removed.has(name) == @is_removed_after(before, name) })
     and after.added == before.added
 }
 
-pub spec fn Change.choice_after(self, before: Edits, key: Text) -> Choice? {
+spec fn Change.choice_after(self, caption: Text, before: Edits, key: Text) -> (Choice?, Text?) {
   match self {
-    :choose(tag, choice) if key == tag => choice
-    :reopen(tag) if key == tag => none
-    else => before.choices.get(key)
+    :choose(tag, :meaning(name)) if key == tag => (Choice.meaning(name), caption)
+    :choose(tag, :discarded) if key == tag => (Choice.discarded, none)
+    :reopen(tag) if key == tag => (none, none)
+    else => before.choice(key)
   }
 }
 
-pub spec fn Change.caption_after(self, caption: Text, before: Edits, key: Text) -> Text? {
-  match self {
-    :choose(tag, :meaning(_)) if key == tag => caption
-    :choose(tag, _) | :reopen(tag) if key == tag => none
-    else => before.captions.get(key)
-  }
-}
-
-pub spec fn Change.is_removed_after(self, before: Edits, name: Text) -> Bool {
+spec fn Change.is_removed_after(self, before: Edits, name: Text) -> Bool {
   match self {
     :remove(keyword) if name == keyword => true
     :restore(keyword) if unicode.name_key(name) == unicode.name_key(keyword) => false
@@ -135,9 +137,7 @@ pub fn Decisions.records_after(self, shoot: Shoot, positions: [Size], change: Ch
   var records = Records()
   for at in positions {
     picture = shoot.pictures[at]
-    var edits = copy @edits(shoot.id, picture.file)
-    edits.apply(change, picture.caption)
-    records[picture.file] = edits
+    records[picture.file] = @edits(shoot.id, picture.file).changed(change, picture)
   }
 
   records
@@ -176,25 +176,30 @@ pub fn Decisions.undo(edit self, take step: Undo) {
   _ = @revise(step.shoot, step.previous)
 }
 
-pub fn Edits.apply(edit self, change: Change, caption: Str) {
-  claim change.turns(caption, old self, self)
+// Returns this picture's record after a change.
+pub fn Edits.changed(take self, change: Change, picture: Picture) -> Edits {
+  claim change.turns(picture.caption, old self, result)
 
+  var edits = self
   match change {
-    :choose(tag, choice) => {
-      @choices[tag] = choice
-      if choice is :meaning(_) { @captions[tag] = caption } else { _ = @captions.swap_remove(tag) }
-    }
-    :reopen(tag) => {
-      _ = @choices.swap_remove(tag)
-      _ = @captions.swap_remove(tag)
-    }
-    :remove(keyword) => @removed.push_unique(keyword)
+    :choose(tag, choice) => edits.set_choice(tag, choice, picture.caption)
+    :reopen(tag) => edits.set_choice(tag, none, picture.caption)
+    :remove(keyword) => edits.removed.push_unique(keyword)
     :restore(keyword) =>
-      @removed.retain(name => unicode.name_key(name) != unicode.name_key(keyword))
+      edits.removed.retain(name => unicode.name_key(name) != unicode.name_key(keyword))
   }
+
+  edits
 }
 
-// Returns this record without the choices for these tags.
+// A tag has a caption just while it has a subject.
+fn Edits.set_choice(edit self, tag: Text, choice: Choice?, caption: Str) {
+  if choice is some(made) { @choices[tag] = made } else { @choices.swap_remove(tag) }
+  if choice is some(:meaning(_)) { @captions[tag] = caption } else { @captions.swap_remove(tag) }
+}
+
+// Returns this record without the choices for these tags. Unlike `:reopen`, it keeps the rest in
+// their order, which shows when subjects that have left the vocabulary are listed.
 pub fn Edits.reopened(self, keys: [Text]) -> Edits {
   var rest = copy self
   rest.choices.retain((key, _) => not keys.has(key))

@@ -23,8 +23,7 @@ spec fn is_renewed(tree: Vocabulary, picture: Picture, before: Edits, after: Edi
     if is_outdated(tree, picture, before, key) {
       not after.choices.has(key)
     } else {
-      after.choices.get(key) == before.choices.get(key)
-        and after.captions.get(key) == before.captions.get(key)
+      after.choice(key) == before.choice(key)
     }
   }
 }
