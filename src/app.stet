@@ -4,7 +4,7 @@ part app_rules, app_shoot
 import ./batch { Shoot }
 import ./caption { Caption }
 import ./correction { Correction, Plan, Scope }
-import ./decisions { Change, Decisions, PictureId, Undo }
+import ./decisions { Change, Decisions, PictureId, Records, Undo }
 import ./earlier { Earlier }
 import ./overview { Tally }
 import ./question { Group, Member, Question }
@@ -94,7 +94,7 @@ pub type App {
         and identical(@history[@history.size - 1].before, (old @work).decided))
   }
   // Whatever is done in the queue, no shoot changes but the current entry's.
-  claim every method except [undo, remove_or_restore, correct] {
+  claim every method except [commit, undo, remove_or_restore, correct] {
     every id: PictureId {
       identical(@work.decided.about(id), (old @work).decided.about(id))
         or ((old @work).entries.get(old @entry) is some(current)
@@ -378,10 +378,8 @@ fn App.decide(edit self, pictures: [Size], change: Change, what: Str) {
 
   shoot = @work.entries[@entry].shoot
   was_open = @work.is_open[@entry]
-  spec earlier = @work.decided
-  step = @work.revise(shoot, @work.decided.records_after(@work.shoots[shoot], pictures, change))
   summary = "{what} on {pictures.size.with_noun("picture")} of {@work.shoots[shoot].id.title()}"
-  @history.push(Done { step, summary, origin: :entry(@entry), before: proof_only(earlier) })
+  @commit(shoot, @work.decided.records_after(@work.shoots[shoot], pictures, change), summary)
 
   if @rows[@row].member is none { @row = 0 }
   if was_open and not @work.is_open[@entry] and @work.next_open(@entry) is some(next) {
@@ -449,14 +447,12 @@ pub fn App.remove_or_restore(edit self) {
   name = @work.tree.subjects[line.subject].name
   is_restoring = line.status is :removed
   place = @work.places[@picture]
-  spec earlier = @work.decided
   change: Change = if is_restoring { :restore(name) } else { :remove(name) }
   records = @work.decided.records_after(@work.shoots[place.shoot], [place.picture], change)
-  step = @work.revise(place.shoot, records)
 
   verb = if is_restoring { "restored to" } else { "removed from" }
   summary = "{name} is {verb} {@work.picture(@picture).file}"
-  @history.push(Done { step, summary, origin: :picture(@picture), before: proof_only(earlier) })
+  @commit(place.shoot, records, summary)
 
   after = Set.of(@work.keyword_lines(@picture).map(other => other.subject))
   gone = before.filter(other => other.subject != line.subject and not after.has(other.subject))
@@ -467,6 +463,32 @@ pub fn App.remove_or_restore(edit self) {
 // Open tags are left out of an export, so the editor has to agree to that first.
 pub fn App.start_export(edit self) {
   @export = if @work.open_count() == 0 { :requested } else { :confirming }
+}
+
+// Gives some pictures of one shoot these records, as one step of undo.
+fn App.commit(
+  edit self,
+  shoot: Size,
+  take records: Records,
+  summary: Str,
+  take queued: Queued? = none,
+) {
+  claim every id: PictureId {
+    identical(
+      @work.decided.about(id),
+      (old @work).decided.revised((old @work).shoots[shoot].id, old records, id),
+    )
+  }
+
+  origin: Origin = match @screen {
+    :queue => :entry(@entry)
+    :pictures => :picture(@picture)
+    :shoot => :shoot(@shoot, @selected_subject())
+  }
+
+  spec before = @work.decided
+  step = @work.revise(shoot, records)
+  @history.push(Done { step, summary, origin, queued, before: proof_only(before) })
 }
 
 // Goes back to where the change was made, so that nothing is undone out of sight.

@@ -80,7 +80,6 @@ pub fn App.correct(edit self, wanted: Correction) {
   @notice.add(" {summary}.")
 
   selected = @selected_subject()
-  origin: Origin = if @screen is :shoot { :shoot(at, selected) } else { :picture(@picture) }
 
   // A change decides tags that were taken without asking, and those join the queue.
   queued: Queued? = if wanted is :change(_, _) {
@@ -89,9 +88,7 @@ pub fn App.correct(edit self, wanted: Correction) {
     none
   }
 
-  spec earlier = @work.decided
-  step = @work.revise(at, plan.changed)
-  @history.push(Done { step, summary, origin, queued, before: proof_only(earlier) })
+  @commit(at, take plan.changed, summary, queued)
   if queued is some(kept) { @requeue(kept) }
 
   if @screen is :shoot {
