@@ -3,9 +3,10 @@ part app_rules, app_shoot
 
 import ./batch { Shoot }
 import ./caption { Caption }
-import ./correction { Correction, Plan, Scope }
+import ./correction { Correction, Scope }
 import ./decisions { Change, Decisions, PictureId, Records, Undo }
 import ./earlier { Earlier }
+import ./notices
 import ./overview { Tally }
 import ./question { Group, Member, Question }
 import ./queue { Entry }
@@ -105,27 +106,7 @@ pub type App {
 pub fn App.new(take work: Review) -> App {
   var app = App { work }
   app.go_to(app.work.next_open(0) else 0)
-
-  // The count comes ahead of any names, which might push it off the screen.
-  var notices = List<Text>()
-  if app.work.reopened_count > 0 {
-    pictures = app.work.reopened_count.with_noun(
-      "picture whose new caption disagrees",
-      "pictures whose new captions disagree",
-    )
-    notices.push("Reopened {pictures}.")
-  }
-
-  lost = app.work.lost_subjects().keys()
-  if not lost.is_empty() {
-    count = lost.size.with_noun("subject")
-    hint = if lost.size > 1 { " (quit to see them all)" } else { "" }
-    notices.push(
-      "Decisions about {count} that left the vocabulary don't apply{hint}: {lost.join("; ")}"
-    )
-  }
-
-  app.notice = notices.join(" ")
+  app.notice = notices.at_start(app.work)
   app
 }
 
@@ -445,19 +426,19 @@ pub fn App.remove_or_restore(edit self) {
   before = @work.keyword_lines(@picture)
   line = before.get(@keyword) else return
   name = @work.tree.subjects[line.subject].name
-  is_restoring = line.status is :removed
-  place = @work.places[@picture]
-  change: Change = if is_restoring { :restore(name) } else { :remove(name) }
-  records = @work.decided.records_after(@work.shoots[place.shoot], [place.picture], change)
+  (change, verb): (Change, Str) = if line.status is :removed {
+    (:restore(name), "restored to")
+  } else {
+    (:remove(name), "removed from")
+  }
 
-  verb = if is_restoring { "restored to" } else { "removed from" }
+  place = @work.places[@picture]
+  records = @work.decided.records_after(@work.shoots[place.shoot], [place.picture], change)
   summary = "{name} is {verb} {@work.picture(@picture).file}"
   @commit(place.shoot, records, summary)
 
-  after = Set.of(@work.keyword_lines(@picture).map(other => other.subject))
-  gone = before.filter(other => other.subject != line.subject and not after.has(other.subject))
-  names = gone.map(other => @work.tree.subjects[other.subject].name).join(", ")
-  @notice = if gone.is_empty() { "{summary}." } else { "{summary}, along with {names}." }
+  others = before.filter(other => other.subject != line.subject)
+  @notice = notices.after_removal(@work.tree, summary, others, @work.keyword_lines(@picture))
 }
 
 // Open tags are left out of an export, so the editor has to agree to that first.

@@ -68,16 +68,9 @@ pub fn App.correct(edit self, wanted: Correction) {
   (at, scope) = @target() else return
   shoot = @work.shoots[at]
   plan = correction.plan(@work.tree, shoot, @work.decided, wanted, scope)
-  @notice = report(plan)
+  summary = notices.summary(@work.tree, shoot, wanted, scope, plan.changed.size)
+  @notice = notices.after_correction(plan, summary)
   if plan.changed.is_empty() { return }
-
-  pictures: Text = match scope {
-    :whole_shoot => "{plan.changed.size.with_noun("picture")} of {shoot.id.title()}"
-    :picture(only) => shoot.pictures[only].file
-  }
-
-  summary = "{describe(@work.tree, wanted)} {pictures}"
-  @notice.add(" {summary}.")
 
   selected = @selected_subject()
 
@@ -109,28 +102,4 @@ fn App.requeue(edit self, kept: Queued) {
   same = @work.entries.find_where(entry => current == (entry.shoot, entry.tag.key))
   if same is none { @row = 0 }
   @ask(same else min(@entry, @work.entries.size - 1))
-}
-
-fn describe(tree: Vocabulary, wanted: Correction) -> Text {
-  match wanted {
-    :remove(subject) => "{tree.name(subject)} is removed from"
-    :restore(subject) => "{tree.name(subject)} is restored to"
-    :add(subject) => "{tree.name(subject)} is added to"
-    :change(from, to) => "{tree.name(from)} is changed to {tree.name(to)} on"
-  }
-}
-
-// The counts come ahead of any name, which might push them off the screen.
-fn report(plan: Plan) -> Text {
-  var text = "{plan.changed.size.with_noun("picture")} changed."
-  if plan.cut_count > 0 {
-    text.add(" The limit now cuts a keyword on {plan.cut_count.with_noun("picture")}.")
-  }
-
-  if not plan.left_out.is_empty() {
-    count = plan.left_out.size.with_noun("was", "were")
-    text.add(" {count} left out: {plan.left_out.join(", ")}.")
-  }
-
-  text
 }

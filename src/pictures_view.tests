@@ -1,5 +1,5 @@
 import ./fixtures { heron, trout }
-import ./harness { desk_of, desk_tagged, down, right, screen_after }
+import ./harness { desk_of, desk_tagged, down, right, screen_after, up }
 
 test "Tab shows the picture's keywords, and why each is there" {
   screen = screen_after("\r\t")
@@ -24,6 +24,12 @@ test "a removal is taken back by x on its row, or by undo from either screen" {
   before = desk.exported()
   screen = desk.press("\t{right}x" + each(down.repeat(9) + "x", "u", "\tu"))
   expect desk.exported() == before and screen.contains("1 Heron")
+}
+
+test "a keyword that's restored with nothing to support it isn't said to have gone" {
+  var desk = desk_tagged(["night"])
+  desk.press("\t{right}{down}x{up}xx")
+  expect desk.shows("Time of day is restored to 1.jpg.") and desk.exported() == [""]
 }
 
 test "Enter goes to the keywords, Delete removes one, and Esc goes back to the pictures" {
