@@ -5,23 +5,14 @@ import ./batch { Shoot }
 import ./caption { Caption }
 import ./correction { Correction, Scope }
 import ./decisions { Change, Decisions, PictureId, Records, Undo }
-import ./earlier { Earlier }
+import ./earlier
 import ./notices
-import ./overview { Tally }
-import ./question { Group, Member, Question }
+import ./question { Member }
 import ./queue { Entry }
 import ./review { Place, Review }
+import ./screens { PicturesState, QueueState, ShootState }
 import ./tagging
 import ./vocabulary { SubjectId, Vocabulary, is_called }
-
-// How many pictures of a group are listed, unless the editor asks for them all. A long group would
-// otherwise hide those that are set apart.
-pub const preview_size = 3
-
-const no_question = Question { meanings: [], groups: [] }
-
-// A row is a group's heading, or one of its members. The keys act on all that the row stands for.
-pub data Row { group: Size, member: Size? = none }
 
 pub type Screen = queue | pictures | shoot
 
@@ -52,23 +43,12 @@ type Origin = entry(Size) | picture(Size) | shoot(Size, selected: SubjectId?)
 pub type App {
   pub readonly work: Review,
   pub readonly screen: Screen = :queue,
-  pub readonly entry: Size = 0,
-  // The current entry's question and its rows, which are empty if the queue is.
-  pub readonly asked: Question = no_question,
-  pub readonly rows: List<Row> = [],
-  // Its earlier answer. Finding that reads every saved decision, so it isn't done for each frame.
-  pub readonly earlier_answer: Earlier? = none,
-  pub row: Size = 0,
-  pub readonly is_expanded: Bool = false,
-  pub search: Search? = none,
-  // The selection on the pictures' screen.
-  pub readonly picture: Size = 0,
-  pub keyword: Size = 0,
-  // The shoot's screen: its shoot, that shoot's subjects, the selected one, and the way back.
-  pub readonly shoot: Size = 0,
-  pub readonly tallies: List<Tally> = [],
-  pub tally: Size = 0,
+  // Where the shoot's screen goes back to.
   came_from: Screen = :queue,
+  pub readonly queue: QueueState = QueueState(),
+  pub pictures: PicturesState = PicturesState(),
+  pub shoot: ShootState = ShootState(),
+  pub search: Search? = none,
   pub export: Export = :idle,
   pub notice: Text = "",
   // Why the latest decisions aren't on the disk.
@@ -76,8 +56,8 @@ pub type App {
   history: List<Done> = [],
 }
   // The pictures that are listed are those of the current entry's shoot, with their own captions.
-  claim if @work.entries.get(@entry) is some(current) {
-    @asked.is_about(@work.tree, @work.shoots[current.shoot], current)
+  claim if @work.entries.get(@queue.entry) is some(current) {
+    @queue.asked.is_about(@work.tree, @work.shoots[current.shoot], current)
   }
   // Each step of the history leads back from the next one, or from the present.
   claim every at, done in @history {
@@ -98,7 +78,7 @@ pub type App {
   claim every method except [commit, undo, remove_or_restore, correct] {
     every id: PictureId {
       identical(@work.decided.about(id), (old @work).decided.about(id))
-        or ((old @work).entries.get(old @entry) is some(current)
+        or ((old @work).entries.get(old @queue.entry) is some(current)
           and id.shoot == (old @work).shoots[current.shoot].id)
     }
   }
@@ -110,57 +90,32 @@ pub fn App.new(take work: Review) -> App {
   app
 }
 
-pub fn App.current_entry(self) -> read Entry? { @work.entries.get(@entry) }
-
-pub fn App.current_group(self) -> read Group? { @asked.groups[(try @rows.get(@row)).group] }
+pub fn App.current_entry(self) -> read Entry? { @work.entries.get(@queue.entry) }
 
 // The shoot that the keys act on. An empty queue has none.
 pub fn App.current_shoot(self) -> read Shoot? {
   match @screen {
     :queue => @work.shoots[(try @current_entry()).shoot]
-    :pictures => @work.shoots[@work.places[@picture].shoot]
-    :shoot => @work.shoots[@shoot]
+    :pictures => @work.shoots[@work.places[@pictures.picture].shoot]
+    :shoot => @work.shoots[@shoot.position]
   }
 }
 
 // Does nothing past either end of the queue.
 pub fn App.go_to(edit self, entry: Int) {
   if not 0 <= entry < @work.entries.size { return }
-  (@row, @is_expanded) = (0, false)
   @notice.clear()
-  @ask(entry)
+  @queue.go_to(@work, entry)
 }
 
 pub fn App.go_to_next_open(edit self) {
   if @work.entries.is_empty() { return }
-  if @work.next_open(@entry + 1) is some(next) { @go_to(next) }
+  if @work.next_open(@queue.entry + 1) is some(next) { @go_to(next) }
 }
 
-pub fn App.toggle_expanded(edit self) {
-  selected = @rows.get(@row) else return
-  @is_expanded = not @is_expanded
-  @rows = list_rows(@asked, @is_expanded)
-  @row = @rows.find_where(row => row.group == selected.group) else panic("a group has a heading")
-}
+pub fn App.select_row(edit self, row: Size) { @queue.row = row }
 
-fn App.ask(edit self, entry: Size) {
-  @asked = @work.ask(entry)
-  @earlier_answer = @work.earlier_answer(entry)
-  @entry = entry
-  @rows = list_rows(@asked, @is_expanded)
-  if @row >= @rows.size { @row = 0 }
-}
-
-fn list_rows(asked: Question, is_expanded: Bool) -> List<Row> {
-  var rows = List<Row>()
-  for at, group in asked.groups {
-    rows.push(Row { group: at })
-    shown = if is_expanded { group.members.size } else { min(group.members.size, preview_size) }
-    for member in 0..shown { rows.push(Row { group: at, member }) }
-  }
-
-  rows
-}
+pub fn App.toggle_expanded(edit self) { @queue.toggle_expanded() }
 
 fn App.selected_members(self) -> List<Member> {
   claim every picture: Size {
@@ -169,13 +124,13 @@ fn App.selected_members(self) -> List<Member> {
 
   claim every subject: SubjectId {
     every member in result {
-      @entry >= @work.entries.size
+      @queue.entry >= @work.entries.size
         or member.verdict.agrees(subject) == @agrees(member.picture, subject)
     }
   }
 
-  row = @rows.get(@row) else return []
-  members = @asked.groups[row.group].members
+  row = @queue.rows.get(@queue.row) else return []
+  members = @queue.asked.groups[row.group].members
   if row.member is some(at) { [members[at]] } else { members }
 }
 
@@ -187,12 +142,10 @@ fn positions(members: [Member]) -> List<Size> {
   members.map(member => member.picture)
 }
 
-pub fn App.suggestion(self) -> SubjectId? { @asked.suggestion((try @current_group()).standing) }
-
 pub fn App.accept_suggestion(edit self) {
-  if @suggestion() is some(subject) {
+  if @queue.suggestion() is some(subject) {
     @choose(subject)
-  } else if @current_group() is some(group) and group.standing.is_open() {
+  } else if @queue.selected_group() is some(group) and group.standing.is_open() {
     @notice = "There's no suggestion for this tag. Press a number, / to search, or d to discard."
   }
 }
@@ -214,7 +167,7 @@ pub fn App.choose(edit self, subject: SubjectId) {
 // Gives the current tag's earlier answer to its open pictures, whichever row is selected.
 pub fn App.repeat_answer(edit self) {
   spec was = old self
-  claim if was.work.entries.get(was.entry) is some(current)
+  claim if was.work.entries.get(was.queue.entry) is some(current)
       and earlier.find(
         was.work.tree,
         was.work.decided,
@@ -229,7 +182,7 @@ pub fn App.repeat_answer(edit self) {
   // A picture whose tag is settled or discarded keeps all that it had, in any shoot.
   claim every id: PictureId {
     identical(@work.decided.about(id), was.work.decided.about(id))
-      or (was.work.entries.get(was.entry) is some(current)
+      or (was.work.entries.get(was.queue.entry) is some(current)
         and tagging.reading(was.work.tree, was.work.decided.about(id), current.tag.key) is :open)
   }
 
@@ -239,8 +192,13 @@ pub fn App.repeat_answer(edit self) {
   }
 
   tag = entry.tag
-  found = @work.earlier_answer(@entry) else {
-    reason = if @work.is_open[@entry] { "has no earlier answer" } else { "is already settled here" }
+  found = @work.earlier_answer(@queue.entry) else {
+    reason = if @work.is_open[@queue.entry] {
+      "has no earlier answer"
+    } else {
+      "is already settled here"
+    }
+
     @notice = "Nothing changed: “{tag.text}” {reason}."
     return
   }
@@ -257,7 +215,7 @@ pub fn App.repeat_answer(edit self) {
   }
 
   // Any pictures that stay out will be at the top.
-  @row = 0
+  @queue.row = 0
   @decide(reach.pictures, :choose(tag.key, choice), "“{tag.text}” is {outcome}")
   @report_held(reach.held)
 }
@@ -281,7 +239,7 @@ fn App.new_search(self, purpose: Purpose, query: Str) -> Search {
   found: List<SubjectId> = if not query.is_blank() {
     @work.tree.search(query)
   } else if purpose is :meaning {
-    @asked.meanings.map(meaning => meaning.subject)
+    @queue.asked.meanings.map(meaning => meaning.subject)
   } else {
     []
   }
@@ -299,7 +257,7 @@ pub fn App.take_found(edit self) -> SubjectId? {
 
 pub fn App.discard(edit self) {
   spec was = old self
-  claim if was.work.entries.get(was.entry) is some(entry) {
+  claim if was.work.entries.get(was.queue.entry) is some(entry) {
     changes_just(
       was.work.decided,
       @work.decided,
@@ -315,8 +273,8 @@ pub fn App.discard(edit self) {
 
 pub fn App.reopen(edit self) {
   spec was = old self
-  claim if was.work.entries.get(was.entry) is some(entry) {
-    if was.current_group() is some(group) and group.standing is :chosen(_) | :discarded {
+  claim if was.work.entries.get(was.queue.entry) is some(entry) {
+    if was.queue.selected_group() is some(group) and group.standing is :chosen(_) | :discarded {
       changes_just(
         was.work.decided,
         @work.decided,
@@ -330,7 +288,7 @@ pub fn App.reopen(edit self) {
   }
 
   tag = (@current_entry() else return).tag
-  if (@current_group() else return).standing.is_open() { return }
+  if (@queue.selected_group() else return).standing.is_open() { return }
   outcome = if @work.tree.sure_meaning(tag.key) is some(subject) {
     "now stands for {@work.tree.name(subject)}"
   } else {
@@ -345,28 +303,28 @@ fn App.decide(edit self, pictures: [Size], change: Change, what: Str) {
   claim changes_just(
     (old @work).decided,
     @work.decided,
-    (old @work).shoots[(old @work).entries[old @entry].shoot],
+    (old @work).shoots[(old @work).entries[old @queue.entry].shoot],
     change,
     at => pictures.has(at),
   )
 
   // No other record changes, even that of a picture that's no longer in the file.
   claim every id: PictureId {
-    current = (old @work).shoots[(old @work).entries[old @entry].shoot]
+    current = (old @work).shoots[(old @work).entries[old @queue.entry].shoot]
     identical(@work.decided.about(id), (old @work).decided.about(id))
       or (id.shoot == current.id and any at in pictures { id.file == current.pictures[at].file })
   }
 
-  shoot = @work.entries[@entry].shoot
-  was_open = @work.is_open[@entry]
+  shoot = @work.entries[@queue.entry].shoot
+  was_open = @work.is_open[@queue.entry]
   summary = "{what} on {pictures.size.with_noun("picture")} of {@work.shoots[shoot].id.title()}"
   @commit(shoot, @work.decided.records_after(@work.shoots[shoot], pictures, change), summary)
 
-  if @rows[@row].member is none { @row = 0 }
-  if was_open and not @work.is_open[@entry] and @work.next_open(@entry) is some(next) {
+  if @queue.rows[@queue.row].member is none { @queue.row = 0 }
+  if was_open and not @work.is_open[@queue.entry] and @work.next_open(@queue.entry) is some(next) {
     @go_to(next)
   } else {
-    @ask(@entry)
+    @queue.ask(@work, @queue.entry)
   }
 
   @notice = "{summary}."
@@ -387,44 +345,44 @@ fn App.show(edit self, screen: Screen) {
   @screen = screen
 
   // What was done on another screen may have changed the clues.
-  if screen is :queue and not @work.entries.is_empty() { @ask(@entry) }
+  if screen is :queue and not @work.entries.is_empty() { @queue.ask(@work, @queue.entry) }
 }
 
 // Selects the picture that the queue is on. On a group's row, any picture of its shoot will do, so
 // that going back and forth doesn't lose the editor's place.
 fn App.follow_queue(edit self) {
   shoot = (@current_entry() else return).shoot
-  if @rows[@row].member is none and @work.places[@picture].shoot == shoot { return }
-  place = Place { shoot, picture: @selected_members()[0].picture }
-  @select_picture(@work.places.find(place) else panic("every picture has a place"))
-}
+  if @queue.rows[@queue.row].member is none and @work.places[@pictures.picture].shoot == shoot {
+    return
+  }
 
-pub fn App.select_picture(edit self, picture: Size) {
-  if picture != @picture { (@picture, @keyword) = (picture, 0) }
+  place = Place { shoot, picture: @selected_members()[0].picture }
+  @pictures.select(@work.places.find(place) else panic("every picture has a place"))
 }
 
 // Removes the selected keyword from this one picture, or restores it if it was removed.
 pub fn App.remove_or_restore(edit self) {
   claim every id: PictureId {
     identical(@work.decided.about(id), (old @work).decided.about(id))
-      or (id.shoot == @work.shoots[@work.places[@picture].shoot].id
-        and id.file == @work.picture(@picture).file)
+      or (id.shoot == @work.shoots[@work.places[@pictures.picture].shoot].id
+        and id.file == @work.picture(@pictures.picture).file)
   }
 
   // The selected keyword changes, and nothing else on that picture does.
   spec was = old self
-  claim if was.work.keyword_lines(was.picture).get(was.keyword) is some(selected) {
+  claim if was.work.keyword_lines(was.pictures.picture).get(was.pictures.keyword)
+      is some(selected) {
     keyword = was.work.tree.subjects[selected.subject].name
     change: Change = if selected.status is :removed { :restore(keyword) } else { :remove(keyword) }
     change.turns(
-      was.work.picture(was.picture).caption,
-      was.work.edits(was.picture),
-      @work.edits(was.picture),
+      was.work.picture(was.pictures.picture).caption,
+      was.work.edits(was.pictures.picture),
+      @work.edits(was.pictures.picture),
     )
   }
 
-  before = @work.keyword_lines(@picture)
-  line = before.get(@keyword) else return
+  before = @work.keyword_lines(@pictures.picture)
+  line = before.get(@pictures.keyword) else return
   name = @work.tree.subjects[line.subject].name
   (change, verb): (Change, Str) = if line.status is :removed {
     (:restore(name), "restored to")
@@ -432,13 +390,14 @@ pub fn App.remove_or_restore(edit self) {
     (:remove(name), "removed from")
   }
 
-  place = @work.places[@picture]
+  place = @work.places[@pictures.picture]
   records = @work.decided.records_after(@work.shoots[place.shoot], [place.picture], change)
-  summary = "{name} is {verb} {@work.picture(@picture).file}"
+  summary = "{name} is {verb} {@work.picture(@pictures.picture).file}"
   @commit(place.shoot, records, summary)
 
   others = before.filter(other => other.subject != line.subject)
-  @notice = notices.after_removal(@work.tree, summary, others, @work.keyword_lines(@picture))
+  @notice =
+    notices.after_removal(@work.tree, summary, others, @work.keyword_lines(@pictures.picture))
 }
 
 // Open tags are left out of an export, so the editor has to agree to that first.
@@ -462,9 +421,9 @@ fn App.commit(
   }
 
   origin: Origin = match @screen {
-    :queue => :entry(@entry)
-    :pictures => :picture(@picture)
-    :shoot => :shoot(@shoot, @selected_subject())
+    :queue => :entry(@queue.entry)
+    :pictures => :picture(@pictures.picture)
+    :shoot => :shoot(@shoot.position, @shoot.selected_subject())
   }
 
   spec before = @work.decided
@@ -496,12 +455,9 @@ pub fn App.undo(edit self) {
     }
     :picture(picture) => {
       @screen = :pictures
-      @select_picture(picture)
+      @pictures.select(picture)
     }
-    :shoot(shoot, selected) => {
-      @go_to_shoot(shoot)
-      @select_subject(selected)
-    }
+    :shoot(shoot, selected) => { @go_to_shoot(shoot, selected) }
   }
 
   @notice = "Undone: {done.summary}."

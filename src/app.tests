@@ -18,17 +18,17 @@ fn cranes(app: App) -> List<Text> {
 test "accepting goes group by group, and then on to the next shoot" {
   var app = App.new(review_of(two_shoots))
   app.accept_suggestion()
-  expect cranes(app) == [bird, bird, "-", "-"] and app.entry == 0
+  expect cranes(app) == [bird, bird, "-", "-"] and app.queue.entry == 0
   expect app.notice == "“crane” is Crane (bird) on 2 pictures of Marsh."
   app.accept_suggestion()
-  expect cranes(app) == [bird, bird, machine, "-"] and app.entry == 1
+  expect cranes(app) == [bird, bird, machine, "-"] and app.queue.entry == 1
   app.discard()
   expect cranes(app) == [bird, bird, machine, "-"] and app.work.open_count() == 0
 }
 
 test "a picture's own row decides that picture alone" {
   var app = App.new(review_of(two_shoots))
-  app.row = 2
+  app.select_row(2)
   app.choose(subject(app.work.tree, machine))
   expect cranes(app) == ["-", machine, "-", "-"]
 }
@@ -53,14 +53,16 @@ test "undo returns to the entry, and a settled group can be reopened" {
   app.reopen()
   expect cranes(app) == [bird, bird, machine, "-"] and app.work.open_count() == 1
   for _ in 0..3 { app.undo() }
-  expect cranes(app) == [bird, bird, "-", "-"] and app.entry == 0 and app.work.open_count() == 2
+  expect cranes(app) == [bird, bird, "-", "-"]
+    and app.queue.entry == 0
+    and app.work.open_count() == 2
 }
 
 test "a long group is cut short on the screen, but is decided whole" {
   var app = App.new(review_of(List.filled_by(5, at => "Marsh,{at},,crane; heron").join("\n")))
-  expect app.rows.size == 4
+  expect app.queue.rows.size == 4
   app.toggle_expanded()
-  expect app.rows.size == 6
+  expect app.queue.rows.size == 6
   app.toggle_expanded()
   app.accept_suggestion()
   expect cranes(app) == List.filled(5, Text(bird))

@@ -4,8 +4,8 @@ part of app
 
 // Whether the selected row stands for the picture at this position in the current entry's shoot.
 spec fn App.is_selected(self, picture: Size) -> Bool {
-  row = @rows.get(@row) else return false
-  group = @asked.groups.get(row.group) else return false
+  row = @queue.rows.get(@queue.row) else return false
+  group = @queue.asked.groups.get(row.group) else return false
   any at, member in group.members {
     member.picture == picture and (row.member is none or row.member == at)
   }
@@ -13,14 +13,14 @@ spec fn App.is_selected(self, picture: Size) -> Bool {
 
 spec fn App.agrees(self, picture: Size, subject: SubjectId) -> Bool {
   opaque
-  entry = @work.entries.get(@entry) else return false
+  entry = @work.entries.get(@queue.entry) else return false
   found = @work.shoots[entry.shoot].pictures.get(picture) else return false
   Caption(@work.tree, found.caption).agrees(@work.tree, entry.tag.key, subject)
 }
 
 // The editor overrules captions by selecting only those that disagree with her choice.
 spec fn App.is_overruling(self, subject: SubjectId) -> Bool {
-  entry = @work.entries.get(@entry) else return true
+  entry = @work.entries.get(@queue.entry) else return true
   every picture in 0..@work.shoots[entry.shoot].pictures.size {
     not (@is_selected(picture) and @agrees(picture, subject))
   }
@@ -46,7 +46,7 @@ spec fn changes_just(
 
 // A choice reaches the selected pictures whose captions agree with it, or all of them if none do.
 spec fn is_choice(was: App, subject: SubjectId, after: Decisions) -> Bool {
-  entry = was.work.entries.get(was.entry) else return true
+  entry = was.work.entries.get(was.queue.entry) else return true
   Int(subject) < was.work.tree.subjects.size
     and changes_just(
       was.work.decided,
@@ -59,7 +59,7 @@ spec fn is_choice(was: App, subject: SubjectId, after: Decisions) -> Bool {
 
 // An answer that's repeated goes to just the pictures that are due it.
 spec fn is_repeat(was: App, answer: earlier.Answer, after: Decisions) -> Bool {
-  entry = was.work.entries.get(was.entry) else return false
+  entry = was.work.entries.get(was.queue.entry) else return false
   (tree, shoot, before) = (was.work.tree, was.work.shoots[entry.shoot], was.work.decided)
   if answer is :subject(subject) and Int(subject) >= tree.subjects.size { return false }
   choice: decisions.Choice = match answer {
@@ -102,10 +102,10 @@ spec fn is_correction(
 // alternative, or take one whose caption names only other meanings along with one whose caption
 // agrees.
 pub proof fn choice_heeds_names(was: App, subject: SubjectId, after: Decisions, at: Size) {
-  require is_choice(was, subject, after) and was.entry < was.work.entries.size
+  require is_choice(was, subject, after) and was.queue.entry < was.work.entries.size
 
   spec tree = was.work.tree
-  spec entry = was.work.entries[was.entry]
+  spec entry = was.work.entries[was.queue.entry]
   spec shoot = was.work.shoots[entry.shoot]
   claim if shoot.pictures.get(at) is some(picture) {
     id = PictureId { shoot: shoot.id, file: picture.file }
@@ -136,10 +136,10 @@ pub proof fn choice_heeds_names(was: App, subject: SubjectId, after: Decisions, 
 // A repeated subject never overrules a caption that names only other meanings, whatever is selected
 // and however few pictures are open. A subject that it mentions below one of those isn't another.
 pub proof fn repeat_heeds_names(was: App, subject: SubjectId, after: Decisions, at: Size) {
-  require is_repeat(was, :subject(subject), after) and was.entry < was.work.entries.size
+  require is_repeat(was, :subject(subject), after) and was.queue.entry < was.work.entries.size
 
   spec tree = was.work.tree
-  spec entry = was.work.entries[was.entry]
+  spec entry = was.work.entries[was.queue.entry]
   spec shoot = was.work.shoots[entry.shoot]
   claim if shoot.pictures.get(at) is some(picture)
       and Caption(tree, picture.caption).names_a_meaning(tree, entry.tag.key)

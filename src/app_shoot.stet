@@ -5,26 +5,18 @@ part of app
 pub fn App.toggle_shoot(edit self) {
   if @screen is :shoot { return @show(@came_from) }
   @go_to_shoot(match @screen {
-    :pictures => @work.places[@picture].shoot
+    :pictures => @work.places[@pictures.picture].shoot
     else => @current_entry()?.shoot else 0
   })
 }
 
 // Does nothing past either end of the batch.
-pub fn App.go_to_shoot(edit self, shoot: Int) {
+pub fn App.go_to_shoot(edit self, shoot: Int, selected: SubjectId? = none) {
   if not 0 <= shoot < @work.shoots.size { return }
   if @screen is not :shoot { @came_from = @screen }
-  (@screen, @shoot, @tally) = (:shoot, shoot, 0)
-  @tallies = @work.tallies(shoot)
+  @screen = :shoot
+  @shoot.go_to(@work, shoot, selected)
   @notice.clear()
-}
-
-pub fn App.selected_subject(self) -> SubjectId? { @tallies.get(@tally)?.subject }
-
-// If the subject isn't listed, the selection stays as near to its row as it can.
-fn App.select_subject(edit self, subject: SubjectId?) {
-  @tally = @tallies.find_where(tally => tally.subject == subject)
-    else min(@tally, max(@tallies.size - 1, 0))
 }
 
 // The shoot that a correction would be for, and which of its pictures. The queue has no
@@ -32,8 +24,11 @@ fn App.select_subject(edit self, subject: SubjectId?) {
 fn App.target(self) -> (Size, Scope)? {
   match @screen {
     :queue => none
-    :pictures => (@work.places[@picture].shoot, Scope.picture(@work.places[@picture].picture))
-    :shoot => (@shoot, Scope.whole_shoot)
+    :pictures => (
+      @work.places[@pictures.picture].shoot,
+      Scope.picture(@work.places[@pictures.picture].picture),
+    )
+    :shoot => (@shoot.position, Scope.whole_shoot)
   }
 }
 
@@ -57,11 +52,11 @@ pub fn App.correct(edit self, wanted: Correction) {
   }
 
   claim if was.screen is :shoot {
-    is_correction(was, was.shoot, :whole_shoot, wanted, @work.decided)
+    is_correction(was, was.shoot.position, :whole_shoot, wanted, @work.decided)
   }
 
   claim if was.screen is :pictures {
-    place = was.work.places[was.picture]
+    place = was.work.places[was.pictures.picture]
     is_correction(was, place.shoot, :picture(place.picture), wanted, @work.decided)
   }
 
@@ -72,8 +67,6 @@ pub fn App.correct(edit self, wanted: Correction) {
   @notice = notices.after_correction(plan, summary)
   if plan.changed.is_empty() { return }
 
-  selected = @selected_subject()
-
   // A change decides tags that were taken without asking, and those join the queue.
   queued: Queued? = if wanted is :change(_, _) {
     Queued { shoot: at, keys: @work.queued_keys(at) }
@@ -83,23 +76,18 @@ pub fn App.correct(edit self, wanted: Correction) {
 
   @commit(at, take plan.changed, summary, queued)
   if queued is some(kept) { @requeue(kept) }
-
   if @screen is :shoot {
-    @tallies = @work.tallies(at)
-
-    // If the old subject has gone from the list, the new one is selected.
-    if wanted is :change(_, to) { @select_subject(to) }
-    @select_subject(selected)
+    @shoot.recount(@work, if wanted is :change(_, to) { to } else { none })
   }
 }
 
 // The queue stays on its tag, unless that has left it.
 fn App.requeue(edit self, kept: Queued) {
   current = @current_entry().map(entry => (entry.shoot, copy entry.tag.key))
-  (@asked, @rows, @earlier_answer) = (no_question, [], none)
+  @queue.clear()
   @work.requeue(kept.shoot, kept.keys)
   if @work.entries.is_empty() { return }
   same = @work.entries.find_where(entry => current == (entry.shoot, entry.tag.key))
-  if same is none { @row = 0 }
-  @ask(same else min(@entry, @work.entries.size - 1))
+  if same is none { @queue.row = 0 }
+  @queue.ask(@work, same else min(@queue.entry, @work.entries.size - 1))
 }

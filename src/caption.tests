@@ -44,7 +44,7 @@ test "a phrase names its meaning though an earlier one overlaps it" {
   expect desk.screen.contains("1 Crane (bird) ◂ Enter")
   expect desk.screen.contains("! 1 picture set apart: Crane (origami)?")
   origami = subject(desk.state.work.tree, "Crane (origami)")
-  expect desk.state.asked.groups[1].members[0].verdict.words_for(origami)
+  expect desk.state.queue.asked.groups[1].members[0].verdict.words_for(origami)
     == ["folded paper", "paper crane"]
 
   desk.press("\r")
@@ -277,8 +277,8 @@ test "whatever the captions say, a choice reaches those that agree, or overrules
   var app = App.new(Review.new(tree, shoots_of(rows), Decisions.new()))
   app.toggle_expanded()
 
-  first = app.asked.meanings[0].subject
-  for group in app.asked.groups {
+  first = app.queue.asked.meanings[0].subject
+  for group in app.queue.asked.groups {
     for member in group.members {
       caption = captions[member.picture]
       expect (group.standing is :together) == should_agree(tree, caption, first)
@@ -287,10 +287,12 @@ test "whatever the captions say, a choice reaches those that agree, or overrules
   }
 
   for (row, choice) in choices {
-    app.row = row % app.rows.size
+    app.select_row(row % app.queue.rows.size)
     chosen = subject(tree, choice.subject_name)
-    members = app.asked.groups[app.rows[app.row].group].members.map(member => member.picture)
-    selected: List<Size> = if app.rows[app.row].member is some(at) {
+    members = app.queue.asked.groups[app.queue.rows[app.queue.row].group].members.map(
+      member => member.picture
+    )
+    selected: List<Size> = if app.queue.rows[app.queue.row].member is some(at) {
       [members[at]]
     } else {
       members

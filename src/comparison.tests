@@ -39,28 +39,28 @@ fn plain_earlier(found: Earlier) -> model.Earlier {
 
 // Compares the meanings, scores, groups, suggestions and earlier answer that are on the screen.
 fn expect_same_question(app: App, plain: Model) {
-  (shoot, tag) = plain.queue().get(app.entry) else return
-  expect plain.ranking(shoot, tag) == app.asked.meanings.map(meaning => Ranked {
+  (shoot, tag) = plain.queue().get(app.queue.entry) else return
+  expect plain.ranking(shoot, tag) == app.queue.asked.meanings.map(meaning => Ranked {
     subject: Size(Int(meaning.subject)),
     tags: meaning.tags.score,
     captions: meaning.captions,
   })
 
-  expect plain.groups(shoot, tag) == app.asked.groups.map(group => {
+  expect plain.groups(shoot, tag) == app.queue.asked.groups.map(group => {
     (plain_standing(group.standing), group.members.map(member => member.picture))
   })
 
-  for group in app.asked.groups {
+  for group in app.queue.asked.groups {
     expect plain.suggestion(shoot, tag, plain_standing(group.standing))
-      == app.asked.suggestion(group.standing).map(id => Size(Int(id)))
+      == app.queue.asked.suggestion(group.standing).map(id => Size(Int(id)))
   }
 
   offered = if plain.is_open(shoot, tag) { plain.earlier(shoot, tag) } else { none }
-  expect app.earlier_answer.map(found => plain_earlier(found)) == offered
+  expect app.queue.earlier_answer.map(found => plain_earlier(found)) == offered
 }
 
 fn expect_same_counts(app: App, plain: Model) {
-  expect plain.counts(app.shoot) == app.tallies.map(tally => {
+  expect plain.counts(app.shoot.position) == app.shoot.tallies.map(tally => {
     counts: [Int; 3] = [tally.count(:kept), tally.count(:cut), tally.count(:removed)]
     (Size(Int(tally.subject)), counts)
   })
@@ -143,9 +143,9 @@ fn act_in_queue(edit app: App, edit plain: Model, action: Action, edit rng: Rng)
   if rng.chance(0.3) { app.toggle_expanded() }
   expect_same_question(app, plain)
 
-  app.row = rng.below(app.rows.size)
-  row = app.rows[app.row]
-  (shoot, tag) = plain.queue()[app.entry]
+  app.select_row(rng.below(app.queue.rows.size))
+  row = app.queue.rows[app.queue.row]
+  (shoot, tag) = plain.queue()[app.queue.entry]
   (standing, members) = plain.groups(shoot, tag)[row.group]
   selected: List<Size> = if row.member is some(at) { [members[at]] } else { members }
 
@@ -183,7 +183,7 @@ fn act_in_queue(edit app: App, edit plain: Model, action: Action, edit rng: Rng)
 }
 
 fn repeat_in_both(edit app: App, edit plain: Model) -> Bool {
-  (shoot, tag) = plain.queue()[app.entry]
+  (shoot, tag) = plain.queue()[app.queue.entry]
   answer = plain.earlier(shoot, tag)?.answer
   app.repeat_answer()
   count = plain.repeat(shoot, tag)
@@ -200,20 +200,21 @@ fn repeat_in_both(edit app: App, edit plain: Model) -> Bool {
 fn go_to_picture(edit app: App, picture: Size) {
   if app.screen is :shoot { app.toggle_shoot() }
   if app.screen is :queue { app.switch_screen() }
-  app.select_picture(picture)
+  app.pictures.select(picture)
 }
 
 // The same for any line of any picture's keywords.
 fn act_on_keyword(edit app: App, edit plain: Model, edit rng: Rng) -> Bool {
   go_to_picture(edit app, rng.below(plain.pictures.size))
-  lines = plain.keywords(plain.pictures[app.picture]) + plain.pictures[app.picture].removed
-  expect app.work.keyword_lines(app.picture).map(line => Size(Int(line.subject))) == lines
+  lines = plain.keywords(plain.pictures[app.pictures.picture])
+    + plain.pictures[app.pictures.picture].removed
+  expect app.work.keyword_lines(app.pictures.picture).map(line => Size(Int(line.subject))) == lines
 
-  app.keyword = rng.below(max(lines.size, 1))
-  line = lines.get(app.keyword)
+  app.pictures.keyword = rng.below(max(lines.size, 1))
+  line = lines.get(app.pictures.keyword)
   app.remove_or_restore()
   keyword = line else return false
-  edit removed = plain.pictures[app.picture].removed
+  edit removed = plain.pictures[app.pictures.picture].removed
   if removed.has(keyword) {
     removed.retain(other => other != keyword)
   } else {
@@ -350,7 +351,7 @@ test "among many saved answers, p and its undo match a plain model's on every ta
   var app = app_for(plain, decided), past = List<Model>()
   for entry in 0..app.work.entries.size {
     app.go_to(entry)
-    app.row = rng.below(app.rows.size)
+    app.select_row(rng.below(app.queue.rows.size))
     expect_same_question(app, plain)
     before = plain
     if repeat_in_both(edit app, edit plain) { past.push(before) }
@@ -392,7 +393,7 @@ test "captions are read as the model reads them, however their phrases are tangl
 
   app = app_for(plain, Decisions.new())
   expect_same_question(app, plain)
-  for member in app.asked.groups.flat_map(group => group.members) {
+  for member in app.queue.asked.groups.flat_map(group => group.members) {
     named = plain.named(plain.pictures[member.picture].caption, "crane")
     for at in 0..plain.subjects.size {
       expect member.verdict.names(subject(app.work.tree, model.name(at))) == named.has(at)
@@ -440,7 +441,7 @@ test "the notice after reopening says what became of the tag, in any vocabulary"
     app.go_to(entry)
     app.reopen()
     expect app.notice.contains("reopened") == app.work.is_open[entry]
-    if app.asked.groups[0].standing is :chosen(id) {
+    if app.queue.asked.groups[0].standing is :chosen(id) {
       expect app.notice.contains(" {app.work.tree.name(id)} ")
     }
   }

@@ -153,8 +153,8 @@ test "p gives this shoot's own answer to its open pictures, though a settled one
   expect screen.contains("p Earlier answer: Crane (machine), on 1 picture of this shoot")
 
   desk.press(down.repeat(9))
-  expect desk.state.current_group()?.standing is some(:chosen(_))
-    and desk.state.rows[desk.state.row].member == 0
+  expect desk.state.queue.selected_group()?.standing is some(:chosen(_))
+    and desk.state.queue.rows[desk.state.queue.row].member == 0
   expect desk.press("p").contains("“crane” is Crane (machine) on 2 pictures of B.")
   expect desk.exported()
     == [bird_alone, bird_alone, bird_alone, machine_alone, machine_alone, machine_alone]
@@ -165,7 +165,7 @@ test "p never overrules a caption, however often it's pressed" {
   var desk = desk_of("A,1,Mist,crane\nB,1,{caption},crane\nB,2,Mist,crane")
   expect desk.press("1{down.repeat(9)}p")
     .contains("1 caption disagreed and stayed out. “crane” is Crane (bird) on 1 picture of B.")
-  expect desk.state.row == 0 and desk.exported() == [bird_alone, "", bird_alone]
+  expect desk.state.queue.row == 0 and desk.exported() == [bird_alone, "", bird_alone]
 
   expect desk.press("p{down}p")
     .contains("Nothing changed: every open picture's caption disagrees with Crane (bird).")

@@ -49,9 +49,9 @@ pub fn Desk.shows(self, words: Str) -> Bool {
 
 // Moves to a subject on the shoot's screen.
 pub fn Desk.select(edit self, name: Str) {
-  at = @state.tallies.find_where(tally => @state.work.tree.name(tally.subject) == name)
+  at = @state.shoot.tallies.find_where(tally => @state.work.tree.name(tally.subject) == name)
     else panic("{name} isn't listed")
-  @press(up.repeat(@state.tally) + down.repeat(at))
+  @press(up.repeat(@state.shoot.row) + down.repeat(at))
 }
 
 fn Desk.export_text(self) -> Text {

@@ -21,32 +21,42 @@ pub fn show(edit state: App) {
 }
 
 fn picture_list(edit state: App) {
-  selected = ui.list("batch", state.work.places.size, state.picture, at => {
+  selected = ui.list("batch", state.work.places.size, state.pictures.picture, at => {
     place = state.work.places[at]
     shoot = state.work.shoots[place.shoot]
     if place.picture == 0 { ui.label(shoot.id.title(), style: accent) }
     ui.label(" {shoot.pictures[place.picture].file}")
   })
 
-  state.select_picture(selected)
+  state.pictures.select(selected)
 }
 
 fn keyword_panel(edit state: App) {
-  title = copy state.work.picture(state.picture).file
+  title = copy state.work.picture(state.pictures.picture).file
   ui.panel(title, width: :fill, () => {
-    ui.column(height: :at_most(3), () => ui.text(state.work.picture(state.picture).caption))
-    ui.column(height: :at_most(3), () => ui.styled_text(tag_runs(state.work, state.picture)))
-    addition_line(state.work, state.picture)
+    ui.column(
+      height: :at_most(3),
+      () => ui.text(state.work.picture(state.pictures.picture).caption),
+    )
+    ui.column(
+      height: :at_most(3),
+      () => ui.styled_text(tag_runs(state.work, state.pictures.picture)),
+    )
+    addition_line(state.work, state.pictures.picture)
     ui.separator()
 
-    lines = state.work.keyword_lines(state.picture)
+    lines = state.work.keyword_lines(state.pictures.picture)
     kept = lines.count(line => line.status is :kept)
     ui.label("{kept} of {state.work.tree.limit.with_noun("keyword")} allowed", style: muted)
-    state.keyword =
-      ui.list("keywords", lines.size, state.keyword, at => keyword_row(state.work, at, lines[at]))
+    state.pictures.keyword = ui.list(
+      "keywords",
+      lines.size,
+      state.pictures.keyword,
+      at => keyword_row(state.work, at, lines[at]),
+    )
 
     if ui.is_pressed(:char('x')) or ui.is_pressed(:delete) { state.remove_or_restore() }
-    if lines.get(state.keyword) is some(line) and ui.is_pressed(:char('c')) {
+    if lines.get(state.pictures.keyword) is some(line) and ui.is_pressed(:char('c')) {
       state.start_change(line.subject)
     }
 

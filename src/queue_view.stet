@@ -3,10 +3,11 @@
 import unicode
 import extra/term_ui as ui
 import extra/tui { Run }
-import ./app { App, Row, preview_size }
+import ./app { App }
 import ./batch { Shoot }
 import ./earlier { Earlier }
 import ./question { Group, Meaning }
+import ./screens { Row, preview_size }
 import ./styles { accent, muted, plain, run, settled, strong, warning }
 
 const digits = ['1', '2', '3', '4', '5', '6', '7', '8', '9']
@@ -30,12 +31,12 @@ pub fn show(edit state: App) {
     question_panel(edit state)
   })
 
-  if state.earlier_answer is some(found) { earlier_line(state, found) }
+  if state.queue.earlier_answer is some(found) { earlier_line(state, found) }
 
   if ui.is_pressed(:enter) { state.accept_suggestion() }
   for at, digit in digits {
-    if at < state.asked.meanings.size and ui.is_pressed(:char(digit)) {
-      state.choose(state.asked.meanings[at].subject)
+    if at < state.queue.asked.meanings.size and ui.is_pressed(:char(digit)) {
+      state.choose(state.queue.asked.meanings[at].subject)
     }
   }
 
@@ -44,8 +45,8 @@ pub fn show(edit state: App) {
   if ui.is_pressed(:char('r')) { state.reopen() }
   if ui.is_pressed(:char(' ')) { state.toggle_expanded() }
   if ui.is_pressed(:char('n')) { state.go_to_next_open() }
-  if ui.is_pressed(:left) { state.go_to(state.entry - 1) }
-  if ui.is_pressed(:right) { state.go_to(state.entry + 1) }
+  if ui.is_pressed(:left) { state.go_to(state.queue.entry - 1) }
+  if ui.is_pressed(:right) { state.go_to(state.queue.entry + 1) }
 }
 
 // This is below the panels, where it has the whole width and no list of meanings can push it out.
@@ -64,7 +65,7 @@ fn earlier_line(state: App, found: Earlier) {
 }
 
 fn tag_list(edit state: App) {
-  selected = ui.list("tags", state.work.entries.size, state.entry, takes_focus: false, at => {
+  selected = ui.list("tags", state.work.entries.size, state.queue.entry, takes_focus: false, at => {
     entry = state.work.entries[at]
     if at == 0 or state.work.entries[at - 1].shoot != entry.shoot {
       ui.label(state.work.shoots[entry.shoot].id.title(), style: accent)
@@ -74,11 +75,11 @@ fn tag_list(edit state: App) {
     ui.styled_text([mark, run(entry.tag.text), run(" {entry.pictures.size}", muted)], wraps: false)
   })
 
-  if selected != state.entry { state.go_to(selected) }
+  if selected != state.queue.entry { state.go_to(selected) }
 }
 
 fn question_panel(edit state: App) {
-  entry = state.work.entries[state.entry]
+  entry = state.work.entries[state.queue.entry]
   ui.panel(
     "“{entry.tag.text}” in {state.work.shoots[entry.shoot].id.title()}",
     width: :fill,
@@ -86,19 +87,20 @@ fn question_panel(edit state: App) {
       meaning_list(state)
       ui.separator()
       shoot = state.work.shoots[entry.shoot]
-      state.row = ui.list(
+      selected = ui.list(
         "pictures",
-        state.rows.size,
-        state.row,
-        at => picture_row(state, shoot, state.rows[at]),
+        state.queue.rows.size,
+        state.queue.row,
+        at => picture_row(state, shoot, state.queue.rows[at]),
       )
+      state.select_row(selected)
     },
   )
 }
 
 fn meaning_list(state: App) {
-  meanings = state.asked.meanings
-  if state.work.tree.meanings(state.work.entries[state.entry].tag.key).is_empty() {
+  meanings = state.queue.asked.meanings
+  if state.work.tree.meanings(state.work.entries[state.queue.entry].tag.key).is_empty() {
     guess = if meanings.is_empty() { "." } else { ". Did they mean:" }
     ui.label("This isn't in the vocabulary{guess}", style: warning)
   }
@@ -112,12 +114,12 @@ fn meaning_list(state: App) {
 fn meaning_row(state: App, at: Size, meaning: Meaning) {
   tree = state.work.tree
   var heading: List<Run> = [run("{at + 1} ", accent), run(tree.name(meaning.subject), strong)]
-  if state.suggestion() == meaning.subject { heading.push(run(" ◂ Enter", settled)) }
+  if state.queue.suggestion() == meaning.subject { heading.push(run(" ◂ Enter", settled)) }
   heading.push(run("  {tree.path(meaning.subject)}", muted))
   ui.styled_text(heading, wraps: false)
 
-  if not 2 <= state.asked.meanings.size <= roomy_meanings { return }
-  best = state.asked.meanings[0].tags.score
+  if not 2 <= state.queue.asked.meanings.size <= roomy_meanings { return }
+  best = state.queue.asked.meanings[0].tags.score
   filled = if best == 0 { 0 } else { (meaning.tags.score * bar_width).ceil_div(best) }
   bar = "■".repeat(filled) + "·".repeat(bar_width - filled)
   words = if filled == 0 {
@@ -130,7 +132,7 @@ fn meaning_row(state: App, at: Size, meaning: Meaning) {
 }
 
 fn picture_row(state: App, shoot: Shoot, row: Row) {
-  group = state.asked.groups[row.group]
+  group = state.queue.asked.groups[row.group]
   at = row.member else return group_heading(state, group)
   member = group.members[at]
   picture = shoot.pictures[member.picture]
@@ -155,7 +157,7 @@ fn group_heading(state: App, group: Group) {
     :discarded => run("✗ {count}: discarded", plain)
   }
 
-  is_cut_short = not state.is_expanded and group.members.size > preview_size
+  is_cut_short = not state.queue.is_expanded and group.members.size > preview_size
   ui.styled_text(
     [heading, run(if is_cut_short { "  Space lists all" } else { "" }, muted)],
     wraps: false,

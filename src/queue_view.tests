@@ -49,5 +49,5 @@ test "Space lists all of a long group, so that its last picture can be decided a
 
   desk.press("{down.repeat(5)}d")
   expect desk.shows("? 4 pictures to decide") and desk.shows("✗ 1 picture: discarded")
-  expect desk.state.asked.groups[1].members.map(member => member.picture) == [4]
+  expect desk.state.queue.asked.groups[1].members.map(member => member.picture) == [4]
 }

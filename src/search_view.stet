@@ -28,13 +28,13 @@ pub fn show(edit state: App) {
 
 fn title(state: App, purpose: Purpose) -> Text {
   target = if state.screen is :pictures {
-    state.work.picture(state.picture).file[..]
+    state.work.picture(state.pictures.picture).file[..]
   } else {
     "this shoot"
   }
 
   match purpose {
-    :meaning => "What does “{state.work.entries[state.entry].tag.text}” mean here?"
+    :meaning => "What does “{state.work.entries[state.queue.entry].tag.text}” mean here?"
     :addition => "Add which subject to {target}?"
     :replacement(from) => "Change {state.work.tree.name(from)} to which subject, on {target}?"
   }

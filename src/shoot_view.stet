@@ -10,24 +10,28 @@ import ./styles { muted, plain, run, warning }
 const file_width = 24
 
 pub fn show(edit state: App) {
-  ui.panel("Shoot {state.shoot + 1} of {state.work.shoots.size}", height: :weighted(3), () => {
-    if state.tallies.is_empty() {
-      ui.text("These pictures have no keywords.")
-    } else {
-      subject_table(edit state)
-    }
-  })
+  ui.panel(
+    "Shoot {state.shoot.position + 1} of {state.work.shoots.size}",
+    height: :weighted(3),
+    () => {
+      if state.shoot.tallies.is_empty() {
+        ui.text("These pictures have no keywords.")
+      } else {
+        subject_table(edit state)
+      }
+    },
+  )
 
-  if state.tallies.get(state.tally) is some(tally) { subject_panel(state, tally) }
-  if state.selected_subject() is some(subject) {
+  if state.shoot.tallies.get(state.shoot.row) is some(tally) { subject_panel(state, tally) }
+  if state.shoot.selected_subject() is some(subject) {
     if ui.is_pressed(:char('x')) { state.correct(:remove(subject)) }
     if ui.is_pressed(:char('r')) { state.correct(:restore(subject)) }
     if ui.is_pressed(:char('c')) { state.start_change(subject) }
   }
 
   if ui.is_pressed(:char('a')) { state.open_search(:addition) }
-  if ui.is_pressed(:left) { state.go_to_shoot(state.shoot - 1) }
-  if ui.is_pressed(:right) { state.go_to_shoot(state.shoot + 1) }
+  if ui.is_pressed(:left) { state.go_to_shoot(state.shoot.position - 1) }
+  if ui.is_pressed(:right) { state.go_to_shoot(state.shoot.position + 1) }
 }
 
 fn subject_table(edit state: App) {
@@ -38,13 +42,13 @@ fn subject_table(edit state: App) {
     ui.TableColumn { title: "Removed", width: :fixed(8), align: :right },
   ]
 
-  state.tally = ui.table_list(
+  state.shoot.row = ui.table_list(
     "subjects",
     columns,
-    state.tallies.size,
-    state.tally,
+    state.shoot.tallies.size,
+    state.shoot.row,
     (at, column) => {
-      tally = state.tallies[at]
+      tally = state.shoot.tallies[at]
       if column == 0 { return ui.label(state.work.tree.name(tally.subject)) }
       count = tally.count([Status.kept, Status.cut, Status.removed][column - 1])
       ui.label(count.with_commas(), style: if count == 0 { muted } else { plain }, align: :right)
@@ -67,7 +71,7 @@ fn subject_panel(state: App, tally: Tally) {
       ui.label("You added it to {tally.added_count.with_noun("picture")}")
     }
 
-    ui.with_size((_, rows) => picture_rows(state.work.shoots[state.shoot], tally, rows))
+    ui.with_size((_, rows) => picture_rows(state.work.shoots[state.shoot.position], tally, rows))
   })
 }
 

@@ -6,7 +6,7 @@ test "with an empty queue, s lists the first shoot's subjects in the vocabulary'
   expect desk.shows("Trip (Ann)") and desk.shows("Subject Exported Over the limit Removed")
   for name in ["Animals", "Birds", "Turkey (bird)"] { expect desk.shows("{name} 2 0 0") }
   for name in ["Places", "Türkiye", "Istanbul"] { expect desk.shows("{name} 1 0 0") }
-  expect desk.state.tallies.map(tally => desk.state.work.tree.name(tally.subject))
+  expect desk.state.shoot.tallies.map(tally => desk.state.work.tree.name(tally.subject))
     == ["Animals", "Birds", "Turkey (bird)", "Places", "Türkiye", "Istanbul"]
 }
 

@@ -66,9 +66,9 @@ test "any shoot and photographer of up to 120 columns can be read, on every scre
 // A key acts on the tag's shoot, the selected picture's or the one whose screen this is.
 fn shoot_on_screen(state: App) -> Size {
   match state.screen {
-    :queue => state.work.entries[state.entry].shoot
-    :pictures => state.work.places[state.picture].shoot
-    :shoot => state.shoot
+    :queue => state.work.entries[state.queue.entry].shoot
+    :pictures => state.work.places[state.pictures.picture].shoot
+    :shoot => state.shoot.position
   }
 }
 
@@ -172,7 +172,9 @@ test "a key goes to the shoot that's shown when it's pressed, even in a burst of
 test "keys that are typed in a dialog don't reach the queue behind it" {
   var desk = example()
   desk.press(each("/\td1\t", "e\r1dr{right}x\tu"))
-  expect desk.state.work.revision == 0 and desk.state.entry == 0 and desk.state.screen is :queue
+  expect desk.state.work.revision == 0
+    and desk.state.queue.entry == 0
+    and desk.state.screen is :queue
 }
 
 const correcting_keys: List<Text> = [
