@@ -1,23 +1,5 @@
-// What the editor can do on the shoot's screen, and the same corrections for one picture.
+// What the editor can do to keywords, on one picture or on a whole shoot.
 part of app
-
-// Opens the shoot's screen, or goes back from it.
-pub fn App.toggle_shoot(edit self) {
-  if @screen is :shoot { return @show(@came_from) }
-  @go_to_shoot(match @screen {
-    :pictures => @work.places[@pictures.picture].shoot
-    else => @current_entry()?.shoot else 0
-  })
-}
-
-// Does nothing past either end of the batch.
-pub fn App.go_to_shoot(edit self, shoot: Int, selected: SubjectId? = none) {
-  if not 0 <= shoot < @work.shoots.size { return }
-  if @screen is not :shoot { @came_from = @screen }
-  @screen = :shoot
-  @shoot.go_to(@work, shoot, selected)
-  @notice.clear()
-}
 
 // The shoot that a correction would be for, and which of its pictures. The queue has no
 // corrections.
@@ -30,6 +12,46 @@ fn App.target(self) -> (Size, Scope)? {
     )
     :shoot => (@shoot.position, Scope.whole_shoot)
   }
+}
+
+// Removes the selected keyword from this one picture, or restores it if it was removed.
+pub fn App.remove_or_restore(edit self) {
+  claim every id: PictureId {
+    identical(@work.decided.about(id), (old @work).decided.about(id))
+      or (id.shoot == @work.shoots[@work.places[@pictures.picture].shoot].id
+        and id.file == @work.picture(@pictures.picture).file)
+  }
+
+  // The selected keyword changes, and nothing else on that picture does.
+  spec was = old self
+  claim if was.work.keyword_lines(was.pictures.picture).get(was.pictures.keyword)
+      is some(selected) {
+    keyword = was.work.tree.subjects[selected.subject].name
+    change: Change = if selected.status is :removed { :restore(keyword) } else { :remove(keyword) }
+    change.turns(
+      was.work.picture(was.pictures.picture).caption,
+      was.work.edits(was.pictures.picture),
+      @work.edits(was.pictures.picture),
+    )
+  }
+
+  before = @work.keyword_lines(@pictures.picture)
+  line = before.get(@pictures.keyword) else return
+  name = @work.tree.subjects[line.subject].name
+  (change, verb): (Change, Str) = if line.status is :removed {
+    (:restore(name), "restored to")
+  } else {
+    (:remove(name), "removed from")
+  }
+
+  place = @work.places[@pictures.picture]
+  records = @work.decided.records_after(@work.shoots[place.shoot], [place.picture], change)
+  summary = "{name} is {verb} {@work.picture(@pictures.picture).file}"
+  @commit(place.shoot, records, summary)
+
+  others = before.filter(other => other.subject != line.subject)
+  @notice =
+    notices.after_removal(@work.tree, summary, others, @work.keyword_lines(@pictures.picture))
 }
 
 // Searches for a subject to take this one's place, if anything stands for it.
