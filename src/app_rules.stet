@@ -1,4 +1,4 @@
-// The terms that the claims in app.stet use: which pictures a key acts on, and what it does to
+// The terms that the claims about App use: which pictures a key acts on, and what it does to
 // them.
 part of app
 
