@@ -87,11 +87,14 @@ pub fn App.new(take work: Review) -> App {
 
 pub fn App.current_entry(self) -> read Entry? { @work.entries.get(@queue.entry) }
 
+// Where the picture is that's selected on the pictures' screen.
+fn App.place(self) -> Place { @work.places[@pictures.picture] }
+
 // The shoot that the keys act on. An empty queue has none.
 pub fn App.current_shoot(self) -> read Shoot? {
   match @screen {
     :queue => @work.shoots[(try @current_entry()).shoot]
-    :pictures => @work.shoots[@work.places[@pictures.picture].shoot]
+    :pictures => @work.shoots[@place().shoot]
     :shoot => @work.shoots[@shoot.position]
   }
 }
@@ -111,7 +114,7 @@ pub fn App.switch_screen(edit self) {
 pub fn App.toggle_shoot(edit self) {
   if @screen is :shoot { return @show(@came_from) }
   @go_to_shoot(match @screen {
-    :pictures => @work.places[@pictures.picture].shoot
+    :pictures => @place().shoot
     else => @current_entry()?.shoot else 0
   })
 }
@@ -136,10 +139,7 @@ fn App.show(edit self, screen: Screen) {
 // that going back and forth doesn't lose the editor's place.
 fn App.follow_queue(edit self) {
   shoot = (@current_entry() else return).shoot
-  if @queue.rows[@queue.row].member is none and @work.places[@pictures.picture].shoot == shoot {
-    return
-  }
-
+  if @queue.rows[@queue.row].member is none and @place().shoot == shoot { return }
   place = Place { shoot, picture: @selected_members()[0].picture }
   @pictures.select(@work.places.find(place) else panic("every picture has a place"))
 }
@@ -201,7 +201,7 @@ pub fn App.undo(edit self) {
       @screen = :pictures
       @pictures.select(picture)
     }
-    :shoot(shoot, selected) => { @go_to_shoot(shoot, selected) }
+    :shoot(shoot, selected) => @go_to_shoot(shoot, selected)
   }
 
   @notice = "Undone: {done.summary}."

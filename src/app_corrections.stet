@@ -6,36 +6,30 @@ part of app
 fn App.target(self) -> (Size, Scope)? {
   match @screen {
     :queue => none
-    :pictures => (
-      @work.places[@pictures.picture].shoot,
-      Scope.picture(@work.places[@pictures.picture].picture),
-    )
+    :pictures => (@place().shoot, Scope.picture(@place().picture))
     :shoot => (@shoot.position, Scope.whole_shoot)
   }
 }
 
 // Removes the selected keyword from this one picture, or restores it if it was removed.
 pub fn App.remove_or_restore(edit self) {
+  spec was = old self
+  spec chosen = was.pictures.picture
   claim every id: PictureId {
-    identical(@work.decided.about(id), (old @work).decided.about(id))
-      or (id.shoot == @work.shoots[@work.places[@pictures.picture].shoot].id
-        and id.file == @work.picture(@pictures.picture).file)
+    identical(@work.decided.about(id), was.work.decided.about(id))
+      or (id.shoot == @work.shoots[@work.places[chosen].shoot].id
+        and id.file == @work.picture(chosen).file)
   }
 
   // The selected keyword changes, and nothing else on that picture does.
-  spec was = old self
-  claim if was.work.keyword_lines(was.pictures.picture).get(was.pictures.keyword)
-      is some(selected) {
+  claim if was.work.keyword_lines(chosen).get(was.pictures.keyword) is some(selected) {
     keyword = was.work.tree.subjects[selected.subject].name
     change: Change = if selected.status is :removed { :restore(keyword) } else { :remove(keyword) }
-    change.turns(
-      was.work.picture(was.pictures.picture).caption,
-      was.work.edits(was.pictures.picture),
-      @work.edits(was.pictures.picture),
-    )
+    change.turns(was.work.picture(chosen).caption, was.work.edits(chosen), @work.edits(chosen))
   }
 
-  before = @work.keyword_lines(@pictures.picture)
+  (at, place) = (@pictures.picture, @place())
+  before = @work.keyword_lines(at)
   line = before.get(@pictures.keyword) else return
   name = @work.tree.subjects[line.subject].name
   (change, verb): (Change, Str) = if line.status is :removed {
@@ -44,14 +38,12 @@ pub fn App.remove_or_restore(edit self) {
     (:remove(name), "removed from")
   }
 
-  place = @work.places[@pictures.picture]
   records = @work.decided.records_after(@work.shoots[place.shoot], [place.picture], change)
-  summary = "{name} is {verb} {@work.picture(@pictures.picture).file}"
+  summary = "{name} is {verb} {@work.picture(at).file}"
   @commit(place.shoot, records, summary)
 
   others = before.filter(other => other.subject != line.subject)
-  @notice =
-    notices.after_removal(@work.tree, summary, others, @work.keyword_lines(@pictures.picture))
+  @notice = notices.after_removal(@work.tree, summary, others, @work.keyword_lines(at))
 }
 
 // Searches for a subject to take this one's place, if anything stands for it.
@@ -89,18 +81,17 @@ pub fn App.correct(edit self, wanted: Correction) {
   @notice = notices.after_correction(plan, summary)
   if plan.changed.is_empty() { return }
 
-  // A change decides tags that were taken without asking, and those join the queue.
-  queued: Queued? = if wanted is :change(_, _) {
-    Queued { shoot: at, keys: @work.queued_keys(at) }
-  } else {
-    none
-  }
-
+  queued = @queued_before(wanted, at)
   @commit(at, take plan.changed, summary, queued)
   if queued is some(kept) { @requeue(kept) }
-  if @screen is :shoot {
-    @shoot.recount(@work, if wanted is :change(_, to) { to } else { none })
-  }
+  if @screen is :shoot { @shoot.recount(@work, wanted.replacement()) }
+}
+
+// A change decides tags that were taken without asking, and those join the queue. No other
+// correction alters which tags it has.
+fn App.queued_before(self, wanted: Correction, shoot: Size) -> Queued? {
+  if wanted is not :change(_, _) { return none }
+  Queued { shoot, keys: @work.queued_keys(shoot) }
 }
 
 // The queue stays on its tag, unless that has left it.

@@ -28,6 +28,11 @@ pub table Obstacle | reason: Str {
 
 type Outcome = unaffected | left_out | changed(Edits)
 
+// The subject that takes another's place, if this is a change.
+pub fn Correction.replacement(self) -> SubjectId? {
+  if self is :change(_, to) { to } else { none }
+}
+
 fn Scope.has(self, at: Size) -> Bool { self is :whole_shoot or self == :picture(at) }
 
 pub fn plan(
