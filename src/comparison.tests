@@ -312,7 +312,7 @@ test "whatever the editor does, the screen and the export match a plain model's"
       :correct => if act_on_shoot(edit app, edit plain, edit rng) { past.push(before) }
       :undo => for _ in 0..rng.between(1, 3) {
         app.undo()
-        if past.pop() is some(earlier) { plain = earlier }
+        if past.pop() is some(previous) { plain = previous }
       }
       :restart => {
         restart_both(edit app, edit plain, edit rng)

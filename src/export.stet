@@ -10,7 +10,7 @@ const heading: List<Text> = ["photographer", "shoot", "file", "caption", "keywor
 const file_column = 2
 
 // The heading, and then each picture in order, with the decisions about that picture and no others.
-spec fn sheet(tree: Vocabulary, shoots: [Shoot], decided: Decisions) -> [List<Text>] {
+spec fn expected_rows(tree: Vocabulary, shoots: [Shoot], decided: Decisions) -> [List<Text>] {
   [heading] + shoots.flat_map(shoot => shoot.pictures.map(picture => {
     row(tree, shoot.id, picture, decided.about(PictureId { shoot: shoot.id, file: picture.file }))
   }))
@@ -19,7 +19,7 @@ spec fn sheet(tree: Vocabulary, shoots: [Shoot], decided: Decisions) -> [List<Te
 pub fn to_csv(tree: Vocabulary, shoots: [Shoot], decided: Decisions) -> Text {
   // The text reads back as these cells, apart from the marks that keep one from being a formula.
   // Only plain file names may then be written again.
-  spec cells = sheet(tree, shoots, decided)
+  spec cells = expected_rows(tree, shoots, decided)
   claim if cells.all(each => not is_wrongly_marked(each[file_column])) {
     csv.is_written_table(result, cells, ',', true)
   }

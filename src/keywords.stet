@@ -25,10 +25,10 @@ spec fn is_general(tree: Vocabulary, subjects: [SubjectId], id: SubjectId) -> Bo
 // Nothing comes ahead of a subject below it, and nothing general comes ahead of anything specific.
 spec fn is_specific_first(tree: Vocabulary, ordered: [SubjectId]) -> Bool {
   every later in 0..ordered.size {
-    every earlier in 0..later {
-      not is_above(tree, ordered[earlier], ordered[later])
+    every ahead in 0..later {
+      not is_above(tree, ordered[ahead], ordered[later])
         and (is_general(tree, ordered, ordered[later])
-          or not is_general(tree, ordered, ordered[earlier]))
+          or not is_general(tree, ordered, ordered[ahead]))
     }
   }
 }
@@ -36,9 +36,9 @@ spec fn is_specific_first(tree: Vocabulary, ordered: [SubjectId]) -> Bool {
 // Among the specific subjects, and among the general ones, a deeper one comes first.
 spec fn is_deeper_first(tree: Vocabulary, ordered: [SubjectId]) -> Bool {
   every later in 0..ordered.size {
-    every earlier in 0..later {
-      is_general(tree, ordered, ordered[earlier]) != is_general(tree, ordered, ordered[later])
-        or depth(tree, ordered[earlier]) >= depth(tree, ordered[later])
+    every ahead in 0..later {
+      is_general(tree, ordered, ordered[ahead]) != is_general(tree, ordered, ordered[later])
+        or depth(tree, ordered[ahead]) >= depth(tree, ordered[later])
     }
   }
 }

@@ -10,8 +10,8 @@ import ./vocabulary { Vocabulary }
 spec fn is_outdated(tree: Vocabulary, picture: Picture, edits: Edits, key: Text) -> Bool {
   opaque
   picture.tags.any(tag => tag.key == key)
-    and edits.captions.get(key) is some(earlier)
-    and not phrase.differ_only_in_spacing(earlier, picture.caption)
+    and edits.captions.get(key) is some(made_under)
+    and not phrase.differ_only_in_spacing(made_under, picture.caption)
     and edits.choices.get(key) is some(:meaning(name))
     and tree.find(name) is some(subject)
     and not Caption(tree, picture.caption).agrees(tree, key, subject)
@@ -129,8 +129,8 @@ pub proof fn keeps_just_what_stands(
   claim every tag in picture.tags {
     if after.choices.get(tag.key) is some(:meaning(name))
         and tree.find(name) is some(subject)
-        and before.captions.get(tag.key) is some(earlier) {
-      phrase.differ_only_in_spacing(earlier, picture.caption)
+        and before.captions.get(tag.key) is some(made_under) {
+      phrase.differ_only_in_spacing(made_under, picture.caption)
         or Caption(tree, picture.caption).agrees(tree, tag.key, subject)
     }
   }

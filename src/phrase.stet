@@ -115,7 +115,8 @@ fn is_opening(char: Char) -> Bool { char is '(' | '（' }
 
 pub fn has_parentheses(text: Str) -> Bool { text.chars.any(char => is_opening(char)) }
 
-// Puts `gap` in place of each part in parentheses. One that has no partner is left where it is.
+// Puts `gap` in place of each part in parentheses, nested or full-width. A parenthesis that has no
+// partner is left where it is.
 pub fn without_parentheses(text: Str, gap: Str) -> Text {
   var rest = "", starts = List<Size>()
   for char in text.chars {
@@ -129,6 +130,14 @@ pub fn without_parentheses(text: Str, gap: Str) -> Text {
   }
 
   rest
+}
+
+// Drops the end of a name that ends in ")", from its last "(" on. This is an older rule than
+// `without_parentheses`, and it's kept so that no name stops answering to a tag. It doesn't pair
+// parentheses or know full-width ones, so "Kite (bird (Milvus))" still answers to "kite bird".
+pub fn before_last_opening(name: Str) -> Str {
+  (start, _) = name.cut_last('(')
+  if name.ends_with(")") and not start.is_blank() { start } else { name }
 }
 
 // Puts text on one line, with single spaces.

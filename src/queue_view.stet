@@ -1,6 +1,5 @@
 // The queue's screen: the tags on the left, and the current one's meanings and pictures on the
 // right.
-import unicode
 import extra/term_ui as ui
 import extra/tui { Run }
 import ./app { App }
@@ -8,11 +7,10 @@ import ./batch { Shoot }
 import ./earlier { Earlier }
 import ./question { Group, Meaning }
 import ./screens { Row, preview_size }
-import ./styles { accent, muted, plain, run, settled, strong, warning }
+import ./styles { accent, muted, plain, run, settled, short_file, strong, warning }
 
 const digits = ['1', '2', '3', '4', '5', '6', '7', '8', '9']
 const bar_width = 5
-const file_width = 24
 
 // With more meanings than this, each gets one line, to leave room for the pictures.
 const roomy_meanings = 4
@@ -143,7 +141,7 @@ fn picture_row(state: App, shoot: Shoot, row: Row) {
   }
 
   ui.row(() => {
-    ui.label("  {unicode.truncate_start(picture.file, file_width)} ", style: muted)
+    ui.label("  {short_file(picture.file)} ", style: muted)
     ui.styled_text(line, width: :fill)
   })
 }

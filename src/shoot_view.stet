@@ -1,13 +1,10 @@
 // The shoot's screen: its subjects at the top, and the selected one's tags and pictures below.
-import unicode
 import extra/term_ui as ui
 import ./app { App }
 import ./batch { Shoot }
 import ./overview { Tally }
 import ./sheet { Status }
-import ./styles { muted, plain, run, warning }
-
-const file_width = 24
+import ./styles { muted, plain, run, short_file, warning }
 
 pub fn show(edit state: App) {
   ui.panel(
@@ -79,7 +76,7 @@ fn picture_rows(shoot: Shoot, tally: Tally, rows: Size) {
   shown = if tally.pictures.size <= rows { tally.pictures.size } else { max(rows - 1, 0) }
   for (at, status) in tally.pictures[..shown] {
     picture = shoot.pictures[at]
-    file = run("{unicode.truncate_start(picture.file, file_width)} ", muted)
+    file = run("{short_file(picture.file)} ", muted)
     mark = match status {
       :kept => ""
       :cut => "(over the limit) "

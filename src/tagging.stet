@@ -127,8 +127,8 @@ pub fn selection(tree: Vocabulary, picture: Picture, edits: Edits) -> Selection 
   }
 
   claim every later, id in result.kept + result.cut {
-    every earlier in 0..later {
-      not is_more_specific(tree, picture, edits, id, (result.kept + result.cut)[earlier])
+    every ahead in 0..later {
+      not is_more_specific(tree, picture, edits, id, (result.kept + result.cut)[ahead])
     }
   }
 
@@ -162,7 +162,7 @@ pub fn keyword_names(tree: Vocabulary, picture: Picture, edits: Edits) -> List<T
             and deserves(tree, picture, edits, id)
             and (is_above(tree, keyword, id)
               or is_more_specific(tree, picture, edits, id, keyword)) {
-          any earlier in 0..at { is_called(tree, id, result[earlier]) }
+          any ahead in 0..at { is_called(tree, id, result[ahead]) }
         }
       }
     }

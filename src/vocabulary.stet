@@ -112,18 +112,13 @@ fn Vocabulary.add_phrase(edit self, spelling: Str, id: SubjectId) {
 fn spellings(name: Str) -> List<Text> {
   shown = phrase.visible(name)
   var found: List<Text> = [name]
-  found.push_unique(unicode.trim(without_qualifier(unicode.trim(shown))))
+  found.push_unique(unicode.trim(phrase.before_last_opening(unicode.trim(shown))))
   for gap in ["", " "] {
     bare = phrase.without_parentheses(shown, gap)
     if not phrase.is_blank(bare) { found.push_unique(unicode.trim(bare)) }
   }
 
   found
-}
-
-fn without_qualifier(name: Str) -> Str {
-  (bare, _) = name.cut_last('(')
-  if name.ends_with(")") and not bare.is_blank() { bare } else { name }
 }
 
 pub fn Vocabulary.find(self, name: Str) -> SubjectId? {
