@@ -99,37 +99,29 @@ spec fn is_correction(
 }
 
 // The harms that a choice must never do: hold back a picture whose caption names it or has it as an
-// alternative, or take one whose caption names only other meanings along with one whose caption
-// agrees.
+// alternative, or take one whose caption names only other meanings along with one that agrees.
 pub proof fn choice_heeds_names(was: App, subject: SubjectId, after: Decisions, at: Size) {
   require is_choice(was, subject, after) and was.queue.entry < was.work.entries.size
 
   spec tree = was.work.tree
-  spec entry = was.work.entries[was.queue.entry]
-  spec shoot = was.work.shoots[entry.shoot]
+  spec key = was.work.entries[was.queue.entry].tag.key
+  spec shoot = was.work.shoots[was.work.entries[was.queue.entry].shoot]
   claim if shoot.pictures.get(at) is some(picture) {
     id = PictureId { shoot: shoot.id, file: picture.file }
-    if Caption(tree, picture.caption).names(tree, entry.tag.key, subject)
-        or Caption(tree, picture.caption).is_alternative(tree, entry.tag.key, subject) {
+    said = Caption(tree, picture.caption)
+    if said.names(tree, key, subject) or said.is_alternative(tree, key, subject) {
       not was.is_selected(at)
-        or (after.about(id).choices.get(entry.tag.key) is some(:meaning(name))
+        or (after.about(id).choices.get(key) is some(:meaning(name))
           and is_called(tree, subject, name))
     } else {
-      not Caption(tree, picture.caption).names_a_meaning(tree, entry.tag.key)
+      not said.names_a_meaning(tree, key)
         or was.is_overruling(subject)
         or identical(after.about(id), was.work.decided.about(id))
     }
   }
 
-  if shoot.pictures.get(at) is some(picture) {
-    spec is_for = Caption(tree, picture.caption).names(tree, entry.tag.key, subject)
-      or Caption(tree, picture.caption).is_alternative(tree, entry.tag.key, subject)
-    prove was.agrees(at, subject)
-      == Caption(tree, picture.caption).agrees(tree, entry.tag.key, subject)
-    prove if is_for { was.agrees(at, subject) }
-    prove if not is_for and Caption(tree, picture.caption).names_a_meaning(tree, entry.tag.key) {
-      not was.agrees(at, subject)
-    }
+  prove if shoot.pictures.get(at) is some(picture) {
+    was.agrees(at, subject) == Caption(tree, picture.caption).agrees(tree, key, subject)
   }
 }
 
@@ -139,12 +131,10 @@ pub proof fn repeat_heeds_names(was: App, subject: SubjectId, after: Decisions, 
   require is_repeat(was, :subject(subject), after) and was.queue.entry < was.work.entries.size
 
   spec tree = was.work.tree
-  spec entry = was.work.entries[was.queue.entry]
-  spec shoot = was.work.shoots[entry.shoot]
+  spec key = was.work.entries[was.queue.entry].tag.key
+  spec shoot = was.work.shoots[was.work.entries[was.queue.entry].shoot]
   claim if shoot.pictures.get(at) is some(picture)
-      and Caption(tree, picture.caption).names_a_meaning(tree, entry.tag.key)
-      and not Caption(tree, picture.caption).names(tree, entry.tag.key, subject)
-      and not Caption(tree, picture.caption).is_alternative(tree, entry.tag.key, subject) {
+      and Caption(tree, picture.caption).names_only_others(tree, key, subject) {
     id = PictureId { shoot: shoot.id, file: picture.file }
     identical(after.about(id), was.work.decided.about(id))
   }

@@ -26,6 +26,18 @@ pub spec fn Caption.is_alternative(self, tree: Vocabulary, key: Str, subject: Su
       or any rival in rivals { @names(tree, key, rival) and is_above(tree, rival, subject) })
 }
 
+pub spec fn Caption.names_only_others(
+  self,
+  tree: Vocabulary,
+  key: Str,
+  subject: SubjectId,
+) -> Bool {
+  opaque
+  @names_a_meaning(tree, key)
+    and not @names(tree, key, subject)
+    and not @is_alternative(tree, key, subject)
+}
+
 spec fn Caption.score(self, tree: Vocabulary, key: Str, subject: SubjectId) -> Int {
   rivals = tree.possible_meanings(key)
   if rivals.has(subject) { clues.score(tree, @scoring, subject, rivals) } else { 0 }
@@ -36,6 +48,10 @@ spec fn Caption.score(self, tree: Vocabulary, key: Str, subject: SubjectId) -> I
 // it scores more for another meaning.
 pub spec fn Caption.agrees(self, tree: Vocabulary, key: Str, subject: SubjectId) -> Bool {
   opaque
+
+  claim if @names(tree, key, subject) or @is_alternative(tree, key, subject) { result }
+  claim if @names_only_others(tree, key, subject) { not result }
+
   @is_alternative(tree, key, subject)
     or if @names_a_meaning(tree, key) {
       @names(tree, key, subject)

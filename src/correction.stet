@@ -209,8 +209,10 @@ fn change(
   }
 
   var after = restored(tree, picture, edits, to)
+  spec unremoved = after
   name = tree.subjects[to].name
   for done, tag in tags {
+    invariant after.removed == unremoved.removed
     invariant every key: Text {
       if tags[..done].any(each => each.key == key) {
         after.choice(key) == (some(Choice.meaning(name)), some(picture.caption))

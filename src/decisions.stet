@@ -158,9 +158,23 @@ pub fn Decisions.revise(edit self, shoot: ShootId, take records: Records) -> Und
 
   claim result.shoot == shoot and result.leads_back(self, old self)
 
-  var previous = Records()
-  for file, edits in take records {
-    previous[file] = @by_picture.put(PictureId { shoot, file }, edits) else Edits {}
+  // Each new record changes places with the picture's old one, so none is copied.
+  spec given = records
+  var previous = records
+  for at in 0..previous.size {
+    invariant previous.keys() == given.keys()
+    invariant every id: PictureId {
+      if id.shoot == shoot and given.position(id.file) is some(its) and its < at {
+        identical(@by_picture.get(id), given.get(id.file))
+          and identical(previous[id.file], (old self).about(id))
+      } else {
+        identical(@by_picture.get(id), (old @by_picture).get(id))
+          and (id.shoot != shoot or identical(previous.get(id.file), given.get(id.file)))
+      }
+    }
+
+    id = PictureId { shoot, file: previous.key_at(at) }
+    swap(edit previous.value_at(at), edit @by_picture.get_or_insert(id, Edits {}))
   }
 
   Undo { shoot, previous }
@@ -179,6 +193,7 @@ pub fn Decisions.undo(edit self, take step: Undo) {
 // Returns this picture's record after a change.
 pub fn Edits.changed(take self, change: Change, picture: Picture) -> Edits {
   claim change.turns(picture.caption, old self, result)
+  claim if change is :choose(_, _) { result.removed == (old self).removed }
 
   var edits = self
   match change {
