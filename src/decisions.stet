@@ -181,6 +181,7 @@ pub fn Decisions.revise(edit self, shoot: ShootId, take records: Records) -> Und
 }
 
 pub fn Decisions.undo(edit self, take step: Undo) {
+  // The next claim doesn't cover this one, since it can't tell an empty record from none.
   claim every id: PictureId {
     id.shoot == (old step).shoot or identical(@by_picture.get(id), (old @by_picture).get(id))
   }

@@ -141,10 +141,6 @@ pub fn Review.revise(edit self, shoot: Size, take records: Records) -> Undo {
 
 pub fn Review.undo(edit self, take step: Undo) {
   claim every id: PictureId {
-    id.shoot == (old step).shoot or identical(@decided.about(id), (old @decided).about(id))
-  }
-
-  claim every id: PictureId {
     identical(@decided.about(id), (old step).restores(old @decided, id))
   }
 

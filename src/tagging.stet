@@ -3,7 +3,6 @@ import unicode
 import ./batch { Picture }
 import ./decisions { Edits }
 import ./keywords { Selection }
-import ./phrase
 import ./vocabulary { SubjectId, Vocabulary, depth, is_above, is_called }
 
 pub type Reading = open | discarded | subject(SubjectId)
@@ -58,7 +57,7 @@ spec fn is_more_specific(
 // meaning now. That may be the very one that the editor turned down.
 pub fn reading(tree: Vocabulary, edits: Edits, key: Str) -> Reading {
   // A tag that the editor hasn't decided is settled just if the vocabulary has it for one subject,
-  // and it stands for no other.
+  // and it stands for no other, even in the singular or the plural.
   claim if not edits.choices.has(key) {
     (result is :open)
       != (tree.meanings(key) is [only] and tree.possible_meanings(key).all(id => id == only))
@@ -68,13 +67,6 @@ pub fn reading(tree: Vocabulary, edits: Edits, key: Str) -> Reading {
   claim (result is :discarded) == (edits.choices.get(key) is some(:discarded))
   claim if edits.choices.get(key) is some(:meaning(name)) {
     if tree.find(name) is some(id) { result == :subject(id) } else { result is :open }
-  }
-
-  // No tag becomes a keyword by itself while its singular or its plural is another subject.
-  claim if not edits.choices.has(key) and result is :subject(id) {
-    every form in phrase.other_forms(key) {
-      every other in tree.meanings(form) { other == id }
-    }
   }
 
   match edits.choices.get(key) {
