@@ -1,5 +1,5 @@
 import ./caption { Caption }
-import ./fixtures { example_tree, decide, shoots_of }
+import ./fixtures { decide, example_tree, shoots_of }
 import ./outline
 
 fn for_cranes(tree: Vocabulary, clues: Clues) -> List<Evidence> {

@@ -2,7 +2,7 @@
 import server/scenarios { write_file }
 import ./decisions { Choice }
 import ./fixtures {
-  bird_alone, example_tree, decide, heron, machine_alone, shoots_of, subject, subjects_text, trout,
+  bird_alone, decide, example_tree, heron, machine_alone, shoots_of, subject, subjects_text, trout,
 }
 import ./harness { Desk, desk_of, desk_over, down, left, up }
 import ./machine { keywords_after, press, quit, screen, start, write_pictures }

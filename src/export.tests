@@ -1,7 +1,7 @@
 import random
 import ./batch { ShootId }
 import ./decisions { Change }
-import ./fixtures { bird_alone, example_tree, decide, keywords_in, rows_in, shoots_of }
+import ./fixtures { bird_alone, decide, example_tree, keywords_in, rows_in, shoots_of }
 import ./outline
 
 // Returns each picture's keywords, after these changes to the first picture.

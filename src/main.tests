@@ -158,6 +158,22 @@ test "decisions that can't be saved are printed at the end" with scenarios {
   })
 }
 
+test "README.md's example runs as it's shown" with scenarios {
+  with_machine(() => {
+    process = start("“crane” in Marsh at dawn (Ines Duarte)")
+    press(process, "\r", "“crane” is Crane (bird) on 3 pictures")
+    press(process, "\r", "“crane” is Crane (machine) on 1 picture")
+    press(process, "e", "10 open tags will be left out")
+    press(process, "y", "Exported 13 pictures")
+    quit(process)
+
+    row = `"Ines Duarte","Marsh at dawn","marsh-04.jpg",`
+      + `"A tower crane on the building site behind the marsh",`
+      + `"Crane (machine); Sunrise; Machinery; Construction; Industry; Time of day"`
+    expect export_file() is some(text) and text.lines()[4] == row
+  })
+}
+
 test "a finished review is exported" with scenarios {
   with_machine(() => {
     write_file("pictures.csv", "shoot,file,caption,tags\nA,1,,crane; heron\nA,2,Tower crane,crane")

@@ -1,4 +1,4 @@
-import ./fixtures { example_tree, decide, names, shoots_of, subject }
+import ./fixtures { decide, example_tree, names, shoots_of, subject }
 
 fn first_question(rows: Str, decided: Decisions = Decisions.new()) -> Question {
   tree = example_tree()
