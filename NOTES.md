@@ -153,7 +153,8 @@ choice, so rule 3 doesn't apply to it. A picture *has* a subject if that's expor
 - A shoot is its exact name and its photographer. A file name may appear once in a shoot, and is read
   without any spaces around it.
 - A second line that begins with `limit:` is refused, and so is a second row of headings. That's a row with
-  the cells shoot, file, caption and tags, in any order. A `limit:` later in a line is part of that line.
+  the cells shoot, file, caption and tags, in any order, matched as headings are. A `limit:` later in a line
+  is part of that line.
 - Decisions are saved about 200 ms after they're made, and on leaving. If the last save fails, the
   text of decisions.json is printed, and the exit code is 1. Undo reaches back only to this run's start.
 - A run locks its folder, and a second run in that folder is refused. A copy that's put in the folder's place

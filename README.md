@@ -93,10 +93,10 @@ them, as NOTES.md sets out, and the notice names it. To overrule that, press a o
 screen.
 
 ## The files
-All of the files are in UTF-8. The **vocabulary** starts with the agency's limit on keywords for one picture. Each
-subject is indented below its broader one, with any synonyms after `=`. Names are unique, and a
-subject also answers to its name without its parts in parentheses, wherever they stand, even nested or
-full-width ones. A line that starts with `#` is a comment.
+All of the files are in UTF-8. The **vocabulary** starts with the agency's limit on keywords for one
+picture. Each subject is indented below its broader one, with any synonyms after `=`. Names are unique,
+and a subject also answers to its name without its parts in parentheses, wherever they stand, even nested
+or full-width ones. A line that starts with `#` is a comment.
 
     limit: 25
     Animals = wildlife
@@ -115,7 +115,7 @@ The **export** has the columns photographer, shoot, file, caption and keywords. 
 look like `Crane (bird); Birds; Animals`.
 
 ## Limits
-These can send out a wrong keyword, mostly without a warning.
+The first three kinds can send out a wrong keyword, mostly without a warning.
 
 **In captions and tags**
 - "Not" isn't understood, so the caption "Not a sandhill crane" names the bird.
@@ -154,7 +154,7 @@ These can send out a wrong keyword, mostly without a warning.
 - A second run in the same folder is refused, unless the folder was replaced during the first, as by
   restoring a backup. Then each run overwrites the other's decisions.
 
-The rest of the limits send out no wrong keyword.
+**The rest**
 - Accents and apostrophes count, so "cafe" isn't Café, and "st johns" isn't St John's. You're asked about them.
 - Characters that don't show count in a tag that's only an emoji, so two hearts that look alike may be two tags.
 - `p` repeats a discard even on a picture whose caption names a meaning, such as "A tower crane".
@@ -173,19 +173,20 @@ rule out a crash. NOTES.md has each rule in full.
 - No meaning is ranked ahead of one that the shoot's clues are closer to. When the groups are made, an open
   picture is set apart just if its caption disagrees with the first meaning, by the steps in NOTES.md.
 - A choice goes to just the selected pictures whose captions agree with it, or to all of them if none do.
-- The earlier answer is the most common one. `p` gives it to the tag's open pictures alone, and never gives a
-  subject to one whose caption disagrees.
+- The earlier answer is the most common one in this shoot, or else in the others. `p` gives it to the tag's open
+  pictures alone, and never gives a subject to one whose caption disagrees.
 - A correction is made on just the pictures that it concerns and doesn't leave out. Adding or changing on a
   whole shoot never brings back a keyword that you removed, or settles a tag that's open or discarded.
-- One undo gives every picture the decisions that it had before the last change.
+- One undo gives every picture the decisions that it had before the last change that isn't undone.
 - Starting a review forgets only the choices whose captions have changed and now disagree.
 - A picture's keywords are its settled tags' subjects, your additions and those above them, less what you
-  removed and what only that supported. None is there twice, and they never exceed the limit. Specific ones
-  come first, and are the last to be cut.
+  removed and what only that supported. No name is there twice. They're cut to the limit, and the specific ones
+  come first and are the last to go.
 - The export has a row for each picture, with the keywords from its own decisions.
 - Saved decisions load as they were saved. The program writes only its folder, decisions.json and keywords.csv.
 
 ## What's only tested
+Any rule that isn't listed above may be only tested. These are the gaps that matter most.
 - Reading your two files is only tested, and so is bringing an earlier version's decisions up to date.
 - So is matching words: which ones a subject answers to, their plurals, the phrases in a caption, and whether
   a caption has changed. "Agrees" means what the program found, which may not be what you would read there.
