@@ -124,7 +124,17 @@ pub fn selection(tree: Vocabulary, picture: Picture, edits: Edits) -> Selection 
     }
   }
 
-  keywords.select(tree, tagged_subjects(tree, picture, edits), removed_subjects(tree, edits))
+  chosen =
+    keywords.select(tree, tagged_subjects(tree, picture, edits), removed_subjects(tree, edits))
+
+  // What's narrower on the picture is what's narrower in the list.
+  spec listed = chosen.kept + chosen.cut
+  prove every id: SubjectId { listed.has(id) == deserves(tree, picture, edits, id) }
+  prove every id: SubjectId {
+    has_narrower(tree, picture, edits, id) == any other in listed { is_above(tree, id, other) }
+  }
+
+  chosen
 }
 
 // Returns a picture's keywords as they're exported.
